@@ -48,6 +48,7 @@ pub fn gaps(window: Span, present: [Span]) -> List<Span> {
     invariant every time: Moment {
       is_in(found, time) == (window.has(time) and time < reached and not is_in(in_order, time))
     }
+
     invariant every time: Moment {
       if reached <= time < window.end { not is_in(in_order[..at], time) }
     }

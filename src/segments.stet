@@ -1,0 +1,98 @@
+// The names and contents of segment files.
+//
+// A segment is a series of batches, each holding the readings that arrived together. A batch is a
+// line "@TIME SIZE CHECKSUM" and then SIZE bytes of readings, one to a line. Times in files and in
+// their names are milliseconds since 1970.
+import crc
+import ./spans { Span, resolution }
+
+// A segment that is no longer written to. Its name holds all of these fields.
+pub data Segment {
+  start: Moment,
+  end: Moment,
+  size: Size,
+  // Whether writing was interrupted, so that readings from its last millisecond may be lost.
+  is_cut: Bool = false,
+}
+
+pub data Batch { time: Moment, readings: [u8] }
+
+// The times that it may have readings from.
+pub fn Segment.extent(self) -> Span { Span { start: @start, end: @end } }
+
+// The times that it has every reading from.
+pub fn Segment.covered(self) -> Span {
+  Span { start: @start, end: if @is_cut { @end - resolution } else { @end } }
+}
+
+pub fn Segment.name(self) -> Text {
+  "{@start.ms()}-{@end.ms()}-{@size}{if @is_cut { ".cut" } else { "" }}.seg"
+}
+
+pub fn Segment.from_name(name: Str) -> Segment? {
+  stem = try name.strip_suffix(".seg")
+  [start, end, size] = stem.trim_suffix(".cut").split('-').list() else return none
+  segment = Segment {
+    start: try parse_time(start),
+    end: try parse_time(end),
+    size: try Size.of(try size.parse_digits(10)),
+    is_cut: stem.ends_with(".cut"),
+  }
+
+  if segment.name() == name and segment.start < segment.end { segment } else { none }
+}
+
+// The name that a segment has while it's being written.
+pub fn open_name(start: Moment) -> Text { "{start.ms()}.open" }
+
+pub fn start_from_open_name(name: Str) -> Moment? {
+  start = try parse_time(try name.strip_suffix(".open"))
+  if open_name(start) == name { start } else { none }
+}
+
+fn parse_time(digits: [u8]) -> Moment? { Moment.checked_from_ms(try digits.parse_digits(10)) }
+
+// The checksum includes the segment's start, because after a power cut a file can show blocks that
+// belonged to a deleted one.
+fn header(segment_start: Moment, batch: Batch) -> Text {
+  seed = crc.crc32(0, "{segment_start.ms()} {batch.time.ms()}")
+  "@{batch.time.ms()} {batch.readings.size} {crc.crc32(seed, batch.readings).hex(8)}"
+}
+
+pub fn encode(segment_start: Moment, batch: Batch) -> List<u8> {
+  concat([header(segment_start, batch), "\n", batch.readings])
+}
+
+// Returns the batch at the front of `contents`, and how many bytes it takes, if it's undamaged.
+fn decode(segment_start: Moment, contents: [u8]) -> (Batch, Int)? {
+  (line, some(rest)) = contents.cut('\n') else return none
+  (time, some(after_time)) = (try line.strip_prefix("@")).cut(' ') else return none
+  size = try after_time.cut(' ').0.parse_digits(10)
+  batch = Batch { time: try parse_time(time), readings: try rest.slice(0, size) }
+  if line != header(segment_start, batch).bytes { return none }
+  (batch, line.size + 1 + size)
+}
+
+// Visits each batch before the first damage. Returns the segment that those make up, if any.
+pub fn read_batches<E>(start: Moment, contents: [u8], visit: fn(Batch) fails E) -> Segment? {
+  var intact: Segment? = none, at = 0
+  while decode(start, contents[at..]) is some((batch, size)) {
+    visit(batch)
+    at += size
+    intact = Segment { start, end: batch.time + resolution, size: at, is_cut: true }
+  }
+
+  intact
+}
+
+// Returns what can be kept of a segment whose writing was interrupted.
+pub fn salvage(start: Moment, contents: [u8]) -> Segment? {
+  read_batches(start, contents, _ => {})
+}
+
+// Returns the times that a segment's file really covers, which is less than its name says if the
+// file has been damaged.
+pub fn Segment.verified(self, contents: [u8]) -> Span? {
+  intact = try salvage(@start, contents)
+  if intact.size == @size { @covered() } else { intact.covered() }
+}
