@@ -1,0 +1,47 @@
+// The loop that feeds the recorder, until its input ends or a signal stops it.
+import error
+import io
+import sockets
+import tasks
+import ./lines { Splitter }
+import ./recorder { Recorder, Settings }
+import ./store { Store }
+import ./timeline { Timeline }
+
+// How often the recorder looks for work while no readings arrive.
+const tick = 250ms
+
+const max_read_bytes = 1 << 16
+
+pub fn record(top: Path, settings: Settings) {
+  store = Store.at(top)
+  _lock = store.lock() catch io.Error { reason: :busy, .. } {
+    fail error.other("another recorder is using {top.display()}")
+  }
+
+  // The signals are queued, and don't cancel anything, so that no write is left half done.
+  sockets.receive_signals([:term, :int, :hup], signals => {
+    var recorder = Recorder.load(store, settings)
+    timeline = Timeline.start(recorder.latest_time())
+    feed(edit recorder, timeline, signals)
+    recorder.stop(timeline.now())
+  })
+}
+
+fn feed(edit recorder: Recorder, timeline: Timeline, signals: sockets.SignalQueue) {
+  var splitter = Splitter.new()
+  loop {
+    (input, signal) = tasks.race(() => Stdin.read(max_read_bytes), () => signals.next(wait: tick))
+    readings = match input {
+      :ok(piece) => splitter.add(piece)
+      :closed | :timed_out | :canceled => []
+      :failed(reason) => fail error.other("can't read the input: {reason}")
+      :malformed => fail error.other("can't read the input")
+    }
+
+    recorder.step(timeline.now(), readings)
+    if input is :closed or signal is not none { break }
+  }
+
+  recorder.step(timeline.now(), splitter.finish())
+}

@@ -1,0 +1,43 @@
+// Helpers for the tests that run the real main on a simulated machine.
+import io
+import system
+import server/scenarios { HostProcess, main_host, start_command, wait }
+import ./main
+
+pub fn with_robot(scene: fn()) { scenarios.run(main.main, autostart: false, scene) }
+
+// Starts a recorder whose windows and segments are short, so that the tests are quick.
+pub fn start_recorder(options: Str = "") -> HostProcess {
+  recorder = start_command("record box --before 6s --segment 2s {options}")
+  wait(100ms)
+  recorder
+}
+
+// Sends the readings "r FROM" up to "r TO", not including the last, and waits a second after each.
+pub fn send_readings(recorder: HostProcess, from: Int, to: Int) {
+  for number in from..to {
+    recorder.type_text("r {number}\n")
+    wait(1s)
+  }
+}
+
+pub fn stop(recorder: HostProcess) {
+  recorder.signal(:term)
+  expect recorder.wait_for_exit(5s) == 0
+}
+
+pub fn names_in(folder: Str) -> List<Text> {
+  main_host().run_function(() => io.list_names(system.any_path(folder)) catch e { panic("{e}") })
+}
+
+// The numbers of the readings that are in a folder's segments, found without the program's help.
+pub fn readings_in(folder: Str) -> List<Int> {
+  names_in(folder)
+    .flat_map(name => numbers_in(scenarios.read_file("{folder}/{name}") else panic("no {name}")))
+}
+
+pub fn numbers_in(text: Str) -> List<Int> {
+  text.lines().filter_map(line => line.strip_prefix("r ")?.to_int())
+}
+
+pub fn numbers(from: Int, to: Int) -> List<Int> { List.filled_by(to - from, i => from + i) }
