@@ -1,18 +1,85 @@
 // What the recorder keeps, and the rules for what it may delete. Nothing here touches the disk.
+import ./faults { Fault, Severity }
+import ./incidents { Incident }
 import ./segments { Segment }
+import ./spans { Span }
 
 pub type Catalog {
-  pub readonly ring: List<Segment>,  // oldest first
+  pub readonly ring: List<Segment>,        // oldest first
+  pub readonly incidents: List<Incident>,  // oldest first
 }
 
-pub fn Catalog.new() -> Catalog { Catalog { ring: [] } }
+pub fn Catalog.new() -> Catalog { Catalog { ring: [], incidents: [] } }
 
 pub fn Catalog.add_segment(edit self, segment: Segment) { @ring.push(segment) }
 pub fn Catalog.drop_segment(edit self, segment: Segment) { @ring.retain(kept => kept != segment) }
 
-// Returns the oldest segment in the ring that ended by `horizon`.
-pub fn Catalog.expired_segment(self, horizon: Moment) -> Segment? {
-  claim if result is some(segment) { segment.end <= horizon }
+// Adds a fault to the newest incident that its window overlaps, even a finished one, or else opens
+// an incident for it. Returns that incident's position.
+pub fn Catalog.add_fault(edit self, fault: Fault) -> Int {
+  // The incident has the fault's whole window, and is at least as severe.
+  claim 0 <= result < @incidents.size
+  claim answers_for(@incidents[result], fault.window, fault.severity)
 
-  copy @ring.first_where(segment => segment.end <= horizon)
+  // It's a new one only if none overlaps. Otherwise it's one that does.
+  claim if (old @incidents).any(earlier => earlier.window.overlaps(fault.window)) {
+    @incidents.size == (old @incidents).size
+      and (old @incidents)[result].window.overlaps(fault.window)
+  } else {
+    result == (old @incidents).size and @incidents.size == result + 1
+  }
+
+  // No earlier fault loses any of its window, or becomes easier to delete.
+  claim every i, earlier in old @incidents {
+    answers_for(@incidents[i], earlier.window, earlier.worst.severity)
+  }
+
+  position = @incidents.find_last_where(earlier => earlier.window.overlaps(fault.window)) else {
+    @incidents.push(Incident.of(fault))
+    return @incidents.size - 1
+  }
+
+  @incidents[position].extend(fault)
+  position
+}
+
+spec fn answers_for(incident: Incident, window: Span, severity: Severity) -> Bool {
+  incident.window.start <= window.start
+    and window.end <= incident.window.end
+    and incident.worst.severity.rank >= severity.rank
+}
+
+// Returns the segments in the ring that the incident at `position` still has to pin.
+pub fn Catalog.unpinned(self, position: Int) -> List<Segment> {
+  @ring.filter(segment => @incidents[position].lacks(segment))
+}
+
+pub fn Catalog.add_pins(edit self, position: Int, pinned: [Segment]) {
+  for segment in pinned { @incidents[position].add_pin(segment) }
+}
+
+// Every incident whose window has a moment in common with the segment has pinned it.
+pub spec fn Catalog.is_safe_to_discard(self, segment: Segment) -> Bool {
+  every incident in @incidents {
+    every time: Moment {
+      if incident.window.start <= time < incident.window.end
+          and segment.start <= time < segment.end {
+        incident.pins.has(segment)
+      }
+    }
+  }
+}
+
+fn Catalog.is_awaited(self, segment: Segment) -> Bool {
+  claim if not result { @is_safe_to_discard(segment) }
+
+  @incidents.any(incident => incident.lacks(segment))
+}
+
+// Returns the oldest segment in the ring that ended by `horizon`, and that no incident is waiting
+// to pin.
+pub fn Catalog.expired_segment(self, horizon: Moment) -> Segment? {
+  claim if result is some(segment) { segment.end <= horizon and @is_safe_to_discard(segment) }
+
+  copy @ring.first_where(segment => segment.end <= horizon and not @is_awaited(segment))
 }

@@ -1,0 +1,48 @@
+fn at(second: Int) -> Moment { Moment.from_seconds(second) }
+
+fn fault_at(second: Int, severity: Severity = :error) -> Fault {
+  window = Span { start: at(second - 60), end: at(second + 60) }
+  Fault { time: at(second), severity, message: "at {second}", window }
+}
+
+fn segment_from(start: Int, end: Int) -> Segment {
+  Segment { start: at(start), end: at(end), size: 100 }
+}
+
+test "overlapping faults extend one incident, and faults whose windows only touch don't" {
+  var catalog = Catalog.new()
+  expect catalog.add_fault(fault_at(100, :warning)) == 0
+  expect catalog.add_fault(fault_at(219, :critical)) == 0
+  expect catalog.add_fault(fault_at(220, :critical)) == 0
+  expect catalog.add_fault(fault_at(340)) == 1
+
+  first = catalog.incidents[0]
+  expect first.window == Span { start: at(40), end: at(280) } and first.opened == at(100)
+  expect first.worst.message == "at 219" and first.fault_count == 3
+}
+
+test "faults share an incident exactly when a chain of overlaps joins them" (pauses: List<u8>) {
+  var catalog = Catalog.new(), now = 0, previous = catalog.add_fault(fault_at(0))
+  for pause in pauses {
+    now += pause
+    position = catalog.add_fault(fault_at(now))
+    expect position == if pause < 120 { previous } else { previous + 1 }
+    previous = position
+  }
+}
+
+test "an old segment expires only once it's pinned" {
+  var catalog = Catalog.new()
+  (outside, inside) = (segment_from(35, 40), segment_from(40, 45))
+  catalog.add_segment(outside)
+  catalog.add_segment(inside)
+  _ = catalog.add_fault(fault_at(100))
+  expect catalog.unpinned(0) == [inside]
+  expect catalog.expired_segment(at(39)) is none
+  expect catalog.expired_segment(at(500)) == outside
+
+  catalog.drop_segment(outside)
+  expect catalog.expired_segment(at(500)) is none
+  catalog.add_pins(0, [inside])
+  expect catalog.expired_segment(at(500)) == inside
+}

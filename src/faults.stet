@@ -1,0 +1,53 @@
+// Faults, and how they're reported.
+import json { Json }
+import ./spans { Span }
+
+pub table Severity | rank: Int {
+  info             | 0
+  warning          | 1
+  error            | 2
+  critical         | 3
+}
+
+pub data Report { severity: Severity, message: Text }
+
+pub data Fault {
+  time: Moment,
+  severity: Severity,
+  message: Text,
+  // This is saved with the fault, because a later run may have other settings.
+  window: Span,
+}
+
+pub Fault is Json { is_saved = true }
+
+// Reads a line such as "FAULT critical bumper hit". Returns none for an ordinary reading.
+pub fn Report.parse(line: [u8]) -> Report? {
+  rest = try line.strip_prefix("FAULT")
+  if rest.first() is some(next) and not next.is_space() { return none }
+
+  text = rest.trim().utf8_lossy()
+  word = text.words().first() else ""
+
+  // A misspelled severity is no reason to lose the readings.
+  severity = Severity.from_name(word.lower_ascii())
+    else return Report { severity: :error, message: text }
+
+  Report { severity, message: text[word.size..].trim() }
+}
+
+pub fn reports_in(lines: [u8]) -> List<Report> {
+  lines.split('\n').filter_map(line => Report.parse(line))
+}
+
+expect Report.parse("FAULT critical bumper hit\r")
+  == Report { severity: :critical, message: "bumper hit" }
+
+expect Report.parse("FAULT\tINFO\tslow") == Report { severity: :info, message: "slow" }
+expect Report.parse("FAULT fatal stall") == Report { severity: :error, message: "fatal stall" }
+expect Report.parse("FAULT") == Report { severity: :error, message: "" }
+expect reports_in("FAULTS 0\nno FAULT here\n\nFAULT info a\nFAULT info b\n").size == 2
+
+test "any bytes may follow the word FAULT" (rest: List<u8>) {
+  expect Report.parse(concat(["FAULT ", rest])) is not none
+}
