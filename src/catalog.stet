@@ -14,6 +14,8 @@ pub fn Catalog.new() -> Catalog { Catalog { ring: [], incidents: [] } }
 pub fn Catalog.add_segment(edit self, segment: Segment) { @ring.push(segment) }
 pub fn Catalog.drop_segment(edit self, segment: Segment) { @ring.retain(kept => kept != segment) }
 
+pub fn Catalog.add_incident(edit self, take incident: Incident) { @incidents.push(incident) }
+
 // Adds a fault to the newest incident that its window overlaps, even a finished one, or else opens
 // an incident for it. Returns that incident's position.
 pub fn Catalog.add_fault(edit self, fault: Fault) -> Int {
@@ -35,7 +37,7 @@ pub fn Catalog.add_fault(edit self, fault: Fault) -> Int {
   }
 
   position = @incidents.find_last_where(earlier => earlier.window.overlaps(fault.window)) else {
-    @incidents.push(Incident.of(fault))
+    @incidents.push(Incident.of(fault.time, fault))
     return @incidents.size - 1
   }
 

@@ -6,14 +6,15 @@ import ./spans { Span }
 
 pub type Incident {
   pub readonly opened: Moment,  // the time of its first fault, which identifies it
+  pub readonly latest: Moment,  // the time of its last fault
   pub readonly window: Span,
   pub readonly worst: Fault,  // the first of its most severe faults
   pub readonly fault_count: Int = 1,
   pub readonly pins: Set<Segment> = Set(),
 }
 
-pub fn Incident.of(take first: Fault) -> Incident {
-  Incident { opened: first.time, window: first.window, worst: first }
+pub fn Incident.of(opened: Moment, take first: Fault) -> Incident {
+  Incident { opened, latest: first.time, window: first.window, worst: first }
 }
 
 pub fn Incident.rank(self) -> Int { @worst.severity.rank }
@@ -21,6 +22,7 @@ pub fn Incident.rank(self) -> Int { @worst.severity.rank }
 pub fn Incident.extend(edit self, fault: Fault) {
   @window = @window.joined(fault.window)
   if fault.severity.rank > @rank() { @worst = fault }
+  @latest = max(@latest, fault.time)
   @fault_count += 1
 }
 

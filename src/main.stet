@@ -4,9 +4,19 @@
 import cli
 import io
 import system
+import ./catalog
 import ./daemon
 import ./recorder { Settings }
 import ./spans { resolution }
+import ./store
+
+// A segment leaves the ring only by `discard`, whose callers prove that every incident that needs
+// it has pinned it. And the catalog counts a segment as pinned only once it's been linked.
+claim never uses store.Store.remove_from_ring except [recorder.Recorder.discard]
+
+claim before catalog.Catalog.add_pins(known, position, pinned) {
+  store.Store.pin(_, known.incidents[position].opened, pinned) returned _
+}
 
 // Records a robot's readings, and keeps those around each fault.
 type Command =
@@ -14,6 +24,7 @@ type Command =
 
 data Record {
   before: Length = 60s,  // how much to keep before a fault
+  after: Length = 60s,   // how much to keep after it
   segment: Length = 5s,  // how long each segment file is
   silence: Length = 2s,  // a longer pause between readings counts as missing time
 }
@@ -26,7 +37,7 @@ type Length = Duration
     "has to be a whole number of milliseconds, from 1ms to 8760h"
 
 fn Record.settings(self) -> Settings {
-  Settings { before: @before, segment: @segment, silence: @silence }
+  Settings { before: @before, after: @after, segment: @segment, silence: @silence }
 }
 
 fn run(command: Command) {

@@ -1,47 +1,78 @@
 // Writes readings to segments, and keeps the folder in step with the catalog.
 import ./catalog { Catalog }
+import ./faults { Fault, Report }
+import ./incidents
 import ./segments { Batch, Segment }
-import ./spans { resolution }
+import ./spans { Span, resolution }
 import ./store { OpenSegment, Store }
 
 // A power cut loses at most about this much of the latest readings.
 const sync_interval = 1s
 
-pub data Settings { before: Duration, segment: Duration, silence: Duration }
+pub data Settings { before: Duration, after: Duration, segment: Duration, silence: Duration }
 
 pub type Recorder {
   store: Store,
   settings: Settings,
   catalog: Catalog,
   open: OpenSegment? = none,
+  // Faults that are in the catalog and not yet on the disk, by when their incident was opened.
+  unsaved: Map<Moment, List<Fault>> = Map(),
   next_checkpoint: Moment = Moment.epoch(),
 }
 
 pub fn Recorder.load(take store: Store, settings: Settings) -> Recorder {
   var catalog = Catalog.new()
   for segment in store.ring() { catalog.add_segment(segment) }
+  for opened in store.incident_folders() {
+    if not store.has_incident(opened) { continue }
+    incident = store.read_incident(opened) else {
+      Log.line("incident {incidents.name(opened)} has no readable fault, so it's left alone")
+      continue
+    }
+
+    catalog.add_incident(incident)
+  }
+
   Recorder { store, settings, catalog }
 }
 
 // The time that earlier runs had reached.
 pub fn Recorder.latest_time(self) -> Moment {
-  @catalog.ring.map(segment => segment.end).max() else Moment.epoch()
+  times =
+    @catalog.ring.map(segment => segment.end) + @catalog.incidents.map(incident => incident.latest)
+  times.max() else Moment.epoch()
 }
 
 // Takes the readings that have just arrived, which may be none, and does whatever is due.
 pub fn Recorder.step(edit self, now: Moment, readings: [u8]) {
+  for report in faults.reports_in(readings) { @add_fault(now, report) }
   if @open is some(open) and @due_end(open, now, not readings.is_empty()) is some(end) {
     @seal(end)
   }
 
   if not readings.is_empty() { @write(Batch { time: now, readings }) }
-  if edit @open is some(open) and now - open.synced_at >= sync_interval { open.sync(now) }
+
+  // A fault often comes just before the power fails, so it doesn't wait for the next sync.
+  has_faults = not @unsaved.is_empty()
+  if edit @open is some(open) and (has_faults or now - open.synced_at >= sync_interval) {
+    open.sync(now)
+  }
+
+  if has_faults { @secure_incidents() }
   if now >= @next_checkpoint { @checkpoint(now) }
 }
 
 pub fn Recorder.stop(edit self, now: Moment) {
   if @open is some(open) { @seal(open.last_reading + resolution) }
   @checkpoint(now)
+}
+
+fn Recorder.add_fault(edit self, now: Moment, report: Report) {
+  window = Span { start: now - @settings.before, end: now + @settings.after }
+  fault = Fault { time: now, severity: report.severity, message: report.message, window }
+  position = @catalog.add_fault(fault)
+  @unsaved.get_or_insert(@catalog.incidents[position].opened, []).push(fault)
 }
 
 // Returns where the open segment ends, if it's time to seal it. While readings keep coming, each
@@ -62,12 +93,37 @@ fn Recorder.seal(edit self, end: Moment) {
   @next_checkpoint = end
 }
 
+// Saves each incident's new faults, and pins the segments that it lacks.
+fn Recorder.secure_incidents(edit self) {
+  for position in 0..@catalog.incidents.size {
+    @save_faults(@catalog.incidents[position].opened)
+    @pin(position)
+  }
+}
+
+fn Recorder.save_faults(edit self, opened: Moment) {
+  new_faults = @unsaved.get(opened) else return
+  @store.save_faults(opened, new_faults)
+  Log.line("recorded {new_faults.size.with_noun("fault", "faults")} in {incidents.name(opened)}")
+  _ = @unsaved.swap_remove(opened)
+}
+
+fn Recorder.pin(edit self, position: Int) {
+  lacking = @catalog.unpinned(position)
+  if lacking.is_empty() { return }
+  @store.pin(@catalog.incidents[position].opened, lacking)
+  @catalog.add_pins(position, lacking)
+}
+
 fn Recorder.checkpoint(edit self, now: Moment) {
+  @secure_incidents()
   while @catalog.expired_segment(now - @settings.before) is some(segment) { @discard(segment) }
   @next_checkpoint = now + @settings.segment
 }
 
 fn Recorder.discard(edit self, segment: Segment) {
+  proved require @catalog.is_safe_to_discard(segment)
+
   @store.remove_from_ring(segment)
   @catalog.drop_segment(segment)
 }

@@ -8,7 +8,7 @@ pub fn with_robot(scene: fn()) { scenarios.run(main.main, autostart: false, scen
 
 // Starts a recorder whose windows and segments are short, so that the tests are quick.
 pub fn start_recorder(options: Str = "") -> HostProcess {
-  recorder = start_command("record box --before 6s --segment 2s {options}")
+  recorder = start_command("record box --before 6s --after 4s --segment 2s {options}")
   wait(100ms)
   recorder
 }
@@ -21,6 +21,8 @@ pub fn send_readings(recorder: HostProcess, from: Int, to: Int) {
   }
 }
 
+pub fn send_fault(recorder: HostProcess, report: Str) { recorder.type_text("FAULT {report}\n") }
+
 pub fn stop(recorder: HostProcess) {
   recorder.signal(:term)
   expect recorder.wait_for_exit(5s) == 0
@@ -28,6 +30,10 @@ pub fn stop(recorder: HostProcess) {
 
 pub fn names_in(folder: Str) -> List<Text> {
   main_host().run_function(() => io.list_names(system.any_path(folder)) catch e { panic("{e}") })
+}
+
+pub fn incident_folders() -> List<Text> {
+  names_in("box/incidents").map(name => "box/incidents/{name}")
 }
 
 // The numbers of the readings that are in a folder's segments, found without the program's help.

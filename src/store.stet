@@ -1,8 +1,16 @@
 // The recorder's folder. This is the only module that touches files.
 //
-//     ring/START.open              the segment that's being written
-//     ring/START-END-SIZE.seg      the recent segments
+//     ring/START.open                      the segment that's being written
+//     ring/START-END-SIZE.seg              the recent segments
+//     incidents/NAME/faults.jsonl          an incident's faults, one to a line
+//     incidents/NAME/START-END-SIZE.seg    hard links to the segments in its window
+//
+// An incident exists for as long as its faults.jsonl does.
+import file_details
 import io
+import json
+import ./faults { Fault }
+import ./incidents { Incident }
 import ./segments { Batch, Segment }
 
 pub type Store { top: Path }
@@ -12,11 +20,23 @@ pub fn Store.at(top: Path) -> Store { Store { top } }
 fn Store.ring_folder(self) -> Path { "{@top}/ring" }
 fn Store.ring_file(self, segment: Segment) -> Path { "{@ring_folder()}/{segment.name()}" }
 fn Store.open_file(self, start: Moment) -> Path { "{@ring_folder()}/{segments.open_name(start)}" }
+fn Store.incidents_folder(self) -> Path { "{@top}/incidents" }
+
+fn Store.folder_of(self, opened: Moment) -> Path {
+  "{@incidents_folder()}/{incidents.name(opened)}"
+}
+
+fn Store.fault_log(self, opened: Moment) -> Path { "{@folder_of(opened)}/faults.jsonl" }
+
+fn Store.pin_file(self, opened: Moment, segment: Segment) -> Path {
+  "{@folder_of(opened)}/{segment.name()}"
+}
 
 // Makes the folders, and keeps other recorders out. The kernel releases the lock however this
 // process ends, so it's never stale.
 pub fn Store.lock(self) -> io.Lock {
   io.make_folders(@ring_folder())
+  io.make_folders(@incidents_folder())
   io.lock("{@top}/", 0s)
 }
 
@@ -60,4 +80,51 @@ pub fn Store.seal(self, take open: OpenSegment, end: Moment) -> Segment {
 // This isn't synced. If a power cut brings the segment back, it's only removed again.
 pub fn Store.remove_from_ring(self, segment: Segment) {
   io.remove(@ring_file(segment), durable: false)
+}
+
+// Returns the times that name the incidents' folders, in order.
+pub fn Store.incident_folders(self) -> List<Moment> {
+  io.list_names(@incidents_folder()).filter_map(name => incidents.opened_from_name(name))
+}
+
+pub fn Store.has_incident(self, opened: Moment) -> Bool { io.exists(@fault_log(opened)) }
+
+// Visits an incident's faults, and passes none for a line that's torn or damaged.
+pub fn Store.each_fault<E>(self, opened: Moment, visit: fn(Fault?) fails E | io.Error) {
+  io.open(@fault_log(opened)).each_line(line => {
+    visit(json.try_decode<Fault>(line.utf8() else return visit(none)))
+  })
+}
+
+// Returns none if the incident has no fault that can be read.
+pub fn Store.read_incident(self, opened: Moment) -> Incident? {
+  var found: Incident? = none
+  @each_fault(opened, line => {
+    fault = line else return
+    if edit found is some(known) { known.extend(fault) } else { found = Incident.of(opened, fault) }
+  })
+
+  var incident = try found
+  for segment in segments_in(@folder_of(opened)) { incident.add_pin(segment) }
+  incident
+}
+
+// The first faults are saved whole, so that a crash can't leave an incident that has none.
+pub fn Store.save_faults(self, opened: Moment, new_faults: [Fault]) {
+  lines = new_faults.map(fault => "{json.encode(fault)}\n").join("")
+  if @has_incident(opened) { return io.append_lines(@fault_log(opened), lines) }
+  io.make_folders(@folder_of(opened))
+  io.save(@fault_log(opened), lines)
+}
+
+// Links segments of the ring into an incident's folder. The links are durable when this returns.
+pub fn Store.pin(self, opened: Moment, wanted: [Segment]) {
+  for segment in wanted {
+    file_details.make_hard_link(
+      @ring_file(segment),
+      @pin_file(opened, segment),
+    ) catch io.Error { reason: :exists, .. } {}  // An earlier try got this far.
+  }
+
+  io.sync(@folder_of(opened))
 }

@@ -1,0 +1,57 @@
+// Faults, and the segments that they pin.
+import server/scenarios { read_file, wait, write_file }
+import ./scene { incident_folders, numbers, readings_in, send_fault, send_readings }
+import ./scene { start_recorder, stop, with_robot }
+
+with scenarios
+
+test "a fault keeps the segments around it, after the ring has moved on" {
+  with_robot(() => {
+    recorder = start_recorder()
+    send_readings(recorder, 0, 21)
+    send_fault(recorder, "critical bumper hit")
+    send_readings(recorder, 21, 60)
+    stop(recorder)
+    expect incident_folders().map(folder => readings_in(folder)) == [numbers(14, 26)]
+    expect readings_in("box/ring") == numbers(54, 60)
+  })
+}
+
+test "a fault that overlaps a finished incident extends it, and a later one opens another" {
+  with_robot(() => {
+    recorder = start_recorder()
+    send_readings(recorder, 0, 10)
+    send_fault(recorder, "info first")
+    send_readings(recorder, 10, 19)
+    send_fault(recorder, "error second")
+    send_readings(recorder, 19, 40)
+    send_fault(recorder, "info third")
+    send_readings(recorder, 40, 60)
+    expect incident_folders().map(folder => readings_in(folder))
+      == [numbers(4, 24), numbers(34, 44)]
+    expect read_file("{incident_folders()[0]}/faults.jsonl")?.lines().size == 2
+  })
+}
+
+test "an incident goes on collecting after a stop and a start" {
+  with_robot(() => {
+    first = start_recorder()
+    send_readings(first, 0, 4)
+    send_fault(first, "info slip")
+    wait(100ms)
+    stop(first)
+    send_readings(start_recorder(), 4, 30)
+    expect incident_folders().map(folder => readings_in(folder)) == [numbers(0, 8)]
+  })
+}
+
+test "an incident whose faults can't be read is left alone, and recording goes on" {
+  with_robot(() => {
+    write_file("box/incidents/20270101T000000.000Z/faults.jsonl", "nonsense\n")
+    recorder = start_recorder()
+    send_readings(recorder, 0, 2)
+    stop(recorder)
+    expect recorder.stderr().contains("no readable fault")
+    expect incident_folders().size == 1 and readings_in("box/ring") == [0, 1]
+  })
+}
