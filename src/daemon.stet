@@ -5,6 +5,7 @@ import sockets
 import tasks
 import ./lines { Splitter }
 import ./recorder { Recorder, Settings }
+import ./spans { resolution }
 import ./store { Store }
 import ./timeline { Timeline }
 
@@ -22,7 +23,8 @@ pub fn record(top: Path, settings: Settings) {
   // The signals are queued, and don't cancel anything, so that no write is left half done.
   sockets.receive_signals([:term, :int, :hup], signals => {
     var recorder = Recorder.load(store, settings)
-    timeline = Timeline.start(recorder.latest_time())
+    timeline = Timeline.start(recorder.latest_time() + resolution)
+    recorder.start(timeline.now())
     feed(edit recorder, timeline, signals)
     recorder.stop(timeline.now())
   })

@@ -7,6 +7,7 @@ import ./spans { Span }
 pub type Incident {
   pub readonly opened: Moment,  // the time of its first fault, which identifies it
   pub readonly latest: Moment,  // the time of its last fault
+  pub readonly latest_crash: Moment?,
   pub readonly window: Span,
   pub readonly worst: Fault,  // the first of its most severe faults
   pub readonly fault_count: Int = 1,
@@ -14,7 +15,8 @@ pub type Incident {
 }
 
 pub fn Incident.of(opened: Moment, take first: Fault) -> Incident {
-  Incident { opened, latest: first.time, window: first.window, worst: first }
+  latest_crash: Moment? = if first.is_crash { first.time } else { none }
+  Incident { opened, latest: first.time, latest_crash, window: first.window, worst: first }
 }
 
 pub fn Incident.rank(self) -> Int { @worst.severity.rank }
@@ -23,6 +25,7 @@ pub fn Incident.extend(edit self, fault: Fault) {
   @window = @window.joined(fault.window)
   if fault.severity.rank > @rank() { @worst = fault }
   @latest = max(@latest, fault.time)
+  if fault.is_crash { @latest_crash = fault.time }
   @fault_count += 1
 }
 

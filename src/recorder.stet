@@ -1,10 +1,11 @@
 // Writes readings to segments, and keeps the folder in step with the catalog.
+import system
 import ./catalog { Catalog }
 import ./faults { Fault, Report }
 import ./incidents
 import ./segments { Batch, Segment }
 import ./spans { Span, resolution }
-import ./store { OpenSegment, Store }
+import ./store { DamagedRun, OpenSegment, Run, Store }
 
 // A power cut loses at most about this much of the latest readings.
 const sync_interval = 1s
@@ -15,17 +16,21 @@ pub type Recorder {
   store: Store,
   settings: Settings,
   catalog: Catalog,
+  saved_run: Run,  // what run.json says
   open: OpenSegment? = none,
   // Faults that are in the catalog and not yet on the disk, by when their incident was opened.
   unsaved: Map<Moment, List<Fault>> = Map(),
   next_checkpoint: Moment = Moment.epoch(),
 }
 
+// Picks up where the last run left off, however that ended.
 pub fn Recorder.load(take store: Store, settings: Settings) -> Recorder {
+  store.tidy()
+  for start in store.unsealed() { _ = store.salvage(start) }
+
   var catalog = Catalog.new()
   for segment in store.ring() { catalog.add_segment(segment) }
   for opened in store.incident_folders() {
-    if not store.has_incident(opened) { continue }
     incident = store.read_incident(opened) else {
       Log.line("incident {incidents.name(opened)} has no readable fault, so it's left alone")
       continue
@@ -34,19 +39,43 @@ pub fn Recorder.load(take store: Store, settings: Settings) -> Recorder {
     catalog.add_incident(incident)
   }
 
-  Recorder { store, settings, catalog }
+  saved_run = last_run(store)
+  Recorder { store, settings, catalog, saved_run }
 }
 
-// The time that earlier runs had reached.
+fn last_run(store: Store) -> Run {
+  found = store.read_run() catch DamagedRun(e) {
+    Log.line("{e}, so the last run counts as a crash")
+    return Run { is_running: true, settled: Moment.epoch() }
+  }
+
+  found else Run { is_running: false, settled: Moment.epoch() }
+}
+
+// The last time that earlier runs are known to have been alive.
 pub fn Recorder.latest_time(self) -> Moment {
   times =
     @catalog.ring.map(segment => segment.end) + @catalog.incidents.map(incident => incident.latest)
-  times.max() else Moment.epoch()
+  max(times.max() else @saved_run.settled, @saved_run.settled)
+}
+
+// Begins this run, at a time after `latest_time`. If the last one died, that becomes a fault.
+pub fn Recorder.start(edit self, now: Moment) {
+  died = @latest_time()
+
+  // A run that's killed between saving this fault and saving run.json has already recorded it.
+  is_recorded = @catalog.incidents.any(incident => incident.latest_crash == died)
+  if @saved_run.is_running and not is_recorded {
+    report = Report { severity: :error, message: "unclean stop; the recorder restarted at {now}" }
+    @add_fault(Fault { ..@fault_at(died, report), is_crash: true })
+  }
+
+  @checkpoint(now)
 }
 
 // Takes the readings that have just arrived, which may be none, and does whatever is due.
 pub fn Recorder.step(edit self, now: Moment, readings: [u8]) {
-  for report in faults.reports_in(readings) { @add_fault(now, report) }
+  for report in faults.reports_in(readings) { @add_fault(@fault_at(now, report)) }
   if @open is some(open) and @due_end(open, now, not readings.is_empty()) is some(end) {
     @seal(end)
   }
@@ -65,12 +94,15 @@ pub fn Recorder.step(edit self, now: Moment, readings: [u8]) {
 
 pub fn Recorder.stop(edit self, now: Moment) {
   if @open is some(open) { @seal(open.last_reading + resolution) }
-  @checkpoint(now)
+  @checkpoint(now, is_running: false)
 }
 
-fn Recorder.add_fault(edit self, now: Moment, report: Report) {
-  window = Span { start: now - @settings.before, end: now + @settings.after }
-  fault = Fault { time: now, severity: report.severity, message: report.message, window }
+fn Recorder.fault_at(self, time: Moment, report: Report) -> Fault {
+  window = Span { start: time - @settings.before, end: time + @settings.after }
+  Fault { time, severity: report.severity, message: report.message, window }
+}
+
+fn Recorder.add_fault(edit self, fault: Fault) {
   position = @catalog.add_fault(fault)
   @unsaved.get_or_insert(@catalog.incidents[position].opened, []).push(fault)
 }
@@ -104,7 +136,8 @@ fn Recorder.secure_incidents(edit self) {
 fn Recorder.save_faults(edit self, opened: Moment) {
   new_faults = @unsaved.get(opened) else return
   @store.save_faults(opened, new_faults)
-  Log.line("recorded {new_faults.size.with_noun("fault", "faults")} in {incidents.name(opened)}")
+  count = system.unquoted_line(new_faults.size.with_noun("fault", "faults"))
+  Log.line("recorded {count} in incident {incidents.name(opened)}")
   _ = @unsaved.swap_remove(opened)
 }
 
@@ -115,11 +148,22 @@ fn Recorder.pin(edit self, position: Int) {
   @catalog.add_pins(position, lacking)
 }
 
-fn Recorder.checkpoint(edit self, now: Moment) {
+// Pins, then records how far the run has got, and only then deletes.
+fn Recorder.checkpoint(edit self, now: Moment, is_running: Bool = true) {
   @secure_incidents()
-  while @catalog.expired_segment(now - @settings.before) is some(segment) { @discard(segment) }
+  run = Run { is_running, settled: @open?.start else now }
+  if run != @saved_run {
+    @store.save_run(run)
+    @saved_run = run
+  }
+
+  while @catalog.expired_segment(@horizon()) is some(segment) { @discard(segment) }
   @next_checkpoint = now + @settings.segment
 }
+
+// No fault to come can reach back past this time. It goes by run.json and not by the clock, because
+// a crash may be dated as early as that.
+fn Recorder.horizon(self) -> Moment { @saved_run.settled - @settings.before }
 
 fn Recorder.discard(edit self, segment: Segment) {
   proved require @catalog.is_safe_to_discard(segment)

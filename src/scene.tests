@@ -36,10 +36,19 @@ pub fn incident_folders() -> List<Text> {
   names_in("box/incidents").map(name => "box/incidents/{name}")
 }
 
+// How many of the saved faults have this text.
+pub fn count_faults(text: Str) -> Int {
+  incident_folders().sum(folder => text_of("{folder}/faults.jsonl").count(text))
+}
+
+// The scene's own read_file finds a file under only one of its hard links.
+pub fn text_of(path: Str) -> Text {
+  main_host().run_function(() => io.read_text(system.any_path(path)) catch e { panic("{e}") })
+}
+
 // The numbers of the readings that are in a folder's segments, found without the program's help.
 pub fn readings_in(folder: Str) -> List<Int> {
-  names_in(folder)
-    .flat_map(name => numbers_in(scenarios.read_file("{folder}/{name}") else panic("no {name}")))
+  names_in(folder).flat_map(name => numbers_in(text_of("{folder}/{name}")))
 }
 
 pub fn numbers_in(text: Str) -> List<Int> {

@@ -1,22 +1,40 @@
 // The recorder's folder. This is the only module that touches files.
 //
+//     run.json                             how far the latest run got
 //     ring/START.open                      the segment that's being written
 //     ring/START-END-SIZE.seg              the recent segments
 //     incidents/NAME/faults.jsonl          an incident's faults, one to a line
 //     incidents/NAME/START-END-SIZE.seg    hard links to the segments in its window
 //
 // An incident exists for as long as its faults.jsonl does.
+import file_changes
 import file_details
 import io
-import json
+import json { Json }
 import ./faults { Fault }
 import ./incidents { Incident }
 import ./segments { Batch, Segment }
+
+pub data Run {
+  // This stays true if the recorder dies, which is how the next one finds out.
+  is_running: Bool,
+  // The recorder was alive at this time, and had sealed and pinned every reading from before it.
+  settled: Moment,
+}
+
+pub Run is Json { is_saved = true }
+
+pub data DamagedRun {}
+
+pub DamagedRun is Shown {
+  fn text(self) -> LogLine { "run.json is damaged" }
+}
 
 pub type Store { top: Path }
 
 pub fn Store.at(top: Path) -> Store { Store { top } }
 
+fn Store.run_file(self) -> Path { "{@top}/run.json" }
 fn Store.ring_folder(self) -> Path { "{@top}/ring" }
 fn Store.ring_file(self, segment: Segment) -> Path { "{@ring_folder()}/{segment.name()}" }
 fn Store.open_file(self, start: Moment) -> Path { "{@ring_folder()}/{segments.open_name(start)}" }
@@ -39,6 +57,25 @@ pub fn Store.lock(self) -> io.Lock {
   io.make_folders(@incidents_folder())
   io.lock("{@top}/", 0s)
 }
+
+// Clears away what a killed run left half made. Whatever else it wrote may only be in the page
+// cache, so that's synced before this run relies on it.
+pub fn Store.tidy(self) {
+  _ = file_changes.remove_temps(@top)
+  for opened in @incident_folders() {
+    if not @has_incident(opened) { io.remove_tree(@folder_of(opened)) }
+  }
+
+  io.sync_tree(@top)
+}
+
+// Returns none if no recorder has run here.
+pub fn Store.read_run(self) -> Run? {
+  contents = io.read(@run_file()) catch io.Error { reason: :missing, .. } { return none }
+  json.decode<Run>(contents) catch _ { fail DamagedRun {} }
+}
+
+pub fn Store.save_run(self, run: Run) { io.save(@run_file(), json.encode(run)) }
 
 pub fn Store.ring(self) -> List<Segment> { segments_in(@ring_folder()) }
 
@@ -74,6 +111,23 @@ pub fn Store.seal(self, take open: OpenSegment, end: Moment) -> Segment {
   open.file.sync()
   segment = Segment { start: open.start, end, size: open.file.size }
   io.rename(@open_file(segment.start), @ring_file(segment))
+  segment
+}
+
+// Returns the starts of the segments that were begun and not sealed.
+pub fn Store.unsealed(self) -> List<Moment> {
+  io.list_names(@ring_folder()).filter_map(name => segments.start_from_open_name(name))
+}
+
+// Seals what's intact of a segment whose writing was interrupted. Returns none if nothing is.
+pub fn Store.salvage(self, start: Moment) -> Segment? {
+  segment = segments.salvage(start, io.read(@open_file(start))) else {
+    io.remove(@open_file(start))
+    return none
+  }
+
+  io.open_to_write(@open_file(start), create: false).resize(segment.size)
+  io.rename(@open_file(start), @ring_file(segment))
   segment
 }
 

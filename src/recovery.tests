@@ -1,0 +1,98 @@
+// What the next run makes of a kill or a power cut.
+import sim
+import server/scenarios { becomes_true, kill, power_loss, read_file, run_command, wait, write_file }
+import ./scene { count_faults, incident_folders, names_in, numbers, readings_in, send_fault }
+import ./scene { send_readings, start_recorder, stop, with_robot }
+
+with scenarios
+
+fn pinned() -> List<List<Int>> { incident_folders().map(folder => readings_in(folder)) }
+
+test "a kill becomes an incident with the readings before it, even a day later" {
+  with_robot(() => {
+    send_readings(start_recorder(), 0, 22)
+    kill()
+    wait(24h)
+    send_readings(start_recorder(), 100, 120)
+    expect pinned() == [numbers(14, 22)]
+    expect count_faults("unclean stop") == 1
+  })
+}
+
+test "after a quick restart, a waiting incident takes in the crash and the readings after it" {
+  with_robot(() => {
+    recorder = start_recorder()
+    send_readings(recorder, 0, 10)
+    send_fault(recorder, "warning slip")
+    send_readings(recorder, 10, 12)
+    kill()
+    send_readings(start_recorder(), 12, 30)
+
+    // The crash is dated at the last sign of life, which is reading 11.
+    expect pinned() == [numbers(4, 15)]
+    expect count_faults("slip") == 1 and count_faults("unclean stop") == 1
+  })
+}
+
+test "a recorded fault and the reading just before it outlast a power cut" {
+  with_robot(() => {
+    recorder = start_recorder()
+    send_readings(recorder, 0, 2)
+    recorder.type_text("r 2\n")
+    wait(10ms)
+    send_fault(recorder, "critical battery")
+    expect becomes_true(500ms, () => recorder.stderr().contains("recorded 1 fault"))
+    power_loss()
+    stop(start_recorder())
+    expect pinned() == [[0, 1, 2]] and count_faults("battery") == 1
+  })
+}
+
+test "a clean stop makes no incident" {
+  with_robot(() => {
+    recorder = start_recorder()
+    send_readings(recorder, 0, 3)
+    recorder.signal(each(:term, :int, :hup))
+    expect recorder.wait_for_exit(1s) == 0
+    power_loss()
+    stop(start_recorder())
+    expect incident_folders().is_empty()
+  })
+}
+
+test "a torn end is cut off the segment that was open" {
+  with_robot(() => {
+    send_readings(start_recorder(), 0, 2)
+    kill()
+    path = "box/ring/{names_in("box/ring")[0]}"
+    write_file(path, "{read_file(path) else panic("no segment")}@99 4 00000000\nr 9\n")
+    stop(start_recorder())
+    expect pinned() == [[0, 1]]
+  })
+}
+
+test "a damaged run.json counts as a crash" {
+  with_robot(() => {
+    recorder = start_recorder()
+    send_readings(recorder, 0, 2)
+    stop(recorder)
+    write_file("box/run.json", "")
+    stop(start_recorder())
+    expect pinned() == [[0, 1]]
+  })
+}
+
+test "a crash is recorded once, wherever its recovery is interrupted" {
+  with_robot(() => {
+    send_readings(start_recorder(), 0, 10)
+    kill()
+    wait(1m)
+    _ = simulate(
+      only: [:crash, :power_loss],
+      () => run_command("record box --before 6s --after 4s"),
+    )
+    stop(start_recorder())
+    expect pinned()[0] == numbers(2, 10)
+    expect read_file("{incident_folders()[0]}/faults.jsonl")?.count("unclean stop") == 1
+  })
+}
