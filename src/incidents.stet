@@ -21,6 +21,9 @@ pub fn Incident.of(opened: Moment, take first: Fault) -> Incident {
 
 pub fn Incident.rank(self) -> Int { @worst.severity.rank }
 
+// Whether the recorder has dealt with all of the window.
+pub fn Incident.is_over(self, settled: Moment) -> Bool { @window.end <= settled }
+
 pub fn Incident.extend(edit self, fault: Fault) {
   @window = @window.joined(fault.window)
   if fault.severity.rank > @rank() { @worst = fault }

@@ -1,4 +1,5 @@
 // moments record FOLDER
+// moments list FOLDER
 //
 // A rolling recorder that keeps the readings around each fault.
 import cli
@@ -7,6 +8,7 @@ import system
 import ./catalog
 import ./daemon
 import ./recorder { Settings }
+import ./report
 import ./spans { resolution }
 import ./store
 
@@ -21,6 +23,7 @@ claim before catalog.Catalog.add_pins(known, position, pinned) {
 // Records a robot's readings, and keeps those around each fault.
 type Command =
   | record(folder: cli.File, Record)  // record the lines of standard input
+  | list(folder: cli.File, Listing)   // list the incidents, and the times that each has and lacks
 
 data Record {
   before: Length = 60s,  // how much to keep before a fault
@@ -29,7 +32,12 @@ data Record {
   silence: Length = 2s,  // a longer pause between readings counts as missing time
 }
 
+data Listing {
+  json: Bool,  // print a line of JSON for each incident
+}
+
 Command is cli.Cli
+Listing is cli.Cli
 Record is cli.Cli
 
 type Length = Duration
@@ -43,6 +51,7 @@ fn Record.settings(self) -> Settings {
 fn run(command: Command) {
   match command {
     :record(folder, options) => daemon.record(folder.path(), options.settings())
+    :list(folder, options) => report.list(folder.path(), as_json: options.json)
   }
 }
 

@@ -5,7 +5,7 @@ import ./faults { Fault, Report }
 import ./incidents
 import ./segments { Batch, Segment }
 import ./spans { Span, resolution }
-import ./store { DamagedRun, OpenSegment, Run, Store }
+import ./store { OpenSegment, Run, Store }
 
 // A power cut loses at most about this much of the latest readings.
 const sync_interval = 1s
@@ -31,25 +31,11 @@ pub fn Recorder.load(take store: Store, settings: Settings) -> Recorder {
   var catalog = Catalog.new()
   for segment in store.ring() { catalog.add_segment(segment) }
   for opened in store.incident_folders() {
-    incident = store.read_incident(opened) else {
-      Log.line("incident {incidents.name(opened)} has no readable fault, so it's left alone")
-      continue
-    }
-
-    catalog.add_incident(incident)
+    catalog.add_incident(store.read_incident(opened) else continue)
   }
 
-  saved_run = last_run(store)
+  saved_run = store.last_run()
   Recorder { store, settings, catalog, saved_run }
-}
-
-fn last_run(store: Store) -> Run {
-  found = store.read_run() catch DamagedRun(e) {
-    Log.line("{e}, so the last run counts as a crash")
-    return Run { is_running: true, settled: Moment.epoch() }
-  }
-
-  found else Run { is_running: false, settled: Moment.epoch() }
 }
 
 // The last time that earlier runs are known to have been alive.

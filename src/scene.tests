@@ -41,6 +41,10 @@ pub fn count_faults(text: Str) -> Int {
   incident_folders().sum(folder => text_of("{folder}/faults.jsonl").count(text))
 }
 
+pub fn remove(path: Str) {
+  main_host().run_function(() => io.remove_tree(system.any_path(path)) catch e { panic("{e}") })
+}
+
 // The scene's own read_file finds a file under only one of its hard links.
 pub fn text_of(path: Str) -> Text {
   main_host().run_function(() => io.read_text(system.any_path(path)) catch e { panic("{e}") })

@@ -24,12 +24,6 @@ pub data Run {
 
 pub Run is Json { is_saved = true }
 
-pub data DamagedRun {}
-
-pub DamagedRun is Shown {
-  fn text(self) -> LogLine { "run.json is damaged" }
-}
-
 pub type Store { top: Path }
 
 pub fn Store.at(top: Path) -> Store { Store { top } }
@@ -69,10 +63,14 @@ pub fn Store.tidy(self) {
   io.sync_tree(@top)
 }
 
-// Returns none if no recorder has run here.
-pub fn Store.read_run(self) -> Run? {
-  contents = io.read(@run_file()) catch io.Error { reason: :missing, .. } { return none }
-  json.decode<Run>(contents) catch _ { fail DamagedRun {} }
+pub fn Store.last_run(self) -> Run {
+  contents = read_if_there(@run_file())
+    else return Run { is_running: false, settled: Moment.epoch() }
+
+  json.decode<Run>(contents) catch _ {
+    Log.line("run.json is damaged, so the last run counts as a crash")
+    Run { is_running: true, settled: Moment.epoch() }
+  }
 }
 
 pub fn Store.save_run(self, run: Run) { io.save(@run_file(), json.encode(run)) }
@@ -143,24 +141,46 @@ pub fn Store.incident_folders(self) -> List<Moment> {
 
 pub fn Store.has_incident(self, opened: Moment) -> Bool { io.exists(@fault_log(opened)) }
 
-// Visits an incident's faults, and passes none for a line that's torn or damaged.
-pub fn Store.each_fault<E>(self, opened: Moment, visit: fn(Fault?) fails E | io.Error) {
+// Visits an incident's faults. A crash can tear the line of a fault that wasn't yet recorded, so a
+// line that can't be read is reported and passed over.
+pub fn Store.each_fault<E>(self, opened: Moment, visit: fn(Fault) fails E | io.Error) {
   io.open(@fault_log(opened)).each_line(line => {
-    visit(json.try_decode<Fault>(line.utf8() else return visit(none)))
+    fault = json.decode<Fault>(line) catch _ {
+      return Log.line("incident {incidents.name(opened)} has a fault that can't be read")
+    }
+
+    visit(fault)
   })
 }
 
-// Returns none if the incident has no fault that can be read.
+// Returns none if the incident is gone, or has no fault that can be read.
 pub fn Store.read_incident(self, opened: Moment) -> Incident? {
+  @read_existing_incident(opened) catch io.Error { reason: :missing, .. } { none }
+}
+
+fn Store.read_existing_incident(self, opened: Moment) -> Incident? {
   var found: Incident? = none
-  @each_fault(opened, line => {
-    fault = line else return
+  @each_fault(opened, fault => {
     if edit found is some(known) { known.extend(fault) } else { found = Incident.of(opened, fault) }
   })
 
-  var incident = try found
+  var incident = found else {
+    Log.line("incident {incidents.name(opened)} has no readable fault, so it's left alone")
+    return none
+  }
+
   for segment in segments_in(@folder_of(opened)) { incident.add_pin(segment) }
   incident
+}
+
+// Reads one of an incident's segments, or returns none if it's gone. It looks in the ring first,
+// since a segment only ever moves from there to the incident.
+pub fn Store.read_segment(self, opened: Moment, segment: Segment) -> List<u8>? {
+  read_if_there(@ring_file(segment)) else read_if_there(@pin_file(opened, segment))
+}
+
+fn read_if_there(path: Path) -> List<u8>? {
+  io.read(path) catch io.Error { reason: :missing, .. } { return none }
 }
 
 // The first faults are saved whole, so that a crash can't leave an incident that has none.
