@@ -3,18 +3,43 @@ import ./faults { Fault, Severity }
 import ./incidents { Incident }
 import ./segments { Segment }
 import ./spans { Span }
+import ./usage { Usage }
 
 pub type Catalog {
   pub readonly ring: List<Segment>,        // oldest first
   pub readonly incidents: List<Incident>,  // oldest first
+  pub readonly usage: Usage,
 }
 
-pub fn Catalog.new() -> Catalog { Catalog { ring: [], incidents: [] } }
+// Something to delete when space runs out.
+pub type Victim = segment(Segment) | incident(position: Int)
 
-pub fn Catalog.add_segment(edit self, segment: Segment) { @ring.push(segment) }
-pub fn Catalog.drop_segment(edit self, segment: Segment) { @ring.retain(kept => kept != segment) }
+pub fn Catalog.new() -> Catalog { Catalog { ring: [], incidents: [], usage: Usage.new() } }
 
-pub fn Catalog.add_incident(edit self, take incident: Incident) { @incidents.push(incident) }
+pub fn Catalog.add_segment(edit self, segment: Segment) {
+  @ring.push(segment)
+  @usage.link(segment)
+}
+
+pub fn Catalog.drop_segment(edit self, segment: Segment) {
+  @ring.retain(kept => kept != segment)
+  @usage.unlink(segment)
+}
+
+pub fn Catalog.add_incident(edit self, take incident: Incident) {
+  for segment in incident.pins { @usage.link(segment) }
+  @incidents.push(incident)
+}
+
+pub fn Catalog.drop_incident(edit self, position: Int) {
+  incident = @incidents.remove(position)
+  for segment in incident.pins { @usage.unlink(segment) }
+  @usage.remove_log(incident.opened)
+}
+
+pub fn Catalog.set_log_size(edit self, opened: Moment, size: Int) {
+  @usage.set_log_size(opened, size)
+}
 
 // Adds a fault to the newest incident that its window overlaps, even a finished one, or else opens
 // an incident for it. Returns that incident's position.
@@ -57,7 +82,10 @@ pub fn Catalog.unpinned(self, position: Int) -> List<Segment> {
 }
 
 pub fn Catalog.add_pins(edit self, position: Int, pinned: [Segment]) {
-  for segment in pinned { @incidents[position].add_pin(segment) }
+  for segment in pinned {
+    @incidents[position].add_pin(segment)
+    @usage.link(segment)
+  }
 }
 
 // Every incident whose window has a moment in common with the segment has pinned it.
@@ -84,4 +112,51 @@ pub fn Catalog.expired_segment(self, horizon: Moment) -> Segment? {
   claim if result is some(segment) { segment.end <= horizon and @is_safe_to_discard(segment) }
 
   copy @ring.first_where(segment => segment.end <= horizon and not @is_awaited(segment))
+}
+
+// An incident that's over, and is on the disk. Deleting one that couldn't be saved frees nothing.
+fn Catalog.is_finished(self, incident: Incident, settled: Moment) -> Bool {
+  incident.is_over(settled) and @usage.has_log(incident.opened)
+}
+
+// Chooses what goes next when space runs out: a segment that has expired, then the least severe
+// finished incident, and last a recent segment that no incident has. Ties go to the oldest.
+pub fn Catalog.victim(self, horizon: Moment, settled: Moment) -> Victim? {
+  // An incident that's still waiting never goes.
+  claim if result is some(:incident(position)) {
+    0 <= position < @incidents.size and @incidents[position].window.end <= settled
+  }
+
+  // None goes while a less severe one could.
+  claim if result is some(:incident(position)) {
+    every other in @incidents {
+      if other.window.end <= settled and @usage.has_log(other.opened) {
+        @incidents[position].worst.severity.rank <= other.worst.severity.rank
+      }
+    }
+  }
+
+  // Even when space is short, a segment that an incident needs is pinned first.
+  claim if result is some(:segment(segment)) { @is_safe_to_discard(segment) }
+
+  // While a finished incident is left, no recent readings are given up, old or new.
+  claim if @incidents.any(other => other.window.end <= settled and @usage.has_log(other.opened)) {
+    result is some(:incident(_)) or (result is some(:segment(segment)) and segment.end <= horizon)
+  }
+
+  if @expired_segment(horizon) is some(segment) { return :segment(segment) }
+  if @least_severe_finished(settled) is some(position) { return :incident(position) }
+  recent = @ring.first_where(each => @usage.link_count(each) == 1 and not @is_awaited(each))
+  :segment(try recent)
+}
+
+fn Catalog.least_severe_finished(self, settled: Moment) -> Int? {
+  var least: Int? = none
+  for position, incident in @incidents {
+    if not @is_finished(incident, settled) { continue }
+    if least is some(best) and @incidents[best].rank() <= incident.rank() { continue }
+    least = position
+  }
+
+  least
 }

@@ -46,3 +46,32 @@ test "an old segment expires only once it's pinned" {
   catalog.add_pins(0, [inside])
   expect catalog.expired_segment(at(500)) == inside
 }
+
+test "victims are the expired segments, then finished incidents by severity, then recent ones" {
+  var catalog = Catalog.new()
+  severities: [Severity] = [:critical, :warning, :error, :warning, :info]
+  for i, severity in severities {
+    _ = catalog.add_fault(fault_at(1000 * i, severity))
+    catalog.set_log_size(at(1000 * i), 100)
+  }
+
+  for start in [3500, 3935, 3940, 3945] { catalog.add_segment(segment_from(start, start + 5)) }
+  catalog.add_pins(4, [segment_from(3940, 3945)])
+
+  var gone = List<Text>()
+  while catalog.victim(horizon: at(3900), settled: at(4059)) is some(victim) {
+    match victim {
+      :segment(segment) => {
+        gone.push("segment {segment.start.seconds()}")
+        catalog.drop_segment(segment)
+      }
+      :incident(position) => {
+        gone.push("{catalog.incidents[position].opened.seconds()}")
+        catalog.drop_incident(position)
+      }
+    }
+  }
+
+  expect gone.join(", ") == "segment 3500, 1000, 3000, 2000, 0, segment 3935"
+  expect catalog.usage.bytes == 4 * 4096  // The waiting incident's folder, log and two segments.
+}
