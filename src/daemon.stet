@@ -3,8 +3,9 @@ import error
 import io
 import sockets
 import tasks
+import ./archive { Archive, Retention }
 import ./lines { Splitter }
-import ./recorder { Recorder, Settings }
+import ./recorder { Pace, Recorder }
 import ./spans { resolution }
 import ./store { Store }
 import ./timeline { Timeline }
@@ -14,7 +15,7 @@ const tick = 250ms
 
 const max_read_bytes = 1 << 16
 
-pub fn record(top: Path, settings: Settings) {
+pub fn record(top: Path, retention: Retention, pace: Pace) {
   store = Store.at(top)
   _lock = store.lock() catch io.Error { reason: :busy, .. } {
     fail error.other("another recorder is using {top.display()}")
@@ -22,9 +23,9 @@ pub fn record(top: Path, settings: Settings) {
 
   // The signals are queued, and don't cancel anything, so that no write is left half done.
   sockets.receive_signals([:term, :int, :hup], signals => {
-    var recorder = Recorder.load(store, settings)
-    timeline = Timeline.start(recorder.latest_time() + resolution)
-    recorder.start(timeline.now())
+    archive = Archive.load(store, retention)
+    timeline = Timeline.start(archive.latest_time() + resolution)
+    var recorder = Recorder.start(archive, pace, timeline.now())
     feed(edit recorder, timeline, signals)
     recorder.stop(timeline.now())
   })

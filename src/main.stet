@@ -5,16 +5,17 @@
 import cli
 import io
 import system
+import ./archive { Retention }
 import ./catalog
 import ./daemon
-import ./recorder { Settings }
+import ./recorder { Pace }
 import ./report
 import ./spans { resolution }
 import ./store
 
 // A segment leaves the ring only by `discard`, whose callers prove that every incident that needs
 // it has pinned it. And the catalog counts a segment as pinned only once it's been linked.
-claim never uses store.Store.remove_from_ring except [recorder.Recorder.discard]
+claim never uses store.Store.remove_from_ring except [archive.Archive.discard]
 
 claim before catalog.Catalog.add_pins(known, position, pinned) {
   store.Store.pin(_, known.incidents[position].opened, pinned) returned _
@@ -44,13 +45,12 @@ type Length = Duration
   where resolution <= it <= 8760h and it.round_down(resolution) == it,
     "has to be a whole number of milliseconds, from 1ms to 8760h"
 
-fn Record.settings(self) -> Settings {
-  Settings { before: @before, after: @after, segment: @segment, silence: @silence }
-}
+fn Record.retention(self) -> Retention { Retention { before: @before, after: @after } }
+fn Record.pace(self) -> Pace { Pace { segment: @segment, silence: @silence } }
 
 fn run(command: Command) {
   match command {
-    :record(folder, options) => daemon.record(folder.path(), options.settings())
+    :record(folder, options) => daemon.record(folder.path(), options.retention(), options.pace())
     :list(folder, options) => report.list(folder.path(), as_json: options.json)
   }
 }

@@ -1,0 +1,119 @@
+// The sealed segments and the incidents. This keeps the folder in step with the catalog.
+import system
+import ./catalog { Catalog }
+import ./faults { Fault, Report }
+import ./incidents
+import ./segments { Segment }
+import ./spans { Span }
+import ./store { Run, Store }
+
+pub data Retention { before: Duration, after: Duration }
+
+pub type Archive {
+  pub readonly store: Store,
+  retention: Retention,
+  catalog: Catalog,
+  saved_run: Run,  // what run.json says
+  // Faults that are in the catalog and not yet on the disk, by when their incident was opened.
+  unsaved: Map<Moment, List<Fault>> = Map(),
+}
+
+// Picks up where the last run left off, however that ended.
+pub fn Archive.load(take store: Store, retention: Retention) -> Archive {
+  store.tidy()
+  for start in store.unsealed() { _ = store.salvage(start) }
+
+  var catalog = Catalog.new()
+  for segment in store.ring() { catalog.add_segment(segment) }
+  for opened in store.incident_folders() {
+    catalog.add_incident(store.read_incident(opened) else continue)
+  }
+
+  saved_run = store.last_run()
+  Archive { store, retention, catalog, saved_run }
+}
+
+// The last time that a recorder is known to have been alive.
+pub fn Archive.latest_time(self) -> Moment {
+  var latest = @saved_run.settled
+  for segment in @catalog.ring { latest = max(latest, segment.end) }
+  for incident in @catalog.incidents { latest = max(latest, incident.latest) }
+  latest
+}
+
+// If the last run died, that becomes a fault.
+pub fn Archive.note_restart(edit self, now: Moment) {
+  died = @latest_time()
+
+  // A run that's killed between saving this fault and saving run.json has already recorded it.
+  is_recorded = @catalog.incidents.any(incident => incident.latest_crash == died)
+  if @saved_run.is_running and not is_recorded {
+    report = Report { severity: :error, message: "unclean stop; the recorder restarted at {now}" }
+    _ = @add_fault(died, report, is_crash: true)
+  }
+}
+
+// The fault protects its segments at once, and is saved at the next checkpoint. Returns when its
+// incident was opened.
+pub fn Archive.add_fault(
+  edit self,
+  time: Moment,
+  report: Report,
+  is_crash: Bool = false,
+) -> Moment {
+  window = Span { start: time - @retention.before, end: time + @retention.after }
+  fault = Fault { time, severity: report.severity, message: report.message, window, is_crash }
+  position = @catalog.add_fault(fault)
+  opened = @catalog.incidents[position].opened
+  @unsaved.get_or_insert(opened, []).push(fault)
+  opened
+}
+
+pub fn Archive.has_unsaved_faults(self) -> Bool { not @unsaved.is_empty() }
+
+pub fn Archive.add_segment(edit self, segment: Segment) { @catalog.add_segment(segment) }
+
+// Saves the faults and pins their segments, then records how far the run has got, and only then
+// deletes.
+pub fn Archive.checkpoint(edit self, run: Run) {
+  @save(run)
+  while @catalog.expired_segment(@horizon()) is some(segment) { @discard(segment) }
+}
+
+fn Archive.save(edit self, run: Run) {
+  for position in 0..@catalog.incidents.size {
+    @save_faults(@catalog.incidents[position].opened)
+    @pin(position)
+  }
+
+  if run != @saved_run {
+    @store.save_run(run)
+    @saved_run = run
+  }
+}
+
+fn Archive.save_faults(edit self, opened: Moment) {
+  new_faults = @unsaved.get(opened) else return
+  @store.save_faults(opened, new_faults)
+  count = system.unquoted_line(new_faults.size.with_noun("fault", "faults"))
+  Log.line("recorded {count} in incident {incidents.name(opened)}")
+  _ = @unsaved.swap_remove(opened)
+}
+
+fn Archive.pin(edit self, position: Int) {
+  lacking = @catalog.unpinned(position)
+  if lacking.is_empty() { return }
+  @store.pin(@catalog.incidents[position].opened, lacking)
+  @catalog.add_pins(position, lacking)
+}
+
+// No fault to come can reach back past this time. It goes by run.json and not by the clock, because
+// a crash may be dated as early as that.
+fn Archive.horizon(self) -> Moment { @saved_run.settled - @retention.before }
+
+fn Archive.discard(edit self, segment: Segment) {
+  proved require @catalog.is_safe_to_discard(segment)
+
+  @store.remove_from_ring(segment)
+  @catalog.drop_segment(segment)
+}
