@@ -6,14 +6,20 @@ import ./incidents
 import ./segments { Segment }
 import ./spans { Span }
 import ./store { Run, Store }
+import ./usage { on_disk }
 
-pub data Retention { before: Duration, after: Duration }
+// Readings leave this much of the disk free, so that faults and links can still be saved.
+const reserve_bytes = 4 << 20
+
+pub data Retention { before: Duration, after: Duration, max_bytes: Int }
 
 pub type Archive {
   pub readonly store: Store,
-  retention: Retention,
+  pub readonly retention: Retention,
   catalog: Catalog,
   saved_run: Run,  // what run.json says
+  // Every reading from before this time is in a sealed segment.
+  settled: Moment,
   // Faults that are in the catalog and not yet on the disk, by when their incident was opened.
   unsaved: Map<Moment, List<Fault>> = Map(),
 }
@@ -27,10 +33,11 @@ pub fn Archive.load(take store: Store, retention: Retention) -> Archive {
   for segment in store.ring() { catalog.add_segment(segment) }
   for opened in store.incident_folders() {
     catalog.add_incident(store.read_incident(opened) else continue)
+    catalog.set_log_size(opened, store.fault_log_size(opened))
   }
 
   saved_run = store.last_run()
-  Archive { store, retention, catalog, saved_run }
+  Archive { store, retention, catalog, saved_run, settled: saved_run.settled }
 }
 
 // The last time that a recorder is known to have been alive.
@@ -76,6 +83,7 @@ pub fn Archive.add_segment(edit self, segment: Segment) { @catalog.add_segment(s
 // Saves the faults and pins their segments, then records how far the run has got, and only then
 // deletes.
 pub fn Archive.checkpoint(edit self, run: Run) {
+  @settled = run.settled
   @save(run)
   while @catalog.expired_segment(@horizon()) is some(segment) { @discard(segment) }
 }
@@ -98,6 +106,7 @@ fn Archive.save_faults(edit self, opened: Moment) {
   count = system.unquoted_line(new_faults.size.with_noun("fault", "faults"))
   Log.line("recorded {count} in incident {incidents.name(opened)}")
   _ = @unsaved.swap_remove(opened)
+  @catalog.set_log_size(opened, @store.fault_log_size(opened))
 }
 
 fn Archive.pin(edit self, position: Int) {
@@ -105,6 +114,45 @@ fn Archive.pin(edit self, position: Int) {
   if lacking.is_empty() { return }
   @store.pin(@catalog.incidents[position].opened, lacking)
   @catalog.add_pins(position, lacking)
+}
+
+// Deletes what it has to for the open segment to grow from `size` to `new_size`. Returns false if
+// there's no room even so.
+pub fn Archive.make_room(edit self, size: Int, new_size: Int) -> Bool {
+  var limit = @retention.max_bytes
+
+  // The disk is asked only once, since some take a while to show the space that a deletion frees.
+  if @store.free_bytes() is some(free) {
+    limit = min(limit, @catalog.usage.bytes + on_disk(size) + free - reserve_bytes)
+  }
+
+  if on_disk(new_size) > limit { return false }  // Deleting everything wouldn't help.
+  while @catalog.usage.bytes + on_disk(new_size) > limit {
+    if not @delete_victim() { return false }
+  }
+
+  true
+}
+
+// Returns false if nothing may be deleted.
+fn Archive.delete_victim(edit self) -> Bool {
+  victim = @catalog.victim(@horizon(), @settled) else return false
+  match victim {
+    :segment(segment) => @discard(segment)
+    :incident(position) => @evict(position)
+  }
+
+  true
+}
+
+fn Archive.evict(edit self, position: Int) {
+  proved require @catalog.is_next_to_evict(position, @settled)
+
+  incident = @catalog.incidents[position]
+  @store.remove_incident(incident.opened)
+  Log.line("deleted {incident.worst.severity} incident {incidents.name(incident.opened)} for space")
+  _ = @unsaved.swap_remove(incident.opened)
+  @catalog.drop_incident(position)
 }
 
 // No fault to come can reach back past this time. It goes by run.json and not by the clock, because

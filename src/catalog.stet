@@ -119,22 +119,21 @@ fn Catalog.is_finished(self, incident: Incident, settled: Moment) -> Bool {
   incident.is_over(settled) and @usage.has_log(incident.opened)
 }
 
-// Chooses what goes next when space runs out: a segment that has expired, then the least severe
-// finished incident, and last a recent segment that no incident has. Ties go to the oldest.
-pub fn Catalog.victim(self, horizon: Moment, settled: Moment) -> Victim? {
-  // An incident that's still waiting never goes.
-  claim if result is some(:incident(position)) {
-    0 <= position < @incidents.size and @incidents[position].window.end <= settled
-  }
-
-  // None goes while a less severe one could.
-  claim if result is some(:incident(position)) {
-    every other in @incidents {
+// The incident isn't waiting, and no finished one is less severe.
+pub spec fn Catalog.is_next_to_evict(self, position: Int, settled: Moment) -> Bool {
+  0 <= position < @incidents.size
+    and @incidents[position].window.end <= settled
+    and every other in @incidents {
       if other.window.end <= settled and @usage.has_log(other.opened) {
         @incidents[position].worst.severity.rank <= other.worst.severity.rank
       }
     }
-  }
+}
+
+// Chooses what goes next when space runs out: a segment that has expired, then the least severe
+// finished incident, and last a recent segment that no incident has. Ties go to the oldest.
+pub fn Catalog.victim(self, horizon: Moment, settled: Moment) -> Victim? {
+  claim if result is some(:incident(position)) { @is_next_to_evict(position, settled) }
 
   // Even when space is short, a segment that an incident needs is pinned first.
   claim if result is some(:segment(segment)) { @is_safe_to_discard(segment) }

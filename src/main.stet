@@ -4,6 +4,7 @@
 // A rolling recorder that keeps the readings around each fault.
 import cli
 import io
+import settings
 import system
 import ./archive { Retention }
 import ./catalog
@@ -21,6 +22,9 @@ claim before catalog.Catalog.add_pins(known, position, pinned) {
   store.Store.pin(_, known.incidents[position].opened, pinned) returned _
 }
 
+// Likewise, an incident is deleted only by `evict`, whose callers prove that it's the one to go.
+claim never uses store.Store.remove_incident except [archive.Archive.evict]
+
 // Records a robot's readings, and keeps those around each fault.
 type Command =
   | record(folder: cli.File, Record)  // record the lines of standard input
@@ -28,9 +32,10 @@ type Command =
 
 data Record {
   before: Length = 60s,  // how much to keep before a fault
-  after: Length = 60s,   // how much to keep after it
+  after: Length = 60s,  // how much to keep after it
   segment: Length = 5s,  // how long each segment file is
   silence: Length = 2s,  // a longer pause between readings counts as missing time
+  max_size: ByteCount = ByteCount { bytes: 1 << 30 },  // the most disk space to use, such as 500M
 }
 
 data Listing {
@@ -45,7 +50,25 @@ type Length = Duration
   where resolution <= it <= 8760h and it.round_down(resolution) == it,
     "has to be a whole number of milliseconds, from 1ms to 8760h"
 
-fn Record.retention(self) -> Retention { Retention { before: @before, after: @after } }
+data ByteCount { bytes: Int }
+
+ByteCount is Shown {
+  fn text(self) -> Text { "{@bytes}" }
+}
+
+ByteCount is FromText {
+  misfit = "has to be a size above 0, such as 500M or 2G"
+
+  fn read(text: Str) -> ByteCount? {
+    bytes = try settings.SizeBase.binary.parse_size(text)
+    if bytes > 0 { ByteCount { bytes } } else { none }
+  }
+}
+
+fn Record.retention(self) -> Retention {
+  Retention { before: @before, after: @after, max_bytes: @max_size.bytes }
+}
+
 fn Record.pace(self) -> Pace { Pace { segment: @segment, silence: @silence } }
 
 fn run(command: Command) {

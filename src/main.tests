@@ -56,3 +56,10 @@ test "a length that's out of range is refused" {
     expect result.exit_code == 2 and result.stderr.contains("whole number of milliseconds")
   })
 }
+
+test "a size that's out of range is refused" {
+  with_robot(() => {
+    result = run_command("record box --max-size {each("0", "lots", "99999999999P")}")
+    expect result.exit_code == 2 and result.stderr.contains("has to be a size")
+  })
+}

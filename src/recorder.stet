@@ -8,6 +8,10 @@ import ./store { OpenSegment, Run }
 // A power cut loses at most about this much of the latest readings.
 const sync_interval = 1s
 
+// A segment is sealed early at this size, or at an eighth of the space allowed, so that a flood of
+// readings can still be deleted a little at a time.
+const max_segment_bytes = 16 << 20
+
 pub data Pace { segment: Duration, silence: Duration }
 
 pub type Recorder {
@@ -15,6 +19,7 @@ pub type Recorder {
   pace: Pace,
   open: OpenSegment? = none,
   next_checkpoint: Moment,
+  last_dropped: Moment? = none,  // set while readings are being dropped
 }
 
 pub fn Recorder.start(take archive: Archive, pace: Pace, now: Moment) -> Recorder {
@@ -56,21 +61,43 @@ fn Recorder.update_segment(edit self, now: Moment, readings: [u8]) {
 // segment ends just where the next starts. A silence is left out of both, and so shows as a gap.
 fn Recorder.due_end(self, open: OpenSegment, now: Moment, has_readings: Bool) -> Moment? {
   if now - open.last_reading > @pace.silence { return open.last_reading + resolution }
-  if has_readings and now - open.start >= @pace.segment { now } else { none }
+  if not has_readings or now == open.last_reading { return none }
+  is_full = open.size() >= min(max_segment_bytes, @archive.retention.max_bytes / 8)
+  if is_full or now - open.start >= @pace.segment { now } else { none }
 }
 
 fn Recorder.write(edit self, batch: Batch) {
+  // A segment that began in the millisecond of a dropped batch would claim to cover that batch.
+  if @last_dropped == batch.time { return }
+  if not @make_room(segments.max_header_bytes + batch.readings.size) { return @drop(batch.time) }
+  if @last_dropped.take() is not none { Log.line("recording again at {batch.time}") }
+
   if @open is none { @open = @archive.store.begin_segment(batch.time) }
   if edit @open is some(open) { open.add(batch) }
 }
 
-fn Recorder.seal(edit self, end: Moment) {
+fn Recorder.make_room(edit self, added_bytes: Int) -> Bool {
+  size = @open?.size() else 0
+  @archive.make_room(size, size + added_bytes)
+}
+
+// Ends the open segment before a batch that's lost, so that the loss shows as a gap.
+fn Recorder.drop(edit self, now: Moment) {
+  if @last_dropped is none { Log.line("out of space, so readings are dropped from {now}") }
+  @last_dropped = now
+  if @open is some(open) {
+    @seal(open.last_reading + resolution, is_cut: open.last_reading == now)
+  }
+}
+
+fn Recorder.seal(edit self, end: Moment, is_cut: Bool = false) {
   open = @open.take() else return
-  @archive.add_segment(@archive.store.seal(open, end))
+  @archive.add_segment(@archive.store.seal(open, end, is_cut))
   @next_checkpoint = Moment.epoch()
 }
 
 fn Recorder.checkpoint(edit self, now: Moment, is_running: Bool = true) {
   @archive.checkpoint(Run { is_running, settled: @open?.start else now })
+  _ = @make_room(0)  // Faults are saved whether or not they fit, so they may have passed the limit.
   @next_checkpoint = now + @pace.segment
 }

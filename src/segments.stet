@@ -59,6 +59,9 @@ fn header(segment_start: Moment, batch: Batch) -> Text {
   "@{batch.time.ms()} {batch.readings.size} {crc.crc32(seed, batch.readings).hex(8)}"
 }
 
+// No header is longer than this.
+pub const max_header_bytes = 64
+
 pub fn encode(segment_start: Moment, batch: Batch) -> List<u8> {
   concat([header(segment_start, batch), "\n", batch.readings])
 }

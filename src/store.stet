@@ -11,6 +11,7 @@ import file_changes
 import file_details
 import io
 import json { Json }
+import unix { FileInfo }
 import ./faults { Fault }
 import ./incidents { Incident }
 import ./segments { Batch, Segment }
@@ -75,6 +76,14 @@ pub fn Store.last_run(self) -> Run {
 
 pub fn Store.save_run(self, run: Run) { io.save(@run_file(), json.encode(run)) }
 
+// Returns none if the file system doesn't say, as ramfs doesn't.
+pub fn Store.free_bytes(self) -> Int? {
+  match FileInfo.disk_space(@top) {
+    :ok(space) => if space.total == 0 { none } else { space.available }
+    :failed(reason) => fail io.error(@top, reason)
+  }
+}
+
 pub fn Store.ring(self) -> List<Segment> { segments_in(@ring_folder()) }
 
 fn segments_in(folder: Path) -> List<Segment> {
@@ -94,6 +103,8 @@ pub fn Store.begin_segment(self, start: Moment) -> OpenSegment {
   OpenSegment { file, start, last_reading: start, synced_at: start }
 }
 
+pub fn OpenSegment.size(self) -> Size { @file.size }
+
 pub fn OpenSegment.add(edit self, batch: Batch) {
   @file.add(segments.encode(@start, batch))
   @last_reading = batch.time
@@ -105,9 +116,9 @@ pub fn OpenSegment.sync(edit self, now: Moment) {
 }
 
 // Gives an open segment its final name, once its contents are on the disk.
-pub fn Store.seal(self, take open: OpenSegment, end: Moment) -> Segment {
+pub fn Store.seal(self, take open: OpenSegment, end: Moment, is_cut: Bool) -> Segment {
   open.file.sync()
-  segment = Segment { start: open.start, end, size: open.file.size }
+  segment = Segment { start: open.start, end, size: open.size(), is_cut }
   io.rename(@open_file(segment.start), @ring_file(segment))
   segment
 }
@@ -140,6 +151,8 @@ pub fn Store.incident_folders(self) -> List<Moment> {
 }
 
 pub fn Store.has_incident(self, opened: Moment) -> Bool { io.exists(@fault_log(opened)) }
+
+pub fn Store.fault_log_size(self, opened: Moment) -> Size { io.open(@fault_log(opened)).size() }
 
 // Visits an incident's faults. A crash can tear the line of a fault that wasn't yet recorded, so a
 // line that can't be read is reported and passed over.
@@ -201,4 +214,10 @@ pub fn Store.pin(self, opened: Moment, wanted: [Segment]) {
   }
 
   io.sync(@folder_of(opened))
+}
+
+// The log goes first, so that a crash can't leave an incident that has lost some of its segments.
+pub fn Store.remove_incident(self, opened: Moment) {
+  io.remove(@fault_log(opened))
+  io.remove_tree(@folder_of(opened))
 }

@@ -1,0 +1,99 @@
+// What goes when space runs out.
+import server/scenarios { HostProcess, main_host, run_command, wait }
+import ./scene { count_faults, incident_folders, numbers, readings_in, send_fault, send_readings }
+import ./scene { start_recorder, stop, with_robot }
+
+with scenarios
+
+// Each incident takes seven blocks of 4K: five segments, a log and a folder. The ring takes four.
+fn record_incident(recorder: HostProcess, report: Str) {
+  send_readings(recorder, 0, 10)
+  send_fault(recorder, report)
+  send_readings(recorder, 10, 20)
+}
+
+fn kept_messages() -> Text {
+  run_command("list box").stdout
+    .lines()
+    .filter(line => not line.starts_with(" "))
+    .filter_map(line => line.words().last())
+    .join(" ")
+}
+
+fn set_free_bytes(bytes: Int) {
+  main_host().edit_disk(disk => { disk.free_bytes = bytes })
+}
+
+test "the least severe finished incident goes first, and the older of two" {
+  with_robot(() => {
+    recorder = start_recorder("--max-size 104K")
+    for report in ["critical a", "warning b", "warning c"] { record_incident(recorder, report) }
+    expect kept_messages() == "a b c"
+    record_incident(recorder, "info d")
+    expect kept_messages() == "a c d"
+    record_incident(recorder, "error e")
+    expect kept_messages() == "a c e"
+    record_incident(recorder, "error f")
+    expect kept_messages() == "a e f"
+    expect not run_command("list box").stdout.contains("missing")
+  })
+}
+
+test "a smaller limit applies as soon as the recorder starts" {
+  with_robot(() => {
+    recorder = start_recorder()
+    for report in ["error a", "info b", "critical c"] { record_incident(recorder, report) }
+    stop(recorder)
+    stop(start_recorder("--max-size 72K"))
+    expect kept_messages() == "a c"
+  })
+}
+
+test "a disk that's nearly full counts like the limit" {
+  with_robot(() => {
+    recorder = start_recorder()
+    record_incident(recorder, "error a")
+    record_incident(recorder, "info {"large ".repeat(4000)} b")
+    set_free_bytes((4 << 20) - 30_000)
+    wait(3s)
+    expect recorder.stderr().contains("deleted info incident")
+    expect kept_messages() == "a"
+  })
+}
+
+test "a waiting incident keeps what it has, and says which readings didn't fit" {
+  with_robot(() => {
+    recorder = start_recorder("--max-size 24K")
+    send_readings(recorder, 0, 10)
+    send_fault(recorder, "info slip")
+    send_readings(recorder, 10, 13)
+    expect incident_folders().map(folder => readings_in(folder)) == [numbers(4, 12)]
+    expect recorder.stderr().contains("readings are dropped from 2027-03-01T09:00:12.101Z")
+    expect count_faults("slip") == 1
+
+    wait(2s)
+    missing = "missing  2027-03-01T09:00:12.101Z to 2027-03-01T09:00:14.101Z  2s\n"
+    expect run_command("list box").stdout.ends_with(missing)
+    send_readings(recorder, 13, 20)
+    expect recorder.stderr().contains("recording again")
+  })
+}
+
+test "with too little room for the whole ring, the newest readings stay" {
+  with_robot(() => {
+    recorder = start_recorder("--max-size 8K")
+    send_readings(recorder, 0, 20)
+    stop(recorder)
+    expect readings_in("box/ring") == numbers(16, 20)
+  })
+}
+
+test "a reading that could never fit doesn't cost an incident" {
+  with_robot(() => {
+    recorder = start_recorder("--max-size 48K")
+    record_incident(recorder, "info a")
+    recorder.type_text("{"x".repeat(50_000)}\n")
+    wait(1s)
+    expect recorder.stderr().contains("readings are dropped") and kept_messages() == "a"
+  })
+}
