@@ -1,4 +1,5 @@
 // The sealed segments and the incidents. This keeps the folder in step with the catalog.
+import io
 import system
 import ./catalog { Catalog }
 import ./faults { Fault, Report }
@@ -20,15 +21,16 @@ pub type Archive {
   saved_run: Run,  // what run.json says
   // Every reading from before this time is in a sealed segment.
   settled: Moment,
+  stranded: List<Segment>,  // interrupted segments, which the next checkpoint seals
   // Faults that are in the catalog and not yet on the disk, by when their incident was opened.
   unsaved: Map<Moment, List<Fault>> = Map(),
+  // Whether the disk was too full for the last checkpoint.
+  pub readonly is_behind: Bool = false,
 }
 
 // Picks up where the last run left off, however that ended.
 pub fn Archive.load(take store: Store, retention: Retention) -> Archive {
   store.tidy()
-  for start in store.unsealed() { _ = store.salvage(start) }
-
   var catalog = Catalog.new()
   for segment in store.ring() { catalog.add_segment(segment) }
   for opened in store.incident_folders() {
@@ -37,13 +39,14 @@ pub fn Archive.load(take store: Store, retention: Retention) -> Archive {
   }
 
   saved_run = store.last_run()
-  Archive { store, retention, catalog, saved_run, settled: saved_run.settled }
+  stranded = store.find_stranded()
+  Archive { store, retention, catalog, saved_run, settled: saved_run.settled, stranded }
 }
 
 // The last time that a recorder is known to have been alive.
 pub fn Archive.latest_time(self) -> Moment {
   var latest = @saved_run.settled
-  for segment in @catalog.ring { latest = max(latest, segment.end) }
+  for segment in @catalog.ring + @stranded { latest = max(latest, segment.end) }
   for incident in @catalog.incidents { latest = max(latest, incident.latest) }
   latest
 }
@@ -80,15 +83,41 @@ pub fn Archive.has_unsaved_faults(self) -> Bool { not @unsaved.is_empty() }
 
 pub fn Archive.add_segment(edit self, segment: Segment) { @catalog.add_segment(segment) }
 
+// Takes over a segment that the disk had no room for. A quota or a lack of inodes doesn't show in
+// the free space, so `make_room` can't be relied on to delete anything.
+pub fn Archive.note_failed_write(edit self) {
+  @stranded = @store.find_stranded()
+  _ = @delete_victim()
+}
+
 // Saves the faults and pins their segments, then records how far the run has got, and only then
 // deletes.
 pub fn Archive.checkpoint(edit self, run: Run) {
   @settled = run.settled
-  @save(run)
+  @is_behind = not @save_or_give_up(run)
   while @catalog.expired_segment(@horizon()) is some(segment) { @discard(segment) }
 }
 
+// Returns false if the disk is still full when nothing is left to delete.
+fn Archive.save_or_give_up(edit self, run: Run) -> Bool {
+  loop {
+    @save(run) catch io.Error { reason: :full, .. } {
+      if @delete_victim() { continue }
+      return false
+    }
+
+    return true
+  }
+}
+
+// If this fails partway, the next call carries on from there.
 fn Archive.save(edit self, run: Run) {
+  while @stranded.first() is some(segment) {
+    @store.seal_stranded(segment)
+    @catalog.add_segment(segment)
+    _ = @stranded.remove(0)
+  }
+
   for position in 0..@catalog.incidents.size {
     @save_faults(@catalog.incidents[position].opened)
     @pin(position)

@@ -1,4 +1,6 @@
 // Writes readings to the open segment, and hands sealed segments and faults to the archive.
+import error
+import io
 import ./archive { Archive }
 import ./faults
 import ./segments { Batch }
@@ -34,13 +36,23 @@ pub fn Recorder.start(take archive: Archive, pace: Pace, now: Moment) -> Recorde
 // Takes the readings that have just arrived, which may be none, and does whatever is due.
 pub fn Recorder.step(edit self, now: Moment, readings: [u8]) {
   for report in faults.reports_in(readings) { _ = @archive.add_fault(now, report) }
-  @update_segment(now, readings)
-  if now >= @next_checkpoint or @archive.has_unsaved_faults() { @checkpoint(now) }
+  @update_segment(now, readings) catch io.Error { reason: :full, .. } { @abandon_segment(now) }
+  if now >= @next_checkpoint or @archive.has_unsaved_faults() or @archive.is_behind {
+    @checkpoint(now)
+  }
 }
 
 pub fn Recorder.stop(edit self, now: Moment) {
-  if @open is some(open) { @seal(open.last_reading + resolution) }
+  if @open is some(open) {
+    @seal(open.last_reading + resolution) catch io.Error { reason: :full, .. } {
+      @abandon_segment(now)
+    }
+  }
+
   @checkpoint(now, is_running: false)
+  if @archive.is_behind {
+    fail error.other("the disk is full, so the latest work wasn't saved")
+  }
 }
 
 fn Recorder.update_segment(edit self, now: Moment, readings: [u8]) {
@@ -69,11 +81,13 @@ fn Recorder.due_end(self, open: OpenSegment, now: Moment, has_readings: Bool) ->
 fn Recorder.write(edit self, batch: Batch) {
   // A segment that began in the millisecond of a dropped batch would claim to cover that batch.
   if @last_dropped == batch.time { return }
-  if not @make_room(segments.max_header_bytes + batch.readings.size) { return @drop(batch.time) }
-  if @last_dropped.take() is not none { Log.line("recording again at {batch.time}") }
+  if @archive.is_behind or not @make_room(segments.max_header_bytes + batch.readings.size) {
+    return @drop(batch.time)
+  }
 
   if @open is none { @open = @archive.store.begin_segment(batch.time) }
   if edit @open is some(open) { open.add(batch) }
+  if @last_dropped.take() is not none { Log.line("recording again at {batch.time}") }
 }
 
 fn Recorder.make_room(edit self, added_bytes: Int) -> Bool {
@@ -83,11 +97,23 @@ fn Recorder.make_room(edit self, added_bytes: Int) -> Bool {
 
 // Ends the open segment before a batch that's lost, so that the loss shows as a gap.
 fn Recorder.drop(edit self, now: Moment) {
-  if @last_dropped is none { Log.line("out of space, so readings are dropped from {now}") }
-  @last_dropped = now
+  @note_dropped(now)
   if @open is some(open) {
     @seal(open.last_reading + resolution, is_cut: open.last_reading == now)
   }
+}
+
+// After a failed write, only the file can say what it has, just as after a crash.
+fn Recorder.abandon_segment(edit self, now: Moment) {
+  @note_dropped(now)
+  @open = none
+  @archive.note_failed_write()
+  @next_checkpoint = now
+}
+
+fn Recorder.note_dropped(edit self, now: Moment) {
+  if @last_dropped is none { Log.line("out of space, so readings are dropped from {now}") }
+  @last_dropped = now
 }
 
 fn Recorder.seal(edit self, end: Moment, is_cut: Bool = false) {

@@ -1,5 +1,5 @@
 // What goes when space runs out.
-import server/scenarios { HostProcess, main_host, run_command, wait }
+import server/scenarios { HostProcess, kill, main_host, run_command, set_disk_fault, wait }
 import ./scene { count_faults, incident_folders, numbers, readings_in, send_fault, send_readings }
 import ./scene { start_recorder, stop, with_robot }
 
@@ -95,5 +95,59 @@ test "a reading that could never fit doesn't cost an incident" {
     recorder.type_text("{"x".repeat(50_000)}\n")
     wait(1s)
     expect recorder.stderr().contains("readings are dropped") and kept_messages() == "a"
+  })
+}
+
+test "a fault that comes while the disk is full keeps its segments, and is saved later" {
+  with_robot(() => {
+    recorder = start_recorder()
+    send_readings(recorder, 0, 9)
+    set_disk_fault(:full)
+    send_fault(recorder, "critical stall")
+    send_readings(recorder, 9, 30)
+    expect not recorder.stderr().contains("recorded")
+
+    set_disk_fault(:ok)
+    send_readings(recorder, 30, 50)
+    expect incident_folders().map(folder => readings_in(folder)) == [numbers(2, 9)]
+    expect count_faults("stall") == 1 and readings_in("box/ring").has(49)
+    missing = "missing  2027-03-01T09:00:08.102Z to 2027-03-01T09:00:13.101Z  4.999s\n"
+    expect run_command("list box").stdout.ends_with(missing)
+  })
+}
+
+test "a restart on a full disk holds on to the crash until there's room" {
+  with_robot(() => {
+    send_readings(start_recorder(), 0, 10)
+    kill()
+    set_disk_fault(:full)
+    wait(1m)
+    recorder = start_recorder()
+    send_readings(recorder, 100, 110)
+    set_disk_fault(:ok)
+    send_readings(recorder, 110, 130)
+    expect incident_folders().map(folder => readings_in(folder)) == [numbers(2, 10)]
+    expect count_faults("unclean stop") == 1
+  })
+}
+
+test "a stop that can't be saved is an error" {
+  with_robot(() => {
+    recorder = start_recorder()
+    set_disk_fault(:full)
+    recorder.close_input()
+    expect recorder.wait_for_exit(5s) == 1 and recorder.stderr().contains("the disk is full")
+  })
+}
+
+test "a failing disk ends the run, and the next one records that as a crash" {
+  with_robot(() => {
+    recorder = start_recorder()
+    send_readings(recorder, 0, 4)
+    set_disk_fault(:error)
+    expect recorder.wait_for_exit(5s) == 1
+    set_disk_fault(:ok)
+    stop(start_recorder())
+    expect count_faults("unclean stop") == 1
   })
 }

@@ -123,21 +123,24 @@ pub fn Store.seal(self, take open: OpenSegment, end: Moment, is_cut: Bool) -> Se
   segment
 }
 
-// Returns the starts of the segments that were begun and not sealed.
-pub fn Store.unsealed(self) -> List<Moment> {
-  io.list_names(@ring_folder()).filter_map(name => segments.start_from_open_name(name))
-}
-
-// Seals what's intact of a segment whose writing was interrupted. Returns none if nothing is.
-pub fn Store.salvage(self, start: Moment) -> Segment? {
-  segment = segments.salvage(start, io.read(@open_file(start))) else {
-    io.remove(@open_file(start))
-    return none
+// Finds the segments whose writing was interrupted, and returns what's intact of each. It removes
+// any that has nothing intact. It needs no space on the disk.
+pub fn Store.find_stranded(self) -> List<Segment> {
+  var found = List<Segment>()
+  for name in io.list_names(@ring_folder()) {
+    start = segments.start_from_open_name(name) else continue
+    match segments.salvage(start, io.read(@open_file(start))) {
+      some(segment) => found.push(segment)
+      none => io.remove(@open_file(start))
+    }
   }
 
-  io.open_to_write(@open_file(start), create: false).resize(segment.size)
-  io.rename(@open_file(start), @ring_file(segment))
-  segment
+  found
+}
+
+pub fn Store.seal_stranded(self, segment: Segment) {
+  io.open_to_write(@open_file(segment.start), create: false).resize(segment.size)
+  io.rename(@open_file(segment.start), @ring_file(segment))
 }
 
 // This isn't synced. If a power cut brings the segment back, it's only removed again.
