@@ -59,24 +59,44 @@ pub fn Archive.note_restart(edit self, now: Moment) {
   is_recorded = @catalog.incidents.any(incident => incident.latest_crash == died)
   if @saved_run.is_running and not is_recorded {
     report = Report { severity: :error, message: "unclean stop; the recorder restarted at {now}" }
-    _ = @add_fault(died, report, is_crash: true)
+    @add_fault(Fault { ..@fault_at(died, report), is_crash: true })
   }
 }
 
-// The fault protects its segments at once, and is saved at the next checkpoint. Returns when its
-// incident was opened.
-pub fn Archive.add_fault(
-  edit self,
-  time: Moment,
-  report: Report,
-  is_crash: Bool = false,
-) -> Moment {
+// The faults protect their segments at once, and are saved at the next checkpoint.
+pub fn Archive.add_faults(edit self, now: Moment, reports: [Report]) {
+  if reports.is_empty() { return }
+  @forget_removed()
+  for report in reports { @add_fault(@fault_at(now, report)) }
+}
+
+fn Archive.fault_at(self, time: Moment, report: Report) -> Fault {
   window = Span { start: time - @retention.before, end: time + @retention.after }
-  fault = Fault { time, severity: report.severity, message: report.message, window, is_crash }
+  Fault { time, severity: report.severity, message: report.message, window }
+}
+
+fn Archive.add_fault(edit self, fault: Fault) {
   position = @catalog.add_fault(fault)
-  opened = @catalog.incidents[position].opened
-  @unsaved.get_or_insert(opened, []).push(fault)
-  opened
+  @unsaved.get_or_insert(@catalog.incidents[position].opened, []).push(fault)
+}
+
+// Engineers take incidents away while the recorder runs. One that's gone mustn't count as taking
+// space, or as having pinned the segments that a new fault needs.
+fn Archive.forget_removed(edit self) {
+  in_ring = Set.of(@store.ring())
+  for segment in @catalog.ring.filter(known => not in_ring.has(known)) {
+    @catalog.drop_segment(segment)
+  }
+
+  var homeless = List<Fault>()
+  for position in reverse 0..@catalog.incidents.size {
+    opened = @catalog.incidents[position].opened
+    if not @catalog.usage.has_log(opened) or @store.has_incident(opened) { continue }
+    @catalog.drop_incident(position)
+    homeless = (@unsaved.swap_remove(opened) else []) + homeless
+  }
+
+  for fault in homeless { @add_fault(fault) }
 }
 
 pub fn Archive.has_unsaved_faults(self) -> Bool { not @unsaved.is_empty() }
@@ -94,6 +114,7 @@ pub fn Archive.note_failed_write(edit self) {
 // deletes.
 pub fn Archive.checkpoint(edit self, run: Run) {
   @settled = run.settled
+  @forget_removed()
   @is_behind = not @save_or_give_up(run)
   while @catalog.expired_segment(@horizon()) is some(segment) { @discard(segment) }
 }

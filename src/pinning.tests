@@ -1,7 +1,7 @@
 // Faults, and the segments that they pin.
 import server/scenarios { read_file, wait, write_file }
 import ./scene { incident_folders, numbers, readings_in, send_fault, send_readings }
-import ./scene { start_recorder, stop, with_robot }
+import ./scene { count_faults, names_in, remove, start_recorder, stop, with_robot }
 
 with scenarios
 
@@ -53,5 +53,31 @@ test "an incident whose faults can't be read is left alone, and recording goes o
     stop(recorder)
     expect recorder.stderr().contains("no readable fault")
     expect incident_folders().size == 1 and readings_in("box/ring") == [0, 1]
+  })
+}
+
+test "a fault just after an incident was removed by hand pins its segments again" {
+  with_robot(() => {
+    recorder = start_recorder()
+    send_readings(recorder, 0, 10)
+    send_fault(recorder, "info first")
+    send_readings(recorder, 10, each(11, 16))
+    remove(incident_folders()[0])
+    before = readings_in("box/ring")
+    send_fault(recorder, "info second")
+    send_readings(recorder, 100, 120)
+    expect count_faults("first") == 0 and count_faults("second") == 1
+    expect before.last_items(6).all(number => readings_in(incident_folders()[0]).has(number))
+  })
+}
+
+test "a segment that was removed from the ring by hand doesn't stop the others being pinned" {
+  with_robot(() => {
+    recorder = start_recorder()
+    send_readings(recorder, 0, 6)
+    remove("box/ring/{names_in("box/ring")[1]}")
+    send_fault(recorder, "info slip")
+    send_readings(recorder, 6, 20)
+    expect incident_folders().map(folder => readings_in(folder)) == [[0, 1, 4, 5, 6, 7, 8, 9]]
   })
 }

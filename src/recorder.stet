@@ -35,7 +35,7 @@ pub fn Recorder.start(take archive: Archive, pace: Pace, now: Moment) -> Recorde
 
 // Takes the readings that have just arrived, which may be none, and does whatever is due.
 pub fn Recorder.step(edit self, now: Moment, readings: [u8]) {
-  for report in faults.reports_in(readings) { _ = @archive.add_fault(now, report) }
+  @archive.add_faults(now, faults.reports_in(readings))
   @update_segment(now, readings) catch io.Error { reason: :full, .. } { @abandon_segment(now) }
   if now >= @next_checkpoint or @archive.has_unsaved_faults() or @archive.is_behind {
     @checkpoint(now)

@@ -151,3 +151,13 @@ test "a failing disk ends the run, and the next one records that as a crash" {
     expect count_faults("unclean stop") == 1
   })
 }
+
+test "removing an incident by hand makes room" {
+  with_robot(() => {
+    recorder = start_recorder("--max-size 104K")
+    for report in ["critical a", "warning b", "warning c"] { record_incident(recorder, report) }
+    scene.remove(incident_folders()[0])
+    record_incident(recorder, "info d")
+    expect kept_messages() == "b c d"
+  })
+}
