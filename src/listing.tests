@@ -1,4 +1,4 @@
-// What `list` says about each incident.
+// What `list` and `export` say about each incident.
 import json
 import server/scenarios { CommandResult, kill, run_command, wait, write_file }
 import ./scene { incident_folders, names_in, remove, send_fault, send_readings, start_recorder }
@@ -102,5 +102,43 @@ test "a folder that no recorder has used is an error, and one with no incidents 
     expect run_command("list box").exit_code == 1
     stop(start_recorder())
     expect run_command("list box") == CommandResult {}
+  })
+}
+
+test "export prints the faults, just the readings in the window, and the coverage" {
+  with_robot(() => {
+    recorder = start_recorder()
+    send_readings(recorder, 0, 7)
+    recorder.type_text("FAULT warning slip\n\nr 7\n")
+    wait(1s)
+    send_readings(recorder, 8, 9)
+    wait(20s)
+    result = run_command("export box 20270301T090007.101Z")
+    expect result.stdout.replace("2027-03-01T09:00:", "").trim_end() == """
+      # 07.101Z FAULT warning slip
+      01.101Z r 1
+      02.101Z r 2
+      03.101Z r 3
+      04.101Z r 4
+      05.101Z r 5
+      06.101Z r 6
+      07.101Z FAULT warning slip
+      07.101Z\u{20}
+      07.101Z r 7
+      08.101Z r 8
+      # 20270301T090007.101Z  warning  finished  1 fault  slip
+      #   window   01.101Z to 11.101Z  10s
+      #   covered  01.101Z to 08.102Z  7.001s
+      #   missing  08.102Z to 11.101Z  2.999s
+      """
+  })
+}
+
+test "exporting an incident that isn't there is an error" {
+  with_robot(() => {
+    record_one_incident()
+    name = each("20270301T090007.101Z", "../ring")
+    expect run_command("export box {name}")
+      == CommandResult { exit_code: 1, stderr: "moments: there's no incident named {name}\n" }
   })
 }

@@ -1,5 +1,6 @@
 // moments record FOLDER
 // moments list FOLDER
+// moments export FOLDER INCIDENT
 //
 // A rolling recorder that keeps the readings around each fault.
 import cli
@@ -27,8 +28,9 @@ claim never uses store.Store.remove_incident except [archive.Archive.evict]
 
 // Records a robot's readings, and keeps those around each fault.
 type Command =
-  | record(folder: cli.File, Record)  // record the lines of standard input
-  | list(folder: cli.File, Listing)   // list the incidents, and the times that each has and lacks
+  | record(folder: cli.File, Record)          // record the lines of standard input
+  | list(folder: cli.File, Listing)           // list the incidents and their coverage
+  | export(folder: cli.File, incident: Text)  // print an incident's faults and readings
 
 data Record {
   before: Length = 60s,  // how much to keep before a fault
@@ -75,6 +77,7 @@ fn run(command: Command) {
   match command {
     :record(folder, options) => daemon.record(folder.path(), options.retention(), options.pace())
     :list(folder, options) => report.list(folder.path(), as_json: options.json)
+    :export(folder, incident) => report.export(folder.path(), incident)
   }
 }
 

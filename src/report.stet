@@ -1,10 +1,12 @@
 // Describes the incidents in a folder. It takes no lock, so it works beside a running recorder.
+import error
+import io
 import json { Json }
 import printf
 import ./coverage { Coverage }
 import ./faults { Severity }
 import ./incidents { Incident }
-import ./segments { Segment }
+import ./segments { Batch, Segment }
 import ./spans { Span }
 import ./store { Store }
 
@@ -38,10 +40,16 @@ fn Snapshot.segments_of(self, incident: Incident) -> List<Segment> {
   all.sorted_by(segment => segment.start)
 }
 
-// Reads every segment, so that the coverage is that of the bytes on the disk.
-fn Snapshot.summary(self, incident: Incident) -> Summary {
-  present = @segments_of(incident)
-    .filter_map(segment => segment.verified(try @store.read_segment(incident.opened, segment)))
+// Reads every segment and passes on its contents, so that the coverage is that of the bytes on the
+// disk, and of those that the caller saw.
+fn Snapshot.summary<E>(self, incident: Incident, visit: fn(Segment, [u8]) fails E) -> Summary {
+  var present = List<Span>()
+  for segment in @segments_of(incident) {
+    contents = @store.read_segment(incident.opened, segment) else continue
+    visit(segment, contents)
+    if segment.verified(contents) is some(span) { present.push(span) }
+  }
+
   Summary {
     name: incidents.name(incident.opened),
     state: if incident.is_over(@settled) { :finished } else { :waiting },
@@ -73,10 +81,47 @@ fn span_line(label: Str, span: Span) -> Text {
 pub fn list(top: Path, as_json: Bool) {
   snapshot = Snapshot.of(top)
   for opened in snapshot.store.incident_folders() {
-    summary = snapshot.summary(snapshot.store.read_incident(opened) else continue)
+    incident = snapshot.store.read_incident(opened) else continue
+    summary = snapshot.summary(incident, (_, _) => {})
 
     // It may have been deleted while its segments were being read.
     if not snapshot.store.has_incident(opened) { continue }
     Console.print(if as_json { json.encode(summary) } else { summary.lines().join("\n") })
   }
+}
+
+// Prints an incident's faults, then the readings in its window, and last what `list` says of it.
+pub fn export(top: Path, name: Str) {
+  snapshot = Snapshot.of(top)
+  opened = incidents.opened_from_name(name) else fail no_incident(name)
+  incident = snapshot.store.read_incident(opened) else fail no_incident(name)
+  io.with_stdout(add => {
+    snapshot.store.each_fault(opened, fault => {
+      message = printf.replace_control_chars(fault.message)
+      add("# {fault.time} FAULT {fault.severity.name} {message}\n")
+    })
+
+    summary = snapshot.summary(incident, (segment, contents) => {
+      _ = segments.read_batches(segment.start, contents, batch => {
+        if incident.window.has(batch.time) { add(stamped(batch)) }
+      })
+    })
+
+    for line in summary.lines() { add("# {line}\n") }
+  })
+}
+
+fn no_incident(name: Str) -> error.Error { error.other("there's no incident named {name}") }
+
+// Puts the time in front of each reading.
+fn stamped(batch: Batch) -> List<u8> {
+  stamp = "{batch.time} "
+  var out = List<u8>()
+  for reading in (batch.readings.strip_suffix("\n") else batch.readings).split('\n') {
+    out.extend(stamp)
+    out.extend(reading)
+    out.push('\n')
+  }
+
+  out
 }
