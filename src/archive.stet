@@ -59,15 +59,18 @@ pub fn Archive.note_restart(edit self, now: Moment) {
   is_recorded = @catalog.incidents.any(incident => incident.latest_crash == died)
   if @saved_run.is_running and not is_recorded {
     report = Report { severity: :error, message: "unclean stop; the recorder restarted at {now}" }
-    @add_fault(Fault { ..@fault_at(died, report), is_crash: true })
+    _ = @add_fault(Fault { ..@fault_at(died, report), is_crash: true })
   }
 }
 
-// The faults protect their segments at once, and are saved at the next checkpoint.
-pub fn Archive.add_faults(edit self, now: Moment, reports: [Report]) {
-  if reports.is_empty() { return }
+// The faults protect their segments at once, and are saved at the next checkpoint. They all have
+// the same window, and so the same incident. Returns when that was opened.
+pub fn Archive.add_faults(edit self, now: Moment, reports: [Report]) -> Moment? {
+  if reports.is_empty() { return none }
   @forget_removed()
-  for report in reports { @add_fault(@fault_at(now, report)) }
+  var opened: Moment? = none
+  for report in reports { opened = @add_fault(@fault_at(now, report)) }
+  opened
 }
 
 fn Archive.fault_at(self, time: Moment, report: Report) -> Fault {
@@ -75,9 +78,11 @@ fn Archive.fault_at(self, time: Moment, report: Report) -> Fault {
   Fault { time, severity: report.severity, message: report.message, window }
 }
 
-fn Archive.add_fault(edit self, fault: Fault) {
+fn Archive.add_fault(edit self, fault: Fault) -> Moment {
   position = @catalog.add_fault(fault)
-  @unsaved.get_or_insert(@catalog.incidents[position].opened, []).push(fault)
+  opened = @catalog.incidents[position].opened
+  @unsaved.get_or_insert(opened, []).push(fault)
+  opened
 }
 
 // Engineers take incidents away while the recorder runs. One that's gone mustn't count as taking
@@ -96,7 +101,7 @@ fn Archive.forget_removed(edit self) {
     homeless = (@unsaved.swap_remove(opened) else []) + homeless
   }
 
-  for fault in homeless { @add_fault(fault) }
+  for fault in homeless { _ = @add_fault(fault) }
 }
 
 pub fn Archive.has_unsaved_faults(self) -> Bool { not @unsaved.is_empty() }

@@ -4,6 +4,7 @@ import io
 import sockets
 import tasks
 import ./archive { Archive, Retention }
+import ./control { Control }
 import ./lines { Splitter }
 import ./recorder { Pace, Recorder }
 import ./spans { resolution }
@@ -26,15 +27,26 @@ pub fn record(top: Path, retention: Retention, pace: Pace) {
     archive = Archive.load(store, retention)
     timeline = Timeline.start(archive.latest_time() + resolution)
     var recorder = Recorder.start(archive, pace, timeline.now())
-    feed(edit recorder, timeline, signals)
+    var control = Control.listen(top)
+    feed(edit recorder, edit control, timeline, signals)
     recorder.stop(timeline.now())
+    control.finish()
   })
 }
 
-fn feed(edit recorder: Recorder, timeline: Timeline, signals: sockets.SignalQueue) {
+fn feed(
+  edit recorder: Recorder,
+  edit control: Control,
+  timeline: Timeline,
+  signals: sockets.SignalQueue,
+) {
   var splitter = Splitter.new()
   loop {
-    (input, signal) = tasks.race(() => Stdin.read(max_read_bytes), () => signals.next(wait: tick))
+    (_, input, signal) = tasks.race(
+      () => control.wait(),
+      () => Stdin.read(max_read_bytes),
+      () => signals.next(wait: tick),
+    )
     readings = match input {
       :ok(piece) => splitter.add(piece)
       :closed | :timed_out | :canceled => []
@@ -42,9 +54,10 @@ fn feed(edit recorder: Recorder, timeline: Timeline, signals: sockets.SignalQueu
       :malformed => fail error.other("can't read the input")
     }
 
-    recorder.step(timeline.now(), readings)
+    saved_in = recorder.step(timeline.now(), readings, control.take_reports())
+    control.answer(saved_in)
     if input is :closed or signal is not none { break }
   }
 
-  recorder.step(timeline.now(), splitter.finish())
+  _ = recorder.step(timeline.now(), splitter.finish())
 }

@@ -1,4 +1,5 @@
 // moments record FOLDER
+// moments fault FOLDER SEVERITY MESSAGE
 // moments list FOLDER
 // moments export FOLDER INCIDENT
 //
@@ -9,7 +10,9 @@ import settings
 import system
 import ./archive { Retention }
 import ./catalog
+import ./control
 import ./daemon
+import ./faults { Report, Severity }
 import ./recorder { Pace }
 import ./report
 import ./spans { resolution }
@@ -28,8 +31,9 @@ claim never uses store.Store.remove_incident except [archive.Archive.evict]
 
 // Records a robot's readings, and keeps those around each fault.
 type Command =
-  | record(folder: cli.File, Record)          // record the lines of standard input
-  | list(folder: cli.File, Listing)           // list the incidents and their coverage
+  | record(folder: cli.File, Record)  // record the lines of standard input
+  | fault(folder: cli.File, severity: Severity, message: cli.AnyText)  // report a fault
+  | list(folder: cli.File, Listing)  // list the incidents and their coverage
   | export(folder: cli.File, incident: Text)  // print an incident's faults and readings
 
 data Record {
@@ -76,6 +80,9 @@ fn Record.pace(self) -> Pace { Pace { segment: @segment, silence: @silence } }
 fn run(command: Command) {
   match command {
     :record(folder, options) => daemon.record(folder.path(), options.retention(), options.pace())
+    :fault(folder, severity, message) => {
+      Console.print(control.send(folder.path(), Report { severity, message: message.text() }))
+    }
     :list(folder, options) => report.list(folder.path(), as_json: options.json)
     :export(folder, incident) => report.export(folder.path(), incident)
   }

@@ -2,7 +2,7 @@
 import error
 import io
 import ./archive { Archive }
-import ./faults
+import ./faults { Report }
 import ./segments { Batch }
 import ./spans { resolution }
 import ./store { OpenSegment, Run }
@@ -33,13 +33,16 @@ pub fn Recorder.start(take archive: Archive, pace: Pace, now: Moment) -> Recorde
   recorder
 }
 
-// Takes the readings that have just arrived, which may be none, and does whatever is due.
-pub fn Recorder.step(edit self, now: Moment, readings: [u8]) {
-  @archive.add_faults(now, faults.reports_in(readings))
+// Takes the readings and the reports that have just arrived, which may be none, and does whatever
+// is due. If there were faults and they've been saved, returns when their incident was opened.
+pub fn Recorder.step(edit self, now: Moment, readings: [u8], reports: [Report] = []) -> Moment? {
+  opened = @archive.add_faults(now, faults.reports_in(readings) + reports)
   @update_segment(now, readings) catch io.Error { reason: :full, .. } { @abandon_segment(now) }
   if now >= @next_checkpoint or @archive.has_unsaved_faults() or @archive.is_behind {
     @checkpoint(now)
   }
+
+  if @archive.has_unsaved_faults() { none } else { opened }
 }
 
 pub fn Recorder.stop(edit self, now: Moment) {

@@ -1,6 +1,7 @@
 // The recorder's folder. This is the only module that touches files.
 //
 //     run.json                             how far the latest run got
+//     socket                               where faults are reported (see control.stet)
 //     ring/START.open                      the segment that's being written
 //     ring/START-END-SIZE.seg              the recent segments
 //     incidents/NAME/faults.jsonl          an incident's faults, one to a line
