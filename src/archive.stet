@@ -18,7 +18,7 @@ pub type Archive {
   pub readonly store: Store,
   pub readonly retention: Retention,
   catalog: Catalog,
-  saved_run: Run,  // what run.json says
+  pub readonly saved_run: Run,  // what run.json says
   // Every reading from before this time is in a sealed segment.
   settled: Moment,
   stranded: List<Segment>,  // interrupted segments, which the next checkpoint seals
@@ -67,9 +67,13 @@ pub fn Archive.note_restart(edit self, now: Moment) {
 // the same window, and so the same incident. Returns when that was opened.
 pub fn Archive.add_faults(edit self, now: Moment, reports: [Report]) -> Moment? {
   if reports.is_empty() { return none }
+  system_date = Clock.now()
   @forget_removed()
   var opened: Moment? = none
-  for report in reports { opened = @add_fault(@fault_at(now, report)) }
+  for report in reports {
+    opened = @add_fault(Fault { ..@fault_at(now, report), system_date })
+  }
+
   opened
 }
 

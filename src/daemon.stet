@@ -7,9 +7,7 @@ import ./archive { Archive, Retention }
 import ./control { Control }
 import ./lines { Splitter }
 import ./recorder { Pace, Recorder }
-import ./spans { resolution }
 import ./store { Store }
-import ./timeline { Timeline }
 
 // How often the recorder looks for work while no readings arrive.
 const tick = 250ms
@@ -24,22 +22,15 @@ pub fn record(top: Path, retention: Retention, pace: Pace) {
 
   // The signals are queued, and don't cancel anything, so that no write is left half done.
   sockets.receive_signals([:term, :int, :hup], signals => {
-    archive = Archive.load(store, retention)
-    timeline = Timeline.start(archive.latest_time() + resolution)
-    var recorder = Recorder.start(archive, pace, timeline.now())
+    var recorder = Recorder.start(Archive.load(store, retention), pace)
     var control = Control.listen(top)
-    feed(edit recorder, edit control, timeline, signals)
-    recorder.stop(timeline.now())
+    feed(edit recorder, edit control, signals)
+    recorder.stop()
     control.finish()
   })
 }
 
-fn feed(
-  edit recorder: Recorder,
-  edit control: Control,
-  timeline: Timeline,
-  signals: sockets.SignalQueue,
-) {
+fn feed(edit recorder: Recorder, edit control: Control, signals: sockets.SignalQueue) {
   var splitter = Splitter.new()
   loop {
     (_, input, signal) = tasks.race(
@@ -54,10 +45,10 @@ fn feed(
       :malformed => fail error.other("can't read the input")
     }
 
-    saved_in = recorder.step(timeline.now(), readings, control.take_reports())
+    saved_in = recorder.step(readings, control.take_reports())
     control.answer(saved_in)
     if input is :closed or signal is not none { break }
   }
 
-  _ = recorder.step(timeline.now(), splitter.finish())
+  _ = recorder.step(splitter.finish())
 }

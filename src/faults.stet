@@ -17,7 +17,8 @@ pub data Fault {
   message: Text,
   // This is saved with the fault, because a later run may have other settings.
   window: Span,
-  is_crash: Bool = false,  // whether it stands for an unclean stop of the recorder itself
+  system_date: Moment? = none,  // what the system's clock said, which other logs will go by
+  is_crash: Bool = false,       // whether it stands for an unclean stop of the recorder itself
 }
 
 pub Fault is Json { is_saved = true }

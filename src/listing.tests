@@ -1,6 +1,6 @@
 // What `list` and `export` say about each incident.
 import json
-import server/scenarios { CommandResult, kill, run_command, wait, write_file }
+import server/scenarios { CommandResult, kill, move_clock, run_command, wait, write_file }
 import ./scene { incident_folders, names_in, remove, send_fault, send_readings, start_recorder }
 import ./scene { stop, text_of, with_robot }
 
@@ -140,5 +140,27 @@ test "exporting an incident that isn't there is an error" {
     name = each("20270301T090007.101Z", "../ring")
     expect run_command("export box {name}")
       == CommandResult { exit_code: 1, stderr: "moments: there's no incident named {name}\n" }
+  })
+}
+
+test "an incident says how far the system's date had moved from the recorder's" {
+  with_robot(() => {
+    recorder = start_recorder()
+    move_clock(1h)
+    send_fault(recorder, "info slip")
+    wait(1s)
+    expect listing().contains("the system's date was 3600s ahead of these times")
+  })
+}
+
+test "a date that was set back doesn't hide the time that the recorder was down" {
+  with_robot(() => {
+    write_file("/proc/sys/kernel/random/boot_id", "first boot\n")
+    send_readings(start_recorder(), 0, 10)
+    kill()
+    move_clock(-1h)
+    wait(1m)
+    send_readings(start_recorder(), 10, 20)
+    expect listing().ends_with("missing  09.101Z to 13.102Z  4.001s")
   })
 }

@@ -6,6 +6,7 @@ import ./faults { Report }
 import ./segments { Batch }
 import ./spans { resolution }
 import ./store { OpenSegment, Run }
+import ./timeline { Timeline }
 
 // A power cut loses at most about this much of the latest readings.
 const sync_interval = 1s
@@ -19,23 +20,25 @@ pub data Pace { segment: Duration, silence: Duration }
 pub type Recorder {
   archive: Archive,
   pace: Pace,
+  timeline: Timeline,
   open: OpenSegment? = none,
   next_checkpoint: Moment,
   last_dropped: Moment? = none,  // set while readings are being dropped
 }
 
-pub fn Recorder.start(take archive: Archive, pace: Pace, now: Moment) -> Recorder {
-  require now > archive.latest_time()
-
+pub fn Recorder.start(take archive: Archive, pace: Pace) -> Recorder {
+  timeline = Timeline.start(archive.saved_run.timeline, archive.latest_time())
+  now = timeline.now()
   archive.note_restart(now)
-  var recorder = Recorder { archive, pace, next_checkpoint: now }
+  var recorder = Recorder { archive, pace, timeline, next_checkpoint: now }
   recorder.checkpoint(now)
   recorder
 }
 
 // Takes the readings and the reports that have just arrived, which may be none, and does whatever
 // is due. If there were faults and they've been saved, returns when their incident was opened.
-pub fn Recorder.step(edit self, now: Moment, readings: [u8], reports: [Report] = []) -> Moment? {
+pub fn Recorder.step(edit self, readings: [u8], reports: [Report] = []) -> Moment? {
+  now = @timeline.now()
   opened = @archive.add_faults(now, faults.reports_in(readings) + reports)
   @update_segment(now, readings) catch io.Error { reason: :full, .. } { @abandon_segment(now) }
   if now >= @next_checkpoint or @archive.has_unsaved_faults() or @archive.is_behind {
@@ -45,7 +48,8 @@ pub fn Recorder.step(edit self, now: Moment, readings: [u8], reports: [Report] =
   if @archive.has_unsaved_faults() { none } else { opened }
 }
 
-pub fn Recorder.stop(edit self, now: Moment) {
+pub fn Recorder.stop(edit self) {
+  now = @timeline.now()
   if @open is some(open) {
     @seal(open.last_reading + resolution) catch io.Error { reason: :full, .. } {
       @abandon_segment(now)
@@ -126,7 +130,7 @@ fn Recorder.seal(edit self, end: Moment, is_cut: Bool = false) {
 }
 
 fn Recorder.checkpoint(edit self, now: Moment, is_running: Bool = true) {
-  @archive.checkpoint(Run { is_running, settled: @open?.start else now })
+  @archive.checkpoint(Run { is_running, settled: @open?.start else now, timeline: @timeline })
   _ = @make_room(0)  // Faults are saved whether or not they fit, so they may have passed the limit.
   @next_checkpoint = now + @pace.segment
 }

@@ -4,7 +4,7 @@ import io
 import json { Json }
 import printf
 import ./coverage { Coverage }
-import ./faults { Severity }
+import ./faults { Fault, Severity }
 import ./incidents { Incident }
 import ./segments { Batch, Segment }
 import ./spans { Span }
@@ -20,6 +20,7 @@ data Summary is Json {
   faults: Int,
   window: Span,
   coverage: Coverage,
+  clock_offset_ms: Int?,  // how far ahead the system's date was, if it was a second or more out
 }
 
 // How far the recorder had got when this command began. A segment is pinned before run.json passes
@@ -58,13 +59,24 @@ fn Snapshot.summary<E>(self, incident: Incident, visit: fn(Segment, [u8]) fails 
     faults: incident.fault_count,
     window: incident.window,
     coverage: Coverage.of(incident.window, present, @settled),
+    clock_offset_ms: clock_offset(incident.worst)?.ms(),
   }
+}
+
+fn clock_offset(fault: Fault) -> Duration? {
+  offset = (try fault.system_date) - fault.time
+  if offset.abs() >= 1s { offset } else { none }
 }
 
 fn Summary.lines(self) -> List<Text> {
   count = @faults.with_noun("fault", "faults")
   message = printf.replace_control_chars(@message)
   var lines: List<Text> = ["{@name}  {@severity.name}  {@state.name}  {count}  {message}"]
+  if @clock_offset_ms is some(ms) {
+    direction = if ms > 0 { "ahead of" } else { "behind" }
+    lines.push("  clock    the system's date was {ms.abs() * 1ms} {direction} these times")
+  }
+
   lines.push(span_line("window", @window))
 
   parts = @coverage.covered.map(span => (span.start, span_line("covered", span)))

@@ -1,4 +1,4 @@
-// The recorder's folder. This is the only module that touches files.
+// The recorder's folder. This is the only module that touches it.
 //
 //     run.json                             how far the latest run got
 //     socket                               where faults are reported (see control.stet)
@@ -16,12 +16,14 @@ import unix { FileInfo }
 import ./faults { Fault }
 import ./incidents { Incident }
 import ./segments { Batch, Segment }
+import ./timeline { Timeline }
 
 pub data Run {
   // This stays true if the recorder dies, which is how the next one finds out.
   is_running: Bool,
   // The recorder was alive at this time, and had sealed and pinned every reading from before it.
   settled: Moment,
+  timeline: Timeline? = none,
 }
 
 pub Run is Json { is_saved = true }
