@@ -1,0 +1,194 @@
+// The whole program, against a model and under injected failures.
+import json
+import time
+import server/scenarios { HostProcess, checkpoint, kill, power_loss, run_command, wait }
+import ./scene { count_faults, incident_folders, send_fault, send_readings, start_recorder, stop }
+import ./scene { numbers, text_of, with_robot }
+
+with scenarios
+
+type Level = info | warning | critical
+type Step = readings(Count) | pause(Count) | fault(Level) | kill | power_cut | restart
+type Count = Int where 1 <= it <= 12
+type Steps = List<Step> where it.size <= 10
+
+// Times here are milliseconds, and ranks go from 0 for info to 3 for critical.
+data Event { time: Int, rank: Int }
+data Expected { start: Int, end: Int, rank: Int, faults: Int }
+data Reading { time: Int, number: Int }
+
+const severities: [Str; 4] = ["info", "warning", "error", "critical"]
+
+fn now() -> Int { checkpoint().at }
+fn ms(node: json.Node) -> Int { node.decode<Moment>().ms() }
+
+fn listed() -> List<json.Doc> {
+  run_command("list box --json").stdout.lines().map(line => json.parse(line))
+}
+
+fn exported(incident: json.Doc) -> List<Reading> {
+  run_command("export box {incident.at("name").text()}").stdout.lines().filter_map(line => {
+    (stamp, some(number)) = line.cut_text(" r ") else return none
+    Reading { time: (try time.parse(stamp)).ms(), number: try number.to_int() }
+  })
+}
+
+fn spans_of(incident: json.Doc, kind: Str) -> List<(Int, Int)> {
+  incident.at("coverage").at(kind).items().map(span => (ms(span.at("start")), ms(span.at("end"))))
+}
+
+fn crash_times() -> List<Int> {
+  incident_folders()
+    .flat_map(folder => text_of("{folder}/faults.jsonl").lines().map(line => json.parse(line)))
+    .filter(fault => fault.at("is_crash").bool())
+    .map(fault => ms(fault.at("time")))
+}
+
+// From the spec: each fault has 6 s before it and 4 s after, and overlapping ones are one incident.
+fn expected_incidents(events: [Event]) -> List<Expected> {
+  var found = List<Expected>()
+  for Event { time: at, rank } in events.sorted_by(event => event.time) {
+    if edit found.last() is some(last) and at - 6000 < last.end {
+      last = Expected {
+        ..last,
+        end: at + 4000,
+        rank: max(rank, last.rank),
+        faults: last.faults + 1,
+      }
+    } else {
+      found.push(Expected { start: at - 6000, end: at + 4000, rank, faults: 1 })
+    }
+  }
+
+  found
+}
+
+fn restart() -> HostProcess {
+  recorder = start_recorder()
+  wait(400ms)
+  recorder
+}
+
+test "the incidents and their readings are those that the spec calls for" (steps: Steps) {
+  set_time_limit(300s)
+  with_robot(() => {
+    var recorder = restart(), sent = List<Reading>(), events = List<Event>(), deaths = List<Int>()
+    for step in steps {
+      match step {
+        :readings(count) => for _ in 0..count {
+          sent.push(Reading { time: now(), number: sent.size })
+          send_readings(recorder, sent.size - 1, sent.size)
+        }
+        :pause(seconds) => wait(1s * seconds)
+        :fault(level) => {
+          events.push(Event {
+            time: now(),
+            rank: severities.find(level.name) else panic("a level"),
+          })
+
+          send_fault(recorder, "{level.name} x")
+          wait(500ms)
+        }
+        :kill | :power_cut => {
+          if step is :power_cut { wait(1500ms) }  // By then, the last reading has been synced.
+          deaths.push(now())
+          if step is :kill { kill() } else { power_loss() }
+          recorder = restart()
+        }
+        :restart => {
+          stop(recorder)
+          recorder = restart()
+        }
+      }
+    }
+
+    wait(10s)
+    stop(recorder)
+
+    // Each death is one fault, dated within a segment and a silence of when it happened.
+    crashes = crash_times()
+    expect crashes.size == deaths.size
+    for i, crash in crashes {
+      expect deaths[i] - 4250 <= crash <= deaths[i]
+      expect not sent.any(reading => crash < reading.time < deaths[i])
+      events.push(Event { time: crash, rank: 2 })
+    }
+
+    (incidents, expected) = (listed(), expected_incidents(events))
+    expect incidents.size == expected.size
+    for i, incident in incidents {
+      Expected { start, end, rank, faults } = expected[i]
+      window = incident.at("window")
+      expect (ms(window.at("start")), ms(window.at("end"))) == (start, end)
+      expect incident.at("severity").text() == severities[rank]
+      expect incident.at("faults").int() == faults and incident.at("state").text() == "finished"
+      expect exported(incident) == sent.filter(reading => start <= reading.time < end)
+    }
+  })
+}
+
+// A reading that was skipped must have left a stated gap between its neighbors.
+fn check_losses_are_stated(incident: json.Doc) {
+  (kept, missing) = (exported(incident), spans_of(incident, "missing"))
+  for i in 1..kept.size {
+    (earlier, later) = (kept[i - 1], kept[i])
+    expect earlier.number < later.number
+    if later.number > earlier.number + 1 {
+      expect missing.any(((start, end)) => start <= later.time and earlier.time < end)
+    }
+  }
+}
+
+test "whatever fails, a confirmed fault keeps the readings before it, and losses are stated" {
+  set_time_limit(300s)
+  with_robot(() => {
+    recorder = start_recorder()
+    first_sent = now()
+    send_readings(recorder, 0, 8)
+    reported = simulate(() => {
+      send_readings(recorder, 8, 9)
+      result = run_command("fault box critical bumper")
+      send_readings(recorder, 9, 11)
+      result
+    })
+
+    next = if recorder.exit_code() is none { recorder } else { start_recorder() }
+    send_readings(next, 11, 25)
+    power_loss()
+    wait(1m)
+    stop(restart())
+
+    incidents = listed()
+    for incident in incidents { check_losses_are_stated(incident) }
+    if reported.exit_code == 0 {
+      incident = incidents.first_where(each => each.at("name").text() == reported.stdout.trim())
+        else panic("the incident is lost")
+      start = ms(incident.at("window").at("start"))
+      kept = exported(incident).map(reading => reading.number)
+      expect count_faults("bumper") == 1
+      expect numbers(0, 8).all(number => kept.has(number) or first_sent + 1000 * number < start)
+    }
+  })
+}
+
+test "whatever fails while space is made, only the least severe incident is lost" {
+  set_time_limit(300s)
+  with_robot(() => {
+    recorder = start_recorder()
+    for report in ["critical a", "info b"] {
+      send_readings(recorder, 0, 10)
+      send_fault(recorder, report)
+      send_readings(recorder, 10, 20)
+    }
+
+    stop(recorder)
+    wait(1m)
+    _ = simulate(only: [:crash, :power_loss], () => run_command("record box --max-size 40K"))
+    power_loss()
+
+    // Whichever are left are whole.
+    left = listed().filter(incident => incident.at("severity").text() != "error")
+    expect left.size >= 1 and left[0].at("message").text() == "a"
+    expect left.all(incident => spans_of(incident, "missing").is_empty())
+  })
+}
