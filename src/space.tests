@@ -1,7 +1,13 @@
 // What goes when space runs out.
+import sim
+import tasks
+import unix
 import server/scenarios { HostProcess, kill, main_host, run_command, set_disk_fault, wait }
+import ./archive { Archive, Retention }
+import ./recorder { Pace, Recorder }
+import ./store { Store }
 import ./scene { count_faults, incident_folders, numbers, readings_in, send_fault, send_readings }
-import ./scene { start_recorder, stop, with_robot }
+import ./scene { names_in, start_recorder, stop, with_robot }
 
 with scenarios
 
@@ -159,5 +165,58 @@ test "removing an incident by hand makes room" {
     scene.remove(incident_folders()[0])
     record_incident(recorder, "info d")
     expect kept_messages() == "b c d"
+  })
+}
+
+// This calls the recorder directly, because a scene's pipe can't deliver two reads so quickly.
+test "a millisecond in which any reading was dropped isn't covered" {
+  sim.set_max_delay(0ms)
+  with_robot(() => {
+    main_host().run_function(() => record_around_a_drop() catch e { panic("{e}") })
+    exported = run_command("export box {names_in("box/incidents")[0]}").stdout
+    stamp = exported.lines().filter_map(line => line.strip_suffix(" r 1"))[0]
+    expect run_command("list box").stdout.contains("missing  {stamp} to")
+  })
+}
+
+fn record_around_a_drop() {
+  store = Store.at("box")
+  _lock = store.lock()
+  archive = Archive.load(store, Retention { before: 6s, after: 4s, max_bytes: 48 << 10 })
+  var recorder = Recorder.start(archive, Pace { segment: 2s, silence: 2s })
+  _ = recorder.step("FAULT info slip\n")
+  _ = tasks.sleep(100ms)
+  _ = recorder.step("r 1\n")
+  _ = recorder.step("{"x".repeat(50_000)}\n")
+  _ = tasks.sleep(100ms)
+  recorder.stop()
+}
+
+test "a write that runs out of space halfway leaves a stated gap" {
+  with_robot(() => {
+    recorder = start_recorder()
+    send_fault(recorder, "info slip")
+    wait(500ms)
+    send_readings(recorder, 0, 1)
+    main_host().edit_disk(disk => { disk.fullness = :filling })
+
+    // As under a quota, the free space gives no warning.
+    plenty = unix.DiskSpace {
+      total: 1 << 40,
+      free: 1 << 40,
+      available: 1 << 40,
+      files: 0,
+      files_free: 0,
+    }
+
+    FileInfo.disk_space.answer_next(:ok(plenty))
+    recorder.type_text("r 1\n")
+    wait(100ms)
+    main_host().edit_disk(disk => { disk.fullness = :not_full })
+    wait(900ms)
+    send_readings(recorder, 2, 10)
+    expect readings_in(incident_folders()[0]).first_items(3) == [0, 2, 3]
+    missing = "missing  2027-03-01T09:00:00.601Z to 2027-03-01T09:00:02.601Z  2s"
+    expect run_command("list box").stdout.contains(missing)
   })
 }

@@ -69,6 +69,17 @@ fn restart() -> HostProcess {
   recorder
 }
 
+// Returns the time that the recorder should give the line. Its end is sent shortly after the rest,
+// which wakes the recorder, so that it doesn't arrive while the recorder is busy with the disk.
+fn send_line(recorder: HostProcess, line: Str) -> Int {
+  recorder.type_text(line)
+  wait(200ms)
+  sent_at = now()
+  recorder.type_text("\n")
+  wait(800ms)
+  sent_at
+}
+
 test "the incidents and their readings are those that the spec calls for" (steps: Steps) {
   set_time_limit(300s)
   with_robot(() => {
@@ -76,18 +87,12 @@ test "the incidents and their readings are those that the spec calls for" (steps
     for step in steps {
       match step {
         :readings(count) => for _ in 0..count {
-          sent.push(Reading { time: now(), number: sent.size })
-          send_readings(recorder, sent.size - 1, sent.size)
+          sent.push(Reading { time: send_line(recorder, "r {sent.size}"), number: sent.size })
         }
         :pause(seconds) => wait(1s * seconds)
         :fault(level) => {
-          events.push(Event {
-            time: now(),
-            rank: severities.find(level.name) else panic("a level"),
-          })
-
-          send_fault(recorder, "{level.name} x")
-          wait(500ms)
+          rank = severities.find(level.name) else panic("every level is a severity")
+          events.push(Event { time: send_line(recorder, "FAULT {level.name} x"), rank })
         }
         :kill | :power_cut => {
           if step is :power_cut { wait(1500ms) }  // By then, the last reading has been synced.
