@@ -1,6 +1,8 @@
 // What `list` and `export` say about each incident.
 import json
-import server/scenarios { CommandResult, kill, move_clock, run_command, wait, write_file }
+import server/scenarios {
+  CommandResult, kill, main_host, move_clock, run_command, wait, write_file,
+}
 import ./scene { incident_folders, names_in, remove, send_fault, send_readings, start_recorder }
 import ./scene { stop, text_of, with_robot }
 
@@ -162,5 +164,21 @@ test "a date that was set back doesn't hide the time that the recorder was down"
     wait(1m)
     send_readings(start_recorder(), 10, 20)
     expect listing().ends_with("missing  09.101Z to 13.102Z  4.001s")
+  })
+}
+
+test "a segment that the disk can't read is missing, and the others are still listed" {
+  with_robot(() => {
+    record_one_incident()
+    var gaps = Set<Text>()
+    for calls in 0..60 {
+      main_host().edit_disk(disk => { disk.failing_calls = [calls] })
+      result = run_command("list box")
+      for line in result.stdout.lines() {
+        if line.contains("missing") { gaps.add(line) }
+      }
+    }
+
+    expect gaps.size == 5 and gaps.all(line => line.ends_with("  2s"))
   })
 }

@@ -68,8 +68,9 @@ pub fn Store.tidy(self) {
 }
 
 pub fn Store.last_run(self) -> Run {
-  contents = read_if_there(@run_file())
-    else return Run { is_running: false, settled: Moment.epoch() }
+  contents = io.read(@run_file()) catch io.Error { reason: :missing, .. } {
+    return Run { is_running: false, settled: Moment.epoch() }
+  }
 
   json.decode<Run>(contents) catch _ {
     Log.line("run.json is damaged, so the last run counts as a crash")
@@ -174,7 +175,7 @@ pub fn Store.each_fault<E>(self, opened: Moment, visit: fn(Fault) fails E | io.E
 
 // Returns none if the incident is gone, or has no fault that can be read.
 pub fn Store.read_incident(self, opened: Moment) -> Incident? {
-  @read_existing_incident(opened) catch io.Error { reason: :missing, .. } { none }
+  @read_existing_incident(opened) catch e { pass_over(e) }
 }
 
 fn Store.read_existing_incident(self, opened: Moment) -> Incident? {
@@ -192,14 +193,21 @@ fn Store.read_existing_incident(self, opened: Moment) -> Incident? {
   incident
 }
 
-// Reads one of an incident's segments, or returns none if it's gone. It looks in the ring first,
-// since a segment only ever moves from there to the incident.
+// Reads one of an incident's segments, or returns none if it's gone or unreadable. It looks in the
+// ring first, since a segment only ever moves from there to the incident.
 pub fn Store.read_segment(self, opened: Moment, segment: Segment) -> List<u8>? {
-  read_if_there(@ring_file(segment)) else read_if_there(@pin_file(opened, segment))
+  read_or_pass_over(@ring_file(segment)) else read_or_pass_over(@pin_file(opened, segment))
 }
 
-fn read_if_there(path: Path) -> List<u8>? {
-  io.read(path) catch io.Error { reason: :missing, .. } { return none }
+fn read_or_pass_over(path: Path) -> List<u8>? {
+  io.read(path) catch e { return pass_over(e) }
+}
+
+// A bad sector under one file mustn't hide the other incidents, or keep the recorder from starting.
+fn pass_over<T>(failure: io.Error) -> T? {
+  if failure.reason is not :missing | :other { fail failure }
+  if failure.reason is :other { Log.line("passed over {failure}") }
+  none
 }
 
 // The first faults are saved whole, so that a crash can't leave an incident that has none.
