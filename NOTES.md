@@ -1,8 +1,8 @@
 # Notes
 
 ## Open questions
-- **Can a fault that never stops push out everything else?** As SPEC.md has it, yes. Overlapping faults extend one incident, and only a finished incident is deleted. So a warning that repeats all day makes one waiting incident, which in the end displaces even critical ones, and after that new readings are dropped. A longest length for an incident would prevent that, but SPEC.md gives none.
-- **How severe is a crash?** SPEC.md doesn't say. It's an `error`, so that a recorder that keeps crashing can't displace a `critical` incident before its own.
+- **Can a fault that never stops push out everything else?** As SPEC.md has it, yes. Overlapping faults extend one incident, and only a finished incident is deleted. So a warning that repeats all day makes one waiting incident, which in the end displaces even critical ones, and after that new readings are dropped. Its log of faults goes on growing by some 200 bytes a fault, past `--max-size`, and in memory once the disk is full. A longest length for an incident would prevent that, but SPEC.md gives none.
+- **How severe is a crash?** SPEC.md doesn't say. It's an `error`, so the incidents of a recorder that keeps crashing go before any `critical` one.
 
 ## Rules that must always hold
 1. The readings around a recorded fault are never cleaned up: their segments are pinned first.
@@ -11,3 +11,29 @@
 4. When space runs out, the least severe finished incident goes first. One that's still waiting never goes.
 5. A kill or a power cut loses no recorded fault, and becomes exactly one fault itself. A clean stop becomes none.
 6. Old readings that no fault needs are deleted, so the recorder can run forever.
+
+## Other rules
+**Readings and time**
+- A reading's time is when the recorder read it, to the millisecond, in UTC. A span includes its start and not its end.
+- A line of over 1 MiB may be stored as several. A last line with no line break is kept.
+- Readings are synced about once a second, and at once on a fault. Those that a power cut loses are missing.
+- A segment that was interrupted doesn't count as covering its last millisecond, though it keeps the readings from it. A damaged one counts only up to the damage.
+- The recorder takes the system's date when it starts, and ignores later changes to it. An incident says how far apart the two were at its worst fault, if by a second or more.
+- Times never go back between runs. If the date has, then after a reboot the recorder assumes that it was down for as long as the machine has been up, so the gap may really have been longer.
+- The options' lengths are whole milliseconds, from 1 ms to a year.
+
+**Faults**
+- A FAULT line with no known severity is an `error`.
+- A fault is recorded once the log or the `fault` command says so. On a full disk it's held in memory, with its segments, until there's room.
+- A fault can reopen a finished incident. Windows that only touch don't overlap.
+- A fault keeps the window that it was given, whatever a later run's options are. If a longer `--before` makes one overlap several incidents, it extends the newest, and they stay separate.
+- A crash is dated at the last sign of life: the last reading that was kept, or a heartbeat that's saved once a segment. A disk error other than a lack of space ends the run, which counts as a crash. So does a damaged run.json.
+- After a stop, an incident stays `waiting` until a later run passes the end of its window.
+- If the socket can't be made, as when FOLDER's path is over about 100 bytes, the recorder says so and takes faults only from its input.
+
+**Space**
+- Of equally severe incidents, the oldest goes first. When no finished incident is left, the oldest unpinned segments go, and after that new readings are dropped.
+- Files count in blocks of 4 KiB, and a segment counts once however many links it has. Readings leave 4 MiB of the disk free. Faults may use that, and may pass `--max-size`.
+- A segment is sealed early at 16 MiB, or at an eighth of `--max-size`.
+- An incident's folder may be removed while the recorder runs. Renaming it, say to NAME.keep, takes it out of the listing and the limit, and it's never deleted.
+- A folder that's named like an incident and has no faults.jsonl is deleted at the next start. One whose faults can't be read is reported and left alone.

@@ -32,8 +32,9 @@ claim never uses store.Store.remove_incident except [archive.Archive.evict]
 // Records a robot's readings, and keeps those around each fault.
 type Command =
   | record(folder: cli.File, Record)  // record the lines of standard input
-  | fault(folder: cli.File, severity: Severity, message: cli.AnyText)  // report a fault
-  | list(folder: cli.File, Listing)  // list the incidents and their coverage
+  // report a fault, whose severity is info, warning, error or critical
+  | fault(folder: cli.File, severity: Severity, message: cli.AnyText)
+  | list(folder: cli.File, Listing)           // list the incidents and their coverage
   | export(folder: cli.File, incident: Text)  // print an incident's faults and readings
 
 data Record {
@@ -50,7 +51,7 @@ data Listing {
 
 Command is cli.Cli
 Listing is cli.Cli
-Record is cli.Cli
+Record is cli.Cli { max_size as "--max-size SIZE" }
 
 type Length = Duration
   where resolution <= it <= 8760h and it.round_down(resolution) == it,
