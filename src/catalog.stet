@@ -48,17 +48,39 @@ pub fn Catalog.add_fault(edit self, fault: Fault) -> Int {
   claim 0 <= result < @incidents.size
   claim answers_for(@incidents[result], fault.window, fault.severity)
 
-  // It's a new one only if none overlaps. Otherwise it's one that does.
+  // It's a new one only if none overlaps. Otherwise it's the newest that does. Either way, it's no
+  // wider and no more severe than its faults call for.
   claim if (old @incidents).any(earlier => earlier.window.overlaps(fault.window)) {
     @incidents.size == (old @incidents).size
       and (old @incidents)[result].window.overlaps(fault.window)
+      and is_extended_by(@incidents[result], (old @incidents)[result], fault)
   } else {
-    result == (old @incidents).size and @incidents.size == result + 1
+    result == (old @incidents).size
+      and @incidents.size == result + 1
+      and is_opened_by(@incidents[result], fault)
+  }
+
+  claim every i, earlier in old @incidents {
+    if i > result { not earlier.window.overlaps(fault.window) }
   }
 
   // No earlier fault loses any of its window, or becomes easier to delete.
   claim every i, earlier in old @incidents {
     answers_for(@incidents[i], earlier.window, earlier.worst.severity)
+  }
+
+  // Nothing else changes.
+  claim identical(self, Catalog { ..old self, incidents: @incidents })
+  claim every i, earlier in old @incidents {
+    if i != result { identical(@incidents[i], earlier) }
+  }
+
+  // No moment ends up in two incidents, unless the fault reaches back past the start of one. Only a
+  // longer --before than an earlier run's can make it do that.
+  claim if are_apart(old @incidents)
+      and (old @incidents).all(earlier => earlier.window.start <= fault.window.start)
+      and fault.window.start < fault.window.end {
+    are_apart(@incidents)
   }
 
   position = @incidents.find_last_where(earlier => earlier.window.overlaps(fault.window)) else {
@@ -74,6 +96,32 @@ spec fn answers_for(incident: Incident, window: Span, severity: Severity) -> Boo
   incident.window.start <= window.start
     and window.end <= incident.window.end
     and incident.worst.severity.rank >= severity.rank
+}
+
+spec fn is_opened_by(incident: Incident, fault: Fault) -> Bool {
+  incident.opened == fault.time
+    and incident.window == fault.window
+    and incident.worst == fault
+    and incident.fault_count == 1
+    and incident.pins.is_empty()
+}
+
+spec fn is_extended_by(incident: Incident, earlier: Incident, fault: Fault) -> Bool {
+  is_worse = fault.severity.rank > earlier.worst.severity.rank
+  incident.opened == earlier.opened
+    and incident.window.start == min(earlier.window.start, fault.window.start)
+    and incident.window.end == max(earlier.window.end, fault.window.end)
+    and incident.worst == (if is_worse { fault } else { earlier.worst })
+    and incident.fault_count == earlier.fault_count + 1
+    and identical(incident.pins, earlier.pins)
+}
+
+// Each window has some length, and is over before any later one starts.
+spec fn are_apart(all: [Incident]) -> Bool {
+  every j, later in all {
+    later.window.start < later.window.end
+      and every i in 0..j { all[i].window.end <= later.window.start }
+  }
 }
 
 // Returns the segments in the ring that the incident at `position` still has to pin.

@@ -31,6 +31,19 @@ test "faults share an incident exactly when a chain of overlaps joins them" (pau
   }
 }
 
+test "a fault that reaches back over two incidents extends the newer, which keeps its pins" {
+  var catalog = Catalog.new()
+  _ = catalog.add_fault(fault_at(100, :critical))
+  _ = catalog.add_fault(fault_at(300, :info))
+  catalog.add_pins(1, [segment_from(295, 300)])
+
+  long = Fault { ..fault_at(400, :warning), window: Span { start: at(0), end: at(460) } }
+  expect catalog.add_fault(long) == 1
+  expect catalog.incidents.map(incident => incident.window) == [fault_at(100).window, long.window]
+  expect catalog.incidents.map(incident => incident.worst.severity) == [:critical, :warning]
+  expect catalog.incidents[1].pins.keys() == [segment_from(295, 300)]
+}
+
 test "an old segment expires only once it's pinned" {
   var catalog = Catalog.new()
   (outside, inside) = (segment_from(35, 40), segment_from(40, 45))
