@@ -6,7 +6,7 @@ import ./faults { Fault, Report }
 import ./incidents
 import ./segments { Segment }
 import ./spans { Span }
-import ./store { Run, Store }
+import ./store { Run, SavedRun, Store }
 import ./usage { on_disk }
 
 // Readings leave this much of the disk free, so that faults and links can still be saved.
@@ -18,7 +18,7 @@ pub type Archive {
   pub readonly store: Store,
   pub readonly retention: Retention,
   catalog: Catalog,
-  pub readonly saved_run: Run,  // what run.json says
+  pub readonly saved: SavedRun,
   // Every reading from before this time is in a sealed segment.
   settled: Moment,
   stranded: List<Segment>,  // interrupted segments, which the next checkpoint seals
@@ -38,14 +38,14 @@ pub fn Archive.load(take store: Store, retention: Retention) -> Archive {
     catalog.set_log_size(opened, store.fault_log_size(opened))
   }
 
-  saved_run = store.last_run()
+  saved = store.last_run()
   stranded = store.find_stranded()
-  Archive { store, retention, catalog, saved_run, settled: saved_run.settled, stranded }
+  Archive { store, retention, catalog, saved, settled: saved.run.settled, stranded }
 }
 
 // The last time that a recorder is known to have been alive.
 pub fn Archive.latest_time(self) -> Moment {
-  var latest = @saved_run.settled
+  var latest = @saved.run.settled
   for segment in @catalog.ring + @stranded { latest = max(latest, segment.end) }
   for incident in @catalog.incidents { latest = max(latest, incident.latest) }
   latest
@@ -53,11 +53,21 @@ pub fn Archive.latest_time(self) -> Moment {
 
 // If the last run died, that becomes a fault.
 pub fn Archive.note_restart(edit self, now: Moment) {
+  // A clean stop becomes no fault, and a crash no more than one.
+  claim if not (old @saved).run.is_running { Archive.add_fault never called }
+  claim Archive.add_fault.calls.size <= 1
+
+  // The crash isn't dated so early that cleanup could have taken some of its window.
+  claim before Archive.add_fault(_, fault) {
+    fault.time >= (old @saved).run.settled
+      and fault.window.start == fault.time - (old @retention).before
+  }
+
   died = @latest_time()
 
   // A run that's killed between saving this fault and saving run.json has already recorded it.
   is_recorded = @catalog.incidents.any(incident => incident.latest_crash == died)
-  if @saved_run.is_running and not is_recorded {
+  if @saved.run.is_running and not is_recorded {
     report = Report { severity: :error, message: "unclean stop; the recorder restarted at {now}" }
     _ = @add_fault(Fault { ..@fault_at(died, report), is_crash: true })
   }
@@ -78,6 +88,13 @@ pub fn Archive.add_faults(edit self, now: Moment, reports: [Report]) -> Moment? 
 }
 
 fn Archive.fault_at(self, time: Moment, report: Report) -> Fault {
+  // Cleanup has left all of the window, even if the fault is the earliest that could still come.
+  claim every segment: Segment {
+    if time >= @saved.run.settled and @is_out_of_reach(segment) {
+      segment.end <= result.window.start
+    }
+  }
+
   window = Span { start: time - @retention.before, end: time + @retention.after }
   Fault { time, severity: report.severity, message: report.message, window }
 }
@@ -125,11 +142,13 @@ pub fn Archive.checkpoint(edit self, run: Run) {
   @settled = run.settled
   @forget_removed()
   @is_behind = not @save_or_give_up(run)
-  while @catalog.expired_segment(@horizon()) is some(segment) { @discard(segment) }
+  while @catalog.expired_segment(@horizon()) is some(segment) { @expire(segment) }
 }
 
 // Returns false if the disk is still full when nothing is left to delete.
 fn Archive.save_or_give_up(edit self, run: Run) -> Bool {
+  claim before Archive.delete_victim(_) { Archive.save failed io.Error { reason: :full, .. } }
+
   loop {
     @save(run) catch io.Error { reason: :full, .. } {
       if @delete_victim() { continue }
@@ -153,10 +172,7 @@ fn Archive.save(edit self, run: Run) {
     @pin(position)
   }
 
-  if run != @saved_run {
-    @store.save_run(run)
-    @saved_run = run
-  }
+  if run != @saved.run { @saved = @store.save_run(run) }
 }
 
 fn Archive.save_faults(edit self, opened: Moment) {
@@ -178,6 +194,18 @@ fn Archive.pin(edit self, position: Int) {
 // Deletes what it has to for the open segment to grow from `size` to `new_size`. Returns false if
 // there's no room even so.
 pub fn Archive.make_room(edit self, size: Int, new_size: Int) -> Bool {
+  // While the disk has its reserve to spare, nothing goes unless --max-size would be passed.
+  claim before Archive.delete_victim(archive) {
+    archive.catalog.usage.bytes + on_disk(new_size) > archive.retention.max_bytes
+      or any Store.free_bytes(_) returned some(free) {
+        free - (on_disk(new_size) - on_disk(size)) < reserve_bytes
+      }
+  }
+
+  claim if succeeds and result {
+    @catalog.usage.bytes + on_disk(new_size) <= @retention.max_bytes
+  }
+
   var limit = @retention.max_bytes
 
   // The disk is asked only once, since some take a while to show the space that a deletion frees.
@@ -187,6 +215,8 @@ pub fn Archive.make_room(edit self, size: Int, new_size: Int) -> Bool {
 
   if on_disk(new_size) > limit { return false }  // Deleting everything wouldn't help.
   while @catalog.usage.bytes + on_disk(new_size) > limit {
+    invariant @catalog.usage.bytes <= (old @catalog).usage.bytes
+
     if not @delete_victim() { return false }
   }
 
@@ -195,6 +225,8 @@ pub fn Archive.make_room(edit self, size: Int, new_size: Int) -> Bool {
 
 // Returns false if nothing may be deleted.
 fn Archive.delete_victim(edit self) -> Bool {
+  claim @catalog.usage.bytes <= (old @catalog).usage.bytes
+
   victim = @catalog.victim(@horizon(), @settled) else return false
   match victim {
     :segment(segment) => @discard(segment)
@@ -216,10 +248,25 @@ fn Archive.evict(edit self, position: Int) {
 
 // No fault to come can reach back past this time. It goes by run.json and not by the clock, because
 // a crash may be dated as early as that.
-fn Archive.horizon(self) -> Moment { @saved_run.settled - @retention.before }
+fn Archive.horizon(self) -> Moment { @saved.run.settled - @retention.before }
+
+// The segment ended at least --before ahead of the time in run.json.
+spec fn Archive.is_out_of_reach(self, segment: Segment) -> Bool {
+  segment.end <= @saved.run.settled - @retention.before
+}
+
+// Cleans up a segment that nothing needs any more.
+fn Archive.expire(edit self, segment: Segment) {
+  proved require @catalog.is_safe_to_discard(segment) and @is_out_of_reach(segment)
+
+  @discard(segment)
+}
 
 fn Archive.discard(edit self, segment: Segment) {
   proved require @catalog.is_safe_to_discard(segment)
+
+  // Even for space, what a fault to come could need goes only after every finished incident.
+  proved require @is_out_of_reach(segment) or not @catalog.has_finished(@settled)
 
   @store.remove_from_ring(segment)
   @catalog.drop_segment(segment)

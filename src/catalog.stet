@@ -37,7 +37,7 @@ pub fn Catalog.drop_incident(edit self, position: Int) {
   @usage.remove_log(incident.opened)
 }
 
-pub fn Catalog.set_log_size(edit self, opened: Moment, size: Int) {
+pub fn Catalog.set_log_size(edit self, opened: Moment, size: Size) {
   @usage.set_log_size(opened, size)
 }
 
@@ -167,6 +167,12 @@ fn Catalog.is_finished(self, incident: Incident, settled: Moment) -> Bool {
   incident.is_over(settled) and @usage.has_log(incident.opened)
 }
 
+pub spec fn Catalog.has_finished(self, settled: Moment) -> Bool {
+  any incident in @incidents {
+    incident.window.end <= settled and @usage.has_log(incident.opened)
+  }
+}
+
 // The incident isn't waiting, and no finished one is less severe.
 pub spec fn Catalog.is_next_to_evict(self, position: Int, settled: Moment) -> Bool {
   0 <= position < @incidents.size
@@ -187,7 +193,7 @@ pub fn Catalog.victim(self, horizon: Moment, settled: Moment) -> Victim? {
   claim if result is some(:segment(segment)) { @is_safe_to_discard(segment) }
 
   // While a finished incident is left, no recent readings are given up, old or new.
-  claim if @incidents.any(other => other.window.end <= settled and @usage.has_log(other.opened)) {
+  claim if @has_finished(settled) {
     result is some(:incident(_)) or (result is some(:segment(segment)) and segment.end <= horizon)
   }
 

@@ -26,8 +26,22 @@ claim before catalog.Catalog.add_pins(known, position, pinned) {
   store.Store.pin(_, known.incidents[position].opened, pinned) returned _
 }
 
+// Unless space has run out, that's only by `expire`, whose callers prove that the segment is too
+// old for any fault to come. The first two of the three that make space say when they may.
+claim never uses archive.Archive.discard except [
+  archive.Archive.expire,
+  archive.Archive.delete_victim,
+]
+
+claim never uses archive.Archive.delete_victim except [
+  archive.Archive.make_room,
+  archive.Archive.save_or_give_up,
+  archive.Archive.note_failed_write,
+]
+
 // Likewise, an incident is deleted only by `evict`, whose callers prove that it's the one to go.
 claim never uses store.Store.remove_incident except [archive.Archive.evict]
+claim never uses archive.Archive.evict except [archive.Archive.delete_victim]
 
 // Records a robot's readings, and keeps those around each fault.
 type Command =

@@ -30,7 +30,7 @@ type Snapshot { store: Store, settled: Moment, ring: List<Segment> }
 
 fn Snapshot.of(top: Path) -> Snapshot {
   store = Store.at(top)
-  settled = store.last_run().settled
+  settled = store.last_run().run.settled
   ring = store.ring()
   Snapshot { store, settled, ring }
 }

@@ -28,6 +28,10 @@ pub data Run {
 
 pub Run is Json { is_saved = true }
 
+// What run.json says. Only reading or saving that file gives one, so other modules can't mistake
+// how far a run has got for how far the next one would know that it had.
+pub type SavedRun { pub readonly run: Run }
+
 pub type Store { top: Path }
 
 pub fn Store.at(top: Path) -> Store { Store { top } }
@@ -67,7 +71,9 @@ pub fn Store.tidy(self) {
   io.sync_tree(@top)
 }
 
-pub fn Store.last_run(self) -> Run {
+pub fn Store.last_run(self) -> SavedRun { SavedRun { run: @read_run() } }
+
+fn Store.read_run(self) -> Run {
   contents = io.read(@run_file()) catch io.Error { reason: :missing, .. } {
     return Run { is_running: false, settled: Moment.epoch() }
   }
@@ -78,7 +84,14 @@ pub fn Store.last_run(self) -> Run {
   }
 }
 
-pub fn Store.save_run(self, run: Run) { io.save(@run_file(), json.encode(run)) }
+pub fn Store.save_run(self, run: Run) -> SavedRun {
+  claim if succeeds {
+    result.run == run and io.save(@run_file(), json.encode(run), durable: true) returned _
+  }
+
+  io.save(@run_file(), json.encode(run))
+  SavedRun { run }
+}
 
 // Returns none if the file system doesn't say, as ramfs doesn't.
 pub fn Store.free_bytes(self) -> Int? {

@@ -9,7 +9,7 @@ pub fn on_disk(size: Int) -> Int { size.round_up(block_bytes) }
 
 pub type Usage {
   links: Map<Segment, Int> = Map(),
-  log_sizes: Map<Moment, Int> = Map(),  // by when the incident was opened
+  log_sizes: Map<Moment, Size> = Map(),  // by when the incident was opened
   pub readonly bytes: Int = 0,
 }
 
@@ -32,7 +32,7 @@ pub fn Usage.unlink(edit self, segment: Segment) {
 
 pub fn Usage.has_log(self, opened: Moment) -> Bool { @log_sizes.has(opened) }
 
-pub fn Usage.set_log_size(edit self, opened: Moment, size: Int) {
+pub fn Usage.set_log_size(edit self, opened: Moment, size: Size) {
   @remove_log(opened)
   @log_sizes[opened] = size
   @bytes += log_and_folder(size)
