@@ -139,15 +139,25 @@ pub fn Archive.note_failed_write(edit self) {
 // Saves the faults and pins their segments, then records how far the run has got, and only then
 // deletes.
 pub fn Archive.checkpoint(edit self, run: Run) {
+  // Unless the disk is full, the ring is left with nothing older than --before.
+  claim if succeeds and not @is_behind {
+    @saved.run == run and every segment in @catalog.ring { not @is_out_of_reach(segment) }
+  }
+
   @settled = run.settled
   @forget_removed()
   @is_behind = not @save_or_give_up(run)
-  while @catalog.expired_segment(@horizon()) is some(segment) { @expire(segment) }
+  while @catalog.expired_segment(@horizon()) is some(segment) {
+    invariant @is_behind or (@saved.run == run and @catalog.is_all_pinned())
+
+    @expire(segment)
+  }
 }
 
 // Returns false if the disk is still full when nothing is left to delete.
 fn Archive.save_or_give_up(edit self, run: Run) -> Bool {
   claim before Archive.delete_victim(_) { Archive.save failed io.Error { reason: :full, .. } }
+  claim if succeeds and result { @saved.run == run and @catalog.is_all_pinned() }
 
   loop {
     @save(run) catch io.Error { reason: :full, .. } {
@@ -161,6 +171,8 @@ fn Archive.save_or_give_up(edit self, run: Run) -> Bool {
 
 // If this fails partway, the next call carries on from there.
 fn Archive.save(edit self, run: Run) {
+  claim if succeeds { @saved.run == run and @catalog.is_all_pinned() }
+
   while @stranded.first() is some(segment) {
     @store.seal_stranded(segment)
     @catalog.add_segment(segment)
@@ -168,14 +180,33 @@ fn Archive.save(edit self, run: Run) {
   }
 
   for position in 0..@catalog.incidents.size {
+    invariant @stranded.is_empty() and @catalog.incidents.size == (old @catalog).incidents.size
+    invariant every done in 0..position {
+      @catalog.has_all_pins(done) and not @unsaved.has(@catalog.incidents[done].opened)
+    }
+
     @save_faults(@catalog.incidents[position].opened)
     @pin(position)
   }
+
+  @save_run(run)
+}
+
+// The next run and `list` take it that all is done up to the time in run.json. So that's saved only
+// once every interrupted segment is sealed, every fault is saved and every pin is made.
+fn Archive.save_run(edit self, run: Run) {
+  proved require @stranded.is_empty() and @catalog.is_all_pinned()
+  proved require every incident in @catalog.incidents { not @unsaved.has(incident.opened) }
 
   if run != @saved.run { @saved = @store.save_run(run) }
 }
 
 fn Archive.save_faults(edit self, opened: Moment) {
+  // Faults stop being owed to the disk only by being saved, even if this fails.
+  claim if (old @unsaved).get(opened) is some(owed) and not @unsaved.has(opened) {
+    Store.save_faults(_, opened, owed) returned _
+  }
+
   new_faults = @unsaved.get(opened) else return
   @store.save_faults(opened, new_faults)
   count = system.unquoted_line(new_faults.size.with_noun("fault", "faults"))
@@ -185,6 +216,14 @@ fn Archive.save_faults(edit self, opened: Moment) {
 }
 
 fn Archive.pin(edit self, position: Int) {
+  require 0 <= position < @catalog.incidents.size
+  claim if succeeds { @catalog.has_all_pins(position) }
+
+  // The catalog counts a segment as pinned only once it's been linked.
+  claim before Catalog.add_pins(known, at, pinned) {
+    Store.pin(_, known.incidents[at].opened, pinned) returned _
+  }
+
   lacking = @catalog.unpinned(position)
   if lacking.is_empty() { return }
   @store.pin(@catalog.incidents[position].opened, lacking)

@@ -130,10 +130,35 @@ pub fn Catalog.unpinned(self, position: Int) -> List<Segment> {
 }
 
 pub fn Catalog.add_pins(edit self, position: Int, pinned: [Segment]) {
+  require 0 <= position < @incidents.size
+
+  // The incident gains just these pins, and no other incident changes.
+  claim every segment: Segment {
+    @incidents[position].pins.has(segment)
+      == ((old @incidents)[position].pins.has(segment) or pinned.has(segment))
+  }
+
+  claim @incidents.size == (old @incidents).size
+  claim every i, earlier in old @incidents {
+    @incidents[i].opened == earlier.opened
+      and @incidents[i].window == earlier.window
+      and (i == position or identical(@incidents[i], earlier))
+  }
+
   for segment in pinned {
     @incidents[position].add_pin(segment)
     @usage.link(segment)
   }
+}
+
+// The incident has pinned all that it needs from the ring.
+pub spec fn Catalog.has_all_pins(self, position: Int) -> Bool {
+  0 <= position < @incidents.size
+    and every segment in @ring { not @incidents[position].lacks(segment) }
+}
+
+pub spec fn Catalog.is_all_pinned(self) -> Bool {
+  every position in 0..@incidents.size { @has_all_pins(position) }
 }
 
 // Every incident whose window has a moment in common with the segment has pinned it.
@@ -158,6 +183,9 @@ fn Catalog.is_awaited(self, segment: Segment) -> Bool {
 // to pin.
 pub fn Catalog.expired_segment(self, horizon: Moment) -> Segment? {
   claim if result is some(segment) { segment.end <= horizon and @is_safe_to_discard(segment) }
+  claim if result is none and @is_all_pinned() {
+    every segment in @ring { segment.end > horizon }
+  }
 
   copy @ring.first_where(segment => segment.end <= horizon and not @is_awaited(segment))
 }

@@ -19,12 +19,9 @@ import ./spans { resolution }
 import ./store
 
 // A segment leaves the ring only by `discard`, whose callers prove that every incident that needs
-// it has pinned it. And the catalog counts a segment as pinned only once it's been linked.
+// it has pinned it. And only `pin`, which links it first, counts a segment as pinned.
 claim never uses store.Store.remove_from_ring except [archive.Archive.discard]
-
-claim before catalog.Catalog.add_pins(known, position, pinned) {
-  store.Store.pin(_, known.incidents[position].opened, pinned) returned _
-}
+claim never uses catalog.Catalog.add_pins except [archive.Archive.pin]
 
 // Unless space has run out, that's only by `expire`, whose callers prove that the segment is too
 // old for any fault to come. The first two of the three that make space say when they may.
@@ -38,6 +35,9 @@ claim never uses archive.Archive.delete_victim except [
   archive.Archive.save_or_give_up,
   archive.Archive.note_failed_write,
 ]
+
+// run.json is saved only by the function whose callers prove that nothing is left undone.
+claim never uses store.Store.save_run except [archive.Archive.save_run]
 
 // Likewise, an incident is deleted only by `evict`, whose callers prove that it's the one to go.
 claim never uses store.Store.remove_incident except [archive.Archive.evict]
