@@ -48,6 +48,22 @@ test "a recorded fault and the reading just before it outlast a power cut" {
   })
 }
 
+test "a segment that was sealed just before a power cut is whole" {
+  with_robot(() => {
+    recorder = start_recorder()
+
+    // These come faster than the syncs, so some are unsynced when the segment ends.
+    for number in 0..8 {
+      wait(300ms)
+      recorder.type_text("r {number}\n")
+    }
+
+    expect becomes_true(200ms, () => names_in("box/ring")[0].ends_with(".seg"))
+    power_loss()
+    expect readings_in("box/ring").first_items(7) == numbers(0, 7)
+  })
+}
+
 test "a clean stop makes no incident" {
   with_robot(() => {
     recorder = start_recorder()

@@ -134,6 +134,12 @@ pub fn OpenSegment.sync(edit self, now: Moment) {
 
 // Gives an open segment its final name, once its contents are on the disk.
 pub fn Store.seal(self, take open: OpenSegment, end: Moment, is_cut: Bool) -> Segment {
+  // A durable rename syncs too, but only the appender's sync cuts back what a failure leaves.
+  claim before io.rename(_, _, durable) { durable and io.Appender.sync returned _ }
+  claim if succeeds {
+    io.rename(@open_file(result.start), @ring_file(result)) returned _
+  }
+
   open.file.sync()
   segment = Segment { start: open.start, end, size: open.size(), is_cut }
   io.rename(@open_file(segment.start), @ring_file(segment))
@@ -156,6 +162,10 @@ pub fn Store.find_stranded(self) -> List<Segment> {
 }
 
 pub fn Store.seal_stranded(self, segment: Segment) {
+  claim if succeeds {
+    io.rename(@open_file(segment.start), @ring_file(segment), durable: true) returned _
+  }
+
   io.open_to_write(@open_file(segment.start), create: false).resize(segment.size)
   io.rename(@open_file(segment.start), @ring_file(segment))
 }
@@ -225,6 +235,14 @@ fn pass_over<T>(failure: io.Error) -> T? {
 
 // The first faults are saved whole, so that a crash can't leave an incident that has none.
 pub fn Store.save_faults(self, opened: Moment, new_faults: [Fault]) {
+  claim if succeeds {
+    io.append_lines(@fault_log(opened)) returned _
+      or io.save(@fault_log(opened), durable: true) returned _
+  }
+
+  // The faults that are already there are never written over.
+  claim before io.save(_, _, _) { Store.has_incident(_, opened) returned false }
+
   lines = new_faults.map(fault => "{json.encode(fault)}\n").join("")
   if @has_incident(opened) { return io.append_lines(@fault_log(opened), lines) }
   io.make_folders(@folder_of(opened))
@@ -233,6 +251,19 @@ pub fn Store.save_faults(self, opened: Moment, new_faults: [Fault]) {
 
 // Links segments of the ring into an incident's folder. The links are durable when this returns.
 pub fn Store.pin(self, opened: Moment, wanted: [Segment]) {
+  claim if succeeds {
+    every segment in wanted {
+      file_details.make_hard_link(@ring_file(segment), @pin_file(opened, segment)) called
+    }
+  }
+
+  claim every file_details.make_hard_link(_, _) failed e { fails or e.reason is :exists }
+  claim if succeeds {
+    after file_details.make_hard_link(_, _) returned _ { io.sync(@folder_of(opened)) returned _ }
+  }
+
+  claim if succeeds { io.sync(@folder_of(opened)) returned _ }
+
   for segment in wanted {
     file_details.make_hard_link(
       @ring_file(segment),
@@ -245,6 +276,8 @@ pub fn Store.pin(self, opened: Moment, wanted: [Segment]) {
 
 // The log goes first, so that a crash can't leave an incident that has lost some of its segments.
 pub fn Store.remove_incident(self, opened: Moment) {
+  claim before io.remove_tree(_, _) { io.remove(@fault_log(opened), durable: true) returned _ }
+
   io.remove(@fault_log(opened))
   io.remove_tree(@folder_of(opened))
 }
