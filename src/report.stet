@@ -37,6 +37,12 @@ fn Snapshot.of(top: Path) -> Snapshot {
 
 // The ring counts too, since the recorder may have died before it could pin.
 fn Snapshot.segments_of(self, incident: Incident) -> List<Segment> {
+  claim every segment: Segment {
+    result.has(segment)
+      == (incident.pins.has(segment)
+        or (@ring.has(segment) and incident.window.overlaps(segment.extent())))
+  }
+
   all = incident.pins.keys() + @ring.filter(segment => incident.lacks(segment))
   all.sorted_by(segment => segment.start)
 }
@@ -91,6 +97,8 @@ fn span_line(label: Str, span: Span) -> Text {
 }
 
 pub fn list(top: Path, as_json: Bool) {
+  claim before Store.read_incident(_, _) { Snapshot.of returned _ }
+
   snapshot = Snapshot.of(top)
   for opened in snapshot.store.incident_folders() {
     incident = snapshot.store.read_incident(opened) else continue
@@ -104,6 +112,8 @@ pub fn list(top: Path, as_json: Bool) {
 
 // Prints an incident's faults, then the readings in its window, and last what `list` says of it.
 pub fn export(top: Path, name: Str) {
+  claim before Store.read_incident(_, _) { Snapshot.of returned _ }
+
   snapshot = Snapshot.of(top)
   opened = incidents.opened_from_name(name) else fail no_incident(name)
   incident = snapshot.store.read_incident(opened) else fail no_incident(name)

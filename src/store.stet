@@ -219,6 +219,12 @@ fn Store.read_existing_incident(self, opened: Moment) -> Incident? {
 // Reads one of an incident's segments, or returns none if it's gone or unreadable. It looks in the
 // ring first, since a segment only ever moves from there to the incident.
 pub fn Store.read_segment(self, opened: Moment, segment: Segment) -> List<u8>? {
+  claim before read_or_pass_over(path) {
+    identical(path, @ring_file(segment)) or read_or_pass_over(@ring_file(segment)) returned none
+  }
+
+  claim if succeeds and result is none { read_or_pass_over(@pin_file(opened, segment)) called }
+
   read_or_pass_over(@ring_file(segment)) else read_or_pass_over(@pin_file(opened, segment))
 }
 

@@ -1,7 +1,7 @@
 // The whole program, against a model and under injected failures.
 import json
-import time
-import server/scenarios { HostProcess, checkpoint, kill, power_loss, run_command, wait }
+import server/scenarios { HostProcess, kill, power_loss, run_command, wait }
+import ./audit { Listed, Reading, Stretch, exported, listed, ms, now, send_line }
 import ./scene { count_faults, incident_folders, send_fault, send_readings, start_recorder, stop }
 import ./scene { numbers, text_of, with_robot }
 
@@ -15,27 +15,8 @@ type Steps = List<Step> where it.size <= 10
 // Times here are milliseconds, and ranks go from 0 for info to 3 for critical.
 data Event { time: Int, rank: Int }
 data Expected { start: Int, end: Int, rank: Int, faults: Int }
-data Reading { time: Int, number: Int }
 
 const severities: [Str; 4] = ["info", "warning", "error", "critical"]
-
-fn now() -> Int { checkpoint().at }
-fn ms(node: json.Node) -> Int { node.decode<Moment>().ms() }
-
-fn listed() -> List<json.Doc> {
-  run_command("list box --json").stdout.lines().map(line => json.parse(line))
-}
-
-fn exported(incident: json.Doc) -> List<Reading> {
-  run_command("export box {incident.at("name").text()}").stdout.lines().filter_map(line => {
-    (stamp, some(number)) = line.cut_text(" r ") else return none
-    Reading { time: (try time.parse(stamp)).ms(), number: try number.to_int() }
-  })
-}
-
-fn spans_of(incident: json.Doc, kind: Str) -> List<(Int, Int)> {
-  incident.at("coverage").at(kind).items().map(span => (ms(span.at("start")), ms(span.at("end"))))
-}
 
 fn crash_times() -> List<Int> {
   incident_folders()
@@ -67,17 +48,6 @@ fn restart() -> HostProcess {
   recorder = start_recorder()
   wait(400ms)
   recorder
-}
-
-// Returns the time that the recorder should give the line. Its end is sent shortly after the rest,
-// which wakes the recorder, so that it doesn't arrive while the recorder is busy with the disk.
-fn send_line(recorder: HostProcess, line: Str) -> Int {
-  recorder.type_text(line)
-  wait(200ms)
-  sent_at = now()
-  recorder.type_text("\n")
-  wait(800ms)
-  sent_at
 }
 
 test "the incidents and their readings are those that the spec calls for" (steps: Steps) {
@@ -123,23 +93,22 @@ test "the incidents and their readings are those that the spec calls for" (steps
     expect incidents.size == expected.size
     for i, incident in incidents {
       Expected { start, end, rank, faults } = expected[i]
-      window = incident.at("window")
-      expect (ms(window.at("start")), ms(window.at("end"))) == (start, end)
-      expect incident.at("severity").text() == severities[rank]
-      expect incident.at("faults").int() == faults and incident.at("state").text() == "finished"
+      expect incident.window == Stretch { start, end }
+      expect incident.severity == severities[rank]
+      expect incident.faults == faults and incident.is_finished
       expect exported(incident) == sent.filter(reading => start <= reading.time < end)
     }
   })
 }
 
 // A reading that was skipped must have left a stated gap between its neighbors.
-fn check_losses_are_stated(incident: json.Doc) {
-  (kept, missing) = (exported(incident), spans_of(incident, "missing"))
+fn check_losses_are_stated(incident: Listed) {
+  kept = exported(incident)
   for i in 1..kept.size {
     (earlier, later) = (kept[i - 1], kept[i])
     expect earlier.number < later.number
     if later.number > earlier.number + 1 {
-      expect missing.any(((start, end)) => start <= later.time and earlier.time < end)
+      expect incident.missing.any(gap => gap.start <= later.time and earlier.time < gap.end)
     }
   }
 }
@@ -166,9 +135,9 @@ test "whatever fails, a confirmed fault keeps the readings before it, and losses
     incidents = listed()
     for incident in incidents { check_losses_are_stated(incident) }
     if reported.exit_code == 0 {
-      incident = incidents.first_where(each => each.at("name").text() == reported.stdout.trim())
+      incident = incidents.first_where(each => each.name == reported.stdout.trim())
         else panic("the incident is lost")
-      start = ms(incident.at("window").at("start"))
+      start = incident.window.start
       kept = exported(incident).map(reading => reading.number)
       expect count_faults("bumper") == 1
       expect numbers(0, 8).all(number => kept.has(number) or first_sent + 1000 * number < start)
@@ -192,8 +161,8 @@ test "whatever fails while space is made, only the least severe incident is lost
     power_loss()
 
     // Whichever are left are whole.
-    left = listed().filter(incident => incident.at("severity").text() != "error")
-    expect left.size >= 1 and left[0].at("message").text() == "a"
-    expect left.all(incident => spans_of(incident, "missing").is_empty())
+    left = listed().filter(incident => incident.severity != "error")
+    expect left.size >= 1 and left[0].message == "a"
+    expect left.all(incident => incident.missing.is_empty())
   })
 }

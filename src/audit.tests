@@ -1,0 +1,69 @@
+// Reads back what `list` and `export` say. Times here are milliseconds.
+import json
+import time
+import server/scenarios { HostProcess, checkpoint, run_command, wait }
+
+pub data Reading { time: Int, number: Int }
+pub data Stretch { start: Int, end: Int }
+
+pub fn Stretch.has(self, at: Int) -> Bool { @start <= at < @end }
+
+// An incident, as `list --json` gives it.
+pub data Listed {
+  name: Text,
+  is_finished: Bool,
+  severity: Text,
+  message: Text,
+  faults: Int,
+  window: Stretch,
+  covered: List<Stretch>,
+  missing: List<Stretch>,
+  pending: List<Stretch>,
+}
+
+pub fn now() -> Int { checkpoint().at }
+pub fn ms(node: json.Node) -> Int { node.decode<Moment>().ms() }
+
+fn stretch(node: json.Node) -> Stretch {
+  Stretch { start: ms(node.at("start")), end: ms(node.at("end")) }
+}
+
+pub fn listed() -> List<Listed> {
+  result = run_command("list box --json")
+  expect result.exit_code == 0
+  result.stdout.lines().map(line => {
+    incident = json.parse(line)
+    coverage = incident.at("coverage")
+    Listed {
+      name: incident.at("name").text(),
+      is_finished: incident.at("state").text() == "finished",
+      severity: incident.at("severity").text(),
+      message: incident.at("message").text(),
+      faults: incident.at("faults").int(),
+      window: stretch(incident.at("window")),
+      covered: coverage.at("covered").items().map(span => stretch(span)),
+      missing: coverage.at("missing").items().map(span => stretch(span)),
+      pending: coverage.at("pending").items().map(span => stretch(span)),
+    }
+  })
+}
+
+pub fn exported(incident: Listed) -> List<Reading> {
+  result = run_command("export box {incident.name}")
+  expect result.exit_code == 0
+  result.stdout.lines().filter_map(line => {
+    (stamp, some(number)) = line.cut_text(" r ") else return none
+    Reading { time: (try time.parse(stamp)).ms(), number: try number.to_int() }
+  })
+}
+
+// Returns the time that the recorder should give the line. Its end is sent shortly after the rest,
+// which wakes the recorder, so that it doesn't arrive while the recorder is busy with the disk.
+pub fn send_line(recorder: HostProcess, line: Str) -> Int {
+  recorder.type_text(line)
+  wait(200ms)
+  sent_at = now()
+  recorder.type_text("\n")
+  wait(800ms)
+  sent_at
+}
