@@ -8,6 +8,15 @@ pub data Stretch { start: Int, end: Int }
 
 pub fn Stretch.has(self, at: Int) -> Bool { @start <= at < @end }
 
+pub fn is_in(stretches: [Stretch], at: Int) -> Bool { stretches.any(each => each.has(at)) }
+
+// A stretch only begins or ends at one of these times, so to look at them is to look at every time.
+pub fn turning_points(stretches: [Stretch]) -> List<Int> {
+  Set.of(stretches.flat_map(each => [each.start, each.end])).keys()
+}
+
+pub const severities: [Str; 4] = ["info", "warning", "error", "critical"]
+
 // An incident, as `list --json` gives it.
 pub data Listed {
   name: Text,
@@ -20,6 +29,8 @@ pub data Listed {
   missing: List<Stretch>,
   pending: List<Stretch>,
 }
+
+pub fn Listed.stretches(self) -> List<Stretch> { [@window] + @covered + @missing + @pending }
 
 pub fn now() -> Int { checkpoint().at }
 pub fn ms(node: json.Node) -> Int { node.decode<Moment>().ms() }
@@ -55,6 +66,21 @@ pub fn exported(incident: Listed) -> List<Reading> {
     (stamp, some(number)) = line.cut_text(" r ") else return none
     Reading { time: (try time.parse(stamp)).ms(), number: try number.to_int() }
   })
+}
+
+// What has to hold of any incident, whatever has been lost.
+pub fn check_is_truthful(incident: Listed, sent: [Reading]) {
+  parts = incident.covered + incident.missing + incident.pending
+  for at in turning_points(incident.stretches()) {
+    expect parts.count(part => part.has(at)) == if incident.window.has(at) { 1 } else { 0 }
+  }
+
+  if incident.is_finished { expect incident.pending.is_empty() }
+
+  // It has every reading from the times that it calls covered, once and in order, and no strays.
+  kept = exported(incident)
+  expect kept.all(reading => incident.window.has(reading.time))
+  expect kept == sent.filter(reading => is_in(incident.covered, reading.time) or kept.has(reading))
 }
 
 // Returns the time that the recorder should give the line. Its end is sent shortly after the rest,
