@@ -8,15 +8,30 @@ import ./scene { incident_folders, start_recorder, stop, text_of, with_robot }
 with scenarios
 
 type Level = info | warning | critical
-type Step = readings(Count) | pause(Count) | fault(Level) | kill | power_cut | restart
+type Ending = kill | power_cut | stop
+type Step = readings(Count) | pause(Count) | fault(Level) | restart(Ending, Options)
 type Count = Int where 1 <= it <= 12
 type Steps = List<Step> where it.size <= 10
 
 // Times here are milliseconds, and ranks go from 0 for info to 3 for critical.
-data Expected { window: Stretch, rank: Int, faults: Int }
+table Options | before: Int | after: Int | segment: Int | silence: Int {
+  usual       | 6000        | 4000       | 2000         | 2000
+  short       | 2000        | 1000       | 1000         | 1000
+  long        | 15_000      | 9000       | 5000         | 3000
+}
+
+data Expected {
+  window: Stretch,
+  rank: Int,
+  faults: Int,
+  // Its faults' windows, less what cleanup may have taken under an earlier, shorter --before.
+  owed: List<Stretch>,
+}
 
 type Model {
   recorder: HostProcess,
+  options: Options,
+  cleaned_up_to: Int = 0,  // earlier runs were free to delete what's older than this
   sent: List<Reading> = [],
   recorded: List<Stretch> = [],  // the times that the recorder had every reading from
   last_line: Int? = none,        // when this run read its latest line
@@ -24,55 +39,71 @@ type Model {
   deaths: Int = 0,
 }
 
-fn start() -> HostProcess {
-  recorder = start_recorder()
+fn start(options: Options) -> HostProcess {
+  window = "--before {options.before}ms --after {options.after}ms"
+  recorder = start_recorder("{window} --segment {options.segment}ms --silence {options.silence}ms")
   wait(400ms)
   recorder
 }
 
-// The time since the run's last line counts as recorded, unless it was a silence of over 2 s.
+// The time since the run's last line counts as recorded, unless it was longer than --silence.
 fn Model.send(edit self, line: Str) -> Int {
   at = send_line(@recorder, line)
-  since = if @last_line is some(last) and at - last <= 2000 { last } else { at }
+  since = if @last_line is some(last) and at - last <= @options.silence { last } else { at }
   @recorded.push(Stretch { start: since, end: at + 1 })
   @last_line = at
   at
 }
 
-// Each fault has 6 s before it and 4 s after, and overlapping ones are one incident.
+// A fault's window goes by the options of the run that records it. It joins the newest incident
+// that it overlaps.
 fn Model.add_fault(edit self, at: Int, rank: Int) {
-  window = Stretch { start: at - 6000, end: at + 4000 }
+  window = Stretch { start: at - @options.before, end: at + @options.after }
+  owed = Stretch { ..window, start: max(window.start, @cleaned_up_to) }
   if edit @incidents.last() is some(last) and window.start < last.window.end {
-    last.window.end = window.end
+    last.window.start = min(window.start, last.window.start)
+    last.window.end = max(window.end, last.window.end)
+    last.owed.push(owed)
     last.rank = max(rank, last.rank)
     last.faults += 1
   } else {
-    @incidents.push(Expected { window, rank, faults: 1 })
+    @incidents.push(Expected { window, rank, faults: 1, owed: [owed] })
   }
 }
 
-fn Model.restart(edit self) {
-  @recorder = start()
+fn Model.start_next(edit self, options: Options) {
+  @recorder = start(options)
+  @options = options
   @last_line = none
 }
 
-fn Model.die(edit self, is_power_cut: Bool) {
+fn Model.stop_and_start(edit self, next: Options) {
+  stop(@recorder)
+  @cleaned_up_to = max(@cleaned_up_to, now() - @options.before)
+  @start_next(next)
+}
+
+fn Model.die_and_start(edit self, is_power_cut: Bool, next: Options) {
   if is_power_cut { wait(1500ms) }  // By then, the last reading has been synced.
-  died = now()
+  (died, dead) = (now(), @options)
   if is_power_cut { power_loss() } else { kill() }
 
   // A segment that no silence had ended was interrupted, and doesn't cover its last millisecond.
-  if @last_line is some(last) and died - last <= 2000 { @recorded[@recorded.size - 1].end = last }
+  if @last_line is some(last) and died - last <= dead.silence {
+    @recorded[@recorded.size - 1].end = last
+  }
+
   _ = @check_listing()
-  @restart()
+  @start_next(next)
 
   // Each death is one fault, dated within a segment and a silence of when it happened.
   @deaths += 1
   crashes = crash_times()
   expect crashes.size == @deaths
   crash = crashes[@deaths - 1]
-  expect died - 4250 <= crash <= died
+  expect died - dead.segment - dead.silence - 250 <= crash <= died
   expect not @sent.any(reading => crash < reading.time)
+  @cleaned_up_to = max(@cleaned_up_to, crash - dead.before)
   @add_fault(crash, rank: 2)
 }
 
@@ -95,11 +126,8 @@ fn Model.run(edit self, step: Step) {
       at = @send("FAULT {level.name} x")
       @add_fault(at, rank: severities.find(level.name) else panic("every level is a severity"))
     }
-    :kill | :power_cut => @die(is_power_cut: step is :power_cut)
-    :restart => {
-      stop(@recorder)
-      @restart()
-    }
+    :restart(:stop, next) => @stop_and_start(next)
+    :restart(ending, next) => @die_and_start(is_power_cut: ending is :power_cut, next: next)
   }
 }
 
@@ -107,39 +135,58 @@ fn Model.check_listing(self) -> List<Listed> {
   incidents = listed()
   expect incidents.size == @incidents.size
   for i, incident in incidents {
-    Expected { window, rank, faults } = @incidents[i]
+    Expected { window, rank, faults, owed } = @incidents[i]
     expect incident.window == window and incident.faults == faults
     expect incident.severity == severities[rank]
     check_is_truthful(incident, @sent)
-    for at in turning_points(@recorded + incident.stretches()) {
-      if not window.has(at) or is_in(incident.pending, at) { continue }
-      expect (at, is_in(incident.covered, at)) == (at, is_in(@recorded, at))
+    for at in turning_points(@recorded + owed + incident.stretches()) {
+      if is_in(incident.covered, at) { expect is_in(@recorded, at) }
+      if is_in(incident.missing, at) and is_in(owed, at) { expect not is_in(@recorded, at) }
     }
   }
 
   incidents
 }
 
-fn check_against_model(steps: [Step]) {
+fn check_against_model(first: Options, steps: [Step]) {
   with_robot(() => {
-    var model = Model { recorder: start() }
+    var model = Model { recorder: start(first), options: first }
     for step in steps { model.run(step) }
     wait(10s)
     stop(model.recorder)
-    for incident in model.check_listing() {
+    for i, incident in model.check_listing() {
+      (kept, owed) = (exported(incident), model.incidents[i].owed)
       expect incident.is_finished
-      expect exported(incident) == model.sent.filter(reading => incident.window.has(reading.time))
+      expect model.sent.all(reading => kept.has(reading) or not is_in(owed, reading.time))
     }
   })
 }
 
-test "the incidents, readings and missing times are those that the spec calls for" (steps: Steps) {
+test "the incidents, readings and missing times are those that the spec calls for" (
+  first: Options,
+  steps: Steps,
+) {
   set_time_limit(300s)
-  check_against_model(steps)
+  check_against_model(first, steps)
 }
 
 test "a pause as long as --silence is covered, and a longer one isn't, however the run ends" {
   pause = Step.pause(each(1, 2))
-  ending = each(Step.kill, :power_cut, :restart)
-  check_against_model([:readings(2), pause, :fault(:info), pause, ending, :readings(2)])
+  restart = Step.restart(each(Ending.all), :usual)
+  check_against_model(:usual, [:readings(2), pause, :fault(:info), pause, restart, :readings(2)])
+}
+
+test "a fault keeps its window whatever the next run's options are" {
+  set_time_limit(300s)
+  restart = Step.restart(each(Ending.all), each(Options.all))
+  check_against_model(each(Options.all), [
+    :readings(4),
+    :fault(:critical),
+    :readings(12),
+    :fault(:info),
+    restart,
+    :readings(2),
+    :fault(:warning),
+    :readings(12),
+  ])
 }
