@@ -1,0 +1,168 @@
+// Drawn runs that are short of space. Nothing here predicts what goes. It looks at the folder after
+// each second, and holds every change to the rules.
+import server/scenarios { HostProcess, kill, main_host, power_loss, set_disk_fault, wait }
+import ./audit { Listed, Reading, check_is_truthful, is_in, listed, now, send_line, severities }
+import ./audit { turning_points }
+import ./scene { start_recorder, stop, with_robot }
+
+with scenarios
+
+type Level = info | warning | error | critical
+type Ending = kill | power_cut | stop
+type Blocks = Int where 4 <= it <= 32  // of 4 KiB. An incident takes about seven.
+type Count = Int where 0 <= it <= 6
+type Upset = large_reading | full_disk(Count) | restart(Ending, max_size: Blocks)
+
+// Each round has a fault, so that a short run has several incidents to choose from.
+data Round { fault: Level, readings: Count, upset: Upset?, more_readings: Count }
+type Rounds = List<Round> where it.size <= 8
+
+// The blocks in use, counted without the program's help.
+data Space { readings: Int = 0, logs: Int = 0 }
+
+fn Space.total(self) -> Int { @readings + @logs }
+
+type Watch {
+  recorder: HostProcess,
+  max_size: Blocks,
+  is_disk_full: Bool = false,
+  sent: List<Reading> = [],
+  incidents: List<Listed> = [],
+  space: Space = Space {},
+}
+
+fn start(max_size: Blocks) -> HostProcess {
+  recorder = start_recorder("--before 2s --after 2s --segment 1s --max-size {4 * max_size}K")
+  wait(400ms)
+  recorder
+}
+
+// The fake disk has a file under only one of its names, so a segment counts once.
+fn measure() -> Space {
+  main_host().edit_disk(disk => {
+    var readings = 0, logs = 0
+    for path, contents in disk.files {
+      blocks = contents.size.ceil_div(4096)
+      if path.ends_with(".seg") or path.ends_with(".open") { readings += blocks }
+      if path.ends_with("/faults.jsonl") { logs += blocks + 1 }  // Its folder takes one too.
+    }
+
+    Space { readings, logs }
+  })
+}
+
+fn is_on_disk(text: Str) -> Bool {
+  main_host().edit_disk(disk => disk.files.any((_, contents) => contents.contains(text)))
+}
+
+// The incident with the smallest of these goes first.
+fn priority(incident: Listed) -> (Int, Text) {
+  (severities.find(incident.severity) else panic("it's a severity"), incident.name)
+}
+
+// Compares the folder with how it last was. `wanted` is the most that it has had to add.
+// Returns the incidents that could have been deleted all along, and weren't.
+fn Watch.look(edit self, wanted: Space) -> List<Listed> {
+  (incidents, space) = (listed(), measure())
+  spared = incidents.filter(incident => incident.is_finished and @incidents.has(incident))
+  for earlier in @incidents {
+    if incidents.first_where(each => each.name == earlier.name) is some(later) {
+      check_lost_nothing(earlier, later)
+      continue
+    }
+
+    // It went only once its window was over, for want of space, and before any that's worth more.
+    expect earlier.window.end <= now()
+    expect @is_disk_full or @space.total() + wanted.total() > @max_size
+    expect spared.all(other => priority(earlier) < priority(other))
+  }
+
+  // Only faults may pass the limit, and only if there's nothing left to delete.
+  if space.total() > @max_size { expect spared.is_empty() }
+  if space.readings > @space.readings { expect space.total() - wanted.logs <= @max_size }
+
+  (@incidents, @space) = (incidents, space)
+  spared
+}
+
+fn check_lost_nothing(earlier: Listed, later: Listed) {
+  expect later.faults >= earlier.faults and priority(later) >= priority(earlier)
+  for at in turning_points(earlier.covered + later.covered) {
+    expect is_in(later.covered, at) or not is_in(earlier.covered, at)
+  }
+}
+
+fn Watch.send_readings(edit self, count: Int) {
+  for _ in 0..count {
+    number = @sent.size
+    @sent.push(Reading { time: send_line(@recorder, "r {number}"), number })
+
+    // A reading isn't given up while there's an incident to delete.
+    is_kept = is_on_disk("\nr {number}\n")
+    spared = @look(wanted: Space { readings: 1 })
+    expect is_kept or spared.is_empty()
+  }
+}
+
+// However short the space is, a fault is recorded.
+fn Watch.send_fault(edit self, level: Level) {
+  faults = @incidents.map(incident => (incident.name, incident.faults))
+  at = send_line(@recorder, "FAULT {level.name} x")
+  _ = @look(wanted: Space { readings: 1, logs: 2 })
+  incident = @incidents.last() else panic("the fault is lost")
+  expect incident.window.end == at + 2000 and not faults.has((incident.name, incident.faults))
+}
+
+fn Watch.suffer(edit self, upset: Upset) {
+  match upset {
+    :large_reading => {
+      _ = send_line(@recorder, "x".repeat(20_000))
+      _ = @look(wanted: Space { readings: 5 })
+    }
+    :full_disk(seconds) => {
+      @is_disk_full = true
+      set_disk_fault(:full, optional: true)
+      @send_readings(seconds)
+      set_disk_fault(:ok)
+      wait(1s)
+      _ = @look(wanted: Space {})
+      @is_disk_full = false
+    }
+    :restart(ending, max_size) => {
+      match ending {
+        :kill => kill()
+        :power_cut => power_loss()
+        :stop => stop(@recorder)
+      }
+
+      (@recorder, @max_size) = (start(max_size), max_size)
+      _ = @look(wanted: Space { logs: if ending is :stop { 0 } else { 2 } })
+    }
+  }
+}
+
+fn check_rounds(max_size: Blocks, rounds: [Round]) {
+  with_robot(() => {
+    var watch = Watch { recorder: start(max_size), max_size }
+    for round in rounds {
+      watch.send_fault(round.fault)
+      watch.send_readings(round.readings)
+      if round.upset is some(upset) { watch.suffer(upset) }
+      watch.send_readings(round.more_readings)
+      for incident in watch.incidents { check_is_truthful(incident, watch.sent) }
+    }
+
+    stop(watch.recorder)
+  })
+}
+
+test "what goes for space is what the spec calls for" (max_size: Blocks, rounds: Rounds) {
+  set_time_limit(300s)
+  check_rounds(max_size, rounds)
+}
+
+test "three incidents make way for a fourth in the right order, however severe each is" {
+  set_time_limit(300s)
+  faults = [each(Level.all), each(Level.all), each(Level.all), :info, :critical]
+  check_rounds(24, faults.map(fault => Round { fault, readings: 4, upset: none, more_readings: 0 }))
+}
