@@ -50,6 +50,11 @@ pub fn text_of(path: Str) -> Text {
   main_host().run_function(() => io.read_text(system.any_path(path)) catch e { panic("{e}") })
 }
 
+// This takes no time, and works while the disk is failing.
+pub fn is_on_disk(text: Str) -> Bool {
+  main_host().edit_disk(disk => disk.files.any((_, contents) => contents.contains(text)))
+}
+
 // The numbers of the readings that are in a folder's segments, found without the program's help.
 pub fn readings_in(folder: Str) -> List<Int> {
   names_in(folder).flat_map(name => numbers_in(text_of("{folder}/{name}")))

@@ -3,7 +3,7 @@
 import server/scenarios { HostProcess, kill, main_host, power_loss, set_disk_fault, wait }
 import ./audit { Listed, Reading, check_is_truthful, is_in, listed, now, send_line, severities }
 import ./audit { turning_points }
-import ./scene { start_recorder, stop, with_robot }
+import ./scene { is_on_disk, start_recorder, stop, with_robot }
 
 with scenarios
 
@@ -49,10 +49,6 @@ fn measure() -> Space {
 
     Space { readings, logs }
   })
-}
-
-fn is_on_disk(text: Str) -> Bool {
-  main_host().edit_disk(disk => disk.files.any((_, contents) => contents.contains(text)))
 }
 
 // The incident with the smallest of these goes first.

@@ -122,6 +122,22 @@ test "a fault that comes while the disk is full keeps its segments, and is saved
   })
 }
 
+test "readings that a full disk cost before a fault are missing from its incident" {
+  with_robot(() => {
+    recorder = start_recorder()
+    send_readings(recorder, 0, 8)
+    set_disk_fault(:full)
+    send_readings(recorder, 8, 9)
+    set_disk_fault(:ok)
+    wait(1s)
+    send_fault(recorder, "critical stall")
+    send_readings(recorder, 10, 20)
+    expect incident_folders().map(folder => readings_in(folder)) == [numbers(10, 14)]
+    missing = "missing  2027-03-01T09:00:04.101Z to 2027-03-01T09:00:10.101Z  6s\n"
+    expect run_command("list box").stdout.contains(missing)
+  })
+}
+
 test "a restart on a full disk holds on to the crash until there's room" {
   with_robot(() => {
     send_readings(start_recorder(), 0, 10)

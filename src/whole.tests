@@ -1,8 +1,8 @@
 // The whole program, under injected failures.
-import server/scenarios { HostProcess, power_loss, run_command, wait }
-import ./audit { Listed, exported, listed, now }
+import server/scenarios { CommandResult, HostProcess, power_loss, run_command, wait }
+import ./audit { Listed, exported, is_in, listed, now }
 import ./scene { count_faults, send_fault, send_readings, start_recorder, stop }
-import ./scene { numbers, with_robot }
+import ./scene { is_on_disk, numbers, with_robot }
 
 with scenarios
 
@@ -24,18 +24,25 @@ fn check_losses_are_stated(incident: Listed) {
   }
 }
 
-test "whatever fails, a confirmed fault keeps the readings before it, and losses are stated" {
-  set_time_limit(300s)
+// Also returns the readings that were gone before the fault was reported.
+fn report_among_readings(recorder: HostProcess) -> (CommandResult, List<Int>) {
+  send_readings(recorder, 8, 9)
+  given_up = numbers(0, 8).filter(number => not is_on_disk("\nr {number}\n"))
+  result = run_command("fault box critical bumper")
+  send_readings(recorder, 9, 11)
+  (result, given_up)
+}
+
+fn check_confirmed_fault(may_fill: Bool, replay: Str = "") {
   with_robot(() => {
     recorder = start_recorder()
     first_sent = now()
     send_readings(recorder, 0, 8)
-    reported = simulate(() => {
-      send_readings(recorder, 8, 9)
-      result = run_command("fault box critical bumper")
-      send_readings(recorder, 9, 11)
-      result
-    })
+    (reported, given_up) = if may_fill {
+      simulate(replay: replay, () => report_among_readings(recorder))
+    } else {
+      simulate(except: [:error], () => report_among_readings(recorder))
+    }
 
     next = if recorder.exit_code() is none { recorder } else { start_recorder() }
     send_readings(next, 11, 25)
@@ -51,9 +58,27 @@ test "whatever fails, a confirmed fault keeps the readings before it, and losses
       start = incident.window.start
       kept = exported(incident).map(reading => reading.number)
       expect count_faults("bumper") == 1
-      expect numbers(0, 8).all(number => kept.has(number) or first_sent + 1000 * number < start)
+      for number in 0..8 {
+        sent_at = first_sent + 1000 * number
+        if kept.has(number) or sent_at < start { continue }
+
+        // A disk that fills before there's any fault costs the oldest readings in the ring.
+        expect may_fill and given_up.has(number) and is_in(incident.missing, sent_at)
+      }
     }
   })
+}
+
+test "whatever fails, a confirmed fault keeps the readings before it, and losses are stated" {
+  set_time_limit(300s)
+  check_confirmed_fault(may_fill: each(false, true))
+}
+
+test "two writes that find the disk full just before a fault leave a stated gap" {
+  check_confirmed_fault(
+    may_fill: true,
+    replay: "cut_short(file_write, 1), cut_short(file_write, 2)",
+  )
 }
 
 test "whatever fails while space is made, only the least severe incident is lost" {
