@@ -15,7 +15,7 @@ const sync_interval = 1s
 // readings can still be deleted a little at a time.
 const max_segment_bytes = 16 << 20
 
-pub data Pace { segment: Duration, silence: Duration }
+pub data Pace { segment: Duration, silence: Duration } where silence > 0s
 
 pub type Recorder {
   archive: Archive,
@@ -79,6 +79,10 @@ fn Recorder.update_segment(edit self, now: Moment, readings: [u8]) {
 // Returns where the open segment ends, if it's time to seal it. While readings keep coming, each
 // segment ends just where the next starts. A silence is left out of both, and so shows as a gap.
 fn Recorder.due_end(self, open: OpenSegment, now: Moment, has_readings: Bool) -> Moment? {
+  // A segment's times include those of all its readings, and no silence.
+  claim if result is some(end) and now >= open.last_reading { open.last_reading < end }
+  claim if now - open.last_reading > @pace.silence { result == open.last_reading + resolution }
+
   if now - open.last_reading > @pace.silence { return open.last_reading + resolution }
   if not has_readings or now == open.last_reading { return none }
   is_full = open.size() >= min(max_segment_bytes, @archive.retention.max_bytes / 8)
@@ -86,6 +90,10 @@ fn Recorder.due_end(self, open: OpenSegment, now: Moment, has_readings: Bool) ->
 }
 
 fn Recorder.write(edit self, batch: Batch) {
+  // A batch is written or noted as dropped, and nothing is written in the millisecond of a drop.
+  claim if succeeds { OpenSegment.add returned _ or @last_dropped == batch.time }
+  claim if old @last_dropped == batch.time { OpenSegment.add never called }
+
   // A segment that began in the millisecond of a dropped batch would claim to cover that batch.
   if @last_dropped == batch.time { return }
   if @archive.is_behind or not @make_room(segments.max_header_bytes + batch.readings.size) {

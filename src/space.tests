@@ -1,13 +1,8 @@
 // What goes when space runs out.
-import sim
-import tasks
 import unix
 import server/scenarios { HostProcess, kill, main_host, run_command, set_disk_fault, wait }
-import ./archive { Archive, Retention }
-import ./recorder { Pace, Recorder }
-import ./store { Store }
 import ./scene { count_faults, incident_folders, numbers, readings_in, send_fault, send_readings }
-import ./scene { names_in, start_recorder, stop, with_robot }
+import ./scene { start_recorder, stop, with_robot }
 
 with scenarios
 
@@ -182,30 +177,6 @@ test "removing an incident by hand makes room" {
     record_incident(recorder, "info d")
     expect kept_messages() == "b c d"
   })
-}
-
-// This calls the recorder directly, because a scene's pipe can't deliver two reads so quickly.
-test "a millisecond in which any reading was dropped isn't covered" {
-  sim.set_max_delay(0ms)
-  with_robot(() => {
-    main_host().run_function(() => record_around_a_drop() catch e { panic("{e}") })
-    exported = run_command("export box {names_in("box/incidents")[0]}").stdout
-    stamp = exported.lines().filter_map(line => line.strip_suffix(" r 1"))[0]
-    expect run_command("list box").stdout.contains("missing  {stamp} to")
-  })
-}
-
-fn record_around_a_drop() {
-  store = Store.at("box")
-  _lock = store.lock()
-  archive = Archive.load(store, Retention { before: 6s, after: 4s, max_bytes: 48 << 10 })
-  var recorder = Recorder.start(archive, Pace { segment: 2s, silence: 2s })
-  _ = recorder.step("FAULT info slip\n")
-  _ = tasks.sleep(100ms)
-  _ = recorder.step("r 1\n")
-  _ = recorder.step("{"x".repeat(50_000)}\n")
-  _ = tasks.sleep(100ms)
-  recorder.stop()
 }
 
 test "a write that runs out of space halfway leaves a stated gap" {
