@@ -30,6 +30,8 @@ pub type Archive {
 
 // Picks up where the last run left off, however that ended.
 pub fn Archive.load(take store: Store, retention: Retention) -> Archive {
+  claim if succeeds { Store.tidy returned _ and result.retention == retention }
+
   store.tidy()
   var catalog = Catalog.new()
   for segment in store.ring() { catalog.add_segment(segment) }

@@ -2,6 +2,7 @@
 import json
 import time
 import server/scenarios { HostProcess, checkpoint, run_command, wait }
+import ./scene { incident_folders, text_of }
 
 pub data Reading { time: Int, number: Int }
 pub data Stretch { start: Int, end: Int }
@@ -33,7 +34,7 @@ pub data Listed {
 pub fn Listed.stretches(self) -> List<Stretch> { [@window] + @covered + @missing + @pending }
 
 pub fn now() -> Int { checkpoint().at }
-pub fn ms(node: json.Node) -> Int { node.decode<Moment>().ms() }
+fn ms(node: json.Node) -> Int { node.decode<Moment>().ms() }
 
 fn stretch(node: json.Node) -> Stretch {
   Stretch { start: ms(node.at("start")), end: ms(node.at("end")) }
@@ -66,6 +67,13 @@ pub fn exported(incident: Listed) -> List<Reading> {
     (stamp, some(number)) = line.cut_text(" r ") else return none
     Reading { time: (try time.parse(stamp)).ms(), number: try number.to_int() }
   })
+}
+
+pub fn crash_times() -> List<Int> {
+  incident_folders()
+    .flat_map(folder => text_of("{folder}/faults.jsonl").lines().map(line => json.parse(line)))
+    .filter(fault => fault.at("is_crash").bool())
+    .map(fault => ms(fault.at("time")))
 }
 
 // What has to hold of any incident, whatever has been lost.

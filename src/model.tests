@@ -1,9 +1,8 @@
 // The whole program, against a model that's written from SPEC.md and NOTES.md.
-import json
 import server/scenarios { HostProcess, kill, power_loss, wait }
-import ./audit { Listed, Reading, Stretch, check_is_truthful, exported, is_in, listed, ms, now }
-import ./audit { send_line, severities, turning_points }
-import ./scene { incident_folders, start_recorder, stop, text_of, with_robot }
+import ./audit { Listed, Reading, Stretch, check_is_truthful, crash_times, exported, is_in }
+import ./audit { listed, now, send_line, severities, turning_points }
+import ./scene { start_recorder, stop, with_robot }
 
 with scenarios
 
@@ -105,13 +104,6 @@ fn Model.die_and_start(edit self, is_power_cut: Bool, next: Options) {
   expect not @sent.any(reading => crash < reading.time)
   @cleaned_up_to = max(@cleaned_up_to, crash - dead.before)
   @add_fault(crash, rank: 2)
-}
-
-fn crash_times() -> List<Int> {
-  incident_folders()
-    .flat_map(folder => text_of("{folder}/faults.jsonl").lines().map(line => json.parse(line)))
-    .filter(fault => fault.at("is_crash").bool())
-    .map(fault => ms(fault.at("time")))
 }
 
 fn Model.run(edit self, step: Step) {

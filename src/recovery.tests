@@ -1,6 +1,7 @@
 // What the next run makes of a kill or a power cut.
 import sim
 import server/scenarios { becomes_true, kill, power_loss, read_file, run_command, wait, write_file }
+import ./audit { crash_times, listed }
 import ./scene { count_faults, incident_folders, names_in, numbers, readings_in, send_fault }
 import ./scene { send_readings, start_recorder, stop, with_robot }
 
@@ -95,6 +96,72 @@ test "a damaged run.json counts as a crash" {
     write_file("box/run.json", "")
     stop(start_recorder())
     expect pinned() == [[0, 1]]
+  })
+}
+
+test "a crash that joins a waiting incident is recorded once, wherever its recovery is interrupted" {
+  set_time_limit(300s)
+  with_robot(() => {
+    recorder = start_recorder()
+    send_readings(recorder, 0, 8)
+    send_fault(recorder, "info slip")
+    send_readings(recorder, 8, 10)
+    kill()
+    wait(1m)
+    _ = simulate(
+      only: [:crash, :power_loss],
+      () => run_command("record box --before 6s --after 4s"),
+    )
+    stop(start_recorder())
+    power_loss()
+    expect pinned()[0] == numbers(2, 10)
+    expect read_file("{incident_folders()[0]}/faults.jsonl")?.count("unclean stop") == 1
+  })
+}
+
+test "a crash isn't dated before the last fault" {
+  with_robot(() => {
+    recorder = start_recorder()
+    if each(false, true) { send_fault(recorder, "info earlier") }
+    send_readings(recorder, 0, 1)
+    expect run_command("fault box info slip").exit_code == 0
+    window = listed()[0].window
+    kill()
+    stop(start_recorder())
+    expect crash_times() == [window.end - 4000]
+  })
+}
+
+test "a torn line in the log of faults costs neither the fault before it nor the one after" {
+  with_robot(() => {
+    send_fault(start_recorder(), "critical stall")
+    wait(1s)
+    kill()
+    path = "{incident_folders()[0]}/faults.jsonl"
+    line = read_file(path) else panic("no log")
+    write_file(path, "{line}{line[..40]}")
+    stop(start_recorder())
+    expect listed().map(incident => (incident.severity, incident.faults)) == [("critical", 2)]
+  })
+}
+
+test "wherever the recorder dies, the next run leaves nothing half made" {
+  set_time_limit(300s)
+  with_robot(() => {
+    recorder = start_recorder()
+    simulate(only: [:crash, :power_loss], () => {
+      send_fault(recorder, "info slip")
+      wait(500ms)
+    })
+
+    kill()
+    wait(1m)
+    stop(start_recorder())
+    expect names_in("box").filter(name => name != "socket") == ["incidents", "ring", "run.json"]
+    expect names_in("box/ring").is_empty()
+    for folder in incident_folders() {
+      expect names_in(folder).filter(name => not name.ends_with(".seg")) == ["faults.jsonl"]
+    }
   })
 }
 

@@ -63,6 +63,11 @@ pub fn Store.lock(self) -> io.Lock {
 // Clears away what a killed run left half made. Whatever else it wrote may only be in the page
 // cache, so that's synced before this run relies on it.
 pub fn Store.tidy(self) {
+  claim if succeeds { io.sync_tree(@top) returned _ }
+  claim before io.remove_tree(folder, _) {
+    last Store.has_incident(_, opened) returned false and identical(folder, @folder_of(opened))
+  }
+
   _ = file_changes.remove_temps(@top)
   for opened in @incident_folders() {
     if not @has_incident(opened) { io.remove_tree(@folder_of(opened)) }
