@@ -1,7 +1,8 @@
 // Faults, and the segments that they pin.
-import server/scenarios { read_file, wait, write_file }
+import server/scenarios { main_host, read_file, wait, write_file }
 import ./scene { incident_folders, numbers, readings_in, send_fault, send_readings }
 import ./scene { count_faults, names_in, remove, start_recorder, stop, with_robot }
+import ./store { Store }
 
 with scenarios
 
@@ -69,6 +70,36 @@ test "a fault just after an incident was removed by hand pins its segments again
     expect count_faults("first") == 0 and count_faults("second") == 1
     expect before.last_items(6).all(number => readings_in(incident_folders()[0]).has(number))
   })
+}
+
+test "recording goes on when a waiting incident is removed by hand" {
+  with_robot(() => {
+    recorder = start_recorder()
+    send_fault(recorder, "info slip")
+    send_readings(recorder, 0, 1)
+    remove(incident_folders()[0])
+    send_readings(recorder, 1, 30)
+    stop(recorder)
+    expect incident_folders().is_empty() and readings_in("box/ring") == numbers(24, 30)
+  })
+}
+
+// As when an earlier try made some of the links, and then ran out of space.
+test "pinning carries on past the links that are already there" {
+  with_robot(() => {
+    recorder = start_recorder()
+    send_fault(recorder, "info slip")
+    send_readings(recorder, 0, 6)
+    stop(recorder)
+    expect readings_in(incident_folders()[0]) == numbers(0, 4)
+    main_host().run_function(() => pin_whole_ring() catch e { panic("{e}") })
+    expect readings_in(incident_folders()[0]) == numbers(0, 6)
+  })
+}
+
+fn pin_whole_ring() {
+  box = Store.at("box")
+  box.pin(box.incident_folders()[0], box.ring())
 }
 
 test "a segment that was removed from the ring by hand doesn't stop the others being pinned" {

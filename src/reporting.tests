@@ -1,8 +1,8 @@
 // Faults that other programs report through the socket.
 import tasks
-import server/scenarios { CommandResult, power_loss, run_command, set_disk_fault, wait }
+import server/scenarios { CommandResult, power_loss, run_command, set_disk_fault, wait, write_file }
 import ./scene { count_faults, incident_folders, numbers, readings_in, send_readings }
-import ./scene { start_recorder, stop, with_robot }
+import ./scene { send_fault, start_recorder, stop, with_robot }
 
 with scenarios
 
@@ -38,6 +38,18 @@ test "a fault that couldn't be saved isn't confirmed" {
     set_disk_fault(:ok)
     wait(1s)
     expect count_faults("stall") == 1
+  })
+}
+
+test "without its socket, the recorder still takes faults from its input" {
+  with_robot(() => {
+    write_file("box/socket/in-the-way", "")
+    recorder = start_recorder()
+    send_fault(recorder, "info slip")
+    send_readings(recorder, 0, 1)
+    stop(recorder)
+    expect recorder.stderr().contains("only be reported on standard input")
+    expect count_faults("slip") == 1
   })
 }
 

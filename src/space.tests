@@ -148,6 +148,50 @@ test "a restart on a full disk holds on to the crash until there's room" {
   })
 }
 
+test "a fault that's held for room outlasts the removal of its incident by hand" {
+  with_robot(() => {
+    recorder = start_recorder()
+    send_fault(recorder, "info slip")
+    send_readings(recorder, 0, 1)
+    set_disk_fault(:full)
+    send_fault(recorder, "critical stall")
+    wait(1s)
+    scene.remove(incident_folders()[0])
+    wait(1s)
+    set_disk_fault(:ok)
+    wait(1s)
+    expect kept_messages() == "stall" and readings_in(incident_folders()[0]) == [0]
+  })
+}
+
+test "a fault that's held for room goes with its incident, and later ones are still confirmed" {
+  with_robot(() => {
+    recorder = start_recorder()
+    send_fault(recorder, "info slip")
+    wait(1s)
+    set_disk_fault(:full)
+    send_fault(recorder, "warning skid")
+    wait(2s)
+    expect kept_messages() == "slip"
+    wait(1m)
+    expect recorder.stderr().contains("deleted warning incident")
+    set_disk_fault(:ok)
+    expect run_command("fault box error stall").exit_code == 0 and kept_messages() == "stall"
+  })
+}
+
+test "a write that finds the disk full costs the least severe incident, whatever the free space" {
+  with_robot(() => {
+    recorder = start_recorder()
+    for report in ["error a", "info b", "critical c"] { record_incident(recorder, report) }
+    wait(20s)
+    send_readings(recorder, 0, 1)
+    FileControl.append.answer_next(:failed(:full))
+    send_readings(recorder, 1, 3)
+    expect kept_messages() == "a c" and recorder.stderr().contains("recording again")
+  })
+}
+
 test "a stop that can't be saved is an error" {
   with_robot(() => {
     recorder = start_recorder()
