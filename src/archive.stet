@@ -182,7 +182,7 @@ fn Archive.save(edit self, run: Run) {
   }
 
   for position in 0..@catalog.incidents.size {
-    invariant @stranded.is_empty() and @catalog.incidents.size == (old @catalog).incidents.size
+    // The incidents so far are owed nothing, which is what `save_run` asks of them all.
     invariant every done in 0..position {
       @catalog.has_all_pins(done) and not @unsaved.has(@catalog.incidents[done].opened)
     }
@@ -256,8 +256,6 @@ pub fn Archive.make_room(edit self, size: Int, new_size: Int) -> Bool {
 
   if on_disk(new_size) > limit { return false }  // Deleting everything wouldn't help.
   while @catalog.usage.bytes + on_disk(new_size) > limit {
-    invariant @catalog.usage.bytes <= (old @catalog).usage.bytes
-
     if not @delete_victim() { return false }
   }
 

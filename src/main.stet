@@ -23,13 +23,14 @@ import ./store
 claim never uses store.Store.remove_from_ring except [archive.Archive.discard]
 claim never uses catalog.Catalog.add_pins except [archive.Archive.pin]
 
-// Unless space has run out, that's only by `expire`, whose callers prove that the segment is too
-// old for any fault to come. The first two of the three that make space say when they may.
+// Unless space has run out, a segment is discarded only by `expire`, whose callers prove that it's
+// too old for any fault to come.
 claim never uses archive.Archive.discard except [
   archive.Archive.expire,
   archive.Archive.delete_victim,
 ]
 
+// Space has run out only if the count says so, or a save or a write finds the disk full.
 claim never uses archive.Archive.delete_victim except [
   archive.Archive.make_room,
   archive.Archive.save_or_give_up,
@@ -39,7 +40,7 @@ claim never uses archive.Archive.delete_victim except [
 // run.json is saved only by the function whose callers prove that nothing is left undone.
 claim never uses store.Store.save_run except [archive.Archive.save_run]
 
-// Likewise, an incident is deleted only by `evict`, whose callers prove that it's the one to go.
+// An incident is deleted only by `evict`, whose callers prove that it's the one to go.
 claim never uses store.Store.remove_incident except [archive.Archive.evict]
 claim never uses archive.Archive.evict except [archive.Archive.delete_victim]
 
