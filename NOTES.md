@@ -2,6 +2,7 @@
 
 ## Open questions
 - **Can a fault that never stops push out everything else?** As SPEC.md has it, yes. Overlapping faults extend one incident, and only a finished incident is deleted. So a warning that repeats all day makes one waiting incident, which in the end displaces even critical ones, and after that new readings are dropped. Its log of faults goes on growing by some 200 bytes a fault, past `--max-size`, and in memory once the disk is full. A longest length for an incident would prevent that, but SPEC.md gives none.
+- **Should a fault that overlaps two incidents join them?** Rule 2 and SPEC.md say so, but today it extends the newer, and they stay separate. It takes a run whose `--before` is longer than an earlier one's. No reading is lost by it, but the newer incident lists as missing some times that the older one has, and each is deleted by its own severity. Joining them would retire a name that `fault` has already printed.
 - **How severe is a crash?** SPEC.md doesn't say. It's an `error`, so the incidents of a recorder that keeps crashing go before any `critical` one.
 
 ## Rules that must always hold
@@ -24,10 +25,11 @@
 
 **Faults**
 - A FAULT line with no known severity is an `error`.
-- A fault is recorded once the log or the `fault` command says so. On a full disk it's held in memory, with its segments, until there's room.
+- A fault is recorded once the log or the `fault` command says so. On a full disk it's held in memory, with its segments, until there's room. If it extends a saved incident, and that's deleted for space first, it goes too.
 - A fault can reopen a finished incident. Windows that only touch don't overlap.
 - A fault keeps the window that it was given, whatever a later run's options are. If a longer `--before` makes one overlap several incidents, it extends the newest, and they stay separate.
 - A crash is dated at the last sign of life: the last reading that was kept, or a heartbeat that's saved once a segment. A disk error other than a lack of space ends the run, which counts as a crash. So does a damaged run.json.
+- `list` and `export` leave out the segment that's still open, whose times are `pending`. After a kill, its readings show once the recorder has restarted.
 - After a stop, an incident stays `waiting` until a later run passes the end of its window.
 - If the socket can't be made, as when FOLDER's path is over about 100 bytes, the recorder says so and takes faults only from its input.
 
