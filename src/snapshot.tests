@@ -3,7 +3,7 @@ import sim
 import server/scenarios { kill, run_command, wait }
 import ./audit { Stretch, exported, listed }
 import ./scene { incident_folders, names_in, numbers, readings_in, remove, send_fault }
-import ./scene { send_readings, start_recorder, stop, with_robot }
+import ./scene { send_readings, start_recorder, stop, text_of, with_robot }
 
 with scenarios
 
@@ -48,13 +48,13 @@ test "wherever the recorder dies, nothing is missing before the restart, and no 
 
     // Until the log says that it's recorded, a power cut may still take the fault away.
     if not recorder.stderr().contains("recorded") { return }
+    has_stopped = text_of("box/run.json").contains(`"is_running":false`)
     incident = listed()[0]
     kept = exported(incident)
 
     // The simulation also tries SIGTERM, after which the time since the last reading is missing.
     after_reading = incident.window.start + 6001
-    expect incident.missing.map(gap => gap.start)
-      == if recorder.exit_code() == 0 { [after_reading] } else { [] }
+    expect incident.missing.map(gap => gap.start) == if has_stopped { [after_reading] } else { [] }
 
     expect kept.map(reading => reading.number).first_items(3) == numbers(3, 6)
 
