@@ -12,6 +12,9 @@ import ./usage { on_disk }
 // Readings leave this much of the disk free, so that faults and links can still be saved.
 const reserve_bytes = 4 << 20
 
+// If files go missing this often during one save, then it's more than an unlucky removal.
+const max_removals = 10
+
 pub data Retention { before: Duration, after: Duration, max_bytes: Int }
 
 pub type Archive {
@@ -127,6 +130,11 @@ fn Archive.forget_removed(edit self) {
   for fault in homeless { _ = @add_fault(fault) }
 }
 
+// Returns when the newest incident whose window has this time was opened.
+pub fn Archive.incident_at(self, time: Moment) -> Moment? {
+  @catalog.incidents.last_where(incident => incident.window.has(time))?.opened
+}
+
 pub fn Archive.has_unsaved_faults(self) -> Bool { not @unsaved.is_empty() }
 
 pub fn Archive.add_segment(edit self, segment: Segment) { @catalog.add_segment(segment) }
@@ -161,10 +169,19 @@ fn Archive.save_or_give_up(edit self, run: Run) -> Bool {
   claim before Archive.delete_victim(_) { Archive.save failed io.Error { reason: :full, .. } }
   claim if succeeds and result { @saved.run == run and @catalog.is_all_pinned() }
 
+  var removals = 0
   loop {
-    @save(run) catch io.Error { reason: :full, .. } {
-      if @delete_victim() { continue }
-      return false
+    @save(run) catch e {
+      if e.reason is :full {
+        if @delete_victim() { continue }
+        return false
+      }
+
+      // An engineer may take an incident away at any point in the save.
+      if e.reason is not :missing | :changed or removals == max_removals { fail e }
+      removals += 1
+      @forget_removed()
+      continue
     }
 
     return true
@@ -210,7 +227,7 @@ fn Archive.save_faults(edit self, opened: Moment) {
   }
 
   new_faults = @unsaved.get(opened) else return
-  @store.save_faults(opened, new_faults)
+  @store.save_faults(opened, new_faults, are_first: not @catalog.usage.has_log(opened))
   count = system.unquoted_line(new_faults.size.with_noun("fault", "faults"))
   Log.line("recorded {count} in incident {incidents.name(opened)}")
   _ = @unsaved.swap_remove(opened)

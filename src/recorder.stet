@@ -45,7 +45,10 @@ pub fn Recorder.step(edit self, readings: [u8], reports: [Report] = []) -> Momen
     @checkpoint(now)
   }
 
-  if @archive.has_unsaved_faults() { none } else { opened }
+  if opened is none or @archive.has_unsaved_faults() { return none }
+
+  // If their incident was removed before they were saved, they're in a new one.
+  @archive.incident_at(now) else opened
 }
 
 pub fn Recorder.stop(edit self) {

@@ -187,7 +187,10 @@ pub fn Store.incident_folders(self) -> List<Moment> {
 
 pub fn Store.has_incident(self, opened: Moment) -> Bool { io.exists(@fault_log(opened)) }
 
-pub fn Store.fault_log_size(self, opened: Moment) -> Size { io.open(@fault_log(opened)).size() }
+// One that has just been removed takes no space.
+pub fn Store.fault_log_size(self, opened: Moment) -> Size {
+  io.stat(@fault_log(opened))?.size else 0
+}
 
 // Visits an incident's faults. A crash can tear the line of a fault that wasn't yet recorded, so a
 // line that can't be read is reported and passed over.
@@ -244,20 +247,26 @@ fn pass_over<T>(failure: io.Error) -> T? {
   none
 }
 
-// The first faults are saved whole, so that a crash can't leave an incident that has none.
-pub fn Store.save_faults(self, opened: Moment, new_faults: [Fault]) {
+// The first faults are saved whole, so that a crash can't leave an incident that has none. Later
+// ones fail with :missing if the incident has been removed, since its pins have gone with it.
+pub fn Store.save_faults(self, opened: Moment, new_faults: [Fault], are_first: Bool) {
   claim if succeeds {
     io.append_lines(@fault_log(opened)) returned _
       or io.save(@fault_log(opened), durable: true) returned _
   }
 
   // The faults that are already there are never written over.
-  claim before io.save(_, _, _) { Store.has_incident(_, opened) returned false }
+  claim before io.save(_, _, _) { are_first and Store.has_incident(_, opened) returned false }
 
   lines = new_faults.map(fault => "{json.encode(fault)}\n").join("")
   if @has_incident(opened) { return io.append_lines(@fault_log(opened), lines) }
+  if not are_first { fail io.error(@fault_log(opened), :missing) }
   io.make_folders(@folder_of(opened))
-  io.save(@fault_log(opened), lines)
+  io.save(@fault_log(opened), lines) catch e {
+    // A save reports the loss of its temporary file as :busy.
+    is_removed = e.reason is :busy and not @has_incident(opened)
+    fail if is_removed { io.error(@fault_log(opened), :missing) } else { e }
+  }
 }
 
 // Links segments of the ring into an incident's folder. The links are durable when this returns.
