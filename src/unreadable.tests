@@ -1,23 +1,99 @@
 // Files that can't be read, as after a bad sector or a change of permissions.
 import file_details
+import io
 import system
 import server/scenarios { kill, main_host, run_command, wait }
-import ./scene { count_faults, names_in, send_readings, start_recorder, stop, with_robot }
+import ./audit { exported, listed }
+import ./scene { count_faults, incident_folders, names_in, numbers, send_fault, send_readings }
+import ./scene { start_recorder, stop, with_robot }
 
 with scenarios
 
-fn set_mode(path: Str, mode: u16) {
+const record = "record box --before 2s --after 2s"
+
+fn set_mode(path: Str, mode: u8) {
   main_host().run_function(() => {
-    file_details.chmod(system.any_path(path), mode) catch e { panic("{e}") }
+    file_details.chmod(system.any_path(path), Int(mode) << 6) catch e { panic("{e}") }
   })
 }
 
-test "an interrupted segment that can't be read doesn't keep the recorder from starting" {
+// Leaves two finished incidents, some sealed segments and an open one.
+fn record_and_die() {
+  recorder = start_recorder("--before 2s --after 2s")
+  for report in ["critical a", "info b"] {
+    send_fault(recorder, report)
+    send_readings(recorder, 0, 8)
+  }
+
+  kill()
+  wait(1m)
+}
+
+fn check_can_record() {
+  expect run_command(record, input: "FAULT warning new\nr 100\n").exit_code == 0
+  incidents = listed()
+  expect incidents.any(incident => incident.message == "a" or incident.message == "b")
+  incident = incidents.last() else panic("there's an incident")
+  expect exported(incident).any(reading => reading.number == 100)
+}
+
+// Nothing was deleted for being unreadable, and the crash wasn't overlooked.
+fn check_incidents_are_whole() {
+  expect run_command(record).exit_code == 0 and count_faults("unclean stop") == 1
+  for incident in listed().first_items(2) {
+    expect exported(incident).map(reading => reading.number).last_items(2) == [0, 1]
+  }
+}
+
+fn paths_in(folder: Str) -> List<Text> { names_in(folder).map(name => "{folder}/{name}") }
+
+test "whichever segment or incident can't be opened, the recorder starts and the rest is listed" {
   with_robot(() => {
-    send_readings(start_recorder(), 0, 2)
-    kill()
-    set_mode("box/ring/{names_in("box/ring")[0]}", 0)
-    expect run_command("record box").exit_code == 0
-    expect count_faults("unclean stop") == 1
+    record_and_die()
+    folders = incident_folders()
+    path = each(paths_in("box/ring") + folders + folders.flat_map(folder => paths_in(folder)))
+    set_mode(path, 0)
+    check_can_record()
+    if path.contains("incidents") or path.ends_with(".open") { set_mode(path, 7) }
+    check_incidents_are_whole()
+    expect exported(listed()[2]).map(reading => reading.number).has(7)
+  })
+}
+
+test "whichever read meets a bad sector, the recorder starts" {
+  set_time_limit(300s)
+  with_robot(() => {
+    record_and_die()
+    (last, call) = (400, each(0..=400))
+    main_host().edit_disk(disk => { disk.failing_calls = [call] })
+    result = run_command(record)
+    is_unused = main_host().edit_disk(disk => not replace(edit disk.failing_calls, []).is_empty())
+    if call == last { expect is_unused }  // So no call was left out.
+
+    // Any other failure of the disk may end the run.
+    if Fs.read.calls.any(read => read.result is :failed(:other)) { expect result.exit_code == 0 }
+    check_can_record()
+  })
+}
+
+test "an incident that's moved away and left as a link is passed over" {
+  with_robot(() => {
+    record_and_die()
+    recorder = start_recorder("--before 2s --after 2s")
+    wait(1s)
+    folder = copy incident_folders()[0]
+    main_host().run_function(() => {
+      {
+        io.rename(system.any_path(folder), system.any_path("far"))
+        file_details.make_symlink(system.any_path("../../far"), system.any_path(folder))
+      } catch e {
+        panic("{e}")
+      }
+    })
+
+    send_readings(recorder, 0, 5)
+    stop(recorder)
+    check_can_record()
+    expect names_in("far").has("faults.jsonl") and incident_folders().has(folder)
   })
 }
