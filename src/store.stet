@@ -65,28 +65,41 @@ pub fn Store.lock(self) -> io.Lock {
 pub fn Store.tidy(self) {
   claim if succeeds { io.sync_tree(@top) returned _ }
   claim before io.remove_tree(folder, _) {
-    last Store.has_incident(_, opened) returned false and identical(folder, @folder_of(opened))
+    last Store.is_half_made(_, opened) returned true and identical(folder, @folder_of(opened))
   }
 
   _ = file_changes.remove_temps(@top)
   for opened in @incident_folders() {
-    if not @has_incident(opened) { io.remove_tree(@folder_of(opened)) }
+    if @is_half_made(opened) { io.remove_tree(@folder_of(opened)) }
   }
 
   io.sync_tree(@top)
 }
 
+// Whether the folder is known to have no log.
+fn Store.is_half_made(self, opened: Moment) -> Bool {
+  claim if succeeds and result { io.exists(@fault_log(opened)) returned false }
+
+  not (io.exists(@fault_log(opened)) catch e {
+    if is_unreadable(e) { true } else { fail e }
+  })
+}
+
 pub fn Store.last_run(self) -> SavedRun { SavedRun { run: @read_run() } }
 
 fn Store.read_run(self) -> Run {
-  contents = io.read(@run_file()) catch io.Error { reason: :missing, .. } {
-    return Run { is_running: false, settled: Moment.epoch() }
+  contents = io.read(@run_file()) catch e {
+    if e.reason is :missing { return Run { is_running: false, settled: Moment.epoch() } }
+    if e.reason is :other { return unknown_run() }  // A bad sector is damage too.
+    fail e
   }
 
-  json.decode<Run>(contents) catch _ {
-    Log.line("run.json is damaged, so the last run counts as a crash")
-    Run { is_running: true, settled: Moment.epoch() }
-  }
+  json.decode<Run>(contents) catch _ { unknown_run() }
+}
+
+fn unknown_run() -> Run {
+  Log.line("run.json is damaged, so the last run counts as a crash")
+  Run { is_running: true, settled: Moment.epoch() }
 }
 
 pub fn Store.save_run(self, run: Run) -> SavedRun {
@@ -152,12 +165,14 @@ pub fn Store.seal(self, take open: OpenSegment, end: Moment, is_cut: Bool) -> Se
 }
 
 // Finds the segments whose writing was interrupted, and returns what's intact of each. It removes
-// any that has nothing intact. It needs no space on the disk.
+// any that has nothing intact, and leaves one that can't be read for a later try. It needs no space
+// on the disk.
 pub fn Store.find_stranded(self) -> List<Segment> {
   var found = List<Segment>()
   for name in io.list_names(@ring_folder()) {
     start = segments.start_from_open_name(name) else continue
-    match segments.salvage(start, io.read(@open_file(start))) {
+    contents = read_or_pass_over(@open_file(start)) else continue
+    match segments.salvage(start, contents) {
       some(segment) => found.push(segment)
       none => io.remove(@open_file(start))
     }
@@ -185,7 +200,10 @@ pub fn Store.incident_folders(self) -> List<Moment> {
   io.list_names(@incidents_folder()).filter_map(name => incidents.opened_from_name(name))
 }
 
-pub fn Store.has_incident(self, opened: Moment) -> Bool { io.exists(@fault_log(opened)) }
+// One that has been put out of reach, as behind a link to another disk, counts as taken away.
+pub fn Store.has_incident(self, opened: Moment) -> Bool {
+  io.exists(@fault_log(opened)) catch io.Error { reason: :denied, .. } { false }
+}
 
 // One that has just been removed takes no space.
 pub fn Store.fault_log_size(self, opened: Moment) -> Size {
@@ -240,10 +258,14 @@ fn read_or_pass_over(path: Path) -> List<u8>? {
   io.read(path) catch e { return pass_over(e) }
 }
 
-// A bad sector under one file mustn't hide the other incidents, or keep the recorder from starting.
+// A bad sector under one file, or its permissions, mustn't hide the other incidents or keep the
+// recorder from starting.
+fn is_unreadable(failure: io.Error) -> Bool { failure.reason is :other | :denied }
+
 fn pass_over<T>(failure: io.Error) -> T? {
-  if failure.reason is not :missing | :other { fail failure }
-  if failure.reason is :other { Log.line("passed over {failure}") }
+  if failure.reason is :missing { return none }
+  if not is_unreadable(failure) { fail failure }
+  Log.line("passed over {failure}")
   none
 }
 

@@ -35,7 +35,7 @@ fn since_boot() -> Duration { Process.read_clock(:since_boot) / 1000 * 1us }
 
 fn read_boot_id() -> Text? {
   text = io.read_text("/proc/sys/kernel/random/boot_id") catch io.Error {
-    reason: :missing | :denied,
+    reason: :missing | :denied | :other,
     ..,
   } {
     return none
