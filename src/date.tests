@@ -1,13 +1,94 @@
 // The system's date is corrected while the machine stays up, as on a robot that boots without one.
-import server/scenarios { kill, move_clock, wait, write_file }
+import server/scenarios { kill, move_clock, run_command, wait, write_file }
+import ./audit { exported, listed, send_line }
 import ./scene { incident_folders, numbers, readings_in, send_fault, send_readings }
-import ./scene { start_recorder, with_robot }
+import ./scene { start_recorder, stop, with_robot }
 
 with scenarios
 
+type Ending = kill | stop
+type Seconds = Int where 0 <= it <= 20
+type Shift = Int where -100 <= it <= 100  // in seconds
+type Count = Int where 0 <= it <= 8
+
+// The date moves during each run, and the recorder is then down for a while.
+data Run { before_fault: Count, after_fault: Count?, shift: Shift, ending: Ending, down: Seconds }
+type Runs = List<Run> where 2 <= it.size <= 4
+
+// What an incident holds, apart from its date.
+data Held { faults: Int, readings: List<Int>, length: Int, missing: List<Int> }
+
+fn name_the_boot() {
+  write_file("/proc/sys/kernel/random/boot_id", "first boot\n")
+}
+
+fn held_after(runs: [Run], does_date_move: Bool) -> List<Held> {
+  var held = List<Held>()
+  with_robot(() => {
+    name_the_boot()
+    var sent = 0
+    for run in runs {
+      recorder = start_recorder()
+      wait(400ms)
+      if does_date_move { move_clock(1s * run.shift) }
+      for i in 0..run.before_fault + (run.after_fault else 0) + 1 {
+        is_fault = i == run.before_fault and run.after_fault is not none
+        _ = send_line(recorder, if is_fault { "FAULT info x" } else { "r {sent}" })
+        sent += 1
+      }
+
+      if run.ending is :kill { kill() } else { stop(recorder) }
+      wait(1s * run.down)
+    }
+
+    wait(1m)
+    expect run_command("record box --before 6s --after 4s").exit_code == 0
+    held = listed().map(incident => Held {
+      faults: incident.faults,
+      readings: exported(incident).map(reading => reading.number),
+      length: incident.window.end - incident.window.start,
+      missing: incident.missing.map(gap => gap.end - gap.start),
+    })
+  })
+
+  held
+}
+
+test "within one boot, changes of the date make no difference to what incidents hold" (runs: Runs) {
+  set_time_limit(300s)
+  expect held_after(runs, does_date_move: true) == held_after(runs, does_date_move: false)
+}
+
+test "nor do they around one restart, however long the recorder is down" {
+  set_time_limit(300s)
+  first = Run {
+    before_fault: 2,
+    after_fault: each(none, some(0)),
+    shift: each(-50, 3, 50),
+    ending: each(Ending.all),
+    down: each(0, 4, 8, 9, 10),
+  }
+
+  runs = [first, Run { before_fault: 0, after_fault: 1, shift: 0, ending: :stop, down: 0 }]
+  expect held_after(runs, does_date_move: true) == held_after(runs, does_date_move: false)
+}
+
+test "after a stop that no window can span, the recorder takes the corrected date" {
+  with_robot(() => {
+    name_the_boot()
+    recorder = start_recorder()
+    move_clock(1h)
+    stop(recorder)
+    wait(11s)
+    send_fault(start_recorder(), "info slip")
+    wait(1s)
+    expect listed()[0].name.starts_with("20270301T1000")
+  })
+}
+
 test "a quick restart after the date was set forward completes the waiting incident" {
   with_robot(() => {
-    write_file("/proc/sys/kernel/random/boot_id", "first boot\n")
+    name_the_boot()
     recorder = start_recorder()
     send_readings(recorder, 0, 10)
     move_clock(1h)
