@@ -19,7 +19,8 @@
 - A line of over 1 MiB may be stored as several. A last line with no line break is kept.
 - Readings are synced about once a second, and at once on a fault. Those that a power cut loses are missing.
 - A segment that was interrupted doesn't count as covering its last millisecond, though it keeps the readings from it. A damaged one counts only up to the damage.
-- The recorder takes the system's date when it starts, and ignores later changes to it. An incident says how far apart the two were at its worst fault, if by a second or more.
+- The recorder takes the system's date when it starts, and ignores later changes to it. An incident says how far apart the two were at its worst fault, if by a second or more, and if that fault isn't a crash.
+- Without a reboot, a restart carries on with the last run's clock, unless the recorder was down for `--before` plus `--after`, and every incident's window ended at least `--before` ago.
 - Times never go back between runs. If the date has, then after a reboot the recorder assumes that it was down for as long as the machine has been up, so the gap may really have been longer.
 - The options' lengths are whole milliseconds, from 1 ms to a year.
 

@@ -56,6 +56,14 @@ pub fn Archive.latest_time(self) -> Moment {
   latest
 }
 
+// Until this time, a new fault's window could reach back to what earlier runs recorded, or to the
+// window of one of their faults or of a crash.
+pub fn Archive.in_reach_until(self) -> Moment {
+  var end = @latest_time() + @retention.after
+  for incident in @catalog.incidents { end = max(end, incident.window.end) }
+  end + @retention.before
+}
+
 // If the last run died, that becomes a fault.
 pub fn Archive.note_restart(edit self, now: Moment) {
   // A clean stop becomes no fault, and a crash no more than one.

@@ -27,7 +27,8 @@ pub type Recorder {
 }
 
 pub fn Recorder.start(take archive: Archive, pace: Pace) -> Recorder {
-  timeline = Timeline.start(archive.saved.run.timeline, archive.latest_time())
+  timeline =
+    Timeline.start(archive.saved.run.timeline, archive.latest_time(), archive.in_reach_until())
   now = timeline.now()
   archive.note_restart(now)
   var recorder = Recorder { archive, pace, timeline, next_checkpoint: now }

@@ -13,10 +13,15 @@ pub data Timeline is Json {
 
 // Starts at the system's date, unless that would hide some of the time since the last run, as it
 // would on a robot that boots with a stale date. `latest` is the last time that run reached.
-pub fn Timeline.start(previous: Timeline?, latest: Moment) -> Timeline {
+//
+// Until `steady_until`, a jump forward would tear a window in two. So if the machine hasn't
+// rebooted, it carries on with the last run's clock.
+pub fn Timeline.start(previous: Timeline?, latest: Moment, steady_until: Moment) -> Timeline {
   (boot_id, uptime) = (read_boot_id(), since_boot())
   earliest = earliest_start(previous, latest, boot_id, uptime)
-  Timeline { booted: max(Clock.now(), earliest) - uptime, boot_id }
+  carries_on = boot_id is not none and previous?.boot_id == boot_id and earliest < steady_until
+  start = if carries_on { earliest } else { max(Clock.now(), earliest) }
+  Timeline { booted: start - uptime, boot_id }
 }
 
 pub fn Timeline.now(self) -> Moment { (@booted + since_boot()).round_down(resolution) }
