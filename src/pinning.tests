@@ -112,3 +112,20 @@ test "a segment that was removed from the ring by hand doesn't stop the others b
     expect incident_folders().map(folder => readings_in(folder)) == [[0, 1, 4, 5, 6, 7, 8, 9]]
   })
 }
+
+test "after --before is raised, a fault keeps the readings that only a lesser incident still had" {
+  with_robot(() => {
+    first = start_recorder()
+    send_fault(first, "info a")
+    send_readings(first, 0, 20)
+    send_fault(first, "info b")
+    send_readings(first, 20, 24)
+    stop(first)
+    second = start_recorder("--before 1m")
+    send_fault(second, "critical c")
+    wait(1s)
+    stop(second)
+    remove(incident_folders()[0])
+    expect readings_in(incident_folders()[0]) == numbers(0, 4) + numbers(14, 24)
+  })
+}
