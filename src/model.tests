@@ -135,6 +135,13 @@ fn Model.check_listing(self) -> List<Listed> {
       if is_in(incident.covered, at) { expect is_in(@recorded, at) }
       if is_in(incident.missing, at) and is_in(owed, at) { expect not is_in(@recorded, at) }
     }
+
+    // Whatever any incident still has from this one's window, this one has too.
+    for other in incidents {
+      for at in turning_points(other.covered + incident.stretches()) {
+        if window.has(at) and is_in(other.covered, at) { expect is_in(incident.covered, at) }
+      }
+    }
   }
 
   incidents
