@@ -45,7 +45,23 @@ pub fn Archive.load(take store: Store, retention: Retention) -> Archive {
 
   saved = store.last_run()
   stranded = store.find_stranded()
-  Archive { store, retention, catalog, saved, settled: saved.run.settled, stranded }
+  var archive = Archive { store, retention, catalog, saved, settled: saved.run.settled, stranded }
+  archive.refill_ring()
+  archive
+}
+
+// Faults pin from the ring. After --before is raised, they can reach segments that only an older
+// incident still has, so those go back into it.
+fn Archive.refill_ring(edit self) {
+  (in_ring, reach) = (Set.of(@catalog.ring), @latest_time() - @retention.before)
+  for incident in @catalog.incidents {
+    wanted = incident.pins.filter(segment => segment.end > reach and not in_ring.has(segment))
+    if not wanted.is_empty() { @store.return_to_ring(incident.opened, wanted.keys()) }
+  }
+
+  for segment in @store.ring() {
+    if not in_ring.has(segment) { @catalog.add_segment(segment) }
+  }
 }
 
 // The last time that a recorder is known to have been alive.

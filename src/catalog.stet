@@ -17,7 +17,7 @@ pub type Victim = segment(Segment) | incident(position: Int)
 pub fn Catalog.new() -> Catalog { Catalog { ring: [], incidents: [], usage: Usage.new() } }
 
 pub fn Catalog.add_segment(edit self, segment: Segment) {
-  @ring.push(segment)
+  @ring.insert(@ring.partition_point(earlier => earlier.start <= segment.start), segment)
   @usage.link(segment)
 }
 

@@ -243,7 +243,7 @@ fn Store.read_existing_incident(self, opened: Moment) -> Incident? {
 }
 
 // Reads one of an incident's segments, or returns none if it's gone or unreadable. It looks in the
-// ring first, since a segment only ever moves from there to the incident.
+// ring first, since a segment never leaves that until the incident has it.
 pub fn Store.read_segment(self, opened: Moment, segment: Segment) -> List<u8>? {
   claim before read_or_pass_over(path) {
     identical(path, @ring_file(segment)) or read_or_pass_over(@ring_file(segment)) returned none
@@ -314,6 +314,17 @@ pub fn Store.pin(self, opened: Moment, wanted: [Segment]) {
   }
 
   io.sync(@folder_of(opened))
+}
+
+// Links an incident's segments into the ring. The recorder has to start even if this can't be done.
+pub fn Store.return_to_ring(self, opened: Moment, pinned: [Segment]) {
+  for segment in pinned {
+    file_details.make_hard_link(@pin_file(opened, segment), @ring_file(segment)) catch e {
+      if e.reason is not :exists { Log.line("passed over {e}") }
+    }
+  }
+
+  io.sync(@ring_folder()) catch io.Error { reason: :full, .. } {}
 }
 
 // The log goes first, so that a crash can't leave an incident that has lost some of its segments.
