@@ -251,3 +251,19 @@ test "a write that runs out of space halfway leaves a stated gap" {
     expect run_command("list box").stdout.contains(missing)
   })
 }
+
+// As on Btrfs or ZFS, whose free space shows a deletion only some seconds later.
+fn report_free_bytes(bytes: Int, times: Int) {
+  space = unix.DiskSpace { total: 1 << 40, free: bytes, available: bytes, files: 0, files_free: 0 }
+  for _ in 0..times { FileInfo.disk_space.answer_next(:ok(space)) }
+}
+
+test "one shortage costs one incident, even if the disk is slow to show the space that it freed" {
+  with_robot(() => {
+    recorder = start_recorder()
+    for report in ["critical a", "info b", "error c"] { record_incident(recorder, report) }
+    report_free_bytes((4 << 20) - 8192, times: 10)
+    send_readings(recorder, 0, 10)
+    expect kept_messages() == "a c"
+  })
+}
