@@ -267,3 +267,30 @@ test "one shortage costs one incident, even if the disk is slow to show the spac
     expect kept_messages() == "a c"
   })
 }
+
+test "however long the disk takes to show it, no more is deleted than was lacking" {
+  set_time_limit(300s)
+  with_robot(() => {
+    recorder = start_recorder()
+    for report in ["critical a", "info b", "error c", "warning d"] {
+      record_incident(recorder, report)
+    }
+
+    (blocks, left) = each((1, "a c d"), (5, "a c d"), (8, "a c"), (12, "a c"), (15, "a"))
+    report_free_bytes((4 << 20) - 4096 * blocks, times: each(1, 2, 3, 15, 45))
+    send_readings(recorder, 0, 40)
+    expect kept_messages() == left and not recorder.stderr().contains("dropped")
+  })
+}
+
+test "a shortage that's still there a minute later costs the next incident" {
+  with_robot(() => {
+    recorder = start_recorder()
+    for report in ["critical a", "info b", "error c"] { record_incident(recorder, report) }
+    report_free_bytes((4 << 20) - 8192, times: 95)
+    send_readings(recorder, 0, 55)
+    expect kept_messages() == "a c"
+    send_readings(recorder, 55, 65)
+    expect kept_messages() == "a"
+  })
+}
