@@ -37,6 +37,7 @@
 **Space**
 - Of equally severe incidents, the oldest goes first. When no finished incident is left, the oldest unpinned segments go, and after that new readings are dropped.
 - Files count in blocks of 4 KiB, and a segment counts once however many links it has. Readings leave 4 MiB of the disk free. Faults may use that, and may pass `--max-size`.
+- For a minute after the disk's free space ran short, the recorder may use as much as it could then, whatever the disk now says. Some file systems are slow to show what a deletion frees.
 - A segment is sealed early at 16 MiB, or at an eighth of `--max-size`.
 - An incident's folder may be removed while the recorder runs. Renaming it, say to NAME.keep, takes it out of the listing and the limit, and it's never deleted.
 - A folder that's named like an incident and has no faults.jsonl is deleted at the next start. One whose faults can't be read is reported and left alone.

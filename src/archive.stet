@@ -1,6 +1,7 @@
 // The sealed segments and the incidents. This keeps the folder in step with the catalog.
 import io
 import system
+import ./allowance { Allowance }
 import ./catalog { Catalog }
 import ./faults { Fault, Report }
 import ./incidents
@@ -29,6 +30,7 @@ pub type Archive {
   unsaved: Map<Moment, List<Fault>> = Map(),
   // Whether the disk was too full for the last checkpoint.
   pub readonly is_behind: Bool = false,
+  allowance: Allowance = Allowance.new(),
 }
 
 // Picks up where the last run left off, however that ended.
@@ -289,10 +291,11 @@ pub fn Archive.make_room(edit self, size: Int, new_size: Int) -> Bool {
   }
 
   var limit = @retention.max_bytes
-
-  // The disk is asked only once, since some take a while to show the space that a deletion frees.
   if @store.free_bytes() is some(free) {
-    limit = min(limit, @catalog.usage.bytes + on_disk(size) + free - reserve_bytes)
+    (now, seen) = (Clock.monotonic(), @catalog.usage.bytes + on_disk(size) + free - reserve_bytes)
+    allowed = @allowance.bytes(now, seen)
+    if @catalog.usage.bytes + on_disk(new_size) > allowed { @allowance.note_shortage(now, seen) }
+    limit = min(limit, allowed)
   }
 
   if on_disk(new_size) > limit { return false }  // Deleting everything wouldn't help.
