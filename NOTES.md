@@ -25,6 +25,7 @@
 - The options' lengths are whole milliseconds, from 1 ms to a year.
 
 **Faults**
+- If nobody reads the log, its lines are dropped and recording goes on.
 - A FAULT line with no known severity is an `error`.
 - A fault is recorded once the log or the `fault` command says so. On a full disk it's held in memory, with its segments, until there's room. If it extends a saved incident, and that's deleted for space first, it goes too.
 - A fault can reopen a finished incident. Windows that only touch don't overlap.

@@ -1,6 +1,7 @@
 // The loop that feeds the recorder, until its input ends or a signal stops it.
 import error
 import io
+import serving
 import sockets
 import tasks
 import ./archive { Archive, Retention }
@@ -19,6 +20,9 @@ pub fn record(top: Path, retention: Retention, pace: Pace) {
   _lock = store.lock() catch io.Error { reason: :busy, .. } {
     fail error.other("another recorder is using {top.display()}")
   }
+
+  // Recording matters more than the log, so lines that nobody reads in time are dropped.
+  _serving = serving.begin()
 
   // The signals are queued, and don't cancel anything, so that no write is left half done.
   sockets.receive_signals([:term, :int, :hup], signals => {
