@@ -9,7 +9,8 @@ import ./scene { start_recorder, stop, text_of, with_robot }
 
 with scenarios
 
-type Removal = delete | rename
+// `rm -r` empties a folder first, and gives up if something is put there meanwhile.
+type Removal = delete | empty | rename
 
 // Returns the faults that went with the incidents.
 fn take_incidents_away(removal: Removal) -> Text {
@@ -18,6 +19,7 @@ fn take_incidents_away(removal: Removal) -> Text {
     if names_in(folder).has("faults.jsonl") { taken.add(text_of("{folder}/faults.jsonl")) }
     match removal {
       :delete => remove(folder)
+      :empty => for name in names_in(folder) { remove("{folder}/{name}") }
       :rename => main_host().run_function(() => {
         io.rename(system.any_path(folder), system.any_path("{folder}.keep")) catch e {
           panic("{e}")
