@@ -280,14 +280,25 @@ pub fn Store.save_faults(self, opened: Moment, new_faults: [Fault], are_first: B
   // The faults that are already there are never written over.
   claim before io.save(_, _, _) { are_first and Store.has_incident(_, opened) returned false }
 
+  // Faults that are taken off the disk again are never reported as saved.
+  claim if succeeds { io.remove never called }
+
   lines = new_faults.map(fault => "{json.encode(fault)}\n").join("")
-  if @has_incident(opened) { return io.append_lines(@fault_log(opened), lines) }
-  if not are_first { fail io.error(@fault_log(opened), :missing) }
+  removed = io.error(@fault_log(opened), :missing)
+  if @has_incident(opened) {
+    io.append_lines(@fault_log(opened), lines)
+    if are_first or @fault_log_size(opened) != lines.size { return }
+
+    // The log has only these faults, so it was removed just before, and appending made a new one.
+    io.remove(@fault_log(opened))
+    fail removed
+  }
+
+  if not are_first { fail removed }
   io.make_folders(@folder_of(opened))
   io.save(@fault_log(opened), lines) catch e {
     // A save reports the loss of its temporary file as :busy.
-    is_removed = e.reason is :busy and not @has_incident(opened)
-    fail if is_removed { io.error(@fault_log(opened), :missing) } else { e }
+    fail if e.reason is :busy and not @has_incident(opened) { removed } else { e }
   }
 }
 
