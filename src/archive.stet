@@ -16,7 +16,7 @@ const reserve_bytes = 4 << 20
 // If files go missing this often during one save, then it's more than an unlucky removal.
 const max_removals = 10
 
-pub data Retention { before: Duration, after: Duration, max_bytes: Int }
+pub data Retention { before: Duration, after: Duration, longest: Duration, max_bytes: Int }
 
 pub type Archive {
   pub readonly store: Store,
@@ -131,6 +131,11 @@ fn Archive.fault_at(self, time: Moment, report: Report) -> Fault {
 }
 
 fn Archive.add_fault(edit self, fault: Fault) -> Moment {
+  // No incident takes a fault from --longest or more after its first, so each comes to an end.
+  claim if @retention.longest > 0s {
+    result <= fault.time and fault.time - result < @retention.longest
+  }
+
   position = @catalog.add_fault(fault)
   opened = @catalog.incidents[position].opened
   @unsaved.get_or_insert(opened, []).push(fault)

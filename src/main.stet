@@ -37,6 +37,9 @@ claim never uses archive.Archive.delete_victim except [
   archive.Archive.note_failed_write,
 ]
 
+// A fault joins an incident only by `add_fault`, which proves that it's within --longest.
+claim never uses catalog.Catalog.add_fault except [archive.Archive.add_fault]
+
 // run.json is saved only by the function whose callers prove that nothing is left undone.
 claim never uses store.Store.save_run except [archive.Archive.save_run]
 
@@ -55,6 +58,7 @@ type Command =
 data Record {
   before: Length = 60s,  // how much to keep before a fault
   after: Length = 60s,  // how much to keep after it
+  longest: Length = 10m,  // a fault this long after an incident's first opens a new one
   segment: Length = 5s,  // how long each segment file is
   silence: Length = 2s,  // a longer pause between readings counts as missing time
   max_size: ByteCount = ByteCount { bytes: 1 << 30 },  // the most disk space to use, such as 500M
@@ -88,7 +92,7 @@ ByteCount is FromText {
 }
 
 fn Record.retention(self) -> Retention {
-  Retention { before: @before, after: @after, max_bytes: @max_size.bytes }
+  Retention { before: @before, after: @after, longest: @longest, max_bytes: @max_size.bytes }
 }
 
 fn Record.pace(self) -> Pace { Pace { segment: @segment, silence: @silence } }

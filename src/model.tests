@@ -13,13 +13,16 @@ type Count = Int where 1 <= it <= 12
 type Steps = List<Step> where it.size <= 10
 
 // Times here are milliseconds, and ranks go from 0 for info to 3 for critical.
-table Options | before: Int | after: Int | segment: Int | silence: Int {
-  usual       | 6000        | 4000       | 2000         | 2000
-  short       | 2000        | 1000       | 1000         | 1000
-  long        | 15_000      | 9000       | 5000         | 3000
+table Options | before: Int | after: Int | segment: Int | silence: Int | longest: Int {
+  usual       | 6000        | 4000       | 2000         | 2000         | 600_000
+  short       | 2000        | 1000       | 1000         | 1000         | 600_000
+  long        | 15_000      | 9000       | 5000         | 3000         | 600_000
+  divided     | 6000        | 4000       | 2000         | 2000         | 3000
+  single      | 2000        | 1000       | 1000         | 1000         | 1
 }
 
 data Expected {
+  first_fault: Int,
   window: Stretch,
   rank: Int,
   faults: Int,
@@ -39,7 +42,7 @@ type Model {
 }
 
 fn start(options: Options) -> HostProcess {
-  window = "--before {options.before}ms --after {options.after}ms"
+  window = "--before {options.before}ms --after {options.after}ms --longest {options.longest}ms"
   recorder = start_recorder("{window} --segment {options.segment}ms --silence {options.silence}ms")
   wait(400ms)
   recorder
@@ -55,18 +58,22 @@ fn Model.send(edit self, line: Str) -> Int {
 }
 
 // A fault's window goes by the options of the run that records it. It joins the newest incident
-// that it overlaps.
+// that it overlaps, of those whose first fault was less than that run's --longest ago.
 fn Model.add_fault(edit self, at: Int, rank: Int) {
   window = Stretch { start: at - @options.before, end: at + @options.after }
   owed = Stretch { ..window, start: max(window.start, @cleaned_up_to) }
-  if edit @incidents.last() is some(last) and window.start < last.window.end {
+  position = @incidents.find_last_where(
+    incident => window.start < incident.window.end and at - incident.first_fault < @options.longest
+  )
+  if position is some(newest) {
+    edit last = @incidents[newest]
     last.window.start = min(window.start, last.window.start)
     last.window.end = max(window.end, last.window.end)
     last.owed.push(owed)
     last.rank = max(rank, last.rank)
     last.faults += 1
   } else {
-    @incidents.push(Expected { window, rank, faults: 1, owed: [owed] })
+    @incidents.push(Expected { first_fault: at, window, rank, faults: 1, owed: [owed] })
   }
 }
 
@@ -127,7 +134,7 @@ fn Model.check_listing(self) -> List<Listed> {
   incidents = listed()
   expect incidents.size == @incidents.size
   for i, incident in incidents {
-    Expected { window, rank, faults, owed } = @incidents[i]
+    Expected { window, rank, faults, owed, .. } = @incidents[i]
     expect incident.window == window and incident.faults == faults
     expect incident.severity == severities[rank]
     check_is_truthful(incident, @sent)
@@ -187,5 +194,22 @@ test "a fault keeps its window whatever the next run's options are" {
     :readings(2),
     :fault(:warning),
     :readings(12),
+  ])
+}
+
+test "faults and a crash are divided by the --longest of the run that records them" {
+  set_time_limit(300s)
+  restart = Step.restart(each(Ending.all), each(:usual, :divided, :single))
+  check_against_model(each(:long, :divided), [
+    :readings(4),
+    :fault(:critical),
+    :readings(each(1, 2)),
+    :fault(:info),
+    restart,
+    :fault(:warning),
+    :readings(3),
+    :fault(:info),
+    :restart(:stop, :usual),
+    :fault(:info),
   ])
 }

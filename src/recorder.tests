@@ -23,7 +23,7 @@ fn after_recording(bursts: [List<Text>], verify: fn()) {
 fn record_directly(bursts: [List<Text>]) {
   box = Store.at("box")
   _lock = box.lock()
-  loaded = Archive.load(box, Retention { before: 6s, after: 4s, max_bytes: 48 << 10 })
+  loaded = Archive.load(box, Retention { before: 6s, after: 4s, longest: 10m, max_bytes: 48 << 10 })
   var recorder = Recorder.start(loaded, Pace { segment: 2s, silence: 2s })
   _ = recorder.step("", [Report { severity: :info, message: "slip" }])
   for burst in bursts {
