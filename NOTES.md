@@ -1,8 +1,6 @@
 # Notes
 
 ## Open questions
-- **Can a fault that never stops push out everything else?** As SPEC.md has it, yes. Overlapping faults extend one incident, and only a finished incident is deleted. So a warning that repeats all day makes one waiting incident, which in the end displaces even critical ones, and after that new readings are dropped. Its log of faults goes on growing by some 200 bytes a fault, past `--max-size`, and in memory once the disk is full: 300,000 warnings took 64 MiB of a `--max-size` of 8M. A longest length for an incident would prevent that, but SPEC.md gives none.
-- **Should a fault that overlaps two incidents join them?** Rule 2 and SPEC.md say so, but today it extends the newer, and they stay separate. It takes a run whose `--before` is longer than an earlier one's. The newer gets every reading in its window that the older has, but each is listed apart and is deleted by its own severity. Joining them would retire a name that `fault` has already printed.
 - **How severe is a crash?** SPEC.md doesn't say. It's an `error`, so the incidents of a recorder that keeps crashing go before any `critical` one.
 - **Should anything be spared when deleting doesn't help?** Today nothing is. If another program keeps the disk full, or snapshots keep what's deleted, every finished incident goes, even a `critical` one. A fault that's held for room goes with the saved incident that it extends, though `fault` said that it would be saved once there's room. The alternative is a share of the space that's never given up.
 - **Should one wrong date in the future last?** Times never go back, so after one start with the date at 2099, that folder's incidents are all dated from then on. Each says how far out it is, unless its worst fault is a crash. The alternative is to go back after a reboot, and lose the order of the incidents.
@@ -11,7 +9,7 @@
 
 ## Rules that must always hold
 1. The readings around a recorded fault are never cleaned up: their segments are pinned first.
-2. Faults whose windows overlap are in one incident, which has all of their windows and is as severe as the worst of them.
+2. A fault extends the newest incident that its window overlaps, unless it comes `--longest` or more after that one's first fault, and otherwise opens a new one. Either way, its incident has its whole window and is at least as severe. Incidents are never joined or split, so they may overlap, and a name that `fault` printed stays good.
 3. An incident says exactly which times it lacks. If it calls a time covered, it has every reading from that time.
 4. When space runs out, the least severe finished incident goes first. One that's still waiting never goes.
 5. A kill or a power cut loses no recorded fault, and becomes exactly one fault itself. A clean stop becomes none.
@@ -34,6 +32,8 @@
 - A fault is recorded once the log or the `fault` command says so. On a full disk it's held in memory, with its segments, until there's room. If it extends a saved incident, and that's deleted for space first, it goes too.
 - A fault can reopen a finished incident. Windows that only touch don't overlap.
 - A fault keeps the window that it was given, whatever a later run's options are. If a longer `--before` makes one overlap several incidents, it extends the newest, and they stay separate. It also pins what they still have from its window.
+- The running recorder's `--longest` applies, to a crash too, and also to incidents from earlier runs.
+- Incidents that overlap both have the readings that they share. Each has its own severity, and finishes and is deleted on its own.
 - A crash is dated at the last sign of life: the last reading that was kept, or a heartbeat that's saved once a segment. A disk error other than a lack of space or an unreadable file ends the run, which counts as a crash. So does a damaged run.json.
 - `list` and `export` leave out the segment that's still open, whose times are `pending`. After a kill, its readings show once the recorder has restarted.
 - After a stop, an incident stays `waiting` until a later run passes the end of its window.
@@ -44,6 +44,6 @@
 - Files count in blocks of 4 KiB, and a segment counts once however many links it has. Readings leave 4 MiB of the disk free. Faults may use that, and may pass `--max-size`.
 - For a minute after the disk's free space ran short, the recorder may use as much as it could then, whatever the disk now says. Some file systems are slow to show what a deletion frees.
 - A segment is sealed early at 16 MiB, or at an eighth of `--max-size`.
-- An incident's folder may be removed while the recorder runs. Renaming it, say to NAME.keep, takes it out of the listing and the limit, and it's never deleted. A fault that hadn't yet been saved to it opens a new incident.
+- An incident's folder may be removed while the recorder runs. Renaming it, say to NAME.keep, takes it out of the listing and the limit, and it's never deleted. A fault that hadn't yet been saved to it opens a new incident, and never joins a later one.
 - A folder that's named like an incident and has no faults.jsonl is deleted at the next start. One whose faults can't be read, or that's a link to somewhere else, is reported and left alone.
 - A segment that can't be read is reported and counts as missing. An interrupted one is tried again at each start. `list` exits with 0 even if it passed over a file.

@@ -136,7 +136,7 @@ fn Archive.add_fault(edit self, fault: Fault) -> Moment {
     result <= fault.time and fault.time - result < @retention.longest
   }
 
-  position = @catalog.add_fault(fault)
+  position = @catalog.add_fault(fault, @retention.longest)
   opened = @catalog.incidents[position].opened
   @unsaved.get_or_insert(opened, []).push(fault)
   opened

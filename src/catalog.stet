@@ -41,55 +41,74 @@ pub fn Catalog.set_log_size(edit self, opened: Moment, size: Size) {
   @usage.set_log_size(opened, size)
 }
 
-// Adds a fault to the newest incident that its window overlaps, even a finished one, or else opens
-// an incident for it. Returns that incident's position.
-pub fn Catalog.add_fault(edit self, fault: Fault) -> Int {
+// Adds a fault to the newest incident that can take it, even a finished one, or else opens an
+// incident for it. Returns that incident's position.
+pub fn Catalog.add_fault(edit self, fault: Fault, longest: Duration) -> Int {
   // The incident has the fault's whole window, and is at least as severe.
   claim 0 <= result < @incidents.size
   claim answers_for(@incidents[result], fault.window, fault.severity)
 
-  // It's a new one only if none overlaps. Otherwise it's the newest that does. Either way, it's no
-  // wider and no more severe than its faults call for.
-  claim if (old @incidents).any(earlier => earlier.window.overlaps(fault.window)) {
+  // It's a new one only if none may take the fault. Otherwise it's the newest that may. Either way,
+  // it's no wider and no more severe than its faults call for, and no other incident changes.
+  claim if (old @incidents).any(earlier => may_take(earlier, fault, longest)) {
     @incidents.size == (old @incidents).size
-      and (old @incidents)[result].window.overlaps(fault.window)
+      and may_take((old @incidents)[result], fault, longest)
       and is_extended_by(@incidents[result], (old @incidents)[result], fault)
+      and every i, earlier in old @incidents {
+        (i == result or identical(@incidents[i], earlier))
+          and (i <= result or not may_take(earlier, fault, longest))
+      }
   } else {
-    result == (old @incidents).size
-      and @incidents.size == result + 1
+    @incidents.size == (old @incidents).size + 1
       and is_opened_by(@incidents[result], fault)
+      and every i, earlier in old @incidents {
+        identical(@incidents[if i < result { i } else { i + 1 }], earlier)
+      }
   }
 
-  claim every i, earlier in old @incidents {
-    if i > result { not earlier.window.overlaps(fault.window) }
-  }
+  claim identical(self, Catalog { ..old self, incidents: @incidents })
+  claim if are_in_order(old @incidents) { are_in_order(@incidents) }
 
   // No earlier fault loses any of its window, or becomes easier to delete.
   claim every i, earlier in old @incidents {
-    answers_for(@incidents[i], earlier.window, earlier.worst.severity)
+    at = if @incidents.size > (old @incidents).size and i >= result { i + 1 } else { i }
+    answers_for(@incidents[at], earlier.window, earlier.worst.severity)
   }
 
-  // Nothing else changes.
-  claim identical(self, Catalog { ..old self, incidents: @incidents })
-  claim every i, earlier in old @incidents {
-    if i != result { identical(@incidents[i], earlier) }
-  }
-
-  // No moment ends up in two incidents, unless the fault reaches back past the start of one. Only a
-  // longer --before than an earlier run's can make it do that.
+  // No moment ends up in two incidents, unless the fault is too late for one that it overlaps, is
+  // older than one, or reaches back past the start of one, as it can after --before is raised.
   claim if are_apart(old @incidents)
-      and (old @incidents).all(earlier => earlier.window.start <= fault.window.start)
-      and fault.window.start < fault.window.end {
+      and fault.window.start < fault.window.end
+      and every earlier in old @incidents {
+        earlier.opened <= fault.time
+          and earlier.window.start <= fault.window.start
+          and (fault.time - earlier.opened < longest or not earlier.window.overlaps(fault.window))
+      } {
     are_apart(@incidents)
   }
 
-  position = @incidents.find_last_where(earlier => earlier.window.overlaps(fault.window)) else {
-    @incidents.push(Incident.of(fault.time, fault))
-    return @incidents.size - 1
+  if @incidents.find_last_where(earlier => earlier.can_take(fault, longest)) is some(position) {
+    @incidents[position].extend(fault)
+    return position
   }
 
-  @incidents[position].extend(fault)
+  // It goes last, unless the fault was held for an incident that has since been removed.
+  position = (@incidents.find_last_where(earlier => earlier.opened <= fault.time) else -1) + 1
+  @incidents.insert(position, Incident.of(fault.time, fault))
   position
+}
+
+// Their windows overlap, and the fault comes within `longest` of the incident's first.
+spec fn may_take(incident: Incident, fault: Fault, longest: Duration) -> Bool {
+  incident.window.overlaps(fault.window)
+    and incident.opened <= fault.time
+    and fault.time - incident.opened < longest
+}
+
+spec fn are_in_order(all: [Incident]) -> Bool {
+  every j, later in all {
+    every i in 0..j { all[i].opened <= later.opened }
+  }
 }
 
 spec fn answers_for(incident: Incident, window: Span, severity: Severity) -> Bool {

@@ -24,6 +24,11 @@ pub fn Incident.rank(self) -> Int { @worst.severity.rank }
 // Whether the recorder has dealt with all of the window.
 pub fn Incident.is_over(self, settled: Moment) -> Bool { @window.end <= settled }
 
+// A fault that keeps coming mustn't keep one incident waiting for ever, as it couldn't be deleted.
+pub fn Incident.can_take(self, fault: Fault, longest: Duration) -> Bool {
+  @window.overlaps(fault.window) and 0s <= fault.time - @opened < longest
+}
+
 pub fn Incident.extend(edit self, fault: Fault) {
   @window = @window.joined(fault.window)
   if fault.severity.rank > @rank() { @worst = fault }
