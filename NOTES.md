@@ -5,7 +5,6 @@
 - **Should anything be spared when deleting doesn't help?** Today nothing is. If another program keeps the disk full, or snapshots keep what's deleted, every finished incident goes, even a `critical` one. A fault that's held for room goes with the saved incident that it extends, though `fault` said that it would be saved once there's room. The alternative is a share of the space that's never given up.
 - **Should one wrong date in the future last?** Times never go back, so after one start with the date at 2099, that folder's incidents are all dated from then on. Each says how far out it is, unless its worst fault is a crash. The alternative is to go back after a reboot, and lose the order of the incidents.
 - **Is `FAULT: bumper hit` a fault?** Today it's only a reading, with no warning, since its first word isn't `FAULT`. Accepting it would also make a fault of a reading such as `FAULT: 0`.
-- **What should a stop do with half a line?** Today it's kept as a whole one. On a named pipe, the next run takes the rest for another, so `FAULT crit` and `ical bumper` become an `error` and a reading. The alternatives are to wait for the rest, or to save the half for the next run.
 
 ## Rules that must always hold
 1. The readings around a recorded fault are never cleaned up: their segments are pinned first.
@@ -14,11 +13,13 @@
 4. When space runs out, the least severe finished incident goes first. One that's still waiting never goes.
 5. A kill or a power cut loses no recorded fault, and becomes exactly one fault itself. A clean stop becomes none.
 6. Old readings that no fault needs are deleted, so the recorder can run forever.
+7. A stop never cuts a line whose rest arrives within a second, and takes nothing after that line.
 
 ## Other rules
 **Readings and time**
 - A reading's time is when the recorder read it, to the millisecond, in UTC. A span includes its start and not its end.
 - A line of over 1 MiB may be stored as several. A last line with no line break is kept.
+- Only a signal in the middle of a line delays a stop. The rest is read a byte at a time, so a line near 1 MiB can take a second or two more, while a longer one gets just the second. Meanwhile `fault` gets no answer, and exits with 1.
 - Readings are synced about once a second, and at once on a fault. Those that a power cut loses are missing.
 - A segment that was interrupted doesn't count as covering its last millisecond, though it keeps the readings from it. A damaged one counts only up to the damage.
 - The recorder takes the system's date when it starts, and ignores later changes to it. An incident says how far apart the two were at its worst fault, if by a second or more, and if that fault isn't a crash.

@@ -13,6 +13,9 @@ import ./store { Store }
 // How often the recorder looks for work while no readings arrive.
 const tick = 250ms
 
+// How long a stop waits for the rest of a line.
+const line_patience = 1s
+
 const max_read_bytes = 1 << 16
 
 pub fn record(top: Path, retention: Retention, pace: Pace) {
@@ -51,8 +54,30 @@ fn feed(edit recorder: Recorder, edit control: Control, signals: sockets.SignalQ
 
     saved_in = recorder.step(readings, control.take_reports())
     control.answer(saved_in)
-    if input is :closed or signal is not none { break }
+    if input is :closed or signal is not none {
+      rest = if input is :closed { [] } else { read_rest_of_line(edit splitter) }
+      _ = recorder.step(rest + splitter.finish())
+      return
+    }
+  }
+}
+
+// Returns what it completes. It reads a byte at a time, since the lines after this one are for the
+// next run, and nothing can be put back in a pipe.
+fn read_rest_of_line(edit splitter: Splitter) -> List<u8> {
+  deadline = Clock.monotonic() + line_patience
+  var readings = List<u8>()
+  while splitter.line_size > 0 {
+    // Reading a long line can outlast the wait, so bytes that are ready are still taken after it.
+    // A line that's too long to be stored whole may never end, and gets no more time.
+    wait = deadline - Clock.monotonic()
+    if wait <= 0s and splitter.line_size > lines.max_unfinished_bytes { break }
+    (_, input) = tasks.race(() => tasks.sleep(wait), () => Stdin.read(1))
+
+    // The stop is a clean one even if the input now fails, as a terminal's does after SIGHUP.
+    :ok(byte) = input else break
+    readings.extend(splitter.add(byte))
   }
 
-  _ = recorder.step(splitter.finish())
+  readings
 }

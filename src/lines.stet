@@ -3,7 +3,11 @@
 // An input with no line breaks would otherwise fill the memory and never reach the disk.
 pub const max_unfinished_bytes = 1 << 20
 
-pub type Splitter { unfinished: List<u8> }
+pub type Splitter {
+  unfinished: List<u8>,
+  // The bytes since the last line break, including any that have been broken off a long line.
+  pub readonly line_size: Int = 0,
+}
 
 pub fn Splitter.new() -> Splitter { Splitter { unfinished: [] } }
 
@@ -11,11 +15,13 @@ pub fn Splitter.new() -> Splitter { Splitter { unfinished: [] } }
 pub fn Splitter.add(edit self, piece: [u8]) -> List<u8> {
   last_break = piece.find_last('\n') else {
     @unfinished.extend(piece)
+    @line_size += piece.size
     return if @unfinished.size > max_unfinished_bytes { @finish() } else { [] }
   }
 
   var whole = replace(edit @unfinished, copy piece[last_break + 1..])
   whole.extend(piece[..last_break + 1])
+  @line_size = @unfinished.size
   whole
 }
 
@@ -39,5 +45,5 @@ test "a line that never ends is broken up" {
   var splitter = Splitter.new()
   expect splitter.add(List.filled(max_unfinished_bytes, u8('x'))).is_empty()
   expect splitter.add("x").size == max_unfinished_bytes + 2
-  expect splitter.finish().is_empty()
+  expect splitter.finish().is_empty() and splitter.line_size == max_unfinished_bytes + 1
 }

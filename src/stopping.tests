@@ -6,7 +6,7 @@ import ./archive { Retention }
 import ./audit { listed }
 import ./daemon
 import ./recorder { Pace }
-import ./scene { names_in, start_recorder, text_of, with_robot }
+import ./scene { names_in, start_recorder, stop, text_of, with_robot }
 
 with scenarios
 
@@ -21,6 +21,36 @@ test "a fault whose line is half read at a stop keeps its severity and its messa
     expect recorder.wait_for_exit(100ms) == 0
     expect listed().map(incident => (incident.severity, incident.message))
       == [("critical", "bumper")]
+  })
+}
+
+test "if the rest doesn't come, the part is kept after a second, or as soon as the input ends" {
+  with_robot(() => {
+    recorder = start_recorder()
+    recorder.type_text("FAULT crit")
+    wait(100ms)
+    recorder.signal(each(:term, :int, :hup))
+    wait(300ms)
+    if each(false, true) { recorder.close_input() } else { wait(690ms) }
+    expect recorder.exit_code() is none and recorder.wait_for_exit(100ms) == 0
+    stop(start_recorder())
+    expect listed().map(incident => (incident.severity, incident.message, incident.faults))
+      == [("error", "crit", 1)]
+  })
+}
+
+test "a second signal doesn't cut the wait short" {
+  with_robot(() => {
+    recorder = start_recorder()
+    recorder.type_text("speed")
+    for _ in 0..2 {
+      wait(100ms)
+      recorder.signal(:int)
+    }
+
+    wait(100ms)
+    recorder.type_text(" 0\n")
+    expect recorder.wait_for_exit(100ms) == 0 and recorded() == "speed 0\n"
   })
 }
 
