@@ -1,16 +1,13 @@
 # Notes
 
 ## Open questions
-- **How severe is a crash?** SPEC.md doesn't say. It's an `error`, so the incidents of a recorder that keeps crashing go before any `critical` one.
-- **Should anything be spared when deleting doesn't help?** Today nothing is. If another program keeps the disk full, or snapshots keep what's deleted, every finished incident goes, even a `critical` one. A fault that's held for room goes with the saved incident that it extends, though `fault` said that it would be saved once there's room. The alternative is a share of the space that's never given up.
-- **Should one wrong date in the future last?** Times never go back, so after one start with the date at 2099, that folder's incidents are all dated from then on. Each says how far out it is, unless its worst fault is a crash. The alternative is to go back after a reboot, and lose the order of the incidents.
-- **Is `FAULT: bumper hit` a fault?** Today it's only a reading, with no warning, since its first word isn't `FAULT`. Accepting it would also make a fault of a reading such as `FAULT: 0`.
+None.
 
 ## Rules that must always hold
 1. The readings around a recorded fault are never cleaned up: their segments are pinned first.
 2. A fault extends the newest incident that its window overlaps, unless it comes `--longest` or more after that one's first fault, and otherwise opens a new one. Either way, its incident has its whole window and is at least as severe. Incidents are never joined or split, so they may overlap, and a name that `fault` printed stays good.
 3. An incident says exactly which times it lacks. If it calls a time covered, it has every reading from that time.
-4. When space runs out, the least severe finished incident goes first. One that's still waiting never goes.
+4. When space runs out, the least severe finished incident goes first. One that's still waiting never goes, and none goes for a short or full disk while the recorder's files take `--min-size` or less.
 5. A kill or a power cut loses no recorded fault, and becomes exactly one fault itself. A clean stop becomes none.
 6. Old readings that no fault needs are deleted, so the recorder can run forever.
 7. A stop never cuts a line whose rest arrives within a second, and takes nothing after that line.
@@ -24,12 +21,13 @@
 - A segment that was interrupted doesn't count as covering its last millisecond, though it keeps the readings from it. A damaged one counts only up to the damage.
 - The recorder takes the system's date when it starts, and ignores later changes to it. An incident says how far apart the two were at its worst fault, if by a second or more, and if that fault isn't a crash.
 - Without a reboot, a restart carries on with the last run's clock, unless the recorder was down for `--before` plus `--after`, and every incident's window ended at least `--before` ago.
-- Times never go back between runs. If the date has, then after a reboot the recorder assumes that it was down for as long as the machine has been up, so the gap may really have been longer.
+- Times never go back between runs, even from a wrong date in the future. If the date has gone back, then after a reboot the recorder assumes that it was down for as long as the machine has been up, so the gap may really have been longer.
 - If nobody reads the recorder's log, its lines are dropped and recording goes on.
 - The options' lengths are whole milliseconds, from 1 ms to a year.
 
 **Faults**
-- A FAULT line with no known severity is an `error`.
+- A FAULT line with no known severity is an `error`, and so is a crash.
+- `FAULT: x` is only a reading, since its first word isn't `FAULT`.
 - A fault is recorded once the log or the `fault` command says so. On a full disk it's held in memory, with its segments, until there's room. If it extends a saved incident, and that's deleted for space first, it goes too.
 - A fault can reopen a finished incident. Windows that only touch don't overlap.
 - A fault keeps the window that it was given, whatever a later run's options are. If a longer `--before` makes one overlap several incidents, it extends the newest, and they stay separate. It also pins what they still have from its window.
@@ -42,6 +40,8 @@
 
 **Space**
 - Of equally severe incidents, the oldest goes first. When no finished incident is left, the oldest unpinned segments go, and after that new readings are dropped.
+- `--min-size` is judged before each deletion, so the last one may leave less than that. The files count as for `--max-size`, with the open segment. Within it, the recorder acts as if no finished incident were left, but `--max-size` still deletes incidents.
+- Without `--min-size`, a disk that stays full costs every finished incident.
 - Files count in blocks of 4 KiB, and a segment counts once however many links it has. Readings leave 4 MiB of the disk free. Faults may use that, and may pass `--max-size`.
 - For a minute after the disk's free space ran short, the recorder may use as much as it could then, whatever the disk now says. Some file systems are slow to show what a deletion frees.
 - A segment is sealed early at 16 MiB, or at an eighth of `--max-size`.
