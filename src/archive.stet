@@ -16,7 +16,13 @@ const reserve_bytes = 4 << 20
 // If files go missing this often during one save, then it's more than an unlucky removal.
 const max_removals = 10
 
-pub data Retention { before: Duration, after: Duration, longest: Duration, max_bytes: Int }
+pub data Retention {
+  before: Duration,
+  after: Duration,
+  longest: Duration,
+  max_bytes: Int,
+  min_bytes: Int? = none,
+}
 
 pub type Archive {
   pub readonly store: Store,
@@ -173,13 +179,16 @@ pub fn Archive.add_segment(edit self, segment: Segment) { @catalog.add_segment(s
 // Takes over a segment that the disk had no room for. A quota or a lack of inodes doesn't show in
 // the free space, so `make_room` can't be relied on to delete anything.
 pub fn Archive.note_failed_write(edit self) {
+  claim before Archive.evict(archive, _) { not archive.is_within_min_size(0) }
+
   @stranded = @store.find_stranded()
-  _ = @delete_victim()
+  @recount(open_size: 0)
+  _ = @delete_victim(open_size: 0)
 }
 
 // Saves the faults and pins their segments, then records how far the run has got, and only then
 // deletes.
-pub fn Archive.checkpoint(edit self, run: Run) {
+pub fn Archive.checkpoint(edit self, run: Run, open_size: Int) {
   // Unless the disk is full, the ring is left with nothing older than --before.
   claim if succeeds and not @is_behind {
     @saved.run == run and every segment in @catalog.ring { not @is_out_of_reach(segment) }
@@ -187,7 +196,7 @@ pub fn Archive.checkpoint(edit self, run: Run) {
 
   @settled = run.settled
   @forget_removed()
-  @is_behind = not @save_or_give_up(run)
+  @is_behind = not @save_or_give_up(run, open_size)
   while @catalog.expired_segment(@horizon()) is some(segment) {
     invariant @is_behind or (@saved.run == run and @catalog.is_all_pinned())
 
@@ -196,15 +205,16 @@ pub fn Archive.checkpoint(edit self, run: Run) {
 }
 
 // Returns false if the disk is still full when nothing is left to delete.
-fn Archive.save_or_give_up(edit self, run: Run) -> Bool {
+fn Archive.save_or_give_up(edit self, run: Run, open_size: Int) -> Bool {
   claim before Archive.delete_victim(_) { Archive.save failed io.Error { reason: :full, .. } }
+  claim before Archive.evict(archive, _) { not archive.is_within_min_size(open_size) }
   claim if succeeds and result { @saved.run == run and @catalog.is_all_pinned() }
 
   var removals = 0
   loop {
     @save(run) catch e {
       if e.reason is :full {
-        if @delete_victim() { continue }
+        if @delete_victim(open_size) { continue }
         return false
       }
 
@@ -291,6 +301,12 @@ pub fn Archive.make_room(edit self, size: Int, new_size: Int) -> Bool {
       }
   }
 
+  // Within --min-size, only --max-size costs an incident.
+  claim before Archive.evict(archive, _) {
+    archive.catalog.usage.bytes + on_disk(new_size) > archive.retention.max_bytes
+      or not archive.is_within_min_size(size)
+  }
+
   claim if succeeds and result {
     @catalog.usage.bytes + on_disk(new_size) <= @retention.max_bytes
   }
@@ -304,18 +320,40 @@ pub fn Archive.make_room(edit self, size: Int, new_size: Int) -> Bool {
   }
 
   if on_disk(new_size) > limit { return false }  // Deleting everything wouldn't help.
+  if @catalog.usage.bytes + on_disk(new_size) > limit { @recount(size) }
   while @catalog.usage.bytes + on_disk(new_size) > limit {
-    if not @delete_victim() { return false }
+    is_over_max = @catalog.usage.bytes + on_disk(new_size) > @retention.max_bytes
+    if not @delete_victim(size, is_over_max) { return false }
   }
 
   true
 }
 
-// Returns false if nothing may be deleted.
-fn Archive.delete_victim(edit self) -> Bool {
+// Whether the recorder's files, with an open segment of this size, take --min-size or less.
+fn Archive.is_within_min_size(self, open_size: Int) -> Bool {
+  min_bytes = @retention.min_bytes else return false
+  unsealed = on_disk(open_size) + @stranded.sum(segment => on_disk(segment.size))
+  @catalog.usage.bytes + unsealed <= min_bytes
+}
+
+// An incident that was taken away since the last checkpoint mustn't put the others past --min-size.
+fn Archive.recount(edit self, open_size: Int) {
+  if @retention.min_bytes is not none and not @is_within_min_size(open_size) { @forget_removed() }
+}
+
+// Deletes one thing, for the disk's sake unless `is_over_max`. Returns false if nothing may go.
+fn Archive.delete_victim(edit self, open_size: Int, is_over_max: Bool = false) -> Bool {
   claim @catalog.usage.bytes <= (old @catalog).usage.bytes
 
-  victim = @catalog.victim(@horizon(), @settled) else return false
+  // What a fault to come could need goes only after every finished incident that may go.
+  claim before Archive.discard(archive, segment) {
+    archive.is_out_of_reach(segment)
+      or not archive.catalog.has_finished(archive.settled)
+      or (not is_over_max and archive.is_within_min_size(open_size))
+  }
+
+  may_evict = is_over_max or not @is_within_min_size(open_size)
+  victim = @catalog.victim(@horizon(), @settled, may_evict) else return false
   match victim {
     :segment(segment) => @discard(segment)
     :incident(position) => @evict(position)
@@ -352,9 +390,6 @@ fn Archive.expire(edit self, segment: Segment) {
 
 fn Archive.discard(edit self, segment: Segment) {
   proved require @catalog.is_safe_to_discard(segment)
-
-  // Even for space, what a fault to come could need goes only after every finished incident.
-  proved require @is_out_of_reach(segment) or not @catalog.has_finished(@settled)
 
   @store.remove_from_ring(segment)
   @catalog.drop_segment(segment)

@@ -233,19 +233,21 @@ pub spec fn Catalog.is_next_to_evict(self, position: Int, settled: Moment) -> Bo
 
 // Chooses what goes next when space runs out: a segment that has expired, then the least severe
 // finished incident, and last a recent segment that no incident has. Ties go to the oldest.
-pub fn Catalog.victim(self, horizon: Moment, settled: Moment) -> Victim? {
-  claim if result is some(:incident(position)) { @is_next_to_evict(position, settled) }
+pub fn Catalog.victim(self, horizon: Moment, settled: Moment, may_evict: Bool) -> Victim? {
+  claim if result is some(:incident(position)) {
+    may_evict and @is_next_to_evict(position, settled)
+  }
 
   // Even when space is short, a segment that an incident needs is pinned first.
   claim if result is some(:segment(segment)) { @is_safe_to_discard(segment) }
 
-  // While a finished incident is left, no recent readings are given up, old or new.
-  claim if @has_finished(settled) {
+  // While a finished incident could go, no recent readings are given up, old or new.
+  claim if may_evict and @has_finished(settled) {
     result is some(:incident(_)) or (result is some(:segment(segment)) and segment.end <= horizon)
   }
 
   if @expired_segment(horizon) is some(segment) { return :segment(segment) }
-  if @least_severe_finished(settled) is some(position) { return :incident(position) }
+  if may_evict and @least_severe_finished(settled) is some(position) { return :incident(position) }
   recent = @ring.first_where(each => @usage.link_count(each) == 1 and not @is_awaited(each))
   :segment(try recent)
 }

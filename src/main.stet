@@ -62,7 +62,8 @@ data Record {
   segment: Length = 5s,  // how long each segment file is
   silence: Length = 2s,  // a longer pause between readings counts as missing time
   max_size: ByteCount = ByteCount { bytes: 1 << 30 },  // the most disk space to use, such as 500M
-}
+  min_size: ByteCount?,  // a full disk costs no incident while the files take this much or less
+} where (min_size?.bytes else 0) < max_size.bytes, "--min-size has to be less than --max-size"
 
 data Listing {
   json: Bool,  // print a line of JSON for each incident
@@ -70,7 +71,7 @@ data Listing {
 
 Command is cli.Cli
 Listing is cli.Cli
-Record is cli.Cli { max_size as "--max-size SIZE" }
+Record is cli.Cli { max_size as "--max-size SIZE", min_size as "--min-size SIZE" }
 
 type Length = Duration
   where resolution <= it <= 8760h and it.round_down(resolution) == it,
@@ -92,7 +93,13 @@ ByteCount is FromText {
 }
 
 fn Record.retention(self) -> Retention {
-  Retention { before: @before, after: @after, longest: @longest, max_bytes: @max_size.bytes }
+  Retention {
+    before: @before,
+    after: @after,
+    longest: @longest,
+    max_bytes: @max_size.bytes,
+    min_bytes: @min_size?.bytes,
+  }
 }
 
 fn Record.pace(self) -> Pace { Pace { segment: @segment, silence: @silence } }

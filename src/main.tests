@@ -57,6 +57,19 @@ test "a length that's out of range is refused" {
   })
 }
 
+test "--min-size has to be above 0, and less than --max-size" {
+  with_robot(() => {
+    (options, reason) = each(
+      ("--min-size 0", "has to be a size"),
+      ("--min-size 4M --max-size 4M", "less than --max-size"),
+      ("--min-size 2G", "less than --max-size"),
+    )
+    result = run_command("record box {options}")
+    expect result.exit_code == 2 and result.stderr.contains(reason)
+    expect run_command("record box --min-size 3M --max-size 4M") == CommandResult {}
+  })
+}
+
 test "a size that's out of range is refused" {
   with_robot(() => {
     result = run_command("record box --max-size {each("0", "lots", "99999999999P")}")

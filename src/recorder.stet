@@ -110,9 +110,10 @@ fn Recorder.write(edit self, batch: Batch) {
 }
 
 fn Recorder.make_room(edit self, added_bytes: Int) -> Bool {
-  size = @open?.size() else 0
-  @archive.make_room(size, size + added_bytes)
+  @archive.make_room(@open_size(), @open_size() + added_bytes)
 }
+
+fn Recorder.open_size(self) -> Int { @open?.size() else 0 }
 
 // Ends the open segment before a batch that's lost, so that the loss shows as a gap.
 fn Recorder.drop(edit self, now: Moment) {
@@ -142,7 +143,8 @@ fn Recorder.seal(edit self, end: Moment, is_cut: Bool = false) {
 }
 
 fn Recorder.checkpoint(edit self, now: Moment, is_running: Bool = true) {
-  @archive.checkpoint(Run { is_running, settled: @open?.start else now, timeline: @timeline })
+  run = Run { is_running, settled: @open?.start else now, timeline: @timeline }
+  @archive.checkpoint(run, @open_size())
   _ = @make_room(0)  // Faults are saved whether or not they fit, so they may have passed the limit.
   @next_checkpoint = now + @pace.segment
 }

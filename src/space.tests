@@ -1,6 +1,7 @@
 // What goes when space runs out.
 import unix
 import server/scenarios { HostProcess, kill, main_host, run_command, set_disk_fault, wait }
+import ./audit { Stretch, exported, listed, now }
 import ./scene { count_faults, incident_folders, numbers, readings_in, send_fault, send_readings }
 import ./scene { start_recorder, stop, with_robot }
 
@@ -292,5 +293,125 @@ test "a shortage that's still there a minute later costs the next incident" {
     expect kept_messages() == "a c"
     send_readings(recorder, 55, 65)
     expect kept_messages() == "a"
+  })
+}
+
+// As another program's log does, which takes whatever is freed.
+fn keep_disk_full(recorder: HostProcess, seconds: Int) {
+  set_free_bytes(0)
+  set_disk_fault(:full)
+  send_readings(recorder, 100, 100 + seconds)
+}
+
+fn free_disk() {
+  set_disk_fault(:ok)
+  set_free_bytes(11 << 20)
+  wait(500ms)  // The recorder finds out at its next try to save.
+}
+
+// They take 112K, besides the ring.
+fn record_four_incidents(options: Str) -> HostProcess {
+  recorder = start_recorder(options)
+  for report in ["critical a", "info b", "error c", "warning d"] {
+    record_incident(recorder, report)
+  }
+
+  recorder
+}
+
+test "a disk that's kept full costs every incident, unless they're within --min-size" {
+  with_robot(() => {
+    has_min_size = each(true, false)
+    recorder = record_four_incidents(if has_min_size { "--min-size 2M" } else { "" })
+    before = listed()
+    expect before.count(incident => incident.is_finished) == 4
+    keep_disk_full(recorder, seconds: 4)
+    free_disk()
+    send_readings(recorder, 200, 203)
+    expect listed() == if has_min_size { before } else { [] }
+    expect readings_in("box/ring").last_items(3) == numbers(200, 203)
+  })
+}
+
+test "a short or full disk costs the least severe incidents, until the rest fit in --min-size" {
+  set_time_limit(300s)
+  with_robot(() => {
+    stop(record_four_incidents(""))
+    wait(1m)
+    stop(start_recorder())  // This empties the ring.
+
+    (size, left) = each((112, "a b c d"), (111, "a c d"), (84, "a c d"), (83, "a c"), (27, ""))
+    recorder = start_recorder("--min-size {size}K")
+    if each(false, true) {
+      set_disk_fault(:full)
+    } else {
+      report_free_bytes((4 << 20) - (108 << 10), times: 9)
+    }
+
+    wait(3s)
+    expect kept_messages() == left and recorder.exit_code() is none
+  })
+}
+
+test "a write that finds the disk full costs an incident only past --min-size, with its segment" {
+  with_robot(() => {
+    stop(record_four_incidents(""))
+    wait(1m)
+    (size, left) = each((116, "a b c d"), (115, "a c d"))
+    recorder = start_recorder("--min-size {size}K")
+    send_readings(recorder, 0, 1)
+    FileControl.append.answer_next(:failed(:full))
+    send_readings(recorder, 1, 3)
+    expect kept_messages() == left and recorder.stderr().contains("recording again")
+  })
+}
+
+test "an incident that was just removed by hand doesn't count toward --min-size" {
+  with_robot(() => {
+    stop(record_four_incidents(""))
+    wait(1m)
+    recorder = start_recorder("--min-size 100K")
+    send_readings(recorder, 0, 1)
+    scene.remove(incident_folders()[0])
+    if each(false, true) {
+      FileControl.append.answer_next(:failed(:full))
+    } else {
+      report_free_bytes((4 << 20) - 8192, times: 1)
+    }
+
+    send_readings(recorder, 1, 2)
+    expect kept_messages() == "b c d"
+  })
+}
+
+test "--max-size deletes incidents even within --min-size" {
+  with_robot(() => {
+    recorder = record_four_incidents("--min-size 140K --max-size 144K")
+    expect kept_messages() == "a b c d"
+    recorder.type_text("{"x".repeat(30_000)}\n")
+    wait(1s)
+    expect kept_messages() == "a c d" and not recorder.stderr().contains("dropped")
+  })
+}
+
+test "within --min-size, a held fault and its incident outlast a full disk" {
+  with_robot(() => {
+    recorder = start_recorder("--before 2s --after 2s --min-size 2M")
+    send_readings(recorder, 0, 4)
+    recorder.type_text("r 4\nFAULT info slip\n")
+    zero = now()
+    wait(500ms)
+    keep_disk_full(recorder, seconds: 0)
+    result = run_command("fault box critical {"x".repeat(5000)}")
+    expect result.exit_code == 1 and result.stderr.contains("the disk is full")
+    keep_disk_full(recorder, seconds: 4)
+    free_disk()
+    send_readings(recorder, 200, 203)
+
+    [incident] = listed() else panic("there's one incident")
+    expect incident.severity == "critical" and incident.faults == 2
+    expect incident.window == Stretch { start: zero - 2000, end: zero + 2500 }
+    expect incident.missing == [Stretch { start: zero + 1, end: zero + 2500 }]
+    expect exported(incident).map(reading => reading.number) == numbers(2, 5)
   })
 }
