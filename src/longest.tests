@@ -35,6 +35,42 @@ test "a fault that repeats for an hour costs no critical incident, and no readin
   })
 }
 
+type Seconds = Int where 1 <= it <= 8
+
+// A reading comes each second, and with segments that short, each takes a block of its own.
+test "the room that README.md asks for is enough, however often the fault repeats" (
+  before: Seconds,
+  after: Seconds,
+  longest: Seconds,
+  period: Seconds,
+) {
+  set_time_limit(300s)
+  with_robot(() => {
+    waiting = before + longest + after + 2
+    waiting_logs = 2 * (1 + (after + 1).ceil_div(longest))  // Each has a folder too.
+    critical = before + after + 1 + 2
+    options = "--before {before}s --after {after}s --longest {longest}s --segment 1s"
+    recorder = start_recorder("{options} --max-size {4 * (waiting + waiting_logs + critical)}K")
+    wait(400ms)
+    for second in 0..80 {
+      recorder.type_text(
+        if second == 10 {
+          "FAULT critical bumper\n"
+        } else if second >= 30 and second % period == 0 {
+          "FAULT info slip\n"
+        } else {
+          "speed 1\n"
+        }
+      )
+
+      wait(1s)
+    }
+
+    expect listed()[0].message == "bumper" and not recorder.stderr().contains("dropped")
+    expect listed().all(incident => incident.missing.is_empty())
+  })
+}
+
 // Sends 800 kB of readings a second.
 fn flood(recorder: HostProcess, length: Duration) {
   for _ in 0..length.ms() / 50 {

@@ -17,6 +17,13 @@ type Upset = large_reading | full_disk(Count) | restart(Ending, max_size: Blocks
 data Round { fault: Level, readings: Count, upset: Upset?, more_readings: Count }
 type Rounds = List<Round> where it.size <= 8
 
+// These stay the same through restarts, though --min-size is left out unless it's below --max-size.
+data Options { min_size: Blocks? = none, has_short_incidents: Bool = false }
+
+fn Options.min_size_below(self, max_size: Blocks) -> Int {
+  if @min_size is some(blocks) and blocks < max_size { blocks } else { 0 }
+}
+
 // The blocks in use, counted without the program's help.
 data Space { readings: Int = 0, logs: Int = 0 }
 
@@ -25,14 +32,21 @@ fn Space.total(self) -> Int { @readings + @logs }
 type Watch {
   recorder: HostProcess,
   max_size: Blocks,
+  options: Options,
   is_disk_full: Bool = false,
   sent: List<Reading> = [],
   incidents: List<Listed> = [],
   space: Space = Space {},
 }
 
-fn start(max_size: Blocks) -> HostProcess {
-  recorder = start_recorder("--before 2s --after 2s --segment 1s --max-size {4 * max_size}K")
+fn Watch.min_size(self) -> Int { @options.min_size_below(@max_size) }
+
+fn start(max_size: Blocks, options: Options) -> HostProcess {
+  var words = "--before 2s --after 2s --segment 1s --max-size {4 * max_size}K"
+  min_size = options.min_size_below(max_size)
+  if min_size > 0 { words.add(" --min-size {4 * min_size}K") }
+  if options.has_short_incidents { words.add(" --longest 2s") }
+  recorder = start_recorder(words)
   wait(400ms)
   recorder
 }
@@ -69,7 +83,8 @@ fn Watch.look(edit self, wanted: Space) -> List<Listed> {
 
     // It went only once its window was over, for want of space, and before any that's worth more.
     expect earlier.window.end <= now()
-    expect @is_disk_full or @space.total() + wanted.total() > @max_size
+    expect @space.total() + wanted.total() > @max_size
+      or (@is_disk_full and @space.total() > @min_size())
     expect spared.all(other => priority(earlier) < priority(other))
   }
 
@@ -96,7 +111,7 @@ fn Watch.send_readings(edit self, count: Int) {
     // A reading isn't given up while there's an incident to delete.
     is_kept = is_on_disk("\nr {number}\n")
     spared = @look(wanted: Space { readings: 1 })
-    expect is_kept or spared.is_empty()
+    expect is_kept or spared.is_empty() or (@is_disk_full and @space.total() <= @min_size())
   }
 }
 
@@ -131,15 +146,15 @@ fn Watch.suffer(edit self, upset: Upset) {
         :stop => stop(@recorder)
       }
 
-      (@recorder, @max_size) = (start(max_size), max_size)
+      (@recorder, @max_size) = (start(max_size, @options), max_size)
       _ = @look(wanted: Space { logs: if ending is :stop { 0 } else { 2 } })
     }
   }
 }
 
-fn check_rounds(max_size: Blocks, rounds: [Round]) {
+fn check_rounds(max_size: Blocks, rounds: [Round], options: Options = Options {}) {
   with_robot(() => {
-    var watch = Watch { recorder: start(max_size), max_size }
+    var watch = Watch { recorder: start(max_size, options), max_size, options }
     for round in rounds {
       watch.send_fault(round.fault)
       watch.send_readings(round.readings)
@@ -155,6 +170,22 @@ fn check_rounds(max_size: Blocks, rounds: [Round]) {
 test "what goes for space is what the spec calls for" (max_size: Blocks, rounds: Rounds) {
   set_time_limit(300s)
   check_rounds(max_size, rounds)
+}
+
+test "so it is with --min-size, and with incidents that overlap" (
+  max_size: Blocks,
+  rounds: Rounds,
+  options: Options,
+) {
+  set_time_limit(300s)
+  check_rounds(max_size, rounds, options)
+}
+
+test "a full disk costs what it should, whatever --min-size is" {
+  set_time_limit(300s)
+  quiet = Round { fault: :critical, readings: each(1, 4), upset: none, more_readings: 0 }
+  rounds = [quiet, Round { ..quiet, fault: :info }, Round { ..quiet, upset: :full_disk(5) }]
+  check_rounds(32, rounds, Options { min_size: Blocks(each(4..=24)), has_short_incidents: true })
 }
 
 test "three incidents make way for a fourth in the right order, however severe each is" {
