@@ -1,4 +1,5 @@
 // What goes when space runs out.
+import system { FakeDiskFullness }
 import unix
 import server/scenarios { HostProcess, kill, main_host, run_command, set_disk_fault, wait }
 import ./audit { Stretch, exported, listed, now }
@@ -401,7 +402,9 @@ test "within --min-size, a held fault and its incident outlast a full disk" {
     recorder.type_text("r 4\nFAULT info slip\n")
     zero = now()
     wait(500ms)
-    keep_disk_full(recorder, seconds: 0)
+    set_free_bytes(0)
+    fullness: FakeDiskFullness = each(:full, :filling)  // The second tears a write in half.
+    main_host().edit_disk(disk => { disk.fullness = fullness })
     result = run_command("fault box critical {"x".repeat(5000)}")
     expect result.exit_code == 1 and result.stderr.contains("the disk is full")
     keep_disk_full(recorder, seconds: 4)
