@@ -10,13 +10,13 @@ None.
 4. When space runs out, the least severe finished incident goes first. One that's still waiting never goes, and none goes for a short or full disk while the recorder's files take `--min-size` or less.
 5. A kill or a power cut loses no recorded fault, and becomes exactly one fault itself. A clean stop becomes none.
 6. Old readings that no fault needs are deleted, so the recorder can run forever.
-7. A stop never cuts a line whose rest arrives within a second, and takes nothing after that line.
+7. A stop never cuts a line whose rest arrives within a second, and takes nothing after that line. (A line of over 1 MiB may be stored as several, with or without a stop.)
 
 ## Other rules
 **Readings and time**
 - A reading's time is when the recorder read it, to the millisecond, in UTC. A span includes its start and not its end.
-- A line of over 1 MiB may be stored as several. A last line with no line break is kept.
-- Only a signal in the middle of a line delays a stop. The rest is read a byte at a time, so a line near 1 MiB can take a second or two more, while a longer one gets just the second. Meanwhile `fault` gets no answer, and exits with 1.
+- A last line with no line break is kept.
+- Only a signal in the middle of a line delays a stop. The rest is read a byte at a time, so a line near 1 MiB can take a second or two more, while one that has passed 1 MiB gets just the second. Meanwhile `fault` gets no answer, and exits with 1.
 - Readings are synced about once a second, and at once on a fault. Those that a power cut loses are missing.
 - A segment that was interrupted doesn't count as covering its last millisecond, though it keeps the readings from it. A damaged one counts only up to the damage.
 - The recorder takes the system's date when it starts, and ignores later changes to it. An incident says how far apart the two were at its worst fault, if by a second or more, and if that fault isn't a crash.
@@ -28,9 +28,9 @@ None.
 **Faults**
 - A FAULT line with no known severity is an `error`, and so is a crash.
 - `FAULT: x` is only a reading, since its first word isn't `FAULT`.
-- A fault is recorded once the log or the `fault` command says so. On a full disk it's held in memory, with its segments, until there's room. If it extends a saved incident, and that's deleted for space first, it goes too.
+- A fault is recorded once the log or the `fault` command says so. On a full disk it's held in memory, with its segments, until there's room, and there's no limit on how many are held. If it extends a saved incident, and that's deleted for space first, it goes too.
 - A fault can reopen a finished incident. Windows that only touch don't overlap.
-- A fault keeps the window that it was given, whatever a later run's options are. If a longer `--before` makes one overlap several incidents, it extends the newest, and they stay separate. It also pins what they still have from its window.
+- A fault keeps the window that it was given, whatever a later run's options are. After `--before` is raised, it also pins what older incidents still have from its window.
 - The running recorder's `--longest` applies, to a crash too, and also to incidents from earlier runs.
 - Incidents that overlap both have the readings that they share. Each has its own severity, and finishes and is deleted on its own.
 - A crash is dated at the last sign of life: the last reading that was kept, or a heartbeat that's saved once a segment. A disk error other than a lack of space or an unreadable file ends the run, which counts as a crash. So does a damaged run.json.

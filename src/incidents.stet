@@ -1,4 +1,5 @@
-// An incident is a run of faults whose windows overlap, with the segments that are pinned for it.
+// An incident is a run of faults whose windows overlap, all within --longest of the first, with the
+// segments that are pinned for it.
 import time
 import ./faults { Fault }
 import ./segments { Segment }
