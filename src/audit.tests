@@ -74,6 +74,7 @@ pub fn crash_times() -> List<Int> {
     .flat_map(folder => text_of("{folder}/faults.jsonl").lines().map(line => json.parse(line)))
     .filter(fault => fault.at("is_crash").bool())
     .map(fault => ms(fault.at("time")))
+    .sorted()
 }
 
 // What has to hold of any incident, whatever has been lost.

@@ -213,3 +213,12 @@ test "faults and a crash are divided by the --longest of the run that records th
     :fault(:info),
   ])
 }
+
+test "a crash can extend an older incident than the last crash's, whose window it doesn't reach" {
+  check_against_model(:short, [
+    :restart(:power_cut, :long),
+    :restart(:kill, :single),
+    :pause(7),
+    :restart(:kill, :usual),
+  ])
+}
