@@ -1,7 +1,8 @@
 # Notes
 
 ## Open questions
-None.
+1. What should `collect` print for an incident whose faults can't be read, so that it has no severity? For now it prints `NAME  unknown  failed`, last and whatever `--at-least` is, since it may be critical. So every `collect` exits with 1 until that folder is mended, renamed or removed.
+2. What if a copy and its incident have different readings for the same time, as twins of one folder can, though neither lacks a fault? For now the incident fails and neither changes, as when their faults differ.
 
 ## Rules that must always hold
 1. The readings around a recorded fault are never cleaned up: their segments are pinned first.
@@ -11,6 +12,9 @@ None.
 5. A kill or a power cut loses no recorded fault, and becomes exactly one fault itself. A clean stop becomes none.
 6. Old readings that no fault needs are deleted, so the recorder can run forever.
 7. A stop never cuts a line whose rest arrives within a second, and takes nothing after that line. (A line of over 1 MiB may be stored as several, with or without a stop.)
+8. Collecting never costs a fault or a reading: `--remove` takes an incident only when DEST has all of it on the disk.
+9. Every incident that DEST lists is a whole copy, and collecting never makes it worse.
+10. However slow or stuck DEST is, recording and faults carry on.
 
 ## Other rules
 **Readings and time**
@@ -48,3 +52,15 @@ None.
 - An incident's folder may be removed while the recorder runs. Renaming it, say to NAME.keep, takes it out of the listing and the limit, and it's never deleted. A fault that hadn't yet been saved to it opens a new incident, and never joins a later one.
 - A folder that's named like an incident and has no faults.jsonl is deleted at the next start. One whose faults can't be read, or that's a link to somewhere else, is reported and left alone.
 - A segment that can't be read is reported and counts as missing. An interrupted one is tried again at each start. `list` exits with 0 even if it passed over a file.
+
+**Collecting**
+- A folder that has `moments-copies` in it is a DEST, and `collect` touches nothing else there. Any other that has `incidents`, and `ring` or `run.json`, is a recorder's.
+- The incidents, their order and what `--at-least` passes over are settled when `collect` starts. Whether each has finished is judged at its turn.
+- A copy keeps whatever its incident has lost. If the incident only lacks some of the copy's faults, that's no failure, and it can be removed.
+- A damaged segment is copied as it is, and that's no failure. If the copy's and FOLDER's are damaged in different places, each supplies what the other lacks.
+- A copy's segment that can't be read is replaced only by an undamaged one. Otherwise the incident fails, as it does if the copy's faults can't be read for a disk error or their permissions.
+- An interrupted segment that the recorder couldn't read counts as an unreadable segment of each finished incident that it may have readings for.
+- An update needs room in DEST only for the files that it adds or replaces.
+- An incident that's deleted for space after it was copied is no failure, and isn't called `removed`.
+- `--remove` asks a running recorder by its socket. If there's no socket, or no answer within 30 seconds, the incident stays and fails. A recorder that starts during a removal waits for that one removal.
+- Without `--remove`, a `collect` isn't changing FOLDER, so it keeps no other out of it. On NFS or SMB, one `collect` may not notice another on a different machine.
