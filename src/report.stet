@@ -7,6 +7,7 @@ import ./coverage { Coverage }
 import ./faults { Fault, Severity }
 import ./incidents { Incident }
 import ./segments { Batch, Segment }
+import ./snapshot { Snapshot }
 import ./spans { Span }
 import ./store { Store }
 
@@ -23,48 +24,28 @@ data Summary is Json {
   clock_offset_ms: Int?,  // how far ahead the system's date was, if it was a second or more out
 }
 
-// How far the recorder had got when this command began. A segment is pinned before run.json passes
-// it, and before it leaves the ring. So if those two are read first, and the pins afterward, no
-// segment can slip by and be reported as missing.
-type Snapshot { store: Store, settled: Moment, ring: List<Segment> }
-
-fn Snapshot.of(top: Path) -> Snapshot {
-  store = Store.at(top)
-  settled = store.last_run().run.settled
-  ring = store.ring()
-  Snapshot { store, settled, ring }
-}
-
-// The ring counts too, since the recorder may have died before it could pin.
-fn Snapshot.segments_of(self, incident: Incident) -> List<Segment> {
-  claim every segment: Segment {
-    result.has(segment)
-      == (incident.pins.has(segment)
-        or (@ring.has(segment) and incident.window.overlaps(segment.extent())))
-  }
-
-  all = incident.pins.keys() + @ring.filter(segment => incident.lacks(segment))
-  all.sorted_by(segment => segment.start)
-}
-
 // Reads every segment and passes on its contents, so that the coverage is that of the bytes on the
 // disk, and of those that the caller saw.
-fn Snapshot.summary<E>(self, incident: Incident, visit: fn(Segment, [u8]) fails E) -> Summary {
+fn summarize<E>(
+  snapshot: Snapshot,
+  incident: Incident,
+  visit: fn(Segment, [u8]) fails E,
+) -> Summary {
   var present = List<Span>()
-  for segment in @segments_of(incident) {
-    contents = @store.read_segment(incident.opened, segment) else continue
+  for segment in snapshot.segments_of(incident) {
+    contents = snapshot.store.read_segment(incident.opened, segment) else continue
     visit(segment, contents)
     if segment.verified(contents) is some(span) { present.push(span) }
   }
 
   Summary {
     name: incidents.name(incident.opened),
-    state: if incident.is_over(@settled) { :finished } else { :waiting },
+    state: if incident.is_over(snapshot.settled) { :finished } else { :waiting },
     severity: incident.worst.severity,
     message: incident.worst.message,
     faults: incident.fault_count,
     window: incident.window,
-    coverage: Coverage.of(incident.window, present, @settled),
+    coverage: Coverage.of(incident.window, present, snapshot.settled),
     clock_offset_ms: clock_offset(incident.worst)?.ms(),
   }
 }
@@ -99,10 +80,10 @@ fn span_line(label: Str, span: Span) -> Text {
 pub fn list(top: Path, as_json: Bool) {
   claim before Store.read_incident(_, _) { Snapshot.of returned _ }
 
-  snapshot = Snapshot.of(top)
+  snapshot = Snapshot.of(Store.at(top))
   for opened in snapshot.store.incident_folders() {
     incident = snapshot.store.read_incident(opened) else continue
-    summary = snapshot.summary(incident, (_, _) => {})
+    summary = summarize(snapshot, incident, (_, _) => {})
 
     // It may have been deleted while its segments were being read.
     if not snapshot.store.has_incident(opened) { continue }
@@ -114,7 +95,7 @@ pub fn list(top: Path, as_json: Bool) {
 pub fn export(top: Path, name: Str) {
   claim before Store.read_incident(_, _) { Snapshot.of returned _ }
 
-  snapshot = Snapshot.of(top)
+  snapshot = Snapshot.of(Store.at(top))
   opened = incidents.opened_from_name(name) else fail no_incident(name)
   incident = snapshot.store.read_incident(opened) else fail no_incident(name)
   io.with_stdout(add => {
@@ -123,7 +104,7 @@ pub fn export(top: Path, name: Str) {
       add("# {fault.time} FAULT {fault.severity.name} {message}\n")
     })
 
-    summary = snapshot.summary(incident, (segment, contents) => {
+    summary = summarize(snapshot, incident, (segment, contents) => {
       _ = segments.read_batches(segment.start, contents, batch => {
         if incident.window.has(batch.time) { add(stamped(batch)) }
       })

@@ -1,0 +1,26 @@
+// How far the recorder had got at one time, for the commands that read a folder beside it.
+import ./incidents { Incident }
+import ./segments { Segment }
+import ./store { Store }
+
+// A segment is pinned before run.json passes it, and before it leaves the ring. So if those two are
+// read first, and the pins afterward, no segment can slip by and be reported as missing.
+pub type Snapshot { pub readonly store: Store, pub readonly settled: Moment, ring: List<Segment> }
+
+pub fn Snapshot.of(take store: Store) -> Snapshot {
+  settled = store.last_run().run.settled
+  ring = store.ring()
+  Snapshot { store, settled, ring }
+}
+
+// The ring counts too, since the recorder may have died before it could pin.
+pub fn Snapshot.segments_of(self, incident: Incident) -> List<Segment> {
+  claim every segment: Segment {
+    result.has(segment)
+      == (incident.pins.has(segment)
+        or (@ring.has(segment) and incident.window.overlaps(segment.extent())))
+  }
+
+  all = incident.pins.keys() + @ring.filter(segment => incident.lacks(segment))
+  all.sorted_by(segment => segment.start)
+}
