@@ -2,6 +2,7 @@
 // moments fault FOLDER SEVERITY MESSAGE
 // moments list FOLDER
 // moments export FOLDER INCIDENT
+// moments collect FOLDER DEST
 //
 // A rolling recorder that keeps the readings around each fault.
 import cli
@@ -10,6 +11,7 @@ import settings
 import system
 import ./archive { Retention }
 import ./catalog
+import ./collector
 import ./control
 import ./daemon
 import ./faults { Report, Severity }
@@ -52,8 +54,9 @@ type Command =
   | record(folder: cli.File, Record)  // record the lines of standard input
   // report a fault, whose severity is info, warning, error or critical
   | fault(folder: cli.File, severity: Severity, message: cli.AnyText)
-  | list(folder: cli.File, Listing)           // list the incidents and their coverage
-  | export(folder: cli.File, incident: Text)  // print an incident's faults and readings
+  | list(folder: cli.File, Listing)                     // list the incidents and their coverage
+  | export(folder: cli.File, incident: Text)            // print an incident's faults and readings
+  | collect(folder: cli.File, dest: cli.File, Collect)  // copy the finished incidents to DEST
 
 data Record {
   before: Length = 60s,  // how much to keep before a fault
@@ -69,6 +72,11 @@ data Listing {
   json: Bool,  // print a line of JSON for each incident
 }
 
+data Collect {
+  at_least: Severity = :info,  // pass over the incidents that are less severe than this
+}
+
+Collect is cli.Cli { at_least as "--at-least SEVERITY" }
 Command is cli.Cli
 Listing is cli.Cli
 Record is cli.Cli { max_size as "--max-size SIZE", min_size as "--min-size SIZE" }
@@ -104,7 +112,8 @@ fn Record.retention(self) -> Retention {
 
 fn Record.pace(self) -> Pace { Pace { segment: @segment, silence: @silence } }
 
-fn run(command: Command) {
+// Returns the exit code.
+fn run(command: Command) -> u8 {
   match command {
     :record(folder, options) => daemon.record(folder.path(), options.retention(), options.pace())
     :fault(folder, severity, message) => {
@@ -112,14 +121,15 @@ fn run(command: Command) {
     }
     :list(folder, options) => report.list(folder.path(), as_json: options.json)
     :export(folder, incident) => report.export(folder.path(), incident)
+    :collect(folder, dest, options) => {
+      if not collector.run(folder.path(), dest.path(), options.at_least) { return 1 }
+    }
   }
+
+  0
 }
 
 fn main() -> u8 {
   command = cli.read<Command>("moments") catch e { return cli.report(e) }
-  run(command) catch e {
-    return io.report(1, "moments: {system.unquoted_line("{e}")}")
-  }
-
-  0
+  run(command) catch e { io.report(1, "moments: {system.unquoted_line("{e}")}") }
 }

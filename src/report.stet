@@ -80,7 +80,7 @@ fn span_line(label: Str, span: Span) -> Text {
 pub fn list(top: Path, as_json: Bool) {
   claim before Store.read_incident(_, _) { Snapshot.of returned _ }
 
-  snapshot = Snapshot.of(Store.at(top))
+  snapshot = Snapshot.of(Store.open(top))
   for opened in snapshot.store.incident_folders() {
     incident = snapshot.store.read_incident(opened) else continue
     summary = summarize(snapshot, incident, (_, _) => {})
@@ -95,7 +95,7 @@ pub fn list(top: Path, as_json: Bool) {
 pub fn export(top: Path, name: Str) {
   claim before Store.read_incident(_, _) { Snapshot.of returned _ }
 
-  snapshot = Snapshot.of(Store.at(top))
+  snapshot = Snapshot.of(Store.open(top))
   opened = incidents.opened_from_name(name) else fail no_incident(name)
   incident = snapshot.store.read_incident(opened) else fail no_incident(name)
   io.with_stdout(add => {

@@ -3,11 +3,15 @@ import ./incidents { Incident }
 import ./segments { Segment }
 import ./store { Store }
 
+// Only finished incidents are collected, so nothing in a collection is pending.
+const end_of_time = Moment.from_ms((1 << 59) / 1000)
+
 // A segment is pinned before run.json passes it, and before it leaves the ring. So if those two are
 // read first, and the pins afterward, no segment can slip by and be reported as missing.
 pub type Snapshot { pub readonly store: Store, pub readonly settled: Moment, ring: List<Segment> }
 
 pub fn Snapshot.of(take store: Store) -> Snapshot {
+  if store.is_collection { return Snapshot { store, settled: end_of_time, ring: [] } }
   settled = store.last_run().run.settled
   ring = store.ring()
   Snapshot { store, settled, ring }

@@ -7,7 +7,10 @@
 //     incidents/NAME/faults.jsonl          an incident's faults, one to a line
 //     incidents/NAME/START-END-SIZE.seg    hard links to the segments in its window
 //
-// An incident exists for as long as its faults.jsonl does.
+// An incident exists for as long as its faults.jsonl does. A collection, which is the DEST of
+// `collect`, is read in the same way (see collection.stet).
+part collection
+
 import file_changes
 import file_details
 import io
@@ -17,6 +20,8 @@ import ./faults { Fault }
 import ./incidents { Incident }
 import ./segments { Batch, Segment }
 import ./timeline { Timeline }
+
+const log_name = "faults.jsonl"
 
 pub data Run {
   // This stays true if the recorder dies, which is how the next one finds out.
@@ -32,21 +37,27 @@ pub Run is Json { is_saved = true }
 // how far a run has got for how far the next one would know that it had.
 pub type SavedRun { pub readonly run: Run }
 
-pub type Store { top: Path }
+pub type Store { top: Path, pub readonly is_collection: Bool = false }
 
 pub fn Store.at(top: Path) -> Store { Store { top } }
+
+// For the commands that take either a recorder's folder or a collection.
+pub fn Store.open(top: Path) -> Store { Store { top, is_collection: io.exists(copies_in(top)) } }
 
 fn Store.run_file(self) -> Path { "{@top}/run.json" }
 fn Store.ring_folder(self) -> Path { "{@top}/ring" }
 fn Store.ring_file(self, segment: Segment) -> Path { "{@ring_folder()}/{segment.name()}" }
 fn Store.open_file(self, start: Moment) -> Path { "{@ring_folder()}/{segments.open_name(start)}" }
-fn Store.incidents_folder(self) -> Path { "{@top}/incidents" }
+
+fn Store.incidents_folder(self) -> Path {
+  if @is_collection { copies_in(@top) } else { "{@top}/incidents" }
+}
 
 fn Store.folder_of(self, opened: Moment) -> Path {
   "{@incidents_folder()}/{incidents.name(opened)}"
 }
 
-fn Store.fault_log(self, opened: Moment) -> Path { "{@folder_of(opened)}/faults.jsonl" }
+fn Store.fault_log(self, opened: Moment) -> Path { "{@folder_of(opened)}/{log_name}" }
 
 fn Store.pin_file(self, opened: Moment, segment: Segment) -> Path {
   "{@folder_of(opened)}/{segment.name()}"
@@ -210,17 +221,34 @@ pub fn Store.fault_log_size(self, opened: Moment) -> Size {
   io.stat(@fault_log(opened))?.size else 0
 }
 
-// Visits an incident's faults. A crash can tear the line of a fault that wasn't yet recorded, so a
-// line that can't be read is reported and passed over.
 pub fn Store.each_fault<E>(self, opened: Moment, visit: fn(Fault) fails E | io.Error) {
   io.open(@fault_log(opened)).each_line(line => {
-    fault = json.decode<Fault>(line) catch _ {
-      return Log.line("incident {incidents.name(opened)} has a fault that can't be read")
-    }
-
-    visit(fault)
+    if parse_fault(opened, line) is some(fault) { visit(fault) }
   })
 }
+
+// A crash can tear the line of a fault that wasn't yet recorded, so a line that can't be read is
+// reported and passed over.
+fn parse_fault(opened: Moment, line: [u8]) -> Fault? {
+  json.decode<Fault>(line) catch _ {
+    Log.line("incident {incidents.name(opened)} has a fault that can't be read")
+    return none
+  }
+}
+
+// An incident's log as it is on the disk, with any damage, and the faults that can be read in it.
+pub data FaultLog { contents: List<u8>, faults: List<Fault> }
+
+// Returns none if the incident is gone.
+pub fn Store.read_log(self, opened: Moment) -> FaultLog? {
+  file = io.open(@fault_log(opened)) catch io.Error { reason: :missing, .. } { return none }
+  contents = file.read_all()
+  lines = contents.split('\n').filter(line => not line.is_empty())
+  faults = lines.filter_map(line => parse_fault(opened, line))
+  FaultLog { contents, faults }
+}
+
+pub fn Store.pins(self, opened: Moment) -> List<Segment> { segments_in(@folder_of(opened)) }
 
 // Returns none if the incident is gone, or has no fault that can be read.
 pub fn Store.read_incident(self, opened: Moment) -> Incident? {
@@ -238,7 +266,7 @@ fn Store.read_existing_incident(self, opened: Moment) -> Incident? {
     return none
   }
 
-  for segment in segments_in(@folder_of(opened)) { incident.add_pin(segment) }
+  for segment in @pins(opened) { incident.add_pin(segment) }
   incident
 }
 
@@ -246,12 +274,20 @@ fn Store.read_existing_incident(self, opened: Moment) -> Incident? {
 // ring first, since a segment never leaves that until the incident has it.
 pub fn Store.read_segment(self, opened: Moment, segment: Segment) -> List<u8>? {
   claim before read_or_pass_over(path) {
-    identical(path, @ring_file(segment)) or read_or_pass_over(@ring_file(segment)) returned none
+    @is_collection
+      or identical(path, @ring_file(segment))
+      or read_or_pass_over(@ring_file(segment)) returned none
   }
 
   claim if succeeds and result is none { read_or_pass_over(@pin_file(opened, segment)) called }
 
+  if @is_collection { return read_or_pass_over(@pin_file(opened, segment)) }
   read_or_pass_over(@ring_file(segment)) else read_or_pass_over(@pin_file(opened, segment))
+}
+
+// Tells a segment that can't be read from one that's gone.
+pub fn Store.has_segment(self, opened: Moment, segment: Segment) -> Bool {
+  (not @is_collection and io.exists(@ring_file(segment))) or io.exists(@pin_file(opened, segment))
 }
 
 fn read_or_pass_over(path: Path) -> List<u8>? {

@@ -1,0 +1,51 @@
+// An incident that's being collected, as it stood at one time. The recorder may extend it or delete
+// it at any point, and nothing here holds it back.
+import error
+import io
+import ./incidents { Incident }
+import ./segments { Segment }
+import ./snapshot { Snapshot }
+import ./store { FaultLog, Store }
+
+pub data Deleted {}
+
+pub Deleted is Shown {
+  fn text(self) -> LogLine { "it was deleted before it had all been read" }
+}
+
+pub type Original {
+  store: Store,
+  pub readonly incident: Incident,
+  pub readonly is_finished: Bool,
+  pub readonly log: FaultLog,
+  pub readonly segments: List<Segment>,
+}
+
+pub fn Original.read(store: Store, opened: Moment) -> Original {
+  snapshot = Snapshot.of(store)
+  log = store.read_log(opened) else fail Deleted {}
+  first = log.faults.first() else fail error.other("none of its faults can be read")
+  var incident = Incident.of(opened, first)
+  for fault in log.faults[1..] { incident.extend(fault) }
+  pins = store.pins(opened) catch io.Error { reason: :missing, .. } { fail Deleted {} }
+  for segment in pins { incident.add_pin(segment) }
+
+  // A deletion takes the log first. So if that's still there, the listing left no segment out.
+  if not store.has_incident(opened) { fail Deleted {} }
+  segments = snapshot.segments_of(incident)
+  Original { store, is_finished: incident.is_over(snapshot.settled), incident, log, segments }
+}
+
+pub fn Original.opened(self) -> Moment { @incident.opened }
+
+// Returns none if the segment is there and can't be read.
+pub fn Original.read_segment(self, segment: Segment) -> List<u8>? {
+  contents: List<u8>? = @store.read_segment(@opened(), segment) catch e {
+    Log.line("passed over {e}")
+    none
+  }
+
+  is_gone = contents is none and not @store.has_segment(@opened(), segment)
+  if is_gone or not @store.has_incident(@opened()) { fail Deleted {} }
+  contents
+}
