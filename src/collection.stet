@@ -7,11 +7,48 @@ part of store
 fn copies_in(top: Path) -> Path { "{top}/moments-copies" }
 fn Store.scratch_folder(self) -> Path { "{copies_in(@top)}/scratch" }
 
-pub type Collection { pub readonly copies: Store }
+// Long enough to outlast a `collect` that's only testing the lock.
+const lock_patience = 100ms
 
-pub fn Collection.open_or_make(top: Path) -> Collection {
+// The lock is held by a `collect` that's changing the folder. A recorder holds the top of its own.
+fn Store.lock_out_collectors(self, shared: Bool = false) -> io.Lock {
+  folder = if @is_recorders() { @incidents_folder() } else { @top }
+  io.lock("{folder}/", lock_patience, shared) catch io.Error { reason: :busy, .. } {
+    fail error.other("another collect is changing {@top.display()}")
+  }
+}
+
+// Opens the FOLDER of `collect`.
+pub fn Store.open_source(top: Path) -> Store {
+  source = Store.open(top)
+  if not source.is_collection and not source.is_recorders() {
+    if not io.exists(top) { fail io.error(top, :missing) }
+    fail error.other("{top.display()} is neither a recorder's folder nor an earlier DEST")
+  }
+
+  _probe = source.lock_out_collectors(shared: true)
+  source
+}
+
+// A collection that no other `collect` can change.
+pub type Collection { pub readonly copies: Store, lock: io.Lock }
+
+pub fn Collection.open_or_make(top: Path, source: Store) -> Collection {
+  if io.is_within(top, source.top) or io.is_same_file(top, source.top) {
+    fail error.other("{top.display()} is {source.top.display()}, or is inside it")
+  }
+
+  refuse_recorders(top)
+  io.make_folders(top)
+  copies = Store { top, is_collection: true }
+  lock = copies.lock_out_collectors()
+  refuse_recorders(top)  // One may have run there since the first look.
   io.make_folders(copies_in(top))
-  Collection { copies: Store { top, is_collection: true } }
+  Collection { copies, lock }
+}
+
+fn refuse_recorders(top: Path) {
+  if Store.open(top).is_recorders() { fail error.other("{top.display()} is a recorder's folder") }
 }
 
 pub fn Store.clear_scratch(self) { io.remove_tree(@scratch_folder()) }

@@ -12,9 +12,9 @@ data Entry { opened: Moment, severity: Severity? }
 
 // Returns false if any incident failed.
 pub fn run(folder: Path, dest_folder: Path, at_least: Severity) -> Bool {
-  source = Store.open(folder)
+  source = Store.open_source(folder)
   entries = entries_in(source, at_least)
-  dest = Collection.open_or_make(dest_folder)
+  dest = Collection.open_or_make(dest_folder, source)
   var has_failed = false
   for entry in entries {
     (severity, outcome) = collect_one(source, dest, entry)

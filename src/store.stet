@@ -11,6 +11,7 @@
 // `collect`, is read in the same way (see collection.stet).
 part collection
 
+import error
 import file_changes
 import file_details
 import io
@@ -63,12 +64,33 @@ fn Store.pin_file(self, opened: Moment, segment: Segment) -> Path {
   "{@folder_of(opened)}/{segment.name()}"
 }
 
-// Makes the folders, and keeps other recorders out. The kernel releases the lock however this
+// Keeps other recorders out, and makes the folders. The kernel releases the lock however this
 // process ends, so it's never stale.
 pub fn Store.lock(self) -> io.Lock {
+  if not io.exists(@top) { io.make_folders(@top) }
+  lock = io.lock("{@top}/", 0s) catch e {
+    if e.reason is :busy { @refuse_collection() }
+    fail e
+  }
+
+  // `collect` makes a collection only under the same lock.
+  @refuse_collection()
   io.make_folders(@ring_folder())
   io.make_folders(@incidents_folder())
-  io.lock("{@top}/", 0s)
+  lock
+}
+
+fn Store.refuse_collection(self) {
+  if Store.open(@top).is_collection {
+    fail error.other("{@top.display()} has collected incidents, so it can't be recorded in")
+  }
+}
+
+// It still counts if it has lost its ring, or if its first run never saved run.json.
+pub fn Store.is_recorders(self) -> Bool {
+  not @is_collection
+    and io.exists(@incidents_folder())
+    and (io.exists(@ring_folder()) or io.exists(@run_file()))
 }
 
 // Clears away what a killed run left half made. Whatever else it wrote may only be in the page
