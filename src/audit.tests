@@ -40,8 +40,10 @@ fn stretch(node: json.Node) -> Stretch {
   Stretch { start: ms(node.at("start")), end: ms(node.at("end")) }
 }
 
-pub fn listed() -> List<Listed> {
-  result = run_command("list box --json")
+pub fn listed() -> List<Listed> { listed_in("box") }
+
+pub fn listed_in(folder: Str) -> List<Listed> {
+  result = run_command("list {folder} --json")
   expect result.exit_code == 0
   result.stdout.lines().map(line => {
     incident = json.parse(line)

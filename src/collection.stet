@@ -1,10 +1,15 @@
 // A collection is the DEST of `collect`. It needs no hard links, and may hold other people's files.
 //
-//     moments-copies/NAME/    a copy, with the same files as the incident's folder
-//     moments-copies/scratch/ a draft, which only a rename makes part of the collection
+//     moments-copies/NAME/         a copy, with the same files as the incident's folder
+//     moments-copies/NAME/update/  newer files of that copy, on their way into its folder
+//     moments-copies/scratch/      a draft, which only a rename makes part of the collection
+//
+// One rename turns a draft into a copy or an update. Readers look in the update first, so a copy
+// changes all at once, however far its files have got.
 part of store
 
 fn copies_in(top: Path) -> Path { "{top}/moments-copies" }
+fn Store.update_folder(self, opened: Moment) -> Path { "{@folder_of(opened)}/update" }
 fn Store.scratch_folder(self) -> Path { "{copies_in(@top)}/scratch" }
 
 // Long enough to outlast a `collect` that's only testing the lock.
@@ -53,6 +58,25 @@ fn refuse_recorders(top: Path) {
 
 pub fn Store.clear_scratch(self) { io.remove_tree(@scratch_folder()) }
 
+// Deals with what an interrupted run left. Trouble with one copy mustn't hold up the others.
+pub fn Collection.tidy(self) {
+  for opened in @copies.incident_folders() {
+    @copies.finish_update(opened) catch e { Log.line("passed over {e}") }
+  }
+
+  @copies.clear_scratch() catch e { Log.line("passed over {e}") }
+}
+
+fn Store.finish_update(self, opened: Moment) {
+  update = @update_folder(opened)
+  if not io.exists(update) { return }
+
+  // A killed run may not have synced it, and a power cut mustn't take back just a part.
+  io.sync(@folder_of(opened))
+  for name in io.list_names(update) { io.rename("{update}/{name}", "{@folder_of(opened)}/{name}") }
+  io.remove_tree(update)
+}
+
 // The files that are being written for one copy.
 pub type Draft { folder: Path, pub readonly is_empty: Bool = true }
 
@@ -79,5 +103,10 @@ fn Draft.add(edit self, name: Str, contents: [u8]) {
 
 pub fn Collection.publish(self, opened: Moment, take draft: Draft) {
   io.sync(draft.folder)
-  io.rename(draft.folder, @copies.folder_of(opened))
+  if not io.exists(@copies.folder_of(opened)) {
+    return io.rename(draft.folder, @copies.folder_of(opened))
+  }
+
+  io.rename(draft.folder, @copies.update_folder(opened))
+  @copies.finish_update(opened)
 }

@@ -15,6 +15,7 @@ pub fn run(folder: Path, dest_folder: Path, at_least: Severity) -> Bool {
   source = Store.open_source(folder)
   entries = entries_in(source, at_least)
   dest = Collection.open_or_make(dest_folder, source)
+  dest.tidy()
   var has_failed = false
   for entry in entries {
     (severity, outcome) = collect_one(source, dest, entry)

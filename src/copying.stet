@@ -1,24 +1,61 @@
-// Makes one incident's copy.
+// Makes one incident's copy, or brings it up to date.
 import error
+import io
+import ./faults { Fault }
 import ./original { Original }
-import ./store { Collection }
+import ./segments { Segment }
+import ./store { Collection, Store }
 
-pub type Outcome = copied | waiting | failed
+pub type Outcome = copied | updated | unchanged | waiting | failed
 
 pub fn copy_to(dest: Collection, original: Original) -> Outcome {
+  opened = original.opened()
+  kept_log = dest.copies.read_log(opened)
+  kept = Set.of(dest.copies.pins(opened) catch io.Error { reason: :missing, .. } { [] })
+
   var draft = dest.draft(), is_whole = true
-  draft.add_log(original.log)
+  if gains_faults(kept_log?.faults else [], original.log.faults) { draft.add_log(original.log) }
+  if are_at_odds(kept, Set.of(original.segments)) { fail other_readings() }
   for segment in original.segments {
-    match original.read_segment(segment) {
-      some(contents) => draft.add_segment(segment, contents)
-      none => is_whole = false
+    offered = original.read_segment(segment) else {
+      is_whole = false
+      continue
     }
+
+    if not kept.has(segment) { draft.add_segment(segment, offered) }
   }
 
-  dest.publish(original.opened(), draft)
+  outcome: Outcome = if draft.is_empty {
+    :unchanged
+  } else if kept_log is none {
+    :copied
+  } else {
+    :updated
+  }
+
+  if not draft.is_empty { dest.publish(opened, draft) }
   if not is_whole {
-    fail error.other("it was copied without a segment that can't be read")
+    fail error.other("it has a segment that can't be read, so that wasn't copied")
   }
 
-  :copied
+  outcome
+}
+
+// Whether the incident's log should take the place of the copy's.
+fn gains_faults(kept: [Fault], offered: [Fault]) -> Bool {
+  if faults.has_all(kept, offered) { return false }
+  if faults.has_all(offered, kept) { return true }
+  fail error.other("it and its copy each have a fault that the other lacks")
+}
+
+// One recorder makes only one segment for any time, but twins of a folder can each make their own.
+fn are_at_odds(kept: Set<Segment>, offered: Set<Segment>) -> Bool {
+  only_offered = offered.difference(kept)
+  kept.difference(offered).any(ours => {
+    only_offered.any(theirs => ours.extent().overlaps(theirs.extent()))
+  })
+}
+
+fn other_readings() -> error.Error {
+  error.other("it and its copy have different readings for the same time")
 }

@@ -96,6 +96,13 @@ pub fn damage(folder: Str, reading: Str) -> Text {
   path
 }
 
+// Copies a folder, as `cp -r` does.
+pub fn duplicate(from: Str, to: Str) {
+  for name, contents in tree(from) {
+    if not contents.is_empty() { write_file("{to}/{name}", contents) }
+  }
+}
+
 pub fn set_readable(path: Str, is_readable: Bool) {
   main_host().run_function(() => {
     mode = if is_readable { 0o700 } else { 0 }

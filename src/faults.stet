@@ -42,6 +42,16 @@ pub fn reports_in(lines: [u8]) -> List<Report> {
   lines.split('\n').filter_map(line => Report.parse(line))
 }
 
+// Whether `log` has each of `wanted`, in the same order. Faults that are alike count separately.
+pub fn has_all(log: [Fault], wanted: [Fault]) -> Bool {
+  var found = 0
+  for fault in log {
+    if found < wanted.size and wanted[found] == fault { found += 1 }
+  }
+
+  found == wanted.size
+}
+
 expect Report.parse("FAULT critical bumper hit\r")
   == Report { severity: :critical, message: "bumper hit" }
 
@@ -52,4 +62,20 @@ expect reports_in("FAULTS 0\nno FAULT here\n\nFAULT info a\nFAULT info b\n").siz
 
 test "any bytes may follow the word FAULT" (rest: List<u8>) {
   expect Report.parse(concat(["FAULT ", rest])) is not none
+}
+
+test "a log has all of what's left when any of its faults are taken out" (
+  kept: List<(Severity, Bool)>,
+) {
+  time = Moment.epoch()
+  log = kept.map(((severity, _)) => {
+    Fault { time, severity, message: "", window: Span { start: time, end: time } }
+  })
+
+  var rest = List<Fault>()
+  for i, fault in log {
+    if kept[i].1 { rest.push(fault) }
+  }
+
+  expect has_all(log, rest) and has_all(rest, log) == (rest == log)
 }

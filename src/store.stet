@@ -243,8 +243,15 @@ pub fn Store.fault_log_size(self, opened: Moment) -> Size {
   io.stat(@fault_log(opened))?.size else 0
 }
 
+fn Store.open_log(self, opened: Moment) -> io.File {
+  if not @is_collection { return io.open(@fault_log(opened)) }
+  io.open("{@update_folder(opened)}/{log_name}") catch io.Error { reason: :missing, .. } {
+    io.open(@fault_log(opened))
+  }
+}
+
 pub fn Store.each_fault<E>(self, opened: Moment, visit: fn(Fault) fails E | io.Error) {
-  io.open(@fault_log(opened)).each_line(line => {
+  @open_log(opened).each_line(line => {
     if parse_fault(opened, line) is some(fault) { visit(fault) }
   })
 }
@@ -263,14 +270,23 @@ pub data FaultLog { contents: List<u8>, faults: List<Fault> }
 
 // Returns none if the incident is gone.
 pub fn Store.read_log(self, opened: Moment) -> FaultLog? {
-  file = io.open(@fault_log(opened)) catch io.Error { reason: :missing, .. } { return none }
+  file = @open_log(opened) catch io.Error { reason: :missing, .. } { return none }
   contents = file.read_all()
   lines = contents.split('\n').filter(line => not line.is_empty())
   faults = lines.filter_map(line => parse_fault(opened, line))
   FaultLog { contents, faults }
 }
 
-pub fn Store.pins(self, opened: Moment) -> List<Segment> { segments_in(@folder_of(opened)) }
+pub fn Store.pins(self, opened: Moment) -> List<Segment> {
+  if not @is_collection { return segments_in(@folder_of(opened)) }
+  updated = segments_in(@update_folder(opened)) catch io.Error { reason: :missing, .. } { [] }
+  Set.of(updated + segments_in(@folder_of(opened))).keys()
+}
+
+// Where a segment may be before it's in the incident's folder.
+fn Store.first_place(self, opened: Moment, segment: Segment) -> Path {
+  if @is_collection { "{@update_folder(opened)}/{segment.name()}" } else { @ring_file(segment) }
+}
 
 // Returns none if the incident is gone, or has no fault that can be read.
 pub fn Store.read_incident(self, opened: Moment) -> Incident? {
@@ -303,13 +319,13 @@ pub fn Store.read_segment(self, opened: Moment, segment: Segment) -> List<u8>? {
 
   claim if succeeds and result is none { read_or_pass_over(@pin_file(opened, segment)) called }
 
-  if @is_collection { return read_or_pass_over(@pin_file(opened, segment)) }
-  read_or_pass_over(@ring_file(segment)) else read_or_pass_over(@pin_file(opened, segment))
+  read_or_pass_over(@first_place(opened, segment))
+    else read_or_pass_over(@pin_file(opened, segment))
 }
 
 // Tells a segment that can't be read from one that's gone.
 pub fn Store.has_segment(self, opened: Moment, segment: Segment) -> Bool {
-  (not @is_collection and io.exists(@ring_file(segment))) or io.exists(@pin_file(opened, segment))
+  io.exists(@first_place(opened, segment)) or io.exists(@pin_file(opened, segment))
 }
 
 fn read_or_pass_over(path: Path) -> List<u8>? {

@@ -1,0 +1,117 @@
+// Incidents that already have a copy.
+import tasks
+import server/scenarios { start_command, wait, write_file }
+import ./docking { collect, copy_of, duplicate, only, original_of, record_five, segment_with }
+import ./docking { set_readable, shown, tree }
+import ./scene { remove, send_fault, send_readings, start_recorder, stop, text_of, with_robot }
+
+with scenarios
+
+const all_unchanged = "B  critical  unchanged, D  critical  unchanged, E  error  waiting, "
+  + "C  warning  unchanged, A  info  unchanged"
+
+fn collect_five() {
+  record_five()
+  expect collect("box stick").0 == 0
+}
+
+test "a second run changes nothing" {
+  with_robot(() => {
+    collect_five()
+    before = tree("stick")
+    expect collect("box stick") == (0, all_unchanged)
+    expect tree("stick") == before
+  })
+}
+
+test "a copy keeps the segments and the faults that its incident has lost" {
+  with_robot(() => {
+    record_five()
+    log = "{original_of("B")}/faults.jsonl"
+    line = text_of(log)
+    write_file(log, line + line)
+    expect collect("box stick").0 == 0
+    before = tree("stick")
+    remove(segment_with(original_of("B"), "r 8"))
+    write_file(log, "X{line[1..]}{line}")
+    expect collect("box stick") == (0, all_unchanged)
+    expect tree("stick") == before
+  })
+}
+
+test "a copy gets back a segment or a log that it has lost" {
+  with_robot(() => {
+    collect_five()
+    before = tree("stick")
+    remove(segment_with(copy_of("B"), "r 8"))
+    write_file("{copy_of("D")}/faults.jsonl", "rubbish\n")
+    remove("{copy_of("C")}/faults.jsonl")
+    expect collect("box stick --at-least warning")
+      == (0, "B  critical  updated, D  critical  updated, E  error  waiting, C  warning  copied")
+    expect tree("stick") == before
+  })
+}
+
+test "a segment that couldn't be read is added once it can be" {
+  with_robot(() => {
+    record_five()
+    path = segment_with(original_of("B"), "r 8")
+    set_readable(path, false)
+    expect collect("box stick").0 == 1
+    set_readable(path, true)
+    expect collect("box stick")
+      == (0, all_unchanged.replace("B  critical  unchanged", "B  critical  updated"))
+    expect shown("stick") == only(shown("box"), "A B C D")
+  })
+}
+
+test "a copy whose faults are out of reach isn't replaced, and the others are still tried" {
+  with_robot(() => {
+    collect_five()
+    set_readable(each(copy_of("B"), "{copy_of("B")}/faults.jsonl"), false)
+    expect collect("box stick")
+      == (1, all_unchanged.replace("B  critical  unchanged", "B  critical  failed"))
+  })
+}
+
+// Runs a recorder for long enough to finish the incident that `first_lines` extend.
+fn run_twin(folder: Str, first_lines: Str) {
+  recorder = start_command("record {folder} --before 1m --after 4s --segment 2s")
+  wait(200ms)
+  recorder.type_text(first_lines)
+  send_readings(recorder, 20, 26)
+  stop(recorder)
+}
+
+// Leaves one incident, A, in each of box and twin.
+fn make_twins(after: Str) {
+  recorder = start_recorder("--after {after}")
+  send_readings(recorder, 0, 3)
+  send_fault(recorder, "info A")
+  send_readings(recorder, 3, 8)
+  stop(recorder)
+  duplicate("box", "twin")
+}
+
+test "twins that each have a fault that the other lacks can't share a copy" {
+  with_robot(() => {
+    make_twins(after: "2s")
+    run_twin("box", "FAULT error left\n")
+    run_twin("twin", "FAULT error right\n")
+    expect collect("box stick") == (0, "A  error  copied")
+    before = tree(".")
+    expect collect("twin stick") == (1, "A  error  failed")
+    expect tree(".") == before
+  })
+}
+
+test "nor can twins with different readings for the same time" {
+  with_robot(() => {
+    make_twins(after: "10s")
+    _ = tasks.all(() => run_twin("box", "left\n"), () => run_twin("twin", "and right\n"))
+    expect collect("box stick") == (0, "A  info  copied")
+    before = tree(".")
+    expect collect("twin stick") == (1, "A  info  failed")
+    expect tree(".") == before
+  })
+}
