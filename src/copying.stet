@@ -22,7 +22,11 @@ pub fn copy_to(dest: Collection, original: Original) -> Outcome {
       continue
     }
 
-    if not kept.has(segment) { draft.add_segment(segment, offered) }
+    if not kept.has(segment) {
+      draft.add_segment(segment, offered)
+    } else if mend(segment, dest.copies.read_segment(opened, segment), offered) is some(mended) {
+      draft.add_segment(segment, mended)
+    }
   }
 
   outcome: Outcome = if draft.is_empty {
@@ -46,6 +50,21 @@ fn gains_faults(kept: [Fault], offered: [Fault]) -> Bool {
   if faults.has_all(kept, offered) { return false }
   if faults.has_all(offered, kept) { return true }
   fail error.other("it and its copy each have a fault that the other lacks")
+}
+
+// Returns what should take the place of a segment's file in the copy, if anything should.
+fn mend(segment: Segment, kept: List<u8>?, offered: [u8]) -> List<u8>? {
+  contents = kept else {
+    // It may be only the stick's reader or a permission that's at fault.
+    if segment.intact(offered).size == segment.size { return copy offered }
+    fail error.other("it has a damaged segment whose copy can't be read")
+  }
+
+  match segment.mend(contents, offered) {
+    :nothing => none
+    :mended(mended) => mended
+    :at_odds => fail other_readings()
+  }
 }
 
 // One recorder makes only one segment for any time, but twins of a folder can each make their own.

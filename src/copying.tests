@@ -1,7 +1,9 @@
 // Incidents that already have a copy.
 import tasks
 import server/scenarios { start_command, wait, write_file }
-import ./docking { collect, copy_of, duplicate, only, original_of, record_five, segment_with }
+import ./docking {
+  collect, copy_of, damage, duplicate, only, original_of, record_five, segment_with,
+}
 import ./docking { set_readable, shown, tree }
 import ./scene { remove, send_fault, send_readings, start_recorder, stop, text_of, with_robot }
 
@@ -20,6 +22,43 @@ test "a second run changes nothing" {
     collect_five()
     before = tree("stick")
     expect collect("box stick") == (0, all_unchanged)
+    expect tree("stick") == before
+  })
+}
+
+test "damage in a copy is mended, and damage in FOLDER doesn't spoil one" {
+  with_robot(() => {
+    collect_five()
+    before = tree("stick")
+    _ = damage(copy_of("B"), "r 8")
+    _ = damage(original_of("D"), "r 18")
+    expect collect("box stick")
+      == (0, all_unchanged.replace("B  critical  unchanged", "B  critical  updated"))
+    expect tree("stick") == before
+  })
+}
+
+test "a segment that's damaged in both, in different places, is made whole" {
+  with_robot(() => {
+    collect_five()
+    before = tree("stick")
+    (first, second) = each(("r 8", "r 9"), ("r 9", "r 8"))
+    expect damage(copy_of("B"), first).cut_last('/').1
+      == damage(original_of("B"), second).cut_last('/').1
+    expect collect("box stick").0 == 0 and tree("stick") == before
+  })
+}
+
+test "a copy's unreadable segment is replaced, but not by a damaged one" {
+  with_robot(() => {
+    collect_five()
+    before = tree("stick")
+    paths = [segment_with(copy_of("B"), "r 8"), segment_with(copy_of("D"), "r 18")]
+    for path in paths { set_readable(path, false) }
+    _ = damage(original_of("D"), "r 18")
+    expect collect("box stick --at-least critical")
+      == (1, "B  critical  updated, D  critical  failed")
+    set_readable(paths[1], true)
     expect tree("stick") == before
   })
 }

@@ -99,3 +99,38 @@ pub fn Segment.verified(self, contents: [u8]) -> Span? {
   intact = try salvage(@start, contents)
   if intact.size == @size { @covered() } else { intact.covered() }
 }
+
+// What one file of a segment has to offer another.
+pub type Mending = nothing | mended(List<u8>) | at_odds
+
+// Fills in the damaged batches of `kept` from `offered`, which may be damaged elsewhere.
+pub fn Segment.mend(self, kept: [u8], offered: [u8]) -> Mending {
+  if kept == offered { return :nothing }
+  var joined = List<u8>()
+  while (@batch_at(kept, joined.size) else @batch_at(offered, joined.size)) is some(batch) {
+    joined.extend(batch)
+  }
+
+  // Neither can be read any further, but a person might still rescue what follows.
+  for contents in [kept, offered] {
+    if contents.slice(joined.size, min(contents.size, @size)) is some(rest) { joined.extend(rest) }
+  }
+
+  if not joined.starts_with(@intact(kept)) or not joined.starts_with(@intact(offered)) {
+    return :at_odds
+  }
+
+  if kept.starts_with(joined) { :nothing } else { :mended(joined) }
+}
+
+// The bytes of the undamaged batch that starts at this offset.
+fn Segment.batch_at(self, contents: [u8], at: Int) -> [u8]? {
+  rest = try contents.slice(at, contents.size)
+  (_, size) = try decode(@start, rest)
+  rest[..size]
+}
+
+// The part of a segment's file that `list` and `export` can read.
+pub fn Segment.intact(self, contents: [u8]) -> [u8] {
+  contents[..salvage(@start, contents)?.size else 0]
+}
