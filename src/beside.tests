@@ -51,7 +51,7 @@ test "a reopened incident's copy stays as it is until the incident has finished 
     robot.run_until(3500)
     robot.fault("critical second")
     robot.run_until(4000)
-    expect result_of("box stick") == (0, "critical  waiting")
+    expect result_of("box stick --remove") == (0, "critical  waiting")
     expect robot.describe("stick") == [("info", 1, -20, 20)]
     robot.run_until(7000)
     expect result_of("box stick") == (0, "critical  updated")

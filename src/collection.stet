@@ -2,7 +2,7 @@
 //
 //     moments-copies/NAME/         a copy, with the same files as the incident's folder
 //     moments-copies/NAME/update/  newer files of that copy, on their way into its folder
-//     moments-copies/scratch/      a draft, which only a rename makes part of the collection
+//     moments-copies/scratch/      a draft, or a copy that's being removed
 //
 // One rename turns a draft into a copy or an update. Readers look in the update first, so a copy
 // changes all at once, however far its files have got.
@@ -23,16 +23,16 @@ fn Store.lock_out_collectors(self, shared: Bool = false) -> io.Lock {
   }
 }
 
-// Opens the FOLDER of `collect`.
-pub fn Store.open_source(top: Path) -> Store {
+// Opens the FOLDER of `collect`. A run that won't change it keeps no other run out.
+pub fn Store.open_source(top: Path, will_change: Bool) -> (Store, io.Lock?) {
   source = Store.open(top)
   if not source.is_collection and not source.is_recorders() {
     if not io.exists(top) { fail io.error(top, :missing) }
     fail error.other("{top.display()} is neither a recorder's folder nor an earlier DEST")
   }
 
-  _probe = source.lock_out_collectors(shared: true)
-  source
+  lock = source.lock_out_collectors(shared: not will_change)
+  (source, if will_change { lock } else { none })
 }
 
 // A collection that no other `collect` can change.
@@ -56,15 +56,21 @@ fn refuse_recorders(top: Path) {
   if Store.open(top).is_recorders() { fail error.other("{top.display()} is a recorder's folder") }
 }
 
-pub fn Store.clear_scratch(self) { io.remove_tree(@scratch_folder()) }
+pub fn Store.clear_scratch(self) {
+  if not io.exists(@scratch_folder()) { return }
+
+  // If it was a copy, a power cut mustn't give it back its name once some of its files are gone.
+  io.sync(@incidents_folder())
+  io.remove_tree(@scratch_folder())
+}
 
 // Deals with what an interrupted run left. Trouble with one copy mustn't hold up the others.
-pub fn Collection.tidy(self) {
-  for opened in @copies.incident_folders() {
-    @copies.finish_update(opened) catch e { Log.line("passed over {e}") }
+pub fn Store.tidy_copies(self) {
+  for opened in @incident_folders() {
+    @finish_update(opened) catch e { Log.line("passed over {e}") }
   }
 
-  @copies.clear_scratch() catch e { Log.line("passed over {e}") }
+  @clear_scratch() catch e { Log.line("passed over {e}") }
 }
 
 fn Store.finish_update(self, opened: Moment) {
@@ -78,9 +84,9 @@ fn Store.finish_update(self, opened: Moment) {
 }
 
 // The files that are being written for one copy.
-pub type Draft { folder: Path, pub readonly is_empty: Bool = true }
+pub type Draft { copies: Store, pub readonly is_empty: Bool = true }
 
-pub fn Collection.draft(self) -> Draft { Draft { folder: @copies.scratch_folder() } }
+pub fn Collection.draft(self) -> Draft { Draft { copies: @copies } }
 
 pub fn Draft.add_log(edit self, log: FaultLog) { @add(log_name, log.contents) }
 
@@ -90,23 +96,38 @@ pub fn Draft.add_segment(edit self, segment: Segment, contents: [u8]) {
 
 // Each file is synced by itself, since a backlog of writes to a slow stick can stall other disks.
 fn Draft.add(edit self, name: Str, contents: [u8]) {
+  folder = @copies.scratch_folder()
   if @is_empty {
-    io.remove_tree(@folder)
-    io.make_folders(@folder, durable: false)
+    @copies.clear_scratch()
+    io.make_folders(folder, durable: false)
     @is_empty = false
   }
 
-  file = io.create_new("{@folder}/{name}", replacing: none)
+  file = io.create_new("{folder}/{name}", replacing: none)
   file.add(contents)
   file.sync()
 }
 
 pub fn Collection.publish(self, opened: Moment, take draft: Draft) {
-  io.sync(draft.folder)
+  folder = draft.copies.scratch_folder()
+  io.sync(folder)
   if not io.exists(@copies.folder_of(opened)) {
-    return io.rename(draft.folder, @copies.folder_of(opened))
+    return io.rename(folder, @copies.folder_of(opened))
   }
 
-  io.rename(draft.folder, @copies.update_folder(opened))
+  io.rename(folder, @copies.update_folder(opened))
   @copies.finish_update(opened)
+}
+
+// A copy may be the work of a run that was killed before it could sync, or of `cp -r`.
+pub fn Collection.sync_copy(self, opened: Moment) {
+  io.sync_tree(@copies.folder_of(opened))
+  io.sync(@copies.incidents_folder())
+}
+
+// The copy goes all at once, with any update that it has.
+pub fn Store.remove_copy(self, opened: Moment) {
+  @clear_scratch()
+  io.rename(@folder_of(opened), @scratch_folder())
+  @clear_scratch()
 }

@@ -1,4 +1,5 @@
 // The `collect` command, which deals with a folder's incidents one at a time.
+import error
 import io
 import system
 import ./copying { Outcome }
@@ -10,21 +11,29 @@ import ./store { Collection, Store }
 // An incident has no severity if its faults can't be read.
 data Entry { opened: Moment, severity: Severity? }
 
+data Result { severity: Severity?, outcome: Outcome, is_removed: Bool = false }
+
 // Returns false if any incident failed.
-pub fn run(folder: Path, dest_folder: Path, at_least: Severity) -> Bool {
-  source = Store.open_source(folder)
+pub fn run(folder: Path, dest_folder: Path, at_least: Severity, removes: Bool) -> Bool {
+  (source, _lock) = Store.open_source(folder, will_change: removes)
   entries = entries_in(source, at_least)
   dest = Collection.open_or_make(dest_folder, source)
-  dest.tidy()
+  dest.copies.tidy_copies()
+  if removes { finish_removals(source) }
+
   var has_failed = false
   for entry in entries {
-    (severity, outcome) = collect_one(source, dest, entry)
-    name = incidents.name(entry.opened)
-    io.write_stdout("{name}  {severity?.name else "unknown"}  {outcome.name}\n")
-    if outcome is :failed { has_failed = true }
+    result = collect_one(source, dest, entry, removes)
+    io.write_stdout(result.line(entry.opened))
+    if result.outcome is :failed { has_failed = true }
   }
 
   not has_failed
+}
+
+fn Result.line(self, opened: Moment) -> Text {
+  removed = if @is_removed { " removed" } else { "" }
+  "{incidents.name(opened)}  {@severity?.name else "unknown"}  {@outcome.name}{removed}\n"
 }
 
 // The most severe come first, and of equals the oldest.
@@ -41,18 +50,41 @@ fn entry_for(source: Store, opened: Moment) -> Entry? {
   Entry { opened, severity: (try log).faults.max_by(fault => fault.severity.rank)?.severity }
 }
 
-// Also returns the incident's severity, which a fault may have raised since the run began.
-fn collect_one(source: Store, dest: Collection, entry: Entry) -> (Severity?, Outcome) {
+fn collect_one(source: Store, dest: Collection, entry: Entry, removes: Bool) -> Result {
   var severity = entry.severity
-  outcome: Outcome = {
+  {
     original = Original.read(source, entry.opened)
-    severity = original.incident.worst.severity
-    if original.is_finished { copying.copy_to(dest, original) } else { :waiting }
+    severity = original.incident.worst.severity  // A fault may have raised it since the run began.
+    if not original.is_finished { return Result { severity, outcome: :waiting } }
+    outcome = copying.copy_to(dest, original)
+    Result { severity, outcome, is_removed: removes and check_and_remove(dest, original) }
   } catch e {
     Log.line("incident {incidents.name(entry.opened)} failed: {system.unquoted_line("{e}")}")
     dest.copies.clear_scratch() catch left { Log.line("passed over {left}") }
-    :failed
+    Result { severity, outcome: :failed }
+  }
+}
+
+// Returns false if a fault has joined the incident, or it has gone by itself.
+fn check_and_remove(dest: Collection, original: Original) -> Bool {
+  copying.check(dest, original) catch Deleted(_) { return false }
+  take_out(original)
+}
+
+// A recorder may be waiting to start, so this mustn't touch DEST or print.
+fn take_out(original: Original) -> Bool {
+  (source, opened, mark) = (original.store, original.opened(), original.mark())
+  if source.is_collection {
+    source.remove_copy(opened)
+    return true
   }
 
-  (severity, outcome)
+  source.while_stopped(() => source.remove_collected(opened, mark))
+    else fail error.other("the recorder is running")
+}
+
+// Clears away what an interrupted removal left. A recorder does that itself when it starts.
+fn finish_removals(source: Store) {
+  if source.is_collection { return source.tidy_copies() }
+  _ = source.while_stopped(() => source.finish_removals()) catch e { Log.line("passed over {e}") }
 }

@@ -38,10 +38,7 @@ pub fn copy_to(dest: Collection, original: Original) -> Outcome {
   }
 
   if not draft.is_empty { dest.publish(opened, draft) }
-  if not is_whole {
-    fail error.other("it has a segment that can't be read, so that wasn't copied")
-  }
-
+  if not is_whole { fail unreadable_segment() }
   outcome
 }
 
@@ -78,3 +75,25 @@ fn are_at_odds(kept: Set<Segment>, offered: Set<Segment>) -> Bool {
 fn other_readings() -> error.Error {
   error.other("it and its copy have different readings for the same time")
 }
+
+// Fails unless the copy is on the disk, and reads back with all that the incident has.
+pub fn check(dest: Collection, original: Original) {
+  opened = original.opened()
+  dest.sync_copy(opened)
+  kept_log = dest.copies.read_log(opened) else fail misread()
+  if not dest.copies.has_incident(opened)
+      or not faults.has_all(kept_log.faults, original.log.faults) {
+    fail misread()
+  }
+
+  for segment in original.segments { check_segment(dest, original, segment) }
+}
+
+fn check_segment(dest: Collection, original: Original, segment: Segment) {
+  offered = original.read_segment(segment) else fail unreadable_segment()
+  kept = dest.copies.read_segment(original.opened(), segment) else fail misread()
+  if segment.mend(kept, offered) is not :nothing { fail misread() }
+}
+
+fn misread() -> error.Error { error.other("its copy didn't read back as it should") }
+fn unreadable_segment() -> error.Error { error.other("it has a segment that can't be read") }

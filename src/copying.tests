@@ -139,7 +139,7 @@ test "twins that each have a fault that the other lacks can't share a copy" {
     run_twin("twin", "FAULT error right\n")
     expect collect("box stick") == (0, "A  error  copied")
     before = tree(".")
-    expect collect("twin stick") == (1, "A  error  failed")
+    expect collect("twin stick --remove") == (1, "A  error  failed")
     expect tree(".") == before
   })
 }
@@ -150,7 +150,7 @@ test "nor can twins with different readings for the same time" {
     _ = tasks.all(() => run_twin("box", "left\n"), () => run_twin("twin", "and right\n"))
     expect collect("box stick") == (0, "A  info  copied")
     before = tree(".")
-    expect collect("twin stick") == (1, "A  info  failed")
+    expect collect("twin stick --remove") == (1, "A  info  failed")
     expect tree(".") == before
   })
 }

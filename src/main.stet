@@ -45,8 +45,14 @@ claim never uses catalog.Catalog.add_fault except [archive.Archive.add_fault]
 // run.json is saved only by the function whose callers prove that nothing is left undone.
 claim never uses store.Store.save_run except [archive.Archive.save_run]
 
-// An incident is deleted only by `evict`, whose callers prove that it's the one to go.
-claim never uses store.Store.remove_incident except [archive.Archive.evict]
+// An incident is deleted only by `evict`, whose callers prove that it's the one to go, or because
+// it has been collected.
+claim never uses store.Store.remove_incident except [
+  archive.Archive.evict,
+  store.Store.remove_collected,
+  store.Store.finish_removals,
+]
+
 claim never uses archive.Archive.evict except [archive.Archive.delete_victim]
 
 // Records a robot's readings, and keeps those around each fault.
@@ -74,6 +80,7 @@ data Listing {
 
 data Collect {
   at_least: Severity = :info,  // pass over the incidents that are less severe than this
+  remove: Bool,                // take each incident out of FOLDER once its copy has been checked
 }
 
 Collect is cli.Cli { at_least as "--at-least SEVERITY" }
@@ -122,7 +129,9 @@ fn run(command: Command) -> u8 {
     :list(folder, options) => report.list(folder.path(), as_json: options.json)
     :export(folder, incident) => report.export(folder.path(), incident)
     :collect(folder, dest, options) => {
-      if not collector.run(folder.path(), dest.path(), options.at_least) { return 1 }
+      if not collector.run(folder.path(), dest.path(), options.at_least, options.remove) {
+        return 1
+      }
     }
   }
 

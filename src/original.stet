@@ -5,7 +5,7 @@ import io
 import ./incidents { Incident }
 import ./segments { Segment }
 import ./snapshot { Snapshot }
-import ./store { FaultLog, Store }
+import ./store { FaultLog, Mark, Store }
 
 pub data Deleted {}
 
@@ -14,7 +14,7 @@ pub Deleted is Shown {
 }
 
 pub type Original {
-  store: Store,
+  pub readonly store: Store,
   pub readonly incident: Incident,
   pub readonly is_finished: Bool,
   pub readonly log: FaultLog,
@@ -48,4 +48,8 @@ pub fn Original.read_segment(self, segment: Segment) -> List<u8>? {
   is_gone = contents is none and not @store.has_segment(@opened(), segment)
   if is_gone or not @store.has_incident(@opened()) { fail Deleted {} }
   contents
+}
+
+pub fn Original.mark(self) -> Mark {
+  Mark { log_size: @log.contents.size, pin_count: @incident.pins.size }
 }

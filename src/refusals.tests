@@ -92,5 +92,16 @@ test "a folder that another collect is changing is refused" {
       check_is_refused("record stick", "has collected incidents")
       expect collect("box second-stick").0 == 0
     })
+
+    folder = each("box", "stick")
+    during("collect {folder} office --remove", () => {
+      for command in [
+        "collect {folder} new",
+        "collect {folder} new --remove",
+        "collect box stick",
+      ] {
+        check_is_refused(command, "another collect is changing {folder}")
+      }
+    })
   })
 }

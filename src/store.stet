@@ -24,6 +24,9 @@ import ./timeline { Timeline }
 
 const log_name = "faults.jsonl"
 
+// A recorder that's starting holds the gate for only a moment.
+const gate_patience = 5s
+
 pub data Run {
   // This stays true if the recorder dies, which is how the next one finds out.
   is_running: Bool,
@@ -68,6 +71,7 @@ fn Store.pin_file(self, opened: Moment, segment: Segment) -> Path {
 // process ends, so it's never stale.
 pub fn Store.lock(self) -> io.Lock {
   if not io.exists(@top) { io.make_folders(@top) }
+  _gate = @wait_at_gate(forever)
   lock = io.lock("{@top}/", 0s) catch e {
     if e.reason is :busy { @refuse_collection() }
     fail e
@@ -78,6 +82,20 @@ pub fn Store.lock(self) -> io.Lock {
   io.make_folders(@ring_folder())
   io.make_folders(@incidents_folder())
   lock
+}
+
+// The recorder's lock is taken only while this one is held. `collect` keeps both for as long as it
+// stands in for a recorder, so one that starts meanwhile waits here, and isn't turned away.
+fn Store.wait_at_gate(self, wait: Duration) -> io.Lock? {
+  if not io.exists(@ring_folder()) { return none }
+  io.lock("{@ring_folder()}/", wait)
+}
+
+// Returns none if a recorder is running. Otherwise none starts until `work` is done.
+pub fn Store.while_stopped<T: Plain>(self, work: fn() -> T fails io.Error) -> T? {
+  _gate = @wait_at_gate(gate_patience)
+  _lock = io.lock("{@top}/", 0s) catch io.Error { reason: :busy, .. } { return none }
+  work()
 }
 
 fn Store.refuse_collection(self) {
@@ -418,4 +436,25 @@ pub fn Store.remove_incident(self, opened: Moment) {
 
   io.remove(@fault_log(opened))
   io.remove_tree(@folder_of(opened))
+}
+
+// How much an incident had when it was read. Its log and its pins are only ever added to.
+pub data Mark { log_size: Int, pin_count: Int }
+
+// Removes an incident that has been collected, unless it has changed or gone since it was read.
+// Only the holder of the recorder's lock may call this, so that no fault can come in between.
+pub fn Store.remove_collected(self, opened: Moment, mark: Mark) -> Bool {
+  if @fault_log_size(opened) != mark.log_size or @pins(opened).size != mark.pin_count {
+    return false
+  }
+
+  @remove_incident(opened)
+  true
+}
+
+// Removes the folders that an interrupted removal left with no log.
+pub fn Store.finish_removals(self) {
+  for opened in @incident_folders() {
+    if @is_half_made(opened) { @remove_incident(opened) }
+  }
 }

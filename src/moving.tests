@@ -1,0 +1,102 @@
+// `collect --remove` while the recorder is stopped.
+import file_details
+import system
+import server/scenarios { main_host }
+import ./docking { collect, copy_of, damage, only, original_of, record_five, segment_with }
+import ./docking { set_readable, shown, tree }
+import ./scene { names_in, with_robot }
+
+with scenarios
+
+fn hard_link(from: Str, at: Str) {
+  main_host().run_function(() => {
+    file_details.make_hard_link(system.any_path(from), system.any_path(at)) catch e { panic("{e}") }
+  })
+}
+
+test "a stick can be emptied into the office's archive" {
+  with_robot(() => {
+    record_five()
+    before = shown("box")
+    main_host().edit_disk(disk => { disk.supports_links = false })
+    expect collect("box stick").0 == 0
+    expect collect("stick office --remove")
+      == (
+        0,
+        "B  critical  copied removed, D  critical  copied removed, "
+          + "C  warning  copied removed, A  info  copied removed",
+      )
+    expect shown("office") == only(before, "A B C D")
+    expect shown("stick").is_empty() and names_in("stick/moments-copies").is_empty()
+  })
+}
+
+test "only what --at-least takes is removed, and an overlapping incident keeps its readings" {
+  with_robot(() => {
+    record_five()
+    before = shown("box")
+    expect collect("box stick").0 == 0
+    expect collect("box stick --at-least error --remove")
+      == (0, "B  critical  unchanged removed, D  critical  unchanged removed, E  error  waiting")
+    expect shown("box") == only(before, "A C E") and shown("stick") == only(before, "A B C D")
+    expect names_in("box/incidents").size == 3
+  })
+}
+
+test "a damaged copy is mended before its incident is removed" {
+  with_robot(() => {
+    record_five()
+    before = shown("box")
+    expect collect("box stick").0 == 0
+    _ = damage(copy_of("B"), "r 8")
+    _ = damage(original_of("D"), "r 18")
+    expect collect("box stick --at-least critical --remove")
+      == (0, "B  critical  updated removed, D  critical  unchanged removed")
+    expect shown("stick") == only(before, "A B C D")
+  })
+}
+
+test "an incident with an unreadable segment stays" {
+  with_robot(() => {
+    record_five()
+    set_readable(segment_with(original_of("B"), "r 8"), false)
+    for _ in 0..2 {
+      expect collect("box stick --at-least critical --remove").1.starts_with("B  critical  failed")
+    }
+
+    expect shown("box").keys() == ["A", "B", "C", "E"]
+  })
+}
+
+test "with room for B alone, the others fail and stay, and are moved once there's room" {
+  with_robot(() => {
+    record_five()
+    before = shown("box")
+
+    // The simulated machine has one disk, so B's own links are kept to stop it freeing any room.
+    var room = 100
+    for name, contents in tree(original_of("B")) {
+      room += contents.size
+      hard_link("{original_of("B")}/{name}", "./{name}")
+    }
+
+    main_host().edit_disk(disk => { disk.free_bytes = room })
+    expect collect("box stick --remove")
+      == (
+        1,
+        "B  critical  copied removed, D  critical  failed, E  error  waiting, "
+          + "C  warning  failed, A  info  failed",
+      )
+    expect shown("stick") == only(before, "B") and shown("box") == only(before, "A C D E")
+    expect names_in("stick/moments-copies").size == 1
+
+    main_host().edit_disk(disk => { disk.free_bytes = 1 << 30 })
+    expect collect("box stick --remove")
+      == (
+        0,
+        "D  critical  copied removed, E  error  waiting, "
+          + "C  warning  copied removed, A  info  copied removed",
+      )
+    expect shown("stick") == only(before, "A B C D") and shown("box") == only(before, "E")
+  })
+}
