@@ -7,7 +7,7 @@ import ./faults { Fault, Report }
 import ./incidents
 import ./segments { Segment }
 import ./spans { Span }
-import ./store { Run, SavedRun, Store }
+import ./store { Mark, Run, SavedRun, Store }
 import ./usage { on_disk }
 
 // Readings leave this much of the disk free, so that faults and links can still be saved.
@@ -165,6 +165,15 @@ fn Archive.forget_removed(edit self) {
   }
 
   for fault in homeless { _ = @add_fault(fault) }
+}
+
+// Removes an incident that has been collected. Returns false if a fault has joined it since it had
+// this mark, even one that's still held, or if it has gone.
+pub fn Archive.release(edit self, opened: Moment, mark: Mark) -> Bool {
+  if @unsaved.has(opened) or not @store.remove_collected(opened, mark) { return false }
+  Log.line("removed incident {incidents.name(opened)}, which has been collected")
+  @forget_removed()
+  true
 }
 
 // Returns when the newest incident whose window has this time was opened.

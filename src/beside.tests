@@ -1,17 +1,17 @@
 // `collect` beside a running recorder. Times are in milliseconds from an `info` fault.
 import tasks
-import server/scenarios { HostProcess, run_command, wait }
-import ./audit { Listed, Stretch, listed, listed_in, now }
-import ./docking { collect, name_of, shown, tree }
-import ./scene { start_recorder, with_robot }
+import server/scenarios { HostProcess, main_host, run_command, set_disk_fault, start_command, wait }
+import ./audit { Stretch, listed_in, now }
+import ./docking { collect, shown }
+import ./scene { remove, send_fault, send_readings, start_recorder, with_robot }
 
 with scenarios
 
 // A recorder with steady readings, and when its first fault came.
 data Robot { recorder: HostProcess, zero: Int }
 
-fn Robot.start() -> Robot {
-  recorder = start_recorder("--before 2s --after 2s --segment 100ms")
+fn Robot.start(options: Str = "") -> Robot {
+  recorder = start_recorder("--before 2s --after 2s --segment 100ms {options}")
   Robot { recorder, zero: now() }.run_until(3000)
   recorder.type_text("FAULT info A\n")
   Robot { recorder, zero: now() }
@@ -57,5 +57,100 @@ test "a reopened incident's copy stays as it is until the incident has finished 
     expect result_of("box stick") == (0, "critical  updated")
     expect robot.describe("stick") == [("critical", 2, -20, 55)]
     expect shown("stick") == shown("box")
+  })
+}
+
+test "a fault after a removal opens a new incident, with its whole window" {
+  with_robot(() => {
+    robot = Robot.start()
+    robot.run_until(3000)
+    expect result_of("box stick --remove") == (0, "info  copied removed")
+    robot.run_until(3500)
+    robot.fault("critical second")
+    robot.run_until(6000)
+    expect robot.describe("box") == [("critical", 1, 15, 55)]
+    expect robot.describe("stick") == [("info", 1, -20, 20)]
+  })
+}
+
+// Has DEST hang this long into a collection, until a critical fault has been confirmed. Returns
+// what `collect` printed, and then what FOLDER has and what DEST has.
+fn fault_while_stuck(delay: Duration) -> Text {
+  robot = Robot.start()
+  robot.run_until(1000)
+  expect result_of("box stick") == (0, "info  waiting")
+  robot.run_until(3000)
+  collector = start_command("collect box stick --remove")
+  wait(delay)
+  set_disk_fault(:stalled("stick"), optional: true)
+  robot.run_until(3500)
+  expect run_command("fault box critical second").exit_code == 0
+  robot.run_until(4000)
+  set_disk_fault(:ok)
+  robot.run_until(6000)
+
+  expect collector.exit_code() == 0
+  printed = collector.stdout().cut_text("  ").1?.trim() else ""
+  "{printed}: {robot.describe("box")} {robot.describe("stick")}"
+}
+
+const stays = `info  copied: [("critical", 2, -20, 55)] [("info", 1, -20, 20)]`
+
+test "an incident stays if a fault joins it while it's being copied" {
+  with_robot(() => { expect fault_while_stuck(30ms) == stays })
+}
+
+test "wherever DEST gets stuck, recording and faults carry on, and nothing is lost" {
+  set_time_limit(300s)
+  with_robot(() => {
+    waits = `critical  waiting: [("critical", 2, -20, 55)] []`
+    goes = `info  copied removed: [("critical", 1, 15, 55)] [("info", 1, -20, 20)]`
+    (last, delay) = (400ms, each(0..=100) * 4ms)
+    result = fault_while_stuck(delay)
+    expect [waits, stays, goes].has(result)
+    if delay == last { expect result == goes }  // So no point was left out.
+  })
+}
+
+test "a fault that's held for a full disk keeps its incident" {
+  with_robot(() => {
+    robot = Robot.start("--min-size 1M")
+    robot.run_until(3000)
+    expect result_of("box stick") == (0, "info  copied")
+    main_host().edit_disk(disk => { disk.fullness = :full })
+    expect run_command("fault box critical held").stderr.contains("the disk is full")
+    expect result_of("box stick --remove") == (0, "info  unchanged")
+    main_host().edit_disk(disk => { disk.fullness = :not_full })
+    robot.run_until(8000)
+    expect listed_in("box").map(incident => incident.faults) == [2]
+  })
+}
+
+test "if the recorder can't be asked, or answers too late, the incident stays and fails" {
+  with_robot(() => {
+    robot = Robot.start()
+    robot.run_until(3000)
+    if each(false, true) { remove("box/socket") } else { robot.recorder.signal(:stop) }
+    expect result_of("box stick --remove") == (1, "info  failed")
+    robot.recorder.signal(:cont)
+    wait(1s)
+    expect robot.describe("box") == [("info", 1, -20, 20)] and shown("stick") == shown("box")
+  })
+}
+
+test "the recorder can use the space of a removed incident at once" {
+  with_robot(() => {
+    recorder = start_recorder("--max-size 104K")
+    for report in ["critical a", "info b", "warning c", "critical d"] {
+      send_readings(recorder, 0, 10)
+      send_fault(recorder, report)
+      send_readings(recorder, 10, 20)
+      if report == "warning c" {
+        expect result_of("box stick --remove --at-least critical")
+          == (0, "critical  copied removed")
+      }
+    }
+
+    expect listed_in("box").map(incident => incident.message) == ["b", "c", "d"]
   })
 }

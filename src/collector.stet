@@ -1,7 +1,7 @@
 // The `collect` command, which deals with a folder's incidents one at a time.
-import error
 import io
 import system
+import ./control
 import ./copying { Outcome }
 import ./faults { Severity }
 import ./incidents
@@ -80,7 +80,7 @@ fn take_out(original: Original) -> Bool {
   }
 
   source.while_stopped(() => source.remove_collected(opened, mark))
-    else fail error.other("the recorder is running")
+    else control.request_removal(source.top, opened, mark)
 }
 
 // Clears away what an interrupted removal left. A recorder does that itself when it starts.

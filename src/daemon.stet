@@ -54,6 +54,7 @@ fn feed(edit recorder: Recorder, edit control: Control, signals: sockets.SignalQ
 
     saved_in = recorder.step(readings, control.take_reports())
     control.answer(saved_in)
+    control.answer_removals((opened, mark) => recorder.release(opened, mark))
     if input is :closed or signal is not none {
       rest = if input is :closed { [] } else { read_rest_of_line(edit splitter) }
       _ = recorder.step(rest + splitter.finish())

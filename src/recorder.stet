@@ -5,7 +5,7 @@ import ./archive { Archive }
 import ./faults { Report }
 import ./segments { Batch }
 import ./spans { resolution }
-import ./store { OpenSegment, Run }
+import ./store { Mark, OpenSegment, Run }
 import ./timeline { Timeline }
 
 // A power cut loses at most about this much of the latest readings.
@@ -50,6 +50,10 @@ pub fn Recorder.step(edit self, readings: [u8], reports: [Report] = []) -> Momen
 
   // If their incident was removed before they were saved, they're in a new one.
   @archive.incident_at(now) else opened
+}
+
+pub fn Recorder.release(edit self, opened: Moment, mark: Mark) -> Bool {
+  @archive.release(opened, mark)
 }
 
 pub fn Recorder.stop(edit self) {

@@ -41,7 +41,7 @@ pub Run is Json { is_saved = true }
 // how far a run has got for how far the next one would know that it had.
 pub type SavedRun { pub readonly run: Run }
 
-pub type Store { top: Path, pub readonly is_collection: Bool = false }
+pub type Store { pub readonly top: Path, pub readonly is_collection: Bool = false }
 
 pub fn Store.at(top: Path) -> Store { Store { top } }
 

@@ -36,7 +36,7 @@ fn earliest_start(previous: Timeline?, latest: Moment, boot_id: Text?, uptime: D
 }
 
 // Unlike the monotonic clock, this one counts the time that the machine is suspended.
-fn since_boot() -> Duration { Process.read_clock(:since_boot) / 1000 * 1us }
+pub fn since_boot() -> Duration { Process.read_clock(:since_boot) / 1000 * 1us }
 
 fn read_boot_id() -> Text? {
   text = io.read_text("/proc/sys/kernel/random/boot_id") catch io.Error {
