@@ -2,7 +2,7 @@
 //
 //     moments-copies/NAME/         a copy, with the same files as the incident's folder
 //     moments-copies/NAME/update/  newer files of that copy, on their way into its folder
-//     moments-copies/scratch/      a draft, or a copy that's being removed
+//     moments-copies/scratch/      a draft, or a folder that's being removed
 //
 // One rename turns a draft into a copy or an update. Readers look in the update first, so a copy
 // changes all at once, however far its files have got.
@@ -70,7 +70,12 @@ pub fn Store.tidy_copies(self) {
     @finish_update(opened) catch e { Log.line("passed over {e}") }
   }
 
-  @clear_scratch() catch e { Log.line("passed over {e}") }
+  {
+    @clear_scratch()
+    io.sync(@incidents_folder())  // An earlier run may have done all but this.
+  } catch e {
+    Log.line("passed over {e}")
+  }
 }
 
 fn Store.finish_update(self, opened: Moment) {
@@ -80,7 +85,7 @@ fn Store.finish_update(self, opened: Moment) {
   // A killed run may not have synced it, and a power cut mustn't take back just a part.
   io.sync(@folder_of(opened))
   for name in io.list_names(update) { io.rename("{update}/{name}", "{@folder_of(opened)}/{name}") }
-  io.remove_tree(update)
+  @throw_away(update)
 }
 
 // The files that are being written for one copy.
@@ -126,8 +131,11 @@ pub fn Collection.sync_copy(self, opened: Moment) {
 }
 
 // The copy goes all at once, with any update that it has.
-pub fn Store.remove_copy(self, opened: Moment) {
+pub fn Store.remove_copy(self, opened: Moment) { @throw_away(@folder_of(opened)) }
+
+// If this is interrupted, the next run finds the scratch folder, and makes the removal last.
+fn Store.throw_away(self, folder: Path) {
   @clear_scratch()
-  io.rename(@folder_of(opened), @scratch_folder())
+  io.rename(folder, @scratch_folder())
   @clear_scratch()
 }

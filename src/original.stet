@@ -22,7 +22,8 @@ pub type Original {
 }
 
 pub fn Original.read(store: Store, opened: Moment) -> Original {
-  snapshot = Snapshot.of(store)
+  // One bad read of run.json mustn't make a finished incident pass for a waiting one.
+  snapshot = Snapshot.of(store, is_strict: true)
   log = store.read_log(opened) else fail Deleted {}
   first = log.faults.first() else fail error.other("none of its faults can be read")
   var incident = Incident.of(opened, first)

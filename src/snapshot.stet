@@ -10,9 +10,9 @@ const end_of_time = Moment.from_ms((1 << 59) / 1000)
 // read first, and the pins afterward, no segment can slip by and be reported as missing.
 pub type Snapshot { pub readonly store: Store, pub readonly settled: Moment, ring: List<Segment> }
 
-pub fn Snapshot.of(take store: Store) -> Snapshot {
+pub fn Snapshot.of(take store: Store, is_strict: Bool = false) -> Snapshot {
   if store.is_collection { return Snapshot { store, settled: end_of_time, ring: [] } }
-  settled = store.last_run().run.settled
+  settled = store.last_run(is_strict).run.settled
   ring = store.ring()
   Snapshot { store, settled, ring }
 }

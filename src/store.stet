@@ -136,12 +136,15 @@ fn Store.is_half_made(self, opened: Moment) -> Bool {
   })
 }
 
-pub fn Store.last_run(self) -> SavedRun { SavedRun { run: @read_run() } }
+// A bad sector counts as damage, unless `is_strict`.
+pub fn Store.last_run(self, is_strict: Bool = false) -> SavedRun {
+  SavedRun { run: @read_run(is_strict) }
+}
 
-fn Store.read_run(self) -> Run {
+fn Store.read_run(self, is_strict: Bool) -> Run {
   contents = io.read(@run_file()) catch e {
     if e.reason is :missing { return Run { is_running: false, settled: Moment.epoch() } }
-    if e.reason is :other { return unknown_run() }  // A bad sector is damage too.
+    if e.reason is :other and not is_strict { return unknown_run() }
     fail e
   }
 
@@ -457,4 +460,6 @@ pub fn Store.finish_removals(self) {
   for opened in @incident_folders() {
     if @is_half_made(opened) { @remove_incident(opened) }
   }
+
+  io.sync(@incidents_folder())  // An earlier run may have done all but this.
 }
