@@ -13,7 +13,7 @@ pub fn copy_to(dest: Collection, original: Original) -> Outcome {
   kept_log = dest.copies.read_log(opened)
   kept = Set.of(dest.copies.pins(opened) catch io.Error { reason: :missing, .. } { [] })
 
-  var draft = dest.draft(), is_whole = true
+  var draft = dest.draft(), is_whole = not original.awaits_unreadable_segment()
   if gains_faults(kept_log?.faults else [], original.log.faults) { draft.add_log(original.log) }
   if are_at_odds(kept, Set.of(original.segments)) { fail other_readings() }
   for segment in original.segments {

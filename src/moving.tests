@@ -1,10 +1,10 @@
 // `collect --remove` while the recorder is stopped.
 import file_details
 import system
-import server/scenarios { main_host }
+import server/scenarios { kill, main_host }
 import ./docking { collect, copy_of, damage, only, original_of, record_five, segment_with }
 import ./docking { set_readable, shown, tree }
-import ./scene { names_in, with_robot }
+import ./scene { names_in, send_fault, send_readings, start_recorder, stop, with_robot }
 
 with scenarios
 
@@ -65,6 +65,32 @@ test "an incident with an unreadable segment stays" {
     }
 
     expect shown("box").keys() == ["A", "B", "C", "E"]
+  })
+}
+
+test "so does one that may have readings in an interrupted segment that can't be read" {
+  with_robot(() => {
+    recorder = start_recorder("--before 2s --after 2s")
+    send_readings(recorder, 0, 3)
+    send_fault(recorder, "critical A")
+    send_readings(recorder, 3, 4)
+    kill()
+    path = segment_with("box/ring", "r 3")
+    set_readable(path, false)
+    next = start_recorder("--before 2s --after 2s")
+    send_readings(next, 4, 14)
+    send_fault(next, "info later")
+    send_readings(next, 14, 18)
+    stop(next)
+
+    (code, lines) = collect("box stick --remove")
+    expect code == 1 and lines.starts_with("A  critical  failed, ")
+    expect lines.ends_with("  info  copied removed")
+
+    set_readable(path, true)
+    stop(start_recorder())
+    expect collect("box stick --remove") == (0, "A  critical  updated removed")
+    expect shown("stick")["A"].contains(" r 3\n")
   })
 }
 

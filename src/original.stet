@@ -19,11 +19,13 @@ pub type Original {
   pub readonly is_finished: Bool,
   pub readonly log: FaultLog,
   pub readonly segments: List<Segment>,
+  unsealed: List<Moment>,  // when each of the ring's unsealed segments began
 }
 
 pub fn Original.read(store: Store, opened: Moment) -> Original {
   // One bad read of run.json mustn't make a finished incident pass for a waiting one.
   snapshot = Snapshot.of(store, is_strict: true)
+  unsealed = store.open_starts()
   log = store.read_log(opened) else fail Deleted {}
   first = log.faults.first() else fail error.other("none of its faults can be read")
   var incident = Incident.of(opened, first)
@@ -34,10 +36,26 @@ pub fn Original.read(store: Store, opened: Moment) -> Original {
   // A deletion takes the log first. So if that's still there, the listing left no segment out.
   if not store.has_incident(opened) { fail Deleted {} }
   segments = snapshot.segments_of(incident)
-  Original { store, is_finished: incident.is_over(snapshot.settled), incident, log, segments }
+  Original {
+    store,
+    is_finished: incident.is_over(snapshot.settled),
+    incident,
+    log,
+    segments,
+    unsealed,
+  }
 }
 
 pub fn Original.opened(self) -> Moment { @incident.opened }
+
+// A recorder goes on without an interrupted segment that it can't read, and may pin it at a later
+// start. All that's known of its end is that it comes before the next segment.
+pub fn Original.awaits_unreadable_segment(self) -> Bool {
+  window = @incident.window
+  @unsealed.any(start => {
+    start < window.end and not @segments.any(next => start < next.start <= window.start)
+  })
+}
 
 // Returns none if the segment is there and can't be read.
 pub fn Original.read_segment(self, segment: Segment) -> List<u8>? {

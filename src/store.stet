@@ -223,8 +223,7 @@ pub fn Store.seal(self, take open: OpenSegment, end: Moment, is_cut: Bool) -> Se
 // on the disk.
 pub fn Store.find_stranded(self) -> List<Segment> {
   var found = List<Segment>()
-  for name in io.list_names(@ring_folder()) {
-    start = segments.start_from_open_name(name) else continue
+  for start in @open_starts() {
     contents = read_or_pass_over(@open_file(start)) else continue
     match segments.salvage(start, contents) {
       some(segment) => found.push(segment)
@@ -233,6 +232,12 @@ pub fn Store.find_stranded(self) -> List<Segment> {
   }
 
   found
+}
+
+// When each of the segments that haven't been sealed began.
+pub fn Store.open_starts(self) -> List<Moment> {
+  if @is_collection { return [] }
+  io.list_names(@ring_folder()).filter_map(name => segments.start_from_open_name(name))
 }
 
 pub fn Store.seal_stranded(self, segment: Segment) {
