@@ -170,6 +170,9 @@ fn Archive.forget_removed(edit self) {
 // Removes an incident that has been collected. Returns false if a fault has joined it since it had
 // this mark, even one that's still held, or if it has gone.
 pub fn Archive.release(edit self, opened: Moment, mark: Mark) -> Bool {
+  claim if (old @unsaved).has(opened) { Store.remove_incident never called }
+  claim before Store.remove_incident(_, removed) { removed == opened }
+
   if @unsaved.has(opened) or not @store.remove_collected(opened, mark) { return false }
   Log.line("removed incident {incidents.name(opened)}, which has been collected")
   @forget_removed()

@@ -101,6 +101,9 @@ pub fn Draft.add_segment(edit self, segment: Segment, contents: [u8]) {
 
 // Each file is synced by itself, since a backlog of writes to a slow stick can stall other disks.
 fn Draft.add(edit self, name: Str, contents: [u8]) {
+  claim if succeeds { io.File.sync returned _ }
+  claim before io.File.sync(_) { io.File.add(_, contents) returned _ }
+
   folder = @copies.scratch_folder()
   if @is_empty {
     @copies.clear_scratch()
@@ -114,6 +117,10 @@ fn Draft.add(edit self, name: Str, contents: [u8]) {
 }
 
 pub fn Collection.publish(self, opened: Moment, take draft: Draft) {
+  claim before io.rename(_, _, durable) {
+    durable and io.sync(draft.copies.scratch_folder()) returned _
+  }
+
   folder = draft.copies.scratch_folder()
   io.sync(folder)
   if not io.exists(@copies.folder_of(opened)) {
@@ -126,6 +133,11 @@ pub fn Collection.publish(self, opened: Moment, take draft: Draft) {
 
 // A copy may be the work of a run that was killed before it could sync, or of `cp -r`.
 pub fn Collection.sync_copy(self, opened: Moment) {
+  claim if succeeds {
+    io.sync_tree(@copies.folder_of(opened)) returned _
+      and io.sync(@copies.incidents_folder()) returned _
+  }
+
   io.sync_tree(@copies.folder_of(opened))
   io.sync(@copies.incidents_folder())
 }

@@ -15,6 +15,8 @@ data Result { severity: Severity?, outcome: Outcome, is_removed: Bool = false }
 
 // Returns false if any incident failed.
 pub fn run(folder: Path, dest_folder: Path, at_least: Severity, removes: Bool) -> Bool {
+  claim if not removes { take_out never called and finish_removals never called }
+
   (source, _lock) = Store.open_source(folder, will_change: removes)
   entries = entries_in(source, at_least)
   dest = Collection.open_or_make(dest_folder, source)
@@ -51,6 +53,10 @@ fn entry_for(source: Store, opened: Moment) -> Entry? {
 }
 
 fn collect_one(source: Store, dest: Collection, entry: Entry, removes: Bool) -> Result {
+  // A waiting incident is left alone, and so is its copy.
+  claim before copying.copy_to(_, original) { original.is_finished }
+  claim before take_out(original) { original.is_finished }
+
   var severity = entry.severity
   {
     original = Original.read(source, entry.opened)
@@ -67,6 +73,8 @@ fn collect_one(source: Store, dest: Collection, entry: Entry, removes: Bool) -> 
 
 // Returns false if a fault has joined the incident, or it has gone by itself.
 fn check_and_remove(dest: Collection, original: Original) -> Bool {
+  claim before take_out(taken) { copying.check(dest, taken) returned _ }
+
   copying.check(dest, original) catch Deleted(_) { return false }
   take_out(original)
 }

@@ -1,14 +1,24 @@
 // Makes one incident's copy, or brings it up to date.
 import error
 import io
-import ./faults { Fault }
+import ./faults { Fault, is_among }
 import ./original { Original }
 import ./segments { Segment }
-import ./store { Collection, Store }
+import ./store { Collection, Draft, Store }
 
 pub type Outcome = copied | updated | unchanged | waiting | failed
 
 pub fn copy_to(dest: Collection, original: Original) -> Outcome {
+  // The copy's log is replaced only by one that has all of its faults.
+  claim before Draft.add_log(_, log) {
+    Store.read_log(dest.copies, original.opened()) returned none
+      or any Store.read_log(copies, opened) returned some(kept) {
+        identical(copies, dest.copies)
+          and opened == original.opened()
+          and is_among(kept.faults, log.faults)
+      }
+  }
+
   opened = original.opened()
   kept_log = dest.copies.read_log(opened)
   kept = Set.of(dest.copies.pins(opened) catch io.Error { reason: :missing, .. } { [] })
@@ -44,6 +54,10 @@ pub fn copy_to(dest: Collection, original: Original) -> Outcome {
 
 // Whether the incident's log should take the place of the copy's.
 fn gains_faults(kept: [Fault], offered: [Fault]) -> Bool {
+  claim if succeeds {
+    if result { is_among(kept, offered) } else { is_among(offered, kept) }
+  }
+
   if faults.has_all(kept, offered) { return false }
   if faults.has_all(offered, kept) { return true }
   fail error.other("it and its copy each have a fault that the other lacks")
@@ -51,6 +65,10 @@ fn gains_faults(kept: [Fault], offered: [Fault]) -> Bool {
 
 // Returns what should take the place of a segment's file in the copy, if anything should.
 fn mend(segment: Segment, kept: List<u8>?, offered: [u8]) -> List<u8>? {
+  claim if succeeds and result is some(mended) and kept is some(contents) {
+    segment.has_readings_of(mended, contents)
+  }
+
   contents = kept else {
     // It may be only the stick's reader or a permission that's at fault.
     if segment.intact(offered).size == segment.size { return copy offered }
@@ -78,6 +96,19 @@ fn other_readings() -> error.Error {
 
 // Fails unless the copy is on the disk, and reads back with all that the incident has.
 pub fn check(dest: Collection, original: Original) {
+  claim before Store.read_log(_, _) { Collection.sync_copy(dest, original.opened()) returned _ }
+  claim if succeeds {
+    any Store.read_log(copies, opened) returned some(kept) {
+      identical(copies, dest.copies)
+        and opened == original.opened()
+        and is_among(original.log.faults, kept.faults)
+    }
+  }
+
+  claim if succeeds {
+    every segment in original.segments { check_segment(dest, original, segment) returned _ }
+  }
+
   opened = original.opened()
   dest.sync_copy(opened)
   kept_log = dest.copies.read_log(opened) else fail misread()
@@ -90,6 +121,18 @@ pub fn check(dest: Collection, original: Original) {
 }
 
 fn check_segment(dest: Collection, original: Original, segment: Segment) {
+  claim if succeeds {
+    any Original.read_segment(_, wanted) returned some(offered) {
+      wanted == segment
+        and any Store.read_segment(copies, opened, read) returned some(kept) {
+          identical(copies, dest.copies)
+            and opened == original.opened()
+            and read == segment
+            and segment.has_readings_of(kept, offered)
+        }
+    }
+  }
+
   offered = original.read_segment(segment) else fail unreadable_segment()
   kept = dest.copies.read_segment(original.opened(), segment) else fail misread()
   if segment.mend(kept, offered) is not :nothing { fail misread() }

@@ -42,10 +42,20 @@ pub fn reports_in(lines: [u8]) -> List<Report> {
   lines.split('\n').filter_map(line => Report.parse(line))
 }
 
+pub spec fn is_among(wanted: [Fault], log: [Fault]) -> Bool {
+  wanted.size <= log.size and every fault in wanted { log.has(fault) }
+}
+
 // Whether `log` has each of `wanted`, in the same order. Faults that are alike count separately.
 pub fn has_all(log: [Fault], wanted: [Fault]) -> Bool {
+  claim if result { is_among(wanted, log) }
+
   var found = 0
-  for fault in log {
+  for at, fault in log {
+    invariant 0 <= found <= at
+      and found <= wanted.size
+      and every i in 0..found { log.has(wanted[i]) }
+
     if found < wanted.size and wanted[found] == fault { found += 1 }
   }
 

@@ -19,6 +19,7 @@ import ./recorder { Pace }
 import ./report
 import ./spans { resolution }
 import ./store
+import ./copying
 
 // A segment leaves the ring only by `discard`, whose callers prove that every incident that needs
 // it has pinned it. And only `pin`, which links it first, counts a segment as pinned.
@@ -54,6 +55,16 @@ claim never uses store.Store.remove_incident except [
 ]
 
 claim never uses archive.Archive.evict except [archive.Archive.delete_victim]
+
+// An incident is removed for `collect` only by `take_out`, whose caller proves that the copy has
+// been checked, or by a recorder that's asked to.
+claim never uses store.Store.remove_collected except [collector.take_out, archive.Archive.release]
+claim never uses store.Store.remove_copy except [collector.take_out]
+claim never uses control.request_removal except [collector.take_out]
+claim never uses collector.take_out except [collector.check_and_remove]
+
+// A draft becomes part of a copy only by `copy_to`, which proves that the copy loses nothing.
+claim never uses store.Collection.publish except [copying.copy_to]
 
 // Records a robot's readings, and keeps those around each fault.
 type Command =

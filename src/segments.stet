@@ -105,6 +105,11 @@ pub type Mending = nothing | mended(List<u8>) | at_odds
 
 // Fills in the damaged batches of `kept` from `offered`, which may be damaged elsewhere.
 pub fn Segment.mend(self, kept: [u8], offered: [u8]) -> Mending {
+  claim if result is :nothing { @has_readings_of(kept, offered) }
+  claim if result is :mended(mended) {
+    @has_readings_of(mended, kept) and @has_readings_of(mended, offered)
+  }
+
   if kept == offered { return :nothing }
   var joined = List<u8>()
   while (@batch_at(kept, joined.size) else @batch_at(offered, joined.size)) is some(batch) {
@@ -121,6 +126,11 @@ pub fn Segment.mend(self, kept: [u8], offered: [u8]) -> Mending {
   }
 
   if kept.starts_with(joined) { :nothing } else { :mended(joined) }
+}
+
+// The file starts with all that can be read of the other.
+pub spec fn Segment.has_readings_of(self, contents: [u8], other: [u8]) -> Bool {
+  contents.starts_with(@intact(other))
 }
 
 // The bytes of the undamaged batch that starts at this offset.

@@ -452,6 +452,13 @@ pub data Mark { log_size: Int, pin_count: Int }
 // Removes an incident that has been collected, unless it has changed or gone since it was read.
 // Only the holder of the recorder's lock may call this, so that no fault can come in between.
 pub fn Store.remove_collected(self, opened: Moment, mark: Mark) -> Bool {
+  claim before Store.remove_incident(_, removed) {
+    Store.fault_log_size(_, removed) returned mark.log_size
+      and any Store.pins(_, listed) returned pins {
+        listed == removed and pins.size == mark.pin_count
+      }
+  }
+
   if @fault_log_size(opened) != mark.log_size or @pins(opened).size != mark.pin_count {
     return false
   }
@@ -462,6 +469,8 @@ pub fn Store.remove_collected(self, opened: Moment, mark: Mark) -> Bool {
 
 // Removes the folders that an interrupted removal left with no log.
 pub fn Store.finish_removals(self) {
+  claim before Store.remove_incident(_, opened) { last Store.is_half_made(_, opened) returned true }
+
   for opened in @incident_folders() {
     if @is_half_made(opened) { @remove_incident(opened) }
   }
