@@ -39,8 +39,11 @@ pub fn Store.open_source(top: Path, will_change: Bool) -> (Store, io.Lock?) {
 pub type Collection { pub readonly copies: Store, lock: io.Lock }
 
 pub fn Collection.open_or_make(top: Path, source: Store) -> Collection {
-  if io.is_within(top, source.top) or io.is_same_file(top, source.top) {
-    fail error.other("{top.display()} is {source.top.display()}, or is inside it")
+  // If the folder of copies led back into FOLDER, an incident would pass for its own copy.
+  for path in [top, copies_in(top)] {
+    if io.is_within(path, source.top) or io.is_same_file(path, source.top) {
+      fail error.other("{path.display()} is {source.top.display()}, or is inside it")
+    }
   }
 
   refuse_recorders(top)

@@ -120,3 +120,18 @@ test "a copy that a killed run left unsynced is on the disk before its incident 
     expect shown("stick") == before and shown("box").is_empty()
   })
 }
+
+test "so are the folders above DEST that a killed run made" {
+  set_time_limit(600s)
+  with_robot(() => {
+    outgrow_copy()
+    before = shown("box")
+    _ = simulate(
+      only: [:crash],
+      () => run_command("collect box far/away/stick --at-least critical"),
+    )
+    expect collect("box far/away/stick --remove") == (0, "A  error  copied removed")
+    power_loss()
+    expect shown("far/away/stick") == before
+  })
+}

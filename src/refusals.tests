@@ -48,6 +48,9 @@ test "a folder of the wrong kind is refused, by whatever path, and nothing chang
     ] {
       check_is_refused(command, reason)
     }
+
+    link("box/incidents", "moments-copies")
+    check_is_refused("collect box . --remove", "is inside it")
   })
 }
 
