@@ -97,6 +97,7 @@ fn other_readings() -> error.Error {
 // Fails unless the copy is on the disk, and reads back with all that the incident has.
 pub fn check(dest: Collection, original: Original) {
   claim before Store.read_log(_, _) { Collection.sync_copy(dest, original.opened()) returned _ }
+  claim before check_segment(_, _, _) { Collection.sync_copy(dest, original.opened()) returned _ }
   claim if succeeds {
     any Store.read_log(copies, opened) returned some(kept) {
       identical(copies, dest.copies)
