@@ -55,7 +55,8 @@
 
 **Collecting**
 - A folder that has `moments-copies` in it is a DEST, and `collect` touches nothing else there. Any other that has `incidents`, and `ring` or `run.json`, is a recorder's.
-- The incidents, their order and what `--at-least` passes over are settled when `collect` starts. Whether each has finished is judged at its turn.
+- If FOLDER is named by a symbolic link that's inside DEST, it's refused. Give its real path.
+- The incidents, their order and what `--at-least` passes over are settled when `collect` starts. Whether each has finished is judged at its turn, as `list` would, except that the incident fails if run.json can't be read for a disk error.
 - A copy keeps whatever its incident has lost. If the incident only lacks some of the copy's faults, that's no failure, and it can be removed.
 - A damaged segment is copied as it is, and that's no failure. If the copy's and FOLDER's are damaged in different places, each supplies what the other lacks.
 - A copy's segment that can't be read is replaced only by an undamaged one. Otherwise the incident fails, as it does if the copy's faults can't be read for a disk error or their permissions.
