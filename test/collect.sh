@@ -23,7 +23,7 @@ refused() {
 
 mkfifo readings
 exec 3<> readings
-"$PROGRAM" record box --before 1m --after 1s --segment 200ms < readings 2> /dev/null &
+"$PROGRAM" record box --before 1h --after 1s --segment 200ms < readings 2> /dev/null &
 recorder=$!
 trap 'kill -KILL $recorder 2> /dev/null || true' EXIT
 
@@ -64,6 +64,6 @@ test -z "$("$PROGRAM" list stick)"
 name=$("$PROGRAM" fault box critical 'bumper hit')
 kill -KILL $recorder
 wait $recorder || true
-sleep 2 | "$PROGRAM" record box --after 1s --max-size 1000G --min-size 999G 2> /dev/null
+sleep 2 | "$PROGRAM" record box --before 1h --after 1s --max-size 1000G --min-size 999G
 test "$("$PROGRAM" collect box stick --remove)" = "$name  critical  copied removed"
 "$PROGRAM" export stick "$name" | grep -q 'Z 3000000$'
