@@ -3,6 +3,7 @@ import server/scenarios { CommandResult, check_all_or_nothing, main_host }
 import server/scenarios { power_loss, run_command }
 import ./docking { collect, copy_of, damage, name_of, only, original_of, record_five, shown, tree }
 import ./scene { names_in, send_fault, send_readings, start_recorder, stop, with_robot }
+import ./segments { Segment }
 
 with scenarios
 
@@ -14,8 +15,11 @@ fn export_of(folder: Str, letter: Str) -> Text? {
 }
 
 // The ticket has such an incident copied without that segment.
-fn had_unreadable_segment(result: CommandResult, letter: Str) -> Bool {
-  result.stderr.contains("{name_of(letter)} failed: it has a segment that can't be read")
+fn had_unreadable_segment(result: CommandResult, incident_folder: Str) -> Bool {
+  result.stderr.lines().any(line => {
+    rest = line.strip_prefix("passed over \"{incident_folder}/") else return false
+    Segment.from_name(rest.cut('"').0) is not none
+  })
 }
 
 fn check_move(folder: Str, dest: Str) {
@@ -27,7 +31,10 @@ fn check_move(folder: Str, dest: Str) {
   // The simulation may cut the power between any two of these commands.
   for i, letter in finished {
     (left, moved) = (export_of(folder, letter), export_of(dest, letter))
-    if had_unreadable_segment(result, letter) {
+    if had_unreadable_segment(
+      result,
+      if folder == "box" { original_of(letter) } else { copy_of(letter) },
+    ) {
       expect left == exports[i]
     } else {
       expect (left else moved) == exports[i] and (moved else left) == exports[i]
@@ -84,29 +91,35 @@ test "through kills and power cuts, a copy is brought up to date wholly or not a
   })
 }
 
-test "whatever fails in an update, the next run clears it away, even if it passes over the incident" {
-  set_time_limit(600s)
+fn check_update(replay: Str = "") {
   with_robot(() => {
     outgrow_copy()
     (old_files, new_files) = (tree(copy_of("A")), tree(original_of("A")))
     old_export = export_of("stick", "A")
-    result = simulate(() => run_command("collect box stick"))
-    is_partial = had_unreadable_segment(result, "A")
+    result = simulate(replay: replay, () => run_command("collect box stick"))
+    is_partial = had_unreadable_segment(result, original_of("A"))
     expect is_partial or [old_export, export_of("box", "A")].has(export_of("stick", "A"))
 
     expect collect("box stick --at-least critical") == (0, "")
     expect names_in("stick/moments-copies") == [name_of("A")]
     files = tree(copy_of("A"))
-    if is_partial {
-      // Just the segments that couldn't be read are as they were.
-      for name in files.keys() + new_files.keys() {
-        is_unread = result.stderr.contains("{original_of("A")}/{name}")
-        expect files.get(name) == if is_unread { old_files.get(name) } else { new_files.get(name) }
-      }
-    } else {
-      expect files == old_files or files == new_files
+    if files == old_files and result.exit_code != 0 { return }
+
+    // Just the segments that couldn't be read are as they were.
+    for name in files.keys() + new_files.keys() {
+      is_unread = is_partial and result.stderr.contains("passed over \"{original_of("A")}/{name}")
+      expect files.get(name) == if is_unread { old_files.get(name) } else { new_files.get(name) }
     }
   })
+}
+
+test "whatever fails in an update, the next run clears it away, even if it passes over the incident" {
+  set_time_limit(600s)
+  check_update()
+}
+
+test "an update that lacks an unreadable segment, and then fails, is finished by the next run" {
+  check_update(replay: "error(Fs.read, 3, failed(other)), error(Fs.stat_path, 21, failed(other))")
 }
 
 test "a copy that a killed run left unsynced is on the disk before its incident is removed" {
