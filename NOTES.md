@@ -1,8 +1,8 @@
 # Notes
 
 ## Open questions
-1. What should `collect` print for an incident whose faults can't be read, so that it has no severity? For now it prints `NAME  unknown  failed`, last and whatever `--at-least` is, since it may be critical. So every `collect` exits with 1 until that folder is mended, renamed or removed.
-2. What if a copy and its incident have different readings for the same time, as twins of one folder can, though neither lacks a fault? For now the incident fails and neither changes, as when their faults differ.
+1. How many deletions should `list --deleted` remember? The ticket gives no limit, but a record that only grew would in the end take the room of every incident and reading, against rule 6. For now the oldest are forgotten once the record passes a sixteenth of `--max-size`, or 32 KiB if that's more, or 4 MiB if that's less. That's some 20,000 deletions by default, and 160 at the least, if their messages are short.
+2. Does a fault that was only held in memory count in the line of an incident that's deleted for space? For now it does, as it did in choosing the incident. It shows once the disk has room for the line, and not if the run ends before that.
 
 ## Rules that must always hold
 1. The readings around a recorded fault are never cleaned up: their segments are pinned first.
@@ -15,6 +15,8 @@
 8. Collecting never costs a fault or a reading: `--remove` takes an incident only when DEST has all of it on the disk.
 9. Every incident that DEST lists is a whole copy, and collecting never makes it worse.
 10. However slow or stuck DEST is, recording and faults carry on.
+11. `list --deleted` shows only incidents that were deleted for space, each once, and none that `list` still shows.
+12. A kill or a power cut in the middle of a deletion leaves the incident in one of the two lists.
 
 ## Other rules
 **Readings and time**
@@ -50,10 +52,19 @@
 - For a minute after the disk's free space ran short, the recorder may use as much as it could then, whatever the disk now says. Some file systems are slow to show what a deletion frees.
 - A segment is sealed early at 16 MiB, or at an eighth of `--max-size`.
 - An incident's folder may be removed while the recorder runs. Renaming it, say to NAME.keep, takes it out of the listing and the limit, and it's never deleted. A fault that hadn't yet been saved to it opens a new incident, and never joins a later one.
-- A folder that's named like an incident and has no faults.jsonl is deleted at the next start. One whose faults can't be read, or that's a link to somewhere else, is reported and left alone.
+- A folder that's named like an incident and has no faults.jsonl is deleted at the next start, unless it stands for a deletion (see below). One whose faults can't be read, or that's a link to somewhere else, is reported and left alone.
 - A segment that can't be read is reported and counts as missing. An interrupted one is tried again at each start. `list` exits with 0 even if it passed over a file.
 
+**The record of deletions**
+- Its first 32 KiB don't count toward `--max-size` or `--min-size`, and the rest does. When it outgrows its room, the newest lines that fit in three quarters of that stay. The very newest always stays, even if its message is longer than all the room, and that excess isn't counted.
+- A full disk doesn't hold up a deletion. The incident's folder stays, uncounted and with just its renamed log, and stands for the deletion until there's room for its line. If the disk refuses even that rename, the incident still goes, and its line is only in memory until there's room, which is the one exception to rule 12.
+- A line that can't be read is reported and passed over. If deleted.jsonl can't be added to, for a bad sector or its permissions, it's replaced by what the recorder could read of it when it started.
+- A crash that would get the name of a deleted incident is dated a millisecond later.
+- An incident that's put back by hand isn't shown while it's there. If it's deleted for space again, only that deletion is shown.
+
 **Collecting**
+- An incident whose faults can't be read prints `NAME  unknown  failed`, last and whatever `--at-least` is. So every `collect` exits with 1 until that folder is mended, renamed or removed.
+- If a copy and its incident have different readings for the same time, the incident fails and neither changes, as when their faults differ.
 - A folder that has `moments-copies` in it is a DEST, and `collect` touches nothing else there. Any other that has `incidents`, and `ring` or `run.json`, is a recorder's.
 - If FOLDER is named by a symbolic link that's inside DEST, it's refused. Give its real path.
 - The incidents, their order and what `--at-least` passes over are settled when `collect` starts. Whether each has finished is judged at its turn, as `list` would, except that the incident fails if run.json can't be read for a disk error.
