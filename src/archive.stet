@@ -3,11 +3,14 @@ import io
 import system
 import ./allowance { Allowance }
 import ./catalog { Catalog }
+import ./deletions { Deletion }
 import ./faults { Fault, Report }
+import ./history { History }
 import ./incidents
 import ./segments { Segment }
 import ./spans { Span }
 import ./store { Mark, Run, SavedRun, Store }
+import ./timeline { Timeline }
 import ./usage { on_disk }
 
 // Readings leave this much of the disk free, so that faults and links can still be saved.
@@ -37,6 +40,7 @@ pub type Archive {
   // Whether the disk was too full for the last checkpoint.
   pub readonly is_behind: Bool = false,
   allowance: Allowance = Allowance.new(),
+  history: History = History.new(),
 }
 
 // Picks up where the last run left off, however that ended.
@@ -190,17 +194,17 @@ pub fn Archive.add_segment(edit self, segment: Segment) { @catalog.add_segment(s
 
 // Takes over a segment that the disk had no room for. A quota or a lack of inodes doesn't show in
 // the free space, so `make_room` can't be relied on to delete anything.
-pub fn Archive.note_failed_write(edit self) {
-  claim before Archive.evict(archive, _) { not archive.is_within_min_size(0) }
+pub fn Archive.note_failed_write(edit self, clock: Timeline) {
+  claim before Archive.evict(archive, _, _) { not archive.is_within_min_size(0) }
 
   @stranded = @store.find_stranded()
   @recount(open_size: 0)
-  _ = @delete_victim(open_size: 0)
+  _ = @delete_victim(clock, open_size: 0)
 }
 
 // Saves the faults and pins their segments, then records how far the run has got, and only then
 // deletes.
-pub fn Archive.checkpoint(edit self, run: Run, open_size: Int) {
+pub fn Archive.checkpoint(edit self, clock: Timeline, run: Run, open_size: Int) {
   // Unless the disk is full, the ring is left with nothing older than --before.
   claim if succeeds and not @is_behind {
     @saved.run == run and every segment in @catalog.ring { not @is_out_of_reach(segment) }
@@ -208,7 +212,8 @@ pub fn Archive.checkpoint(edit self, run: Run, open_size: Int) {
 
   @settled = run.settled
   @forget_removed()
-  @is_behind = not @save_or_give_up(run, open_size)
+  @history.catch_up(@store)
+  @is_behind = not @save_or_give_up(clock, run, open_size)
   while @catalog.expired_segment(@horizon()) is some(segment) {
     invariant @is_behind or (@saved.run == run and @catalog.is_all_pinned())
 
@@ -217,16 +222,16 @@ pub fn Archive.checkpoint(edit self, run: Run, open_size: Int) {
 }
 
 // Returns false if the disk is still full when nothing is left to delete.
-fn Archive.save_or_give_up(edit self, run: Run, open_size: Int) -> Bool {
+fn Archive.save_or_give_up(edit self, clock: Timeline, run: Run, open_size: Int) -> Bool {
   claim before Archive.delete_victim(_) { Archive.save failed io.Error { reason: :full, .. } }
-  claim before Archive.evict(archive, _) { not archive.is_within_min_size(open_size) }
+  claim before Archive.evict(archive, _, _) { not archive.is_within_min_size(open_size) }
   claim if succeeds and result { @saved.run == run and @catalog.is_all_pinned() }
 
   var removals = 0
   loop {
     @save(run) catch e {
       if e.reason is :full {
-        if @delete_victim(open_size) { continue }
+        if @delete_victim(clock, open_size) { continue }
         return false
       }
 
@@ -304,7 +309,7 @@ fn Archive.pin(edit self, position: Int) {
 
 // Deletes what it has to for the open segment to grow from `size` to `new_size`. Returns false if
 // there's no room even so.
-pub fn Archive.make_room(edit self, size: Int, new_size: Int) -> Bool {
+pub fn Archive.make_room(edit self, clock: Timeline, size: Int, new_size: Int) -> Bool {
   // While the disk has its reserve to spare, nothing goes unless --max-size would be passed.
   claim before Archive.delete_victim(archive) {
     archive.catalog.usage.bytes + on_disk(new_size) > archive.retention.max_bytes
@@ -314,7 +319,7 @@ pub fn Archive.make_room(edit self, size: Int, new_size: Int) -> Bool {
   }
 
   // Within --min-size, only --max-size costs an incident.
-  claim before Archive.evict(archive, _) {
+  claim before Archive.evict(archive, _, _) {
     archive.catalog.usage.bytes + on_disk(new_size) > archive.retention.max_bytes
       or not archive.is_within_min_size(size)
   }
@@ -335,7 +340,7 @@ pub fn Archive.make_room(edit self, size: Int, new_size: Int) -> Bool {
   if @catalog.usage.bytes + on_disk(new_size) > limit { @recount(size) }
   while @catalog.usage.bytes + on_disk(new_size) > limit {
     is_over_max = @catalog.usage.bytes + on_disk(new_size) > @retention.max_bytes
-    if not @delete_victim(size, is_over_max) { return false }
+    if not @delete_victim(clock, size, is_over_max) { return false }
   }
 
   true
@@ -354,7 +359,12 @@ fn Archive.recount(edit self, open_size: Int) {
 }
 
 // Deletes one thing, for the disk's sake unless `is_over_max`. Returns false if nothing may go.
-fn Archive.delete_victim(edit self, open_size: Int, is_over_max: Bool = false) -> Bool {
+fn Archive.delete_victim(
+  edit self,
+  clock: Timeline,
+  open_size: Int,
+  is_over_max: Bool = false,
+) -> Bool {
   claim @catalog.usage.bytes <= (old @catalog).usage.bytes
 
   // What a fault to come could need goes only after every finished incident that may go.
@@ -368,17 +378,19 @@ fn Archive.delete_victim(edit self, open_size: Int, is_over_max: Bool = false) -
   victim = @catalog.victim(@horizon(), @settled, may_evict) else return false
   match victim {
     :segment(segment) => @discard(segment)
-    :incident(position) => @evict(position)
+    :incident(position) => @evict(position, clock.now())
   }
 
   true
 }
 
-fn Archive.evict(edit self, position: Int) {
+fn Archive.evict(edit self, position: Int, now: Moment) {
   proved require @catalog.is_next_to_evict(position, @settled)
 
   incident = @catalog.incidents[position]
+  is_there = @store.has_incident(incident.opened)  // An engineer may just have taken it.
   @store.remove_incident(incident.opened)
+  if is_there { @history.add(@store, Deletion.of(incident, now)) }
   Log.line("deleted {incident.worst.severity} incident {incidents.name(incident.opened)} for space")
   _ = @unsaved.swap_remove(incident.opened)
   @catalog.drop_incident(position)

@@ -62,6 +62,36 @@ pub fn listed_in(folder: Str) -> List<Listed> {
   })
 }
 
+// An incident, as `list --deleted --json` gives it.
+pub data Gone { name: Text, severity: Text, message: Text, faults: Int, window: Stretch, time: Int }
+
+pub fn Listed.gone_at(self, time: Int) -> Gone {
+  Gone {
+    name: @name,
+    severity: @severity,
+    message: @message,
+    faults: @faults,
+    window: @window,
+    time,
+  }
+}
+
+pub fn deleted() -> List<Gone> {
+  result = run_command("list box --deleted --json")
+  expect result.exit_code == 0
+  result.stdout.lines().map(line => {
+    incident = json.parse(line)
+    Gone {
+      name: incident.at("name").text(),
+      severity: incident.at("severity").text(),
+      message: incident.at("message").text(),
+      faults: incident.at("faults").int(),
+      window: stretch(incident.at("window")),
+      time: ms(incident.at("deleted")),
+    }
+  })
+}
+
 pub fn exported(incident: Listed) -> List<Reading> {
   result = run_command("export box {incident.name}")
   expect result.exit_code == 0

@@ -1,6 +1,6 @@
 // moments record FOLDER
 // moments fault FOLDER SEVERITY MESSAGE
-// moments list FOLDER
+// moments list FOLDER [--deleted]
 // moments export FOLDER INCIDENT
 // moments collect FOLDER DEST
 //
@@ -86,7 +86,8 @@ data Record {
 } where (min_size?.bytes else 0) < max_size.bytes, "--min-size has to be less than --max-size"
 
 data Listing {
-  json: Bool,  // print a line of JSON for each incident
+  json: Bool,     // print a line of JSON for each incident
+  deleted: Bool,  // list the incidents that were deleted for space instead
 }
 
 data Collect {
@@ -136,6 +137,9 @@ fn run(command: Command) -> u8 {
     :record(folder, options) => daemon.record(folder.path(), options.retention(), options.pace())
     :fault(folder, severity, message) => {
       Console.print(control.send(folder.path(), Report { severity, message: message.text() }))
+    }
+    :list(folder, options) if options.deleted => {
+      report.list_deleted(folder.path(), as_json: options.json)
     }
     :list(folder, options) => report.list(folder.path(), as_json: options.json)
     :export(folder, incident) => report.export(folder.path(), incident)

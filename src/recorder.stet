@@ -114,7 +114,7 @@ fn Recorder.write(edit self, batch: Batch) {
 }
 
 fn Recorder.make_room(edit self, added_bytes: Int) -> Bool {
-  @archive.make_room(@open_size(), @open_size() + added_bytes)
+  @archive.make_room(@timeline, @open_size(), @open_size() + added_bytes)
 }
 
 fn Recorder.open_size(self) -> Int { @open?.size() else 0 }
@@ -131,7 +131,7 @@ fn Recorder.drop(edit self, now: Moment) {
 fn Recorder.abandon_segment(edit self, now: Moment) {
   @note_dropped(now)
   @open = none
-  @archive.note_failed_write()
+  @archive.note_failed_write(@timeline)
   @next_checkpoint = now
 }
 
@@ -148,7 +148,7 @@ fn Recorder.seal(edit self, end: Moment, is_cut: Bool = false) {
 
 fn Recorder.checkpoint(edit self, now: Moment, is_running: Bool = true) {
   run = Run { is_running, settled: @open?.start else now, timeline: @timeline }
-  @archive.checkpoint(run, @open_size())
+  @archive.checkpoint(@timeline, run, @open_size())
   _ = @make_room(0)  // Faults are saved whether or not they fit, so they may have passed the limit.
   @next_checkpoint = now + @pace.segment
 }

@@ -4,7 +4,9 @@ import io
 import json { Json }
 import printf
 import ./coverage { Coverage }
+import ./deletions { Deletion }
 import ./faults { Fault, Severity }
+import ./history
 import ./incidents { Incident }
 import ./segments { Batch, Segment }
 import ./snapshot { Snapshot }
@@ -56,9 +58,7 @@ fn clock_offset(fault: Fault) -> Duration? {
 }
 
 fn Summary.lines(self) -> List<Text> {
-  count = @faults.with_noun("fault", "faults")
-  message = printf.replace_control_chars(@message)
-  var lines: List<Text> = ["{@name}  {@severity.name}  {@state.name}  {count}  {message}"]
+  var lines: List<Text> = [headline(@name, @severity, @state.name, @faults, @message)]
   if @clock_offset_ms is some(ms) {
     direction = if ms > 0 { "ahead of" } else { "behind" }
     lines.push("  clock    the system's date was {ms.abs() * 1ms} {direction} these times")
@@ -71,6 +71,11 @@ fn Summary.lines(self) -> List<Text> {
     + @coverage.pending.map(span => (span.start, span_line("pending", span)))
   for (_, line) in parts.sorted_by(part => part.0) { lines.push(line) }
   lines
+}
+
+fn headline(name: Str, severity: Severity, state: Str, fault_count: Int, message: Str) -> Text {
+  count = fault_count.with_noun("fault", "faults")
+  "{name}  {severity.name}  {state}  {count}  {printf.replace_control_chars(message)}"
 }
 
 fn span_line(label: Str, span: Span) -> Text {
@@ -88,6 +93,37 @@ pub fn list(top: Path, as_json: Bool) {
     // It may have been deleted while its segments were being read.
     if not snapshot.store.has_incident(opened) { continue }
     Console.print(if as_json { json.encode(summary) } else { summary.lines().join("\n") })
+  }
+}
+
+data DeletedSummary is Json {
+  name: Text,
+  severity: Severity,
+  message: Text,
+  faults: Int,
+  window: Span,
+  deleted: Moment,
+}
+
+fn DeletedSummary.of(deletion: Deletion) -> DeletedSummary {
+  DeletedSummary {
+    name: incidents.name(deletion.opened),
+    severity: deletion.severity,
+    message: deletion.message,
+    faults: deletion.fault_count,
+    window: deletion.window,
+    deleted: deletion.time,
+  }
+}
+
+fn DeletedSummary.line(self) -> Text {
+  headline(@name, @severity, "deleted {@deleted}", @faults, @message)
+}
+
+pub fn list_deleted(top: Path, as_json: Bool) {
+  for deletion in history.shown(Store.open(top)) {
+    summary = DeletedSummary.of(deletion)
+    Console.print(if as_json { json.encode(summary) } else { summary.line() })
   }
 }
 

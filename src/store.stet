@@ -1,6 +1,7 @@
 // The recorder's folder. This is the only module that touches it.
 //
 //     run.json                             how far the latest run got
+//     deleted.jsonl                        what was deleted for space (see evictions.stet)
 //     socket                               where faults are reported (see control.stet)
 //     ring/START.open                      the segment that's being written
 //     ring/START-END-SIZE.seg              the recent segments
@@ -9,7 +10,7 @@
 //
 // An incident exists for as long as its faults.jsonl does. A collection, which is the DEST of
 // `collect`, is read in the same way (see collection.stet).
-part collection
+part collection, evictions
 
 import error
 import file_changes
@@ -17,6 +18,7 @@ import file_details
 import io
 import json { Json }
 import unix { FileInfo }
+import ./deletions { Deletion }
 import ./faults { Fault }
 import ./incidents { Incident }
 import ./segments { Batch, Segment }

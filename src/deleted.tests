@@ -1,0 +1,94 @@
+// What `list --deleted` shows.
+import server/scenarios { CommandResult, kill, move_clock, power_loss, run_command, wait }
+import ./audit { deleted, listed, now }
+import ./docking { collect, shown }
+import ./scene { remove, send_fault, send_readings, start_recorder, stop, with_robot }
+import ./tight { a, b, c, deleted_names, deleted_text, record_three, run_tight, tight }
+
+with scenarios
+
+test "it prints nothing if nothing has been deleted, and fails for a missing folder" {
+  with_robot(() => {
+    record_three()
+    options = each("--deleted", "--deleted --json")
+    expect run_command("list box {options}") == CommandResult {}
+    result = run_command("list nowhere {options}")
+    expect result.exit_code == 1 and result.stdout == ""
+  })
+}
+
+test "it shows what went and when, in order, however a later run ends" {
+  with_robot(() => {
+    record_three()
+    (before, whole, start) = (listed(), shown("box"), now())
+    run_tight()
+    end = now()
+    expect shown("box").entry_list().map(entry => (entry.key, entry.value)) == [(c, whole[c])]
+
+    [first, second] = deleted() else panic("two went")
+    expect first == before[1].gone_at(first.time) and second == before[0].gone_at(second.time)
+    expect start <= first.time <= second.time <= end
+    lines = "{b}  info  deleted {Moment.from_ms(first.time)}  2 faults  low battery\n"
+      + "{a}  warning  deleted {Moment.from_ms(second.time)}  1 fault  wheel slip\n"
+    expect run_command("list box --deleted") == CommandResult { stdout: lines }
+
+    send_readings(start_recorder(), 200, 203)
+    expect deleted_text() == lines
+    if each(false, true) { kill() } else { power_loss() }
+    expect deleted_text() == lines
+    stop(start_recorder())
+    expect deleted_text() == lines
+  })
+}
+
+test "the time is by the recorder's clock, and the message is written as `list` writes it" {
+  with_robot(() => {
+    recorder = start_recorder("--max-size 12K")
+    send_fault(recorder, "info mild")
+    send_fault(recorder, "error \"bell\" \u{7} é")
+    wait(5s)
+    move_clock(1h)
+    (headline, incident) = (copy run_command("list box").stdout.lines()[0], copy listed()[0])
+    send_readings(recorder, 0, 3)
+
+    [gone] = deleted() else panic("one went")
+    expect gone == incident.gone_at(gone.time) and 0 <= gone.time - incident.window.end < 5000
+    state = if incident.is_finished { "finished" } else { "waiting" }
+    expect deleted_text() == headline.replace(state, "deleted {Moment.from_ms(gone.time)}") + "\n"
+  })
+}
+
+test "it leaves out what was collected or removed by hand" {
+  with_robot(() => {
+    record_three()
+    expect collect("box stick --at-least critical --remove") == (0, "{c}  critical  copied removed")
+    remove("box/incidents/{a}")
+    expect deleted_text() == ""
+    stop(start_recorder())
+    expect deleted_text() == ""
+  })
+}
+
+test "so it does if the recorder hadn't noticed the removal, and chose that incident to delete" {
+  with_robot(() => {
+    record_three()
+    recorder = start_recorder("--max-size 100K")
+    wait(500ms)
+    remove("box/incidents/{b}")
+    recorder.type_text("{"x".repeat(60_000)}\n")
+    wait(1s)
+    expect deleted_names() == [a]
+  })
+}
+
+test "an incident that was copied is shown as deleted in FOLDER, and not in DEST" {
+  with_robot(() => {
+    record_three()
+    expect collect("box stick").0 == 0
+    run_tight()
+    expect deleted_names() == [b, a]
+    expect run_command("list stick --deleted") == CommandResult {}
+    expect run_command("export stick {b}").exit_code == 0
+    expect collect("box stick") == (0, "{c}  critical  unchanged")
+  })
+}
