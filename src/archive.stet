@@ -31,6 +31,7 @@ pub type Archive {
   pub readonly store: Store,
   pub readonly retention: Retention,
   catalog: Catalog,
+  history: History,
   pub readonly saved: SavedRun,
   // Every reading from before this time is in a sealed segment.
   settled: Moment,
@@ -40,7 +41,6 @@ pub type Archive {
   // Whether the disk was too full for the last checkpoint.
   pub readonly is_behind: Bool = false,
   allowance: Allowance = Allowance.new(),
-  history: History = History.new(),
 }
 
 // Picks up where the last run left off, however that ended.
@@ -57,7 +57,16 @@ pub fn Archive.load(take store: Store, retention: Retention) -> Archive {
 
   saved = store.last_run()
   stranded = store.find_stranded()
-  var archive = Archive { store, retention, catalog, saved, settled: saved.run.settled, stranded }
+  var archive = Archive {
+    store,
+    retention,
+    catalog,
+    history: History.load(store),
+    saved,
+    settled: saved.run.settled,
+    stranded,
+  }
+
   archive.refill_ring()
   archive
 }
@@ -388,9 +397,7 @@ fn Archive.evict(edit self, position: Int, now: Moment) {
   proved require @catalog.is_next_to_evict(position, @settled)
 
   incident = @catalog.incidents[position]
-  is_there = @store.has_incident(incident.opened)  // An engineer may just have taken it.
-  @store.remove_incident(incident.opened)
-  if is_there { @history.add(@store, Deletion.of(incident, now)) }
+  @history.delete(@store, Deletion.of(incident, now))
   Log.line("deleted {incident.worst.severity} incident {incidents.name(incident.opened)} for space")
   _ = @unsaved.swap_remove(incident.opened)
   @catalog.drop_incident(position)

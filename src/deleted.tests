@@ -1,7 +1,7 @@
 // What `list --deleted` shows.
 import server/scenarios { CommandResult, kill, move_clock, power_loss, run_command, wait }
 import ./audit { deleted, listed, now }
-import ./docking { collect, shown }
+import ./docking { collect, duplicate, shown }
 import ./scene { remove, send_fault, send_readings, start_recorder, stop, with_robot }
 import ./tight { a, b, c, deleted_names, deleted_text, record_three, run_tight, tight }
 
@@ -90,5 +90,17 @@ test "an incident that was copied is shown as deleted in FOLDER, and not in DEST
     expect run_command("list stick --deleted") == CommandResult {}
     expect run_command("export stick {b}").exit_code == 0
     expect collect("box stick") == (0, "{c}  critical  unchanged")
+  })
+}
+
+test "an incident that's put back isn't shown, and is shown once if it's deleted again" {
+  with_robot(() => {
+    record_three()
+    expect collect("box stick").0 == 0
+    run_tight()
+    duplicate("stick/moments-copies/{b}", "box/incidents/{b}")
+    expect deleted_names() == [a]
+    run_tight()
+    expect deleted_names() == [a, b]
   })
 }

@@ -27,3 +27,18 @@ pub fn Deletion.of(incident: Incident, time: Moment) -> Deletion {
 }
 
 pub fn Deletion.line(self) -> Text { "{json.encode(self)}\n" }
+
+// Returns each incident's last deletion, in order of time, and those of one time in the order
+// given. An interrupted run may have recorded one twice, and then the first record stands.
+pub fn once_each(all: [Deletion]) -> List<Deletion> {
+  var last = Map<Moment, Int>()  // the position in `all`, by when the incident was opened
+  for at, deletion in all {
+    if last.get(deletion.opened) is some(earlier) and all[earlier].time >= deletion.time {
+      continue
+    }
+
+    last[deletion.opened] = at
+  }
+
+  last.values().sorted_by(at => (all[at].time, at)).map(at => copy all[at])
+}

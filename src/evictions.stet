@@ -1,9 +1,88 @@
 // The files that record which incidents were deleted for space.
 //
-//     deleted.jsonl    the deletions, one to a line, oldest first
+//     deleted.jsonl                          the deletions, one to a line, oldest first
+//     incidents/NAME/deleted-TIME-N.jsonl    a tombstone: the log of an incident that has just gone
+//
+// One rename turns a log into a tombstone, which takes the incident off one list and puts it on the
+// other, and needs no room on the disk. The tombstone stays until deleted.jsonl has its line.
 part of store
 
+// `number` counts a run's deletions, since several may come in one millisecond.
+pub data Tombstone { opened: Moment, time: Moment, number: Int }
+
+fn Tombstone.name(self) -> Text { "deleted-{incidents.name(@time)}-{@number}.jsonl" }
+
+fn Tombstone.from_name(opened: Moment, name: Str) -> Tombstone? {
+  (time, number) = (try name.strip_prefix("deleted-")?.strip_suffix(".jsonl")).cut('-')
+  Tombstone { opened, time: try incidents.opened_from_name(time), number: try number?.to_int() }
+}
+
+fn Store.tombstone_file(self, tombstone: Tombstone) -> Path {
+  "{@folder_of(tombstone.opened)}/{tombstone.name()}"
+}
+
 fn Store.history_file(self) -> Path { "{@top}/deleted.jsonl" }
+
+// Deletes an incident for space. Returns false if an engineer had already taken it.
+pub fn Store.bury(self, tombstone: Tombstone) -> Bool {
+  opened = tombstone.opened
+  if not @has_incident(opened) or not @rename_log(tombstone) {
+    @remove_incident(opened)
+    return false
+  }
+
+  @remove_pins(opened)
+  true
+}
+
+// Returns false if the log is gone.
+fn Store.rename_log(self, tombstone: Tombstone) -> Bool {
+  log = @fault_log(tombstone.opened)
+  io.rename(log, @tombstone_file(tombstone)) catch e {
+    if e.reason is :missing { return false }
+    if e.reason is not :full { fail e }
+
+    // Even a name can need a new block, and the space has to be freed all the same.
+    io.remove(log)
+  }
+
+  true
+}
+
+// This is synced, since some file systems can't use the space again before that.
+pub fn Store.remove_pins(self, opened: Moment) {
+  {
+    for segment in @pins(opened) { io.remove(@pin_file(opened, segment), durable: false) }
+    io.sync(@folder_of(opened))
+  } catch io.Error { reason: :missing | :full, .. } {}
+}
+
+// The folder is left alone if an engineer has put the incident back in it.
+pub fn Store.remove_tombstone(self, opened: Moment) {
+  if not @has_incident(opened) { io.remove_tree(@folder_of(opened)) }
+}
+
+// Returns them in the order in which they were made.
+pub fn Store.tombstones(self) -> List<Tombstone> {
+  @incident_folders()
+    .flat_map(opened => @tombstones_of(opened) catch e { pass_over<List<Tombstone>>(e) else [] })
+    .sorted_by(tombstone => (tombstone.time, tombstone.number))
+}
+
+fn Store.tombstones_of(self, opened: Moment) -> List<Tombstone> {
+  if @has_incident(opened) { return [] }
+  names = io.list_names(@folder_of(opened)) catch io.Error { reason: :missing, .. } { return [] }
+  names.filter_map(name => Tombstone.from_name(opened, name))
+}
+
+// Returns none if it's gone, or has no fault that can be read.
+pub fn Store.read_tombstone(self, tombstone: Tombstone) -> Deletion? {
+  incident = incident_in(io.open(@tombstone_file(tombstone)), tombstone.opened) catch e {
+    return pass_over(e)
+  }
+
+  Deletion.of(try incident, tombstone.time)
+}
 
 pub fn Store.add_to_history(self, deletion: Deletion) {
   io.append_lines(@history_file(), deletion.line())

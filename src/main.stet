@@ -48,8 +48,10 @@ claim never uses store.Store.save_run except [archive.Archive.save_run]
 
 // An incident is deleted only by `evict`, whose callers prove that it's the one to go, or because
 // it has been collected.
+claim never uses store.Store.bury except [archive.Archive.evict]
+
 claim never uses store.Store.remove_incident except [
-  archive.Archive.evict,
+  store.Store.bury,
   store.Store.remove_collected,
   store.Store.finish_removals,
 ]

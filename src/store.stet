@@ -129,13 +129,13 @@ pub fn Store.tidy(self) {
   io.sync_tree(@top)
 }
 
-// Whether the folder is known to have no log.
+// Whether the folder is known to have neither a log nor a tombstone.
 fn Store.is_half_made(self, opened: Moment) -> Bool {
   claim if succeeds and result { io.exists(@fault_log(opened)) returned false }
 
-  not (io.exists(@fault_log(opened)) catch e {
-    if is_unreadable(e) { true } else { fail e }
-  })
+  (not io.exists(@fault_log(opened)) and @tombstones_of(opened).is_empty()) catch e {
+    if is_unreadable(e) { false } else { fail e }
+  }
 }
 
 // A bad sector counts as damage, unless `is_strict`.
@@ -322,18 +322,24 @@ pub fn Store.read_incident(self, opened: Moment) -> Incident? {
 }
 
 fn Store.read_existing_incident(self, opened: Moment) -> Incident? {
+  var incident = try incident_in(@open_log(opened), opened)
+  for segment in @pins(opened) { incident.add_pin(segment) }
+  incident
+}
+
+// Returns what a log's faults make, with no pins.
+fn incident_in(log: io.File, opened: Moment) -> Incident? {
   var found: Incident? = none
-  @each_fault(opened, fault => {
+  log.each_line(line => {
+    fault = parse_fault(opened, line) else return
     if edit found is some(known) { known.extend(fault) } else { found = Incident.of(opened, fault) }
   })
 
-  var incident = found else {
+  if found is none {
     Log.line("incident {incidents.name(opened)} has no readable fault, so it's left alone")
-    return none
   }
 
-  for segment in @pins(opened) { incident.add_pin(segment) }
-  incident
+  found
 }
 
 // Reads one of an incident's segments, or returns none if it's gone or unreadable. It looks in the

@@ -1,0 +1,99 @@
+// Deletions that are interrupted, or that others act in the middle of.
+import sim
+import server/scenarios { kill, power_loss, run_command, wait }
+import ./audit { deleted, listed }
+import ./docking { collect, duplicate, shown }
+import ./scene { incident_folders, names_in, remove, send_readings, start_recorder, stop }
+import ./scene { with_robot }
+import ./tight { a, b, c, deleted_names, record_three, tight }
+
+with scenarios
+
+// It deletes B and A as it starts, and then stops.
+const tight_start = "record box --before 6s --after 4s --max-size 32K"
+
+// Each of A and B is whole or is shown as deleted, and B goes first.
+fn check_each_is_in_one_list(whole: Map<Text, Text>) {
+  (left, gone) = (shown("box"), deleted_names())
+  expect gone.size <= 2 and gone == [copy b, copy a].first_items(gone.size)
+  for name in [a, b, c] {
+    expect left.get(name) == if gone.has(name) { none } else { whole.get(name) }
+  }
+}
+
+// The next run finishes any deletion, and takes back nothing that was shown.
+fn check_recovery(whole: Map<Text, Text>) {
+  check_each_is_in_one_list(whole)
+  gone = deleted()
+  expect run_command("record box").exit_code == 0
+  power_loss()
+  check_each_is_in_one_list(whole)
+  expect deleted() == gone
+  expect names_in("box/incidents") == listed().map(incident => copy incident.name)
+}
+
+const last = 400
+
+// Runs `work`, and does `meanwhile` just before one of its file operations, each in turn.
+fn at_each_point<A, B>(work: concurrent fn() -> A, meanwhile: concurrent fn(Int) -> B) -> (A, B?) {
+  operation = each(1..=last)
+  (result, done) = sim.pause_at_file_operation(operation, 1h, work, meanwhile)
+  if operation == last { expect done is none }  // So no operation was left out.
+  (result, done)
+}
+
+test "wherever the tight run is killed, each incident is in just one list" {
+  set_time_limit(600s)
+  with_robot(() => {
+    record_three()
+    (whole, before) = (shown("box"), listed())
+    _ = at_each_point(() => run_command(tight_start), caller => sim.kill(caller))
+    for gone in deleted() {
+      expect before.any(incident => incident.gone_at(gone.time) == gone)
+    }
+
+    // This clears away what's left of removals, and a deletion mustn't pass for one.
+    expect collect("box stick --at-least critical --remove").0 == 0
+    duplicate("stick/moments-copies/{c}", "box/incidents/{c}")
+    check_recovery(whole)
+  })
+}
+
+test "so it is after a power cut or a signal at any point" {
+  set_time_limit(600s)
+  with_robot(() => {
+    record_three()
+    whole = shown("box")
+    _ = simulate(only: [:crash, :power_loss], () => run_command(tight_start))
+    power_loss()
+    check_recovery(whole)
+  })
+}
+
+test "at any point of a deletion, a reader finds each incident in just one list" {
+  set_time_limit(600s)
+  with_robot(() => {
+    record_three()
+    whole = shown("box")
+    _ = at_each_point(() => run_command(tight_start), _ => check_each_is_in_one_list(whole))
+    expect deleted_names() == [b, a]
+  })
+}
+
+test "wherever an incident is removed by hand, it's shown only if it had already been deleted" {
+  set_time_limit(600s)
+  with_robot(() => {
+    record_three()
+    (result, was_there) = at_each_point(
+      () => run_command(tight_start),
+      _ => {
+        is_there = listed().any(incident => incident.name == b)
+        remove("box/incidents/{b}")
+        is_there
+      },
+    )
+
+    expect result.exit_code == 0
+    expect deleted_names() == [a] or (was_there != true and deleted_names() == [b, a])
+  })
+}
