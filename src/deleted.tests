@@ -58,6 +58,20 @@ test "the time is by the recorder's clock, and the message is written as `list` 
   })
 }
 
+test "`export` says when an incident was deleted, and only of one that was" {
+  with_robot(() => {
+    record_three()
+    run_tight()
+    time = Moment.from_ms(deleted()[0].time)
+    (name, reason) = each(
+      (copy b, "incident {b} was deleted for space at {time}"),
+      ("20200101T000000.000Z", "there's no incident named 20200101T000000.000Z"),
+    )
+    expect run_command("export box {name}")
+      == CommandResult { exit_code: 1, stderr: "moments: {reason}\n" }
+  })
+}
+
 test "it leaves out what was collected or removed by hand" {
   with_robot(() => {
     record_three()

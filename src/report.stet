@@ -133,7 +133,7 @@ pub fn export(top: Path, name: Str) {
 
   snapshot = Snapshot.of(Store.open(top))
   opened = incidents.opened_from_name(name) else fail no_incident(name)
-  incident = snapshot.store.read_incident(opened) else fail no_incident(name)
+  incident = snapshot.store.read_incident(opened) else fail why_absent(snapshot.store, opened)
   io.with_stdout(add => {
     snapshot.store.each_fault(opened, fault => {
       message = printf.replace_control_chars(fault.message)
@@ -148,6 +148,14 @@ pub fn export(top: Path, name: Str) {
 
     for line in summary.lines() { add("# {line}\n") }
   })
+}
+
+fn why_absent(store: Store, opened: Moment) -> error.Error {
+  name = incidents.name(opened)
+  match history.shown(store).first_where(deletion => deletion.opened == opened) {
+    some(deletion) => error.other("incident {name} was deleted for space at {deletion.time}")
+    none => no_incident(name)
+  }
 }
 
 fn no_incident(name: Str) -> error.Error { error.other("there's no incident named {name}") }
