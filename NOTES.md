@@ -57,7 +57,8 @@
 
 **The record of deletions**
 - Its first 32 KiB don't count toward `--max-size` or `--min-size`, and the rest does. When it outgrows its room, the newest lines that fit in three quarters of that stay. The very newest always stays, even if its message is longer than all the room, and that excess isn't counted.
-- A full disk doesn't hold up a deletion. The incident's folder stays, uncounted and with just its renamed log, and stands for the deletion until there's room for its line. If the disk refuses even that rename, the incident still goes, and its line is only in memory until there's room, which is the one exception to rule 12.
+- A full disk doesn't hold up a deletion. The incident's folder stays, uncounted and with just its renamed log, and stands for the deletion until there's room for its line. The recorder holds 8 KiB, also uncounted, for such a line.
+- In two cases the incident goes and its line is only in memory until there's room, against rule 12, because holding on would cost the other incidents or stop the recording: the disk refuses even the rename, or the line needs more than the incident's segments free and those 8 KiB, if they're held.
 - A line that can't be read is reported and passed over. If deleted.jsonl can't be added to, for a bad sector or its permissions, it's replaced by what the recorder could read of it when it started.
 - A crash that would get the name of a deleted incident is dated a millisecond later.
 - An incident that's put back by hand isn't shown while it's there. If it's deleted for space again, only that deletion is shown.

@@ -397,7 +397,7 @@ fn Archive.evict(edit self, position: Int, now: Moment) {
   proved require @catalog.is_next_to_evict(position, @settled)
 
   incident = @catalog.incidents[position]
-  @history.delete(@store, Deletion.of(incident, now))
+  @history.delete(@store, Deletion.of(incident, now), @catalog.usage.bytes_only_in(incident.pins))
   Log.line("deleted {incident.worst.severity} incident {incidents.name(incident.opened)} for space")
   _ = @unsaved.swap_remove(incident.opened)
   @catalog.drop_incident(position)

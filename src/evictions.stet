@@ -1,6 +1,7 @@
 // The files that record which incidents were deleted for space.
 //
 //     deleted.jsonl                          the deletions, one to a line, oldest first
+//     deleted.spare                          room that's held for the next line
 //     incidents/NAME/deleted-TIME-N.jsonl    a tombstone: the log of an incident that has just gone
 //
 // One rename turns a log into a tombstone, which takes the incident off one list and puts it on the
@@ -83,6 +84,25 @@ pub fn Store.read_tombstone(self, tombstone: Tombstone) -> Deletion? {
 
   Deletion.of(try incident, tombstone.time)
 }
+
+const spare_bytes = 8192
+
+fn Store.spare_file(self) -> Path { "{@top}/deleted.spare" }
+
+// Returns how much room is held, which is 0 if the disk won't give it.
+pub fn Store.hold_spare(self) -> Int {
+  {
+    if io.stat(@spare_file())?.size != spare_bytes {
+      io.save(@spare_file(), " ".repeat(spare_bytes), durable: false)
+    }
+  } catch _ {
+    return 0
+  }
+
+  spare_bytes
+}
+
+pub fn Store.release_spare(self) { io.remove(@spare_file()) }
 
 pub fn Store.add_to_history(self, deletion: Deletion) {
   io.append_lines(@history_file(), deletion.line())

@@ -7,11 +7,13 @@ import ./store { Store, Tombstone }
 pub type History {
   owed: Deque<Deletion> = Deque(),  // those whose lines aren't on the disk yet, oldest first
   count: Int = 0,                   // how many this run has deleted
+  // A deletion frees its log only once its line is written, so some room is held for that line.
+  spare_bytes: Int,
 }
 
 // Picks up the deletions that the last run left unfinished.
 pub fn History.load(store: Store) -> History {
-  var history = History {}
+  var history = History { spare_bytes: store.hold_spare() }
   for tombstone in store.tombstones() {
     store.remove_pins(tombstone.opened)
     history.owed.push_back(store.read_tombstone(tombstone) else continue)
@@ -20,13 +22,21 @@ pub fn History.load(store: Store) -> History {
   history
 }
 
-// Deletes an incident and records that, unless it has already been taken away.
-pub fn History.delete(edit self, store: Store, take deletion: Deletion) {
+// Deletes an incident and records that, unless it has already been taken away. Its segments free
+// `freed_bytes`.
+pub fn History.delete(edit self, store: Store, deletion: Deletion, freed_bytes: Int) {
   @count += 1
   tombstone = Tombstone { opened: deletion.opened, time: deletion.time, number: @count }
   if not store.bury(tombstone) { return }
+  frees_too_little = @owed.is_empty() and freed_bytes + @spare_bytes < deletion.line().size
   @owed.push_back(deletion)
   @catch_up(store)
+
+  // Only the tombstone's own room is left. Holding on to that would cost every other incident.
+  if frees_too_little and not @owed.is_empty() {
+    store.remove_tombstone(deletion.opened)
+    @catch_up(store)
+  }
 }
 
 // Writes the lines that are owed, as far as the disk has room.
@@ -36,11 +46,16 @@ pub fn History.catch_up(edit self, store: Store) {
       store.add_to_history(deletion)
       store.remove_tombstone(deletion.opened)
     } catch io.Error { reason: :full, .. } {
-      return
+      if @spare_bytes == 0 { return }
+      store.release_spare()
+      @spare_bytes = 0
+      continue
     }
 
     _ = @owed.pop_front()
   }
+
+  if @spare_bytes == 0 { @spare_bytes = store.hold_spare() }
 }
 
 // Returns the deletions in the order in which they came. It takes no lock.

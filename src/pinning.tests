@@ -41,7 +41,9 @@ test "an incident goes on collecting after a stop and a start" {
     send_fault(first, "info slip")
     wait(100ms)
     stop(first)
-    send_readings(start_recorder(), 4, 30)
+    second = start_recorder()
+    wait(400ms)  // A reading that's read late, during the start, would move the segments' ends.
+    send_readings(second, 4, 30)
     expect incident_folders().map(folder => readings_in(folder)) == [numbers(0, 8)]
   })
 }

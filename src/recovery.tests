@@ -157,7 +157,8 @@ test "wherever the recorder dies, the next run leaves nothing half made" {
     kill()
     wait(1m)
     stop(start_recorder())
-    expect names_in("box").filter(name => name != "socket") == ["incidents", "ring", "run.json"]
+    expect names_in("box").filter(name => name != "socket")
+      == ["deleted.spare", "incidents", "ring", "run.json"]
     expect names_in("box/ring").is_empty()
     for folder in incident_folders() {
       expect names_in(folder).filter(name => not name.ends_with(".seg")) == ["faults.jsonl"]

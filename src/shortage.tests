@@ -2,7 +2,7 @@
 // each second, and holds every change to the rules.
 import server/scenarios { HostProcess, kill, main_host, power_loss, set_disk_fault, wait }
 import ./audit { Listed, Reading, check_is_truthful, is_in, listed, now, send_line, severities }
-import ./audit { turning_points }
+import ./audit { deleted, turning_points }
 import ./scene { is_on_disk, start_recorder, stop, with_robot }
 
 with scenarios
@@ -36,6 +36,7 @@ type Watch {
   is_disk_full: Bool = false,
   sent: List<Reading> = [],
   incidents: List<Listed> = [],
+  gone: List<Listed> = [],  // each as it was last seen
   space: Space = Space {},
 }
 
@@ -86,7 +87,10 @@ fn Watch.look(edit self, wanted: Space) -> List<Listed> {
     expect @space.total() + wanted.total() > @max_size
       or (@is_disk_full and @space.total() > @min_size())
     expect spared.all(other => priority(earlier) < priority(other))
+    @gone.push(earlier)
   }
+
+  check_are_shown(@gone, incidents)
 
   // Only faults may pass the limit, and only if there's nothing left to delete.
   if space.total() > @max_size { expect spared.is_empty() }
@@ -94,6 +98,21 @@ fn Watch.look(edit self, wanted: Space) -> List<Listed> {
 
   (@incidents, @space) = (incidents, space)
   spared
+}
+
+// A crash's incident can come and go between two looks, and so may be shown though it wasn't seen.
+fn check_are_shown(gone: [Listed], left: [Listed]) {
+  shown = deleted()
+  for earlier in gone {
+    [line] = shown.filter(each => each.name == earlier.name) else panic("it's shown once")
+    expect line.faults >= earlier.faults and earlier.window.end <= line.time <= now()
+    if line.faults == earlier.faults { expect line == earlier.gone_at(line.time) }
+  }
+
+  for line in shown {
+    expect gone.any(each => each.name == line.name) or line.message.starts_with("unclean stop")
+    expect not left.any(each => each.name == line.name)
+  }
 }
 
 fn check_lost_nothing(earlier: Listed, later: Listed) {

@@ -17,6 +17,11 @@ pub fn Usage.new() -> Usage { Usage {} }
 
 pub fn Usage.link_count(self, segment: Segment) -> Int { @links.get(segment) else 0 }
 
+// The space that's taken by those of `pins` that have no other link.
+pub fn Usage.bytes_only_in(self, pins: Set<Segment>) -> Int {
+  pins.keys().sum(segment => if @link_count(segment) == 1 { on_disk(segment.size) } else { 0 })
+}
+
 pub fn Usage.link(edit self, segment: Segment) {
   if not @links.has(segment) { @bytes += on_disk(segment.size) }
   @links.increment(segment)

@@ -1,0 +1,150 @@
+// Deletions for a disk that has no room to record them.
+import sim
+import server/scenarios { HostProcess, kill, main_host, power_loss, run_command, set_disk_fault }
+import server/scenarios { wait }
+import ./audit { deleted, listed }
+import ./scene { names_in, readings_in, remove, send_fault, send_readings, start_recorder, stop }
+import ./scene { with_robot }
+import ./tight { a, b, c, deleted_names, deleted_text, record_three }
+
+with scenarios
+
+// The disk stays full whatever is deleted, so all three go.
+fn lose_all_three() -> HostProcess {
+  set_disk_fault(:full)
+  recorder = start_recorder()
+  wait(1s)
+  expect listed().is_empty()
+  recorder
+}
+
+test "what a full disk cost is shown while it's full, and after a kill or a power cut then" {
+  with_robot(() => {
+    record_three()
+    before = listed()
+    _ = lose_all_three()
+    gone = deleted()
+    expect gone == [1, 0, 2].map(at => before[at].gone_at(gone[[1, 0, 2][at]].time))
+    for name in [a, b, c] { expect readings_in("box/incidents/{name}").is_empty() }
+    expect run_command("export box {a}").stderr.contains("was deleted for space")
+
+    if each(false, true) { kill() } else { power_loss() }
+    expect deleted() == gone
+    recorder = start_recorder()
+    wait(1s)
+    expect deleted() == gone
+    set_disk_fault(:ok)
+    wait(1s)
+    expect deleted() == gone and names_in("box/incidents").is_empty()
+    stop(recorder)
+  })
+}
+
+test "a reader misses no deletion whose line is written meanwhile" {
+  set_time_limit(300s)
+  with_robot(() => {
+    record_three()
+    _ = lose_all_three()
+    kill()
+    set_disk_fault(:ok)
+    lines = deleted_text()
+    (last, operation) = (80, each(1..=80))
+    (result, done) = sim.pause_at_file_operation(
+      operation,
+      1h,
+      () => run_command("list box --deleted"),
+      _ => stop(start_recorder()),
+    )
+    if operation == last { expect done is none }  // So no operation was left out.
+    expect result.exit_code == 0 and result.stdout == lines
+  })
+}
+
+test "an incident goes even if the disk has no room to rename its log, and is shown" {
+  with_robot(() => {
+    record_three()
+    recorder = start_recorder("--max-size 100K")
+    wait(500ms)
+    Fs.rename.answer_next(:failed(:full))
+    recorder.type_text("{"x".repeat(30_000)}\n")
+    wait(1s)
+    expect deleted_names() == [b] and names_in("box/incidents") == [copy a, copy c]
+  })
+}
+
+test "a fault that was held for an incident counts in its line" {
+  with_robot(() => {
+    recorder = start_recorder()
+    send_fault(recorder, "info slip")
+    wait(1s)
+    set_disk_fault(:full)
+    send_fault(recorder, "warning skid")
+    wait(1m)
+    expect deleted_text().ends_with("1 fault  slip\n")
+    set_disk_fault(:ok)
+    wait(1s)
+    expect deleted().map(gone => (gone.severity, gone.faults, gone.message))
+      == [("warning", 2, "skid")]
+  })
+}
+
+// Readings are dropped long before the disk is full, so the incidents that fill it have none.
+fn fill_with_bare_incidents(message: Str) {
+  main_host().edit_disk(disk => { disk.free_bytes = 1 << 20 })
+  recorder = start_recorder()
+  for report in ["critical a", "info {message}", "warning c"] {
+    for _ in 0..4 { expect run_command("fault box {report}").exit_code == 0 }
+    wait(20s)
+  }
+
+  stop(recorder)
+}
+
+fn leave_no_room() {
+  main_host().edit_disk(disk => { disk.free_bytes = 0 })
+}
+
+test "on a full disk, an incident that has no readings makes room without costing another" {
+  with_robot(() => {
+    message = "b".repeat(each(1000, 20_000))
+    fill_with_bare_incidents(message)
+    if each(false, true) { remove("box/deleted.spare") }  // As the build before left it.
+    leave_no_room()
+    recorder = start_recorder()
+    wait(1s)
+    expect run_command("fault box error d").exit_code == 0
+    expect listed().map(incident => copy incident.message) == ["a", "c", "d"]
+    expect deleted().map(gone => copy gone.message) == [message]
+    stop(recorder)
+  })
+}
+
+test "wherever that deletion is killed, it's in one list" {
+  set_time_limit(300s)
+  with_robot(() => {
+    fill_with_bare_incidents("b".repeat(1000))
+    leave_no_room()
+    record = "record box --before 6s --after 4s"
+    (last, operation) = (400, each(1..=400))
+    (_, done) = sim.pause_at_file_operation(
+      operation,
+      1h,
+      () => run_command(record),
+      caller => sim.kill(caller),
+    )
+    if operation == last { expect done is none }  // So no operation was left out.
+    expect run_command(record).exit_code == 0
+    uncrashed = listed().filter(incident => not incident.message.starts_with("unclean stop"))
+    expect uncrashed.map(incident => copy incident.message) == ["a", "c"]
+    expect deleted().map(gone => copy gone.severity) == ["info"]
+  })
+}
+
+test "incidents that have no readings are shown after a kill on a disk that's kept full" {
+  with_robot(() => {
+    fill_with_bare_incidents("b")
+    _ = lose_all_three()
+    kill()
+    expect deleted().map(gone => copy gone.message) == ["b", "c", "a"]
+  })
+}
