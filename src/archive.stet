@@ -93,6 +93,8 @@ pub fn Archive.latest_time(self) -> Moment {
   latest
 }
 
+pub fn Archive.latest_deletion(self) -> Moment { @history.latest_time() }
+
 // Until this time, a new fault's window could reach back to what earlier runs recorded, or to the
 // window of one of their faults or of a crash.
 pub fn Archive.in_reach_until(self) -> Moment {
@@ -119,7 +121,10 @@ pub fn Archive.note_restart(edit self, now: Moment) {
   is_recorded = @catalog.incidents.any(incident => incident.latest_crash == died)
   if @saved.run.is_running and not is_recorded {
     report = Report { severity: :error, message: "unclean stop; the recorder restarted at {now}" }
-    _ = @add_fault(Fault { ..@fault_at(died, report), is_crash: true })
+
+    // On a full disk, an incident can come and go without run.json moving on from its time.
+    time = @history.unused_time(died)
+    _ = @add_fault(Fault { ..@fault_at(time, report), is_crash: true })
   }
 }
 

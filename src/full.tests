@@ -1,7 +1,7 @@
 // Deletions for a disk that has no room to record them.
 import sim
 import server/scenarios { HostProcess, kill, main_host, power_loss, run_command, set_disk_fault }
-import server/scenarios { wait }
+import server/scenarios { move_clock, wait }
 import ./audit { deleted, listed }
 import ./scene { names_in, readings_in, remove, send_fault, send_readings, start_recorder, stop }
 import ./scene { with_robot }
@@ -146,5 +146,36 @@ test "incidents that have no readings are shown after a kill on a disk that's ke
     _ = lose_all_three()
     kill()
     expect deleted().map(gone => copy gone.message) == ["b", "c", "a"]
+  })
+}
+
+// On a full disk run.json stays at the fault's time, and so that's when the crash is dated.
+test "a crash doesn't take the name of an incident that was deleted" {
+  with_robot(() => {
+    _ = start_recorder("--segment 1m")
+    name = copy run_command("fault box info slip").stdout.trim()
+    set_disk_fault(:full)
+    wait(2m)
+    gone = deleted()
+    expect deleted_names() == [name]
+    kill()
+    set_disk_fault(:ok)
+    stop(start_recorder())
+
+    [crash] = listed() else panic("the crash is an incident")
+    expect crash.name != name and crash.window.start == gone[0].window.start + 1
+    expect deleted() == gone
+  })
+}
+
+test "after a reboot with a stale date, a run's times still come after the last deletion" {
+  with_robot(() => {
+    record_three()
+    _ = lose_all_three()
+    kill()
+    set_disk_fault(:ok)
+    move_clock(-1h)
+    expect run_command("record box --after 1s", input: "FAULT info new\n").exit_code == 0
+    expect listed()[0].window.end - 1000 > deleted()[2].time
   })
 }

@@ -1,10 +1,12 @@
 // The record of the incidents that were deleted for space.
 import io
 import ./deletions { Deletion }
+import ./spans { resolution }
 import ./store { Store, Tombstone }
 
 // The recorder's side of the record.
 pub type History {
+  written: List<Deletion>,          // those that deleted.jsonl has, oldest first
   owed: Deque<Deletion> = Deque(),  // those whose lines aren't on the disk yet, oldest first
   count: Int = 0,                   // how many this run has deleted
   // A deletion frees its log only once its line is written, so some room is held for that line.
@@ -13,13 +15,29 @@ pub type History {
 
 // Picks up the deletions that the last run left unfinished.
 pub fn History.load(store: Store) -> History {
-  var history = History { spare_bytes: store.hold_spare() }
+  var history = History { written: store.read_history(), spare_bytes: store.hold_spare() }
   for tombstone in store.tombstones() {
     store.remove_pins(tombstone.opened)
     history.owed.push_back(store.read_tombstone(tombstone) else continue)
   }
 
   history
+}
+
+fn History.all(self) -> List<Deletion> { @written + @owed.map(deletion => copy deletion) }
+
+pub fn History.latest_time(self) -> Moment {
+  @all().map(deletion => deletion.time).max() else Moment.epoch()
+}
+
+// Returns the first time from `wanted` on that isn't the name of a deleted incident.
+pub fn History.unused_time(self, wanted: Moment) -> Moment {
+  claim result >= wanted
+
+  used = Set.of(@all().map(deletion => deletion.opened))
+  var time = wanted
+  while used.has(time) { time += resolution }
+  time
 }
 
 // Deletes an incident and records that, unless it has already been taken away. Its segments free
@@ -52,6 +70,7 @@ pub fn History.catch_up(edit self, store: Store) {
       continue
     }
 
+    @written.push(deletion)
     _ = @owed.pop_front()
   }
 

@@ -24,6 +24,11 @@ pub fn Timeline.start(previous: Timeline?, latest: Moment, steady_until: Moment)
   Timeline { booted: start - uptime, boot_id }
 }
 
+// Returns the same clock, moved forward if it has to be so that it's now past `time`.
+pub fn Timeline.past(take self, time: Moment) -> Timeline {
+  Timeline { ..self, booted: max(@booted, time + resolution - since_boot()) }
+}
+
 pub fn Timeline.now(self) -> Moment { (@booted + since_boot()).round_down(resolution) }
 
 // Within one boot, it's known exactly how long the recorder was down. After a reboot, it was down
