@@ -61,7 +61,7 @@ pub fn Archive.load(take store: Store, retention: Retention) -> Archive {
     store,
     retention,
     catalog,
-    history: History.load(store),
+    history: History.load(store, retention.max_bytes),
     saved,
     settled: saved.run.settled,
     stranded,
@@ -227,6 +227,7 @@ pub fn Archive.checkpoint(edit self, clock: Timeline, run: Run, open_size: Int) 
   @settled = run.settled
   @forget_removed()
   @history.catch_up(@store)
+  @catalog.set_history_bytes(@history.counted_bytes())
   @is_behind = not @save_or_give_up(clock, run, open_size)
   while @catalog.expired_segment(@horizon()) is some(segment) {
     invariant @is_behind or (@saved.run == run and @catalog.is_all_pinned())

@@ -41,6 +41,8 @@ pub fn Catalog.set_log_size(edit self, opened: Moment, size: Size) {
   @usage.set_log_size(opened, size)
 }
 
+pub fn Catalog.set_history_bytes(edit self, bytes: Int) { @usage.set_history_bytes(bytes) }
+
 // Adds a fault to the newest incident that can take it, even a finished one, or else opens an
 // incident for it. Returns that incident's position.
 pub fn Catalog.add_fault(edit self, fault: Fault, longest: Duration) -> Int {

@@ -28,6 +28,19 @@ pub fn Deletion.of(incident: Incident, time: Moment) -> Deletion {
 
 pub fn Deletion.line(self) -> Text { "{json.encode(self)}\n" }
 
+pub fn size_of(all: [Deletion]) -> Int { all.sum(deletion => deletion.line().size) }
+
+// Returns how many of the oldest have to go for the rest to fit in `bytes`. The newest never does.
+pub fn excess(all: [Deletion], bytes: Int) -> Int {
+  var used = 0
+  for at, deletion in reverse all {
+    used += deletion.line().size
+    if used > bytes { return min(at + 1, all.size - 1) }
+  }
+
+  0
+}
+
 // Returns each incident's last deletion, in order of time, and those of one time in the order
 // given. An interrupted run may have recorded one twice, and then the first record stands.
 pub fn once_each(all: [Deletion]) -> List<Deletion> {

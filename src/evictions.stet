@@ -1,6 +1,7 @@
 // The files that record which incidents were deleted for space.
 //
 //     deleted.jsonl                          the deletions, one to a line, oldest first
+//     deleted.new                            a shorter or mended one, on its way into place
 //     deleted.spare                          room that's held for the next line
 //     incidents/NAME/deleted-TIME-N.jsonl    a tombstone: the log of an incident that has just gone
 //
@@ -106,6 +107,13 @@ pub fn Store.release_spare(self) { io.remove(@spare_file()) }
 
 pub fn Store.add_to_history(self, deletion: Deletion) {
   io.append_lines(@history_file(), deletion.line())
+}
+
+// Unlike a plain save, this works whatever the old file's permissions are.
+pub fn Store.replace_history(self, deletions: [Deletion]) {
+  draft: Path = "{@top}/deleted.new"
+  io.save(draft, deletions.map(deletion => deletion.line()).join(""))
+  io.rename(draft, @history_file())
 }
 
 // A crash can tear a line, so one that can't be read is reported and passed over.

@@ -3,26 +3,48 @@ import io
 import ./deletions { Deletion }
 import ./spans { resolution }
 import ./store { Store, Tombstone }
+import ./usage { on_disk }
+
+// The record may always have this much room, which isn't counted, so that a few deletions never
+// cost another incident.
+const min_room = 32 << 10
+
+// The recorder rewrites the record between two readings, and within the disk's reserve.
+const max_room = 4 << 20
 
 // The recorder's side of the record.
 pub type History {
-  written: List<Deletion>,          // those that deleted.jsonl has, oldest first
+  room: Int,  // in bytes. It has a limit so that the recorder can run forever.
+  written: List<Deletion>,  // those that deleted.jsonl has, oldest first
+  size: Int,  // that of their lines
   owed: Deque<Deletion> = Deque(),  // those whose lines aren't on the disk yet, oldest first
-  count: Int = 0,                   // how many this run has deleted
+  count: Int = 0,  // how many this run has deleted
   // A deletion frees its log only once its line is written, so some room is held for that line.
   spare_bytes: Int,
 }
 
 // Picks up the deletions that the last run left unfinished.
-pub fn History.load(store: Store) -> History {
-  var history = History { written: store.read_history(), spare_bytes: store.hold_spare() }
+pub fn History.load(store: Store, max_bytes: Int) -> History {
+  room = (max_bytes / 16).clamp(min_room, max_room)
+  written = store.read_history()
+  var history = History {
+    room,
+    size: deletions.size_of(written),
+    written,
+    spare_bytes: store.hold_spare(),
+  }
+
   for tombstone in store.tombstones() {
     store.remove_pins(tombstone.opened)
     history.owed.push_back(store.read_tombstone(tombstone) else continue)
   }
 
+  history.trim(store)
   history
 }
+
+// What counts toward --max-size. One huge message mustn't take the room of the readings.
+pub fn History.counted_bytes(self) -> Int { on_disk(@size.clamp(min_room, @room) - min_room) }
 
 fn History.all(self) -> List<Deletion> { @written + @owed.map(deletion => copy deletion) }
 
@@ -70,11 +92,23 @@ pub fn History.catch_up(edit self, store: Store) {
       continue
     }
 
+    @size += deletion.line().size
     @written.push(deletion)
     _ = @owed.pop_front()
+    @trim(store)
   }
 
   if @spare_bytes == 0 { @spare_bytes = store.hold_spare() }
+}
+
+// Forgets the oldest deletions if the record has outgrown its room, and enough of them that this is
+// seldom needed. If the disk is too full for that, it's tried again after the next line.
+fn History.trim(edit self, store: Store) {
+  if @size <= @room { return }
+  kept = copy @written[deletions.excess(@written, @room / 4 * 3)..]
+  store.replace_history(kept) catch io.Error { reason: :full, .. } { return }
+  @size = deletions.size_of(kept)
+  @written = kept
 }
 
 // Returns the deletions in the order in which they came. It takes no lock.
