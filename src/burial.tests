@@ -1,33 +1,36 @@
 // Deletions that are interrupted, or that others act in the middle of.
 import sim
-import server/scenarios { kill, power_loss, run_command, wait }
+import server/scenarios { main_host, power_loss, run_command, write_file }
 import ./audit { deleted, listed }
-import ./docking { collect, duplicate, shown }
-import ./scene { incident_folders, names_in, remove, send_readings, start_recorder, stop }
-import ./scene { with_robot }
-import ./tight { a, b, c, deleted_names, record_three, tight }
+import ./docking { collect, duplicate, set_readable, shown }
+import ./scene { names_in, remove, text_of, with_robot }
+import ./tight { a, b, c, deleted_names, record_three }
 
 with scenarios
 
 // It deletes B and A as it starts, and then stops.
 const tight_start = "record box --before 6s --after 4s --max-size 32K"
 
-// Each of A and B is whole or is shown as deleted, and B goes first.
-fn check_each_is_in_one_list(whole: Map<Text, Text>) {
+// Each of A and B is whole or is shown as deleted, and B goes first. The recorder may leave alone
+// an incident that its `log` says it couldn't read.
+fn check_each_is_in_one_list(whole: Map<Text, Text>, log: Str = "") {
   (left, gone) = (shown("box"), deleted_names())
-  expect gone.size <= 2 and gone == [copy b, copy a].first_items(gone.size)
+  order = [copy b, copy a].filter(
+    name => gone.has(name) or not log.contains("passed over \"box/incidents/{name}")
+  )
+  expect gone == order.first_items(gone.size)
   for name in [a, b, c] {
     expect left.get(name) == if gone.has(name) { none } else { whole.get(name) }
   }
 }
 
 // The next run finishes any deletion, and takes back nothing that was shown.
-fn check_recovery(whole: Map<Text, Text>) {
-  check_each_is_in_one_list(whole)
+fn check_recovery(whole: Map<Text, Text>, log: Str = "") {
+  check_each_is_in_one_list(whole, log)
   gone = deleted()
   expect run_command("record box").exit_code == 0
   power_loss()
-  check_each_is_in_one_list(whole)
+  check_each_is_in_one_list(whole, log)
   expect deleted() == gone
   expect names_in("box/incidents") == listed().map(incident => copy incident.name)
 }
@@ -95,5 +98,53 @@ test "wherever an incident is removed by hand, it's shown only if it had already
 
     expect result.exit_code == 0
     expect deleted_names() == [a] or (was_there != true and deleted_names() == [b, a])
+  })
+}
+
+test "a disk error at any point of a deletion loses no incident from both lists" {
+  set_time_limit(600s)
+  with_robot(() => {
+    record_three()
+    whole = shown("box")
+    call = each(0..=600)
+    main_host().edit_disk(disk => { disk.failing_calls = [call] })
+    result = run_command(tight_start)
+    is_unused = main_host().edit_disk(disk => not replace(edit disk.failing_calls, []).is_empty())
+    if call == 600 { expect is_unused }  // So no call was left out.
+
+    // That counts as a crash, which joins C and makes it too large to stay.
+    if result.stderr.contains("run.json is damaged") {
+      expect deleted_names() == [b, a, c] and listed().is_empty()
+      return
+    }
+
+    check_recovery(whole, result.stderr)
+  })
+}
+
+// It deletes B, and then stops.
+const less_tight_start = "record box --before 6s --after 4s --max-size 60K"
+
+test "a torn line is reported, and hides no other" {
+  with_robot(() => {
+    record_three()
+    expect run_command(less_tight_start).exit_code == 0
+    line = text_of("box/deleted.jsonl")
+    write_file("box/deleted.jsonl", "{line}{line[..40]}")
+    expect run_command(tight_start).exit_code == 0
+    expect deleted_names() == [b, a]
+    expect run_command("list box --deleted").stderr.contains("a line that can't be read")
+  })
+}
+
+test "a record that can't be opened doesn't stop the recorder, or hide later deletions" {
+  with_robot(() => {
+    record_three()
+    expect run_command(less_tight_start).exit_code == 0
+    set_readable("box/deleted.jsonl", false)
+    result = run_command("list box --deleted")
+    expect result.exit_code == 0 and result.stderr.contains("passed over")
+    expect run_command(tight_start).exit_code == 0
+    expect deleted_names() == [a]
   })
 }

@@ -105,8 +105,13 @@ pub fn Store.hold_spare(self) -> Int {
 
 pub fn Store.release_spare(self) { io.remove(@spare_file()) }
 
-pub fn Store.add_to_history(self, deletion: Deletion) {
-  io.append_lines(@history_file(), deletion.line())
+// A file that can't be added to is replaced, so that it can't keep the recorder from running.
+pub fn Store.add_to_history(self, earlier: [Deletion], deletion: Deletion) {
+  io.append_lines(@history_file(), deletion.line()) catch e {
+    if not is_unreadable(e) and e.reason is not :changed { fail e }
+    Log.line("replacing {e}")
+    @replace_history(earlier + [deletion])
+  }
 }
 
 // Unlike a plain save, this works whatever the old file's permissions are.

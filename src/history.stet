@@ -83,7 +83,7 @@ pub fn History.delete(edit self, store: Store, deletion: Deletion, freed_bytes: 
 pub fn History.catch_up(edit self, store: Store) {
   while @owed.first() is some(deletion) {
     {
-      store.add_to_history(deletion)
+      store.add_to_history(@written, deletion)
       store.remove_tombstone(deletion.opened)
     } catch io.Error { reason: :full, .. } {
       if @spare_bytes == 0 { return }
