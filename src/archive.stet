@@ -225,15 +225,20 @@ pub fn Archive.checkpoint(edit self, clock: Timeline, run: Run, open_size: Int) 
   }
 
   @settled = run.settled
+  @update_history()
   @forget_removed()
-  @history.catch_up(@store)
-  @catalog.set_history_bytes(@history.counted_bytes())
   @is_behind = not @save_or_give_up(clock, run, open_size)
   while @catalog.expired_segment(@horizon()) is some(segment) {
     invariant @is_behind or (@saved.run == run and @catalog.is_all_pinned())
 
     @expire(segment)
   }
+}
+
+// The record's size is counted here and not at each deletion, which so never adds to the count.
+fn Archive.update_history(edit self) {
+  @history.catch_up(@store)
+  @catalog.set_history_bytes(@history.counted_bytes())
 }
 
 // Returns false if the disk is still full when nothing is left to delete.
@@ -421,6 +426,7 @@ spec fn Archive.is_out_of_reach(self, segment: Segment) -> Bool {
 // Cleans up a segment that nothing needs any more.
 fn Archive.expire(edit self, segment: Segment) {
   proved require @catalog.is_safe_to_discard(segment) and @is_out_of_reach(segment)
+  claim if (old @catalog).is_all_pinned() { @catalog.is_all_pinned() }
 
   @discard(segment)
 }

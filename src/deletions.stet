@@ -32,6 +32,8 @@ pub fn size_of(all: [Deletion]) -> Int { all.sum(deletion => deletion.line().siz
 
 // Returns how many of the oldest have to go for the rest to fit in `bytes`. The newest never does.
 pub fn excess(all: [Deletion], bytes: Int) -> Int {
+  claim result == 0 or 0 < result < all.size
+
   var used = 0
   for at, deletion in reverse all {
     used += deletion.line().size
@@ -44,14 +46,65 @@ pub fn excess(all: [Deletion], bytes: Int) -> Int {
 // Returns each incident's last deletion, in order of time, and those of one time in the order
 // given. An interrupted run may have recorded one twice, and then the first record stands.
 pub fn once_each(all: [Deletion]) -> List<Deletion> {
-  var last = Map<Moment, Int>()  // the position in `all`, by when the incident was opened
-  for at, deletion in all {
-    if last.get(deletion.opened) is some(earlier) and all[earlier].time >= deletion.time {
-      continue
+  claim every deletion in result { all.has(deletion) }
+  claim every deletion in all { result.any(kept => kept.opened == deletion.opened) }
+  claim are_distinct(result)
+
+  in_order = all.sorted_by(deletion => deletion.time)
+  due = last_times(in_order)
+  var kept = List<Deletion>(), seen = Set<Moment>()
+  for at, deletion in in_order {
+    invariant every earlier in kept { seen.has(earlier.opened) and all.has(earlier) }
+    invariant every opened in seen { kept.any(earlier => earlier.opened == opened) }
+    invariant every earlier in in_order[..at] {
+      seen.has(earlier.opened) or due.get(earlier.opened) != earlier.time
     }
 
-    last[deletion.opened] = at
+    invariant are_distinct(kept)
+
+    if due.get(deletion.opened) != deletion.time or seen.has(deletion.opened) { continue }
+    seen.add(deletion.opened)
+    kept.push(deletion)
   }
 
-  last.values().sorted_by(at => (all[at].time, at)).map(at => copy all[at])
+  kept
+}
+
+// The time of each incident's last deletion, by when it was opened.
+fn last_times(all: [Deletion]) -> Map<Moment, Moment> {
+  claim every deletion in all { has_time_from(all, result, deletion.opened) }
+
+  var times = Map<Moment, Moment>()
+  for at, deletion in all {
+    invariant every earlier in all[..at] { has_time_from(all, times, earlier.opened) }
+
+    times[deletion.opened] = deletion.time
+  }
+
+  times
+}
+
+spec fn has_time_from(all: [Deletion], times: Map<Moment, Moment>, opened: Moment) -> Bool {
+  any last in all { last.opened == opened and times.get(opened) == last.time }
+}
+
+pub spec fn are_distinct(all: [Deletion]) -> Bool {
+  every j, later in all {
+    every i in 0..j { all[i].opened != later.opened }
+  }
+}
+
+test "a deletion that's recorded twice keeps its place, and a later one moves it" {
+  window = Span { start: Moment.epoch(), end: Moment.epoch() }
+  all = [(2, 5, "a"), (1, 5, "b"), (2, 5, "again"), (3, 7, "c"), (4, 6, "d"), (1, 8, "e")].map(
+    ((opened, time, message)) => Deletion {
+      opened: Moment.from_ms(opened),
+      time: Moment.from_ms(time),
+      severity: :info,
+      message,
+      fault_count: 1,
+      window,
+    }
+  )
+  expect once_each(all).map(deletion => copy deletion.message) == ["a", "d", "c", "e"]
 }

@@ -27,6 +27,13 @@ fn Store.history_file(self) -> Path { "{@top}/deleted.jsonl" }
 
 // Deletes an incident for space. Returns false if an engineer had already taken it.
 pub fn Store.bury(self, tombstone: Tombstone) -> Bool {
+  // It's off the list before it loses a segment.
+  claim before Store.remove_pins(_, folder) {
+    folder == tombstone.opened and Store.rename_log(_, tombstone) returned true
+  }
+
+  claim if succeeds and result { Store.rename_log(_, tombstone) returned true }
+
   opened = tombstone.opened
   if not @has_incident(opened) or not @rename_log(tombstone) {
     @remove_incident(opened)
@@ -39,6 +46,13 @@ pub fn Store.bury(self, tombstone: Tombstone) -> Bool {
 
 // Returns false if the log is gone.
 fn Store.rename_log(self, tombstone: Tombstone) -> Bool {
+  claim if succeeds and result {
+    io.rename(@fault_log(tombstone.opened), @tombstone_file(tombstone), durable: true) returned _
+      or io.remove(@fault_log(tombstone.opened), durable: true) returned _
+  }
+
+  claim before io.remove(_, _) { io.rename failed io.Error { reason: :full, .. } }
+
   log = @fault_log(tombstone.opened)
   io.rename(log, @tombstone_file(tombstone)) catch e {
     if e.reason is :missing { return false }
@@ -61,6 +75,8 @@ pub fn Store.remove_pins(self, opened: Moment) {
 
 // The folder is left alone if an engineer has put the incident back in it.
 pub fn Store.remove_tombstone(self, opened: Moment) {
+  claim before io.remove_tree(_, _) { Store.has_incident(_, opened) returned false }
+
   if not @has_incident(opened) { io.remove_tree(@folder_of(opened)) }
 }
 
@@ -107,6 +123,10 @@ pub fn Store.release_spare(self) { io.remove(@spare_file()) }
 
 // A file that can't be added to is replaced, so that it can't keep the recorder from running.
 pub fn Store.add_to_history(self, earlier: [Deletion], deletion: Deletion) {
+  claim if succeeds {
+    io.append_lines(@history_file(), deletion.line()) returned _ or Store.replace_history returned _
+  }
+
   io.append_lines(@history_file(), deletion.line()) catch e {
     if not is_unreadable(e) and e.reason is not :changed { fail e }
     Log.line("replacing {e}")

@@ -65,6 +65,9 @@ pub fn History.unused_time(self, wanted: Moment) -> Moment {
 // Deletes an incident and records that, unless it has already been taken away. Its segments free
 // `freed_bytes`.
 pub fn History.delete(edit self, store: Store, deletion: Deletion, freed_bytes: Int) {
+  // One that an engineer had taken isn't recorded.
+  claim before History.catch_up(_, _) { Store.bury returned true }
+
   @count += 1
   tombstone = Tombstone { opened: deletion.opened, time: deletion.time, number: @count }
   if not store.bury(tombstone) { return }
@@ -81,6 +84,10 @@ pub fn History.delete(edit self, store: Store, deletion: Deletion, freed_bytes: 
 
 // Writes the lines that are owed, as far as the disk has room.
 pub fn History.catch_up(edit self, store: Store) {
+  claim before Store.remove_tombstone(_, opened) {
+    any Store.add_to_history(_, _, deletion) returned _ { deletion.opened == opened }
+  }
+
   while @owed.first() is some(deletion) {
     {
       store.add_to_history(@written, deletion)
@@ -113,10 +120,15 @@ fn History.trim(edit self, store: Store) {
 
 // Returns the deletions in the order in which they came. It takes no lock.
 pub fn shown(store: Store) -> List<Deletion> {
+  claim if succeeds { deletions.are_distinct(result) }
+  claim if succeeds {
+    every deletion in result { Store.has_incident(_, deletion.opened) returned false }
+  }
+
   if store.is_collection { return [] }
 
   // A line is written before its tombstone goes, so in this order no deletion can slip by.
   unwritten = store.tombstones().filter_map(tombstone => store.read_tombstone(tombstone))
   all = store.read_history() + unwritten
-  deletions.once_each(all).filter(deletion => not store.has_incident(deletion.opened))
+  deletions.once_each(all.filter(deletion => not store.has_incident(deletion.opened)))
 }

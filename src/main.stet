@@ -15,6 +15,7 @@ import ./collector
 import ./control
 import ./daemon
 import ./faults { Report, Severity }
+import ./history
 import ./recorder { Pace }
 import ./report
 import ./spans { resolution }
@@ -57,6 +58,18 @@ claim never uses store.Store.remove_incident except [
 ]
 
 claim never uses archive.Archive.evict except [archive.Archive.delete_victim]
+
+// Only a deletion for space is recorded as one.
+claim never uses history.History.delete except [archive.Archive.evict]
+claim never uses store.Store.add_to_history except [history.History.catch_up]
+
+// A tombstone's segments go only once it has been made or found.
+claim never uses store.Store.remove_pins except [store.Store.bury, history.History.load]
+
+claim never uses store.Store.remove_tombstone except [
+  history.History.catch_up,
+  history.History.delete,
+]
 
 // An incident is removed for `collect` only by `take_out`, whose caller proves that the copy has
 // been checked, or by a recorder that's asked to.
