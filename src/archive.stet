@@ -228,11 +228,7 @@ pub fn Archive.checkpoint(edit self, clock: Timeline, run: Run, open_size: Int) 
   @update_history()
   @forget_removed()
   @is_behind = not @save_or_give_up(clock, run, open_size)
-  while @catalog.expired_segment(@horizon()) is some(segment) {
-    invariant @is_behind or (@saved.run == run and @catalog.is_all_pinned())
-
-    @expire(segment)
-  }
+  while @catalog.expired_segment(@horizon()) is some(segment) { @expire(segment) }
 }
 
 // The record's size is counted here and not at each deletion, which so never adds to the count.

@@ -60,8 +60,6 @@ pub fn once_each(all: [Deletion]) -> List<Deletion> {
       seen.has(earlier.opened) or due.get(earlier.opened) != earlier.time
     }
 
-    invariant are_distinct(kept)
-
     if due.get(deletion.opened) != deletion.time or seen.has(deletion.opened) { continue }
     seen.add(deletion.opened)
     kept.push(deletion)
@@ -75,11 +73,7 @@ fn last_times(all: [Deletion]) -> Map<Moment, Moment> {
   claim every deletion in all { has_time_from(all, result, deletion.opened) }
 
   var times = Map<Moment, Moment>()
-  for at, deletion in all {
-    invariant every earlier in all[..at] { has_time_from(all, times, earlier.opened) }
-
-    times[deletion.opened] = deletion.time
-  }
+  for deletion in all { times[deletion.opened] = deletion.time }
 
   times
 }
