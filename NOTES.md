@@ -1,8 +1,9 @@
 # Notes
 
 ## Open questions
-1. How many deletions should `list --deleted` remember? The ticket gives no limit, but a record that only grew would in the end take the room of every incident and reading, against rule 6. For now the oldest are forgotten once the record passes a sixteenth of `--max-size`, or 32 KiB if that's more, or 4 MiB if that's less. That's some 20,000 deletions by default, and 160 at the least, if their messages are short.
-2. Does a fault that was only held in memory count in the line of an incident that's deleted for space? For now it does, as it did in choosing the incident. It shows once the disk has room for the line, and not if the run ends before that.
+1. How many deletions should `list --deleted` remember? The ticket gives no limit, but a record that only grew would in the end take the room of every incident and reading, against rule 6. For now the oldest are forgotten once the record passes a sixteenth of `--max-size`, or 32 KiB if that's more, or 4 MiB if that's less. With short messages, that keeps at least the latest 15,000 by default, and 100 at any size.
+2. On a full disk, should a deletion wait until it can be recorded safely? For now it doesn't, in the two rare cases under "The record of deletions", and a kill just then loses its line.
+3. Does a fault that was only held in memory count in the line of an incident that's deleted for space? For now it does, as it did in choosing the incident. It shows once the disk has room for the line, and not if the run ends before that.
 
 ## Rules that must always hold
 1. The readings around a recorded fault are never cleaned up: their segments are pinned first.
@@ -16,7 +17,7 @@
 9. Every incident that DEST lists is a whole copy, and collecting never makes it worse.
 10. However slow or stuck DEST is, recording and faults carry on.
 11. `list --deleted` shows only incidents that were deleted for space, each once, and none that `list` still shows.
-12. A kill or a power cut in the middle of a deletion leaves the incident in one of the two lists.
+12. A kill or a power cut in the middle of a deletion leaves the incident in one of the two lists (but see open question 2).
 
 ## Other rules
 **Readings and time**
@@ -60,7 +61,7 @@
 - A full disk doesn't hold up a deletion. The incident's folder stays, uncounted and with just its renamed log, and stands for the deletion until there's room for its line. The recorder holds 8 KiB, also uncounted, for such a line.
 - In two cases the incident goes and its line is only in memory until there's room, against rule 12, because holding on would cost the other incidents or stop the recording: the disk refuses even the rename, or the line needs more than the incident's segments free and those 8 KiB, if they're held.
 - A line that can't be read is reported and passed over. If deleted.jsonl can't be added to, for a bad sector or its permissions, it's replaced by what the recorder could read of it when it started.
-- A crash that would get the name of a deleted incident is dated a millisecond later.
+- A crash that would get the name of a deleted incident is dated a millisecond later, and a run's clock starts after the last deletion.
 - An incident that's put back by hand isn't shown while it's there. If it's deleted for space again, only that deletion is shown.
 
 **Collecting**

@@ -231,7 +231,7 @@ pub fn Archive.checkpoint(edit self, clock: Timeline, run: Run, open_size: Int) 
   while @catalog.expired_segment(@horizon()) is some(segment) { @expire(segment) }
 }
 
-// The record's size is counted here and not at each deletion, which so never adds to the count.
+// The record's size is counted here, so that a deletion never raises the count.
 fn Archive.update_history(edit self) {
   @history.catch_up(@store)
   @catalog.set_history_bytes(@history.counted_bytes())

@@ -68,7 +68,7 @@ pub fn once_each(all: [Deletion]) -> List<Deletion> {
   kept
 }
 
-// The time of each incident's last deletion, by when it was opened.
+// The time of the last deletion in `all` for each incident, by when that was opened.
 fn last_times(all: [Deletion]) -> Map<Moment, Moment> {
   claim every deletion in all { has_time_from(all, result, deletion.opened) }
 
