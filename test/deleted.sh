@@ -13,7 +13,7 @@ test -z "$("$PROGRAM" list box --deleted)"
 
 # Wherever a run is killed, each incident is in just one list, and they go from the oldest.
 for delay in 0.005 0.01 0.02 0.04 0.08; do
-  timeout -s KILL $delay "$PROGRAM" record box --before 1ms --after 1ms --max-size 4K \
+  timeout --foreground -s KILL $delay "$PROGRAM" record box --before 1ms --after 1ms --max-size 4K \
     < /dev/null 2> /dev/null || true
   (names box --deleted; names box) | grep -Fxf all | cmp - all
 done
