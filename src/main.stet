@@ -60,6 +60,7 @@ claim never uses store.Store.remove_incident except [
 claim never uses archive.Archive.evict except [archive.Archive.delete_victim]
 
 // Only a deletion for space is recorded as one.
+claim never uses store.Store.rename_log except [store.Store.bury]
 claim never uses history.History.delete except [archive.Archive.evict]
 claim never uses store.Store.add_to_history except [history.History.catch_up]
 
