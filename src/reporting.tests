@@ -1,6 +1,7 @@
-// Faults that other programs report through the socket.
+// Faults that other programs report, through the socket or among the readings.
 import tasks
 import server/scenarios { CommandResult, power_loss, run_command, set_disk_fault, wait, write_file }
+import ./audit { listed }
 import ./scene { count_faults, incident_folders, numbers, readings_in, send_readings }
 import ./scene { send_fault, start_recorder, stop, with_robot }
 
@@ -59,5 +60,31 @@ test "with no recorder running, reporting a fault fails" {
     result = run_command("fault box error stall")
     expect result.exit_code == 1 and result.stderr.contains("can't reach a recorder")
     expect run_command("fault box fatal stall").exit_code == 2
+  })
+}
+
+fn incidents_from(input: Str) -> List<(Text, Int, Text)> {
+  expect run_command("record box", input).exit_code == 0
+  listed().map(incident => (incident.severity, incident.faults, incident.message))
+}
+
+test "a FAULT line may start with white space, which its reading keeps" {
+  with_robot(() => {
+    line = "{each(" ", "\t")}FAULT critical bumper hit"
+    expect incidents_from(line) == [("critical", 1, "bumper hit")]
+    expect run_command("export box {listed()[0].name}").stdout.contains("Z {line}\n")
+  })
+}
+
+test "a device may end its lines with LF CR" {
+  with_robot(() => {
+    expect incidents_from("speed 1\n\rFAULT warning wheel slip\n\rFAULT info low\n\r")
+      == [("warning", 2, "wheel slip")]
+  })
+}
+
+test "a line whose first word isn't FAULT is only a reading" {
+  with_robot(() => {
+    expect incidents_from(" FAULT: x\n FAULTY\nno FAULT here\n").is_empty()
   })
 }
