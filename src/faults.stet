@@ -74,6 +74,22 @@ test "any bytes may follow the word FAULT" (rest: List<u8>) {
   expect Report.parse(concat(["FAULT ", rest])) is not none
 }
 
+test "a line is a fault just if its first word is FAULT, however its words are spaced" (
+  lead: List<u8>,
+  gap: List<u8>,
+  trail: List<u8>,
+  severity: Severity,
+) {
+  blanks = [lead, gap + [u8(each(0..3))], trail].map(picks => {
+    picks.map(pick => [" ", "\t", "\r"][pick % 3]).join("")
+  })
+
+  first_word = each("FAULT", "FAULT:", "FAULTY", "fault", "no FAULT")
+  line = "{blanks[0]}{first_word}{blanks[1]}{severity.name}{blanks[1]}wheel slip{blanks[2]}\n"
+  expect reports_in(line)
+    == if first_word == "FAULT" { [Report { severity, message: "wheel slip" }] } else { [] }
+}
+
 test "a log has all of what's left when any of its faults are taken out" (
   kept: List<(Severity, Bool)>,
 ) {
