@@ -34,7 +34,7 @@
 
 **Faults**
 - A FAULT line with no known severity is an `error`, and so is a crash.
-- `FAULT: x` is only a reading, since its first word isn't `FAULT`.
+- Spaces, tabs and CRs before a line's first word are passed over, and the reading keeps them. `FAULT: x` is only a reading, since its first word isn't `FAULT`.
 - A fault is recorded once the log or the `fault` command says so. On a full disk it's held in memory, with its segments, until there's room, and there's no limit on how many are held. If it extends a saved incident, and that's deleted for space first, it goes too.
 - A fault can reopen a finished incident. Windows that only touch don't overlap.
 - A fault keeps the window that it was given, whatever a later run's options are. After `--before` is raised, it also pins what older incidents still have from its window.

@@ -23,9 +23,12 @@ pub data Fault {
 
 pub Fault is Json { is_saved = true }
 
+// A device that ends its lines with LF CR leaves the CR at the start of the next.
+const indent = ascii_set(" \t\r")
+
 // Reads a line such as "FAULT critical bumper hit". Returns none for an ordinary reading.
 pub fn Report.parse(line: [u8]) -> Report? {
-  rest = try line.strip_prefix("FAULT")
+  rest = try line[line.skip(0, indent)..].strip_prefix("FAULT")
   if rest.first() is some(next) and not next.is_space() { return none }
 
   text = rest.trim().utf8_lossy()
