@@ -1,8 +1,11 @@
-// The system's date is corrected while the machine stays up, as on a robot that boots without one.
-import server/scenarios { kill, move_clock, run_command, wait, write_file }
-import ./audit { exported, listed, send_line }
+// The system's date is corrected while the machine stays up, as on a robot that boots without one,
+// or the recorder starts after a reboot or on another machine.
+import time
+import server/scenarios { kill, main_host, move_clock, run_command, wait, write_file }
+import ./audit { crash_times, exported, listed, now, send_line }
 import ./scene { incident_folders, numbers, readings_in, send_fault, send_readings }
-import ./scene { start_recorder, stop, with_robot }
+import ./scene { start_recorder, stop, text_of, with_robot }
+import ./timeline
 
 with scenarios
 
@@ -97,5 +100,54 @@ test "a quick restart after the date was set forward completes the waiting incid
     kill()
     send_readings(start_recorder(), 12, 30)
     expect incident_folders().map(folder => readings_in(folder)) == [numbers(4, 15)]
+  })
+}
+
+fn rename_the_boot() {
+  write_file("/proc/sys/kernel/random/boot_id", "second boot\n")
+}
+
+fn uptime() -> Duration { main_host().run_function(() => timeline.since_boot()) }
+
+// Returns the last sign of life.
+fn fault_and_die() -> Int {
+  name_the_boot()
+  recorder = start_recorder()
+  wait(400ms)
+  _ = send_line(recorder, "FAULT critical stall")
+  last_reading = send_line(recorder, "r 0")
+  kill()
+  last_reading + 1
+}
+
+fn restart_time() -> Int {
+  log = text_of("{incident_folders()[0]}/faults.jsonl")
+  stamp = log.cut_text("restarted at ").1 else panic("there's a crash")
+  (time.parse(stamp.cut('"').0) else panic("it has a time")).ms()
+}
+
+test "a machine whose date is right goes by that, however long it has been up" {
+  with_robot(() => {
+    wait(90 * 24h)
+    died = fault_and_die()
+    wait(5m)
+    rename_the_boot()
+    (started, recorder) = (now(), start_recorder())
+    wait(700ms)
+    faulted = send_line(recorder, "FAULT info later")
+    expect crash_times() == [died] and 0 <= restart_time() - started < 100
+    expect listed()[1].window.end == faulted + 4000
+    expect not run_command("list box").stdout.contains("clock")
+  })
+}
+
+test "a robot that boots in 1970 counts itself as down for as long as it has been up" {
+  with_robot(() => {
+    died = fault_and_die()
+    rename_the_boot()
+    move_clock(-1ms * now())
+    wait(20s - uptime())
+    stop(start_recorder())
+    expect 0 <= restart_time() - (died + 20_000) < 100
   })
 }
