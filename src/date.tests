@@ -1,8 +1,10 @@
 // The system's date is corrected while the machine stays up, as on a robot that boots without one,
 // or the recorder starts after a reboot or on another machine.
 import time
-import server/scenarios { kill, main_host, move_clock, run_command, wait, write_file }
-import ./audit { crash_times, exported, listed, now, send_line }
+import server/scenarios {
+  kill, main_host, move_clock, run_command, set_disk_fault, wait, write_file,
+}
+import ./audit { crash_times, deleted, exported, listed, now, send_line }
 import ./scene { incident_folders, numbers, readings_in, send_fault, send_readings }
 import ./scene { start_recorder, stop, text_of, with_robot }
 import ./timeline
@@ -150,4 +152,44 @@ test "a robot that boots in 1970 counts itself as down for as long as it has bee
     stop(start_recorder())
     expect 0 <= restart_time() - (died + 20_000) < 100
   })
+}
+
+// On a full disk run.json stays behind, so the deletion is the last time that FOLDER has reached.
+fn delete_and_die() -> Int {
+  name_the_boot()
+  _ = send_line(start_recorder(), "FAULT info slip")
+  set_disk_fault(:full)
+  wait(10s)
+  kill()
+  set_disk_fault(:ok)
+  deleted()[0].time
+}
+
+// The date is `lead` milliseconds later than the last time that FOLDER has reached.
+fn check_new_boot(up: Duration, lead: Int, has_deleted: Bool) {
+  with_robot(() => {
+    wait(up)
+    reached = if has_deleted { delete_and_die() } else { fault_and_die() }
+    rename_the_boot()
+    move_clock(1ms * (reached + lead - now()))
+    up_at_start = uptime().ms()
+    stop(start_recorder())
+
+    // The start itself takes a little time.
+    expected = if lead > 0 { reached + lead } else { max(crash_times()[0] + up_at_start, reached) }
+    expect reached < restart_time() and 0 <= restart_time() - expected < 200
+  })
+}
+
+test "a new boot starts at the date if FOLDER hasn't reached it, and otherwise adds its uptime" (
+  minutes_up: u16,
+  lead: Shift,
+  has_deleted: Bool,
+) {
+  set_time_limit(300s)
+  check_new_boot(1m * minutes_up, 1000 * lead + 500, has_deleted)
+}
+
+test "so it does if only a deletion has reached the date" {
+  check_new_boot(1h, each(-500, 500), has_deleted: true)
 }
