@@ -28,7 +28,7 @@
 - A segment that was interrupted doesn't count as covering its last millisecond, though it keeps the readings from it. A damaged one counts only up to the damage.
 - The recorder takes the system's date when it starts, and ignores later changes to it. An incident says how far apart the two were at its worst fault, if by a second or more, and if that fault isn't a crash.
 - Without a reboot, a restart carries on with the last run's clock, unless the recorder was down for `--before` plus `--after`, and every incident's window ended at least `--before` ago.
-- Times never go back between runs, even from a wrong date in the future. If the date has gone back, then after a reboot the recorder assumes that it was down for as long as the machine has been up, so the gap may really have been longer.
+- Times never go back between runs, even from a wrong date in the future. After a reboot or on another machine, the recorder starts at the system's date if that's later than every reading, fault, heartbeat and deletion in FOLDER. The end of a waiting incident's window doesn't count. Otherwise it assumes that it was down for as long as the machine has been up.
 - If nobody reads the recorder's log, its lines are dropped and recording goes on.
 - The options' lengths are whole milliseconds, from 1 ms to a year.
 

@@ -30,8 +30,9 @@ pub fn Recorder.start(take archive: Archive, pace: Pace) -> Recorder {
   timeline = Timeline.start(
     archive.saved.run.timeline,
     archive.latest_time(),
+    archive.latest_deletion(),
     archive.in_reach_until(),
-  ).past(archive.latest_deletion())
+  )
   now = timeline.now()
   archive.note_restart(now)
   var recorder = Recorder { archive, pace, timeline, next_checkpoint: now }

@@ -11,22 +11,28 @@ pub data Timeline is Json {
   boot_id: Text?,  // the kernel's name for this boot, if /proc is there to ask
 }
 
-// Starts at the system's date, unless that would hide some of the time since the last run, as it
-// would on a robot that boots with a stale date. `latest` is the last time that run reached.
+// Starts at the system's date, unless that's known to be stale, as on a robot that boots in 1970.
+// `latest` is the last time that the last run saved, though it may have deleted something later.
 //
 // Until `steady_until`, a jump forward would tear a window in two. So if the machine hasn't
 // rebooted, it carries on with the last run's clock.
-pub fn Timeline.start(previous: Timeline?, latest: Moment, steady_until: Moment) -> Timeline {
-  (boot_id, uptime) = (read_boot_id(), since_boot())
+pub fn Timeline.start(
+  previous: Timeline?,
+  latest: Moment,
+  latest_deletion: Moment,
+  steady_until: Moment,
+) -> Timeline {
+  (boot_id, uptime, date) = (read_boot_id(), since_boot(), Clock.now())
+  reached = max(latest, latest_deletion)
   earliest = earliest_start(previous, latest, boot_id, uptime)
-  carries_on = boot_id is not none and previous?.boot_id == boot_id and earliest < steady_until
-  start = if carries_on { earliest } else { max(Clock.now(), earliest) }
-  Timeline { booted: start - uptime, boot_id }
-}
+  start = if boot_id is not none and previous?.boot_id == boot_id {
+    if earliest < steady_until { earliest } else { max(date, earliest) }
+  } else {
+    // This may be another machine, whose uptime says nothing, so that's only a last resort.
+    if date > reached { date } else { earliest }
+  }
 
-// Returns the same clock, moved forward if it has to be so that it's now past `time`.
-pub fn Timeline.past(take self, time: Moment) -> Timeline {
-  Timeline { ..self, booted: max(@booted, time + resolution - since_boot()) }
+  Timeline { booted: max(start, reached + resolution) - uptime, boot_id }
 }
 
 pub fn Timeline.now(self) -> Moment { (@booted + since_boot()).round_down(resolution) }
