@@ -1,18 +1,10 @@
 // The folders that `collect` and `record` won't use.
-import file_details
 import sim
-import system
-import server/scenarios { main_host, run_command, write_file }
+import server/scenarios { run_command, write_file }
 import ./docking { collect, record_five, tree }
-import ./scene { names_in, remove, start_recorder, stop, with_robot }
+import ./scene { link, names_in, remove, start_recorder, stop, with_robot }
 
 with scenarios
-
-fn link(target: Str, at: Str) {
-  main_host().run_function(() => {
-    file_details.make_symlink(system.any_path(target), system.any_path(at)) catch e { panic("{e}") }
-  })
-}
 
 fn check_is_refused(command: Str, reason: Str) {
   before = tree(".")

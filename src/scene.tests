@@ -1,4 +1,5 @@
 // Helpers for the tests that run the real main on a simulated machine.
+import file_details
 import io
 import system
 import server/scenarios { HostProcess, main_host, start_command, wait }
@@ -43,6 +44,19 @@ pub fn count_faults(text: Str) -> Int {
 
 pub fn remove(path: Str) {
   main_host().run_function(() => io.remove_tree(system.any_path(path)) catch e { panic("{e}") })
+}
+
+// Like `mv`, this syncs nothing.
+pub fn rename(from: Str, to: Str) {
+  main_host().run_function(() => {
+    io.rename(system.any_path(from), system.any_path(to), durable: false) catch e { panic("{e}") }
+  })
+}
+
+pub fn link(target: Str, at: Str) {
+  main_host().run_function(() => {
+    file_details.make_symlink(system.any_path(target), system.any_path(at)) catch e { panic("{e}") }
+  })
 }
 
 // The scene's own read_file finds a file under only one of its hard links.
