@@ -24,6 +24,15 @@ pub fn record_five() {
   stop(recorder)
 }
 
+// Leaves one finished incident, A.
+pub fn record_one() {
+  recorder = start_recorder("--before 2s --after 2s")
+  send_readings(recorder, 0, 3)
+  send_fault(recorder, "info A")
+  send_readings(recorder, 3, 6)
+  stop(recorder)
+}
+
 const seconds: [(Str, Str); 5] = [("A", "03"), ("B", "08"), ("C", "14"), ("D", "17"), ("E", "22")]
 
 pub fn name_of(letter: Str) -> Text {

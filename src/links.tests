@@ -1,8 +1,12 @@
 // An incident's name that's a symbolic link.
-import server/scenarios { CommandResult, run_command }
+import file_details
+import sim
+import system
+import server/scenarios { CommandResult, kill, main_host, run_command, wait, write_file }
 import ./audit { listed }
-import ./docking { outcome_of, tree }
-import ./scene { link, rename, text_of, with_robot }
+import ./docking { collect, copy_of, damage, name_of, original_of, outcome_of, record_one, tree }
+import ./scene { link, remove, rename, send_fault, send_readings, start_recorder, stop, text_of }
+import ./scene { with_robot }
 import ./tight { a, b, c, deleted_names, record_three }
 
 with scenarios
@@ -43,5 +47,116 @@ test "so do `list`, `export` and `collect`, and each says that it's a link" {
     expect outcome_of(result)
       == (1, "{c}  critical  copied removed, {a}  warning  copied removed, {b}  unknown  failed")
     expect result.stderr.ends_with(report) and tree(keep) == kept
+  })
+}
+
+fn target_of(path: Str) -> Text {
+  main_host().run_function(() => {
+    (file_details.link_target(system.any_path(path)) catch e { panic("{e}") }).utf8_lossy()
+  })
+}
+
+// What a link may lead to. Under an incident's own name, each of these would be changed.
+type Contents = whole | half_made | tombstone | updating
+
+test "whatever a link leads to, each command reports it and changes neither" {
+  set_time_limit(300s)
+  with_robot(() => {
+    record_one()
+    expect collect("box stick").0 == 0
+    (name, original, copied) = (name_of("A"), original_of("A"), copy_of("A"))
+    (folder, command, exit_code) = each(
+      (original, "record box --max-size 4K", 0),
+      (original, "list box", 0),
+      (original, "export box {name}", 1),
+      (original, "collect box stick --remove", 1),
+      (copied, "list stick", 0),
+      (copied, "export stick {name}", 1),
+      (copied, "collect box stick --remove", 1),
+      (copied, "collect stick office --remove", 1),
+    )
+
+    log = "{folder}/faults.jsonl"
+    match each(Contents.all) {
+      :whole => { _ = damage(folder, "r 1") }
+      :half_made => remove(log)
+      :tombstone => rename(log, "{folder}/deleted-{name}-1.jsonl")
+      :updating => write_file("{folder}/update/faults.jsonl", text_of(log))
+    }
+
+    target = each("{name}.keep", "../../far", "nowhere", name, "{name}.keep/faults.jsonl")
+    moved = if target == "../../far" { "far" } else { "{folder}.keep" }
+    rename(folder, moved)
+    link(target, folder)
+    kept = tree(moved)
+
+    result = run_command(command)
+    expect tree(moved) == kept and target_of(folder) == target and deleted_names().is_empty()
+    expect result.exit_code == exit_code and not result.stderr.is_empty()
+    for line in result.stderr.lines() { expect line.ends_with("incident {name} is a link") }
+    if folder == copied { expect listed().size == 1 }
+  })
+}
+
+// The ways in which an incident or its copy is changed.
+type Work = extend | delete | collect | update
+
+// Renames the incident just before one file operation of the work, and returns what it ends up
+// with.
+fn kept_after(work: Work, operation: Int, leaves_link: Bool) -> Map<Text, Text>? {
+  var kept: Map<Text, Text>? = none
+  with_robot(() => {
+    record_one()
+    folder = if work is :update { copy_of("A") } else { original_of("A") }
+    if work is :update {
+      expect collect("box stick").0 == 0
+      for reading in ["r 1", "r 3"] { _ = damage(folder, reading) }
+    }
+
+    (result, done) = sim.pause_at_file_operation(
+      operation,
+      1h,
+      () => match work {
+        :extend => run_command("record box", input: "FAULT error again\n")
+        :delete => run_command("record box --max-size 4K")
+        :collect | :update => run_command("collect box stick --remove")
+      },
+      _ => {
+        if not tree(".").has(folder) { write_file("{folder}/gone", "") }
+        rename(folder, "{folder}.keep")
+
+        // A link is made either way, so that both take the same time.
+        link("{name_of("A")}.keep", if leaves_link { folder } else { "{folder}.link" })
+      },
+    )
+
+    if work is :extend | :delete { expect result.exit_code == 0 }
+    if done is not none { kept = tree("{folder}.keep") }
+  })
+
+  kept
+}
+
+test "wherever an incident is renamed, a link in its place makes no difference to it" {
+  set_time_limit(600s)
+  (work, last, operation) = (each(Work.all), 400, each(1..=400))
+  kept = kept_after(work, operation, leaves_link: true) else return
+  expect operation < last  // So no operation was left out.
+  expect kept == kept_after(work, operation, leaves_link: false)
+}
+
+// With no readings, a crash is dated at the last fault, which is the time that names its incident.
+test "a crash isn't saved under a link's name" {
+  with_robot(() => {
+    _ = start_recorder("--segment 1m")
+    name = copy run_command("fault box info slip").stdout.trim()
+    kill()
+    folder = "box/incidents/{name}"
+    rename(folder, "{folder}.keep")
+    link("{name}.keep", folder)
+    kept = tree("{folder}.keep")
+    stop(start_recorder())
+    expect tree("{folder}.keep") == kept
+    expect listed().map(incident => copy incident.severity) == ["error"]
   })
 }

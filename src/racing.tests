@@ -2,20 +2,11 @@
 import sim
 import server/scenarios { CommandResult, check_concurrent, run_command, wait, write_file }
 import ./audit { exported, listed }
-import ./docking { collect, copy_of, damage, outcome_of, shown, tree }
+import ./docking { collect, copy_of, damage, outcome_of, record_one, shown, tree }
 import ./scene { names_in, numbers, send_fault, send_readings }
 import ./scene { start_recorder, stop, with_robot }
 
 with scenarios
-
-// Leaves one finished incident, A.
-fn record_one() {
-  recorder = start_recorder("--before 2s --after 2s")
-  send_readings(recorder, 0, 3)
-  send_fault(recorder, "info A")
-  send_readings(recorder, 3, 6)
-  stop(recorder)
-}
 
 // Runs a command, and does `meanwhile` just before one of its file operations, each in turn.
 fn interrupted<T>(command: Str, last: Int, meanwhile: concurrent fn() -> T) -> (CommandResult, T?) {
