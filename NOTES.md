@@ -18,6 +18,7 @@
 10. However slow or stuck DEST is, recording and faults carry on.
 11. `list --deleted` shows only incidents that were deleted for space, each once, and none that `list` still shows.
 12. A kill or a power cut in the middle of a deletion leaves the incident in one of the two lists (but see open question 2).
+13. No command changes a kept incident through a link.
 
 ## Other rules
 **Readings and time**
@@ -53,7 +54,8 @@
 - For a minute after the disk's free space ran short, the recorder may use as much as it could then, whatever the disk now says. Some file systems are slow to show what a deletion frees.
 - A segment is sealed early at 16 MiB, or at an eighth of `--max-size`.
 - An incident's folder may be removed while the recorder runs. Renaming it, say to NAME.keep, takes it out of the listing and the limit, and it's never deleted. A fault that hadn't yet been saved to it opens a new incident, and never joins a later one.
-- A folder that's named like an incident and has no faults.jsonl is deleted at the next start, unless it stands for a deletion (see below). One whose faults can't be read, or that's a link to somewhere else, is reported and left alone.
+- A folder that's named like an incident and has no faults.jsonl is deleted at the next start, unless it stands for a deletion (see below). One whose faults can't be read is reported and left alone.
+- An incident's name that's a symbolic link counts as taken away, wherever it points, in a FOLDER or a DEST. A running recorder reports it once, when it finds it. A fault that would open an incident under that name is dated a millisecond earlier.
 - A segment that can't be read is reported and counts as missing. An interrupted one is tried again at each start. `list` exits with 0 even if it passed over a file.
 
 **The record of deletions**
@@ -61,11 +63,12 @@
 - A full disk doesn't hold up a deletion. The incident's folder stays, uncounted and with just its renamed log, and stands for the deletion until there's room for its line. The recorder holds 8 KiB, also uncounted, for such a line.
 - In two cases the incident goes and its line is only in memory until there's room, against rule 12, because holding on would cost the other incidents or stop the recording: the disk refuses even the rename, or the line needs more than the incident's segments free and those 8 KiB, if they're held.
 - A line that can't be read is reported and passed over. If deleted.jsonl can't be added to, for a bad sector or its permissions, it's replaced by what the recorder could read of it when it started.
-- A crash that would get the name of a deleted incident is dated a millisecond later, and a run's clock starts after the last deletion.
+- A crash that would get the name of a deleted or unreadable incident, or of a link, is dated a millisecond later, and a run's clock starts after the last deletion.
 - An incident that's put back by hand isn't shown while it's there. If it's deleted for space again, only that deletion is shown.
 
 **Collecting**
-- An incident whose faults can't be read prints `NAME  unknown  failed`, last and whatever `--at-least` is. So every `collect` exits with 1 until that folder is mended, renamed or removed.
+- If a copy's name in DEST is a link, its incident fails and stays in FOLDER.
+- A link, or an incident whose faults can't be read, prints `NAME  unknown  failed`, last and whatever `--at-least` is. So every `collect` exits with 1 until that folder is mended, renamed or removed.
 - If a copy and its incident have different readings for the same time, the incident fails and neither changes, as when their faults differ.
 - A folder that has `moments-copies` in it is a DEST, and `collect` touches nothing else there. Any other that has `incidents`, and `ring` or `run.json`, is a recorder's.
 - If FOLDER is named by a symbolic link that's inside DEST, it's refused. Give its real path.

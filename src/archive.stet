@@ -8,8 +8,8 @@ import ./faults { Fault, Report }
 import ./history { History }
 import ./incidents
 import ./segments { Segment }
-import ./spans { Span }
-import ./store { Mark, Run, SavedRun, Store }
+import ./spans { Span, resolution }
+import ./store { Link, Mark, Run, SavedRun, Store }
 import ./timeline { Timeline }
 import ./usage { on_disk }
 
@@ -122,8 +122,9 @@ pub fn Archive.note_restart(edit self, now: Moment) {
   if @saved.run.is_running and not is_recorded {
     report = Report { severity: :error, message: "unclean stop; the recorder restarted at {now}" }
 
-    // On a full disk, an incident can come and go without run.json moving on from its time.
-    time = @history.unused_time(died)
+    // An incident can come and go without run.json moving on from its time.
+    taken = @store.incident_folders().filter(opened => not @catalog.usage.has_log(opened))
+    time = @history.unused_time(died, taken)
     _ = @add_fault(Fault { ..@fault_at(time, report), is_crash: true })
   }
 }
@@ -177,12 +178,21 @@ fn Archive.forget_removed(edit self) {
   var homeless = List<Fault>()
   for position in reverse 0..@catalog.incidents.size {
     opened = @catalog.incidents[position].opened
-    if not @catalog.usage.has_log(opened) or @store.has_incident(opened) { continue }
+    if @store.has_incident(opened) { continue }
+    if @store.is_link(opened) {
+      Log.line("{Link { opened }}")
+    } else if not @catalog.usage.has_log(opened) {
+      continue
+    }
+
     @catalog.drop_incident(position)
     homeless = (@unsaved.swap_remove(opened) else []) + homeless
   }
 
-  for fault in homeless { _ = @add_fault(fault) }
+  for edit fault in homeless {
+    while @store.is_link(fault.time) { fault.time -= resolution }  // It needs a name that's free.
+    _ = @add_fault(fault)
+  }
 }
 
 // Removes an incident that has been collected. Returns false if a fault has joined it since it had
@@ -252,7 +262,7 @@ fn Archive.save_or_give_up(edit self, clock: Timeline, run: Run, open_size: Int)
       }
 
       // An engineer may take an incident away at any point in the save.
-      if e.reason is not :missing | :changed or removals == max_removals { fail e }
+      if e.reason is not :missing | :changed | :link or removals == max_removals { fail e }
       removals += 1
       @forget_removed()
       continue

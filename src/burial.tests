@@ -35,7 +35,7 @@ fn check_recovery(whole: Map<Text, Text>, log: Str = "") {
   expect names_in("box/incidents") == listed().map(incident => copy incident.name)
 }
 
-const last = 400
+const last = 500
 
 // Runs `work`, and does `meanwhile` just before one of its file operations, each in turn.
 fn at_each_point<A, B>(work: concurrent fn() -> A, meanwhile: concurrent fn(Int) -> B) -> (A, B?) {

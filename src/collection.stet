@@ -8,9 +8,12 @@
 // changes all at once, however far its files have got.
 part of store
 
+const update_name = "update"
+const scratch_name = "scratch"
+
 fn copies_in(top: Path) -> Path { "{top}/moments-copies" }
-fn Store.update_folder(self, opened: Moment) -> Path { "{@folder_of(opened)}/update" }
-fn Store.scratch_folder(self) -> Path { "{copies_in(@top)}/scratch" }
+fn Store.update_folder(self, opened: Moment) -> Path { "{@folder_of(opened)}/{update_name}" }
+fn Store.scratch_folder(self) -> Path { "{copies_in(@top)}/{scratch_name}" }
 
 // Long enough to outlast a `collect` that's only testing the lock.
 const lock_patience = 100ms
@@ -70,7 +73,12 @@ pub fn Store.clear_scratch(self) {
 // Deals with what an interrupted run left. Trouble with one copy mustn't hold up the others.
 pub fn Store.tidy_copies(self) {
   for opened in @incident_folders() {
-    @finish_update(opened) catch e { Log.line("passed over {e}") }
+    @finish_update(opened) catch e {
+      match e {
+        Link(link) => Log.line("{link}")
+        io.Error(failure) => Log.line("passed over {failure}")
+      }
+    }
   }
 
   {
@@ -82,12 +90,14 @@ pub fn Store.tidy_copies(self) {
 }
 
 fn Store.finish_update(self, opened: Moment) {
-  update = @update_folder(opened)
-  if not io.exists(update) { return }
+  @refuse_link(opened)
+  if not io.exists(@update_folder(opened)) { return }
+  folder = @incidents_to_edit()
+  update = file_of(opened, update_name)
 
   // A killed run may not have synced it, and a power cut mustn't take back just a part.
   io.sync(@folder_of(opened))
-  for name in io.list_names(update) { io.rename("{update}/{name}", "{@folder_of(opened)}/{name}") }
+  for name in folder.list_names(update) { folder.rename("{update}/{name}", file_of(opened, name)) }
   @throw_away(update)
 }
 
@@ -120,17 +130,17 @@ fn Draft.add(edit self, name: Str, contents: [u8]) {
 }
 
 pub fn Collection.publish(self, opened: Moment, take draft: Draft) {
-  claim before io.rename(_, _, durable) {
+  claim never uses io.rename
+  claim before io.Folder.rename(_, _, _, durable) {
     durable and io.sync(draft.copies.scratch_folder()) returned _
   }
 
-  folder = draft.copies.scratch_folder()
-  io.sync(folder)
-  if not io.exists(@copies.folder_of(opened)) {
-    return io.rename(folder, @copies.folder_of(opened))
-  }
+  io.sync(draft.copies.scratch_folder())
+  folder = @copies.incidents_to_edit()
+  name = incidents.name(opened)
+  if not folder.exists(name) { return folder.rename(scratch_name, name) }
 
-  io.rename(folder, @copies.update_folder(opened))
+  folder.rename(scratch_name, file_of(opened, update_name))
   @copies.finish_update(opened)
 }
 
@@ -146,11 +156,14 @@ pub fn Collection.sync_copy(self, opened: Moment) {
 }
 
 // The copy goes all at once, with any update that it has.
-pub fn Store.remove_copy(self, opened: Moment) { @throw_away(@folder_of(opened)) }
+pub fn Store.remove_copy(self, opened: Moment) {
+  @refuse_link(opened)
+  @throw_away(incidents.name(opened))
+}
 
 // If this is interrupted, the next run finds the scratch folder, and makes the removal last.
-fn Store.throw_away(self, folder: Path) {
+fn Store.throw_away(self, folder: Str) {
   @clear_scratch()
-  io.rename(folder, @scratch_folder())
+  @incidents_to_edit().rename(folder, scratch_name)
   @clear_scratch()
 }

@@ -19,9 +19,7 @@ fn Tombstone.from_name(opened: Moment, name: Str) -> Tombstone? {
   Tombstone { opened, time: try incidents.opened_from_name(time), number: try number?.to_int() }
 }
 
-fn Store.tombstone_file(self, tombstone: Tombstone) -> Path {
-  "{@folder_of(tombstone.opened)}/{tombstone.name()}"
-}
+fn Tombstone.file(self) -> Text { file_of(@opened, @name()) }
 
 fn Store.history_file(self) -> Path { "{@top}/deleted.jsonl" }
 
@@ -35,11 +33,7 @@ pub fn Store.bury(self, tombstone: Tombstone) -> Bool {
   claim if succeeds and result { Store.rename_log(_, tombstone) returned true }
 
   opened = tombstone.opened
-  if not @has_incident(opened) or not @rename_log(tombstone) {
-    @remove_incident(opened)
-    return false
-  }
-
+  if not @has_incident(opened) or not @rename_log(tombstone) { return false }
   @remove_pins(opened)
   true
 }
@@ -47,19 +41,20 @@ pub fn Store.bury(self, tombstone: Tombstone) -> Bool {
 // Returns false if the log is gone.
 fn Store.rename_log(self, tombstone: Tombstone) -> Bool {
   claim if succeeds and result {
-    io.rename(@fault_log(tombstone.opened), @tombstone_file(tombstone), durable: true) returned _
-      or io.remove(@fault_log(tombstone.opened), durable: true) returned _
+    io.Folder.rename(_, log_of(tombstone.opened), tombstone.file(), durable: true) returned _
+      or io.Folder.remove(_, log_of(tombstone.opened), durable: true) returned _
   }
 
-  claim before io.remove(_, _) { io.rename failed io.Error { reason: :full, .. } }
+  claim before io.Folder.remove(_) { io.Folder.rename failed io.Error { reason: :full, .. } }
 
-  log = @fault_log(tombstone.opened)
-  io.rename(log, @tombstone_file(tombstone)) catch e {
-    if e.reason is :missing { return false }
+  folder = @incidents_to_edit()
+  log = log_of(tombstone.opened)
+  folder.rename(log, tombstone.file()) catch e {
+    if e.reason is :missing | :link { return false }
     if e.reason is not :full { fail e }
 
     // Even a name can need a new block, and the space has to be freed all the same.
-    io.remove(log)
+    folder.remove(log)
   }
 
   true
@@ -68,16 +63,26 @@ fn Store.rename_log(self, tombstone: Tombstone) -> Bool {
 // This is synced, since some file systems can't use the space again before that.
 pub fn Store.remove_pins(self, opened: Moment) {
   {
-    for segment in @pins(opened) { io.remove(@pin_file(opened, segment), durable: false) }
-    io.sync(@folder_of(opened))
-  } catch io.Error { reason: :missing | :full, .. } {}
+    folder = @incidents_to_edit()
+    for name in folder.list_names(incidents.name(opened)) {
+      if Segment.from_name(name) is not none {
+        folder.remove(file_of(opened, name), durable: false)
+      }
+    }
+
+    folder.sync(incidents.name(opened))
+  } catch e {
+    // A call is denied if a link takes the folder's place in the middle of it.
+    if e.reason is not :missing | :link | :full and not @is_link(opened) { fail e }
+  }
 }
 
 // The folder is left alone if an engineer has put the incident back in it.
 pub fn Store.remove_tombstone(self, opened: Moment) {
-  claim before io.remove_tree(_, _) { Store.has_incident(_, opened) returned false }
+  claim never uses io.remove_tree
+  claim before io.Folder.remove_tree(_) { Store.has_incident(_, opened) returned false }
 
-  if not @has_incident(opened) { io.remove_tree(@folder_of(opened)) }
+  if not @has_incident(opened) { @remove_folder(opened) }
 }
 
 // Returns them in the order in which they were made.
@@ -88,14 +93,14 @@ pub fn Store.tombstones(self) -> List<Tombstone> {
 }
 
 fn Store.tombstones_of(self, opened: Moment) -> List<Tombstone> {
-  if @has_incident(opened) { return [] }
+  if @has_incident(opened) or @is_link(opened) { return [] }
   names = io.list_names(@folder_of(opened)) catch io.Error { reason: :missing, .. } { return [] }
   names.filter_map(name => Tombstone.from_name(opened, name))
 }
 
 // Returns none if it's gone, or has no fault that can be read.
 pub fn Store.read_tombstone(self, tombstone: Tombstone) -> Deletion? {
-  incident = incident_in(io.open(@tombstone_file(tombstone)), tombstone.opened) catch e {
+  incident = incident_in(@incidents_to_read().open(tombstone.file()), tombstone.opened) catch e {
     return pass_over(e)
   }
 

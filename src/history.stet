@@ -52,11 +52,11 @@ pub fn History.latest_time(self) -> Moment {
   @all().map(deletion => deletion.time).max() else Moment.epoch()
 }
 
-// Returns the first time from `wanted` on that isn't the name of a deleted incident.
-pub fn History.unused_time(self, wanted: Moment) -> Moment {
+// Returns the first time from `wanted` on that isn't the name of a deleted incident, or `taken`.
+pub fn History.unused_time(self, wanted: Moment, taken: [Moment]) -> Moment {
   claim result >= wanted
 
-  used = Set.of(@all().map(deletion => deletion.opened))
+  used = Set.of(@all().map(deletion => deletion.opened) + taken)
   var time = wanted
   while used.has(time) { time += resolution }
   time

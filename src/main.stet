@@ -52,7 +52,6 @@ claim never uses store.Store.save_run except [archive.Archive.save_run]
 claim never uses store.Store.bury except [archive.Archive.evict]
 
 claim never uses store.Store.remove_incident except [
-  store.Store.bury,
   store.Store.remove_collected,
   store.Store.finish_removals,
 ]

@@ -1,16 +1,16 @@
 // Incidents that engineers take away while the recorder is at work on them.
-import io
 import sim
-import system
-import server/scenarios { HostProcess, kill, main_host, run_command, wait }
+import server/scenarios { HostProcess, kill, run_command, wait }
 import ./audit { exported, listed }
-import ./scene { incident_folders, names_in, numbers, remove, send_fault, send_readings }
+import ./scene {
+  incident_folders, link, names_in, numbers, remove, rename, send_fault, send_readings,
+}
 import ./scene { start_recorder, stop, text_of, with_robot }
 
 with scenarios
 
 // `rm -r` empties a folder first, and gives up if something is put there meanwhile.
-type Removal = delete | empty | rename
+type Removal = delete | empty | rename | link
 
 // Returns the faults that went with the incidents.
 fn take_incidents_away(removal: Removal) -> Text {
@@ -20,12 +20,10 @@ fn take_incidents_away(removal: Removal) -> Text {
     match removal {
       :delete => remove(folder)
       :empty => for name in names_in(folder) { remove("{folder}/{name}") }
-      :rename => main_host().run_function(() => {
-        io.rename(system.any_path(folder), system.any_path("{folder}.keep")) catch e {
-          panic("{e}")
-        }
-      })
+      :rename | :link => rename(folder, "{folder}.keep")
     }
+
+    if removal is :link { link("{folder.trim_prefix("box/incidents/")}.keep", folder) }
   }
 
   taken

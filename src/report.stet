@@ -121,7 +121,12 @@ fn DeletedSummary.line(self) -> Text {
 }
 
 pub fn list_deleted(top: Path, as_json: Bool) {
-  for deletion in history.shown(Store.open(top)) {
+  folder = Store.open(top)
+  for opened in folder.incident_folders() {
+    folder.refuse_link(opened) catch e { Log.line("{e}") }
+  }
+
+  for deletion in history.shown(folder) {
     summary = DeletedSummary.of(deletion)
     Console.print(if as_json { json.encode(summary) } else { summary.line() })
   }
@@ -133,6 +138,7 @@ pub fn export(top: Path, name: Str) {
 
   snapshot = Snapshot.of(Store.open(top))
   opened = incidents.opened_from_name(name) else fail no_incident(name)
+  snapshot.store.refuse_link(opened)
   incident = snapshot.store.read_incident(opened) else fail why_absent(snapshot.store, opened)
   io.with_stdout(add => {
     snapshot.store.each_fault(opened, fault => {

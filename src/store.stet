@@ -9,15 +9,16 @@
 //     incidents/NAME/START-END-SIZE.seg    hard links to the segments in its window
 //
 // An incident exists for as long as its faults.jsonl does. A collection, which is the DEST of
-// `collect`, is read in the same way (see collection.stet).
-part collection, evictions
+// `collect`, is read in the same way (see collection.stet). A NAME that's a symbolic link is no
+// incident, and is never followed (see symlinks.stet).
+part collection, evictions, symlinks
 
 import error
 import file_changes
 import file_details
 import io
 import json { Json }
-import unix { FileInfo }
+import unix { FileControl, FileInfo }
 import ./deletions { Deletion }
 import ./faults { Fault }
 import ./incidents { Incident }
@@ -117,23 +118,27 @@ pub fn Store.is_recorders(self) -> Bool {
 // cache, so that's synced before this run relies on it.
 pub fn Store.tidy(self) {
   claim if succeeds { io.sync_tree(@top) returned _ }
-  claim before io.remove_tree(folder, _) {
-    last Store.is_half_made(_, opened) returned true and identical(folder, @folder_of(opened))
+  claim never uses io.remove_tree
+  claim before io.Folder.remove_tree(_, name, _) {
+    last Store.is_half_made(_, opened) returned true and name == incidents.name(opened)
   }
 
   _ = file_changes.remove_temps(@top)
   for opened in @incident_folders() {
-    if @is_half_made(opened) { io.remove_tree(@folder_of(opened)) }
+    if @is_half_made(opened) { @remove_folder(opened) }
   }
 
-  io.sync_tree(@top)
+  // It's denied if a folder is swapped for a link just as it gets there.
+  io.sync_tree(@top) catch io.Error { reason: :denied, .. } { io.sync_tree(@top) }
 }
 
 // Whether the folder is known to have neither a log nor a tombstone.
 fn Store.is_half_made(self, opened: Moment) -> Bool {
   claim if succeeds and result { io.exists(@fault_log(opened)) returned false }
 
-  (not io.exists(@fault_log(opened)) and @tombstones_of(opened).is_empty()) catch e {
+  {
+    not @is_link(opened) and not io.exists(@fault_log(opened)) and @tombstones_of(opened).is_empty()
+  } catch e {
     if is_unreadable(e) { false } else { fail e }
   }
 }
@@ -261,17 +266,24 @@ pub fn Store.incident_folders(self) -> List<Moment> {
   io.list_names(@incidents_folder()).filter_map(name => incidents.opened_from_name(name))
 }
 
-// One that has been put out of reach, as behind a link to another disk, counts as taken away.
+// One that has been put out of reach, or behind a link, counts as taken away.
 pub fn Store.has_incident(self, opened: Moment) -> Bool {
-  io.exists(@fault_log(opened)) catch io.Error { reason: :denied, .. } { false }
+  @incidents_to_read().exists(log_of(opened)) catch io.Error {
+    reason: :missing | :denied | :link,
+    ..,
+  } {
+    false
+  }
 }
 
 // One that has just been removed takes no space.
 pub fn Store.fault_log_size(self, opened: Moment) -> Size {
-  io.stat(@fault_log(opened))?.size else 0
+  stat = @incidents_to_read().stat(log_of(opened)) catch io.Error { reason: :link, .. } { none }
+  stat?.size else 0
 }
 
 fn Store.open_log(self, opened: Moment) -> io.File {
+  @refuse_link(opened)
   if not @is_collection { return io.open(@fault_log(opened)) }
   io.open("{@update_folder(opened)}/{log_name}") catch io.Error { reason: :missing, .. } {
     io.open(@fault_log(opened))
@@ -316,9 +328,14 @@ fn Store.first_place(self, opened: Moment, segment: Segment) -> Path {
   if @is_collection { "{@update_folder(opened)}/{segment.name()}" } else { @ring_file(segment) }
 }
 
-// Returns none if the incident is gone, or has no fault that can be read.
+// Returns none if the incident is gone, is a link, or has no fault that can be read.
 pub fn Store.read_incident(self, opened: Moment) -> Incident? {
-  @read_existing_incident(opened) catch e { pass_over(e) }
+  @read_existing_incident(opened) catch e {
+    match e {
+      Link(link) => link.pass_over()
+      io.Error(failure) => pass_over(failure)
+    }
+  }
 }
 
 fn Store.read_existing_incident(self, opened: Moment) -> Incident? {
@@ -371,7 +388,7 @@ fn read_or_pass_over(path: Path) -> List<u8>? {
 fn is_unreadable(failure: io.Error) -> Bool { failure.reason is :other | :denied }
 
 fn pass_over<T>(failure: io.Error) -> T? {
-  if failure.reason is :missing { return none }
+  if failure.reason is :missing | :link { return none }
   if not is_unreadable(failure) { fail failure }
   Log.line("passed over {failure}")
   none
@@ -381,30 +398,32 @@ fn pass_over<T>(failure: io.Error) -> T? {
 // ones fail with :missing if the incident has been removed, since its pins have gone with it.
 pub fn Store.save_faults(self, opened: Moment, new_faults: [Fault], are_first: Bool) {
   claim if succeeds {
-    io.append_lines(@fault_log(opened)) returned _
-      or io.save(@fault_log(opened), durable: true) returned _
+    io.Folder.append_lines(_, log_of(opened)) returned _
+      or io.Folder.save(_, log_of(opened), durable: true) returned _
   }
 
   // The faults that are already there are never written over.
-  claim before io.save(_, _, _) { are_first and Store.has_incident(_, opened) returned false }
+  claim never uses io.save
+  claim before io.Folder.save(_) { are_first and Store.has_incident(_, opened) returned false }
 
   // Faults that are taken off the disk again are never reported as saved.
-  claim if succeeds { io.remove never called }
+  claim if succeeds { io.Folder.remove never called and io.remove never called }
 
   lines = new_faults.map(fault => "{json.encode(fault)}\n").join("")
   removed = io.error(@fault_log(opened), :missing)
+  folder = @incidents_to_edit()
   if @has_incident(opened) {
-    io.append_lines(@fault_log(opened), lines)
+    folder.append_lines(log_of(opened), lines)
     if are_first or @fault_log_size(opened) != lines.size { return }
 
     // The log has only these faults, so it was removed just before, and appending made a new one.
-    io.remove(@fault_log(opened))
+    folder.remove(log_of(opened))
     fail removed
   }
 
   if not are_first { fail removed }
-  io.make_folders(@folder_of(opened))
-  io.save(@fault_log(opened), lines) catch e {
+  folder.make_folders(incidents.name(opened))
+  folder.save(log_of(opened), lines) catch e {
     // A save reports the loss of its temporary file as :busy.
     fail if e.reason is :busy and not @has_incident(opened) { removed } else { e }
   }
@@ -412,27 +431,49 @@ pub fn Store.save_faults(self, opened: Moment, new_faults: [Fault], are_first: B
 
 // Links segments of the ring into an incident's folder. The links are durable when this returns.
 pub fn Store.pin(self, opened: Moment, wanted: [Segment]) {
+  claim if succeeds { link_all(_, _, wanted) returned _ }
+  claim before link_all(from, to, _) {
+    any io.Folder.open_to_edit(path) returned ring {
+      identical(path, @ring_folder()) and identical(ring, from)
+    }
+      and any io.Folder.subfolder(_, name) returned folder {
+        name == incidents.name(opened) and identical(folder, to)
+      }
+  }
+
+  folder = @incidents_to_edit().subfolder(incidents.name(opened))
+  link_all(io.Folder.open_to_edit(@ring_folder()), folder, wanted)
+}
+
+fn link_all(from: io.Folder, to: io.Folder, wanted: [Segment]) {
   claim if succeeds {
-    every segment in wanted {
-      file_details.make_hard_link(@ring_file(segment), @pin_file(opened, segment)) called
+    every segment in wanted { link_one(from, to, segment) returned _ }
+  }
+
+  claim if succeeds {
+    after link_one(_, _, _) returned _ { io.Folder.sync(to, "") returned _ }
+  }
+
+  claim if succeeds { io.Folder.sync(to, "") returned _ }
+
+  for segment in wanted { link_one(from, to, segment) }
+  to.sync()
+}
+
+fn link_one(from: io.Folder, to: io.Folder, segment: Segment) {
+  claim if succeeds {
+    any FileControl.link_in(_, old_name, _, new_name) returned answer {
+      old_name == segment.name().bytes
+        and new_name == old_name
+        and answer is :done | :failed(:exists)
     }
   }
 
-  claim every file_details.make_hard_link(_, _) failed e { fails or e.reason is :exists }
-  claim if succeeds {
-    after file_details.make_hard_link(_, _) returned _ { io.sync(@folder_of(opened)) returned _ }
+  name = segment.name()
+  match FileControl.link_in(from.handle, name, to.handle, name) {
+    :done | :failed(:exists) => {}  // An earlier try may have got this far.
+    :failed(reason) => fail to.error(name, reason)
   }
-
-  claim if succeeds { io.sync(@folder_of(opened)) returned _ }
-
-  for segment in wanted {
-    file_details.make_hard_link(
-      @ring_file(segment),
-      @pin_file(opened, segment),
-    ) catch io.Error { reason: :exists, .. } {}  // An earlier try got this far.
-  }
-
-  io.sync(@folder_of(opened))
 }
 
 // Links an incident's segments into the ring. The recorder has to start even if this can't be done.
@@ -448,10 +489,13 @@ pub fn Store.return_to_ring(self, opened: Moment, pinned: [Segment]) {
 
 // The log goes first, so that a crash can't leave an incident that has lost some of its segments.
 pub fn Store.remove_incident(self, opened: Moment) {
-  claim before io.remove_tree(_, _) { io.remove(@fault_log(opened), durable: true) returned _ }
+  claim never uses io.remove_tree
+  claim before io.Folder.remove_tree(_) {
+    io.Folder.remove(_, log_of(opened), durable: true) returned _
+  }
 
-  io.remove(@fault_log(opened))
-  io.remove_tree(@folder_of(opened))
+  @incidents_to_edit().remove(log_of(opened))
+  @remove_folder(opened)
 }
 
 // How much an incident had when it was read. Its log and its pins are only ever added to.
