@@ -3,7 +3,7 @@
 set -eu
 
 (seq -f 'speed 1.2 heading 270 battery 81 reading %.0f' 1200000; echo 'FAULT info x'; sleep 1) |
-  "$PROGRAM" record box --before 1h --after 1ms --segment 100ms --max-size 120M
+  "$PROGRAM" record box --before 1h --after 1ms --segment 100ms
 sleep 0.1
 "$PROGRAM" record box --before 1ms < /dev/null  # This empties the ring.
 name=$(ls box/incidents)
