@@ -19,6 +19,7 @@
 11. `list --deleted` shows only incidents that were deleted for space, each once, and none that `list` still shows.
 12. A kill or a power cut in the middle of a deletion leaves the incident in one of the two lists (but see open question 2).
 13. No command changes a kept incident through a link.
+14. An `export` that exits with 0 has every reading that its incident had when it began, unless a file is damaged or unreadable.
 
 ## Other rules
 **Readings and time**
@@ -43,6 +44,7 @@
 - Incidents that overlap both have the readings that they share. Each has its own severity, and finishes and is deleted on its own.
 - A crash is dated at the last sign of life: the last reading that was kept, or a heartbeat that's saved once a segment. A disk error other than a lack of space or an unreadable file ends the run, which counts as a crash. So does a damaged run.json.
 - `list` and `export` leave out the segment that's still open, whose times are `pending`. After a kill, its readings show once the recorder has restarted.
+- For `list` and `export`, an incident has gone as soon as its log or any segment that they found has, even if it comes back. They find its segments once they've read its faults, and one that was removed by hand before then counts as missing.
 - After a stop, an incident stays `waiting` until a later run passes the end of its window.
 - If the socket can't be made, as when FOLDER's path is over about 100 bytes, the recorder says so and takes faults only from its input.
 

@@ -9,7 +9,7 @@ import ./history { History }
 import ./incidents
 import ./segments { Segment }
 import ./spans { Span, resolution }
-import ./store { Link, Mark, Run, SavedRun, Store }
+import ./store { Link, Mark, Run, SavedRun, Store, unless_gone }
 import ./timeline { Timeline }
 import ./usage { on_disk }
 
@@ -51,7 +51,7 @@ pub fn Archive.load(take store: Store, retention: Retention) -> Archive {
   var catalog = Catalog.new()
   for segment in store.ring() { catalog.add_segment(segment) }
   for opened in store.incident_folders() {
-    catalog.add_incident(store.read_incident(opened) else continue)
+    catalog.add_incident(unless_gone(() => store.read_incident(opened)) else continue)
     catalog.set_log_size(opened, store.fault_log_size(opened))
   }
 

@@ -171,7 +171,7 @@ test "a segment that the disk can't read is missing, and the others are still li
   with_robot(() => {
     record_one_incident()
     var gaps = Set<Text>()
-    for calls in 0..60 {
+    for calls in 0..80 {
       main_host().edit_disk(disk => { disk.failing_calls = [calls] })
       result = run_command("list box")
       for line in result.stdout.lines() {

@@ -60,12 +60,12 @@ pub fn Original.awaits_unreadable_segment(self) -> Bool {
 // Returns none if the segment is there and can't be read.
 pub fn Original.read_segment(self, segment: Segment) -> List<u8>? {
   contents: List<u8>? = @store.read_segment(@opened(), segment) catch e {
+    if e.reason is :missing { fail Deleted {} }
     Log.line("passed over {e}")
     none
   }
 
-  is_gone = contents is none and not @store.has_segment(@opened(), segment)
-  if is_gone or not @store.has_incident(@opened()) { fail Deleted {} }
+  if not @store.has_incident(@opened()) { fail Deleted {} }
   contents
 }
 

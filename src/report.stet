@@ -11,7 +11,7 @@ import ./incidents { Incident }
 import ./segments { Batch, Segment }
 import ./snapshot { Snapshot }
 import ./spans { Span }
-import ./store { Store }
+import ./store { Link, Store, unless_gone }
 
 type State = waiting | finished
 
@@ -27,19 +27,37 @@ data Summary is Json {
 }
 
 // Reads every segment and passes on its contents, so that the coverage is that of the bytes on the
-// disk, and of those that the caller saw.
+// disk, and of those that the caller saw. Fails with :missing if the incident goes meanwhile.
 fn summarize<E>(
   snapshot: Snapshot,
   incident: Incident,
   visit: fn(Segment, [u8]) fails E,
 ) -> Summary {
+  // Readings that have been taken away are never called missing.
+  claim if succeeds {
+    every segment in snapshot.segments_of(incident) {
+      Store.read_segment(_, incident.opened, segment) returned _
+    }
+  }
+
+  claim if succeeds {
+    after Store.read_segment(_) returned _ { Store.has_incident(_, incident.opened) returned true }
+  }
+
+  // A deletion takes the log first. So if that's still there, the listing left no segment out.
+  snapshot.store.fail_if_gone(incident.opened)
   var present = List<Span>()
   for segment in snapshot.segments_of(incident) {
-    contents = snapshot.store.read_segment(incident.opened, segment) else continue
+    contents = snapshot.store.read_segment(incident.opened, segment) else {
+      snapshot.store.fail_if_gone(incident.opened)
+      continue
+    }
+
     visit(segment, contents)
     if segment.verified(contents) is some(span) { present.push(span) }
   }
 
+  snapshot.store.fail_if_gone(incident.opened)
   Summary {
     name: incidents.name(incident.opened),
     state: if incident.is_over(snapshot.settled) { :finished } else { :waiting },
@@ -87,11 +105,10 @@ pub fn list(top: Path, as_json: Bool) {
 
   snapshot = Snapshot.of(Store.open(top))
   for opened in snapshot.store.incident_folders() {
-    incident = snapshot.store.read_incident(opened) else continue
-    summary = summarize(snapshot, incident, (_, _) => {})
+    summary = unless_gone(() => {
+      summarize(snapshot, try snapshot.store.read_incident(opened), (_, _) => {})
+    }) else continue
 
-    // It may have been deleted while its segments were being read.
-    if not snapshot.store.has_incident(opened) { continue }
     Console.print(if as_json { json.encode(summary) } else { summary.lines().join("\n") })
   }
 }
@@ -132,13 +149,24 @@ pub fn list_deleted(top: Path, as_json: Bool) {
   }
 }
 
-// Prints an incident's faults, then the readings in its window, and last what `list` says of it.
 pub fn export(top: Path, name: Str) {
   claim before Store.read_incident(_, _) { Snapshot.of returned _ }
 
   snapshot = Snapshot.of(Store.open(top))
   opened = incidents.opened_from_name(name) else fail no_incident(name)
-  snapshot.store.refuse_link(opened)
+  was_there = snapshot.store.has_incident(opened)
+  removed = error.other("incident {name} was removed during the export")
+  print_incident(snapshot, opened) catch e {
+    match e {
+      io.Error { reason: :missing | :not_folder, .. } | Link(_) if was_there => fail removed
+      io.Error { reason: :missing, .. } => fail why_absent(snapshot.store, opened)
+      else => fail e
+    }
+  }
+}
+
+// Prints an incident's faults, then the readings in its window, and last what `list` says of it.
+fn print_incident(snapshot: Snapshot, opened: Moment) {
   incident = snapshot.store.read_incident(opened) else fail why_absent(snapshot.store, opened)
   io.with_stdout(add => {
     snapshot.store.each_fault(opened, fault => {
@@ -150,6 +178,8 @@ pub fn export(top: Path, name: Str) {
       _ = segments.read_batches(segment.start, contents, batch => {
         if incident.window.has(batch.time) { add(stamped(batch)) }
       })
+
+      snapshot.store.refuse_link(opened)  // A slow reader may have kept this waiting.
     })
 
     for line in summary.lines() { add("# {line}\n") }

@@ -276,6 +276,10 @@ pub fn Store.has_incident(self, opened: Moment) -> Bool {
   }
 }
 
+pub fn Store.fail_if_gone(self, opened: Moment) {
+  if not @has_incident(opened) { fail io.error(@fault_log(opened), :missing) }
+}
+
 // One that has just been removed takes no space.
 pub fn Store.fault_log_size(self, opened: Moment) -> Size {
   stat = @incidents_to_read().stat(log_of(opened)) catch io.Error { reason: :link, .. } { none }
@@ -328,13 +332,11 @@ fn Store.first_place(self, opened: Moment, segment: Segment) -> Path {
   if @is_collection { "{@update_folder(opened)}/{segment.name()}" } else { @ring_file(segment) }
 }
 
-// Returns none if the incident is gone, is a link, or has no fault that can be read.
+// Returns none if the incident has no fault that can be read. Fails with :missing if it's gone.
 pub fn Store.read_incident(self, opened: Moment) -> Incident? {
-  @read_existing_incident(opened) catch e {
-    match e {
-      Link(link) => link.pass_over()
-      io.Error(failure) => pass_over(failure)
-    }
+  @read_existing_incident(opened) catch io.Error(e) {
+    if e.reason is :missing { fail e }
+    pass_over(e)
   }
 }
 
@@ -359,24 +361,28 @@ fn incident_in(log: io.File, opened: Moment) -> Incident? {
   found
 }
 
-// Reads one of an incident's segments, or returns none if it's gone or unreadable. It looks in the
-// ring first, since a segment never leaves that until the incident has it.
+// Reads one of an incident's segments. Returns none if it's unreadable, and fails with :missing if
+// it's gone. It looks in the ring first, since a segment never leaves that until it's pinned.
 pub fn Store.read_segment(self, opened: Moment, segment: Segment) -> List<u8>? {
-  claim before read_or_pass_over(path) {
-    @is_collection
-      or identical(path, @ring_file(segment))
-      or read_or_pass_over(@ring_file(segment)) returned none
+  claim before io.read(path, _) {
+    @is_collection or identical(path, @ring_file(segment)) or io.read(@ring_file(segment)) failed _
   }
 
-  claim if succeeds and result is none { read_or_pass_over(@pin_file(opened, segment)) called }
+  claim if succeeds and result is none { io.read(@pin_file(opened, segment)) called }
 
-  read_or_pass_over(@first_place(opened, segment))
-    else read_or_pass_over(@pin_file(opened, segment))
+  pin = @pin_file(opened, segment)
+  io.read(@first_place(opened, segment)) catch e {
+    if e.reason is :missing { return read_existing(pin) }
+    return pass_over<List<u8>>(e) else read_or_pass_over(pin)
+  }
 }
 
-// Tells a segment that can't be read from one that's gone.
-pub fn Store.has_segment(self, opened: Moment, segment: Segment) -> Bool {
-  io.exists(@first_place(opened, segment)) or io.exists(@pin_file(opened, segment))
+// Returns none if the file is unreadable, as a link to nowhere is.
+fn read_existing(path: Path) -> List<u8>? {
+  io.read(path) catch e {
+    if e.reason is :missing and not is_link(path) { fail e }
+    return pass_over(e)
+  }
 }
 
 fn read_or_pass_over(path: Path) -> List<u8>? {

@@ -10,17 +10,23 @@ pub Link is Shown {
   fn text(self) -> LogLine { "incident {incidents.name(@opened)} is a link" }
 }
 
-fn Link.pass_over<T>(self) -> T? {
-  Log.line("{self}")
-  none
-}
-
-pub fn Store.is_link(self, opened: Moment) -> Bool {
-  io.stat_no_follow(@folder_of(opened))?.kind == :link
-}
+fn is_link(path: Path) -> Bool { io.stat_no_follow(path)?.kind == :link }
+pub fn Store.is_link(self, opened: Moment) -> Bool { is_link(@folder_of(opened)) }
 
 pub fn Store.refuse_link(self, opened: Moment) {
   if @is_link(opened) { fail Link { opened } }
+}
+
+// Returns none if the incident that `work` reads is gone or is a link, and reports a link.
+pub fn unless_gone<T: Owned>(work: fn() -> T? fails Link | io.Error) -> T? {
+  work() catch e {
+    match e {
+      Link(link) => Log.line("{link}")
+      io.Error(failure) => if failure.reason is not :missing { fail failure }
+    }
+
+    none
+  }
 }
 
 fn Store.incidents_to_read(self) -> io.Folder { io.Folder.open_to_read(@incidents_folder()) }

@@ -30,7 +30,9 @@ fn check_is_whole_or_fails(result: CommandResult, whole: CommandResult) {
 
   // It went before the export had found it.
   expect result.stdout == "" and result.stderr.lines().size == 1
-  expect result.stderr.contains("no incident named") or result.stderr.contains("deleted for space")
+  expect ["no incident named", "deleted for space", "is a link"].any(
+    why => result.stderr.contains(why)
+  )
 }
 
 test "an export beside `collect --remove` is whole, or says that its incident was removed" {
