@@ -234,6 +234,9 @@ pub fn Archive.checkpoint(edit self, clock: Timeline, run: Run, open_size: Int) 
     @saved.run == run and every segment in @catalog.ring { not @is_out_of_reach(segment) }
   }
 
+  // Nothing is cleaned up before a fresh look for incidents that have been put back.
+  claim before Archive.expire(_) { Store.incident_folders returned _ }
+
   @settled = run.settled
   @update_history()
   @forget_removed()
@@ -392,6 +395,9 @@ fn Archive.delete_victim(
   is_over_max: Bool = false,
 ) -> Bool {
   claim @catalog.usage.bytes <= (old @catalog).usage.bytes
+
+  // Nothing is chosen before a fresh look for incidents that have been put back.
+  claim before Catalog.victim(_) { Store.incident_folders returned _ }
 
   // What a fault to come could need goes only after every finished incident that may go.
   claim before Archive.discard(archive, segment) {

@@ -1,10 +1,13 @@
 // Incidents that are taken away and put back.
-import server/scenarios { HostProcess, wait }
-import ./audit { Listed, Reading, check_is_truthful, exported, listed, send_line }
+import sim
+import server/scenarios { HostProcess, kill, power_loss, run_command, wait, write_file }
+import ./audit { Listed, Reading, check_is_truthful, exported, listed, listed_in, send_line }
+import ./docking { collect, duplicate }
 import ./scene {
-  incident_folders, numbers, rename, send_fault, send_readings, start_recorder, stop, with_robot,
+  incident_folders, link, names_in, numbers, readings_in, remove, rename, send_fault, send_readings,
+  start_recorder, stop, with_robot,
 }
-import ./tight { b, deleted_names, record_three }
+import ./tight { a, b, c, deleted_names, record_three }
 
 with scenarios
 
@@ -79,5 +82,177 @@ test "an `info` incident that's put back is the first to be deleted" {
     }
 
     expect deleted_names()[0] == b
+  })
+}
+
+// The readings that FOLDER has anywhere.
+fn on_disk() -> List<Int> {
+  (incident_folders() + ["box/ring"]).flat_map(folder => readings_in(folder))
+}
+
+type Seconds = Int where 0 <= it <= 7
+type Restart = no_restart | while_away | around_return
+type Way = renamed | copied | after_link
+
+test "however an incident comes back, it gets every reading that FOLDER still has" (
+  before_other: Seconds,
+  after_other: Seconds?,
+  restart: Restart,
+  way: Way,
+) {
+  set_time_limit(300s)
+  with_robot(() => {
+    var robot = Robot.with_fault()
+    folder = copy incident_folders()[0]
+
+    // A copy takes the place of its original, which has gained segments meanwhile.
+    if way is :copied { duplicate(folder, "{folder}.keep") } else { put_away(folder) }
+    if way is :after_link { link("nowhere", folder) }
+    robot.run(before_other + 1)
+    if after_other is some(seconds) {
+      _ = send_line(robot.recorder, "FAULT info other")
+      robot.run(seconds)
+    }
+
+    if restart is not :no_restart { stop(robot.recorder) }
+    if restart is :while_away { robot.recorder = start() }
+    remove(folder)
+    owed = on_disk() + numbers(robot.sent.size, 40)
+    put_back(folder)
+    if restart is :around_return { robot.recorder = start() }
+
+    incident = robot.finish()
+    expect exported(incident) == robot.sent.filter(
+      reading => incident.window.has(reading.time) and owed.has(reading.number)
+    )
+    expect listed().map(each => each.faults) == if after_other is none { [1] } else { [1, 1] }
+  })
+}
+
+test "wherever it comes back, a cleanup that hasn't begun leaves its readings" {
+  set_time_limit(300s)
+  with_robot(() => {
+    var robot = Robot.with_fault()
+    folder = copy incident_folders()[0]
+    put_away(folder)
+    robot.run(4)
+    (recorder, last_run) = (robot.recorder, scene.text_of("box/run.json"))
+    (last, operation) = (120, each(1..=120))
+    (_, may_have_begun) = sim.pause_at_file_operation(
+      operation,
+      1h,
+      () => send_line(recorder, "the next segment"),
+      _ => {
+        put_back(folder)
+        scene.text_of("box/run.json") != last_run
+      },
+    )
+
+    has_saved = may_have_begun else return
+    expect operation < last  // So no operation was left out.
+    kept = numbers_of(robot.finish())
+    expect kept == [1, 2] + numbers(5, 13) or (has_saved and kept == [1, 2] + numbers(6, 13))
+  })
+}
+
+test "wherever it comes back, the next deletion to begin takes it first" {
+  set_time_limit(600s)
+  with_robot(() => {
+    record_three()
+    put_away("box/incidents/{b}")
+    (last, operation) = (600, each(1..=600))
+    (result, seen) = sim.pause_at_file_operation(
+      operation,
+      1h,
+      () => run_command("record box --before 6s --max-size 4K"),
+      _ => {
+        put_back("box/incidents/{b}")
+        gone = deleted_names()
+        (gone.size, gone.any(name => names_in("box/incidents").has(name)))
+      },
+    )
+
+    (count, is_deleting) = seen else return
+    expect operation < last and result.exit_code == 0  // So no operation was left out.
+
+    // Between two deletions, the next may already have been chosen.
+    latest = if is_deleting { count } else { count + 1 }
+    expect count <= (deleted_names().find(b) else 2) <= latest
+    expect deleted_names().has(b) != listed().any(incident => incident.name == b)
+  })
+}
+
+test "one that takes another's place is deleted by its own severity" {
+  with_robot(() => {
+    record_three()
+    folder = "box/incidents/{c}"
+    duplicate(folder, "{folder}.keep")
+    log = "{folder}.keep/faults.jsonl"
+    write_file(log, scene.text_of(log).replace("critical", "info"))
+    recorder = start_recorder("--max-size 100K --segment 1m")
+    wait(1s)
+    remove(folder)
+    put_back(folder)
+    _ = send_line(recorder, "x".repeat(60_000))
+    expect deleted_names() == [b, c]
+  })
+}
+
+test "a fault extends it at once, and a power cut then takes back neither" {
+  with_robot(() => {
+    recorder = start_recorder("--segment 1m")
+    folder = "box/incidents/{run_command("fault box info first").stdout.trim()}"
+    stop(recorder)
+    put_away(folder)
+    _ = start_recorder("--segment 1m")
+    wait(1s)
+    put_back(folder)
+    expect folder.ends_with(run_command("fault box critical second").stdout.trim())
+    power_loss()
+    expect incident_folders() == [folder] and listed()[0].message == "second"
+  })
+}
+
+// With no readings, a crash is dated at the last fault, which is the time that names its incident.
+test "a crash doesn't take its name while it's away" {
+  with_robot(() => {
+    _ = start_recorder("--segment 1m")
+    folder = "box/incidents/{run_command("fault box info first").stdout.trim()}"
+    kill()
+    put_away(folder)
+    stop(start_recorder())
+    expect not incident_folders().has(folder)
+    put_back(folder)
+    expect listed().map(incident => copy incident.severity) == ["info", "error"]
+  })
+}
+
+test "`collect --remove` doesn't take it before it has the readings that another incident kept" {
+  with_robot(() => {
+    var robot = Robot.with_fault()
+    folder = copy incident_folders()[0]
+    put_away(folder)
+    _ = send_line(robot.recorder, "FAULT info other")
+    robot.run(20)
+    stop(robot.recorder)
+    _ = start_recorder("--before 2s --segment 1h")
+    wait(1s)
+    put_back(folder)
+    for _ in 0..2 { expect collect("box stick --remove").0 == 0 }
+    expect listed().is_empty()
+    expect listed_in("stick").map(incident => incident.missing.size) == [0, 0]
+  })
+}
+
+test "what turns up under an incident's name and isn't one is reported once at most" {
+  with_robot(() => {
+    recorder = start()
+    write_file("box/incidents/{a}/faults.jsonl", "nonsense\n")
+    write_file("box/incidents/{b}", "a plain file\n")
+    link("nowhere", "box/incidents/{c}")
+    send_readings(recorder, 0, 10)
+    stop(recorder)
+    expect recorder.stderr().count("no readable fault") == 1
+    expect recorder.stderr().count("is a link") == 1 and names_in("box/incidents") == [a, b, c]
   })
 }
