@@ -20,6 +20,7 @@
 12. A kill or a power cut in the middle of a deletion leaves the incident in one of the two lists (but see open question 2).
 13. No command changes a kept incident through a link.
 14. An `export` that exits with 0 has every reading that its incident had when it began, unless a file is damaged or unreadable.
+15. An incident that's put back loses no reading that was still in FOLDER, and no more severe one is deleted in its place. A cleanup or a deletion that had already begun still goes ahead.
 
 ## Other rules
 **Readings and time**
@@ -56,6 +57,8 @@
 - For a minute after the disk's free space ran short, the recorder may use as much as it could then, whatever the disk now says. Some file systems are slow to show what a deletion frees.
 - A segment is sealed early at 16 MiB, or at an eighth of `--max-size`.
 - An incident's folder may be removed while the recorder runs. Renaming it, say to NAME.keep, takes it out of the listing and the limit, and it's never deleted. A fault that hadn't yet been saved to it opens a new incident, and never joins a later one.
+- An incident that's renamed into place is like any other, even if it was away when the run started, or takes the place of another version of itself. The recorder looks for one once a segment, and before each fault, cleanup, deletion for space or removal for `collect`. It's never joined to an incident that opened meanwhile.
+- Once a recorder has found such an incident, that gets the readings from its window that the ring or any other incident still has. Those in another renamed folder don't count. If the disk refuses the link from another incident, that's reported, and tried again at the next start.
 - A folder that's named like an incident and has no faults.jsonl is deleted at the next start, unless it stands for a deletion (see below). One whose faults can't be read is reported and left alone.
 - An incident's name that's a symbolic link counts as taken away, wherever it points, in a FOLDER or a DEST. A running recorder reports it once, when it finds it. A fault that would open an incident under that name is dated a millisecond earlier.
 - A segment that can't be read is reported and counts as missing. An interrupted one is tried again at each start. `list` exits with 0 even if it passed over a file.
@@ -65,7 +68,7 @@
 - A full disk doesn't hold up a deletion. The incident's folder stays, uncounted and with just its renamed log, and stands for the deletion until there's room for its line. The recorder holds 8 KiB, also uncounted, for such a line.
 - In two cases the incident goes and its line is only in memory until there's room, against rule 12, because holding on would cost the other incidents or stop the recording: the disk refuses even the rename, or the line needs more than the incident's segments free and those 8 KiB, if they're held.
 - A line that can't be read is reported and passed over. If deleted.jsonl can't be added to, for a bad sector or its permissions, it's replaced by what the recorder could read of it when it started.
-- A crash that would get the name of a deleted or unreadable incident, or of a link, is dated a millisecond later, and a run's clock starts after the last deletion.
+- A crash that would get the name of a deleted or unreadable incident, of a link, or of one that's kept as NAME.SOMETHING, is dated a millisecond later, and a run's clock starts after the last deletion.
 - An incident that's put back by hand isn't shown while it's there. If it's deleted for space again, only that deletion is shown.
 
 **Collecting**
@@ -81,5 +84,5 @@
 - An interrupted segment that the recorder couldn't read counts as an unreadable segment of each finished incident that it may have readings for.
 - An update needs room in DEST only for the files that it adds or replaces.
 - An incident that's deleted for space after it was copied is no failure, and isn't called `removed`.
-- `--remove` asks a running recorder by its socket. If there's no socket, or no answer within 30 seconds, the incident stays and fails. A recorder that starts during a removal waits for that one removal.
+- `--remove` asks a running recorder by its socket. If there's no socket, or no answer within 30 seconds, the incident stays and fails. A recorder that starts during a removal waits for that one removal, and a removal waits up to 5 seconds for a recorder that's starting.
 - Without `--remove`, a `collect` isn't changing FOLDER, so it keeps no other out of it. On NFS or SMB, one `collect` may not notice another on a different machine.

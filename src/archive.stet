@@ -1,4 +1,6 @@
 // The sealed segments and the incidents. This keeps the folder in step with the catalog.
+part stock
+
 import io
 import system
 import ./allowance { Allowance }
@@ -9,7 +11,7 @@ import ./history { History }
 import ./incidents
 import ./segments { Segment }
 import ./spans { Span, resolution }
-import ./store { Link, Mark, Run, SavedRun, Store, unless_gone }
+import ./store { Link, Mark, Occupant, Run, SavedRun, Store }
 import ./timeline { Timeline }
 import ./usage { on_disk }
 
@@ -31,6 +33,7 @@ pub type Archive {
   pub readonly store: Store,
   pub readonly retention: Retention,
   catalog: Catalog,
+  stock: Stock = Stock {},
   history: History,
   pub readonly saved: SavedRun,
   // Every reading from before this time is in a sealed segment.
@@ -50,11 +53,6 @@ pub fn Archive.load(take store: Store, retention: Retention) -> Archive {
   store.tidy()
   var catalog = Catalog.new()
   for segment in store.ring() { catalog.add_segment(segment) }
-  for opened in store.incident_folders() {
-    catalog.add_incident(unless_gone(() => store.read_incident(opened)) else continue)
-    catalog.set_log_size(opened, store.fault_log_size(opened))
-  }
-
   saved = store.last_run()
   stranded = store.find_stranded()
   var archive = Archive {
@@ -67,22 +65,9 @@ pub fn Archive.load(take store: Store, retention: Retention) -> Archive {
     stranded,
   }
 
+  _ = archive.add_incidents(store.survey(store.incident_folders()))
   archive.refill_ring()
   archive
-}
-
-// Faults pin from the ring. After --before is raised, they can reach segments that only an older
-// incident still has, so those go back into it.
-fn Archive.refill_ring(edit self) {
-  (in_ring, reach) = (Set.of(@catalog.ring), @latest_time() - @retention.before)
-  for incident in @catalog.incidents {
-    wanted = incident.pins.filter(segment => segment.end > reach and not in_ring.has(segment))
-    if not wanted.is_empty() { @store.return_to_ring(incident.opened, wanted.keys()) }
-  }
-
-  for segment in @store.ring() {
-    if not in_ring.has(segment) { @catalog.add_segment(segment) }
-  }
 }
 
 // The last time that a recorder is known to have been alive.
@@ -123,7 +108,7 @@ pub fn Archive.note_restart(edit self, now: Moment) {
     report = Report { severity: :error, message: "unclean stop; the recorder restarted at {now}" }
 
     // An incident can come and go without run.json moving on from its time.
-    taken = @store.incident_folders().filter(opened => not @catalog.usage.has_log(opened))
+    taken = @store.times_in_names().filter(opened => not @catalog.usage.has_log(opened))
     time = @history.unused_time(died, taken)
     _ = @add_fault(Fault { ..@fault_at(time, report), is_crash: true })
   }
@@ -134,7 +119,7 @@ pub fn Archive.note_restart(edit self, now: Moment) {
 pub fn Archive.add_faults(edit self, now: Moment, reports: [Report]) -> Moment? {
   if reports.is_empty() { return none }
   system_date = Clock.now()
-  @forget_removed()
+  @take_stock()
   var opened: Moment? = none
   for report in reports {
     opened = @add_fault(Fault { ..@fault_at(now, report), system_date })
@@ -167,34 +152,6 @@ fn Archive.add_fault(edit self, fault: Fault) -> Moment {
   opened
 }
 
-// Engineers take incidents away while the recorder runs. One that's gone mustn't count as taking
-// space, or as having pinned the segments that a new fault needs.
-fn Archive.forget_removed(edit self) {
-  in_ring = Set.of(@store.ring())
-  for segment in @catalog.ring.filter(known => not in_ring.has(known)) {
-    @catalog.drop_segment(segment)
-  }
-
-  var homeless = List<Fault>()
-  for position in reverse 0..@catalog.incidents.size {
-    opened = @catalog.incidents[position].opened
-    if @store.has_incident(opened) { continue }
-    if @store.is_link(opened) {
-      Log.line("{Link { opened }}")
-    } else if not @catalog.usage.has_log(opened) {
-      continue
-    }
-
-    @catalog.drop_incident(position)
-    homeless = (@unsaved.swap_remove(opened) else []) + homeless
-  }
-
-  for edit fault in homeless {
-    while @store.is_link(fault.time) { fault.time -= resolution }  // It needs a name that's free.
-    _ = @add_fault(fault)
-  }
-}
-
 // Removes an incident that has been collected. Returns false if a fault has joined it since it had
 // this mark, even one that's still held, or if it has gone.
 pub fn Archive.release(edit self, opened: Moment, mark: Mark) -> Bool {
@@ -203,13 +160,15 @@ pub fn Archive.release(edit self, opened: Moment, mark: Mark) -> Bool {
 
   if @unsaved.has(opened) or not @store.remove_collected(opened, mark) { return false }
   Log.line("removed incident {incidents.name(opened)}, which has been collected")
-  @forget_removed()
+  @take_stock()
   true
 }
 
-// Returns when the newest incident whose window has this time was opened.
+// Returns when the newest incident that could have a fault from this time was opened.
 pub fn Archive.incident_at(self, time: Moment) -> Moment? {
-  @catalog.incidents.last_where(incident => incident.window.has(time))?.opened
+  @catalog.incidents.last_where(
+    incident => incident.opened <= time and incident.window.has(time)
+  )?.opened
 }
 
 pub fn Archive.has_unsaved_faults(self) -> Bool { not @unsaved.is_empty() }
@@ -239,8 +198,14 @@ pub fn Archive.checkpoint(edit self, clock: Timeline, run: Run, open_size: Int) 
 
   @settled = run.settled
   @update_history()
-  @forget_removed()
-  @is_behind = not @save_or_give_up(clock, run, open_size)
+  @take_stock()
+  loop {
+    @is_behind = not @save_or_give_up(clock, run, open_size)
+
+    // One may have been put back while that waited for the disk.
+    if @catalog.expired_segment(@horizon()) is none or not @admit_returned() { break }
+  }
+
   while @catalog.expired_segment(@horizon()) is some(segment) { @expire(segment) }
 }
 
@@ -267,7 +232,7 @@ fn Archive.save_or_give_up(edit self, clock: Timeline, run: Run, open_size: Int)
       // An engineer may take an incident away at any point in the save.
       if e.reason is not :missing | :changed | :link or removals == max_removals { fail e }
       removals += 1
-      @forget_removed()
+      @take_stock()
       continue
     }
 
@@ -318,7 +283,7 @@ fn Archive.save_faults(edit self, opened: Moment) {
   count = system.unquoted_line(new_faults.size.with_noun("fault", "faults"))
   Log.line("recorded {count} in incident {incidents.name(opened)}")
   _ = @unsaved.swap_remove(opened)
-  @catalog.set_log_size(opened, @store.fault_log_size(opened))
+  @note_log(opened, @store.occupant(opened))
 }
 
 fn Archive.pin(edit self, position: Int) {
@@ -366,13 +331,20 @@ pub fn Archive.make_room(edit self, clock: Timeline, size: Int, new_size: Int) -
   }
 
   if on_disk(new_size) > limit { return false }  // Deleting everything wouldn't help.
-  if @catalog.usage.bytes + on_disk(new_size) > limit { @recount(size) }
-  while @catalog.usage.bytes + on_disk(new_size) > limit {
-    is_over_max = @catalog.usage.bytes + on_disk(new_size) > @retention.max_bytes
+  var counted = @catalog.usage.bytes
+  if counted + on_disk(new_size) <= limit { return true }
+  @recount(size)
+  spec first_limit = limit
+  loop {
+    invariant first_limit <= limit <= @retention.max_bytes
+
+    // An incident that has been put back adds to the count, but was on the disk all along.
+    limit = min(limit + max(@catalog.usage.bytes - counted, 0), @retention.max_bytes)
+    counted = @catalog.usage.bytes
+    if counted + on_disk(new_size) <= limit { return true }
+    is_over_max = counted + on_disk(new_size) > @retention.max_bytes
     if not @delete_victim(clock, size, is_over_max) { return false }
   }
-
-  true
 }
 
 // Whether the recorder's files, with an open segment of this size, take --min-size or less.
@@ -382,19 +354,24 @@ fn Archive.is_within_min_size(self, open_size: Int) -> Bool {
   @catalog.usage.bytes + unsealed <= min_bytes
 }
 
-// An incident that was taken away since the last checkpoint mustn't put the others past --min-size.
+// Takes stock before deleting, if an incident may have been replaced since the last checkpoint, or
+// if one that was taken away may be what puts the others past --min-size.
 fn Archive.recount(edit self, open_size: Int) {
-  if @retention.min_bytes is not none and not @is_within_min_size(open_size) { @forget_removed() }
+  is_past_min_size = @retention.min_bytes is not none and not @is_within_min_size(open_size)
+  if is_past_min_size or @store.incidents_stat() != @stock.folder { @take_stock() }
 }
 
 // Deletes one thing, for the disk's sake unless `is_over_max`. Returns false if nothing may go.
+// If an incident has been put back, it only admits that, so that the caller can think again.
 fn Archive.delete_victim(
   edit self,
   clock: Timeline,
   open_size: Int,
   is_over_max: Bool = false,
 ) -> Bool {
-  claim @catalog.usage.bytes <= (old @catalog).usage.bytes
+  claim if Archive.admit_returned returned false {
+    @catalog.usage.bytes <= (old @catalog).usage.bytes
+  }
 
   // Nothing is chosen before a fresh look for incidents that have been put back.
   claim before Catalog.victim(_) { Store.incident_folders returned _ }
@@ -406,6 +383,7 @@ fn Archive.delete_victim(
       or (not is_over_max and archive.is_within_min_size(open_size))
   }
 
+  if @admit_returned() { return true }
   may_evict = is_over_max or not @is_within_min_size(open_size)
   victim = @catalog.victim(@horizon(), @settled, may_evict) else return false
   match victim {
@@ -422,8 +400,8 @@ fn Archive.evict(edit self, position: Int, now: Moment) {
   incident = @catalog.incidents[position]
   @history.delete(@store, Deletion.of(incident, now), @catalog.usage.bytes_only_in(incident.pins))
   Log.line("deleted {incident.worst.severity} incident {incidents.name(incident.opened)} for space")
-  _ = @unsaved.swap_remove(incident.opened)
-  @catalog.drop_incident(position)
+  _ = @forget(position)
+  @stock.folder = @store.incidents_stat()  // This change is no reason to take stock.
 }
 
 // No fault to come can reach back past this time. It goes by run.json and not by the clock, because

@@ -28,7 +28,10 @@ pub fn Catalog.drop_segment(edit self, segment: Segment) {
 
 pub fn Catalog.add_incident(edit self, take incident: Incident) {
   for segment in incident.pins { @usage.link(segment) }
-  @incidents.push(incident)
+  @incidents.insert(
+    @incidents.partition_point(earlier => earlier.opened <= incident.opened),
+    incident,
+  )
 }
 
 pub fn Catalog.drop_incident(edit self, position: Int) {
@@ -148,6 +151,16 @@ spec fn are_apart(all: [Incident]) -> Bool {
 // Returns the segments in the ring that the incident at `position` still has to pin.
 pub fn Catalog.unpinned(self, position: Int) -> List<Segment> {
   @ring.filter(segment => @incidents[position].lacks(segment))
+}
+
+// Returns the segments, in the ring or in other incidents, that any incident still has to pin.
+pub fn Catalog.lacked_segments(self) -> Set<Segment> {
+  all = @usage.segments().sorted_by(segment => segment.start)
+  Set.of(@incidents.flat_map(incident => {
+    later = all[all.partition_point(segment => segment.end <= incident.window.start)..]
+    during = later[..later.partition_point(segment => segment.start < incident.window.end)]
+    during.filter(segment => incident.lacks(segment))
+  }))
 }
 
 pub fn Catalog.add_pins(edit self, position: Int, pinned: [Segment]) {

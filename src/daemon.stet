@@ -20,7 +20,7 @@ const max_read_bytes = 1 << 16
 
 pub fn record(top: Path, retention: Retention, pace: Pace) {
   store = Store.at(top)
-  _lock = store.lock() catch io.Error { reason: :busy, .. } {
+  var (_lock, gate) = store.lock() catch io.Error { reason: :busy, .. } {
     fail error.other("another recorder is using {top.display()}")
   }
 
@@ -31,6 +31,7 @@ pub fn record(top: Path, retention: Retention, pace: Pace) {
   sockets.receive_signals([:term, :int, :hup], signals => {
     var recorder = Recorder.start(Archive.load(store, retention), pace)
     var control = Control.listen(top)
+    _ = gate.take()
     feed(edit recorder, edit control, signals)
     recorder.stop()
     control.finish()

@@ -45,11 +45,13 @@ pub fn Incident.lacks(self, segment: Segment) -> Bool {
   @window.overlaps(segment.extent()) and not @pins.has(segment)
 }
 
+pub const name_size = 20
+
 // An incident's name is its time without the punctuation that scp and FAT disks trip over.
 pub fn name(opened: Moment) -> Text { time.format_ms(opened).replace("-", "").replace(":", "") }
 
 pub fn opened_from_name(text: Str) -> Moment? {
-  if text.size != 20 or not text.is_ascii() { return none }
+  if text.size != name_size or not text.is_ascii() { return none }
   opened = try time.parse("{text[..4]}-{text[4..6]}-{text[6..11]}:{text[11..13]}:{text[13..]}")
   if name(opened) == text { opened } else { none }
 }

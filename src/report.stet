@@ -11,7 +11,7 @@ import ./incidents { Incident }
 import ./segments { Batch, Segment }
 import ./snapshot { Snapshot }
 import ./spans { Span }
-import ./store { Link, Store, unless_gone }
+import ./store { Link, Store }
 
 type State = waiting | finished
 
@@ -105,9 +105,17 @@ pub fn list(top: Path, as_json: Bool) {
 
   snapshot = Snapshot.of(Store.open(top))
   for opened in snapshot.store.incident_folders() {
-    summary = unless_gone(() => {
-      summarize(snapshot, try snapshot.store.read_incident(opened), (_, _) => {})
-    }) else continue
+    summary = {
+      incident = snapshot.store.read_incident(opened) else continue
+      summarize(snapshot, incident, (_, _) => {})
+    } catch e {
+      match e {
+        Link(link) => Log.line("{link}")
+        io.Error(failure) => if failure.reason is not :missing { fail failure }
+      }
+
+      continue
+    }
 
     Console.print(if as_json { json.encode(summary) } else { summary.lines().join("\n") })
   }

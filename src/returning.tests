@@ -25,6 +25,7 @@ fn start() -> HostProcess {
 
 // Leaves an incident that waits for readings 1 to 13, and has those up to 3.
 fn Robot.with_fault() -> Robot {
+  sim.set_max_delay(0ms)  // Heartbeats come with the readings, which would be read late.
   var robot = Robot { recorder: start() }
   robot.run(3)
   _ = send_line(robot.recorder, "FAULT critical stall")

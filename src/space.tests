@@ -418,3 +418,18 @@ test "within --min-size, a held fault and its incident outlast a full disk" {
     expect exported(incident).map(reading => reading.number) == numbers(2, 5)
   })
 }
+
+test "an incident that's put back was on the disk all along, and makes a shortage no worse" {
+  with_robot(() => {
+    stop(record_four_incidents(""))
+    wait(1m)
+    folder = copy incident_folders()[0]
+    scene.rename(folder, "{folder}.keep")
+    recorder = start_recorder()
+    send_readings(recorder, 0, 1)
+    scene.rename("{folder}.keep", folder)
+    report_free_bytes((4 << 20) - 8192, times: 1)
+    send_readings(recorder, 1, 2)
+    expect kept_messages() == "a c d"
+  })
+}

@@ -27,7 +27,7 @@ import ./timeline { Timeline }
 
 const log_name = "faults.jsonl"
 
-// A recorder that's starting holds the gate for only a moment.
+// A recorder that's starting holds the gate only until it can be asked by its socket.
 const gate_patience = 5s
 
 pub data Run {
@@ -71,10 +71,10 @@ fn Store.pin_file(self, opened: Moment, segment: Segment) -> Path {
 }
 
 // Keeps other recorders out, and makes the folders. The kernel releases the lock however this
-// process ends, so it's never stale.
-pub fn Store.lock(self) -> io.Lock {
+// process ends, so it's never stale. Returns it with the gate, to be dropped after the start.
+pub fn Store.lock(self) -> (io.Lock, io.Lock?) {
   if not io.exists(@top) { io.make_folders(@top) }
-  _gate = @wait_at_gate(forever)
+  gate = @wait_at_gate(forever)
   lock = io.lock("{@top}/", 0s) catch e {
     if e.reason is :busy { @refuse_collection() }
     fail e
@@ -84,7 +84,7 @@ pub fn Store.lock(self) -> io.Lock {
   @refuse_collection()
   io.make_folders(@ring_folder())
   io.make_folders(@incidents_folder())
-  lock
+  (lock, gate)
 }
 
 // The recorder's lock is taken only while this one is held. `collect` keeps both for as long as it
@@ -136,10 +136,14 @@ pub fn Store.tidy(self) {
 fn Store.is_half_made(self, opened: Moment) -> Bool {
   claim if succeeds and result { io.exists(@fault_log(opened)) returned false }
 
+  // It goes by the listing too, since an incident that's away for a moment also has no log.
   {
-    not @is_link(opened) and not io.exists(@fault_log(opened)) and @tombstones_of(opened).is_empty()
+    not @is_link(opened)
+      and not io.exists(@fault_log(opened))
+      and io.list_names(@folder_of(opened))
+        .all(name => name != log_name and Tombstone.from_name(opened, name) is none)
   } catch e {
-    if is_unreadable(e) { false } else { fail e }
+    if e.reason is :missing or is_unreadable(e) { false } else { fail e }
   }
 }
 
@@ -262,8 +266,17 @@ pub fn Store.remove_from_ring(self, segment: Segment) {
 }
 
 // Returns the times that name the incidents' folders, in order.
-pub fn Store.incident_folders(self) -> List<Moment> {
-  io.list_names(@incidents_folder()).filter_map(name => incidents.opened_from_name(name))
+pub fn Store.incident_folders(self, skipped: Set<Text> = Set()) -> List<Moment> {
+  io.list_names(@incidents_folder()).filter_map(name => {
+    if skipped.has(name) { none } else { incidents.opened_from_name(name) }
+  })
+}
+
+// Unlike `incident_folders`, this counts a name such as NAME.keep, which may be changed back.
+pub fn Store.times_in_names(self) -> List<Moment> {
+  io.list_names(@incidents_folder()).filter_map(name => {
+    incidents.opened_from_name(name.first_bytes(incidents.name_size))
+  })
 }
 
 // One that has been put out of reach, or behind a link, counts as taken away.
@@ -281,9 +294,43 @@ pub fn Store.fail_if_gone(self, opened: Moment) {
 }
 
 // One that has just been removed takes no space.
-pub fn Store.fault_log_size(self, opened: Moment) -> Size {
-  stat = @incidents_to_read().stat(log_of(opened)) catch io.Error { reason: :link, .. } { none }
-  stat?.size else 0
+fn Store.fault_log_size(self, opened: Moment) -> Size { @occupant(opened)?.log_size() else 0 }
+
+// What's under an incident's name, unless that's a plain file or a folder with no log.
+pub type Occupant = log(io.Stat) | link | unreadable
+
+pub fn Occupant.log_size(self) -> Size {
+  if self is :log(stat) { stat.size } else { 0 }
+}
+
+pub fn Store.occupant(self, opened: Moment) -> Occupant? {
+  occupant_in(@incidents_to_read(), opened)
+}
+
+pub fn Store.survey(self, names: [Moment]) -> Map<Moment, Occupant> {
+  folder = @incidents_to_read()
+  Map.of_pairs(names.filter_map(opened => (opened, try occupant_in(folder, opened))))
+}
+
+fn occupant_in(folder: io.Folder, opened: Moment) -> Occupant? {
+  stat = folder.stat(log_of(opened)) catch e {
+    if e.reason is :link { return :link }
+    if is_unreadable(e) { return :unreadable }
+    fail e
+  }
+
+  if stat is some(log) and log.kind is :file | :link { :log(log) } else { none }
+}
+
+// This changes when an incident comes or goes.
+pub fn Store.incidents_stat(self) -> io.Stat? { io.stat(@incidents_folder()) }
+
+// Neither `cp` nor `mv` syncs, and a power cut mustn't take back what the recorder now relies on.
+pub fn Store.sync_returned(self, opened: Moment) {
+  {
+    io.sync_tree(@folder_of(opened))
+    io.sync(@incidents_folder())
+  } catch io.Error { reason: :missing | :denied | :full, .. } {}
 }
 
 fn Store.open_log(self, opened: Moment) -> io.File {

@@ -17,18 +17,6 @@ pub fn Store.refuse_link(self, opened: Moment) {
   if @is_link(opened) { fail Link { opened } }
 }
 
-// Returns none if the incident that `work` reads is gone or is a link, and reports a link.
-pub fn unless_gone<T: Owned>(work: fn() -> T? fails Link | io.Error) -> T? {
-  work() catch e {
-    match e {
-      Link(link) => Log.line("{link}")
-      io.Error(failure) => if failure.reason is not :missing { fail failure }
-    }
-
-    none
-  }
-}
-
 fn Store.incidents_to_read(self) -> io.Folder { io.Folder.open_to_read(@incidents_folder()) }
 fn Store.incidents_to_edit(self) -> io.Folder { io.Folder.open_to_edit(@incidents_folder()) }
 

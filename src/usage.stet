@@ -16,6 +16,8 @@ pub type Usage {
 
 pub fn Usage.new() -> Usage { Usage {} }
 
+pub fn Usage.segments(self) -> List<Segment> { @links.keys() }
+
 pub fn Usage.link_count(self, segment: Segment) -> Int { @links.get(segment) else 0 }
 
 // The space that's taken by those of `pins` that have no other link.
