@@ -1,23 +1,21 @@
 # Notes
 
 ## Open questions
-1. How many deletions should `list --deleted` remember? The ticket gives no limit, but a record that only grew would in the end take the room of every incident and reading, against rule 6. For now the oldest are forgotten once the record passes a sixteenth of `--max-size`, or 32 KiB if that's more, or 4 MiB if that's less. With short messages, that keeps at least the latest 15,000 by default, and 100 at any size.
-2. On a full disk, should a deletion wait until it can be recorded safely? For now it doesn't, in the two rare cases under "The record of deletions", and a kill just then loses its line.
-3. Does a fault that was only held in memory count in the line of an incident that's deleted for space? For now it does, as it did in choosing the incident. It shows once the disk has room for the line, and not if the run ends before that.
+None.
 
 ## Rules that must always hold
-1. The readings around a recorded fault are never cleaned up: their segments are pinned first.
+1. The readings around a recorded fault are never cleaned up: their segments are pinned first, so long as its incident is in place.
 2. A fault extends the newest incident that its window overlaps, unless it comes `--longest` or more after that one's first fault, and otherwise opens a new one. Either way, its incident has its whole window and is at least as severe. Incidents are never joined or split, so they may overlap, and a name that `fault` printed stays good.
 3. An incident says exactly which times it lacks. If it calls a time covered, it has every reading from that time.
 4. When space runs out, the least severe finished incident goes first. One that's still waiting never goes, and none goes for a short or full disk while the recorder's files take `--min-size` or less.
-5. A kill or a power cut loses no recorded fault, and becomes exactly one fault itself. A clean stop becomes none.
+5. A kill or a power cut loses no recorded fault, and becomes exactly one fault itself. A clean stop becomes none. But on a disk too full to save run.json, a clean stop counts as a crash, and the kill of a run that never saved it may count as none.
 6. Old readings that no fault needs are deleted, so the recorder can run forever.
 7. A stop never cuts a line whose rest arrives within a second, and takes nothing after that line. (A line of over 1 MiB may be stored as several, with or without a stop.)
-8. Collecting never costs a fault or a reading: `--remove` takes an incident only when DEST has all of it on the disk.
+8. Collecting never costs a fault or a reading: `--remove` takes an incident only when DEST has all of it on the disk. That leaves out a fault's line that can't be read, and any other file that was put in its folder.
 9. Every incident that DEST lists is a whole copy, and collecting never makes it worse.
 10. However slow or stuck DEST is, recording and faults carry on.
 11. `list --deleted` shows only incidents that were deleted for space, each once, and none that `list` still shows.
-12. A kill or a power cut in the middle of a deletion leaves the incident in one of the two lists (but see open question 2).
+12. A kill or a power cut in the middle of a deletion leaves the incident in one of the two lists, unless the disk was too full to keep either its line or its renamed log. It stays in `list --deleted` until that forgets it for room.
 13. No command changes a kept incident through a link.
 14. An `export` that exits with 0 has every reading that its incident had when it began, unless a file is damaged or unreadable.
 15. An incident that's put back loses no reading that was still in FOLDER, and no more severe one is deleted in its place. A cleanup or a deletion that had already begun still goes ahead.
@@ -43,10 +41,10 @@
 - A fault keeps the window that it was given, whatever a later run's options are. After `--before` is raised, it also pins what older incidents still have from its window.
 - The running recorder's `--longest` applies, to a crash too, and also to incidents from earlier runs.
 - Incidents that overlap both have the readings that they share. Each has its own severity, and finishes and is deleted on its own.
-- A crash is dated at the last sign of life: the last reading that was kept, or a heartbeat that's saved once a segment. A disk error other than a lack of space or an unreadable file ends the run, which counts as a crash. So does a damaged run.json.
+- A crash is dated at the last sign of life: the last reading that was kept, or a heartbeat that's saved once a segment. Heartbeats don't count during a pause shorter than `--silence`, so under a long one a crash is dated at the start of the pause, or at a later fault, and may join an unrelated incident. A disk error other than a lack of space or an unreadable file ends the run, which counts as a crash. So does a damaged run.json, and if there are no readings or incidents, that crash is dated in 1970.
 - `list` and `export` leave out the segment that's still open, whose times are `pending`. After a kill, its readings show once the recorder has restarted.
 - For `list` and `export`, an incident has gone as soon as its log or any segment that they found has, even if it comes back. They find its segments once they've read its faults, and one that was removed by hand before then counts as missing.
-- After a stop, an incident stays `waiting` until a later run passes the end of its window.
+- After a stop, an incident stays `waiting` until a later run passes the end of its window. If its window ends in a pause, it waits until the readings resume or `--silence` has passed.
 - If the socket can't be made, as when FOLDER's path is over about 100 bytes, the recorder says so and takes faults only from its input.
 
 **Space**
@@ -61,12 +59,16 @@
 - Once a recorder has found such an incident, that gets the readings from its window that the ring or any other incident still has. Those in another renamed folder don't count. If the disk refuses the link from another incident, that's reported, and tried again at the next start.
 - A folder that's named like an incident and has no faults.jsonl is deleted at the next start, unless it stands for a deletion (see below). One whose faults can't be read is reported and left alone.
 - An incident's name that's a symbolic link counts as taken away, wherever it points, in a FOLDER or a DEST. A running recorder reports it once, when it finds it. A fault that would open an incident under that name is dated a millisecond earlier.
+- A plain file that's named like an incident makes `list`, and the start of `record`, exit with 1 until it's moved.
+- faults.jsonl has no checksums, so damage that leaves a line readable goes unnoticed.
 - A segment that can't be read is reported and counts as missing. An interrupted one is tried again at each start. `list` exits with 0 even if it passed over a file.
 
 **The record of deletions**
-- Its first 32 KiB don't count toward `--max-size` or `--min-size`, and the rest does. When it outgrows its room, the newest lines that fit in three quarters of that stay. The very newest always stays, even if its message is longer than all the room, and that excess isn't counted.
+- The oldest deletions are forgotten once the record passes its room, which is a sixteenth of `--max-size`, but at least 32 KiB and at most 4 MiB. Nothing shows that any were forgotten.
+- A fault that was only held in memory counts in its incident's line, as it did in choosing the incident. It shows once the disk has room for the line, and not if the run ends before that.
+- The record's first 32 KiB don't count toward `--max-size` or `--min-size`, and the rest does. When it outgrows its room, the newest lines that fit in three quarters of that stay. The very newest always stays, even if its message is longer than all the room, and that excess isn't counted.
 - A full disk doesn't hold up a deletion. The incident's folder stays, uncounted and with just its renamed log, and stands for the deletion until there's room for its line. The recorder holds 8 KiB, also uncounted, for such a line.
-- In two cases the incident goes and its line is only in memory until there's room, against rule 12, because holding on would cost the other incidents or stop the recording: the disk refuses even the rename, or the line needs more than the incident's segments free and those 8 KiB, if they're held.
+- A deletion needn't wait for its line, since that would cost the other incidents or stop the recording. In two cases the line is only in memory until there's room, and a kill then loses it: the disk refuses even the rename, or the line needs more than the incident's segments free and those 8 KiB, if they're held.
 - A line that can't be read is reported and passed over. If deleted.jsonl can't be added to, for a bad sector or its permissions, it's replaced by what the recorder could read of it when it started.
 - A crash that would get the name of a deleted or unreadable incident, of a link, or of one that's kept as NAME.SOMETHING, is dated a millisecond later, and a run's clock starts after the last deletion.
 - An incident that's put back by hand isn't shown while it's there. If it's deleted for space again, only that deletion is shown.
@@ -75,13 +77,14 @@
 - If a copy's name in DEST is a link, its incident fails and stays in FOLDER.
 - A link, or an incident whose faults can't be read, prints `NAME  unknown  failed`, last and whatever `--at-least` is. So every `collect` exits with 1 until that folder is mended, renamed or removed.
 - If a copy and its incident have different readings for the same time, the incident fails and neither changes, as when their faults differ.
-- A folder that has `moments-copies` in it is a DEST, and `collect` touches nothing else there. Any other that has `incidents`, and `ring` or `run.json`, is a recorder's.
+- A folder that has `moments-copies` in it is a DEST, and `collect` touches nothing else there. Any other that has `incidents`, and `ring` or `run.json`, is a recorder's. Without its `ring` folder, even an empty one, `list`, `export` and `collect` fail there.
 - If FOLDER is named by a symbolic link that's inside DEST, it's refused. Give its real path.
-- The incidents, their order and what `--at-least` passes over are settled when `collect` starts. Whether each has finished is judged at its turn, as `list` would, except that the incident fails if run.json can't be read for a disk error.
+- The incidents, their order and what `--at-least` passes over are settled when `collect` starts. Whether each has finished is judged at its turn, as `list` would, except that the incident fails if run.json can't be read for a disk error. If run.json is damaged, they all count as `waiting`.
 - A copy keeps whatever its incident has lost. If the incident only lacks some of the copy's faults, that's no failure, and it can be removed.
 - A damaged segment is copied as it is, and that's no failure. If the copy's and FOLDER's are damaged in different places, each supplies what the other lacks.
 - A copy's segment that can't be read is replaced only by an undamaged one. Otherwise the incident fails, as it does if the copy's faults can't be read for a disk error or their permissions.
 - An interrupted segment that the recorder couldn't read counts as an unreadable segment of each finished incident that it may have readings for.
+- A copy that has lost its faults.jsonl is no incident, so `list` and a `collect` from that DEST pass silently over it.
 - An update needs room in DEST only for the files that it adds or replaces.
 - An incident that's deleted for space after it was copied is no failure, and isn't called `removed`.
 - `--remove` asks a running recorder by its socket. If there's no socket, or no answer within 30 seconds, the incident stays and fails. A recorder that starts during a removal waits for that one removal, and a removal waits up to 5 seconds for a recorder that's starting.
