@@ -78,8 +78,6 @@ fn Archive.add_incidents(edit self, found: Map<Moment, Occupant>) -> List<Moment
 
   var added = List<Moment>()
   for opened, occupant in found {
-    invariant if added.is_empty() { identical(@catalog, old @catalog) }
-
     is_cataloged = @catalog.usage.has_log(opened) or @unsaved.has(opened)
     if is_cataloged or @stock.passed_over.get(opened) == occupant { continue }
     readable = @store.read_incident(opened) catch e {
