@@ -515,8 +515,10 @@ fn link_all(from: io.Folder, to: io.Folder, wanted: [Segment]) {
 
 fn link_one(from: io.Folder, to: io.Folder, segment: Segment) {
   claim if succeeds {
-    any FileControl.link_in(_, old_name, _, new_name) returned answer {
-      old_name == segment.name().bytes
+    any FileControl.link_in(old_folder, old_name, new_folder, new_name) returned answer {
+      identical(old_folder, from.handle)
+        and identical(new_folder, to.handle)
+        and old_name == segment.name().bytes
         and new_name == old_name
         and answer is :done | :failed(:exists)
     }
