@@ -165,6 +165,8 @@ fn Watch.suffer(edit self, upset: Upset) {
         :stop => stop(@recorder)
       }
 
+      // What a run deletes as it stops goes by its own limit.
+      if ending is :stop { _ = @look(wanted: Space {}) }
       (@recorder, @max_size) = (start(max_size, @options), max_size)
       _ = @look(wanted: Space { logs: if ending is :stop { 0 } else { 2 } })
     }
@@ -211,4 +213,10 @@ test "three incidents make way for a fourth in the right order, however severe e
   set_time_limit(300s)
   faults = [each(Level.all), each(Level.all), each(Level.all), :info, :critical]
   check_rounds(24, faults.map(fault => Round { fault, readings: 4, upset: none, more_readings: 0 }))
+}
+
+test "a run that's past its limit deletes an incident that finishes as it stops" {
+  first = Round { fault: :error, readings: 1, upset: :restart(:kill, 4), more_readings: 0 }
+  second = Round { fault: :info, readings: 0, upset: :restart(:stop, 6), more_readings: 0 }
+  check_rounds(4, [first, second], Options { has_short_incidents: true })
 }
