@@ -1,6 +1,11 @@
 // Faults that other programs report, through the socket or among the readings.
+import net
+import streams
 import tasks
-import server/scenarios { CommandResult, power_loss, run_command, set_disk_fault, wait, write_file }
+import server/scenarios {
+  CommandResult, main_host, power_loss, run_command, set_disk_fault, start_command, wait,
+  write_file,
+}
 import ./audit { listed }
 import ./scene { count_faults, incident_folders, numbers, readings_in, send_readings }
 import ./scene { send_fault, start_recorder, stop, with_robot }
@@ -63,7 +68,7 @@ test "with no recorder running, reporting a fault fails" {
   })
 }
 
-fn incidents_from(input: Str) -> List<(Text, Int, Text)> {
+fn incidents_from(input: [u8]) -> List<(Text, Int, Text)> {
   expect run_command("record box", input).exit_code == 0
   listed().map(incident => (incident.severity, incident.faults, incident.message))
 }
@@ -86,5 +91,53 @@ test "a device may end its lines with LF CR" {
 test "a line whose first word isn't FAULT is only a reading" {
   with_robot(() => {
     expect incidents_from(" FAULT: x\n FAULTY\nno FAULT here\n").is_empty()
+  })
+}
+
+test "readings keep all their bytes, and a fault's message is made safe to show" {
+  with_robot(() => {
+    lines = [concat(["a\u{0}b", [0xff], "\r"]), [], concat(["FAULT WARNING ", [0xff], "\tx"])]
+    expect incidents_from(concat([lines[0], "\n\n", lines[2]])) == [("warning", 1, "\u{fffd}\tx")]
+    expect run_command("list box").stdout.contains("1 fault  \u{fffd}\u{fffd}x\n")
+
+    export = start_command("export box {listed()[0].name}")
+    expect export.wait_for_exit(1s) == 0
+    output = export.stdout_bytes()
+    readings = output.trim_end().split('\n').filter(line => not line.starts_with("#"))
+    expect readings.size == 3
+    for i, reading in readings { expect reading.cut(' ').1 == lines[i][..] }
+  })
+}
+
+// Returns the recorder's answer.
+fn send_to_socket(request: Str) -> Text {
+  main_host().run_function(() => {
+    var reply = streams.LineReader.new(4096)
+    {
+      connection = net.connect_at("box/socket")
+      connection.add(request)
+      _ = connection.next_line(edit reply)
+    } catch e {
+      panic("{e}")
+    }
+
+    reply.line().utf8_lossy()
+  })
+}
+
+test "the socket takes one FAULT line from each client, and refuses any other" {
+  with_robot(() => {
+    _ = start_command("record box")
+    wait(1s)
+    for line in ["hello\n", "REMOVE nonsense\n"] {
+      expect send_to_socket(line) == "expected a FAULT line"
+    }
+
+    answer = send_to_socket(" FAULT info one\nFAULT critical ignored\n")
+    name = copy listed()[0].name
+    expect answer == "recorded {name}"
+    expect run_command("fault box error 'two\nlines'").exit_code == 0
+    expect run_command("list box").stdout.lines()[0]
+      == "{name}  error  waiting  2 faults  two lines"
   })
 }
