@@ -1,5 +1,4 @@
 // `collect` beside a running recorder. Times are in milliseconds from an `info` fault.
-import tasks
 import server/scenarios { HostProcess, main_host, run_command, set_disk_fault, start_command, wait }
 import ./audit { Stretch, listed_in, now }
 import ./docking { collect, shown }

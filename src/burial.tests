@@ -1,9 +1,10 @@
 // Deletions that are interrupted, or that others act in the middle of.
 import sim
-import server/scenarios { main_host, power_loss, run_command, write_file }
+import server/scenarios { power_loss, run_command, write_file }
 import ./audit { deleted, listed }
 import ./docking { collect, duplicate, set_readable, shown }
 import ./scene { names_in, remove, text_of, with_robot }
+import ./sweeps { each_point, run_with_each_call_failing }
 import ./tight { a, b, c, deleted_names, record_three }
 
 with scenarios
@@ -37,20 +38,12 @@ fn check_recovery(whole: Map<Text, Text>, log: Str = "") {
 
 const last = 500
 
-// Runs `work`, and does `meanwhile` just before one of its file operations, each in turn.
-fn at_each_point<A, B>(work: concurrent fn() -> A, meanwhile: concurrent fn(Int) -> B) -> (A, B?) {
-  operation = each(1..=last)
-  (result, done) = sim.pause_at_file_operation(operation, 1h, work, meanwhile)
-  if operation == last { expect done is none }  // So no operation was left out.
-  (result, done)
-}
-
 test "wherever the tight run is killed, each incident is in just one list" {
   set_time_limit(600s)
   with_robot(() => {
     record_three()
     (whole, before) = (shown("box"), listed())
-    _ = at_each_point(() => run_command(tight_start), caller => sim.kill(caller))
+    _ = each_point(last).interrupt(() => run_command(tight_start), caller => sim.kill(caller))
     for gone in deleted() {
       expect before.any(incident => incident.gone_at(gone.time) == gone)
     }
@@ -78,7 +71,8 @@ test "at any point of a deletion, a reader finds each incident in just one list"
   with_robot(() => {
     record_three()
     whole = shown("box")
-    _ = at_each_point(() => run_command(tight_start), _ => check_each_is_in_one_list(whole))
+    _ = each_point(last)
+      .interrupt(() => run_command(tight_start), _ => check_each_is_in_one_list(whole))
     expect deleted_names() == [b, a]
   })
 }
@@ -87,7 +81,7 @@ test "wherever an incident is removed by hand, it's shown only if it had already
   set_time_limit(600s)
   with_robot(() => {
     record_three()
-    (result, was_there) = at_each_point(
+    (result, was_there) = each_point(last).interrupt(
       () => run_command(tight_start),
       _ => {
         is_there = listed().any(incident => incident.name == b)
@@ -106,11 +100,7 @@ test "a disk error at any point of a deletion loses no incident from both lists"
   with_robot(() => {
     record_three()
     whole = shown("box")
-    call = each(0..=600)
-    main_host().edit_disk(disk => { disk.failing_calls = [call] })
-    result = run_command(tight_start)
-    is_unused = main_host().edit_disk(disk => not replace(edit disk.failing_calls, []).is_empty())
-    if call == 600 { expect is_unused }  // So no call was left out.
+    result = run_with_each_call_failing(tight_start, last: 600)
 
     // That counts as a crash, which joins C and makes it too large to stay.
     if result.stderr.contains("run.json is damaged") {

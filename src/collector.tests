@@ -1,5 +1,5 @@
 // What `collect` copies, and what it prints.
-import server/scenarios { main_host, run_command, write_file }
+import server/scenarios { main_host, write_file }
 import ./docking { collect, damage, name_of, only, original_of, record_five, segment_with }
 import ./docking { set_readable, shown, tree }
 import ./scene { names_in, remove, start_recorder, stop, text_of, with_robot }

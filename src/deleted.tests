@@ -3,7 +3,7 @@ import server/scenarios { CommandResult, kill, move_clock, power_loss, run_comma
 import ./audit { deleted, listed, now }
 import ./docking { collect, duplicate, shown }
 import ./scene { remove, send_fault, send_readings, start_recorder, stop, with_robot }
-import ./tight { a, b, c, deleted_names, deleted_text, record_three, run_tight, tight }
+import ./tight { a, b, c, deleted_names, deleted_text, record_three, run_tight }
 
 with scenarios
 

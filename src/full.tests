@@ -3,8 +3,8 @@ import sim
 import server/scenarios { HostProcess, kill, main_host, power_loss, run_command, set_disk_fault }
 import server/scenarios { move_clock, wait }
 import ./audit { deleted, listed }
-import ./scene { names_in, readings_in, remove, send_fault, send_readings, start_recorder, stop }
-import ./scene { with_robot }
+import ./scene { names_in, readings_in, remove, send_fault, start_recorder, stop, with_robot }
+import ./sweeps { each_point }
 import ./tight { a, b, c, deleted_names, deleted_text, record_three }
 
 with scenarios
@@ -48,14 +48,8 @@ test "a reader misses no deletion whose line is written meanwhile" {
     kill()
     set_disk_fault(:ok)
     lines = deleted_text()
-    (last, operation) = (80, each(1..=80))
-    (result, done) = sim.pause_at_file_operation(
-      operation,
-      1h,
-      () => run_command("list box --deleted"),
-      _ => stop(start_recorder()),
-    )
-    if operation == last { expect done is none }  // So no operation was left out.
+    (result, _) =
+      each_point(80).interrupt(() => run_command("list box --deleted"), _ => stop(start_recorder()))
     expect result.exit_code == 0 and result.stdout == lines
   })
 }
@@ -125,14 +119,7 @@ test "wherever that deletion is killed, it's in one list" {
     fill_with_bare_incidents("b".repeat(1000))
     leave_no_room()
     record = "record box --before 6s --after 4s"
-    (last, operation) = (400, each(1..=400))
-    (_, done) = sim.pause_at_file_operation(
-      operation,
-      1h,
-      () => run_command(record),
-      caller => sim.kill(caller),
-    )
-    if operation == last { expect done is none }  // So no operation was left out.
+    _ = each_point(400).interrupt(() => run_command(record), caller => sim.kill(caller))
     expect run_command(record).exit_code == 0
     uncrashed = listed().filter(incident => not incident.message.starts_with("unclean stop"))
     expect uncrashed.map(incident => copy incident.message) == ["a", "c"]

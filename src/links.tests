@@ -1,12 +1,11 @@
 // An incident's name that's a symbolic link.
 import file_details
-import sim
 import system
-import server/scenarios { CommandResult, kill, main_host, run_command, wait, write_file }
+import server/scenarios { CommandResult, kill, main_host, run_command, write_file }
 import ./audit { listed }
 import ./docking { collect, copy_of, damage, name_of, original_of, outcome_of, record_one, tree }
-import ./scene { link, remove, rename, send_fault, send_readings, start_recorder, stop, text_of }
-import ./scene { with_robot }
+import ./scene { link, remove, rename, start_recorder, stop, text_of, with_robot }
+import ./sweeps { Point, each_point }
 import ./tight { a, b, c, deleted_names, record_three }
 
 with scenarios
@@ -101,9 +100,8 @@ test "whatever a link leads to, each command reports it and changes neither" {
 // The ways in which an incident or its copy is changed.
 type Work = extend | delete | collect | update
 
-// Renames the incident just before one file operation of the work, and returns what it ends up
-// with.
-fn kept_after(work: Work, operation: Int, leaves_link: Bool) -> Map<Text, Text>? {
+// Renames the incident at one point of the work, and returns what it ends up with.
+fn kept_after(work: Work, point: Point, leaves_link: Bool) -> Map<Text, Text>? {
   var kept: Map<Text, Text>? = none
   with_robot(() => {
     record_one()
@@ -113,9 +111,7 @@ fn kept_after(work: Work, operation: Int, leaves_link: Bool) -> Map<Text, Text>?
       for reading in ["r 1", "r 3"] { _ = damage(folder, reading) }
     }
 
-    (result, done) = sim.pause_at_file_operation(
-      operation,
-      1h,
+    (result, done) = point.interrupt(
       () => match work {
         :extend => run_command("record box", input: "FAULT error again\n")
         :delete => run_command("record box --max-size 4K")
@@ -139,10 +135,9 @@ fn kept_after(work: Work, operation: Int, leaves_link: Bool) -> Map<Text, Text>?
 
 test "wherever an incident is renamed, a link in its place makes no difference to it" {
   set_time_limit(600s)
-  (work, last, operation) = (each(Work.all), 400, each(1..=400))
-  kept = kept_after(work, operation, leaves_link: true) else return
-  expect operation < last  // So no operation was left out.
-  expect kept == kept_after(work, operation, leaves_link: false)
+  (work, point) = (each(Work.all), each_point(400))
+  kept = kept_after(work, point, leaves_link: true) else return
+  expect kept == kept_after(work, point, leaves_link: false)
 }
 
 // With no readings, a crash is dated at the last fault, which is the time that names its incident.

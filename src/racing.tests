@@ -1,21 +1,14 @@
 // What others do between any two of `collect`'s file operations.
-import sim
-import server/scenarios { CommandResult, check_concurrent, run_command, wait, write_file }
+import server/scenarios { check_concurrent, run_command, wait, write_file }
 import ./audit { exported, listed }
 import ./docking { collect, copy_of, damage, outcome_of, record_one, shown, tree }
 import ./scene { names_in, numbers, send_fault, send_readings }
 import ./scene { start_recorder, stop, with_robot }
+import ./sweeps { each_point }
 
 with scenarios
 
-// Runs a command, and does `meanwhile` just before one of its file operations, each in turn.
-fn interrupted<T>(command: Str, last: Int, meanwhile: concurrent fn() -> T) -> (CommandResult, T?) {
-  operation = each(1..=last)
-  (result, done) =
-    sim.pause_at_file_operation(operation, 1h, () => run_command(command), _ => meanwhile())
-  if operation == last { expect done is none }  // So no operation was left out.
-  (result, done)
-}
+const move = "collect box stick --remove"
 
 test "an incident that's deleted meanwhile is copied whole, or fails and leaves DEST as it was" {
   set_time_limit(300s)
@@ -29,10 +22,13 @@ test "an incident that's deleted meanwhile is copied whole, or fails and leaves 
     }
 
     had = tree("stick")
-    (result, _) = interrupted("collect box stick", 350, () => {
-      expect run_command("record box --max-size 4K").exit_code == 0
-      expect names_in("box/incidents").is_empty()
-    })
+    (result, _) = each_point(350).interrupt(
+      () => run_command("collect box stick"),
+      _ => {
+        expect run_command("record box --max-size 4K").exit_code == 0
+        expect names_in("box/incidents").is_empty()
+      },
+    )
 
     match outcome_of(result) {
       (0, "A  info  copied" | "A  info  updated") => expect shown("stick") == whole
@@ -47,12 +43,15 @@ test "wherever a recorder starts and takes a fault, it isn't turned away, and no
   set_time_limit(300s)
   with_robot(() => {
     record_one()
-    (result, started) = interrupted("collect box stick --remove", 350, () => {
-      recorder = start_recorder("--before 3s --after 2s")
-      send_fault(recorder, "critical second")
-      wait(200ms)
-      recorder
-    })
+    (result, started) = each_point(350).interrupt(
+      () => run_command(move),
+      _ => {
+        recorder = start_recorder("--before 3s --after 2s")
+        send_fault(recorder, "critical second")
+        wait(200ms)
+        recorder
+      },
+    )
 
     recorder = started else return
     send_readings(recorder, 6, 10)
@@ -76,19 +75,22 @@ test "an incident stays if what was written to DEST doesn't read back" {
     before = shown("box")
     draft = "stick/moments-copies/scratch"
     spoils_log = each(false, true)
-    (result, is_spoiled) = interrupted("collect box stick --remove", 350, () => {
-      if not tree(".").any((path, text) => path.starts_with(draft) and text.contains("r 3\n")) {
-        return false
-      }
+    (result, is_spoiled) = each_point(350).interrupt(
+      () => run_command(move),
+      _ => {
+        if not tree(".").any((path, text) => path.starts_with(draft) and text.contains("r 3\n")) {
+          return false
+        }
 
-      if spoils_log {
-        write_file("{draft}/faults.jsonl", "rubbish\n")
-      } else {
-        _ = damage(draft, "r 3")
-      }
+        if spoils_log {
+          write_file("{draft}/faults.jsonl", "rubbish\n")
+        } else {
+          _ = damage(draft, "r 3")
+        }
 
-      true
-    })
+        true
+      },
+    )
 
     if is_spoiled == true {
       expect outcome_of(result) == (1, "A  info  failed") and shown("box") == before
@@ -106,7 +108,8 @@ test "a copy that's being updated can be read, as it was or as it will be" {
     expect collect("box stick").0 == 0
     for reading in ["r 1", "r 3"] { _ = damage(copy_of("A"), reading) }
     (before, after) = (shown("stick"), shown("box"))
-    (_, seen) = interrupted("collect box stick", 350, () => shown("stick"))
+    (_, seen) =
+      each_point(350).interrupt(() => run_command("collect box stick"), _ => shown("stick"))
     expect [before, after].has(seen else after)
   })
 }
@@ -117,7 +120,7 @@ test "two runs at once come to the same as one after the other" {
     record_one()
     for dest in ["stick", "office"] { expect collect("box {dest} --at-least error") == (0, "") }
     check_concurrent(
-      "collect box stick --remove",
+      move,
       each("collect box stick", "collect box office --remove", "collect stick office --remove"),
       reads: ["list box", "list stick", "list office"],
       busy: ["another collect"],

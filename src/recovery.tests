@@ -1,5 +1,4 @@
 // What the next run makes of a kill or a power cut.
-import sim
 import server/scenarios { becomes_true, kill, power_loss, read_file, run_command, wait, write_file }
 import ./audit { crash_times, listed }
 import ./scene { count_faults, incident_folders, names_in, numbers, readings_in, send_fault }

@@ -3,6 +3,7 @@ import sim
 import server/scenarios { run_command, write_file }
 import ./docking { collect, record_five, tree }
 import ./scene { link, names_in, remove, start_recorder, stop, with_robot }
+import ./sweeps { each_point }
 
 with scenarios
 
@@ -62,10 +63,7 @@ test "wherever a recorder starts in a new DEST, just one of the two gets the fol
   with_robot(() => {
     stop(start_recorder())
     (first, second) = each(("collect box new", "record new"), ("record new", "collect box new"))
-    operation = each(1..=120)
-    (one, other) =
-      sim.pause_at_file_operation(operation, 1h, () => run_command(first), _ => run_command(second))
-    if operation == 120 { expect other is none }  // So no operation was left out.
+    (one, other) = each_point(120).interrupt(() => run_command(first), _ => run_command(second))
     expect [one.exit_code, other?.exit_code else 1].sorted() == [0, 1]
     expect names_in("new").has("moments-copies") != names_in("new").has("ring")
   })

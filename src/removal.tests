@@ -1,11 +1,11 @@
 // Incidents that engineers take away while the recorder is at work on them.
-import sim
 import server/scenarios { HostProcess, kill, run_command, wait }
 import ./audit { exported, listed }
 import ./scene {
   incident_folders, link, names_in, numbers, remove, rename, send_fault, send_readings,
 }
 import ./scene { start_recorder, stop, text_of, with_robot }
+import ./sweeps { each_point }
 
 with scenarios
 
@@ -29,13 +29,6 @@ fn take_incidents_away(removal: Removal) -> Text {
   taken
 }
 
-// Takes the incidents away just before one of the file operations during `work`, each in turn.
-fn with_removal(last: Int, work: concurrent fn()) {
-  (removal, operation) = (each(Removal.all), each(1..=last))
-  (_, taken) = sim.pause_at_file_operation(operation, 1h, work, _ => take_incidents_away(removal))
-  if operation == last { expect taken is none }  // So no operation was left out.
-}
-
 // The recorder is still at work, and doesn't rely on any pin that was taken away.
 fn check_next_fault_is_whole(recorder: HostProcess) {
   reported = run_command("fault box critical next")
@@ -56,14 +49,9 @@ test "wherever a removal comes as a fault is saved, the fault goes with it or is
     if each(false, true) { send_fault(recorder, "info first") }
     send_readings(recorder, 5, 6)
 
-    (removal, operation) = (each(Removal.all), each(1..=90))
-    (reported, taken) = sim.pause_at_file_operation(
-      operation,
-      1h,
-      () => run_command("fault box error second"),
-      _ => take_incidents_away(removal),
-    )
-    if operation == 90 { expect taken is none }
+    removal = each(Removal.all)
+    (reported, taken) = each_point(90)
+      .interrupt(() => run_command("fault box error second"), _ => take_incidents_away(removal))
     expect reported.exit_code == 0
     kept = incident_folders()
       .filter(folder => folder.ends_with(".keep") and names_in(folder).has("faults.jsonl"))
@@ -84,7 +72,9 @@ test "wherever a removal comes as a segment is sealed and pinned, recording goes
     send_readings(recorder, 0, 5)
     send_fault(recorder, "info first")
     send_readings(recorder, 5, 6)
-    with_removal(90, () => send_readings(recorder, 6, 7))
+    removal = each(Removal.all)
+    _ = each_point(90)
+      .interrupt(() => send_readings(recorder, 6, 7), _ => take_incidents_away(removal))
     check_next_fault_is_whole(recorder)
   })
 }
@@ -97,9 +87,12 @@ test "wherever a removal comes during the recovery from a kill, the recorder sta
     send_fault(recorder, "info first")
     send_readings(recorder, 5, 6)
     kill()
-    with_removal(250, () => {
-      expect run_command("record box --before 6s --after 4s").exit_code == 0
-    })
+    removal = each(Removal.all)
+    (result, _) = each_point(250).interrupt(
+      () => run_command("record box --before 6s --after 4s"),
+      _ => take_incidents_away(removal),
+    )
+    expect result.exit_code == 0
 
     next = start_recorder()
     wait(400ms)
@@ -115,10 +108,10 @@ test "wherever a removal comes as an incident is deleted for space, recording go
     send_readings(recorder, 0, 1)
     stop(recorder)
     wait(1m)
-    with_removal(250, () => {
-      expect run_command("record box --max-size 4K").exit_code == 0
-    })
-
+    removal = each(Removal.all)
+    (result, _) = each_point(250)
+      .interrupt(() => run_command("record box --max-size 4K"), _ => take_incidents_away(removal))
+    expect result.exit_code == 0
     expect listed().is_empty()
   })
 }

@@ -2,10 +2,8 @@
 import net
 import streams
 import tasks
-import server/scenarios {
-  CommandResult, main_host, power_loss, run_command, set_disk_fault, start_command, wait,
-  write_file,
-}
+import server/scenarios { main_host, power_loss, run_command, set_disk_fault, start_command, wait }
+import server/scenarios { write_file }
 import ./audit { listed }
 import ./scene { count_faults, incident_folders, numbers, readings_in, send_readings }
 import ./scene { send_fault, start_recorder, stop, with_robot }

@@ -7,6 +7,7 @@ import ./scene {
   incident_folders, link, names_in, numbers, readings_in, remove, rename, send_fault, send_readings,
   start_recorder, stop, with_robot,
 }
+import ./sweeps { each_point }
 import ./tight { a, b, c, deleted_names, record_three }
 
 with scenarios
@@ -138,10 +139,7 @@ test "wherever it comes back, a cleanup that hasn't begun leaves its readings" {
     put_away(folder)
     robot.run(4)
     (recorder, last_run) = (robot.recorder, scene.text_of("box/run.json"))
-    (last, operation) = (120, each(1..=120))
-    (_, may_have_begun) = sim.pause_at_file_operation(
-      operation,
-      1h,
+    (_, may_have_begun) = each_point(120).interrupt(
       () => send_line(recorder, "the next segment"),
       _ => {
         put_back(folder)
@@ -150,7 +148,6 @@ test "wherever it comes back, a cleanup that hasn't begun leaves its readings" {
     )
 
     has_saved = may_have_begun else return
-    expect operation < last  // So no operation was left out.
     kept = numbers_of(robot.finish())
     expect kept == [1, 2] + numbers(5, 13) or (has_saved and kept == [1, 2] + numbers(6, 13))
   })
@@ -161,10 +158,7 @@ test "wherever it comes back, the next deletion to begin takes it first" {
   with_robot(() => {
     record_three()
     put_away("box/incidents/{b}")
-    (last, operation) = (600, each(1..=600))
-    (result, seen) = sim.pause_at_file_operation(
-      operation,
-      1h,
+    (result, seen) = each_point(600).interrupt(
       () => run_command("record box --before 6s --max-size 4K"),
       _ => {
         put_back("box/incidents/{b}")
@@ -174,7 +168,7 @@ test "wherever it comes back, the next deletion to begin takes it first" {
     )
 
     (count, is_deleting) = seen else return
-    expect operation < last and result.exit_code == 0  // So no operation was left out.
+    expect result.exit_code == 0
 
     // Between two deletions, the next may already have been chosen.
     latest = if is_deleting { count } else { count + 1 }

@@ -1,9 +1,9 @@
 // `list` and `export` while the recorder is dead, or is at work beside them.
-import sim
 import server/scenarios { kill, run_command, wait }
 import ./audit { Stretch, exported, listed }
-import ./scene { incident_folders, names_in, numbers, readings_in, remove, send_fault }
-import ./scene { send_readings, start_recorder, stop, text_of, with_robot }
+import ./scene { incident_folders, names_in, numbers, remove, send_fault, send_readings }
+import ./scene { start_recorder, stop, text_of, with_robot }
+import ./sweeps { each_point }
 
 with scenarios
 
@@ -65,32 +65,25 @@ test "wherever the recorder dies, nothing is missing before the restart, and no 
   })
 }
 
-// Runs a command, and does `meanwhile` just before one of its file operations, each in turn.
-fn interrupted(command: Str, meanwhile: concurrent fn()) -> Text {
-  last = 70
-  operation = each(1..=last)
-  (result, done) =
-    sim.pause_at_file_operation(operation, 1h, () => run_command(command), _ => meanwhile())
-  if operation == last { expect done is none }  // So no operation was left out.
-  result.stdout
-}
-
 test "a segment that moves from the ring to the incident meanwhile isn't missed" {
   set_time_limit(300s)
   with_robot(() => {
     die_before_pinning()
     wait(1m)
     command = each("list box", "export box 20270301T090009.101Z")
-    output = interrupted(command, () => {
-      stop(start_recorder())
-      expect names_in("box/ring").is_empty()
-    })
+    (result, _) = each_point(70).interrupt(
+      () => run_command(command),
+      _ => {
+        stop(start_recorder())
+        expect names_in("box/ring").is_empty()
+      },
+    )
 
     // The last second was in the open segment, which the command may have come too early to see.
-    covered = output.replace("2027-03-01T09:00:", "").cut_text("covered  ").1?.cut('\n').0
+    covered = result.stdout.replace("2027-03-01T09:00:", "").cut_text("covered  ").1?.cut('\n').0
     expect covered == "03.101Z to 08.101Z  5s" or covered == "03.101Z to 09.101Z  6s"
     if command.starts_with("export") {
-      expect numbers(3, 8).all(number => output.contains("Z r {number}\n"))
+      expect numbers(3, 8).all(number => result.stdout.contains("Z r {number}\n"))
     }
   })
 }
@@ -104,11 +97,14 @@ test "an incident that's deleted meanwhile is listed whole or not at all" {
     send_readings(recorder, 7, 20)
     stop(recorder)
     whole = run_command("list box").stdout
-    output = interrupted("list box", () => {
-      stop(start_recorder("--max-size 4K"))
-      expect incident_folders().is_empty()
-    })
+    (result, _) = each_point(70).interrupt(
+      () => run_command("list box"),
+      _ => {
+        stop(start_recorder("--max-size 4K"))
+        expect incident_folders().is_empty()
+      },
+    )
 
-    expect output == whole or output == ""
+    expect result.stdout == whole or result.stdout == ""
   })
 }

@@ -4,8 +4,9 @@ import io
 import system
 import server/scenarios { kill, main_host, run_command, wait }
 import ./audit { exported, listed }
-import ./scene { count_faults, incident_folders, names_in, numbers, send_fault, send_readings }
+import ./scene { count_faults, incident_folders, names_in, send_fault, send_readings }
 import ./scene { start_recorder, stop, with_robot }
+import ./sweeps { run_with_each_call_failing }
 
 with scenarios
 
@@ -64,11 +65,7 @@ test "whichever read meets a bad sector, the recorder starts" {
   set_time_limit(300s)
   with_robot(() => {
     record_and_die()
-    (last, call) = (400, each(0..=400))
-    main_host().edit_disk(disk => { disk.failing_calls = [call] })
-    result = run_command(record)
-    is_unused = main_host().edit_disk(disk => not replace(edit disk.failing_calls, []).is_empty())
-    if call == last { expect is_unused }  // So no call was left out.
+    result = run_with_each_call_failing(record, last: 400)
 
     // Any other failure of the disk may end the run.
     if Fs.read.calls.any(read => read.result is :failed(:other)) { expect result.exit_code == 0 }

@@ -1,8 +1,8 @@
 // Incidents that go while they're being read.
-import sim
 import server/scenarios { CommandResult, run_command, start_command, wait }
 import ./docking { collect, copy_of, name_of, original_of, record_one, segment_with, shown }
 import ./scene { link, names_in, remove, rename, with_robot }
+import ./sweeps { each_point }
 
 with scenarios
 
@@ -11,15 +11,6 @@ fn record_and_empty_ring() {
   record_one()
   wait(1m)
   expect run_command("record box --before 2s").exit_code == 0
-}
-
-// Runs a command, and does `meanwhile` just before one of its file operations, each in turn.
-fn interrupted(command: Str, meanwhile: concurrent fn()) -> CommandResult {
-  (last, operation) = (70, each(1..=70))
-  (result, done) =
-    sim.pause_at_file_operation(operation, 1h, () => run_command(command), _ => meanwhile())
-  if operation == last { expect done is none }  // So no operation was left out.
-  result
 }
 
 fn check_is_whole_or_fails(result: CommandResult, whole: CommandResult) {
@@ -40,9 +31,12 @@ test "an export beside `collect --remove` is whole, or says that its incident wa
     record_and_empty_ring()
     command = "export box {name_of("A")}"
     whole = run_command(command)
-    result = interrupted(command, () => {
-      expect collect("box stick --remove") == (0, "A  info  copied removed")
-    })
+    (result, _) = each_point(70).interrupt(
+      () => run_command(command),
+      _ => {
+        expect collect("box stick --remove") == (0, "A  info  copied removed")
+      },
+    )
 
     check_is_whole_or_fails(result, whole)
   })
@@ -81,7 +75,8 @@ test "however and wherever an incident goes, `export` and `list` show all of it 
     ((top, folder), going) = (each_source(), each(Going.all))
     command = each("export {top} {name_of("A")}", "list {top}")
     whole = run_command(command)
-    result = interrupted(command, () => take_away(going, top, folder))
+    (result, _) =
+      each_point(70).interrupt(() => run_command(command), _ => take_away(going, top, folder))
 
     // The segments went before the command had found them, and the incident is still there.
     if going is :segments_first and result == run_command(command) { return }
