@@ -7,26 +7,26 @@ import ./scene { remove, send_fault, send_readings, start_recorder, with_robot }
 with scenarios
 
 // A recorder with steady readings, and when its first fault came.
-data Robot { recorder: HostProcess, zero: Int }
+data SteadyRun { recorder: HostProcess, zero: Int }
 
-fn Robot.start(options: Str = "") -> Robot {
+fn SteadyRun.start(options: Str = "") -> SteadyRun {
   recorder = start_recorder("--before 2s --after 2s --segment 100ms {options}")
-  Robot { recorder, zero: now() }.run_until(3000)
+  SteadyRun { recorder, zero: now() }.feed_until(3000)
   recorder.type_text("FAULT info A\n")
-  Robot { recorder, zero: now() }
+  SteadyRun { recorder, zero: now() }
 }
 
-fn Robot.run_until(self, time: Int) {
+fn SteadyRun.feed_until(self, time: Int) {
   while now() - @zero < time {
     wait(min(250, @zero + time - now()) * 1ms)
     @recorder.type_text("r {now() - @zero}\n")
   }
 }
 
-fn Robot.fault(self, report: Str) { @recorder.type_text("FAULT {report}\n") }
+fn SteadyRun.fault(self, report: Str) { @recorder.type_text("FAULT {report}\n") }
 
 // The severity, the number of faults and the window, in tenths of a second.
-fn Robot.describe(self, folder: Str) -> List<(Text, Int, Int, Int)> {
+fn SteadyRun.describe(self, folder: Str) -> List<(Text, Int, Int, Int)> {
   listed_in(folder).map(incident => {
     expect incident.is_finished and incident.missing.is_empty()
     Stretch { start, end } = incident.window
@@ -44,53 +44,53 @@ fn result_of(arguments: Str) -> (Int, Text) {
 
 test "a reopened incident's copy stays as it is until the incident has finished again" {
   with_robot(() => {
-    robot = Robot.start()
-    robot.run_until(3000)
+    steady = SteadyRun.start()
+    steady.feed_until(3000)
     expect result_of("box stick") == (0, "info  copied")
-    robot.run_until(3500)
-    robot.fault("critical second")
-    robot.run_until(4000)
+    steady.feed_until(3500)
+    steady.fault("critical second")
+    steady.feed_until(4000)
     expect result_of("box stick --remove") == (0, "critical  waiting")
-    expect robot.describe("stick") == [("info", 1, -20, 20)]
-    robot.run_until(7000)
+    expect steady.describe("stick") == [("info", 1, -20, 20)]
+    steady.feed_until(7000)
     expect result_of("box stick") == (0, "critical  updated")
-    expect robot.describe("stick") == [("critical", 2, -20, 55)]
+    expect steady.describe("stick") == [("critical", 2, -20, 55)]
     expect shown("stick") == shown("box")
   })
 }
 
 test "a fault after a removal opens a new incident, with its whole window" {
   with_robot(() => {
-    robot = Robot.start()
-    robot.run_until(3000)
+    steady = SteadyRun.start()
+    steady.feed_until(3000)
     expect result_of("box stick --remove") == (0, "info  copied removed")
-    robot.run_until(3500)
-    robot.fault("critical second")
-    robot.run_until(6000)
-    expect robot.describe("box") == [("critical", 1, 15, 55)]
-    expect robot.describe("stick") == [("info", 1, -20, 20)]
+    steady.feed_until(3500)
+    steady.fault("critical second")
+    steady.feed_until(6000)
+    expect steady.describe("box") == [("critical", 1, 15, 55)]
+    expect steady.describe("stick") == [("info", 1, -20, 20)]
   })
 }
 
 // Has DEST hang this long into a collection, until a critical fault has been confirmed. Returns
 // what `collect` printed, and then what FOLDER has and what DEST has.
 fn fault_while_stuck(delay: Duration) -> Text {
-  robot = Robot.start()
-  robot.run_until(1000)
+  steady = SteadyRun.start()
+  steady.feed_until(1000)
   expect result_of("box stick") == (0, "info  waiting")
-  robot.run_until(3000)
+  steady.feed_until(3000)
   collector = start_command("collect box stick --remove")
   wait(delay)
   set_disk_fault(:stalled("stick"), optional: true)
-  robot.run_until(3500)
+  steady.feed_until(3500)
   expect run_command("fault box critical second").exit_code == 0
-  robot.run_until(4000)
+  steady.feed_until(4000)
   set_disk_fault(:ok)
-  robot.run_until(6000)
+  steady.feed_until(6000)
 
   expect collector.exit_code() == 0
   printed = collector.stdout().cut_text("  ").1?.trim() else ""
-  "{printed}: {robot.describe("box")} {robot.describe("stick")}"
+  "{printed}: {steady.describe("box")} {steady.describe("stick")}"
 }
 
 const stays = `info  copied: [("critical", 2, -20, 55)] [("info", 1, -20, 20)]`
@@ -113,27 +113,27 @@ test "wherever DEST gets stuck, recording and faults carry on, and nothing is lo
 
 test "a fault that's held for a full disk keeps its incident" {
   with_robot(() => {
-    robot = Robot.start("--min-size 1M")
-    robot.run_until(3000)
+    steady = SteadyRun.start("--min-size 1M")
+    steady.feed_until(3000)
     expect result_of("box stick") == (0, "info  copied")
     main_host().edit_disk(disk => { disk.fullness = :full })
     expect run_command("fault box critical held").stderr.contains("the disk is full")
     expect result_of("box stick --remove") == (0, "info  unchanged")
     main_host().edit_disk(disk => { disk.fullness = :not_full })
-    robot.run_until(8000)
+    steady.feed_until(8000)
     expect listed_in("box").map(incident => incident.faults) == [2]
   })
 }
 
 test "if the recorder can't be asked, or answers too late, the incident stays and fails" {
   with_robot(() => {
-    robot = Robot.start()
-    robot.run_until(3000)
-    if each(false, true) { remove("box/socket") } else { robot.recorder.signal(:stop) }
+    steady = SteadyRun.start()
+    steady.feed_until(3000)
+    if each(false, true) { remove("box/socket") } else { steady.recorder.signal(:stop) }
     expect result_of("box stick --remove") == (1, "info  failed")
-    robot.recorder.signal(:cont)
+    steady.recorder.signal(:cont)
     wait(1s)
-    expect robot.describe("box") == [("info", 1, -20, 20)] and shown("stick") == shown("box")
+    expect steady.describe("box") == [("info", 1, -20, 20)] and shown("stick") == shown("box")
   })
 }
 

@@ -5,19 +5,19 @@ import server/scenarios {
   kill, main_host, move_clock, run_command, set_disk_fault, wait, write_file,
 }
 import ./audit { crash_times, deleted, exported, listed, now, send_line }
-import ./scene { incident_folders, numbers, readings_in, send_fault, send_readings }
-import ./scene { start_recorder, stop, text_of, with_robot }
+import ./scene { Ending, end_run, incident_folders, numbers, readings_in, send_fault }
+import ./scene { send_readings, start_ready_recorder, start_recorder, stop, text_of, with_robot }
 import ./timeline
 
 with scenarios
 
-type Ending = kill | stop
+type Exit = Ending where it is not :power_cut  // The machine stays up.
 type Seconds = Int where 0 <= it <= 20
 type Shift = Int where -100 <= it <= 100  // in seconds
 type Count = Int where 0 <= it <= 8
 
 // The date moves during each run, and the recorder is then down for a while.
-data Run { before_fault: Count, after_fault: Count?, shift: Shift, ending: Ending, down: Seconds }
+data Run { before_fault: Count, after_fault: Count?, shift: Shift, ending: Exit, down: Seconds }
 type Runs = List<Run> where 2 <= it.size <= 4
 
 // What an incident holds, apart from its date.
@@ -33,8 +33,7 @@ fn held_after(runs: [Run], does_date_move: Bool) -> List<Held> {
     name_the_boot()
     var sent = 0
     for run in runs {
-      recorder = start_recorder()
-      wait(400ms)
+      recorder = start_ready_recorder()
       if does_date_move { move_clock(1s * run.shift) }
       for i in 0..run.before_fault + (run.after_fault else 0) + 1 {
         is_fault = i == run.before_fault and run.after_fault is not none
@@ -42,7 +41,7 @@ fn held_after(runs: [Run], does_date_move: Bool) -> List<Held> {
         sent += 1
       }
 
-      if run.ending is :kill { kill() } else { stop(recorder) }
+      end_run(recorder, run.ending)
       wait(1s * run.down)
     }
 
@@ -70,7 +69,7 @@ test "nor do they around one restart, however long the recorder is down" {
     before_fault: 2,
     after_fault: each(none, some(0)),
     shift: each(-50, 3, 50),
-    ending: each(Ending.all),
+    ending: each(:kill, :stop),
     down: each(0, 4, 8, 9, 10),
   }
 
@@ -114,8 +113,7 @@ fn uptime() -> Duration { main_host().run_function(() => timeline.since_boot()) 
 // Returns the last sign of life.
 fn fault_and_die() -> Int {
   name_the_boot()
-  recorder = start_recorder()
-  wait(400ms)
+  recorder = start_ready_recorder()
   _ = send_line(recorder, "FAULT critical stall")
   last_reading = send_line(recorder, "r 0")
   kill()

@@ -1,7 +1,8 @@
 // The record of deletions stays within its room, however long the recorder runs.
 import server/scenarios { HostProcess, main_host, power_loss, run_command, wait }
 import ./audit { deleted, listed }
-import ./scene { numbers, readings_in, send_fault, start_recorder, stop, text_of, with_robot }
+import ./scene { numbers, readings_in, send_fault, start_ready_recorder, start_recorder, stop }
+import ./scene { text_of, with_robot }
 
 with scenarios
 
@@ -34,8 +35,7 @@ test "the oldest deletions are forgotten, and the record crowds nothing out" {
   set_time_limit(300s)
   with_robot(() => {
     (max_kib, room_kib, padding) = each((64, 32, 1000), (2048, 128, 12_000))
-    recorder = start_recorder("{brief} --max-size {max_kib}K")
-    wait(400ms)
+    recorder = start_ready_recorder("{brief} --max-size {max_kib}K")
     send_fault(recorder, "critical bumper")
     wait(3s)
     send_incidents(recorder, 150, padding)

@@ -3,8 +3,8 @@ import json
 import sim
 import server/scenarios { HostProcess, kill, run_command, set_disk_fault, wait }
 import ./audit { Stretch, exported, listed, now }
-import ./scene { incident_folders, numbers, remove, send_fault, start_recorder, stop }
-import ./scene { text_of, with_robot }
+import ./scene { incident_folders, numbers, remove, send_fault, start_ready_recorder }
+import ./scene { start_recorder, stop, text_of, with_robot }
 
 with scenarios
 
@@ -50,8 +50,8 @@ test "the room that README.md asks for is enough, however often the fault repeat
     waiting_logs = 2 * (1 + (after + 1).ceil_div(longest))  // Each has a folder too.
     critical = before + after + 1 + 2
     options = "--before {before}s --after {after}s --longest {longest}s --segment 1s"
-    recorder = start_recorder("{options} --max-size {4 * (waiting + waiting_logs + critical)}K")
-    wait(400ms)
+    recorder =
+      start_ready_recorder("{options} --max-size {4 * (waiting + waiting_logs + critical)}K")
     for second in 0..80 {
       recorder.type_text(
         if second == 10 {
@@ -115,8 +115,7 @@ const short_options = "--before 2s --after 2s --longest 3s"
 
 fn Timed.start() -> Timed {
   sim.set_max_delay(0ms)
-  recorder = start_recorder(short_options)
-  wait(400ms)
+  recorder = start_ready_recorder(short_options)
   Timed { recorder, zero: now() + 2000 }
 }
 

@@ -1,13 +1,12 @@
 // The whole program, against a model that's written from SPEC.md and NOTES.md.
-import server/scenarios { HostProcess, kill, power_loss, wait }
+import server/scenarios { HostProcess, wait }
 import ./audit { Listed, Reading, Stretch, check_is_truthful, crash_times, exported, is_in }
 import ./audit { listed, now, send_line, severities, turning_points }
-import ./scene { start_recorder, stop, with_robot }
+import ./scene { Ending, end_run, start_ready_recorder, stop, with_robot }
 
 with scenarios
 
 type Level = info | warning | critical
-type Ending = kill | power_cut | stop
 type Step = readings(Count) | pause(Count) | fault(Level) | restart(Ending, Options)
 type Count = Int where 1 <= it <= 12
 type Steps = List<Step> where it.size <= 10
@@ -43,9 +42,7 @@ type Model {
 
 fn start(options: Options) -> HostProcess {
   window = "--before {options.before}ms --after {options.after}ms --longest {options.longest}ms"
-  recorder = start_recorder("{window} --segment {options.segment}ms --silence {options.silence}ms")
-  wait(400ms)
-  recorder
+  start_ready_recorder("{window} --segment {options.segment}ms --silence {options.silence}ms")
 }
 
 // The time since the run's last line counts as recorded, unless it was longer than --silence.
@@ -89,10 +86,10 @@ fn Model.stop_and_start(edit self, next: Options) {
   @start_next(next)
 }
 
-fn Model.die_and_start(edit self, is_power_cut: Bool, next: Options) {
-  if is_power_cut { wait(1500ms) }  // By then, the last reading has been synced.
+fn Model.die_and_start(edit self, ending: Ending, next: Options) {
+  if ending is :power_cut { wait(1500ms) }  // By then, the last reading has been synced.
   (died, dead) = (now(), @options)
-  if is_power_cut { power_loss() } else { kill() }
+  end_run(@recorder, ending)
 
   // A segment that no silence had ended was interrupted, and doesn't cover its last millisecond.
   if @last_line is some(last) and died - last <= dead.silence {
@@ -126,7 +123,7 @@ fn Model.run(edit self, step: Step) {
       @add_fault(at, rank: severities.find(level.name) else panic("every level is a severity"))
     }
     :restart(:stop, next) => @stop_and_start(next)
-    :restart(ending, next) => @die_and_start(is_power_cut: ending is :power_cut, next: next)
+    :restart(ending, next) => @die_and_start(ending, next)
   }
 }
 

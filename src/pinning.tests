@@ -1,7 +1,7 @@
 // Faults, and the segments that they pin.
 import server/scenarios { main_host, read_file, wait, write_file }
-import ./scene { incident_folders, numbers, readings_in, send_fault, send_readings }
-import ./scene { count_faults, names_in, remove, start_recorder, stop, with_robot }
+import ./scene { count_faults, incident_folders, names_in, numbers, readings_in, remove }
+import ./scene { send_fault, send_readings, start_ready_recorder, start_recorder, stop, with_robot }
 import ./store { Store }
 
 with scenarios
@@ -41,8 +41,7 @@ test "an incident goes on collecting after a stop and a start" {
     send_fault(first, "info slip")
     wait(100ms)
     stop(first)
-    second = start_recorder()
-    wait(400ms)  // A reading that's read late, during the start, would move the segments' ends.
+    second = start_ready_recorder()
     send_readings(second, 4, 30)
     expect incident_folders().map(folder => readings_in(folder)) == [numbers(0, 8)]
   })

@@ -1,10 +1,8 @@
 // Incidents that engineers take away while the recorder is at work on them.
 import server/scenarios { HostProcess, kill, run_command, wait }
 import ./audit { exported, listed }
-import ./scene {
-  incident_folders, link, names_in, numbers, remove, rename, send_fault, send_readings,
-}
-import ./scene { start_recorder, stop, text_of, with_robot }
+import ./scene { incident_folders, link, names_in, numbers, remove, rename, send_fault }
+import ./scene { send_readings, start_ready_recorder, start_recorder, stop, text_of, with_robot }
 import ./sweeps { each_point }
 
 with scenarios
@@ -94,8 +92,7 @@ test "wherever a removal comes during the recovery from a kill, the recorder sta
     )
     expect result.exit_code == 0
 
-    next = start_recorder()
-    wait(400ms)
+    next = start_ready_recorder()
     check_next_fault_is_whole(next)
   })
 }

@@ -3,10 +3,8 @@ import sim
 import server/scenarios { HostProcess, kill, power_loss, run_command, wait, write_file }
 import ./audit { Listed, Reading, check_is_truthful, exported, listed, listed_in, send_line }
 import ./docking { collect, duplicate }
-import ./scene {
-  incident_folders, link, names_in, numbers, readings_in, remove, rename, send_fault, send_readings,
-  start_recorder, stop, with_robot,
-}
+import ./scene { incident_folders, link, names_in, numbers, readings_in, remove, rename }
+import ./scene { send_fault, send_readings, start_ready_recorder, start_recorder, stop, with_robot }
 import ./sweeps { each_point }
 import ./tight { a, b, c, deleted_names, record_three }
 
@@ -15,26 +13,24 @@ with scenarios
 fn put_away(folder: Str) { rename(folder, "{folder}.keep") }
 fn put_back(folder: Str) { rename("{folder}.keep", folder) }
 
-// A recorder that gets a reading each second.
-type Robot { recorder: HostProcess, sent: List<Reading> = [] }
+// Sends a recorder a numbered reading each second, and remembers when.
+type NumberedFeed { recorder: HostProcess, sent: List<Reading> = [] }
 
 fn start() -> HostProcess {
-  recorder = start_recorder("--before 2s --after 12s --segment 1s --longest 3s")
-  wait(400ms)
-  recorder
+  start_ready_recorder("--before 2s --after 12s --segment 1s --longest 3s")
 }
 
 // Leaves an incident that waits for readings 1 to 13, and has those up to 3.
-fn Robot.with_fault() -> Robot {
+fn NumberedFeed.with_fault() -> NumberedFeed {
   sim.set_max_delay(0ms)  // Heartbeats come with the readings, which would be read late.
-  var robot = Robot { recorder: start() }
-  robot.run(3)
-  _ = send_line(robot.recorder, "FAULT critical stall")
-  robot.run(1)
-  robot
+  var feed = NumberedFeed { recorder: start() }
+  feed.run(3)
+  _ = send_line(feed.recorder, "FAULT critical stall")
+  feed.run(1)
+  feed
 }
 
-fn Robot.run(edit self, seconds: Int) {
+fn NumberedFeed.run(edit self, seconds: Int) {
   for _ in 0..seconds {
     number = @sent.size
     @sent.push(Reading { time: send_line(@recorder, "r {number}"), number })
@@ -42,7 +38,7 @@ fn Robot.run(edit self, seconds: Int) {
 }
 
 // Returns the first incident, once it has finished.
-fn Robot.finish(edit self) -> Listed {
+fn NumberedFeed.finish(edit self) -> Listed {
   @run(14)
   stop(@recorder)
   incidents = listed()
@@ -55,14 +51,14 @@ fn numbers_of(incident: Listed) -> List<Int> { exported(incident).map(reading =>
 
 test "a waiting incident that's put back lacks only what was cleaned up while it was away" {
   with_robot(() => {
-    var robot = Robot.with_fault()
+    var feed = NumberedFeed.with_fault()
     folder = copy incident_folders()[0]
     (seconds_away, lost) = each((1, 0), (6, 4))
     put_away(folder)
-    robot.run(seconds_away)
+    feed.run(seconds_away)
     put_back(folder)
 
-    incident = robot.finish()
+    incident = feed.finish()
     expect numbers_of(incident) == numbers(1, 3) + numbers(3 + lost, 14)
     expect incident.missing.sum(gap => gap.end - gap.start) == 1000 * lost
   })
@@ -73,8 +69,7 @@ test "an `info` incident that's put back is the first to be deleted" {
     record_three()
     (folder, is_away_at_start) = ("box/incidents/{b}", each(false, true))
     if is_away_at_start { put_away(folder) }
-    recorder = start_recorder("--max-size 120K")
-    wait(400ms)
+    recorder = start_ready_recorder("--max-size 120K")
     if not is_away_at_start { put_away(folder) }
     send_readings(recorder, 0, 4)
     put_back(folder)
@@ -104,29 +99,28 @@ test "however an incident comes back, it gets every reading that FOLDER still ha
 ) {
   set_time_limit(300s)
   with_robot(() => {
-    var robot = Robot.with_fault()
+    var feed = NumberedFeed.with_fault()
     folder = copy incident_folders()[0]
 
     // A copy takes the place of its original, which has gained segments meanwhile.
     if way is :copied { duplicate(folder, "{folder}.keep") } else { put_away(folder) }
     if way is :after_link { link("nowhere", folder) }
-    robot.run(before_other + 1)
+    feed.run(before_other + 1)
     if after_other is some(seconds) {
-      _ = send_line(robot.recorder, "FAULT info other")
-      robot.run(seconds)
+      _ = send_line(feed.recorder, "FAULT info other")
+      feed.run(seconds)
     }
 
-    if restart is not :no_restart { stop(robot.recorder) }
-    if restart is :while_away { robot.recorder = start() }
+    if restart is not :no_restart { stop(feed.recorder) }
+    if restart is :while_away { feed.recorder = start() }
     remove(folder)
-    owed = on_disk() + numbers(robot.sent.size, 40)
+    owed = on_disk() + numbers(feed.sent.size, 40)
     put_back(folder)
-    if restart is :around_return { robot.recorder = start() }
+    if restart is :around_return { feed.recorder = start() }
 
-    incident = robot.finish()
-    expect exported(incident) == robot.sent.filter(
-      reading => incident.window.has(reading.time) and owed.has(reading.number)
-    )
+    incident = feed.finish()
+    expect exported(incident)
+      == feed.sent.filter(reading => incident.window.has(reading.time) and owed.has(reading.number))
     expect listed().map(each => each.faults) == if after_other is none { [1] } else { [1, 1] }
   })
 }
@@ -134,11 +128,11 @@ test "however an incident comes back, it gets every reading that FOLDER still ha
 test "wherever it comes back, a cleanup that hasn't begun leaves its readings" {
   set_time_limit(300s)
   with_robot(() => {
-    var robot = Robot.with_fault()
+    var feed = NumberedFeed.with_fault()
     folder = copy incident_folders()[0]
     put_away(folder)
-    robot.run(4)
-    (recorder, last_run) = (robot.recorder, scene.text_of("box/run.json"))
+    feed.run(4)
+    (recorder, last_run) = (feed.recorder, scene.text_of("box/run.json"))
     (_, may_have_begun) = each_point(120).interrupt(
       () => send_line(recorder, "the next segment"),
       _ => {
@@ -148,7 +142,7 @@ test "wherever it comes back, a cleanup that hasn't begun leaves its readings" {
     )
 
     has_saved = may_have_begun else return
-    kept = numbers_of(robot.finish())
+    kept = numbers_of(feed.finish())
     expect kept == [1, 2] + numbers(5, 13) or (has_saved and kept == [1, 2] + numbers(6, 13))
   })
 }
@@ -224,12 +218,12 @@ test "a crash doesn't take its name while it's away" {
 
 test "`collect --remove` doesn't take it before it has the readings that another incident kept" {
   with_robot(() => {
-    var robot = Robot.with_fault()
+    var feed = NumberedFeed.with_fault()
     folder = copy incident_folders()[0]
     put_away(folder)
-    _ = send_line(robot.recorder, "FAULT info other")
-    robot.run(20)
-    stop(robot.recorder)
+    _ = send_line(feed.recorder, "FAULT info other")
+    feed.run(20)
+    stop(feed.recorder)
     _ = start_recorder("--before 2s --segment 1h")
     wait(1s)
     put_back(folder)

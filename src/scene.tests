@@ -2,7 +2,7 @@
 import file_details
 import io
 import system
-import server/scenarios { HostProcess, main_host, start_command, wait }
+import server/scenarios { HostProcess, kill, main_host, power_loss, start_command, wait }
 import ./main
 
 pub fn with_robot(scene: fn()) { scenarios.run(main.main, autostart: false, scene) }
@@ -11,6 +11,14 @@ pub fn with_robot(scene: fn()) { scenarios.run(main.main, autostart: false, scen
 pub fn start_recorder(options: Str = "") -> HostProcess {
   recorder = start_command("record box --before 6s --after 4s --segment 2s {options}")
   wait(100ms)
+  recorder
+}
+
+// Also waits until the recorder is ready. A line that's sent during its start is read late, which
+// moves that line's time and the segments' ends.
+pub fn start_ready_recorder(options: Str = "") -> HostProcess {
+  recorder = start_recorder(options)
+  wait(400ms)
   recorder
 }
 
@@ -27,6 +35,16 @@ pub fn send_fault(recorder: HostProcess, report: Str) { recorder.type_text("FAUL
 pub fn stop(recorder: HostProcess) {
   recorder.signal(:term)
   expect recorder.wait_for_exit(5s) == 0
+}
+
+pub type Ending = kill | power_cut | stop
+
+pub fn end_run(recorder: HostProcess, ending: Ending) {
+  match ending {
+    :kill => kill()
+    :power_cut => power_loss()
+    :stop => stop(recorder)
+  }
 }
 
 pub fn names_in(folder: Str) -> List<Text> {

@@ -1,14 +1,13 @@
 // Drawn runs that are short of space. Nothing here predicts what goes. It looks at the folder after
 // each second, and holds every change to the rules.
-import server/scenarios { HostProcess, kill, main_host, power_loss, set_disk_fault, wait }
+import server/scenarios { HostProcess, main_host, set_disk_fault, wait }
 import ./audit { Listed, Reading, check_is_truthful, is_in, listed, now, send_line, severities }
 import ./audit { deleted, turning_points }
-import ./scene { is_on_disk, start_recorder, stop, with_robot }
+import ./scene { Ending, end_run, is_on_disk, start_ready_recorder, stop, with_robot }
 
 with scenarios
 
 type Level = info | warning | error | critical
-type Ending = kill | power_cut | stop
 type Blocks = Int where 4 <= it <= 32  // of 4 KiB. An incident takes about seven.
 type Count = Int where 0 <= it <= 6
 type Upset = large_reading | full_disk(Count) | restart(Ending, max_size: Blocks)
@@ -47,9 +46,7 @@ fn start(max_size: Blocks, options: Options) -> HostProcess {
   min_size = options.min_size_below(max_size)
   if min_size > 0 { words.add(" --min-size {4 * min_size}K") }
   if options.has_short_incidents { words.add(" --longest 2s") }
-  recorder = start_recorder(words)
-  wait(400ms)
-  recorder
+  start_ready_recorder(words)
 }
 
 // The fake disk has a file under only one of its names, so a segment counts once.
@@ -159,11 +156,7 @@ fn Watch.suffer(edit self, upset: Upset) {
       @is_disk_full = false
     }
     :restart(ending, max_size) => {
-      match ending {
-        :kill => kill()
-        :power_cut => power_loss()
-        :stop => stop(@recorder)
-      }
+      end_run(@recorder, ending)
 
       // What a run deletes as it stops goes by its own limit.
       if ending is :stop { _ = @look(wanted: Space {}) }

@@ -4,6 +4,7 @@ import io
 import system
 import server/scenarios { kill, main_host, run_command, wait }
 import ./audit { exported, listed }
+import ./docking { set_readable }
 import ./scene { count_faults, incident_folders, names_in, send_fault, send_readings }
 import ./scene { start_recorder, stop, with_robot }
 import ./sweeps { run_with_each_call_failing }
@@ -11,12 +12,6 @@ import ./sweeps { run_with_each_call_failing }
 with scenarios
 
 const record = "record box --before 2s --after 2s"
-
-fn set_mode(path: Str, mode: u8) {
-  main_host().run_function(() => {
-    file_details.chmod(system.any_path(path), Int(mode) << 6) catch e { panic("{e}") }
-  })
-}
 
 // Leaves two finished incidents, some sealed segments and an open one.
 fn record_and_die() {
@@ -53,9 +48,9 @@ test "whichever segment or incident can't be opened, the recorder starts and the
     record_and_die()
     folders = incident_folders()
     path = each(paths_in("box/ring") + folders + folders.flat_map(folder => paths_in(folder)))
-    set_mode(path, 0)
+    set_readable(path, false)
     check_can_record()
-    if path.contains("incidents") or path.ends_with(".open") { set_mode(path, 7) }
+    if path.contains("incidents") or path.ends_with(".open") { set_readable(path, true) }
     check_incidents_are_whole()
     expect exported(listed()[2]).map(reading => reading.number).has(7)
   })

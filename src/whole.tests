@@ -1,16 +1,10 @@
 // The whole program, under injected failures.
 import server/scenarios { CommandResult, HostProcess, power_loss, run_command, wait }
 import ./audit { Listed, exported, is_in, listed, now }
-import ./scene { count_faults, send_fault, send_readings, start_recorder, stop }
-import ./scene { is_on_disk, numbers, with_robot }
+import ./scene { count_faults, is_on_disk, numbers, send_fault, send_readings }
+import ./scene { start_ready_recorder, start_recorder, stop, with_robot }
 
 with scenarios
-
-fn restart() -> HostProcess {
-  recorder = start_recorder()
-  wait(400ms)
-  recorder
-}
 
 // A reading that was skipped must have left a stated gap between its neighbors.
 fn check_losses_are_stated(incident: Listed) {
@@ -48,7 +42,7 @@ fn check_confirmed_fault(may_fill: Bool, replay: Str = "") {
     send_readings(next, 11, 25)
     power_loss()
     wait(1m)
-    stop(restart())
+    stop(start_ready_recorder())
 
     incidents = listed()
     for incident in incidents { check_losses_are_stated(incident) }
