@@ -2,7 +2,8 @@
 import json
 import time
 import server/scenarios { HostProcess, checkpoint, run_command, wait }
-import ./scene { incident_folders, text_of }
+import ./files { text_of }
+import ./scene { incident_folders }
 
 pub data Reading { time: Int, number: Int }
 pub data Stretch { start: Int, end: Int }
@@ -90,6 +91,14 @@ pub fn deleted() -> List<Gone> {
       time: ms(incident.at("deleted")),
     }
   })
+}
+
+pub fn deleted_names() -> List<Text> { deleted().map(gone => copy gone.name) }
+
+pub fn deleted_text() -> Text {
+  result = run_command("list box --deleted")
+  expect result.exit_code == 0
+  result.stdout
 }
 
 pub fn exported(incident: Listed) -> List<Reading> {

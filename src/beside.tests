@@ -1,8 +1,9 @@
 // `collect` beside a running recorder. Times are in milliseconds from an `info` fault.
 import server/scenarios { HostProcess, main_host, run_command, set_disk_fault, start_command, wait }
 import ./audit { Stretch, listed_in, now }
-import ./docking { collect, shown }
-import ./scene { remove, send_fault, send_readings, start_recorder, with_robot }
+import ./files { remove }
+import ./lettered { collect, shown }
+import ./scene { send_fault, send_readings, start_recorder, with_robot }
 
 with scenarios
 

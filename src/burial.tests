@@ -1,26 +1,27 @@
 // Deletions that are interrupted, or that others act in the middle of.
 import sim
 import server/scenarios { power_loss, run_command, write_file }
-import ./audit { deleted, listed }
-import ./docking { collect, duplicate, set_readable, shown }
-import ./scene { names_in, remove, text_of, with_robot }
+import ./audit { deleted, deleted_names, listed }
+import ./files { duplicate, names_in, remove, set_readable, text_of }
+import ./lettered { collect, shown }
+import ./scene { with_robot }
 import ./sweeps { each_point, run_with_each_call_failing }
-import ./tight { a, b, c, deleted_names, record_three }
+import ./trio { bumper_hit, low_battery, record_three, wheel_slip }
 
 with scenarios
 
-// It deletes B and A as it starts, and then stops.
+// It deletes the low battery and the wheel slip as it starts, and then stops.
 const tight_start = "record box --before 6s --after 4s --max-size 32K"
 
-// Each of A and B is whole or is shown as deleted, and B goes first. The recorder may leave alone
-// an incident that its `log` says it couldn't read.
+// Each incident is whole or is shown as deleted, and the low battery goes first. The recorder may
+// leave alone one that its `log` says it couldn't read.
 fn check_each_is_in_one_list(whole: Map<Text, Text>, log: Str = "") {
   (left, gone) = (shown("box"), deleted_names())
-  order = [copy b, copy a].filter(
+  order = [copy low_battery, copy wheel_slip].filter(
     name => gone.has(name) or not log.contains("passed over \"box/incidents/{name}")
   )
   expect gone == order.first_items(gone.size)
-  for name in [a, b, c] {
+  for name in [wheel_slip, low_battery, bumper_hit] {
     expect left.get(name) == if gone.has(name) { none } else { whole.get(name) }
   }
 }
@@ -50,7 +51,7 @@ test "wherever the tight run is killed, each incident is in just one list" {
 
     // This clears away what's left of removals, and a deletion mustn't pass for one.
     expect collect("box stick --at-least critical --remove").0 == 0
-    duplicate("stick/moments-copies/{c}", "box/incidents/{c}")
+    duplicate("stick/moments-copies/{bumper_hit}", "box/incidents/{bumper_hit}")
     check_recovery(whole)
   })
 }
@@ -73,7 +74,7 @@ test "at any point of a deletion, a reader finds each incident in just one list"
     whole = shown("box")
     _ = each_point(last)
       .interrupt(() => run_command(tight_start), _ => check_each_is_in_one_list(whole))
-    expect deleted_names() == [b, a]
+    expect deleted_names() == [low_battery, wheel_slip]
   })
 }
 
@@ -84,14 +85,15 @@ test "wherever an incident is removed by hand, it's shown only if it had already
     (result, was_there) = each_point(last).interrupt(
       () => run_command(tight_start),
       _ => {
-        is_there = listed().any(incident => incident.name == b)
-        remove("box/incidents/{b}")
+        is_there = listed().any(incident => incident.name == low_battery)
+        remove("box/incidents/{low_battery}")
         is_there
       },
     )
 
     expect result.exit_code == 0
-    expect deleted_names() == [a] or (was_there != true and deleted_names() == [b, a])
+    expect deleted_names() == [wheel_slip]
+      or (was_there != true and deleted_names() == [low_battery, wheel_slip])
   })
 }
 
@@ -102,9 +104,9 @@ test "a disk error at any point of a deletion loses no incident from both lists"
     whole = shown("box")
     result = run_with_each_call_failing(tight_start, last: 600)
 
-    // That counts as a crash, which joins C and makes it too large to stay.
+    // That counts as a crash, which joins the bumper hit and makes it too large to stay.
     if result.stderr.contains("run.json is damaged") {
-      expect deleted_names() == [b, a, c] and listed().is_empty()
+      expect deleted_names() == [low_battery, wheel_slip, bumper_hit] and listed().is_empty()
       return
     }
 
@@ -112,7 +114,7 @@ test "a disk error at any point of a deletion loses no incident from both lists"
   })
 }
 
-// It deletes B, and then stops.
+// It deletes the low battery, and then stops.
 const less_tight_start = "record box --before 6s --after 4s --max-size 60K"
 
 test "a torn line is reported, and hides no other" {
@@ -122,7 +124,7 @@ test "a torn line is reported, and hides no other" {
     line = text_of("box/deleted.jsonl")
     write_file("box/deleted.jsonl", "{line}{line[..40]}")
     expect run_command(tight_start).exit_code == 0
-    expect deleted_names() == [b, a]
+    expect deleted_names() == [low_battery, wheel_slip]
     expect run_command("list box --deleted").stderr.contains("a line that can't be read")
   })
 }
@@ -135,6 +137,6 @@ test "a record that can't be opened doesn't stop the recorder, or hide later del
     result = run_command("list box --deleted")
     expect result.exit_code == 0 and result.stderr.contains("passed over")
     expect run_command(tight_start).exit_code == 0
-    expect deleted_names() == [a]
+    expect deleted_names() == [wheel_slip]
   })
 }

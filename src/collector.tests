@@ -1,8 +1,8 @@
 // What `collect` copies, and what it prints.
 import server/scenarios { main_host, write_file }
-import ./docking { collect, damage, name_of, only, original_of, record_five, segment_with }
-import ./docking { set_readable, shown, tree }
-import ./scene { names_in, remove, start_recorder, stop, text_of, with_robot }
+import ./files { damage, names_in, remove, segment_with, set_readable, text_of, tree }
+import ./lettered { collect, name_of, only, original_of, record_five, shown }
+import ./scene { start_recorder, stop, with_robot }
 
 with scenarios
 

@@ -1,11 +1,9 @@
 // Incidents that already have a copy.
 import tasks
 import server/scenarios { start_command, wait, write_file }
-import ./docking {
-  collect, copy_of, damage, duplicate, only, original_of, record_five, segment_with,
-}
-import ./docking { set_readable, shown, tree }
-import ./scene { remove, send_fault, send_readings, start_recorder, stop, text_of, with_robot }
+import ./files { damage, duplicate, remove, segment_with, set_readable, text_of, tree }
+import ./lettered { collect, copy_of, only, original_of, record_five, shown }
+import ./scene { send_fault, send_readings, start_recorder, stop, with_robot }
 
 with scenarios
 

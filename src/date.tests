@@ -5,8 +5,9 @@ import server/scenarios {
   kill, main_host, move_clock, run_command, set_disk_fault, wait, write_file,
 }
 import ./audit { crash_times, deleted, exported, listed, now, send_line }
+import ./files { text_of }
 import ./scene { Ending, end_run, incident_folders, numbers, readings_in, send_fault }
-import ./scene { send_readings, start_ready_recorder, start_recorder, stop, text_of, with_robot }
+import ./scene { send_readings, start_ready_recorder, start_recorder, stop, with_robot }
 import ./timeline
 
 with scenarios

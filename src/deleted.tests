@@ -1,9 +1,10 @@
 // What `list --deleted` shows.
 import server/scenarios { CommandResult, kill, move_clock, power_loss, run_command, wait }
-import ./audit { deleted, listed, now }
-import ./docking { collect, duplicate, shown }
-import ./scene { remove, send_fault, send_readings, start_recorder, stop, with_robot }
-import ./tight { a, b, c, deleted_names, deleted_text, record_three, run_tight }
+import ./audit { deleted, deleted_names, deleted_text, listed, now }
+import ./files { duplicate, remove }
+import ./lettered { collect, shown }
+import ./scene { send_fault, send_readings, start_recorder, stop, with_robot }
+import ./trio { bumper_hit, low_battery, record_three, run_tight, wheel_slip }
 
 with scenarios
 
@@ -23,13 +24,14 @@ test "it shows what went and when, in order, however a later run ends" {
     (before, whole, start) = (listed(), shown("box"), now())
     run_tight()
     end = now()
-    expect shown("box").entry_list().map(entry => (entry.key, entry.value)) == [(c, whole[c])]
+    expect shown("box").entry_list().map(entry => (entry.key, entry.value))
+      == [(bumper_hit, whole[bumper_hit])]
 
     [first, second] = deleted() else panic("two went")
     expect first == before[1].gone_at(first.time) and second == before[0].gone_at(second.time)
     expect start <= first.time <= second.time <= end
-    lines = "{b}  info  deleted {Moment.from_ms(first.time)}  2 faults  low battery\n"
-      + "{a}  warning  deleted {Moment.from_ms(second.time)}  1 fault  wheel slip\n"
+    lines = "{low_battery}  info  deleted {Moment.from_ms(first.time)}  2 faults  low battery\n"
+      + "{wheel_slip}  warning  deleted {Moment.from_ms(second.time)}  1 fault  wheel slip\n"
     expect run_command("list box --deleted") == CommandResult { stdout: lines }
 
     send_readings(start_recorder(), 200, 203)
@@ -64,7 +66,7 @@ test "`export` says when an incident was deleted, and only of one that was" {
     run_tight()
     time = Moment.from_ms(deleted()[0].time)
     (name, reason) = each(
-      (copy b, "incident {b} was deleted for space at {time}"),
+      (copy low_battery, "incident {low_battery} was deleted for space at {time}"),
       ("20200101T000000.000Z", "there's no incident named 20200101T000000.000Z"),
     )
     expect run_command("export box {name}")
@@ -75,8 +77,9 @@ test "`export` says when an incident was deleted, and only of one that was" {
 test "it leaves out what was collected or removed by hand" {
   with_robot(() => {
     record_three()
-    expect collect("box stick --at-least critical --remove") == (0, "{c}  critical  copied removed")
-    remove("box/incidents/{a}")
+    expect collect("box stick --at-least critical --remove")
+      == (0, "{bumper_hit}  critical  copied removed")
+    remove("box/incidents/{wheel_slip}")
     expect deleted_text() == ""
     stop(start_recorder())
     expect deleted_text() == ""
@@ -88,10 +91,10 @@ test "so it does if the recorder hadn't noticed the removal, and chose that inci
     record_three()
     recorder = start_recorder("--max-size 100K")
     wait(500ms)
-    remove("box/incidents/{b}")
+    remove("box/incidents/{low_battery}")
     recorder.type_text("{"x".repeat(60_000)}\n")
     wait(1s)
-    expect deleted_names() == [a]
+    expect deleted_names() == [wheel_slip]
   })
 }
 
@@ -100,10 +103,10 @@ test "an incident that was copied is shown as deleted in FOLDER, and not in DEST
     record_three()
     expect collect("box stick").0 == 0
     run_tight()
-    expect deleted_names() == [b, a]
+    expect deleted_names() == [low_battery, wheel_slip]
     expect run_command("list stick --deleted") == CommandResult {}
-    expect run_command("export stick {b}").exit_code == 0
-    expect collect("box stick") == (0, "{c}  critical  unchanged")
+    expect run_command("export stick {low_battery}").exit_code == 0
+    expect collect("box stick") == (0, "{bumper_hit}  critical  unchanged")
   })
 }
 
@@ -112,9 +115,9 @@ test "an incident that's put back isn't shown, and is shown once if it's deleted
     record_three()
     expect collect("box stick").0 == 0
     run_tight()
-    duplicate("stick/moments-copies/{b}", "box/incidents/{b}")
-    expect deleted_names() == [a]
+    duplicate("stick/moments-copies/{low_battery}", "box/incidents/{low_battery}")
+    expect deleted_names() == [wheel_slip]
     run_tight()
-    expect deleted_names() == [a, b]
+    expect deleted_names() == [wheel_slip, low_battery]
   })
 }

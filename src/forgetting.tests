@@ -1,8 +1,9 @@
 // The record of deletions stays within its room, however long the recorder runs.
 import server/scenarios { HostProcess, main_host, power_loss, run_command, wait }
 import ./audit { deleted, listed }
+import ./files { text_of }
 import ./scene { numbers, readings_in, send_fault, start_ready_recorder, start_recorder, stop }
-import ./scene { text_of, with_robot }
+import ./scene { with_robot }
 
 with scenarios
 

@@ -2,10 +2,11 @@
 import sim
 import server/scenarios { HostProcess, kill, main_host, power_loss, run_command, set_disk_fault }
 import server/scenarios { move_clock, wait }
-import ./audit { deleted, listed }
-import ./scene { names_in, readings_in, remove, send_fault, start_recorder, stop, with_robot }
+import ./audit { deleted, deleted_names, deleted_text, listed }
+import ./files { names_in, remove }
+import ./scene { readings_in, send_fault, start_recorder, stop, with_robot }
 import ./sweeps { each_point }
-import ./tight { a, b, c, deleted_names, deleted_text, record_three }
+import ./trio { bumper_hit, low_battery, record_three, wheel_slip }
 
 with scenarios
 
@@ -25,8 +26,11 @@ test "what a full disk cost is shown while it's full, and after a kill or a powe
     _ = lose_all_three()
     gone = deleted()
     expect gone == [1, 0, 2].map(at => before[at].gone_at(gone[[1, 0, 2][at]].time))
-    for name in [a, b, c] { expect readings_in("box/incidents/{name}").is_empty() }
-    expect run_command("export box {a}").stderr.contains("was deleted for space")
+    for name in [wheel_slip, low_battery, bumper_hit] {
+      expect readings_in("box/incidents/{name}").is_empty()
+    }
+
+    expect run_command("export box {wheel_slip}").stderr.contains("was deleted for space")
 
     if each(false, true) { kill() } else { power_loss() }
     expect deleted() == gone
@@ -62,7 +66,8 @@ test "an incident goes even if the disk has no room to rename its log, and is sh
     Fs.rename.answer_next(:failed(:full))
     recorder.type_text("{"x".repeat(30_000)}\n")
     wait(1s)
-    expect deleted_names() == [b] and names_in("box/incidents") == [copy a, copy c]
+    expect deleted_names() == [low_battery]
+      and names_in("box/incidents") == [copy wheel_slip, copy bumper_hit]
   })
 }
 

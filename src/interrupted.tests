@@ -1,8 +1,9 @@
 // `collect` under kills, power cuts and failing disks.
 import server/scenarios { CommandResult, check_all_or_nothing, main_host }
 import server/scenarios { power_loss, run_command }
-import ./docking { collect, copy_of, damage, name_of, only, original_of, record_five, shown, tree }
-import ./scene { names_in, send_fault, send_readings, start_recorder, stop, with_robot }
+import ./files { damage, names_in, tree }
+import ./lettered { collect, copy_of, name_of, only, original_of, record_five, shown }
+import ./scene { send_fault, send_readings, start_recorder, stop, with_robot }
 import ./segments { Segment }
 
 with scenarios

@@ -2,22 +2,23 @@
 import file_details
 import system
 import server/scenarios { CommandResult, kill, main_host, run_command, write_file }
-import ./audit { listed }
-import ./docking { collect, copy_of, damage, name_of, original_of, outcome_of, record_one, tree }
-import ./scene { link, remove, rename, start_recorder, stop, text_of, with_robot }
+import ./audit { deleted_names, listed }
+import ./files { damage, link, remove, rename, text_of, tree }
+import ./lettered { collect, copy_of, name_of, original_of, outcome_of, record_one }
+import ./scene { start_recorder, stop, with_robot }
 import ./sweeps { Point, each_point }
-import ./tight { a, b, c, deleted_names, record_three }
+import ./trio { bumper_hit, low_battery, record_three, wheel_slip }
 
 with scenarios
 
-const place = "box/incidents/{b}"
+const place = "box/incidents/{low_battery}"
 const keep = "{place}.keep"
-const report = "incident {b} is a link\n"
+const report = "incident {low_battery} is a link\n"
 
 // Returns the files that are kept.
 fn keep_behind_link() -> Map<Text, Text> {
   rename(place, keep)
-  link("{b}.keep", place)
+  link("{low_battery}.keep", place)
   tree(keep)
 }
 
@@ -28,7 +29,7 @@ test "a deletion for space leaves a kept incident alone, and its link" {
     result = run_command("record box --max-size 24K")
     expect result.exit_code == 0 and tree(keep) == kept
     expect text_of("{place}/faults.jsonl") == kept["faults.jsonl"]
-    expect result.stderr.count(report) == 1 and deleted_names() == [a, c]
+    expect result.stderr.count(report) == 1 and deleted_names() == [wheel_slip, bumper_hit]
   })
 }
 
@@ -36,15 +37,15 @@ test "so do `list`, `export` and `collect`, and each says that it's a link" {
   with_robot(() => {
     record_three()
     kept = keep_behind_link()
-    expect listed().map(incident => copy incident.name) == [a, c]
+    expect listed().map(incident => copy incident.name) == [wheel_slip, bumper_hit]
     expect run_command("list box").stderr == report
     expect run_command("list box --deleted") == CommandResult { stderr: report }
-    expect run_command("export box {b}")
+    expect run_command("export box {low_battery}")
       == CommandResult { exit_code: 1, stderr: "moments: {report}" }
 
     result = run_command("collect box stick --remove")
-    expect outcome_of(result)
-      == (1, "{c}  critical  copied removed, {a}  warning  copied removed, {b}  unknown  failed")
+    moved = "{bumper_hit}  critical  copied removed, {wheel_slip}  warning  copied removed"
+    expect outcome_of(result) == (1, "{moved}, {low_battery}  unknown  failed")
     expect result.stderr.ends_with(report) and tree(keep) == kept
   })
 }

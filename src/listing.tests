@@ -3,8 +3,8 @@ import json
 import server/scenarios {
   CommandResult, kill, main_host, move_clock, run_command, wait, write_file,
 }
-import ./scene { incident_folders, names_in, remove, send_fault, send_readings, start_recorder }
-import ./scene { stop, text_of, with_robot }
+import ./files { names_in, remove, text_of }
+import ./scene { incident_folders, send_fault, send_readings, start_recorder, stop, with_robot }
 
 with scenarios
 

@@ -3,8 +3,9 @@ import json
 import sim
 import server/scenarios { HostProcess, kill, run_command, set_disk_fault, wait }
 import ./audit { Stretch, exported, listed, now }
-import ./scene { incident_folders, numbers, remove, send_fault, start_ready_recorder }
-import ./scene { start_recorder, stop, text_of, with_robot }
+import ./files { remove, text_of }
+import ./scene { incident_folders, numbers, send_fault, start_ready_recorder, start_recorder, stop }
+import ./scene { with_robot }
 
 with scenarios
 

@@ -1,6 +1,7 @@
 // Recording, and the command line.
 import server/scenarios { CommandResult, move_clock, run_command, wait }
-import ./scene { names_in, numbers, readings_in, send_readings, start_recorder, stop, with_robot }
+import ./files { names_in }
+import ./scene { numbers, readings_in, send_readings, start_recorder, stop, with_robot }
 
 with scenarios
 

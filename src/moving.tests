@@ -1,18 +1,10 @@
 // `collect --remove` while the recorder is stopped.
-import file_details
-import system
 import server/scenarios { kill, main_host }
-import ./docking { collect, copy_of, damage, only, original_of, record_five, segment_with }
-import ./docking { set_readable, shown, tree }
-import ./scene { names_in, send_fault, send_readings, start_recorder, stop, with_robot }
+import ./files { damage, hard_link, names_in, segment_with, set_readable, tree }
+import ./lettered { collect, copy_of, only, original_of, record_five, shown }
+import ./scene { send_fault, send_readings, start_recorder, stop, with_robot }
 
 with scenarios
-
-fn hard_link(from: Str, at: Str) {
-  main_host().run_function(() => {
-    file_details.make_hard_link(system.any_path(from), system.any_path(at)) catch e { panic("{e}") }
-  })
-}
 
 test "a stick can be emptied into the office's archive" {
   with_robot(() => {

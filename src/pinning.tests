@@ -1,7 +1,8 @@
 // Faults, and the segments that they pin.
 import server/scenarios { main_host, read_file, wait, write_file }
-import ./scene { count_faults, incident_folders, names_in, numbers, readings_in, remove }
-import ./scene { send_fault, send_readings, start_ready_recorder, start_recorder, stop, with_robot }
+import ./files { names_in, remove }
+import ./scene { count_faults, incident_folders, numbers, readings_in, send_fault, send_readings }
+import ./scene { start_ready_recorder, start_recorder, stop, with_robot }
 import ./store { Store }
 
 with scenarios

@@ -1,9 +1,9 @@
 // What others do between any two of `collect`'s file operations.
 import server/scenarios { check_concurrent, run_command, wait, write_file }
 import ./audit { exported, listed }
-import ./docking { collect, copy_of, damage, outcome_of, record_one, shown, tree }
-import ./scene { names_in, numbers, send_fault, send_readings }
-import ./scene { start_recorder, stop, with_robot }
+import ./files { damage, names_in, tree }
+import ./lettered { collect, copy_of, outcome_of, record_one, shown }
+import ./scene { numbers, send_fault, send_readings, start_recorder, stop, with_robot }
 import ./sweeps { each_point }
 
 with scenarios

@@ -5,7 +5,8 @@ import tasks
 import server/scenarios { main_host }
 import ./archive { Retention }
 import ./audit { exported, is_in, listed }
-import ./scene { incident_folders, names_in, readings_in, with_robot }
+import ./files { names_in }
+import ./scene { incident_folders, readings_in, with_robot }
 import ./segments { Segment }
 import ./store { Store }
 

@@ -1,8 +1,9 @@
 // What the next run makes of a kill or a power cut.
 import server/scenarios { becomes_true, kill, power_loss, read_file, run_command, wait, write_file }
 import ./audit { crash_times, listed }
-import ./scene { count_faults, incident_folders, names_in, numbers, readings_in, send_fault }
-import ./scene { send_readings, start_recorder, stop, with_robot }
+import ./files { names_in }
+import ./scene { count_faults, incident_folders, numbers, readings_in, send_fault, send_readings }
+import ./scene { start_recorder, stop, with_robot }
 
 with scenarios
 

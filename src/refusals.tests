@@ -1,8 +1,9 @@
 // The folders that `collect` and `record` won't use.
 import sim
 import server/scenarios { run_command, write_file }
-import ./docking { collect, record_five, tree }
-import ./scene { link, names_in, remove, start_recorder, stop, with_robot }
+import ./files { link, names_in, remove, tree }
+import ./lettered { collect, record_five }
+import ./scene { start_recorder, stop, with_robot }
 import ./sweeps { each_point }
 
 with scenarios

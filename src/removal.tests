@@ -1,8 +1,9 @@
 // Incidents that engineers take away while the recorder is at work on them.
 import server/scenarios { HostProcess, kill, run_command, wait }
 import ./audit { exported, listed }
-import ./scene { incident_folders, link, names_in, numbers, remove, rename, send_fault }
-import ./scene { send_readings, start_ready_recorder, start_recorder, stop, text_of, with_robot }
+import ./files { link, names_in, remove, rename, text_of }
+import ./scene { incident_folders, numbers, send_fault, send_readings, start_ready_recorder }
+import ./scene { start_recorder, stop, with_robot }
 import ./sweeps { each_point }
 
 with scenarios

@@ -1,12 +1,14 @@
 // Incidents that are taken away and put back.
 import sim
 import server/scenarios { HostProcess, kill, power_loss, run_command, wait, write_file }
-import ./audit { Listed, Reading, check_is_truthful, exported, listed, listed_in, send_line }
-import ./docking { collect, duplicate }
-import ./scene { incident_folders, link, names_in, numbers, readings_in, remove, rename }
-import ./scene { send_fault, send_readings, start_ready_recorder, start_recorder, stop, with_robot }
+import ./audit { Listed, Reading, check_is_truthful, deleted_names, exported, listed, listed_in }
+import ./audit { send_line }
+import ./files { duplicate, link, names_in, remove, rename, text_of }
+import ./lettered { collect }
+import ./scene { incident_folders, numbers, readings_in, send_fault, send_readings }
+import ./scene { start_ready_recorder, start_recorder, stop, with_robot }
 import ./sweeps { each_point }
-import ./tight { a, b, c, deleted_names, record_three }
+import ./trio { bumper_hit, low_battery, record_three, wheel_slip }
 
 with scenarios
 
@@ -67,7 +69,7 @@ test "a waiting incident that's put back lacks only what was cleaned up while it
 test "an `info` incident that's put back is the first to be deleted" {
   with_robot(() => {
     record_three()
-    (folder, is_away_at_start) = ("box/incidents/{b}", each(false, true))
+    (folder, is_away_at_start) = ("box/incidents/{low_battery}", each(false, true))
     if is_away_at_start { put_away(folder) }
     recorder = start_ready_recorder("--max-size 120K")
     if not is_away_at_start { put_away(folder) }
@@ -78,7 +80,7 @@ test "an `info` incident that's put back is the first to be deleted" {
       send_readings(recorder, 0, 11)
     }
 
-    expect deleted_names()[0] == b
+    expect deleted_names()[0] == low_battery
   })
 }
 
@@ -132,12 +134,12 @@ test "wherever it comes back, a cleanup that hasn't begun leaves its readings" {
     folder = copy incident_folders()[0]
     put_away(folder)
     feed.run(4)
-    (recorder, last_run) = (feed.recorder, scene.text_of("box/run.json"))
+    (recorder, last_run) = (feed.recorder, text_of("box/run.json"))
     (_, may_have_begun) = each_point(120).interrupt(
       () => send_line(recorder, "the next segment"),
       _ => {
         put_back(folder)
-        scene.text_of("box/run.json") != last_run
+        text_of("box/run.json") != last_run
       },
     )
 
@@ -151,11 +153,11 @@ test "wherever it comes back, the next deletion to begin takes it first" {
   set_time_limit(600s)
   with_robot(() => {
     record_three()
-    put_away("box/incidents/{b}")
+    put_away("box/incidents/{low_battery}")
     (result, seen) = each_point(600).interrupt(
       () => run_command("record box --before 6s --max-size 4K"),
       _ => {
-        put_back("box/incidents/{b}")
+        put_back("box/incidents/{low_battery}")
         gone = deleted_names()
         (gone.size, gone.any(name => names_in("box/incidents").has(name)))
       },
@@ -166,24 +168,25 @@ test "wherever it comes back, the next deletion to begin takes it first" {
 
     // Between two deletions, the next may already have been chosen.
     latest = if is_deleting { count } else { count + 1 }
-    expect count <= (deleted_names().find(b) else 2) <= latest
-    expect deleted_names().has(b) != listed().any(incident => incident.name == b)
+    expect count <= (deleted_names().find(low_battery) else 2) <= latest
+    expect deleted_names().has(low_battery)
+      != listed().any(incident => incident.name == low_battery)
   })
 }
 
 test "one that takes another's place is deleted by its own severity" {
   with_robot(() => {
     record_three()
-    folder = "box/incidents/{c}"
+    folder = "box/incidents/{bumper_hit}"
     duplicate(folder, "{folder}.keep")
     log = "{folder}.keep/faults.jsonl"
-    write_file(log, scene.text_of(log).replace("critical", "info"))
+    write_file(log, text_of(log).replace("critical", "info"))
     recorder = start_recorder("--max-size 100K --segment 1m")
     wait(1s)
     remove(folder)
     put_back(folder)
     _ = send_line(recorder, "x".repeat(60_000))
-    expect deleted_names() == [b, c]
+    expect deleted_names() == [low_battery, bumper_hit]
   })
 }
 
@@ -236,12 +239,13 @@ test "`collect --remove` doesn't take it before it has the readings that another
 test "what turns up under an incident's name and isn't one is reported once at most" {
   with_robot(() => {
     recorder = start()
-    write_file("box/incidents/{a}/faults.jsonl", "nonsense\n")
-    write_file("box/incidents/{b}", "a plain file\n")
-    link("nowhere", "box/incidents/{c}")
+    write_file("box/incidents/{wheel_slip}/faults.jsonl", "nonsense\n")
+    write_file("box/incidents/{low_battery}", "a plain file\n")
+    link("nowhere", "box/incidents/{bumper_hit}")
     send_readings(recorder, 0, 10)
     stop(recorder)
     expect recorder.stderr().count("no readable fault") == 1
-    expect recorder.stderr().count("is a link") == 1 and names_in("box/incidents") == [a, b, c]
+    expect recorder.stderr().count("is a link") == 1
+      and names_in("box/incidents") == [wheel_slip, low_battery, bumper_hit]
   })
 }

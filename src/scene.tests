@@ -1,8 +1,6 @@
 // Helpers for the tests that run the real main on a simulated machine.
-import file_details
-import io
-import system
-import server/scenarios { HostProcess, kill, main_host, power_loss, start_command, wait }
+import server/scenarios { HostProcess, kill, power_loss, start_command, wait }
+import ./files { names_in, text_of }
 import ./main
 
 pub fn with_robot(scene: fn()) { scenarios.run(main.main, autostart: false, scene) }
@@ -47,10 +45,6 @@ pub fn end_run(recorder: HostProcess, ending: Ending) {
   }
 }
 
-pub fn names_in(folder: Str) -> List<Text> {
-  main_host().run_function(() => io.list_names(system.any_path(folder)) catch e { panic("{e}") })
-}
-
 pub fn incident_folders() -> List<Text> {
   names_in("box/incidents").map(name => "box/incidents/{name}")
 }
@@ -58,33 +52,6 @@ pub fn incident_folders() -> List<Text> {
 // How many of the saved faults have this text.
 pub fn count_faults(text: Str) -> Int {
   incident_folders().sum(folder => text_of("{folder}/faults.jsonl").count(text))
-}
-
-pub fn remove(path: Str) {
-  main_host().run_function(() => io.remove_tree(system.any_path(path)) catch e { panic("{e}") })
-}
-
-// Like `mv`, this syncs nothing.
-pub fn rename(from: Str, to: Str) {
-  main_host().run_function(() => {
-    io.rename(system.any_path(from), system.any_path(to), durable: false) catch e { panic("{e}") }
-  })
-}
-
-pub fn link(target: Str, at: Str) {
-  main_host().run_function(() => {
-    file_details.make_symlink(system.any_path(target), system.any_path(at)) catch e { panic("{e}") }
-  })
-}
-
-// The scene's own read_file finds a file under only one of its hard links.
-pub fn text_of(path: Str) -> Text {
-  main_host().run_function(() => io.read_text(system.any_path(path)) catch e { panic("{e}") })
-}
-
-// This takes no time, and works while the disk is failing.
-pub fn is_on_disk(text: Str) -> Bool {
-  main_host().edit_disk(disk => disk.files.any((_, contents) => contents.contains(text)))
 }
 
 // The numbers of the readings that are in a folder's segments, found without the program's help.

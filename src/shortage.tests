@@ -3,7 +3,8 @@
 import server/scenarios { HostProcess, main_host, set_disk_fault, wait }
 import ./audit { Listed, Reading, check_is_truthful, is_in, listed, now, send_line, severities }
 import ./audit { deleted, turning_points }
-import ./scene { Ending, end_run, is_on_disk, start_ready_recorder, stop, with_robot }
+import ./files { is_on_disk }
+import ./scene { Ending, end_run, start_ready_recorder, stop, with_robot }
 
 with scenarios
 

@@ -1,8 +1,9 @@
 // `list` and `export` while the recorder is dead, or is at work beside them.
 import server/scenarios { kill, run_command, wait }
 import ./audit { Stretch, exported, listed }
-import ./scene { incident_folders, names_in, numbers, remove, send_fault, send_readings }
-import ./scene { start_recorder, stop, text_of, with_robot }
+import ./files { names_in, remove, text_of }
+import ./scene { incident_folders, numbers, send_fault, send_readings, start_recorder, stop }
+import ./scene { with_robot }
 import ./sweeps { each_point }
 
 with scenarios

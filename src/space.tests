@@ -3,6 +3,7 @@ import system { FakeDiskFullness }
 import unix
 import server/scenarios { HostProcess, kill, main_host, run_command, set_disk_fault, wait }
 import ./audit { Stretch, exported, listed, now }
+import ./files { remove, rename }
 import ./scene { count_faults, incident_folders, numbers, readings_in, send_fault, send_readings }
 import ./scene { start_recorder, stop, with_robot }
 
@@ -158,7 +159,7 @@ test "a fault that's held for room outlasts the removal of its incident by hand"
     set_disk_fault(:full)
     send_fault(recorder, "critical stall")
     wait(1s)
-    scene.remove(incident_folders()[0])
+    remove(incident_folders()[0])
     wait(1s)
     set_disk_fault(:ok)
     wait(1s)
@@ -219,7 +220,7 @@ test "removing an incident by hand makes room" {
   with_robot(() => {
     recorder = start_recorder("--max-size 104K")
     for report in ["critical a", "warning b", "warning c"] { record_incident(recorder, report) }
-    scene.remove(incident_folders()[0])
+    remove(incident_folders()[0])
     record_incident(recorder, "info d")
     expect kept_messages() == "b c d"
   })
@@ -373,7 +374,7 @@ test "an incident that was just removed by hand doesn't count toward --min-size"
     wait(1m)
     recorder = start_recorder("--min-size 100K")
     send_readings(recorder, 0, 1)
-    scene.remove(incident_folders()[0])
+    remove(incident_folders()[0])
     if each(false, true) {
       FileControl.append.answer_next(:failed(:full))
     } else {
@@ -424,10 +425,10 @@ test "an incident that's put back was on the disk all along, and makes a shortag
     stop(record_four_incidents(""))
     wait(1m)
     folder = copy incident_folders()[0]
-    scene.rename(folder, "{folder}.keep")
+    rename(folder, "{folder}.keep")
     recorder = start_recorder()
     send_readings(recorder, 0, 1)
-    scene.rename("{folder}.keep", folder)
+    rename("{folder}.keep", folder)
     report_free_bytes((4 << 20) - 8192, times: 1)
     send_readings(recorder, 1, 2)
     expect kept_messages() == "a c d"

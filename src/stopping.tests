@@ -5,8 +5,9 @@ import server/scenarios { main_host, wait }
 import ./archive { Retention }
 import ./audit { listed }
 import ./daemon
+import ./files { names_in, text_of }
 import ./recorder { Pace }
-import ./scene { names_in, start_recorder, stop, text_of, with_robot }
+import ./scene { start_recorder, stop, with_robot }
 
 with scenarios
 

@@ -1,8 +1,8 @@
 // What each command makes of a FOLDER that was damaged, or changed by hand, after a clean stop.
 import server/scenarios { CommandResult, HostProcess, run_command, wait, write_file }
 import ./audit { deleted, listed, listed_in }
-import ./docking { duplicate, tree }
-import ./scene { remove, rename, send_fault, start_recorder, stop, text_of, with_robot }
+import ./files { duplicate, remove, rename, text_of, tree }
+import ./scene { send_fault, start_recorder, stop, with_robot }
 
 with scenarios
 

@@ -4,9 +4,9 @@ import io
 import system
 import server/scenarios { kill, main_host, run_command, wait }
 import ./audit { exported, listed }
-import ./docking { set_readable }
-import ./scene { count_faults, incident_folders, names_in, send_fault, send_readings }
-import ./scene { start_recorder, stop, with_robot }
+import ./files { names_in, set_readable }
+import ./scene { count_faults, incident_folders, send_fault, send_readings, start_recorder, stop }
+import ./scene { with_robot }
 import ./sweeps { run_with_each_call_failing }
 
 with scenarios

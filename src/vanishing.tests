@@ -1,7 +1,8 @@
 // Incidents that go while they're being read.
 import server/scenarios { CommandResult, run_command, start_command, wait }
-import ./docking { collect, copy_of, name_of, original_of, record_one, segment_with, shown }
-import ./scene { link, names_in, remove, rename, with_robot }
+import ./files { link, names_in, remove, rename, segment_with }
+import ./lettered { collect, copy_of, name_of, original_of, record_one, shown }
+import ./scene { with_robot }
 import ./sweeps { each_point }
 
 with scenarios

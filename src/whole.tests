@@ -1,8 +1,9 @@
 // The whole program, under injected failures.
 import server/scenarios { CommandResult, HostProcess, power_loss, run_command, wait }
 import ./audit { Listed, exported, is_in, listed, now }
-import ./scene { count_faults, is_on_disk, numbers, send_fault, send_readings }
-import ./scene { start_ready_recorder, start_recorder, stop, with_robot }
+import ./files { is_on_disk }
+import ./scene { count_faults, numbers, send_fault, send_readings, start_ready_recorder }
+import ./scene { start_recorder, stop, with_robot }
 
 with scenarios
 

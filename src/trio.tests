@@ -1,16 +1,16 @@
-// Helpers for the tests of `list --deleted`.
-import server/scenarios { run_command, wait }
-import ./audit { deleted }
+// Three finished incidents that go by their messages. By severity, the low battery is the first to
+// be deleted for space, then the wheel slip, and last the bumper hit.
+import server/scenarios { wait }
 import ./scene { send_fault, send_readings, start_recorder, stop }
 
-pub const a = "20270301T090007.101Z"
-pub const b = "20270301T090019.101Z"
-pub const c = "20270301T090032.101Z"
+pub const wheel_slip = "20270301T090007.101Z"
+pub const low_battery = "20270301T090019.101Z"
+pub const bumper_hit = "20270301T090032.101Z"
 
-// This has room for the ring and C, and for no other incident.
+// This has room for the ring and the bumper hit, and for no other incident.
 pub const tight = "--max-size 52K"
 
-// Leaves the ticket's three finished incidents in box.
+// Leaves all three in box.
 pub fn record_three() {
   recorder = start_recorder()
   send_readings(recorder, 0, 7)
@@ -30,12 +30,4 @@ pub fn run_tight() {
   recorder = start_recorder(tight)
   send_readings(recorder, 100, 112)
   stop(recorder)
-}
-
-pub fn deleted_names() -> List<Text> { deleted().map(gone => copy gone.name) }
-
-pub fn deleted_text() -> Text {
-  result = run_command("list box --deleted")
-  expect result.exit_code == 0
-  result.stdout
 }

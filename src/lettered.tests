@@ -1,12 +1,10 @@
-// Helpers for the tests of `collect`.
-import file_details
-import io
-import system
-import server/scenarios { CommandResult, main_host, run_command, wait, write_file }
-import ./scene { names_in, send_fault, send_readings, start_recorder, stop, text_of }
+// Up to five incidents that go by the letters A to E, and helpers that run a command and put those
+// letters in place of their names. Any other incident keeps its name.
+import server/scenarios { CommandResult, run_command, wait }
+import ./scene { send_fault, send_readings, start_recorder, stop }
 
-// Leaves the ticket's five incidents in box, with the messages A to E. C has some missing time, and
-// shares readings with D. E is waiting.
+// Leaves all five in box, each with its letter as its message. C has some missing time, and shares
+// readings with D. E is waiting.
 pub fn record_five() {
   recorder = start_recorder("--before 2s --after 2s --longest 1s --silence 1500ms")
   send_readings(recorder, 0, 3)
@@ -79,42 +77,4 @@ fn output_of(command: Str) -> Text {
 
 pub fn only(all: Map<Text, Text>, letters: Str) -> Map<Text, Text> {
   Map.of(letters.words().list(), letter => (copy letter, copy all[letter]))
-}
-
-// Each name below a folder, with what it holds if it's a file.
-pub fn tree(folder: Str) -> Map<Text, Text> {
-  entries = main_host().run_function(() => {
-    io.walk(system.any_path(folder), _ => true) catch e { panic("{e}") }
-  })
-
-  Map.of(entries, entry => {
-    (copy entry.name, if entry.stat.kind is :file { text_of("{folder}/{entry.name}") } else { "" })
-  })
-}
-
-// The segment of this incident that has a reading.
-pub fn segment_with(folder: Str, reading: Str) -> Text {
-  paths = names_in(folder).map(name => "{folder}/{name}")
-  copy (paths.first_where(path => text_of(path).contains("{reading}\n")) else panic("not there"))
-}
-
-// Changes one byte of a reading, and returns the path of its segment.
-pub fn damage(folder: Str, reading: Str) -> Text {
-  path = segment_with(folder, reading)
-  write_file(path, text_of(path).replace("{reading}\n", "X{reading[1..]}\n"))
-  path
-}
-
-// Copies a folder, as `cp -r` does.
-pub fn duplicate(from: Str, to: Str) {
-  for name, contents in tree(from) {
-    if not contents.is_empty() { write_file("{to}/{name}", contents) }
-  }
-}
-
-pub fn set_readable(path: Str, is_readable: Bool) {
-  main_host().run_function(() => {
-    mode = if is_readable { 0o700 } else { 0 }
-    file_details.chmod(system.any_path(path), mode) catch e { panic("{e}") }
-  })
 }
