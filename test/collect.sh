@@ -1,18 +1,7 @@
 #!/bin/sh
 # Collects with the built program: beside a running recorder, through kills, and from a dead robot.
 set -eu
-
-wait_for() {
-  for _ in $(seq 600); do
-    if "$@"; then return; fi
-    sleep 0.1
-  done
-  echo "still not true: $*"
-  exit 1
-}
-
-listed() { "$PROGRAM" list box 2> /dev/null | grep -q -- "$1"; }
-in_ring() { grep -qs -- "$1" box/ring/*; }
+. "$(dirname "$0")/helpers.sh"
 
 refused() {
   before=$(ls -R)

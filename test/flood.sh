@@ -2,6 +2,7 @@
 # Sends readings as fast as the recorder will take them, to see that it stays within its space,
 # still answers its socket and its signals, and loses nothing while there's room.
 set -eu
+. "$(dirname "$0")/helpers.sh"
 
 seq 5000000 > sent
 (echo 'FAULT info first'; cat sent) | "$PROGRAM" record whole --after 1h
@@ -10,10 +11,7 @@ seq 5000000 > sent
 yes 'lidar 0.512 0.498 0.503 0.511' | "$PROGRAM" record box --max-size 32M --after 100ms 2> log &
 recorder=$!
 trap 'kill -KILL $recorder 2> /dev/null || true' EXIT
-for _ in $(seq 600); do
-  if test -S box/socket; then break; fi
-  sleep 0.1
-done
+wait_for test -S box/socket
 
 for _ in 1 2 3; do
   sleep 0.5

@@ -2,19 +2,8 @@
 # Tests the built program, $PROGRAM, with real files, links, signals and a socket. It runs in an
 # empty folder.
 set -eu
+. "$(dirname "$0")/helpers.sh"
 
-# wait_for TEST...: waits up to a minute for the test to pass.
-wait_for() {
-  for _ in $(seq 600); do
-    if "$@"; then return; fi
-    sleep 0.1
-  done
-  echo "still not true: $*"
-  exit 1
-}
-
-listed() { "$PROGRAM" list box 2> /dev/null | grep -q -- "$1"; }
-in_ring() { grep -qs -- "$1" box/ring/*; }
 left_ring() { ! in_ring "$1"; }
 
 start() {

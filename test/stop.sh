@@ -1,31 +1,26 @@
 #!/bin/sh
 # Stops the recorder in the middle of lines on a real named pipe, which the next run then reads.
 set -eu
+. "$(dirname "$0")/helpers.sh"
 
 mkfifo readings
 exec 3<> readings
 recorder=
 trap 'kill -KILL $recorder 2> /dev/null || true' EXIT
 
+answers() { "$PROGRAM" fault "$1" info started > /dev/null 2>&1; }
+
 # start FOLDER: returns once the recorder has answered a fault, and so is reading.
 start() {
   "$PROGRAM" record "$1" --before 1h --after 1h < readings 2> log &
   recorder=$!
-  for _ in $(seq 600); do
-    if "$PROGRAM" fault "$1" info started > /dev/null 2>&1; then return; fi
-    sleep 0.1
-  done
-  exit 1
+  wait_for answers "$1"
 }
 
 # send FOLDER TEXT: writes a line and then TEXT in one write, and waits for that to be read.
 send() {
   printf 'mark\n%s' "$2" >&3
-  for _ in $(seq 600); do
-    if grep -qs mark "$1"/ring/*; then return; fi
-    sleep 0.1
-  done
-  exit 1
+  wait_for in_ring mark "$1"
 }
 
 stop() {
