@@ -15,7 +15,7 @@ fn collect_five() {
   expect collect("box stick").0 == 0
 }
 
-test "a second run changes nothing" {
+test "a second `collect` changes nothing" {
   with_robot(() => {
     collect_five()
     before = tree("stick")
@@ -142,7 +142,7 @@ test "twins that each have a fault that the other lacks can't share a copy" {
   })
 }
 
-test "nor can twins with different readings for the same time" {
+test "twins with different readings for the same time can't share a copy" {
   with_robot(() => {
     make_twins(after: "10s")
     _ = tasks.all(() => run_twin("box", "left\n"), () => run_twin("twin", "and right\n"))

@@ -64,7 +64,7 @@ test "within one boot, changes of the date make no difference to what incidents 
   expect held_after(runs, does_date_move: true) == held_after(runs, does_date_move: false)
 }
 
-test "nor do they around one restart, however long the recorder is down" {
+test "a change of the date before a restart alters no incident, however long the recorder is down" {
   set_time_limit(300s)
   first = Run {
     before_fault: 2,
@@ -189,6 +189,6 @@ test "a new boot starts at the date if FOLDER hasn't reached it, and otherwise a
   check_new_boot(1m * minutes_up, 1000 * lead + 500, has_deleted)
 }
 
-test "so it does if only a deletion has reached the date" {
+test "on a new boot, a deletion counts as a time that FOLDER has reached" {
   check_new_boot(1h, each(-500, 500), has_deleted: true)
 }

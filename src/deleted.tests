@@ -8,7 +8,7 @@ import ./trio { bumper_hit, low_battery, record_three, run_tight, wheel_slip }
 
 with scenarios
 
-test "it prints nothing if nothing has been deleted, and fails for a missing folder" {
+test "`list --deleted` prints nothing if nothing has been deleted, and fails for a missing folder" {
   with_robot(() => {
     record_three()
     options = each("--deleted", "--deleted --json")
@@ -18,7 +18,7 @@ test "it prints nothing if nothing has been deleted, and fails for a missing fol
   })
 }
 
-test "it shows what went and when, in order, however a later run ends" {
+test "`list --deleted` shows what went and when, in order, however a later run ends" {
   with_robot(() => {
     record_three()
     (before, whole, start) = (listed(), shown("box"), now())
@@ -43,7 +43,7 @@ test "it shows what went and when, in order, however a later run ends" {
   })
 }
 
-test "the time is by the recorder's clock, and the message is written as `list` writes it" {
+test "a deletion is dated by the recorder's clock, and its message is written as `list` writes it" {
   with_robot(() => {
     recorder = start_recorder("--max-size 12K")
     send_fault(recorder, "info mild")
@@ -74,7 +74,7 @@ test "`export` says when an incident was deleted, and only of one that was" {
   })
 }
 
-test "it leaves out what was collected or removed by hand" {
+test "`list --deleted` leaves out what was collected or removed by hand" {
   with_robot(() => {
     record_three()
     expect collect("box stick --at-least critical --remove")
@@ -86,7 +86,7 @@ test "it leaves out what was collected or removed by hand" {
   })
 }
 
-test "so it does if the recorder hadn't noticed the removal, and chose that incident to delete" {
+test "an incident that's removed by hand just before its turn to go isn't shown as deleted" {
   with_robot(() => {
     record_three()
     recorder = start_recorder("--max-size 100K")

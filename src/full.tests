@@ -107,7 +107,7 @@ test "on a full disk, an incident that has no readings makes room without costin
   with_robot(() => {
     message = "b".repeat(each(1000, 20_000))
     fill_with_bare_incidents(message)
-    if each(false, true) { remove("box/deleted.spare") }  // As the build before left it.
+    if each(false, true) { remove("box/deleted.spare") }  // No room is held for the line.
     leave_no_room()
     recorder = start_recorder()
     wait(1s)
@@ -118,7 +118,7 @@ test "on a full disk, an incident that has no readings makes room without costin
   })
 }
 
-test "wherever that deletion is killed, it's in one list" {
+test "wherever a deletion on a full disk is killed, an incident with no readings is in one list" {
   set_time_limit(300s)
   with_robot(() => {
     fill_with_bare_incidents("b".repeat(1000))

@@ -15,7 +15,7 @@ fn export_of(folder: Str, letter: Str) -> Text? {
   if result.exit_code == 0 { result.stdout } else { none }
 }
 
-// The ticket has such an incident copied without that segment.
+// An incident with an unreadable segment is copied without it, and stays where it was.
 fn had_unreadable_segment(result: CommandResult, incident_folder: Str) -> Bool {
   result.stderr.lines().any(line => {
     rest = line.strip_prefix("passed over \"{incident_folder}/") else return false
@@ -57,7 +57,7 @@ test "whatever fails in a move, each incident is whole somewhere, and the next r
   })
 }
 
-test "the same goes for emptying a stick" {
+test "whatever fails in emptying a stick, each copy is whole somewhere, and the next run finishes" {
   set_time_limit(600s)
   with_robot(() => {
     record_five()
@@ -135,7 +135,7 @@ test "a copy that a killed run left unsynced is on the disk before its incident 
   })
 }
 
-test "so are the folders above DEST that a killed run made" {
+test "the folders above DEST that a killed run made are on the disk before an incident is removed" {
   set_time_limit(600s)
   with_robot(() => {
     outgrow_copy()

@@ -1,11 +1,11 @@
 // An incident's name that's a symbolic link.
 import file_details
 import system
-import server/scenarios { CommandResult, kill, main_host, run_command, write_file }
-import ./audit { deleted_names, listed }
-import ./files { damage, link, remove, rename, text_of, tree }
+import server/scenarios { CommandResult, kill, main_host, run_command, wait, write_file }
+import ./audit { deleted_names, exported, listed }
+import ./files { damage, link, names_in, remove, rename, text_of, tree }
 import ./lettered { collect, copy_of, name_of, original_of, outcome_of, record_one }
-import ./scene { start_recorder, stop, with_robot }
+import ./scene { incident_folders, send_readings, start_recorder, stop, with_robot }
 import ./sweeps { Point, each_point }
 import ./trio { bumper_hit, low_battery, record_three, wheel_slip }
 
@@ -33,7 +33,7 @@ test "a deletion for space leaves a kept incident alone, and its link" {
   })
 }
 
-test "so do `list`, `export` and `collect`, and each says that it's a link" {
+test "`list`, `export` and `collect` leave a kept incident alone, and report its link" {
   with_robot(() => {
     record_three()
     kept = keep_behind_link()
@@ -154,5 +154,26 @@ test "a crash isn't saved under a link's name" {
     stop(start_recorder())
     expect tree("{folder}.keep") == kept
     expect listed().map(incident => copy incident.severity) == ["error"]
+  })
+}
+
+test "recording goes on when an incident is moved out of FOLDER and left as a link" {
+  with_robot(() => {
+    record_three()
+    send_readings(start_recorder(), 40, 42)
+    kill()
+    wait(1m)
+    recorder = start_recorder("--before 2s --after 2s")
+    wait(1s)
+    rename(place, "far")
+    link("../../far", place)
+    send_readings(recorder, 0, 5)
+    stop(recorder)
+
+    result = run_command("record box --before 2s --after 2s", input: "FAULT warning new\nr 100\n")
+    expect result.exit_code == 0 and listed()[0].name == wheel_slip
+    newest = copy (listed().last() else panic("there's an incident"))
+    expect exported(newest).any(reading => reading.number == 100)
+    expect names_in("far").has("faults.jsonl") and incident_folders().has(place)
   })
 }

@@ -89,7 +89,7 @@ test "segments that were removed or damaged afterward are missing" {
   })
 }
 
-test "--json gives the same facts" {
+test "`list --json` gives the same facts as `list`" {
   with_robot(() => {
     record_one_incident()
     incident = json.parse(run_command("list box --json").stdout)

@@ -48,7 +48,7 @@ test "a damaged copy is mended before its incident is removed" {
   })
 }
 
-test "an incident with an unreadable segment stays" {
+test "--remove leaves an incident that has an unreadable segment" {
   with_robot(() => {
     record_five()
     set_readable(segment_with(original_of("B"), "r 8"), false)
@@ -60,7 +60,7 @@ test "an incident with an unreadable segment stays" {
   })
 }
 
-test "so does one that may have readings in an interrupted segment that can't be read" {
+test "--remove leaves an incident that may have readings in an unreadable interrupted segment" {
   with_robot(() => {
     recorder = start_recorder("--before 2s --after 2s")
     send_readings(recorder, 0, 3)

@@ -114,7 +114,7 @@ test "a copy that's being updated can be read, as it was or as it will be" {
   })
 }
 
-test "two runs at once come to the same as one after the other" {
+test "two runs of `collect` at once come to the same as one after the other" {
   set_time_limit(300s)
   with_robot(() => {
     record_one()

@@ -127,7 +127,7 @@ test "however an incident comes back, it gets every reading that FOLDER still ha
   })
 }
 
-test "wherever it comes back, a cleanup that hasn't begun leaves its readings" {
+test "wherever an incident comes back, a cleanup that hasn't begun leaves its readings" {
   set_time_limit(300s)
   with_robot(() => {
     var feed = NumberedFeed.with_fault()
@@ -149,7 +149,7 @@ test "wherever it comes back, a cleanup that hasn't begun leaves its readings" {
   })
 }
 
-test "wherever it comes back, the next deletion to begin takes it first" {
+test "wherever the least severe incident comes back, the next deletion to begin takes it" {
   set_time_limit(600s)
   with_robot(() => {
     record_three()
@@ -174,7 +174,7 @@ test "wherever it comes back, the next deletion to begin takes it first" {
   })
 }
 
-test "one that takes another's place is deleted by its own severity" {
+test "an incident that takes another's place is deleted by its own severity" {
   with_robot(() => {
     record_three()
     folder = "box/incidents/{bumper_hit}"
@@ -190,7 +190,7 @@ test "one that takes another's place is deleted by its own severity" {
   })
 }
 
-test "a fault extends it at once, and a power cut then takes back neither" {
+test "a fault extends an incident as soon as it's back, and a power cut then takes back neither" {
   with_robot(() => {
     recorder = start_recorder("--segment 1m")
     folder = "box/incidents/{run_command("fault box info first").stdout.trim()}"
@@ -206,7 +206,7 @@ test "a fault extends it at once, and a power cut then takes back neither" {
 }
 
 // With no readings, a crash is dated at the last fault, which is the time that names its incident.
-test "a crash doesn't take its name while it's away" {
+test "a crash doesn't take the name of an incident that's away" {
   with_robot(() => {
     _ = start_recorder("--segment 1m")
     folder = "box/incidents/{run_command("fault box info first").stdout.trim()}"
@@ -219,7 +219,7 @@ test "a crash doesn't take its name while it's away" {
   })
 }
 
-test "`collect --remove` doesn't take it before it has the readings that another incident kept" {
+test "--remove doesn't take a returned incident before it has the readings that another kept" {
   with_robot(() => {
     var feed = NumberedFeed.with_fault()
     folder = copy incident_folders()[0]

@@ -187,7 +187,7 @@ test "what goes for space is what the spec calls for" (max_size: Blocks, rounds:
   check_rounds(max_size, rounds)
 }
 
-test "so it is with --min-size, and with incidents that overlap" (
+test "with --min-size or overlapping incidents, what goes for space is what the spec calls for" (
   max_size: Blocks,
   rounds: Rounds,
   options: Options,

@@ -271,7 +271,7 @@ test "one shortage costs one incident, even if the disk is slow to show the spac
   })
 }
 
-test "however long the disk takes to show it, no more is deleted than was lacking" {
+test "however long the disk takes to show freed space, no more is deleted than was lacking" {
   set_time_limit(300s)
   with_robot(() => {
     recorder = start_recorder()

@@ -128,7 +128,7 @@ test "a stop waits only for the rest of a line, and cuts none that arrives withi
   check_stop(first, later)
 }
 
-test "that holds however late in the second the rest arrives" {
+test "a stop keeps a line whole, however late in the second its rest arrives" {
   pause = Ticks(each(0..=16))
   check_stop([:letter], [Write { pause, keys: [:letter, :line_break, :letter, :line_break] }])
 }

@@ -1,11 +1,8 @@
 // Files that can't be read, as after a bad sector or a change of permissions.
-import file_details
-import io
-import system
-import server/scenarios { kill, main_host, run_command, wait }
+import server/scenarios { kill, run_command, wait }
 import ./audit { exported, listed }
 import ./files { names_in, set_readable }
-import ./scene { count_faults, incident_folders, send_fault, send_readings, start_recorder, stop }
+import ./scene { count_faults, incident_folders, send_fault, send_readings, start_recorder }
 import ./scene { with_robot }
 import ./sweeps { run_with_each_call_failing }
 
@@ -65,27 +62,5 @@ test "whichever read meets a bad sector, the recorder starts" {
     // Any other failure of the disk may end the run.
     if Fs.read.calls.any(read => read.result is :failed(:other)) { expect result.exit_code == 0 }
     check_can_record()
-  })
-}
-
-test "an incident that's moved away and left as a link is passed over" {
-  with_robot(() => {
-    record_and_die()
-    recorder = start_recorder("--before 2s --after 2s")
-    wait(1s)
-    folder = copy incident_folders()[0]
-    main_host().run_function(() => {
-      {
-        io.rename(system.any_path(folder), system.any_path("far"))
-        file_details.make_symlink(system.any_path("../../far"), system.any_path(folder))
-      } catch e {
-        panic("{e}")
-      }
-    })
-
-    send_readings(recorder, 0, 5)
-    stop(recorder)
-    check_can_record()
-    expect names_in("far").has("faults.jsonl") and incident_folders().has(folder)
   })
 }

@@ -86,7 +86,7 @@ test "however and wherever an incident goes, `export` and `list` show all of it 
   })
 }
 
-test "one that's back before the command ends doesn't seem to have lost readings either" {
+test "an incident that goes and comes back during a command doesn't seem to have lost readings" {
   set_time_limit(600s)
   with_robot(() => {
     (top, folder) = each_source()

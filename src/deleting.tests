@@ -39,7 +39,7 @@ fn check_recovery(whole: Map<Text, Text>, log: Str = "") {
 
 const last = 500
 
-test "wherever the tight run is killed, each incident is in just one list" {
+test "wherever a deletion is killed, each incident is in just one list" {
   set_time_limit(600s)
   with_robot(() => {
     record_three()
@@ -56,7 +56,7 @@ test "wherever the tight run is killed, each incident is in just one list" {
   })
 }
 
-test "so it is after a power cut or a signal at any point" {
+test "after a power cut or a signal in a deletion, each incident is in just one list" {
   set_time_limit(600s)
   with_robot(() => {
     record_three()
@@ -117,7 +117,7 @@ test "a disk error at any point of a deletion loses no incident from both lists"
 // It deletes the low battery, and then stops.
 const less_tight_start = "record box --before 6s --after 4s --max-size 60K"
 
-test "a torn line is reported, and hides no other" {
+test "a deletion's torn line is reported, and hides no other" {
   with_robot(() => {
     record_three()
     expect run_command(less_tight_start).exit_code == 0
@@ -129,7 +129,7 @@ test "a torn line is reported, and hides no other" {
   })
 }
 
-test "a record that can't be opened doesn't stop the recorder, or hide later deletions" {
+test "a deleted.jsonl that can't be opened doesn't stop the recorder, or hide later deletions" {
   with_robot(() => {
     record_three()
     expect run_command(less_tight_start).exit_code == 0
