@@ -12,7 +12,7 @@ import ./incidents
 import ./segments { Segment }
 import ./spans { Span, resolution }
 import ./store { Link, Mark, Occupant, Run, SavedRun, Store }
-import ./timeline { Timeline }
+import ./timeline { Past, Timeline }
 import ./usage { on_disk }
 
 // Readings leave this much of the disk free, so that faults and links can still be saved.
@@ -71,21 +71,18 @@ pub fn Archive.load(take store: Store, retention: Retention) -> Archive {
 }
 
 // The last time that a recorder is known to have been alive.
-pub fn Archive.latest_time(self) -> Moment {
+fn Archive.latest_time(self) -> Moment {
   var latest = @saved.run.settled
   for segment in @catalog.ring + @stranded { latest = max(latest, segment.end) }
   for incident in @catalog.incidents { latest = max(latest, incident.latest) }
   latest
 }
 
-pub fn Archive.latest_deletion(self) -> Moment { @history.latest_time() }
-
-// Until this time, a new fault's window could reach back to what earlier runs recorded, or to the
-// window of one of their faults or of a crash.
-pub fn Archive.in_reach_until(self) -> Moment {
-  var end = @latest_time() + @retention.after
+pub fn Archive.past(self) -> Past {
+  alive = @latest_time()
+  var end = alive + @retention.after  // A crash's window would end here.
   for incident in @catalog.incidents { end = max(end, incident.window.end) }
-  end + @retention.before
+  Past { alive, last_deletion: @history.latest_time(), in_reach_until: end + @retention.before }
 }
 
 // If the last run died, that becomes a fault.

@@ -27,12 +27,7 @@ pub type Recorder {
 }
 
 pub fn Recorder.start(take archive: Archive, pace: Pace) -> Recorder {
-  timeline = Timeline.start(
-    archive.saved.run.timeline,
-    archive.latest_time(),
-    archive.latest_deletion(),
-    archive.in_reach_until(),
-  )
+  timeline = Timeline.start(archive.saved.run.timeline, archive.past())
   now = timeline.now()
   archive.note_restart(now)
   var recorder = Recorder { archive, pace, timeline, next_checkpoint: now }

@@ -11,40 +11,48 @@ pub data Timeline is Json {
   boot_id: Text?,  // the kernel's name for this boot, if /proc is there to ask
 }
 
-// Starts at the system's date, unless that's known to be stale, as on a robot that boots in 1970.
-// `latest` is the last time that the last run saved, though it may have deleted something later.
-//
-// Until `steady_until`, a jump forward would tear a window in two. So if the machine hasn't
-// rebooted, it carries on with the last run's clock.
-pub fn Timeline.start(
-  previous: Timeline?,
-  latest: Moment,
-  latest_deletion: Moment,
-  steady_until: Moment,
-) -> Timeline {
+// How far the earlier runs got.
+pub data Past {
+  alive: Moment,           // the last sign of life
+  last_deletion: Moment,   // On a full disk, this may be later, since nothing else could be saved.
+  in_reach_until: Moment,  // Until then, a new fault's window could reach back to their work.
+}
+
+// Whether the machine has restarted since the last run.
+type Boot = same(booted: Moment) | new | unknown
+
+fn Boot.since(previous: Timeline?, boot_id: Text?) -> Boot {
+  last_run = previous else return :unknown
+  if boot_id is none or last_run.boot_id is none { return :unknown }
+  if boot_id == last_run.boot_id { :same(last_run.booted) } else { :new }
+}
+
+pub fn Timeline.start(previous: Timeline?, past: Past) -> Timeline {
   (boot_id, uptime, date) = (read_boot_id(), since_boot(), Clock.now())
-  reached = max(latest, latest_deletion)
-  earliest = earliest_start(previous, latest, boot_id, uptime)
-  start = if boot_id is not none and previous?.boot_id == boot_id {
-    if earliest < steady_until { earliest } else { max(date, earliest) }
-  } else {
-    // This may be another machine, whose uptime says nothing, so that's only a last resort.
-    if date > reached { date } else { earliest }
+  start = start_time(Boot.since(previous, boot_id), past, uptime, date)
+  Timeline { booted: start - uptime, boot_id }
+}
+
+// The whole rule for where a run's clock starts. The system's `date` may be stale, as on a robot
+// that boots in 1970.
+fn start_time(boot: Boot, past: Past, uptime: Duration, date: Moment) -> Moment {
+  reached = max(past.alive, past.last_deletion)
+  best_guess = match boot {
+    // The last run's clock carries on, for as long as a jump forward could tear a window in two.
+    :same(booted) => {
+      carried_on = max(booted + uptime, past.alive + resolution)
+      if carried_on < past.in_reach_until { carried_on } else { max(date, carried_on) }
+    }
+    // After a reboot, the recorder was down for at least the uptime. But this may be another
+    // machine, whose uptime says nothing, so that's only a last resort.
+    :new => if date > reached { date } else { past.alive + uptime }
+    :unknown => date
   }
 
-  Timeline { booted: max(start, reached + resolution) - uptime, boot_id }
+  max(best_guess, reached + resolution)  // Times never go back.
 }
 
 pub fn Timeline.now(self) -> Moment { (@booted + since_boot()).round_down(resolution) }
-
-// Within one boot, it's known exactly how long the recorder was down. After a reboot, it was down
-// for at least as long as the machine has been up.
-fn earliest_start(previous: Timeline?, latest: Moment, boot_id: Text?, uptime: Duration) -> Moment {
-  next = latest + resolution
-  last_run = previous else return next
-  if boot_id is none or last_run.boot_id is none { return next }
-  max(next, if boot_id == last_run.boot_id { last_run.booted + uptime } else { latest + uptime })
-}
 
 // Unlike the monotonic clock, this one counts the time that the machine is suspended.
 pub fn since_boot() -> Duration { Process.read_clock(:since_boot) / 1000 * 1us }
@@ -60,12 +68,22 @@ fn read_boot_id() -> Text? {
   copy text.trim()
 }
 
-test "the time that the recorder was down is counted as far as it's known" {
-  (booted, latest) = (Moment.from_seconds(1000), Moment.from_seconds(1100))
+test "with a stale date, the time that the recorder was down is counted as far as it's known" {
+  (booted, alive, stale) = (Moment.from_seconds(1000), Moment.from_seconds(1100), Moment.epoch())
   previous = Timeline { booted, boot_id: "a" }
-  expect earliest_start(previous, latest, "a", 130s) == latest + 30s
-  expect earliest_start(previous, latest, "b", 20s) == latest + 20s
-  expect earliest_start(previous, latest, "b", 0s) == latest + 1ms
-  expect earliest_start(previous, latest, none, 130s) == latest + 1ms
-  expect earliest_start(none, latest, "a", 130s) == latest + 1ms
+  past = Past { alive, last_deletion: stale, in_reach_until: alive + 2m }
+  expect start_time(Boot.since(previous, "a"), past, 130s, stale) == alive + 30s
+  expect start_time(Boot.since(previous, "b"), past, 20s, stale) == alive + 20s
+  expect start_time(Boot.since(previous, "b"), past, 0s, stale) == alive + 1ms
+  expect start_time(Boot.since(previous, none), past, 130s, stale) == alive + 1ms
+  expect start_time(Boot.since(none, "a"), past, 130s, stale) == alive + 1ms
+}
+
+test "a later date is taken, except by a quick restart within one boot" {
+  (booted, alive) = (Moment.from_seconds(1000), Moment.from_seconds(1100))
+  (past, date) = (Past { alive, last_deletion: alive, in_reach_until: alive + 2m }, alive + 1h)
+  expect start_time(:same(booted), past, 219s, date) == alive + 119s
+  expect start_time(:same(booted), past, 220s, date) == date
+  expect start_time(:new, past, 2h, date) == date
+  expect start_time(:unknown, past, 2h, date) == date
 }
