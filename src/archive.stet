@@ -5,9 +5,9 @@ import io
 import system
 import ./allowance { Allowance }
 import ./catalog { Catalog }
+import ./deletion_record { DeletionRecord }
 import ./deletions { Deletion }
 import ./faults { Fault, Report }
-import ./history { History }
 import ./incidents
 import ./segments { Segment }
 import ./spans { Span, resolution }
@@ -34,7 +34,7 @@ pub type Archive {
   pub readonly retention: Retention,
   catalog: Catalog,
   stock: Stock = Stock {},
-  history: History,
+  deletion_record: DeletionRecord,
   pub readonly saved: SavedRun,
   // Every reading from before this time is in a sealed segment.
   settled: Moment,
@@ -59,7 +59,7 @@ pub fn Archive.load(take store: Store, retention: Retention) -> Archive {
     store,
     retention,
     catalog,
-    history: History.load(store, retention.max_bytes),
+    deletion_record: DeletionRecord.load(store, retention.max_bytes),
     saved,
     settled: saved.run.settled,
     stranded,
@@ -82,7 +82,11 @@ pub fn Archive.past(self) -> Past {
   alive = @latest_time()
   var end = alive + @retention.after  // A crash's window would end here.
   for incident in @catalog.incidents { end = max(end, incident.window.end) }
-  Past { alive, last_deletion: @history.latest_time(), in_reach_until: end + @retention.before }
+  Past {
+    alive,
+    last_deletion: @deletion_record.latest_time(),
+    in_reach_until: end + @retention.before,
+  }
 }
 
 // If the last run died, that becomes a fault.
@@ -106,7 +110,7 @@ pub fn Archive.note_restart(edit self, now: Moment) {
 
     // An incident can come and go without run.json moving on from its time.
     taken = @store.times_in_names().filter(opened => not @catalog.usage.has_log(opened))
-    time = @history.unused_time(died, taken)
+    time = @deletion_record.unused_time(died, taken)
     _ = @add_fault(Fault { ..@fault_at(time, report), is_crash: true })
   }
 }
@@ -175,7 +179,7 @@ pub fn Archive.add_segment(edit self, segment: Segment) { @catalog.add_segment(s
 // Takes over a segment that the disk had no room for. A quota or a lack of inodes doesn't show in
 // the free space, so `make_room` can't be relied on to delete anything.
 pub fn Archive.note_failed_write(edit self, clock: Timeline) {
-  claim before Archive.evict(archive, _, _) { not archive.is_within_min_size(0) }
+  claim before Archive.delete_for_space(archive, _, _) { not archive.is_within_min_size(0) }
 
   @stranded = @store.find_stranded()
   @recount(open_size: 0)
@@ -194,7 +198,7 @@ pub fn Archive.checkpoint(edit self, clock: Timeline, run: Run, open_size: Int) 
   claim before Archive.expire(_) { Store.incident_folders returned _ }
 
   @settled = run.settled
-  @update_history()
+  @update_deletion_record()
   @take_stock()
   loop {
     @is_behind = not @save_or_give_up(clock, run, open_size)
@@ -207,15 +211,15 @@ pub fn Archive.checkpoint(edit self, clock: Timeline, run: Run, open_size: Int) 
 }
 
 // The record's size is counted here, so that a deletion never raises the count.
-fn Archive.update_history(edit self) {
-  @history.catch_up(@store)
-  @catalog.set_history_bytes(@history.counted_bytes())
+fn Archive.update_deletion_record(edit self) {
+  @deletion_record.catch_up(@store)
+  @catalog.set_deletion_record_bytes(@deletion_record.counted_bytes())
 }
 
 // Returns false if the disk is still full when nothing is left to delete.
 fn Archive.save_or_give_up(edit self, clock: Timeline, run: Run, open_size: Int) -> Bool {
   claim before Archive.delete_victim(_) { Archive.save failed io.Error { reason: :full, .. } }
-  claim before Archive.evict(archive, _, _) { not archive.is_within_min_size(open_size) }
+  claim before Archive.delete_for_space(archive, _, _) { not archive.is_within_min_size(open_size) }
   claim if succeeds and result { @saved.run == run and @catalog.is_all_pinned() }
 
   var removals = 0
@@ -310,7 +314,7 @@ pub fn Archive.make_room(edit self, clock: Timeline, size: Int, new_size: Int) -
   }
 
   // Within --min-size, only --max-size costs an incident.
-  claim before Archive.evict(archive, _, _) {
+  claim before Archive.delete_for_space(archive, _, _) {
     archive.catalog.usage.bytes + on_disk(new_size) > archive.retention.max_bytes
       or not archive.is_within_min_size(size)
   }
@@ -381,21 +385,25 @@ fn Archive.delete_victim(
   }
 
   if @admit_returned() { return true }
-  may_evict = is_over_max or not @is_within_min_size(open_size)
-  victim = @catalog.victim(@horizon(), @settled, may_evict) else return false
+  may_delete_incident = is_over_max or not @is_within_min_size(open_size)
+  victim = @catalog.victim(@horizon(), @settled, may_delete_incident) else return false
   match victim {
     :segment(segment) => @discard(segment)
-    :incident(position) => @evict(position, clock.now())
+    :incident(position) => @delete_for_space(position, clock.now())
   }
 
   true
 }
 
-fn Archive.evict(edit self, position: Int, now: Moment) {
-  proved require @catalog.is_next_to_evict(position, @settled)
+fn Archive.delete_for_space(edit self, position: Int, now: Moment) {
+  proved require @catalog.is_next_to_delete(position, @settled)
 
   incident = @catalog.incidents[position]
-  @history.delete(@store, Deletion.of(incident, now), @catalog.usage.bytes_only_in(incident.pins))
+  @deletion_record.delete_for_space(
+    @store,
+    Deletion.of(incident, now),
+    @catalog.usage.bytes_only_in(incident.pins),
+  )
   Log.line("deleted {incident.worst.severity} incident {incidents.name(incident.opened)} for space")
   _ = @forget(position)
   @stock.folder = @store.incidents_stat()  // This change is no reason to take stock.

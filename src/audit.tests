@@ -64,10 +64,17 @@ pub fn listed_in(folder: Str) -> List<Listed> {
 }
 
 // An incident, as `list --deleted --json` gives it.
-pub data Gone { name: Text, severity: Text, message: Text, faults: Int, window: Stretch, time: Int }
+pub data Deleted {
+  name: Text,
+  severity: Text,
+  message: Text,
+  faults: Int,
+  window: Stretch,
+  time: Int,
+}
 
-pub fn Listed.gone_at(self, time: Int) -> Gone {
-  Gone {
+pub fn Listed.deleted_at(self, time: Int) -> Deleted {
+  Deleted {
     name: @name,
     severity: @severity,
     message: @message,
@@ -77,12 +84,12 @@ pub fn Listed.gone_at(self, time: Int) -> Gone {
   }
 }
 
-pub fn deleted() -> List<Gone> {
+pub fn deleted() -> List<Deleted> {
   result = run_command("list box --deleted --json")
   expect result.exit_code == 0
   result.stdout.lines().map(line => {
     incident = json.parse(line)
-    Gone {
+    Deleted {
       name: incident.at("name").text(),
       severity: incident.at("severity").text(),
       message: incident.at("message").text(),

@@ -44,7 +44,9 @@ pub fn Catalog.set_log_size(edit self, opened: Moment, size: Size) {
   @usage.set_log_size(opened, size)
 }
 
-pub fn Catalog.set_history_bytes(edit self, bytes: Int) { @usage.set_history_bytes(bytes) }
+pub fn Catalog.set_deletion_record_bytes(edit self, bytes: Int) {
+  @usage.set_deletion_record_bytes(bytes)
+}
 
 // Adds a fault to the newest incident that can take it, even a finished one, or else opens an
 // incident for it. Returns that incident's position.
@@ -236,7 +238,7 @@ pub spec fn Catalog.has_finished(self, settled: Moment) -> Bool {
 }
 
 // The incident isn't waiting, and no finished one is less severe.
-pub spec fn Catalog.is_next_to_evict(self, position: Int, settled: Moment) -> Bool {
+pub spec fn Catalog.is_next_to_delete(self, position: Int, settled: Moment) -> Bool {
   0 <= position < @incidents.size
     and @incidents[position].window.end <= settled
     and every other in @incidents {
@@ -248,21 +250,29 @@ pub spec fn Catalog.is_next_to_evict(self, position: Int, settled: Moment) -> Bo
 
 // Chooses what goes next when space runs out: a segment that has expired, then the least severe
 // finished incident, and last a recent segment that no incident has. Ties go to the oldest.
-pub fn Catalog.victim(self, horizon: Moment, settled: Moment, may_evict: Bool) -> Victim? {
+pub fn Catalog.victim(
+  self,
+  horizon: Moment,
+  settled: Moment,
+  may_delete_incident: Bool,
+) -> Victim? {
   claim if result is some(:incident(position)) {
-    may_evict and @is_next_to_evict(position, settled)
+    may_delete_incident and @is_next_to_delete(position, settled)
   }
 
   // Even when space is short, a segment that an incident needs is pinned first.
   claim if result is some(:segment(segment)) { @is_safe_to_discard(segment) }
 
   // While a finished incident could go, no recent readings are given up, old or new.
-  claim if may_evict and @has_finished(settled) {
+  claim if may_delete_incident and @has_finished(settled) {
     result is some(:incident(_)) or (result is some(:segment(segment)) and segment.end <= horizon)
   }
 
   if @expired_segment(horizon) is some(segment) { return :segment(segment) }
-  if may_evict and @least_severe_finished(settled) is some(position) { return :incident(position) }
+  if may_delete_incident and @least_severe_finished(settled) is some(position) {
+    return :incident(position)
+  }
+
   recent = @ring.first_where(each => @usage.link_count(each) == 1 and not @is_awaited(each))
   :segment(try recent)
 }

@@ -79,7 +79,8 @@ test "victims are the expired segments, then finished incidents by severity, the
   catalog.add_pins(4, [segment_from(3940, 3945)])
 
   var gone = List<Text>()
-  while catalog.victim(horizon: at(3900), settled: at(4059), may_evict: true) is some(victim) {
+  while catalog.victim(horizon: at(3900), settled: at(4059), may_delete_incident: true)
+      is some(victim) {
     match victim {
       :segment(segment) => {
         gone.push("segment {segment.start.seconds()}")

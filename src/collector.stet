@@ -5,7 +5,7 @@ import ./control
 import ./copying { Outcome }
 import ./faults { Severity }
 import ./incidents
-import ./original { Deleted, Original }
+import ./original { Gone, Original }
 import ./store { Collection, Store }
 
 // An incident has no severity if its faults can't be read.
@@ -75,7 +75,7 @@ fn collect_one(source: Store, dest: Collection, entry: Entry, removes: Bool) -> 
 fn check_and_remove(dest: Collection, original: Original) -> Bool {
   claim before take_out(taken) { copying.check(dest, taken) returned _ }
 
-  copying.check(dest, original) catch Deleted(_) { return false }
+  copying.check(dest, original) catch Gone(_) { return false }
   take_out(original)
 }
 

@@ -28,7 +28,7 @@ test "`list --deleted` shows what went and when, in order, however a later run e
       == [(bumper_hit, whole[bumper_hit])]
 
     [first, second] = deleted() else panic("two went")
-    expect first == before[1].gone_at(first.time) and second == before[0].gone_at(second.time)
+    expect first == before[1].deleted_at(first.time) and second == before[0].deleted_at(second.time)
     expect start <= first.time <= second.time <= end
     lines = "{low_battery}  info  deleted {Moment.from_ms(first.time)}  2 faults  low battery\n"
       + "{wheel_slip}  warning  deleted {Moment.from_ms(second.time)}  1 fault  wheel slip\n"
@@ -54,7 +54,7 @@ test "a deletion is dated by the recorder's clock, and its message is written as
     send_readings(recorder, 0, 3)
 
     [gone] = deleted() else panic("one went")
-    expect gone == incident.gone_at(gone.time) and 0 <= gone.time - incident.window.end < 5000
+    expect gone == incident.deleted_at(gone.time) and 0 <= gone.time - incident.window.end < 5000
     state = if incident.is_finished { "finished" } else { "waiting" }
     expect deleted_text() == headline.replace(state, "deleted {Moment.from_ms(gone.time)}") + "\n"
   })

@@ -46,7 +46,7 @@ test "wherever a deletion is killed, each incident is in just one list" {
     (whole, before) = (shown("box"), listed())
     _ = each_point(last).interrupt(() => run_command(tight_start), caller => sim.kill(caller))
     for gone in deleted() {
-      expect before.any(incident => incident.gone_at(gone.time) == gone)
+      expect before.any(incident => incident.deleted_at(gone.time) == gone)
     }
 
     // This clears away what's left of removals, and a deletion mustn't pass for one.

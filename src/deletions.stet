@@ -1,4 +1,5 @@
-// What's remembered of an incident that was deleted for space.
+// What's remembered of an incident that was deleted for space. One that goes for `collect` or by
+// hand is said to be removed, and leaves no record.
 import json { Json }
 import ./faults { Severity }
 import ./incidents { Incident }

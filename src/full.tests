@@ -25,7 +25,7 @@ test "what a full disk cost is shown while it's full, and after a kill or a powe
     before = listed()
     _ = lose_all_three()
     gone = deleted()
-    expect gone == [1, 0, 2].map(at => before[at].gone_at(gone[[1, 0, 2][at]].time))
+    expect gone == [1, 0, 2].map(at => before[at].deleted_at(gone[[1, 0, 2][at]].time))
     for name in [wheel_slip, low_battery, bumper_hit] {
       expect readings_in("box/incidents/{name}").is_empty()
     }

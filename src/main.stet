@@ -13,14 +13,14 @@ import ./archive { Retention }
 import ./catalog
 import ./collector
 import ./control
+import ./copying
 import ./daemon
+import ./deletion_record
 import ./faults { Report, Severity }
-import ./history
 import ./recorder { Pace }
 import ./report
 import ./spans { resolution }
 import ./store
-import ./copying
 
 // A segment leaves the ring only by `discard`, whose callers prove that every incident that needs
 // it has pinned it. And only `pin`, which links it first, counts a segment as pinned.
@@ -47,28 +47,35 @@ claim never uses catalog.Catalog.add_fault except [archive.Archive.add_fault]
 // run.json is saved only by the function whose callers prove that nothing is left undone.
 claim never uses store.Store.save_run except [archive.Archive.save_run]
 
-// An incident is deleted only by `evict`, whose callers prove that it's the one to go, or because
-// it has been collected.
-claim never uses store.Store.bury except [archive.Archive.evict]
+// An incident is deleted only by `delete_for_space`, whose callers prove that it's the one to go,
+// or because it has been collected.
+claim never uses store.Store.delete_for_space except [archive.Archive.delete_for_space]
 
 claim never uses store.Store.remove_incident except [
   store.Store.remove_collected,
   store.Store.finish_removals,
 ]
 
-claim never uses archive.Archive.evict except [archive.Archive.delete_victim]
+claim never uses archive.Archive.delete_for_space except [archive.Archive.delete_victim]
 
 // Only a deletion for space is recorded as one.
-claim never uses store.Store.rename_log except [store.Store.bury]
-claim never uses history.History.delete except [archive.Archive.evict]
-claim never uses store.Store.add_to_history except [history.History.catch_up]
+claim never uses store.Store.rename_log except [store.Store.delete_for_space]
+
+claim never uses deletion_record.DeletionRecord.delete_for_space except [
+  archive.Archive.delete_for_space,
+]
+
+claim never uses store.Store.append_deletion except [deletion_record.DeletionRecord.catch_up]
 
 // A tombstone's segments go only once it has been made or found.
-claim never uses store.Store.remove_pins except [store.Store.bury, history.History.load]
+claim never uses store.Store.remove_pins except [
+  store.Store.delete_for_space,
+  deletion_record.DeletionRecord.load,
+]
 
 claim never uses store.Store.remove_tombstone except [
-  history.History.catch_up,
-  history.History.delete,
+  deletion_record.DeletionRecord.catch_up,
+  deletion_record.DeletionRecord.delete_for_space,
 ]
 
 // An incident is removed for `collect` only by `take_out`, whose caller proves that the copy has

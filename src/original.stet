@@ -7,9 +7,10 @@ import ./segments { Segment }
 import ./snapshot { Snapshot }
 import ./store { FaultLog, Mark, Store }
 
-pub data Deleted {}
+// The incident went in any way: deleted for space, collected by another run, or taken by hand.
+pub data Gone {}
 
-pub Deleted is Shown {
+pub Gone is Shown {
   fn text(self) -> LogLine { "it was deleted before it had all been read" }
 }
 
@@ -26,15 +27,15 @@ pub fn Original.read(store: Store, opened: Moment) -> Original {
   // One bad read of run.json mustn't make a finished incident pass for a waiting one.
   snapshot = Snapshot.of(store, is_strict: true)
   unsealed = store.open_starts()
-  log = store.read_log(opened) else fail Deleted {}
+  log = store.read_log(opened) else fail Gone {}
   first = log.faults.first() else fail error.other("none of its faults can be read")
   var incident = Incident.of(opened, first)
   for fault in log.faults[1..] { incident.extend(fault) }
-  pins = store.pins(opened) catch io.Error { reason: :missing, .. } { fail Deleted {} }
+  pins = store.pins(opened) catch io.Error { reason: :missing, .. } { fail Gone {} }
   for segment in pins { incident.add_pin(segment) }
 
   // A deletion takes the log first. So if that's still there, the listing left no segment out.
-  if not store.has_incident(opened) { fail Deleted {} }
+  if not store.has_incident(opened) { fail Gone {} }
   segments = snapshot.segments_of(incident)
   Original {
     store,
@@ -60,12 +61,12 @@ pub fn Original.awaits_unreadable_segment(self) -> Bool {
 // Returns none if the segment is there and can't be read.
 pub fn Original.read_segment(self, segment: Segment) -> List<u8>? {
   contents: List<u8>? = @store.read_segment(@opened(), segment) catch e {
-    if e.reason is :missing { fail Deleted {} }
+    if e.reason is :missing { fail Gone {} }
     Log.line("passed over {e}")
     none
   }
 
-  if not @store.has_incident(@opened()) { fail Deleted {} }
+  if not @store.has_incident(@opened()) { fail Gone {} }
   contents
 }
 

@@ -4,9 +4,9 @@ import io
 import json { Json }
 import printf
 import ./coverage { Coverage }
+import ./deletion_record
 import ./deletions { Deletion }
 import ./faults { Fault, Severity }
-import ./history
 import ./incidents { Incident }
 import ./segments { Batch, Segment }
 import ./snapshot { Snapshot }
@@ -151,7 +151,7 @@ pub fn list_deleted(top: Path, as_json: Bool) {
     folder.refuse_link(opened) catch e { Log.line("{e}") }
   }
 
-  for deletion in history.shown(folder) {
+  for deletion in deletion_record.shown(folder) {
     summary = DeletedSummary.of(deletion)
     Console.print(if as_json { json.encode(summary) } else { summary.line() })
   }
@@ -196,7 +196,7 @@ fn print_incident(snapshot: Snapshot, opened: Moment) {
 
 fn why_absent(store: Store, opened: Moment) -> error.Error {
   name = incidents.name(opened)
-  match history.shown(store).first_where(deletion => deletion.opened == opened) {
+  match deletion_record.shown(store).first_where(deletion => deletion.opened == opened) {
     some(deletion) => error.other("incident {name} was deleted for space at {deletion.time}")
     none => no_incident(name)
   }

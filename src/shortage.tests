@@ -104,7 +104,7 @@ fn check_are_shown(gone: [Listed], left: [Listed]) {
   for earlier in gone {
     [line] = shown.filter(each => each.name == earlier.name) else panic("it's shown once")
     expect line.faults >= earlier.faults and earlier.window.end <= line.time <= now()
-    if line.faults == earlier.faults { expect line == earlier.gone_at(line.time) }
+    if line.faults == earlier.faults { expect line == earlier.deleted_at(line.time) }
   }
 
   for line in shown {

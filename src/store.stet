@@ -1,7 +1,7 @@
 // The recorder's folder. This is the only module that touches it.
 //
 //     run.json                             how far the latest run got
-//     deleted.jsonl                        what was deleted for space (see evictions.stet)
+//     deleted.jsonl                        what was deleted for space (see deletion_files.stet)
 //     socket                               where faults are reported (see control.stet)
 //     ring/START.open                      the segment that's being written
 //     ring/START-END-SIZE.seg              the recent segments
@@ -11,7 +11,7 @@
 // An incident exists for as long as its faults.jsonl does. A collection, which is the DEST of
 // `collect`, is read in the same way (see collection.stet). A NAME that's a symbolic link is no
 // incident, and is never followed (see symlinks.stet).
-part collection, evictions, symlinks
+part collection, deletion_files, symlinks
 
 import error
 import file_changes

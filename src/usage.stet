@@ -10,7 +10,7 @@ pub fn on_disk(size: Int) -> Int { size.round_up(block_bytes) }
 pub type Usage {
   links: Map<Segment, Int> = Map(),
   log_sizes: Map<Moment, Size> = Map(),  // by when the incident was opened
-  history_bytes: Int = 0,
+  deletion_record_bytes: Int = 0,
   pub readonly bytes: Int = 0,
 }
 
@@ -50,9 +50,9 @@ pub fn Usage.remove_log(edit self, opened: Moment) {
   if @log_sizes.swap_remove(opened) is some(size) { @bytes -= log_and_folder(size) }
 }
 
-pub fn Usage.set_history_bytes(edit self, bytes: Int) {
-  @bytes += bytes - @history_bytes
-  @history_bytes = bytes
+pub fn Usage.set_deletion_record_bytes(edit self, bytes: Int) {
+  @bytes += bytes - @deletion_record_bytes
+  @deletion_record_bytes = bytes
 }
 
 fn log_and_folder(log_size: Int) -> Int { on_disk(log_size) + block_bytes }

@@ -1,4 +1,5 @@
-// The record of the incidents that were deleted for space.
+// The record of the incidents that were deleted for space: when its lines are written, shown and
+// forgotten. deletions.stet has the lines, and deletion_files.stet the files.
 import io
 import ./deletions { Deletion }
 import ./spans { resolution }
@@ -13,7 +14,7 @@ const min_room = 32 << 10
 const max_room = 4 << 20
 
 // The recorder's side of the record.
-pub type History {
+pub type DeletionRecord {
   room: Int,  // in bytes. It has a limit so that the recorder can run forever.
   written: List<Deletion>,  // those that deleted.jsonl has, oldest first
   size: Int,  // that of their lines
@@ -24,10 +25,10 @@ pub type History {
 }
 
 // Picks up the deletions that the last run left unfinished.
-pub fn History.load(store: Store, max_bytes: Int) -> History {
+pub fn DeletionRecord.load(store: Store, max_bytes: Int) -> DeletionRecord {
   room = (max_bytes / 16).clamp(min_room, max_room)
-  written = store.read_history()
-  var history = History {
+  written = store.read_deletions()
+  var record = DeletionRecord {
     room,
     size: deletions.size_of(written),
     written,
@@ -36,24 +37,26 @@ pub fn History.load(store: Store, max_bytes: Int) -> History {
 
   for tombstone in store.tombstones() {
     store.remove_pins(tombstone.opened)
-    history.owed.push_back(store.read_tombstone(tombstone) else continue)
+    record.owed.push_back(store.read_tombstone(tombstone) else continue)
   }
 
-  history.trim(store)
-  history
+  record.trim(store)
+  record
 }
 
 // What counts toward --max-size. One huge message mustn't take the room of the readings.
-pub fn History.counted_bytes(self) -> Int { on_disk(@size.clamp(min_room, @room) - min_room) }
+pub fn DeletionRecord.counted_bytes(self) -> Int {
+  on_disk(@size.clamp(min_room, @room) - min_room)
+}
 
-fn History.all(self) -> List<Deletion> { @written + @owed.map(deletion => copy deletion) }
+fn DeletionRecord.all(self) -> List<Deletion> { @written + @owed.map(deletion => copy deletion) }
 
-pub fn History.latest_time(self) -> Moment {
+pub fn DeletionRecord.latest_time(self) -> Moment {
   @all().map(deletion => deletion.time).max() else Moment.epoch()
 }
 
 // Returns the first time from `wanted` on that isn't the name of a deleted incident, or `taken`.
-pub fn History.unused_time(self, wanted: Moment, taken: [Moment]) -> Moment {
+pub fn DeletionRecord.unused_time(self, wanted: Moment, taken: [Moment]) -> Moment {
   claim result >= wanted
 
   used = Set.of(@all().map(deletion => deletion.opened) + taken)
@@ -64,13 +67,18 @@ pub fn History.unused_time(self, wanted: Moment, taken: [Moment]) -> Moment {
 
 // Deletes an incident and records that, unless it has already been taken away. Its segments free
 // `freed_bytes`.
-pub fn History.delete(edit self, store: Store, deletion: Deletion, freed_bytes: Int) {
+pub fn DeletionRecord.delete_for_space(
+  edit self,
+  store: Store,
+  deletion: Deletion,
+  freed_bytes: Int,
+) {
   // One that an engineer had taken isn't recorded.
-  claim before History.catch_up(_, _) { Store.bury returned true }
+  claim before DeletionRecord.catch_up(_, _) { Store.delete_for_space returned true }
 
   @count += 1
   tombstone = Tombstone { opened: deletion.opened, time: deletion.time, number: @count }
-  if not store.bury(tombstone) { return }
+  if not store.delete_for_space(tombstone) { return }
   frees_too_little = @owed.is_empty() and freed_bytes + @spare_bytes < deletion.line().size
   @owed.push_back(deletion)
   @catch_up(store)
@@ -83,14 +91,14 @@ pub fn History.delete(edit self, store: Store, deletion: Deletion, freed_bytes: 
 }
 
 // Writes the lines that are owed, as far as the disk has room.
-pub fn History.catch_up(edit self, store: Store) {
+pub fn DeletionRecord.catch_up(edit self, store: Store) {
   claim before Store.remove_tombstone(_, opened) {
-    any Store.add_to_history(_, _, deletion) returned _ { deletion.opened == opened }
+    any Store.append_deletion(_, _, deletion) returned _ { deletion.opened == opened }
   }
 
   while @owed.first() is some(deletion) {
     {
-      store.add_to_history(@written, deletion)
+      store.append_deletion(@written, deletion)
       store.remove_tombstone(deletion.opened)
     } catch io.Error { reason: :full, .. } {
       if @spare_bytes == 0 { return }
@@ -110,10 +118,10 @@ pub fn History.catch_up(edit self, store: Store) {
 
 // Forgets the oldest deletions if the record has outgrown its room, and enough of them that this is
 // seldom needed. If the disk is too full for that, it's tried again after the next line.
-fn History.trim(edit self, store: Store) {
+fn DeletionRecord.trim(edit self, store: Store) {
   if @size <= @room { return }
   kept = copy @written[deletions.excess(@written, @room / 4 * 3)..]
-  store.replace_history(kept) catch io.Error { reason: :full, .. } { return }
+  store.replace_deletions(kept) catch io.Error { reason: :full, .. } { return }
   @size = deletions.size_of(kept)
   @written = kept
 }
@@ -129,6 +137,6 @@ pub fn shown(store: Store) -> List<Deletion> {
 
   // A line is written before its tombstone goes, so in this order no deletion can slip by.
   unwritten = store.tombstones().filter_map(tombstone => store.read_tombstone(tombstone))
-  all = store.read_history() + unwritten
+  all = store.read_deletions() + unwritten
   deletions.once_each(all.filter(deletion => not store.has_incident(deletion.opened)))
 }

@@ -21,10 +21,10 @@ fn Tombstone.from_name(opened: Moment, name: Str) -> Tombstone? {
 
 fn Tombstone.file(self) -> Text { file_of(@opened, @name()) }
 
-fn Store.history_file(self) -> Path { "{@top}/deleted.jsonl" }
+fn Store.record_file(self) -> Path { "{@top}/deleted.jsonl" }
 
 // Deletes an incident for space. Returns false if an engineer had already taken it.
-pub fn Store.bury(self, tombstone: Tombstone) -> Bool {
+pub fn Store.delete_for_space(self, tombstone: Tombstone) -> Bool {
   // It's off the list before it loses a segment.
   claim before Store.remove_pins(_, folder) {
     folder == tombstone.opened and Store.rename_log(_, tombstone) returned true
@@ -127,28 +127,29 @@ pub fn Store.hold_spare(self) -> Int {
 pub fn Store.release_spare(self) { io.remove(@spare_file()) }
 
 // A file that can't be added to is replaced, so that it can't keep the recorder from running.
-pub fn Store.add_to_history(self, earlier: [Deletion], deletion: Deletion) {
+pub fn Store.append_deletion(self, earlier: [Deletion], deletion: Deletion) {
   claim if succeeds {
-    io.append_lines(@history_file(), deletion.line()) returned _ or Store.replace_history returned _
+    io.append_lines(@record_file(), deletion.line()) returned _
+      or Store.replace_deletions returned _
   }
 
-  io.append_lines(@history_file(), deletion.line()) catch e {
+  io.append_lines(@record_file(), deletion.line()) catch e {
     if not is_unreadable(e) and e.reason is not :changed { fail e }
     Log.line("replacing {e}")
-    @replace_history(earlier + [deletion])
+    @replace_deletions(earlier + [deletion])
   }
 }
 
 // Unlike a plain save, this works whatever the old file's permissions are.
-pub fn Store.replace_history(self, deletions: [Deletion]) {
+pub fn Store.replace_deletions(self, deletions: [Deletion]) {
   draft: Path = "{@top}/deleted.new"
   io.save(draft, deletions.map(deletion => deletion.line()).join(""))
-  io.rename(draft, @history_file())
+  io.rename(draft, @record_file())
 }
 
 // A crash can tear a line, so one that can't be read is reported and passed over.
-pub fn Store.read_history(self) -> List<Deletion> {
-  contents = read_or_pass_over(@history_file()) else return []
+pub fn Store.read_deletions(self) -> List<Deletion> {
+  contents = read_or_pass_over(@record_file()) else return []
   contents.split('\n').filter(line => not line.is_empty()).filter_map(line => {
     json.decode<Deletion>(line) catch _ {
       Log.line("deleted.jsonl has a line that can't be read")
