@@ -11,7 +11,7 @@ import ./faults { Fault, Report }
 import ./incidents
 import ./segments { Segment }
 import ./spans { Span, resolution }
-import ./store { Link, Mark, Occupant, Run, SavedRun, Store }
+import ./disk/store { Link, Mark, Occupant, Run, SavedRun, Store }
 import ./timeline { Past, Timeline }
 import ./usage { on_disk }
 

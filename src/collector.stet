@@ -6,7 +6,7 @@ import ./copying { Outcome }
 import ./faults { Severity }
 import ./incidents
 import ./original { Gone, Original }
-import ./store { Collection, Store }
+import ./disk/store { Collection, Store }
 
 // An incident has no severity if its faults can't be read.
 data Entry { opened: Moment, severity: Severity? }

@@ -13,7 +13,7 @@ import tasks
 import ./faults { Report }
 import ./incidents
 import ./lines { Splitter }
-import ./store { Mark }
+import ./disk/store { Mark }
 import ./timeline { since_boot }
 
 const patience = 30s

@@ -4,7 +4,7 @@ import io
 import ./faults { Fault, is_among }
 import ./original { Original }
 import ./segments { Segment }
-import ./store { Collection, Draft, Store }
+import ./disk/store { Collection, Draft, Store }
 
 pub type Outcome = copied | updated | unchanged | waiting | failed
 

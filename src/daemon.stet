@@ -8,7 +8,7 @@ import ./archive { Archive, Retention }
 import ./control { Control }
 import ./lines { Splitter }
 import ./recorder { Pace, Recorder }
-import ./store { Store }
+import ./disk/store { Store }
 
 // How often the recorder looks for work while no readings arrive.
 const tick = 250ms

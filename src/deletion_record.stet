@@ -3,7 +3,7 @@
 import io
 import ./deletions { Deletion }
 import ./spans { resolution }
-import ./store { Store, Tombstone }
+import ./disk/store { Store, Tombstone }
 import ./usage { on_disk }
 
 // The record may always have this much room, which isn't counted, so that a few deletions never

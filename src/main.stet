@@ -20,7 +20,7 @@ import ./faults { Report, Severity }
 import ./recorder { Pace }
 import ./report
 import ./spans { resolution }
-import ./store
+import ./disk/store
 
 // A segment leaves the ring only by `discard`, whose callers prove that every incident that needs
 // it has pinned it. And only `pin`, which links it first, counts a segment as pinned.

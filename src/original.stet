@@ -5,7 +5,7 @@ import io
 import ./incidents { Incident }
 import ./segments { Segment }
 import ./snapshot { Snapshot }
-import ./store { FaultLog, Mark, Store }
+import ./disk/store { FaultLog, Mark, Store }
 
 // The incident went in any way: deleted for space, collected by another run, or taken by hand.
 pub data Gone {}

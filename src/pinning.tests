@@ -3,7 +3,7 @@ import server/scenarios { main_host, read_file, wait, write_file }
 import ./files { names_in, remove }
 import ./scene { count_faults, incident_folders, numbers, readings_in, send_fault, send_readings }
 import ./scene { start_ready_recorder, start_recorder, stop, with_robot }
-import ./store { Store }
+import ./disk/store { Store }
 
 with scenarios
 

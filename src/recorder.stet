@@ -5,7 +5,7 @@ import ./archive { Archive }
 import ./faults { Report }
 import ./segments { Batch }
 import ./spans { resolution }
-import ./store { Mark, OpenSegment, Run }
+import ./disk/store { Mark, OpenSegment, Run }
 import ./timeline { Timeline }
 
 // A power cut loses at most about this much of the latest readings.

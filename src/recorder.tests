@@ -8,7 +8,7 @@ import ./audit { exported, is_in, listed }
 import ./files { names_in }
 import ./scene { incident_folders, readings_in, with_robot }
 import ./segments { Segment }
-import ./store { Store }
+import ./disk/store { Store }
 
 with scenarios
 

@@ -11,7 +11,7 @@ import ./incidents { Incident }
 import ./segments { Batch, Segment }
 import ./snapshot { Snapshot }
 import ./spans { Span }
-import ./store { Link, Store }
+import ./disk/store { Link, Store }
 
 type State = waiting | finished
 

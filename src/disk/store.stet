@@ -19,11 +19,11 @@ import file_details
 import io
 import json { Json }
 import unix { FileControl, FileInfo }
-import ./deletions { Deletion }
-import ./faults { Fault }
-import ./incidents { Incident }
-import ./segments { Batch, Segment }
-import ./timeline { Timeline }
+import ../deletions { Deletion }
+import ../faults { Fault }
+import ../incidents { Incident }
+import ../segments { Batch, Segment }
+import ../timeline { Timeline }
 
 const log_name = "faults.jsonl"
 
