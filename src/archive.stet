@@ -7,11 +7,11 @@ import ./allowance { Allowance }
 import ./catalog { Catalog }
 import ./deletion_record { DeletionRecord }
 import ./deletions { Deletion }
+import ./disk/store { Link, Mark, Occupant, Run, SavedRun, Store }
 import ./faults { Fault, Report }
 import ./incidents
 import ./segments { Segment }
 import ./spans { Span, resolution }
-import ./disk/store { Link, Mark, Occupant, Run, SavedRun, Store }
 import ./timeline { Past, Timeline }
 import ./usage { on_disk }
 

@@ -3,10 +3,10 @@ import io
 import system
 import ./control
 import ./copying { Outcome }
+import ./disk/store { Collection, Store }
 import ./faults { Severity }
 import ./incidents
 import ./original { Gone, Original }
-import ./disk/store { Collection, Store }
 
 // An incident has no severity if its faults can't be read.
 data Entry { opened: Moment, severity: Severity? }

@@ -10,10 +10,10 @@ import net
 import streams
 import system
 import tasks
+import ./disk/store { Mark }
 import ./faults { Report }
 import ./incidents
 import ./lines { Splitter }
-import ./disk/store { Mark }
 import ./timeline { since_boot }
 
 const patience = 30s

@@ -1,10 +1,10 @@
 // Makes one incident's copy, or brings it up to date.
 import error
 import io
+import ./disk/store { Collection, Draft, Store }
 import ./faults { Fault, is_among }
 import ./original { Original }
 import ./segments { Segment }
-import ./disk/store { Collection, Draft, Store }
 
 pub type Outcome = copied | updated | unchanged | waiting | failed
 

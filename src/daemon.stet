@@ -6,9 +6,9 @@ import sockets
 import tasks
 import ./archive { Archive, Retention }
 import ./control { Control }
+import ./disk/store { Store }
 import ./lines { Splitter }
 import ./recorder { Pace, Recorder }
-import ./disk/store { Store }
 
 // How often the recorder looks for work while no readings arrive.
 const tick = 250ms

@@ -2,8 +2,8 @@
 // forgotten. deletions.stet has the lines, and deletion_files.stet the files.
 import io
 import ./deletions { Deletion }
-import ./spans { resolution }
 import ./disk/store { Store, Tombstone }
+import ./spans { resolution }
 import ./usage { on_disk }
 
 // The record may always have this much room, which isn't counted, so that a few deletions never

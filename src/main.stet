@@ -16,11 +16,11 @@ import ./control
 import ./copying
 import ./daemon
 import ./deletion_record
+import ./disk/store
 import ./faults { Report, Severity }
 import ./recorder { Pace }
 import ./report
 import ./spans { resolution }
-import ./disk/store
 
 // A segment leaves the ring only by `discard`, whose callers prove that every incident that needs
 // it has pinned it. And only `pin`, which links it first, counts a segment as pinned.

@@ -2,10 +2,10 @@
 // it at any point, and nothing here holds it back.
 import error
 import io
+import ./disk/store { FaultLog, Mark, Store }
 import ./incidents { Incident }
 import ./segments { Segment }
 import ./snapshot { Snapshot }
-import ./disk/store { FaultLog, Mark, Store }
 
 // The incident went in any way: deleted for space, collected by another run, or taken by hand.
 pub data Gone {}

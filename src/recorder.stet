@@ -2,10 +2,10 @@
 import error
 import io
 import ./archive { Archive }
+import ./disk/store { Mark, OpenSegment, Run }
 import ./faults { Report }
 import ./segments { Batch }
 import ./spans { resolution }
-import ./disk/store { Mark, OpenSegment, Run }
 import ./timeline { Timeline }
 
 // A power cut loses at most about this much of the latest readings.

@@ -6,12 +6,12 @@ import printf
 import ./coverage { Coverage }
 import ./deletion_record
 import ./deletions { Deletion }
+import ./disk/store { Link, Store }
 import ./faults { Fault, Severity }
 import ./incidents { Incident }
 import ./segments { Batch, Segment }
 import ./snapshot { Snapshot }
 import ./spans { Span }
-import ./disk/store { Link, Store }
 
 type State = waiting | finished
 

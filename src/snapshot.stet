@@ -1,7 +1,7 @@
 // How far the recorder had got at one time, for the commands that read a folder beside it.
+import ./disk/store { Store }
 import ./incidents { Incident }
 import ./segments { Segment }
-import ./disk/store { Store }
 
 // Only finished incidents are collected, so nothing in a collection is pending.
 const end_of_time = Moment.from_ms((1 << 59) / 1000)

@@ -11,7 +11,7 @@
 // An incident exists for as long as its faults.jsonl does. A collection, which is the DEST of
 // `collect`, is read in the same way (see collection.stet). A NAME that's a symbolic link is no
 // incident, and is never followed (see symlinks.stet).
-part collection, deletion_files, symlinks
+part collection, deletion_files, locks, removals, ring, runs, saving, symlinks
 
 import error
 import file_changes
@@ -27,34 +27,12 @@ import ../timeline { Timeline }
 
 const log_name = "faults.jsonl"
 
-// A recorder that's starting holds the gate only until it can be asked by its socket.
-const gate_patience = 5s
-
-pub data Run {
-  // This stays true if the recorder dies, which is how the next one finds out.
-  is_running: Bool,
-  // The recorder was alive at this time, and had sealed and pinned every reading from before it.
-  settled: Moment,
-  timeline: Timeline? = none,
-}
-
-pub Run is Json { is_saved = true }
-
-// What run.json says. Only reading or saving that file gives one, so other modules can't mistake
-// how far a run has got for how far the next one would know that it had.
-pub type SavedRun { pub readonly run: Run }
-
 pub type Store { pub readonly top: Path, pub readonly is_collection: Bool = false }
 
 pub fn Store.at(top: Path) -> Store { Store { top } }
 
 // For the commands that take either a recorder's folder or a collection.
 pub fn Store.open(top: Path) -> Store { Store { top, is_collection: io.exists(copies_in(top)) } }
-
-fn Store.run_file(self) -> Path { "{@top}/run.json" }
-fn Store.ring_folder(self) -> Path { "{@top}/ring" }
-fn Store.ring_file(self, segment: Segment) -> Path { "{@ring_folder()}/{segment.name()}" }
-fn Store.open_file(self, start: Moment) -> Path { "{@ring_folder()}/{segments.open_name(start)}" }
 
 fn Store.incidents_folder(self) -> Path {
   if @is_collection { copies_in(@top) } else { "{@top}/incidents" }
@@ -70,110 +48,11 @@ fn Store.pin_file(self, opened: Moment, segment: Segment) -> Path {
   "{@folder_of(opened)}/{segment.name()}"
 }
 
-// Keeps other recorders out, and makes the folders. The kernel releases the lock however this
-// process ends, so it's never stale. Returns it with the gate, to be dropped after the start.
-pub fn Store.lock(self) -> (io.Lock, io.Lock?) {
-  if not io.exists(@top) { io.make_folders(@top) }
-  gate = @wait_at_gate(forever)
-  lock = io.lock("{@top}/", 0s) catch e {
-    if e.reason is :busy { @refuse_collection() }
-    fail e
-  }
-
-  // `collect` makes a collection only under the same lock.
-  @refuse_collection()
-  io.make_folders(@ring_folder())
-  io.make_folders(@incidents_folder())
-  (lock, gate)
-}
-
-// The recorder's lock is taken only while this one is held. `collect` keeps both for as long as it
-// stands in for a recorder, so one that starts meanwhile waits here, and isn't turned away.
-fn Store.wait_at_gate(self, wait: Duration) -> io.Lock? {
-  if not io.exists(@ring_folder()) { return none }
-  io.lock("{@ring_folder()}/", wait)
-}
-
-// Returns none if a recorder is running. Otherwise none starts until `work` is done.
-pub fn Store.while_stopped<T: Plain>(self, work: fn() -> T fails io.Error) -> T? {
-  _gate = @wait_at_gate(gate_patience)
-  _lock = io.lock("{@top}/", 0s) catch io.Error { reason: :busy, .. } { return none }
-  work()
-}
-
-fn Store.refuse_collection(self) {
-  if Store.open(@top).is_collection {
-    fail error.other("{@top.display()} has collected incidents, so it can't be recorded in")
-  }
-}
-
 // It still counts if it has lost its ring, or if its first run never saved run.json.
 pub fn Store.is_recorders(self) -> Bool {
   not @is_collection
     and io.exists(@incidents_folder())
     and (io.exists(@ring_folder()) or io.exists(@run_file()))
-}
-
-// Clears away what a killed run left half made. Whatever else it wrote may only be in the page
-// cache, so that's synced before this run relies on it.
-pub fn Store.tidy(self) {
-  claim if succeeds { io.sync_tree(@top) returned _ }
-  claim never uses io.remove_tree
-  claim before io.Folder.remove_tree(_, name, _) {
-    last Store.is_half_made(_, opened) returned true and name == incidents.name(opened)
-  }
-
-  _ = file_changes.remove_temps(@top)
-  for opened in @incident_folders() {
-    if @is_half_made(opened) { @remove_folder(opened) }
-  }
-
-  // It's denied if a folder is swapped for a link just as it gets there.
-  io.sync_tree(@top) catch io.Error { reason: :denied, .. } { io.sync_tree(@top) }
-}
-
-// Whether the folder is known to have neither a log nor a tombstone.
-fn Store.is_half_made(self, opened: Moment) -> Bool {
-  claim if succeeds and result { io.exists(@fault_log(opened)) returned false }
-
-  // It goes by the listing too, since an incident that's away for a moment also has no log.
-  {
-    not @is_link(opened)
-      and not io.exists(@fault_log(opened))
-      and io.list_names(@folder_of(opened))
-        .all(name => name != log_name and Tombstone.from_name(opened, name) is none)
-  } catch e {
-    if e.reason is :missing or is_unreadable(e) { false } else { fail e }
-  }
-}
-
-// A bad sector counts as damage, unless `is_strict`.
-pub fn Store.last_run(self, is_strict: Bool = false) -> SavedRun {
-  SavedRun { run: @read_run(is_strict) }
-}
-
-fn Store.read_run(self, is_strict: Bool) -> Run {
-  contents = io.read(@run_file()) catch e {
-    if e.reason is :missing { return Run { is_running: false, settled: Moment.epoch() } }
-    if e.reason is :other and not is_strict { return unknown_run() }
-    fail e
-  }
-
-  json.decode<Run>(contents) catch _ { unknown_run() }
-}
-
-fn unknown_run() -> Run {
-  Log.line("run.json is damaged, so the last run counts as a crash")
-  Run { is_running: true, settled: Moment.epoch() }
-}
-
-pub fn Store.save_run(self, run: Run) -> SavedRun {
-  claim if succeeds {
-    result.run == run and io.save(@run_file(), json.encode(run), durable: true) returned _
-  }
-
-  io.save(@run_file(), json.encode(run))
-  SavedRun { run }
 }
 
 // Returns none if the file system doesn't say, as ramfs doesn't.
@@ -184,85 +63,8 @@ pub fn Store.free_bytes(self) -> Int? {
   }
 }
 
-pub fn Store.ring(self) -> List<Segment> { segments_in(@ring_folder()) }
-
 fn segments_in(folder: Path) -> List<Segment> {
   io.list_names(folder).filter_map(name => Segment.from_name(name)).sorted_by(found => found.start)
-}
-
-// The segment that's being written.
-pub type OpenSegment {
-  file: io.Appender,
-  pub readonly start: Moment,
-  pub readonly last_reading: Moment,
-  pub readonly synced_at: Moment,
-}
-
-pub fn Store.begin_segment(self, start: Moment) -> OpenSegment {
-  file = io.open_appender(@open_file(start), wait: 0s)
-  OpenSegment { file, start, last_reading: start, synced_at: start }
-}
-
-pub fn OpenSegment.size(self) -> Size { @file.size }
-
-pub fn OpenSegment.add(edit self, batch: Batch) {
-  @file.add(segments.encode(@start, batch))
-  @last_reading = batch.time
-}
-
-pub fn OpenSegment.sync(edit self, now: Moment) {
-  @file.sync()
-  @synced_at = now
-}
-
-// Gives an open segment its final name, once its contents are on the disk.
-pub fn Store.seal(self, take open: OpenSegment, end: Moment, is_cut: Bool) -> Segment {
-  // A durable rename syncs too, but only the appender's sync cuts back what a failure leaves.
-  claim before io.rename(_, _, durable) { durable and io.Appender.sync returned _ }
-  claim if succeeds {
-    io.rename(@open_file(result.start), @ring_file(result)) returned _
-  }
-
-  open.file.sync()
-  segment = Segment { start: open.start, end, size: open.size(), is_cut }
-  io.rename(@open_file(segment.start), @ring_file(segment))
-  segment
-}
-
-// Finds the segments whose writing was interrupted, and returns what's intact of each. It removes
-// any that has nothing intact, and leaves one that can't be read for a later try. It needs no space
-// on the disk.
-pub fn Store.find_stranded(self) -> List<Segment> {
-  var found = List<Segment>()
-  for start in @open_starts() {
-    contents = read_or_pass_over(@open_file(start)) else continue
-    match segments.salvage(start, contents) {
-      some(segment) => found.push(segment)
-      none => io.remove(@open_file(start))
-    }
-  }
-
-  found
-}
-
-// When each of the segments that haven't been sealed began.
-pub fn Store.open_starts(self) -> List<Moment> {
-  if @is_collection { return [] }
-  io.list_names(@ring_folder()).filter_map(name => segments.start_from_open_name(name))
-}
-
-pub fn Store.seal_stranded(self, segment: Segment) {
-  claim if succeeds {
-    io.rename(@open_file(segment.start), @ring_file(segment), durable: true) returned _
-  }
-
-  io.open_to_write(@open_file(segment.start), create: false).resize(segment.size)
-  io.rename(@open_file(segment.start), @ring_file(segment))
-}
-
-// This isn't synced. If a power cut brings the segment back, it's only removed again.
-pub fn Store.remove_from_ring(self, segment: Segment) {
-  io.remove(@ring_file(segment), durable: false)
 }
 
 // Returns the times that name the incidents' folders, in order.
@@ -445,142 +247,4 @@ fn pass_over<T>(failure: io.Error) -> T? {
   if not is_unreadable(failure) { fail failure }
   Log.line("passed over {failure}")
   none
-}
-
-// The first faults are saved whole, so that a crash can't leave an incident that has none. Later
-// ones fail with :missing if the incident has been removed, since its pins have gone with it.
-pub fn Store.save_faults(self, opened: Moment, new_faults: [Fault], are_first: Bool) {
-  claim if succeeds {
-    io.Folder.append_lines(_, log_of(opened)) returned _
-      or io.Folder.save(_, log_of(opened), durable: true) returned _
-  }
-
-  // The faults that are already there are never written over.
-  claim never uses io.save
-  claim before io.Folder.save(_) { are_first and Store.has_incident(_, opened) returned false }
-
-  // Faults that are taken off the disk again are never reported as saved.
-  claim if succeeds { io.Folder.remove never called and io.remove never called }
-
-  lines = new_faults.map(fault => "{json.encode(fault)}\n").join("")
-  removed = io.error(@fault_log(opened), :missing)
-  folder = @incidents_to_edit()
-  if @has_incident(opened) {
-    folder.append_lines(log_of(opened), lines)
-    if are_first or @fault_log_size(opened) != lines.size { return }
-
-    // The log has only these faults, so it was removed just before, and appending made a new one.
-    folder.remove(log_of(opened))
-    fail removed
-  }
-
-  if not are_first { fail removed }
-  folder.make_folders(incidents.name(opened))
-  folder.save(log_of(opened), lines) catch e {
-    // A save reports the loss of its temporary file as :busy.
-    fail if e.reason is :busy and not @has_incident(opened) { removed } else { e }
-  }
-}
-
-// Links segments of the ring into an incident's folder. The links are durable when this returns.
-pub fn Store.pin(self, opened: Moment, wanted: [Segment]) {
-  claim if succeeds { link_all(_, _, wanted) returned _ }
-  claim before link_all(from, to, _) {
-    any io.Folder.open_to_edit(path) returned ring {
-      identical(path, @ring_folder()) and identical(ring, from)
-    }
-      and any io.Folder.subfolder(_, name) returned folder {
-        name == incidents.name(opened) and identical(folder, to)
-      }
-  }
-
-  folder = @incidents_to_edit().subfolder(incidents.name(opened))
-  link_all(io.Folder.open_to_edit(@ring_folder()), folder, wanted)
-}
-
-fn link_all(from: io.Folder, to: io.Folder, wanted: [Segment]) {
-  claim if succeeds {
-    every segment in wanted { link_one(from, to, segment) returned _ }
-  }
-
-  claim if succeeds {
-    after link_one(_, _, _) returned _ { io.Folder.sync(to, "") returned _ }
-  }
-
-  claim if succeeds { io.Folder.sync(to, "") returned _ }
-
-  for segment in wanted { link_one(from, to, segment) }
-  to.sync()
-}
-
-fn link_one(from: io.Folder, to: io.Folder, segment: Segment) {
-  claim if succeeds {
-    any FileControl.link_in(old_folder, old_name, new_folder, new_name) returned answer {
-      identical(old_folder, from.handle)
-        and identical(new_folder, to.handle)
-        and old_name == segment.name().bytes
-        and new_name == old_name
-        and answer is :done | :failed(:exists)
-    }
-  }
-
-  name = segment.name()
-  match FileControl.link_in(from.handle, name, to.handle, name) {
-    :done | :failed(:exists) => {}  // An earlier try may have got this far.
-    :failed(reason) => fail to.error(name, reason)
-  }
-}
-
-// Links an incident's segments into the ring. The recorder has to start even if this can't be done.
-pub fn Store.return_to_ring(self, opened: Moment, pinned: [Segment]) {
-  for segment in pinned {
-    file_details.make_hard_link(@pin_file(opened, segment), @ring_file(segment)) catch e {
-      if e.reason is not :exists { Log.line("passed over {e}") }
-    }
-  }
-
-  io.sync(@ring_folder()) catch io.Error { reason: :full, .. } {}
-}
-
-// The log goes first, so that a crash can't leave an incident that has lost some of its segments.
-pub fn Store.remove_incident(self, opened: Moment) {
-  claim never uses io.remove_tree
-  claim before io.Folder.remove_tree(_) {
-    io.Folder.remove(_, log_of(opened), durable: true) returned _
-  }
-
-  @incidents_to_edit().remove(log_of(opened))
-  @remove_folder(opened)
-}
-
-// How much an incident had when it was read. Its log and its pins are only ever added to.
-pub data Mark { log_size: Int, pin_count: Int }
-
-// Removes an incident that has been collected, unless it has changed or gone since it was read.
-// Only the holder of the recorder's lock may call this, so that no fault can come in between.
-pub fn Store.remove_collected(self, opened: Moment, mark: Mark) -> Bool {
-  claim before Store.remove_incident(_, removed) {
-    Store.fault_log_size(_, removed) returned mark.log_size
-      and any Store.pins(_, listed) returned pins {
-        listed == removed and pins.size == mark.pin_count
-      }
-  }
-
-  if @fault_log_size(opened) != mark.log_size or @pins(opened).size != mark.pin_count {
-    return false
-  }
-
-  @remove_incident(opened)
-  true
-}
-
-// Removes the folders that an interrupted removal left with no log.
-pub fn Store.finish_removals(self) {
-  claim before Store.remove_incident(_, opened) { last Store.is_half_made(_, opened) returned true }
-
-  for opened in @incident_folders() {
-    if @is_half_made(opened) { @remove_incident(opened) }
-  }
-
-  io.sync(@incidents_folder())  // An earlier run may have done all but this.
 }
