@@ -6,5 +6,5 @@ limits src/main.stet
   may edit $1, $2
   may listen on $1
   may connect to $1
-  only src/disk/store, src/timeline may use files
+  only src/disk/, src/timeline may use files
   only src/control may use network

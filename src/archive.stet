@@ -7,6 +7,7 @@ import ./allowance { Allowance }
 import ./catalog { Catalog }
 import ./deletion_record { DeletionRecord }
 import ./deletions { Deletion }
+import ./disk/failures { is_taken_away }
 import ./disk/store { Link, Mark, Occupant, Run, SavedRun, Store }
 import ./faults { Fault, Report }
 import ./incidents
@@ -231,7 +232,7 @@ fn Archive.save_or_give_up(edit self, clock: Timeline, run: Run, open_size: Int)
       }
 
       // An engineer may take an incident away at any point in the save.
-      if e.reason is not :missing | :changed | :link or removals == max_removals { fail e }
+      if not is_taken_away(e, during: :saving) or removals == max_removals { fail e }
       removals += 1
       @take_stock()
       continue

@@ -6,6 +6,7 @@ import printf
 import ./coverage { Coverage }
 import ./deletion_record
 import ./deletions { Deletion }
+import ./disk/failures { is_taken_away }
 import ./disk/store { Link, Store }
 import ./faults { Fault, Severity }
 import ./incidents { Incident }
@@ -166,7 +167,8 @@ pub fn export(top: Path, name: Str) {
   removed = error.other("incident {name} was removed during the export")
   print_incident(snapshot, opened) catch e {
     match e {
-      io.Error { reason: :missing | :not_folder, .. } | Link(_) if was_there => fail removed
+      Link(_) if was_there => fail removed
+      io.Error(failure) if was_there and is_taken_away(failure, during: :rereading) => fail removed
       io.Error { reason: :missing, .. } => fail why_absent(snapshot.store, opened)
       else => fail e
     }

@@ -84,7 +84,8 @@ fn Archive.add_incidents(edit self, found: Map<Moment, Occupant>) -> List<Moment
       match e {
         Link(link) if occupant is :link => Log.line("{link}")
         // It has only just gone, and may be back at the next look.
-        Link(_) | io.Error { reason: :missing | :not_folder, .. } => continue
+        Link(_) => continue
+        io.Error(failure) if is_taken_away(failure, during: :rereading) => continue
         else => fail e
       }
 

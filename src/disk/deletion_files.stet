@@ -50,7 +50,7 @@ fn Store.rename_log(self, tombstone: Tombstone) -> Bool {
   folder = @incidents_to_edit()
   log = log_of(tombstone.opened)
   folder.rename(log, tombstone.file()) catch e {
-    if e.reason is :missing | :link { return false }
+    if is_taken_away(e) { return false }
     if e.reason is not :full { fail e }
 
     // Even a name can need a new block, and the space has to be freed all the same.
@@ -72,8 +72,9 @@ pub fn Store.remove_pins(self, opened: Moment) {
 
     folder.sync(incidents.name(opened))
   } catch e {
-    // A call is denied if a link takes the folder's place in the middle of it.
-    if e.reason is not :missing | :link | :full and not @is_link(opened) { fail e }
+    // A full disk mustn't stop a deletion. And a call is only said to be denied if a link takes the
+    // folder's place in the middle of it, so that takes a second look.
+    if not is_taken_away(e) and e.reason is not :full and not @is_link(opened) { fail e }
   }
 }
 

@@ -1,4 +1,4 @@
-// The recorder's folder. This is the only module that touches it.
+// The recorder's folder.
 //
 //     run.json                             how far the latest run got
 //     deleted.jsonl                        what was deleted for space (see deletion_files.stet)
@@ -24,6 +24,7 @@ import ../faults { Fault }
 import ../incidents { Incident }
 import ../segments { Batch, Segment }
 import ../timeline { Timeline }
+import ./failures { is_taken_away, is_unreadable, pass_over, read_or_pass_over }
 
 const log_name = "faults.jsonl"
 
@@ -132,7 +133,10 @@ pub fn Store.sync_returned(self, opened: Moment) {
   {
     io.sync_tree(@folder_of(opened))
     io.sync(@incidents_folder())
-  } catch io.Error { reason: :missing | :denied | :full, .. } {}
+  } catch e {
+    // A full disk mustn't keep it from being taken in, as it may be the one to delete.
+    if not is_taken_away(e, during: :syncing) and e.reason is not :full { fail e }
+  }
 }
 
 fn Store.open_log(self, opened: Moment) -> io.File {
@@ -232,19 +236,4 @@ fn read_existing(path: Path) -> List<u8>? {
     if e.reason is :missing and not is_link(path) { fail e }
     return pass_over(e)
   }
-}
-
-fn read_or_pass_over(path: Path) -> List<u8>? {
-  io.read(path) catch e { return pass_over(e) }
-}
-
-// A bad sector under one file, or its permissions, mustn't hide the other incidents or keep the
-// recorder from starting.
-fn is_unreadable(failure: io.Error) -> Bool { failure.reason is :other | :denied }
-
-fn pass_over<T>(failure: io.Error) -> T? {
-  if failure.reason is :missing | :link { return none }
-  if not is_unreadable(failure) { fail failure }
-  Log.line("passed over {failure}")
-  none
 }
