@@ -8,7 +8,8 @@ import ./catalog { Catalog }
 import ./deletion_record { DeletionRecord }
 import ./deletions { Deletion }
 import ./disk/failures { is_taken_away }
-import ./disk/store { Link, Mark, Occupant, Run, SavedRun, Store }
+import ./disk/shelf { Link, Occupant, Shelf }
+import ./disk/store { Mark, Run, SavedRun, Store }
 import ./faults { Fault, Report }
 import ./incidents
 import ./segments { Segment }
@@ -66,7 +67,7 @@ pub fn Archive.load(take store: Store, retention: Retention) -> Archive {
     stranded,
   }
 
-  _ = archive.add_incidents(store.survey(store.incident_folders()))
+  _ = archive.add_incidents(store.shelf.survey(store.shelf.incident_folders()))
   archive.refill_ring()
   archive
 }
@@ -110,7 +111,7 @@ pub fn Archive.note_restart(edit self, now: Moment) {
     report = Report { severity: :error, message: "unclean stop; the recorder restarted at {now}" }
 
     // An incident can come and go without run.json moving on from its time.
-    taken = @store.times_in_names().filter(opened => not @catalog.usage.has_log(opened))
+    taken = @store.shelf.times_in_names().filter(opened => not @catalog.usage.has_log(opened))
     time = @deletion_record.unused_time(died, taken)
     _ = @add_fault(Fault { ..@fault_at(time, report), is_crash: true })
   }
@@ -196,7 +197,7 @@ pub fn Archive.checkpoint(edit self, clock: Timeline, run: Run, open_size: Int) 
   }
 
   // Nothing is cleaned up before a fresh look for incidents that have been put back.
-  claim before Archive.expire(_) { Store.incident_folders returned _ }
+  claim before Archive.expire(_) { Shelf.incident_folders returned _ }
 
   @settled = run.settled
   @update_deletion_record()
@@ -285,7 +286,7 @@ fn Archive.save_faults(edit self, opened: Moment) {
   count = system.unquoted_line(new_faults.size.with_noun("fault", "faults"))
   Log.line("recorded {count} in incident {incidents.name(opened)}")
   _ = @unsaved.swap_remove(opened)
-  @note_log(opened, @store.occupant(opened))
+  @note_log(opened, @store.shelf.occupant(opened))
 }
 
 fn Archive.pin(edit self, position: Int) {
@@ -360,7 +361,7 @@ fn Archive.is_within_min_size(self, open_size: Int) -> Bool {
 // if one that was taken away may be what puts the others past --min-size.
 fn Archive.recount(edit self, open_size: Int) {
   is_past_min_size = @retention.min_bytes is not none and not @is_within_min_size(open_size)
-  if is_past_min_size or @store.incidents_stat() != @stock.folder { @take_stock() }
+  if is_past_min_size or @store.shelf.stat() != @stock.folder { @take_stock() }
 }
 
 // Deletes one thing, for the disk's sake unless `is_over_max`. Returns false if nothing may go.
@@ -376,7 +377,7 @@ fn Archive.delete_victim(
   }
 
   // Nothing is chosen before a fresh look for incidents that have been put back.
-  claim before Catalog.victim(_) { Store.incident_folders returned _ }
+  claim before Catalog.victim(_) { Shelf.incident_folders returned _ }
 
   // What a fault to come could need goes only after every finished incident that may go.
   claim before Archive.discard(archive, segment) {
@@ -407,7 +408,7 @@ fn Archive.delete_for_space(edit self, position: Int, now: Moment) {
   )
   Log.line("deleted {incident.worst.severity} incident {incidents.name(incident.opened)} for space")
   _ = @forget(position)
-  @stock.folder = @store.incidents_stat()  // This change is no reason to take stock.
+  @stock.folder = @store.shelf.stat()  // This change is no reason to take stock.
 }
 
 // No fault to come can reach back past this time. It goes by run.json and not by the clock, because

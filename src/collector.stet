@@ -40,7 +40,7 @@ fn Result.line(self, opened: Moment) -> Text {
 
 // The most severe come first, and of equals the oldest.
 fn entries_in(source: Store, at_least: Severity) -> List<Entry> {
-  source.incident_folders()
+  source.shelf.incident_folders()
     .filter_map(opened => entry_for(source, opened))
     .filter(entry => (entry.severity else at_least).rank >= at_least.rank)
     .sorted_by(entry => (-(entry.severity?.rank else -1), entry.opened))

@@ -113,7 +113,7 @@ pub fn check(dest: Collection, original: Original) {
   opened = original.opened()
   dest.sync_copy(opened)
   kept_log = dest.copies.read_log(opened) else fail misread()
-  if not dest.copies.has_incident(opened)
+  if not dest.copies.shelf.has_incident(opened)
       or not faults.has_all(kept_log.faults, original.log.faults) {
     fail misread()
   }

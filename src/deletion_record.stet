@@ -2,6 +2,7 @@
 // forgotten. deletions.stet has the lines, and deletion_files.stet the files.
 import io
 import ./deletions { Deletion }
+import ./disk/shelf { Shelf }
 import ./disk/store { Store, Tombstone }
 import ./spans { resolution }
 import ./usage { on_disk }
@@ -130,7 +131,7 @@ fn DeletionRecord.trim(edit self, store: Store) {
 pub fn shown(store: Store) -> List<Deletion> {
   claim if succeeds { deletions.are_distinct(result) }
   claim if succeeds {
-    every deletion in result { Store.has_incident(_, deletion.opened) returned false }
+    every deletion in result { Shelf.has_incident(_, deletion.opened) returned false }
   }
 
   if store.is_collection { return [] }
@@ -138,5 +139,5 @@ pub fn shown(store: Store) -> List<Deletion> {
   // A line is written before its tombstone goes, so in this order no deletion can slip by.
   unwritten = store.tombstones().filter_map(tombstone => store.read_tombstone(tombstone))
   all = store.read_deletions() + unwritten
-  deletions.once_each(all.filter(deletion => not store.has_incident(deletion.opened)))
+  deletions.once_each(all.filter(deletion => not store.shelf.has_incident(deletion.opened)))
 }

@@ -35,7 +35,7 @@ pub fn Original.read(store: Store, opened: Moment) -> Original {
   for segment in pins { incident.add_pin(segment) }
 
   // A deletion takes the log first. So if that's still there, the listing left no segment out.
-  if not store.has_incident(opened) { fail Gone {} }
+  if not store.shelf.has_incident(opened) { fail Gone {} }
   segments = snapshot.segments_of(incident)
   Original {
     store,
@@ -66,7 +66,7 @@ pub fn Original.read_segment(self, segment: Segment) -> List<u8>? {
     none
   }
 
-  if not @store.has_incident(@opened()) { fail Gone {} }
+  if not @store.shelf.has_incident(@opened()) { fail Gone {} }
   contents
 }
 

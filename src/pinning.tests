@@ -101,7 +101,7 @@ test "pinning carries on past the links that are already there" {
 
 fn pin_whole_ring() {
   box = Store.at("box")
-  box.pin(box.incident_folders()[0], box.ring())
+  box.pin(box.shelf.incident_folders()[0], box.ring())
 }
 
 test "a segment that was removed from the ring by hand doesn't stop the others being pinned" {

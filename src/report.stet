@@ -7,7 +7,8 @@ import ./coverage { Coverage }
 import ./deletion_record
 import ./deletions { Deletion }
 import ./disk/failures { is_taken_away }
-import ./disk/store { Link, Store }
+import ./disk/shelf { Link, Shelf }
+import ./disk/store { Store }
 import ./faults { Fault, Severity }
 import ./incidents { Incident }
 import ./segments { Batch, Segment }
@@ -42,15 +43,15 @@ fn summarize<E>(
   }
 
   claim if succeeds {
-    after Store.read_segment(_) returned _ { Store.has_incident(_, incident.opened) returned true }
+    after Store.read_segment(_) returned _ { Shelf.has_incident(_, incident.opened) returned true }
   }
 
   // A deletion takes the log first. So if that's still there, the listing left no segment out.
-  snapshot.store.fail_if_gone(incident.opened)
+  snapshot.store.shelf.fail_if_gone(incident.opened)
   var present = List<Span>()
   for segment in snapshot.segments_of(incident) {
     contents = snapshot.store.read_segment(incident.opened, segment) else {
-      snapshot.store.fail_if_gone(incident.opened)
+      snapshot.store.shelf.fail_if_gone(incident.opened)
       continue
     }
 
@@ -58,7 +59,7 @@ fn summarize<E>(
     if segment.verified(contents) is some(span) { present.push(span) }
   }
 
-  snapshot.store.fail_if_gone(incident.opened)
+  snapshot.store.shelf.fail_if_gone(incident.opened)
   Summary {
     name: incidents.name(incident.opened),
     state: if incident.is_over(snapshot.settled) { :finished } else { :waiting },
@@ -105,7 +106,7 @@ pub fn list(top: Path, as_json: Bool) {
   claim before Store.read_incident(_, _) { Snapshot.of returned _ }
 
   snapshot = Snapshot.of(Store.open(top))
-  for opened in snapshot.store.incident_folders() {
+  for opened in snapshot.store.shelf.incident_folders() {
     summary = {
       incident = snapshot.store.read_incident(opened) else continue
       summarize(snapshot, incident, (_, _) => {})
@@ -148,8 +149,8 @@ fn DeletedSummary.line(self) -> Text {
 
 pub fn list_deleted(top: Path, as_json: Bool) {
   folder = Store.open(top)
-  for opened in folder.incident_folders() {
-    folder.refuse_link(opened) catch e { Log.line("{e}") }
+  for opened in folder.shelf.incident_folders() {
+    folder.shelf.refuse_link(opened) catch e { Log.line("{e}") }
   }
 
   for deletion in deletion_record.shown(folder) {
@@ -163,7 +164,7 @@ pub fn export(top: Path, name: Str) {
 
   snapshot = Snapshot.of(Store.open(top))
   opened = incidents.opened_from_name(name) else fail no_incident(name)
-  was_there = snapshot.store.has_incident(opened)
+  was_there = snapshot.store.shelf.has_incident(opened)
   removed = error.other("incident {name} was removed during the export")
   print_incident(snapshot, opened) catch e {
     match e {
@@ -189,7 +190,7 @@ fn print_incident(snapshot: Snapshot, opened: Moment) {
         if incident.window.has(batch.time) { add(stamped(batch)) }
       })
 
-      snapshot.store.refuse_link(opened)  // A slow reader may have kept this waiting.
+      snapshot.store.shelf.refuse_link(opened)  // A slow reader may have kept this waiting.
     })
 
     for line in summary.lines() { add("# {line}\n") }

@@ -18,8 +18,8 @@ fn Archive.take_stock(edit self) {
     @catalog.drop_segment(segment)
   }
 
-  @stock.folder = @store.incidents_stat()
-  found = @store.survey(@store.incident_folders())
+  @stock.folder = @store.shelf.stat()
+  found = @store.shelf.survey(@store.shelf.incident_folders())
   @stock.passed_over.retain((opened, _) => found.has(opened))
 
   var homeless = List<Fault>()
@@ -59,8 +59,8 @@ fn Archive.forget(edit self, position: Int) -> List<Fault> {
 pub fn Archive.admit_returned(edit self) -> Bool {
   claim if succeeds and not result { identical(self, Archive { ..old self, stock: @stock }) }
 
-  unknown = @store.incident_folders(skipped: @stock.names)
-  not unknown.is_empty() and @welcome(@store.survey(unknown))
+  unknown = @store.shelf.incident_folders(skipped: @stock.names)
+  not unknown.is_empty() and @welcome(@store.shelf.survey(unknown))
 }
 
 // Does for the incidents that have been put back what a start does for them all.

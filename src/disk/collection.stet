@@ -12,7 +12,11 @@ const update_name = "update"
 const scratch_name = "scratch"
 
 fn copies_in(top: Path) -> Path { "{top}/moments-copies" }
-fn Store.update_folder(self, opened: Moment) -> Path { "{@folder_of(opened)}/{update_name}" }
+
+fn Store.update_folder(self, opened: Moment) -> Path {
+  "{@shelf.folder_following_link(opened)}/{update_name}"
+}
+
 fn Store.scratch_folder(self) -> Path { "{copies_in(@top)}/{scratch_name}" }
 
 // Long enough to outlast a `collect` that's only testing the lock.
@@ -20,7 +24,7 @@ const lock_patience = 100ms
 
 // The lock is held by a `collect` that's changing the folder. A recorder holds the top of its own.
 fn Store.lock_out_collectors(self, shared: Bool = false) -> io.Lock {
-  folder = if @is_recorders() { @incidents_folder() } else { @top }
+  folder = if @is_recorders() { @shelf.path } else { @top }
   io.lock("{folder}/", lock_patience, shared) catch io.Error { reason: :busy, .. } {
     fail error.other("another collect is changing {@top.display()}")
   }
@@ -51,7 +55,7 @@ pub fn Collection.open_or_make(top: Path, source: Store) -> Collection {
 
   refuse_recorders(top)
   io.make_folders(top)
-  copies = Store { top, is_collection: true }
+  copies = Store.of_copies(top)
   lock = copies.lock_out_collectors()
   refuse_recorders(top)  // One may have run there since the first look.
   io.make_folders(copies_in(top))
@@ -66,13 +70,13 @@ pub fn Store.clear_scratch(self) {
   if not io.exists(@scratch_folder()) { return }
 
   // If it was a copy, a power cut mustn't give it back its name once some of its files are gone.
-  io.sync(@incidents_folder())
+  io.sync(@shelf.path)
   io.remove_tree(@scratch_folder())
 }
 
 // Deals with what an interrupted run left. Trouble with one copy mustn't hold up the others.
 pub fn Store.tidy_copies(self) {
-  for opened in @incident_folders() {
+  for opened in @shelf.incident_folders() {
     @finish_update(opened) catch e {
       match e {
         Link(link) => Log.line("{link}")
@@ -83,21 +87,24 @@ pub fn Store.tidy_copies(self) {
 
   {
     @clear_scratch()
-    io.sync(@incidents_folder())  // An earlier run may have done all but this.
+    io.sync(@shelf.path)  // An earlier run may have done all but this.
   } catch e {
     Log.line("passed over {e}")
   }
 }
 
 fn Store.finish_update(self, opened: Moment) {
-  @refuse_link(opened)
+  @shelf.refuse_link(opened)
   if not io.exists(@update_folder(opened)) { return }
-  folder = @incidents_to_edit()
-  update = file_of(opened, update_name)
+  folder = @shelf.open_to_edit()
+  update = file_no_follow(opened, update_name)
 
   // A killed run may not have synced it, and a power cut mustn't take back just a part.
-  io.sync(@folder_of(opened))
-  for name in folder.list_names(update) { folder.rename("{update}/{name}", file_of(opened, name)) }
+  io.sync(@shelf.folder_following_link(opened))
+  for name in folder.list_names(update) {
+    folder.rename("{update}/{name}", file_no_follow(opened, name))
+  }
+
   @throw_away(update)
 }
 
@@ -136,34 +143,33 @@ pub fn Collection.publish(self, opened: Moment, take draft: Draft) {
   }
 
   io.sync(draft.copies.scratch_folder())
-  folder = @copies.incidents_to_edit()
+  folder = @copies.shelf.open_to_edit()
   name = incidents.name(opened)
   if not folder.exists(name) { return folder.rename(scratch_name, name) }
 
-  folder.rename(scratch_name, file_of(opened, update_name))
+  folder.rename(scratch_name, file_no_follow(opened, update_name))
   @copies.finish_update(opened)
 }
 
 // A copy may be the work of a run that was killed before it could sync, or of `cp -r`.
 pub fn Collection.sync_copy(self, opened: Moment) {
   claim if succeeds {
-    io.sync_tree(@copies.folder_of(opened)) returned _
-      and io.sync(@copies.incidents_folder()) returned _
+    io.sync_tree(@copies.shelf.folder_following_link(opened)) returned _
+      and io.sync(@copies.shelf.path) returned _
   }
 
-  io.sync_tree(@copies.folder_of(opened))
-  io.sync(@copies.incidents_folder())
+  @copies.shelf.sync_incident(opened)
 }
 
 // The copy goes all at once, with any update that it has.
 pub fn Store.remove_copy(self, opened: Moment) {
-  @refuse_link(opened)
+  @shelf.refuse_link(opened)
   @throw_away(incidents.name(opened))
 }
 
 // If this is interrupted, the next run finds the scratch folder, and makes the removal last.
 fn Store.throw_away(self, folder: Str) {
   @clear_scratch()
-  @incidents_to_edit().rename(folder, scratch_name)
+  @shelf.open_to_edit().rename(folder, scratch_name)
   @clear_scratch()
 }

@@ -19,7 +19,7 @@ fn Tombstone.from_name(opened: Moment, name: Str) -> Tombstone? {
   Tombstone { opened, time: try incidents.opened_from_name(time), number: try number?.to_int() }
 }
 
-fn Tombstone.file(self) -> Text { file_of(@opened, @name()) }
+fn Tombstone.file(self) -> Text { file_no_follow(@opened, @name()) }
 
 fn Store.record_file(self) -> Path { "{@top}/deleted.jsonl" }
 
@@ -33,7 +33,7 @@ pub fn Store.delete_for_space(self, tombstone: Tombstone) -> Bool {
   claim if succeeds and result { Store.rename_log(_, tombstone) returned true }
 
   opened = tombstone.opened
-  if not @has_incident(opened) or not @rename_log(tombstone) { return false }
+  if not @shelf.has_incident(opened) or not @rename_log(tombstone) { return false }
   @remove_pins(opened)
   true
 }
@@ -41,14 +41,19 @@ pub fn Store.delete_for_space(self, tombstone: Tombstone) -> Bool {
 // Returns false if the log is gone.
 fn Store.rename_log(self, tombstone: Tombstone) -> Bool {
   claim if succeeds and result {
-    io.Folder.rename(_, log_of(tombstone.opened), tombstone.file(), durable: true) returned _
-      or io.Folder.remove(_, log_of(tombstone.opened), durable: true) returned _
+    io.Folder.rename(
+      _,
+      file_no_follow(tombstone.opened, log_name),
+      tombstone.file(),
+      durable: true,
+    ) returned _
+      or io.Folder.remove(_, file_no_follow(tombstone.opened, log_name), durable: true) returned _
   }
 
   claim before io.Folder.remove(_) { io.Folder.rename failed io.Error { reason: :full, .. } }
 
-  folder = @incidents_to_edit()
-  log = log_of(tombstone.opened)
+  folder = @shelf.open_to_edit()
+  log = file_no_follow(tombstone.opened, log_name)
   folder.rename(log, tombstone.file()) catch e {
     if is_taken_away(e) { return false }
     if e.reason is not :full { fail e }
@@ -63,10 +68,10 @@ fn Store.rename_log(self, tombstone: Tombstone) -> Bool {
 // This is synced, since some file systems can't use the space again before that.
 pub fn Store.remove_pins(self, opened: Moment) {
   {
-    folder = @incidents_to_edit()
+    folder = @shelf.open_to_edit()
     for name in folder.list_names(incidents.name(opened)) {
       if Segment.from_name(name) is not none {
-        folder.remove(file_of(opened, name), durable: false)
+        folder.remove(file_no_follow(opened, name), durable: false)
       }
     }
 
@@ -74,34 +79,39 @@ pub fn Store.remove_pins(self, opened: Moment) {
   } catch e {
     // A full disk mustn't stop a deletion. And a call is only said to be denied if a link takes the
     // folder's place in the middle of it, so that takes a second look.
-    if not is_taken_away(e) and e.reason is not :full and not @is_link(opened) { fail e }
+    if not is_taken_away(e) and e.reason is not :full and not @shelf.is_link(opened) { fail e }
   }
 }
 
 // The folder is left alone if an engineer has put the incident back in it.
 pub fn Store.remove_tombstone(self, opened: Moment) {
   claim never uses io.remove_tree
-  claim before io.Folder.remove_tree(_) { Store.has_incident(_, opened) returned false }
+  claim before io.Folder.remove_tree(_) { Shelf.has_incident(_, opened) returned false }
 
-  if not @has_incident(opened) { @remove_folder(opened) }
+  if not @shelf.has_incident(opened) { @shelf.remove_folder(opened) }
 }
 
 // Returns them in the order in which they were made.
 pub fn Store.tombstones(self) -> List<Tombstone> {
-  @incident_folders()
+  @shelf.incident_folders()
     .flat_map(opened => @tombstones_of(opened) catch e { pass_over<List<Tombstone>>(e) else [] })
     .sorted_by(tombstone => (tombstone.time, tombstone.number))
 }
 
 fn Store.tombstones_of(self, opened: Moment) -> List<Tombstone> {
-  if @has_incident(opened) or @is_link(opened) { return [] }
-  names = io.list_names(@folder_of(opened)) catch io.Error { reason: :missing, .. } { return [] }
+  if @shelf.has_incident(opened) or @shelf.is_link(opened) { return [] }
+  names = io.list_names(
+    @shelf.folder_following_link(opened)
+  ) catch io.Error { reason: :missing, .. } {
+    return []
+  }
+
   names.filter_map(name => Tombstone.from_name(opened, name))
 }
 
 // Returns none if it's gone, or has no fault that can be read.
 pub fn Store.read_tombstone(self, tombstone: Tombstone) -> Deletion? {
-  incident = incident_in(@incidents_to_read().open(tombstone.file()), tombstone.opened) catch e {
+  incident = incident_in(@shelf.open_to_read().open(tombstone.file()), tombstone.opened) catch e {
     return pass_over(e)
   }
 

@@ -17,7 +17,7 @@ pub fn Store.lock(self) -> (io.Lock, io.Lock?) {
   // `collect` makes a collection only under the same lock.
   @refuse_collection()
   io.make_folders(@ring_folder())
-  io.make_folders(@incidents_folder())
+  io.make_folders(@shelf.path)
   (lock, gate)
 }
 

@@ -8,13 +8,13 @@ pub data Mark { log_size: Int, pin_count: Int }
 // Only the holder of the recorder's lock may call this, so that no fault can come in between.
 pub fn Store.remove_collected(self, opened: Moment, mark: Mark) -> Bool {
   claim before Store.remove_incident(_, removed) {
-    Store.fault_log_size(_, removed) returned mark.log_size
+    Shelf.log_size(_, removed) returned mark.log_size
       and any Store.pins(_, listed) returned pins {
         listed == removed and pins.size == mark.pin_count
       }
   }
 
-  if @fault_log_size(opened) != mark.log_size or @pins(opened).size != mark.pin_count {
+  if @shelf.log_size(opened) != mark.log_size or @pins(opened).size != mark.pin_count {
     return false
   }
 
@@ -26,22 +26,22 @@ pub fn Store.remove_collected(self, opened: Moment, mark: Mark) -> Bool {
 pub fn Store.remove_incident(self, opened: Moment) {
   claim never uses io.remove_tree
   claim before io.Folder.remove_tree(_) {
-    io.Folder.remove(_, log_of(opened), durable: true) returned _
+    io.Folder.remove(_, file_no_follow(opened, log_name), durable: true) returned _
   }
 
-  @incidents_to_edit().remove(log_of(opened))
-  @remove_folder(opened)
+  @shelf.open_to_edit().remove(file_no_follow(opened, log_name))
+  @shelf.remove_folder(opened)
 }
 
 // Removes the folders that an interrupted removal left with no log.
 pub fn Store.finish_removals(self) {
   claim before Store.remove_incident(_, opened) { last Store.is_half_made(_, opened) returned true }
 
-  for opened in @incident_folders() {
+  for opened in @shelf.incident_folders() {
     if @is_half_made(opened) { @remove_incident(opened) }
   }
 
-  io.sync(@incidents_folder())  // An earlier run may have done all but this.
+  io.sync(@shelf.path)  // An earlier run may have done all but this.
 }
 
 // Clears away what a killed run left half made. Whatever else it wrote may only be in the page
@@ -54,8 +54,8 @@ pub fn Store.tidy(self) {
   }
 
   _ = file_changes.remove_temps(@top)
-  for opened in @incident_folders() {
-    if @is_half_made(opened) { @remove_folder(opened) }
+  for opened in @shelf.incident_folders() {
+    if @is_half_made(opened) { @shelf.remove_folder(opened) }
   }
 
   // It's denied if a folder is swapped for a link just as it gets there.
@@ -64,13 +64,15 @@ pub fn Store.tidy(self) {
 
 // Whether the folder is known to have neither a log nor a tombstone.
 fn Store.is_half_made(self, opened: Moment) -> Bool {
-  claim if succeeds and result { io.exists(@fault_log(opened)) returned false }
+  claim if succeeds and result {
+    io.exists(@shelf.file_following_link(opened, log_name)) returned false
+  }
 
   // It goes by the listing too, since an incident that's away for a moment also has no log.
   {
-    not @is_link(opened)
-      and not io.exists(@fault_log(opened))
-      and io.list_names(@folder_of(opened))
+    not @shelf.is_link(opened)
+      and not io.exists(@shelf.file_following_link(opened, log_name))
+      and io.list_names(@shelf.folder_following_link(opened))
         .all(name => name != log_name and Tombstone.from_name(opened, name) is none)
   } catch e {
     if e.reason is :missing or is_unreadable(e) { false } else { fail e }

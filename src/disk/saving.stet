@@ -5,34 +5,34 @@ part of store
 // ones fail with :missing if the incident has been removed, since its pins have gone with it.
 pub fn Store.save_faults(self, opened: Moment, new_faults: [Fault], are_first: Bool) {
   claim if succeeds {
-    io.Folder.append_lines(_, log_of(opened)) returned _
-      or io.Folder.save(_, log_of(opened), durable: true) returned _
+    io.Folder.append_lines(_, file_no_follow(opened, log_name)) returned _
+      or io.Folder.save(_, file_no_follow(opened, log_name), durable: true) returned _
   }
 
   // The faults that are already there are never written over.
   claim never uses io.save
-  claim before io.Folder.save(_) { are_first and Store.has_incident(_, opened) returned false }
+  claim before io.Folder.save(_) { are_first and Shelf.has_incident(_, opened) returned false }
 
   // Faults that are taken off the disk again are never reported as saved.
   claim if succeeds { io.Folder.remove never called and io.remove never called }
 
   lines = new_faults.map(fault => "{json.encode(fault)}\n").join("")
-  removed = io.error(@fault_log(opened), :missing)
-  folder = @incidents_to_edit()
-  if @has_incident(opened) {
-    folder.append_lines(log_of(opened), lines)
-    if are_first or @fault_log_size(opened) != lines.size { return }
+  removed = io.error(@shelf.file_following_link(opened, log_name), :missing)
+  folder = @shelf.open_to_edit()
+  if @shelf.has_incident(opened) {
+    folder.append_lines(file_no_follow(opened, log_name), lines)
+    if are_first or @shelf.log_size(opened) != lines.size { return }
 
     // The log has only these faults, so it was removed just before, and appending made a new one.
-    folder.remove(log_of(opened))
+    folder.remove(file_no_follow(opened, log_name))
     fail removed
   }
 
   if not are_first { fail removed }
   folder.make_folders(incidents.name(opened))
-  folder.save(log_of(opened), lines) catch e {
+  folder.save(file_no_follow(opened, log_name), lines) catch e {
     // A save reports the loss of its temporary file as :busy.
-    fail if e.reason is :busy and not @has_incident(opened) { removed } else { e }
+    fail if e.reason is :busy and not @shelf.has_incident(opened) { removed } else { e }
   }
 }
 
@@ -48,7 +48,7 @@ pub fn Store.pin(self, opened: Moment, wanted: [Segment]) {
       }
   }
 
-  folder = @incidents_to_edit().subfolder(incidents.name(opened))
+  folder = @shelf.open_to_edit().subfolder(incidents.name(opened))
   link_all(io.Folder.open_to_edit(@ring_folder()), folder, wanted)
 }
 
@@ -88,7 +88,10 @@ fn link_one(from: io.Folder, to: io.Folder, segment: Segment) {
 // Links an incident's segments into the ring. The recorder has to start even if this can't be done.
 pub fn Store.return_to_ring(self, opened: Moment, pinned: [Segment]) {
   for segment in pinned {
-    file_details.make_hard_link(@pin_file(opened, segment), @ring_file(segment)) catch e {
+    file_details.make_hard_link(
+      @shelf.file_following_link(opened, segment.name()),
+      @ring_file(segment),
+    ) catch e {
       if e.reason is not :exists { Log.line("passed over {e}") }
     }
   }
