@@ -286,7 +286,7 @@ fn Archive.save_faults(edit self, opened: Moment) {
   count = system.unquoted_line(new_faults.size.with_noun("fault", "faults"))
   Log.line("recorded {count} in incident {incidents.name(opened)}")
   _ = @unsaved.swap_remove(opened)
-  @note_log(opened, @store.shelf.occupant(opened))
+  @note_log(opened, @store.shelf.survey([opened]).get(opened))
 }
 
 fn Archive.pin(edit self, position: Int) {

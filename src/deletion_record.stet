@@ -2,8 +2,8 @@
 // forgotten. deletions.stet has the lines, and deletion_files.stet the files.
 import io
 import ./deletions { Deletion }
-import ./disk/shelf { Shelf }
-import ./disk/store { Store, Tombstone }
+import ./disk/shelf { Shelf, Tombstone }
+import ./disk/store { Store }
 import ./spans { resolution }
 import ./usage { on_disk }
 

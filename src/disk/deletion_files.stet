@@ -9,18 +9,6 @@
 // other, and needs no room on the disk. The tombstone stays until deleted.jsonl has its line.
 part of store
 
-// `number` counts a run's deletions, since several may come in one millisecond.
-pub data Tombstone { opened: Moment, time: Moment, number: Int }
-
-fn Tombstone.name(self) -> Text { "deleted-{incidents.name(@time)}-{@number}.jsonl" }
-
-fn Tombstone.from_name(opened: Moment, name: Str) -> Tombstone? {
-  (time, number) = (try name.strip_prefix("deleted-")?.strip_suffix(".jsonl")).cut('-')
-  Tombstone { opened, time: try incidents.opened_from_name(time), number: try number?.to_int() }
-}
-
-fn Tombstone.file(self) -> Text { file_no_follow(@opened, @name()) }
-
 fn Store.record_file(self) -> Path { "{@top}/deleted.jsonl" }
 
 // Deletes an incident for space. Returns false if an engineer had already taken it.
@@ -44,7 +32,7 @@ fn Store.rename_log(self, tombstone: Tombstone) -> Bool {
     io.Folder.rename(
       _,
       file_no_follow(tombstone.opened, log_name),
-      tombstone.file(),
+      tombstone.file_no_follow(),
       durable: true,
     ) returned _
       or io.Folder.remove(_, file_no_follow(tombstone.opened, log_name), durable: true) returned _
@@ -54,7 +42,7 @@ fn Store.rename_log(self, tombstone: Tombstone) -> Bool {
 
   folder = @shelf.open_to_edit()
   log = file_no_follow(tombstone.opened, log_name)
-  folder.rename(log, tombstone.file()) catch e {
+  folder.rename(log, tombstone.file_no_follow()) catch e {
     if is_taken_away(e) { return false }
     if e.reason is not :full { fail e }
 
@@ -93,25 +81,21 @@ pub fn Store.remove_tombstone(self, opened: Moment) {
 
 // Returns them in the order in which they were made.
 pub fn Store.tombstones(self) -> List<Tombstone> {
-  @shelf.incident_folders()
-    .flat_map(opened => @tombstones_of(opened) catch e { pass_over<List<Tombstone>>(e) else [] })
-    .sorted_by(tombstone => (tombstone.time, tombstone.number))
-}
-
-fn Store.tombstones_of(self, opened: Moment) -> List<Tombstone> {
-  if @shelf.has_incident(opened) or @shelf.is_link(opened) { return [] }
-  names = io.list_names(
-    @shelf.folder_following_link(opened)
-  ) catch io.Error { reason: :missing, .. } {
-    return []
+  var found = List<Tombstone>()
+  for opened in @shelf.incident_folders() {
+    leftover = @shelf.leftover(opened) catch e { pass_over<Leftover>(e) }
+    if leftover is some(:deleted(tombstones)) { found.extend(tombstones) }
   }
 
-  names.filter_map(name => Tombstone.from_name(opened, name))
+  found.sorted_by(tombstone => (tombstone.time, tombstone.number))
 }
 
 // Returns none if it's gone, or has no fault that can be read.
 pub fn Store.read_tombstone(self, tombstone: Tombstone) -> Deletion? {
-  incident = incident_in(@shelf.open_to_read().open(tombstone.file()), tombstone.opened) catch e {
+  incident = {
+    log = @shelf.open_to_read().open(tombstone.file_no_follow())
+    incident_in(log, tombstone.opened)
+  } catch e {
     return pass_over(e)
   }
 

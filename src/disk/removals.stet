@@ -62,19 +62,14 @@ pub fn Store.tidy(self) {
   io.sync_tree(@top) catch io.Error { reason: :denied, .. } { io.sync_tree(@top) }
 }
 
-// Whether the folder is known to have neither a log nor a tombstone.
+// A folder that can't be read is left alone. `tombstones` is what reports it.
 fn Store.is_half_made(self, opened: Moment) -> Bool {
-  claim if succeeds and result {
-    io.exists(@shelf.file_following_link(opened, log_name)) returned false
+  claim if succeeds and result { Shelf.leftover(@shelf, opened) returned some(:half_made) }
+
+  leftover = @shelf.leftover(opened) catch e {
+    if is_unreadable(e) { return false }
+    fail e
   }
 
-  // It goes by the listing too, since an incident that's away for a moment also has no log.
-  {
-    not @shelf.is_link(opened)
-      and not io.exists(@shelf.file_following_link(opened, log_name))
-      and io.list_names(@shelf.folder_following_link(opened))
-        .all(name => name != log_name and Tombstone.from_name(opened, name) is none)
-  } catch e {
-    if e.reason is :missing or is_unreadable(e) { false } else { fail e }
-  }
+  leftover is some(:half_made)
 }

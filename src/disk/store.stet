@@ -22,7 +22,7 @@ import ../incidents { Incident }
 import ../segments { Batch, Segment }
 import ../timeline { Timeline }
 import ./failures { is_taken_away, is_unreadable, pass_over, read_or_pass_over }
-import ./shelf { Link, Shelf, file_no_follow, is_link, log_name, segments_in }
+import ./shelf { Leftover, Link, Shelf, Tombstone, file_no_follow, is_link, log_name, segments_in }
 
 pub type Store {
   pub readonly top: Path,
