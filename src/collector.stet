@@ -49,7 +49,7 @@ fn entries_in(source: Store, at_least: Severity) -> List<Entry> {
 fn entry_for(source: Store, opened: Moment) -> Entry? {
   // The failure is reported if it comes again at the incident's turn.
   log = source.read_log(opened) catch _ { return Entry { opened, severity: none } }
-  Entry { opened, severity: (try log).faults.max_by(fault => fault.severity.rank)?.severity }
+  Entry { opened, severity: (try log).incident()?.worst.severity }
 }
 
 fn collect_one(source: Store, dest: Collection, entry: Entry, removes: Bool) -> Result {

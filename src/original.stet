@@ -2,7 +2,8 @@
 // it at any point, and nothing here holds it back.
 import error
 import io
-import ./disk/store { FaultLog, Mark, Store }
+import ./disk/logs { FaultLog }
+import ./disk/store { Mark, Store }
 import ./incidents { Incident }
 import ./segments { Segment }
 import ./snapshot { Snapshot }
@@ -28,9 +29,7 @@ pub fn Original.read(store: Store, opened: Moment) -> Original {
   snapshot = Snapshot.of(store, is_strict: true)
   unsealed = store.open_starts()
   log = store.read_log(opened) else fail Gone {}
-  first = log.faults.first() else fail error.other("none of its faults can be read")
-  var incident = Incident.of(opened, first)
-  for fault in log.faults[1..] { incident.extend(fault) }
+  var incident = log.incident() else fail error.other("none of its faults can be read")
   pins = store.pins(opened) catch io.Error { reason: :missing, .. } { fail Gone {} }
   for segment in pins { incident.add_pin(segment) }
 

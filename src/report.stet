@@ -180,7 +180,7 @@ pub fn export(top: Path, name: Str) {
 fn print_incident(snapshot: Snapshot, opened: Moment) {
   incident = snapshot.store.read_incident(opened) else fail why_absent(snapshot.store, opened)
   io.with_stdout(add => {
-    snapshot.store.each_fault(opened, fault => {
+    snapshot.store.open_log(opened).each_fault(fault => {
       message = printf.replace_control_chars(fault.message)
       add("# {fault.time} FAULT {fault.severity.name} {message}\n")
     })

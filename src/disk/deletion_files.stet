@@ -93,8 +93,8 @@ pub fn Store.tombstones(self) -> List<Tombstone> {
 // Returns none if it's gone, or has no fault that can be read.
 pub fn Store.read_tombstone(self, tombstone: Tombstone) -> Deletion? {
   incident = {
-    log = @shelf.open_to_read().open(tombstone.file_no_follow())
-    incident_in(log, tombstone.opened)
+    file = @shelf.open_to_read().open(tombstone.file_no_follow())
+    OpenLog.of(file, tombstone.opened).incident()
   } catch e {
     return pass_over(e)
   }

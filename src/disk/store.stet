@@ -22,6 +22,7 @@ import ../incidents { Incident }
 import ../segments { Batch, Segment }
 import ../timeline { Timeline }
 import ./failures { is_taken_away, is_unreadable, pass_over, read_or_pass_over }
+import ./logs { FaultLog, OpenLog }
 import ./shelf { Leftover, Link, Shelf, Tombstone, file_no_follow, is_link, log_name, segments_in }
 
 pub type Store {
@@ -64,39 +65,21 @@ pub fn Store.sync_returned(self, opened: Moment) {
   }
 }
 
-fn Store.open_log(self, opened: Moment) -> io.File {
+pub fn Store.open_log(self, opened: Moment) -> OpenLog {
   @shelf.refuse_link(opened)
-  if not @is_collection { return io.open(@shelf.file_following_link(opened, log_name)) }
-  io.open("{@update_folder(opened)}/{log_name}") catch io.Error { reason: :missing, .. } {
-    io.open(@shelf.file_following_link(opened, log_name))
+  in_place = @shelf.file_following_link(opened, log_name)
+  if not @is_collection { return OpenLog.of(io.open(in_place), opened) }
+  file = io.open("{@update_folder(opened)}/{log_name}") catch io.Error { reason: :missing, .. } {
+    io.open(in_place)
   }
-}
 
-pub fn Store.each_fault<E>(self, opened: Moment, visit: fn(Fault) fails E | io.Error) {
-  @open_log(opened).each_line(line => {
-    if parse_fault(opened, line) is some(fault) { visit(fault) }
-  })
+  OpenLog.of(file, opened)
 }
-
-// A crash can tear the line of a fault that wasn't yet recorded, so a line that can't be read is
-// reported and passed over.
-fn parse_fault(opened: Moment, line: [u8]) -> Fault? {
-  json.decode<Fault>(line) catch _ {
-    Log.line("incident {incidents.name(opened)} has a fault that can't be read")
-    return none
-  }
-}
-
-// An incident's log as it is on the disk, with any damage, and the faults that can be read in it.
-pub data FaultLog { contents: List<u8>, faults: List<Fault> }
 
 // Returns none if the incident is gone.
 pub fn Store.read_log(self, opened: Moment) -> FaultLog? {
-  file = @open_log(opened) catch io.Error { reason: :missing, .. } { return none }
-  contents = file.read_all()
-  lines = contents.split('\n').filter(line => not line.is_empty())
-  faults = lines.filter_map(line => parse_fault(opened, line))
-  FaultLog { contents, faults }
+  log = @open_log(opened) catch io.Error { reason: :missing, .. } { return none }
+  log.read_whole()
 }
 
 pub fn Store.pins(self, opened: Moment) -> List<Segment> {
@@ -119,24 +102,9 @@ pub fn Store.read_incident(self, opened: Moment) -> Incident? {
 }
 
 fn Store.read_existing_incident(self, opened: Moment) -> Incident? {
-  var incident = try incident_in(@open_log(opened), opened)
+  var incident = try @open_log(opened).incident()
   for segment in @pins(opened) { incident.add_pin(segment) }
   incident
-}
-
-// Returns what a log's faults make, with no pins.
-fn incident_in(log: io.File, opened: Moment) -> Incident? {
-  var found: Incident? = none
-  log.each_line(line => {
-    fault = parse_fault(opened, line) else return
-    if edit found is some(known) { known.extend(fault) } else { found = Incident.of(opened, fault) }
-  })
-
-  if found is none {
-    Log.line("incident {incidents.name(opened)} has no readable fault, so it's left alone")
-  }
-
-  found
 }
 
 // Reads one of an incident's segments. Returns none if it's unreadable, and fails with :missing if
