@@ -9,6 +9,7 @@ import ./deletion_record { DeletionRecord }
 import ./deletions { Deletion }
 import ./disk/failures { is_taken_away }
 import ./disk/shelf { Link, Occupant, Shelf }
+import ./disk/source { Source }
 import ./disk/store { Mark, Run, SavedRun, Store }
 import ./faults { Fault, Report }
 import ./incidents

@@ -3,7 +3,8 @@ import io
 import system
 import ./control
 import ./copying { Outcome }
-import ./disk/store { Collection, Store }
+import ./disk/dest { Dest }
+import ./disk/source { Source }
 import ./faults { Severity }
 import ./incidents
 import ./original { Gone, Original }
@@ -17,10 +18,10 @@ data Result { severity: Severity?, outcome: Outcome, is_removed: Bool = false }
 pub fn run(folder: Path, dest_folder: Path, at_least: Severity, removes: Bool) -> Bool {
   claim if not removes { take_out never called and finish_removals never called }
 
-  (source, _lock) = Store.open_source(folder, will_change: removes)
+  (source, _lock) = Source.open_to_collect(folder, will_change: removes)
   entries = entries_in(source, at_least)
-  dest = Collection.open_or_make(dest_folder, source)
-  dest.copies.tidy_copies()
+  dest = Dest.open_or_make(dest_folder, source)
+  dest.copies.tidy()
   if removes { finish_removals(source) }
 
   var has_failed = false
@@ -39,20 +40,21 @@ fn Result.line(self, opened: Moment) -> Text {
 }
 
 // The most severe come first, and of equals the oldest.
-fn entries_in(source: Store, at_least: Severity) -> List<Entry> {
-  source.shelf.incident_folders()
+fn entries_in(source: Source, at_least: Severity) -> List<Entry> {
+  source.shelf()
+    .incident_folders()
     .filter_map(opened => entry_for(source, opened))
     .filter(entry => (entry.severity else at_least).rank >= at_least.rank)
     .sorted_by(entry => (-(entry.severity?.rank else -1), entry.opened))
 }
 
-fn entry_for(source: Store, opened: Moment) -> Entry? {
+fn entry_for(source: Source, opened: Moment) -> Entry? {
   // The failure is reported if it comes again at the incident's turn.
   log = source.read_log(opened) catch _ { return Entry { opened, severity: none } }
   Entry { opened, severity: (try log).incident()?.worst.severity }
 }
 
-fn collect_one(source: Store, dest: Collection, entry: Entry, removes: Bool) -> Result {
+fn collect_one(source: Source, dest: Dest, entry: Entry, removes: Bool) -> Result {
   // A waiting incident is left alone, and so is its copy.
   claim before copying.copy_to(_, original) { original.is_finished }
   claim before take_out(original) { original.is_finished }
@@ -72,7 +74,7 @@ fn collect_one(source: Store, dest: Collection, entry: Entry, removes: Bool) -> 
 }
 
 // Returns false if a fault has joined the incident, or it has gone by itself.
-fn check_and_remove(dest: Collection, original: Original) -> Bool {
+fn check_and_remove(dest: Dest, original: Original) -> Bool {
   claim before take_out(taken) { copying.check(dest, taken) returned _ }
 
   copying.check(dest, original) catch Gone(_) { return false }
@@ -81,18 +83,25 @@ fn check_and_remove(dest: Collection, original: Original) -> Bool {
 
 // A recorder may be waiting to start, so this mustn't touch DEST or print.
 fn take_out(original: Original) -> Bool {
-  (source, opened, mark) = (original.store, original.opened(), original.mark())
-  if source.is_collection {
-    source.remove_copy(opened)
-    return true
+  (opened, mark) = (original.opened(), original.mark())
+  match original.source {
+    :recorder(store) => {
+      store.while_stopped(() => store.remove_collected(opened, mark))
+        else control.request_removal(store.top, opened, mark)
+    }
+    :collection(copies) => {
+      copies.remove_copy(opened)
+      true
+    }
   }
-
-  source.while_stopped(() => source.remove_collected(opened, mark))
-    else control.request_removal(source.top, opened, mark)
 }
 
 // Clears away what an interrupted removal left. A recorder does that itself when it starts.
-fn finish_removals(source: Store) {
-  if source.is_collection { return source.tidy_copies() }
-  _ = source.while_stopped(() => source.finish_removals()) catch e { Log.line("passed over {e}") }
+fn finish_removals(source: Source) {
+  match source {
+    :recorder(store) => {
+      _ = store.while_stopped(() => store.finish_removals()) catch e { Log.line("passed over {e}") }
+    }
+    :collection(copies) => copies.tidy()
+  }
 }

@@ -1,27 +1,28 @@
 // Makes one incident's copy, or brings it up to date.
 import error
 import io
-import ./disk/store { Collection, Draft, Store }
+import ./disk/collection { Collection }
+import ./disk/dest { Dest, Draft }
 import ./faults { Fault, is_among }
 import ./original { Original }
 import ./segments { Segment }
 
 pub type Outcome = copied | updated | unchanged | waiting | failed
 
-pub fn copy_to(dest: Collection, original: Original) -> Outcome {
+pub fn copy_to(dest: Dest, original: Original) -> Outcome {
   // The copy's log is replaced only by one that has all of its faults.
   claim before Draft.add_log(_, log) {
-    Store.read_log(dest.copies, original.opened()) returned none
-      or any Store.read_log(copies, opened) returned some(kept) {
-        identical(copies, dest.copies)
+    Dest.read_log(dest, original.opened()) returned none
+      or any Dest.read_log(read_from, opened) returned some(kept) {
+        identical(read_from.copies, dest.copies)
           and opened == original.opened()
           and is_among(kept.faults, log.faults)
       }
   }
 
   opened = original.opened()
-  kept_log = dest.copies.read_log(opened)
-  kept = Set.of(dest.copies.pins(opened) catch io.Error { reason: :missing, .. } { [] })
+  kept_log = dest.read_log(opened)
+  kept = Set.of(dest.copies.segments_of(opened) catch io.Error { reason: :missing, .. } { [] })
 
   var draft = dest.draft(), is_whole = not original.awaits_unreadable_segment()
   if gains_faults(kept_log?.faults else [], original.log.faults) { draft.add_log(original.log) }
@@ -95,12 +96,12 @@ fn other_readings() -> error.Error {
 }
 
 // Fails unless the copy is on the disk, and reads back with all that the incident has.
-pub fn check(dest: Collection, original: Original) {
-  claim before Store.read_log(_, _) { Collection.sync_copy(dest, original.opened()) returned _ }
-  claim before check_segment(_, _, _) { Collection.sync_copy(dest, original.opened()) returned _ }
+pub fn check(dest: Dest, original: Original) {
+  claim before Dest.read_log(_, _) { Dest.sync_copy(dest, original.opened()) returned _ }
+  claim before check_segment(_, _, _) { Dest.sync_copy(dest, original.opened()) returned _ }
   claim if succeeds {
-    any Store.read_log(copies, opened) returned some(kept) {
-      identical(copies, dest.copies)
+    any Dest.read_log(read_from, opened) returned some(kept) {
+      identical(read_from.copies, dest.copies)
         and opened == original.opened()
         and is_among(original.log.faults, kept.faults)
     }
@@ -112,7 +113,7 @@ pub fn check(dest: Collection, original: Original) {
 
   opened = original.opened()
   dest.sync_copy(opened)
-  kept_log = dest.copies.read_log(opened) else fail misread()
+  kept_log = dest.read_log(opened) else fail misread()
   if not dest.copies.shelf.has_incident(opened)
       or not faults.has_all(kept_log.faults, original.log.faults) {
     fail misread()
@@ -121,11 +122,11 @@ pub fn check(dest: Collection, original: Original) {
   for segment in original.segments { check_segment(dest, original, segment) }
 }
 
-fn check_segment(dest: Collection, original: Original, segment: Segment) {
+fn check_segment(dest: Dest, original: Original, segment: Segment) {
   claim if succeeds {
     any Original.read_segment(_, wanted) returned some(offered) {
       wanted == segment
-        and any Store.read_segment(copies, opened, read) returned some(kept) {
+        and any Collection.read_segment(copies, opened, read) returned some(kept) {
           identical(copies, dest.copies)
             and opened == original.opened()
             and read == segment

@@ -1,8 +1,9 @@
 // The record of the incidents that were deleted for space: when its lines are written, shown and
-// forgotten. deletions.stet has the lines, and deletion_files.stet the files.
+// forgotten. deletions.stet has the lines, and disk/deletion_files.stet the files.
 import io
 import ./deletions { Deletion }
 import ./disk/shelf { Shelf, Tombstone }
+import ./disk/source { Source }
 import ./disk/store { Store }
 import ./spans { resolution }
 import ./usage { on_disk }
@@ -128,13 +129,13 @@ fn DeletionRecord.trim(edit self, store: Store) {
 }
 
 // Returns the deletions in the order in which they came. It takes no lock.
-pub fn shown(store: Store) -> List<Deletion> {
+pub fn shown(source: Source) -> List<Deletion> {
   claim if succeeds { deletions.are_distinct(result) }
   claim if succeeds {
     every deletion in result { Shelf.has_incident(_, deletion.opened) returned false }
   }
 
-  if store.is_collection { return [] }
+  :recorder(store) = source else return []
 
   // A line is written before its tombstone goes, so in this order no deletion can slip by.
   unwritten = store.tombstones().filter_map(tombstone => store.read_tombstone(tombstone))

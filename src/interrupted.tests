@@ -120,7 +120,7 @@ test "whatever fails in an update, the next run clears it away, even if it passe
 }
 
 test "an update that lacks an unreadable segment, and then fails, is finished by the next run" {
-  check_update(replay: "error(Fs.read, 3, failed(other)), error(Fs.stat_path, 21, failed(other))")
+  check_update(replay: "error(Fs.read, 3, failed(other)), error(Fs.stat_path, 19, failed(other))")
 }
 
 test "a copy that a killed run left unsynced is on the disk before its incident is removed" {

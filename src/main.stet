@@ -16,6 +16,8 @@ import ./control
 import ./copying
 import ./daemon
 import ./deletion_record
+import ./disk/collection
+import ./disk/dest
 import ./disk/store
 import ./faults { Report, Severity }
 import ./recorder { Pace }
@@ -81,12 +83,12 @@ claim never uses store.Store.remove_tombstone except [
 // An incident is removed for `collect` only by `take_out`, whose caller proves that the copy has
 // been checked, or by a recorder that's asked to.
 claim never uses store.Store.remove_collected except [collector.take_out, archive.Archive.release]
-claim never uses store.Store.remove_copy except [collector.take_out]
+claim never uses collection.Collection.remove_copy except [collector.take_out]
 claim never uses control.request_removal except [collector.take_out]
 claim never uses collector.take_out except [collector.check_and_remove]
 
 // A draft becomes part of a copy only by `copy_to`, which proves that the copy loses nothing.
-claim never uses store.Collection.publish except [copying.copy_to]
+claim never uses dest.Dest.publish except [copying.copy_to]
 
 // Records a robot's readings, and keeps those around each fault.
 type Command =

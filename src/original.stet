@@ -3,7 +3,8 @@
 import error
 import io
 import ./disk/logs { FaultLog }
-import ./disk/store { Mark, Store }
+import ./disk/source { Source }
+import ./disk/store { Mark }
 import ./incidents { Incident }
 import ./segments { Segment }
 import ./snapshot { Snapshot }
@@ -16,7 +17,7 @@ pub Gone is Shown {
 }
 
 pub type Original {
-  pub readonly store: Store,
+  pub readonly source: Source,
   pub readonly incident: Incident,
   pub readonly is_finished: Bool,
   pub readonly log: FaultLog,
@@ -24,20 +25,20 @@ pub type Original {
   unsealed: List<Moment>,  // when each of the ring's unsealed segments began
 }
 
-pub fn Original.read(store: Store, opened: Moment) -> Original {
+pub fn Original.read(source: Source, opened: Moment) -> Original {
   // One bad read of run.json mustn't make a finished incident pass for a waiting one.
-  snapshot = Snapshot.of(store, is_strict: true)
-  unsealed = store.open_starts()
-  log = store.read_log(opened) else fail Gone {}
+  snapshot = Snapshot.of(source, is_strict: true)
+  unsealed = if source is :recorder(store) { store.open_starts() } else { [] }
+  log = source.read_log(opened) else fail Gone {}
   var incident = log.incident() else fail error.other("none of its faults can be read")
-  pins = store.pins(opened) catch io.Error { reason: :missing, .. } { fail Gone {} }
+  pins = source.pins(opened) catch io.Error { reason: :missing, .. } { fail Gone {} }
   for segment in pins { incident.add_pin(segment) }
 
   // A deletion takes the log first. So if that's still there, the listing left no segment out.
-  if not store.shelf.has_incident(opened) { fail Gone {} }
+  if not source.shelf().has_incident(opened) { fail Gone {} }
   segments = snapshot.segments_of(incident)
   Original {
-    store,
+    source,
     is_finished: incident.is_over(snapshot.settled),
     incident,
     log,
@@ -59,13 +60,13 @@ pub fn Original.awaits_unreadable_segment(self) -> Bool {
 
 // Returns none if the segment is there and can't be read.
 pub fn Original.read_segment(self, segment: Segment) -> List<u8>? {
-  contents: List<u8>? = @store.read_segment(@opened(), segment) catch e {
+  contents: List<u8>? = @source.read_segment(@opened(), segment) catch e {
     if e.reason is :missing { fail Gone {} }
     Log.line("passed over {e}")
     none
   }
 
-  if not @store.shelf.has_incident(@opened()) { fail Gone {} }
+  if not @source.shelf().has_incident(@opened()) { fail Gone {} }
   contents
 }
 

@@ -8,7 +8,7 @@ import ./deletion_record
 import ./deletions { Deletion }
 import ./disk/failures { is_taken_away }
 import ./disk/shelf { Link, Shelf }
-import ./disk/store { Store }
+import ./disk/source { Source }
 import ./faults { Fault, Severity }
 import ./incidents { Incident }
 import ./segments { Batch, Segment }
@@ -38,20 +38,20 @@ fn summarize<E>(
   // Readings that have been taken away are never called missing.
   claim if succeeds {
     every segment in snapshot.segments_of(incident) {
-      Store.read_segment(_, incident.opened, segment) returned _
+      Source.read_segment(_, incident.opened, segment) returned _
     }
   }
 
   claim if succeeds {
-    after Store.read_segment(_) returned _ { Shelf.has_incident(_, incident.opened) returned true }
+    after Source.read_segment(_) returned _ { Shelf.has_incident(_, incident.opened) returned true }
   }
 
   // A deletion takes the log first. So if that's still there, the listing left no segment out.
-  snapshot.store.shelf.fail_if_gone(incident.opened)
+  snapshot.source.shelf().fail_if_gone(incident.opened)
   var present = List<Span>()
   for segment in snapshot.segments_of(incident) {
-    contents = snapshot.store.read_segment(incident.opened, segment) else {
-      snapshot.store.shelf.fail_if_gone(incident.opened)
+    contents = snapshot.source.read_segment(incident.opened, segment) else {
+      snapshot.source.shelf().fail_if_gone(incident.opened)
       continue
     }
 
@@ -59,7 +59,7 @@ fn summarize<E>(
     if segment.verified(contents) is some(span) { present.push(span) }
   }
 
-  snapshot.store.shelf.fail_if_gone(incident.opened)
+  snapshot.source.shelf().fail_if_gone(incident.opened)
   Summary {
     name: incidents.name(incident.opened),
     state: if incident.is_over(snapshot.settled) { :finished } else { :waiting },
@@ -103,12 +103,12 @@ fn span_line(label: Str, span: Span) -> Text {
 }
 
 pub fn list(top: Path, as_json: Bool) {
-  claim before Store.read_incident(_, _) { Snapshot.of returned _ }
+  claim before Source.read_incident(_, _) { Snapshot.of returned _ }
 
-  snapshot = Snapshot.of(Store.open(top))
-  for opened in snapshot.store.shelf.incident_folders() {
+  snapshot = Snapshot.of(Source.open(top))
+  for opened in snapshot.source.shelf().incident_folders() {
     summary = {
-      incident = snapshot.store.read_incident(opened) else continue
+      incident = snapshot.source.read_incident(opened) else continue
       summarize(snapshot, incident, (_, _) => {})
     } catch e {
       match e {
@@ -148,29 +148,29 @@ fn DeletedSummary.line(self) -> Text {
 }
 
 pub fn list_deleted(top: Path, as_json: Bool) {
-  folder = Store.open(top)
-  for opened in folder.shelf.incident_folders() {
-    folder.shelf.refuse_link(opened) catch e { Log.line("{e}") }
+  source = Source.open(top)
+  for opened in source.shelf().incident_folders() {
+    source.shelf().refuse_link(opened) catch e { Log.line("{e}") }
   }
 
-  for deletion in deletion_record.shown(folder) {
+  for deletion in deletion_record.shown(source) {
     summary = DeletedSummary.of(deletion)
     Console.print(if as_json { json.encode(summary) } else { summary.line() })
   }
 }
 
 pub fn export(top: Path, name: Str) {
-  claim before Store.read_incident(_, _) { Snapshot.of returned _ }
+  claim before Source.read_incident(_, _) { Snapshot.of returned _ }
 
-  snapshot = Snapshot.of(Store.open(top))
+  snapshot = Snapshot.of(Source.open(top))
   opened = incidents.opened_from_name(name) else fail no_incident(name)
-  was_there = snapshot.store.shelf.has_incident(opened)
+  was_there = snapshot.source.shelf().has_incident(opened)
   removed = error.other("incident {name} was removed during the export")
   print_incident(snapshot, opened) catch e {
     match e {
       Link(_) if was_there => fail removed
       io.Error(failure) if was_there and is_taken_away(failure, during: :rereading) => fail removed
-      io.Error { reason: :missing, .. } => fail why_absent(snapshot.store, opened)
+      io.Error { reason: :missing, .. } => fail why_absent(snapshot.source, opened)
       else => fail e
     }
   }
@@ -178,9 +178,9 @@ pub fn export(top: Path, name: Str) {
 
 // Prints an incident's faults, then the readings in its window, and last what `list` says of it.
 fn print_incident(snapshot: Snapshot, opened: Moment) {
-  incident = snapshot.store.read_incident(opened) else fail why_absent(snapshot.store, opened)
+  incident = snapshot.source.read_incident(opened) else fail why_absent(snapshot.source, opened)
   io.with_stdout(add => {
-    snapshot.store.open_log(opened).each_fault(fault => {
+    snapshot.source.open_log(opened).each_fault(fault => {
       message = printf.replace_control_chars(fault.message)
       add("# {fault.time} FAULT {fault.severity.name} {message}\n")
     })
@@ -190,16 +190,16 @@ fn print_incident(snapshot: Snapshot, opened: Moment) {
         if incident.window.has(batch.time) { add(stamped(batch)) }
       })
 
-      snapshot.store.shelf.refuse_link(opened)  // A slow reader may have kept this waiting.
+      snapshot.source.shelf().refuse_link(opened)  // A slow reader may have kept this waiting.
     })
 
     for line in summary.lines() { add("# {line}\n") }
   })
 }
 
-fn why_absent(store: Store, opened: Moment) -> error.Error {
+fn why_absent(source: Source, opened: Moment) -> error.Error {
   name = incidents.name(opened)
-  match deletion_record.shown(store).first_where(deletion => deletion.opened == opened) {
+  match deletion_record.shown(source).first_where(deletion => deletion.opened == opened) {
     some(deletion) => error.other("incident {name} was deleted for space at {deletion.time}")
     none => no_incident(name)
   }

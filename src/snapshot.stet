@@ -1,5 +1,5 @@
 // How far the recorder had got at one time, for the commands that read a folder beside it.
-import ./disk/store { Store }
+import ./disk/source { Source }
 import ./incidents { Incident }
 import ./segments { Segment }
 
@@ -8,13 +8,13 @@ const end_of_time = Moment.from_ms((1 << 59) / 1000)
 
 // A segment is pinned before run.json passes it, and before it leaves the ring. So if those two are
 // read first, and the pins afterward, no segment can slip by and be reported as missing.
-pub type Snapshot { pub readonly store: Store, pub readonly settled: Moment, ring: List<Segment> }
+pub type Snapshot { pub readonly source: Source, pub readonly settled: Moment, ring: List<Segment> }
 
-pub fn Snapshot.of(take store: Store, is_strict: Bool = false) -> Snapshot {
-  if store.is_collection { return Snapshot { store, settled: end_of_time, ring: [] } }
+pub fn Snapshot.of(source: Source, is_strict: Bool = false) -> Snapshot {
+  :recorder(store) = source else return Snapshot { source, settled: end_of_time, ring: [] }
   settled = store.last_run(is_strict).run.settled
   ring = store.ring()
-  Snapshot { store, settled, ring }
+  Snapshot { source, settled, ring }
 }
 
 // The ring counts too, since the recorder may have died before it could pin.

@@ -80,7 +80,7 @@ fn Archive.add_incidents(edit self, found: Map<Moment, Occupant>) -> List<Moment
   for opened, occupant in found {
     is_cataloged = @catalog.usage.has_log(opened) or @unsaved.has(opened)
     if is_cataloged or @stock.passed_over.get(opened) == occupant { continue }
-    readable = @store.read_incident(opened) catch e {
+    readable = Source.recorder(@store).read_incident(opened) catch e {
       match e {
         Link(link) if occupant is :link => Log.line("{link}")
         // It has only just gone, and may be back at the next look.

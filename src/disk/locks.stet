@@ -36,7 +36,7 @@ pub fn Store.while_stopped<T: Plain>(self, work: fn() -> T fails io.Error) -> T?
 }
 
 fn Store.refuse_collection(self) {
-  if Store.open(@top).is_collection {
+  if Collection.at(@top).exists() {
     fail error.other("{@top.display()} has collected incidents, so it can't be recorded in")
   }
 }

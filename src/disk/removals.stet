@@ -9,12 +9,12 @@ pub data Mark { log_size: Int, pin_count: Int }
 pub fn Store.remove_collected(self, opened: Moment, mark: Mark) -> Bool {
   claim before Store.remove_incident(_, removed) {
     Shelf.log_size(_, removed) returned mark.log_size
-      and any Store.pins(_, listed) returned pins {
+      and any Shelf.segments_of(_, listed) returned pins {
         listed == removed and pins.size == mark.pin_count
       }
   }
 
-  if @shelf.log_size(opened) != mark.log_size or @pins(opened).size != mark.pin_count {
+  if @shelf.log_size(opened) != mark.log_size or @shelf.segments_of(opened).size != mark.pin_count {
     return false
   }
 

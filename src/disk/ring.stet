@@ -66,7 +66,6 @@ pub fn Store.find_stranded(self) -> List<Segment> {
 
 // When each of the segments that haven't been sealed began.
 pub fn Store.open_starts(self) -> List<Moment> {
-  if @is_collection { return [] }
   io.list_names(@ring_folder()).filter_map(name => segments.start_from_open_name(name))
 }
 

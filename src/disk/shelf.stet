@@ -12,6 +12,7 @@ part occupants
 import io
 import ../incidents
 import ../segments { Segment }
+import ./failures { pass_over, read_or_pass_over }
 
 internal const log_name = "faults.jsonl"
 
@@ -52,6 +53,37 @@ pub fn Shelf.times_in_names(self) -> List<Moment> {
 
 internal fn segments_in(folder: Path) -> List<Segment> {
   io.list_names(folder).filter_map(name => Segment.from_name(name)).sorted_by(found => found.start)
+}
+
+internal fn Shelf.segments_of(self, opened: Moment) -> List<Segment> {
+  segments_in(@folder_following_link(opened))
+}
+
+// Reads a segment that may be on its way from `first_place` to the incident's folder, and so looks
+// there first. Returns none if it's unreadable, and fails with :missing if it's gone.
+internal fn Shelf.read_segment(
+  self,
+  opened: Moment,
+  segment: Segment,
+  first_place: Path,
+) -> List<u8>? {
+  claim if succeeds and result is none {
+    io.read(@file_following_link(opened, segment.name())) called
+  }
+
+  last_place = @file_following_link(opened, segment.name())
+  io.read(first_place) catch e {
+    if e.reason is :missing { return read_existing(last_place) }
+    return pass_over<List<u8>>(e) else read_or_pass_over(last_place)
+  }
+}
+
+// Returns none if the file is unreadable, as a link to nowhere is.
+fn read_existing(path: Path) -> List<u8>? {
+  io.read(path) catch e {
+    if e.reason is :missing and not is_link(path) { fail e }
+    return pass_over(e)
+  }
 }
 
 internal fn Shelf.sync_incident(self, opened: Moment) {
