@@ -50,11 +50,16 @@ pub const name_size = 20
 // An incident's name is its time without the punctuation that scp and FAT disks trip over.
 pub fn name(opened: Moment) -> Text { time.format_ms(opened).replace("-", "").replace(":", "") }
 
+// The recorder reads every name before each deletion, so this has to be quick.
 pub fn opened_from_name(text: Str) -> Moment? {
-  if text.size != name_size or not text.is_ascii() { return none }
-  opened = try time.parse("{text[..4]}-{text[4..6]}-{text[6..11]}:{text[11..13]}:{text[13..]}")
-  if name(opened) == text { opened } else { none }
+  if text.size != name_size or text[8] != 'T' or text[15] != '.' or text[19] != 'Z' { return none }
+  date = time.Date.of(try digits(text, 0, 4), try digits(text, 4, 6), try digits(text, 6, 8))
+  time_of_day =
+    time.TimeOfDay.of(try digits(text, 9, 11), try digits(text, 11, 13), try digits(text, 13, 15))
+  (try date).at(try time_of_day) + 1ms * try digits(text, 16, 19)
 }
+
+fn digits(text: [u8], start: Int, end: Int) -> Int? { text[start..end].parse_digits(10) }
 
 expect name(Moment.from_ms(1_799_330_520_123)) == "20270107T140200.123Z"
 expect opened_from_name("20270107T140200.123Z") == Moment.from_ms(1_799_330_520_123)

@@ -6,7 +6,6 @@ part of archive
 type Stock {
   folder: io.Stat? = none,
   cataloged: Map<Moment, Occupant> = Map(),
-  names: Set<Text> = Set(),  // those of `cataloged`, which are quicker to skip than to parse
   passed_over: Map<Moment, Occupant> = Map(),  // so that each is reported only once
 }
 
@@ -50,7 +49,6 @@ fn Archive.forget(edit self, position: Int) -> List<Fault> {
   opened = @catalog.incidents[position].opened
   @catalog.drop_incident(position)
   _ = @stock.cataloged.swap_remove(opened)
-  _ = @stock.names.swap_remove(incidents.name(opened))
   @unsaved.swap_remove(opened) else []
 }
 
@@ -59,7 +57,7 @@ fn Archive.forget(edit self, position: Int) -> List<Fault> {
 pub fn Archive.admit_returned(edit self) -> Bool {
   claim if succeeds and not result { identical(self, Archive { ..old self, stock: @stock }) }
 
-  unknown = @store.shelf.incident_folders(skipped: @stock.names)
+  unknown = @store.shelf.incident_folders().filter(opened => not @catalog.usage.has_log(opened))
   not unknown.is_empty() and @welcome(@store.shelf.survey(unknown))
 }
 
@@ -109,7 +107,6 @@ fn Archive.note_log(edit self, opened: Moment, occupant: Occupant?) {
   @catalog.set_log_size(opened, occupant?.log_size() else 0)
   _ = @stock.passed_over.swap_remove(opened)
   @stock.cataloged[opened] = occupant else return
-  @stock.names.add(incidents.name(opened))
 }
 
 // Incidents pin from the ring. So a segment that only another incident still has goes back into it,

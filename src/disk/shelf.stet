@@ -38,10 +38,8 @@ internal fn Shelf.open_to_edit(self) -> io.Folder { io.Folder.open_to_edit(@path
 pub fn Shelf.stat(self) -> io.Stat? { io.stat(@path) }
 
 // Returns the times that name the incidents' folders, in order.
-pub fn Shelf.incident_folders(self, skipped: Set<Text> = Set()) -> List<Moment> {
-  io.list_names(@path).filter_map(name => {
-    if skipped.has(name) { none } else { incidents.opened_from_name(name) }
-  })
+pub fn Shelf.incident_folders(self) -> List<Moment> {
+  io.list_names(@path).filter_map(name => incidents.opened_from_name(name))
 }
 
 // Unlike `incident_folders`, this counts a name such as NAME.keep, which may be changed back.
