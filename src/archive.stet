@@ -16,7 +16,7 @@ import ./incidents
 import ./segments { Segment }
 import ./spans { Span, resolution }
 import ./timeline { Past, Timeline }
-import ./usage { on_disk }
+import ./usage { SavedLog, on_disk }
 
 // Readings leave this much of the disk free, so that faults and links can still be saved.
 const reserve_bytes = 4 << 20
@@ -287,7 +287,7 @@ fn Archive.save_faults(edit self, opened: Moment) {
   count = system.unquoted_line(new_faults.size.with_noun("fault", "faults"))
   Log.line("recorded {count} in incident {incidents.name(opened)}")
   _ = @unsaved.swap_remove(opened)
-  @note_log(opened, @store.shelf.survey([opened]).get(opened))
+  @note_log(opened, @store.shelf.log_stat(opened))
 }
 
 fn Archive.pin(edit self, position: Int) {

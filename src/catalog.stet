@@ -3,7 +3,7 @@ import ./faults { Fault, Severity }
 import ./incidents { Incident }
 import ./segments { Segment }
 import ./spans { Span }
-import ./usage { Usage }
+import ./usage { SavedLog, Usage }
 
 pub type Catalog {
   pub readonly ring: List<Segment>,        // oldest first
@@ -40,9 +40,7 @@ pub fn Catalog.drop_incident(edit self, position: Int) {
   @usage.remove_log(incident.opened)
 }
 
-pub fn Catalog.set_log_size(edit self, opened: Moment, size: Size) {
-  @usage.set_log_size(opened, size)
-}
+pub fn Catalog.set_log(edit self, opened: Moment, log: SavedLog) { @usage.set_log(opened, log) }
 
 pub fn Catalog.set_deletion_record_bytes(edit self, bytes: Int) {
   @usage.set_deletion_record_bytes(bytes)

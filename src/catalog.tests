@@ -1,3 +1,5 @@
+import ./files { stat_of_size }
+
 fn at(second: Int) -> Moment { Moment.from_seconds(second) }
 
 fn fault_at(second: Int, severity: Severity = :error) -> Fault {
@@ -72,7 +74,7 @@ test "victims are the expired segments, then finished incidents by severity, the
   severities: [Severity] = [:critical, :warning, :error, :warning, :info]
   for i, severity in severities {
     _ = catalog.add_fault(fault_at(1000 * i, severity), forever)
-    catalog.set_log_size(at(1000 * i), 100)
+    catalog.set_log(at(1000 * i), SavedLog { stat: stat_of_size(100) })
   }
 
   for start in [3500, 3935, 3940, 3945] { catalog.add_segment(segment_from(start, start + 5)) }

@@ -78,3 +78,7 @@ pub fn damage(folder: Str, reading: Str) -> Text {
   write_file(path, text_of(path).replace("{reading}\n", "X{reading[1..]}\n"))
   path
 }
+
+pub fn stat_of_size(size: Int) -> io.Stat {
+  io.Stat { kind: :file, size, modified: system.FileTime.from_seconds(0), device: 1, inode: 1 }
+}

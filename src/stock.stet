@@ -5,7 +5,6 @@ part of archive
 // What the recorder last saw in the folder of incidents.
 type Stock {
   folder: io.Stat? = none,
-  cataloged: Map<Moment, Occupant> = Map(),
   passed_over: Map<Moment, Occupant> = Map(),  // so that each is reported only once
 }
 
@@ -35,8 +34,8 @@ fn Archive.take_stock(edit self) {
 }
 
 fn Archive.is_as_cataloged(self, opened: Moment, found: Occupant?) -> Bool {
-  if not @catalog.usage.has_log(opened) { return found is none }
-  (some(:log(now)), some(:log(then))) = (found, @stock.cataloged.get(opened)) else return false
+  saved = @catalog.usage.log(opened) else return found is none
+  (some(:log(now)), some(then)) = (found, saved.stat) else return false
 
   // A save that finds the disk full changes just the log's time.
   now == then or (@unsaved.has(opened) and now.is_same_file(then) and now.size == then.size)
@@ -48,7 +47,6 @@ fn Archive.forget(edit self, position: Int) -> List<Fault> {
 
   opened = @catalog.incidents[position].opened
   @catalog.drop_incident(position)
-  _ = @stock.cataloged.swap_remove(opened)
   @unsaved.swap_remove(opened) else []
 }
 
@@ -96,17 +94,16 @@ fn Archive.add_incidents(edit self, found: Map<Moment, Occupant>) -> List<Moment
     }
 
     @catalog.add_incident(incident)
-    @note_log(opened, occupant)
+    @note_log(opened, occupant.log_stat())
     added.push(opened)
   }
 
   added
 }
 
-fn Archive.note_log(edit self, opened: Moment, occupant: Occupant?) {
-  @catalog.set_log_size(opened, occupant?.log_size() else 0)
+fn Archive.note_log(edit self, opened: Moment, stat: io.Stat?) {
+  @catalog.set_log(opened, SavedLog { stat })
   _ = @stock.passed_over.swap_remove(opened)
-  @stock.cataloged[opened] = occupant else return
 }
 
 // Incidents pin from the ring. So a segment that only another incident still has goes back into it,

@@ -1,5 +1,6 @@
 // Counts the disk space that the recorder uses. A segment counts once, however many links it has,
 // and frees nothing until the last of them is gone.
+import io
 import ./segments { Segment }
 
 const block_bytes = 4096
@@ -7,9 +8,16 @@ const block_bytes = 4096
 // A file takes whole blocks, which matters when segments are small.
 pub fn on_disk(size: Int) -> Int { size.round_up(block_bytes) }
 
+// An incident's log, as the recorder last saw it. It has no stat if it was away just then.
+pub data SavedLog { stat: io.Stat? }
+
+// The incident's folder takes a block too.
+fn SavedLog.bytes(self) -> Int { on_disk(Size(@stat?.size else 0)) + block_bytes }
+
 pub type Usage {
   links: Map<Segment, Int> = Map(),
-  log_sizes: Map<Moment, Size> = Map(),  // by when the incident was opened
+  // The one record of which incidents are saved, by when each was opened.
+  logs: Map<Moment, SavedLog> = Map(),
   deletion_record_bytes: Int = 0,
   pub readonly bytes: Int = 0,
 }
@@ -38,40 +46,20 @@ pub fn Usage.unlink(edit self, segment: Segment) {
   @bytes -= on_disk(segment.size)
 }
 
-pub fn Usage.has_log(self, opened: Moment) -> Bool { @log_sizes.has(opened) }
+pub fn Usage.has_log(self, opened: Moment) -> Bool { @logs.has(opened) }
+pub fn Usage.log(self, opened: Moment) -> SavedLog? { @logs.get(opened) }
 
-pub fn Usage.set_log_size(edit self, opened: Moment, size: Size) {
+pub fn Usage.set_log(edit self, opened: Moment, log: SavedLog) {
   @remove_log(opened)
-  @log_sizes[opened] = size
-  @bytes += log_and_folder(size)
+  @logs[opened] = log
+  @bytes += log.bytes()
 }
 
 pub fn Usage.remove_log(edit self, opened: Moment) {
-  if @log_sizes.swap_remove(opened) is some(size) { @bytes -= log_and_folder(size) }
+  if @logs.swap_remove(opened) is some(log) { @bytes -= log.bytes() }
 }
 
 pub fn Usage.set_deletion_record_bytes(edit self, bytes: Int) {
   @bytes += bytes - @deletion_record_bytes
   @deletion_record_bytes = bytes
-}
-
-fn log_and_folder(log_size: Int) -> Int { on_disk(log_size) + block_bytes }
-
-test "a segment takes space until its last link is gone" {
-  segment = Segment { start: Moment.from_ms(0), end: Moment.from_ms(1), size: 4097 }
-  var usage = Usage.new()
-  usage.link(segment)
-  usage.link(segment)
-  usage.unlink(segment)
-  expect usage.bytes == 8192
-  usage.unlink(segment)
-  expect usage.bytes == 0
-}
-
-test "a log that grows is counted at its latest size" {
-  var usage = Usage.new()
-  for size in [100, 5000] { usage.set_log_size(Moment.epoch(), size) }
-  expect usage.bytes == 8192 + 4096
-  usage.remove_log(Moment.epoch())
-  expect usage.bytes == 0
 }

@@ -47,14 +47,16 @@ pub fn Shelf.survey(self, names: [Moment]) -> Map<Moment, Occupant> {
   }))
 }
 
-pub fn Occupant.log_size(self) -> Size {
-  if self is :log(stat) { stat.size } else { 0 }
+pub fn Occupant.log_stat(self) -> io.Stat? {
+  if self is :log(stat) { stat } else { none }
+}
+
+pub fn Shelf.log_stat(self, opened: Moment) -> io.Stat? {
+  (try @survey([opened]).get(opened)).log_stat()
 }
 
 // One that has just been removed takes no space.
-internal fn Shelf.log_size(self, opened: Moment) -> Size {
-  @survey([opened]).get(opened)?.log_size() else 0
-}
+internal fn Shelf.log_size(self, opened: Moment) -> Size { @log_stat(opened)?.size else 0 }
 
 // The log of an incident that has been deleted for space, under the name that says so. `number`
 // counts a run's deletions, since several may come in one millisecond.
