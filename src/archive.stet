@@ -1,5 +1,5 @@
 // The sealed segments and the incidents. This keeps the folder in step with the catalog.
-part stock
+part room, stock
 
 import io
 import system
@@ -17,9 +17,6 @@ import ./segments { Segment }
 import ./spans { Span, resolution }
 import ./timeline { Past, Timeline }
 import ./usage { SavedLog, on_disk }
-
-// Readings leave this much of the disk free, so that faults and links can still be saved.
-const reserve_bytes = 4 << 20
 
 // If files go missing this often during one save, then it's more than an unlucky removal.
 const max_removals = 10
@@ -68,7 +65,7 @@ pub fn Archive.load(take store: Store, retention: Retention) -> Archive {
     stranded,
   }
 
-  _ = archive.add_incidents(store.shelf.survey(store.shelf.incident_folders()))
+  _ = archive.read_into_catalog(store.shelf.survey(store.shelf.incident_folders()))
   archive.refill_ring()
   archive
 }
@@ -179,16 +176,6 @@ pub fn Archive.has_unsaved_faults(self) -> Bool { not @unsaved.is_empty() }
 
 pub fn Archive.add_segment(edit self, segment: Segment) { @catalog.add_segment(segment) }
 
-// Takes over a segment that the disk had no room for. A quota or a lack of inodes doesn't show in
-// the free space, so `make_room` can't be relied on to delete anything.
-pub fn Archive.note_failed_write(edit self, clock: Timeline) {
-  claim before Archive.delete_for_space(archive, _, _) { not archive.is_within_min_size(0) }
-
-  @stranded = @store.find_stranded()
-  @recount(open_size: 0)
-  _ = @delete_victim(clock, open_size: 0)
-}
-
 // Saves the faults and pins their segments, then records how far the run has got, and only then
 // deletes.
 pub fn Archive.checkpoint(edit self, clock: Timeline, run: Run, open_size: Int) {
@@ -207,7 +194,7 @@ pub fn Archive.checkpoint(edit self, clock: Timeline, run: Run, open_size: Int) 
     @is_behind = not @save_or_give_up(clock, run, open_size)
 
     // One may have been put back while that waited for the disk.
-    if @catalog.expired_segment(@horizon()) is none or not @admit_returned() { break }
+    if @catalog.expired_segment(@horizon()) is none or not @look_for_returned() { break }
   }
 
   while @catalog.expired_segment(@horizon()) is some(segment) { @expire(segment) }
@@ -223,13 +210,14 @@ fn Archive.update_deletion_record(edit self) {
 fn Archive.save_or_give_up(edit self, clock: Timeline, run: Run, open_size: Int) -> Bool {
   claim before Archive.delete_victim(_) { Archive.save failed io.Error { reason: :full, .. } }
   claim before Archive.delete_for_space(archive, _, _) { not archive.is_within_min_size(open_size) }
+  claim before Catalog.victim(_) { has_looked_again() }
   claim if succeeds and result { @saved.run == run and @catalog.is_all_pinned() }
 
   var removals = 0
   loop {
     @save(run) catch e {
       if e.reason is :full {
-        if @delete_victim(clock, open_size) { continue }
+        if @look_for_returned() or @delete_victim(clock, open_size) is not none { continue }
         return false
       }
 
@@ -303,113 +291,6 @@ fn Archive.pin(edit self, position: Int) {
   if lacking.is_empty() { return }
   @store.pin(@catalog.incidents[position].opened, lacking)
   @catalog.add_pins(position, lacking)
-}
-
-// Deletes what it has to for the open segment to grow from `size` to `new_size`. Returns false if
-// there's no room even so.
-pub fn Archive.make_room(edit self, clock: Timeline, size: Int, new_size: Int) -> Bool {
-  // While the disk has its reserve to spare, nothing goes unless --max-size would be passed.
-  claim before Archive.delete_victim(archive) {
-    archive.catalog.usage.bytes + on_disk(new_size) > archive.retention.max_bytes
-      or any Store.free_bytes(_) returned some(free) {
-        free - (on_disk(new_size) - on_disk(size)) < reserve_bytes
-      }
-  }
-
-  // Within --min-size, only --max-size costs an incident.
-  claim before Archive.delete_for_space(archive, _, _) {
-    archive.catalog.usage.bytes + on_disk(new_size) > archive.retention.max_bytes
-      or not archive.is_within_min_size(size)
-  }
-
-  claim if succeeds and result {
-    @catalog.usage.bytes + on_disk(new_size) <= @retention.max_bytes
-  }
-
-  var limit = @retention.max_bytes
-  if @store.free_bytes() is some(free) {
-    (now, seen) = (Clock.monotonic(), @catalog.usage.bytes + on_disk(size) + free - reserve_bytes)
-    allowed = @allowance.bytes(now, seen)
-    if @catalog.usage.bytes + on_disk(new_size) > allowed { @allowance.note_shortage(now, seen) }
-    limit = min(limit, allowed)
-  }
-
-  if on_disk(new_size) > limit { return false }  // Deleting everything wouldn't help.
-  var counted = @catalog.usage.bytes
-  if counted + on_disk(new_size) <= limit { return true }
-  @recount(size)
-  spec first_limit = limit
-  loop {
-    invariant first_limit <= limit <= @retention.max_bytes
-
-    // An incident that has been put back adds to the count, but was on the disk all along.
-    limit = min(limit + max(@catalog.usage.bytes - counted, 0), @retention.max_bytes)
-    counted = @catalog.usage.bytes
-    if counted + on_disk(new_size) <= limit { return true }
-    is_over_max = counted + on_disk(new_size) > @retention.max_bytes
-    if not @delete_victim(clock, size, is_over_max) { return false }
-  }
-}
-
-// Whether the recorder's files, with an open segment of this size, take --min-size or less.
-fn Archive.is_within_min_size(self, open_size: Int) -> Bool {
-  min_bytes = @retention.min_bytes else return false
-  unsealed = on_disk(open_size) + @stranded.sum(segment => on_disk(segment.size))
-  @catalog.usage.bytes + unsealed <= min_bytes
-}
-
-// Takes stock before deleting, if an incident may have been replaced since the last checkpoint, or
-// if one that was taken away may be what puts the others past --min-size.
-fn Archive.recount(edit self, open_size: Int) {
-  is_past_min_size = @retention.min_bytes is not none and not @is_within_min_size(open_size)
-  if is_past_min_size or @store.shelf.stat() != @stock.folder { @take_stock() }
-}
-
-// Deletes one thing, for the disk's sake unless `is_over_max`. Returns false if nothing may go.
-// If an incident has been put back, it only admits that, so that the caller can think again.
-fn Archive.delete_victim(
-  edit self,
-  clock: Timeline,
-  open_size: Int,
-  is_over_max: Bool = false,
-) -> Bool {
-  claim if Archive.admit_returned returned false {
-    @catalog.usage.bytes <= (old @catalog).usage.bytes
-  }
-
-  // Nothing is chosen before a fresh look for incidents that have been put back.
-  claim before Catalog.victim(_) { Shelf.incident_folders returned _ }
-
-  // What a fault to come could need goes only after every finished incident that may go.
-  claim before Archive.discard(archive, segment) {
-    archive.is_out_of_reach(segment)
-      or not archive.catalog.has_finished(archive.settled)
-      or (not is_over_max and archive.is_within_min_size(open_size))
-  }
-
-  if @admit_returned() { return true }
-  may_delete_incident = is_over_max or not @is_within_min_size(open_size)
-  victim = @catalog.victim(@horizon(), @settled, may_delete_incident) else return false
-  match victim {
-    :segment(segment) => @discard(segment)
-    :incident(position) => @delete_for_space(position, clock.now())
-  }
-
-  true
-}
-
-fn Archive.delete_for_space(edit self, position: Int, now: Moment) {
-  proved require @catalog.is_next_to_delete(position, @settled)
-
-  incident = @catalog.incidents[position]
-  @deletion_record.delete_for_space(
-    @store,
-    Deletion.of(incident, now),
-    @catalog.usage.bytes_only_in(incident.pins),
-  )
-  Log.line("deleted {incident.worst.severity} incident {incidents.name(incident.opened)} for space")
-  _ = @forget(position)
-  @stock.folder = @store.shelf.stat()  // This change is no reason to take stock.
 }
 
 // No fault to come can reach back past this time. It goes by run.json and not by the clock, because

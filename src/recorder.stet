@@ -53,7 +53,7 @@ pub fn Recorder.step(edit self, readings: [u8], reports: [Report] = []) -> Momen
 
 pub fn Recorder.release(edit self, opened: Moment, mark: Mark) -> Bool {
   // One that has been put back first gets the readings that only other incidents still have.
-  if @archive.admit_returned() { @checkpoint(@timeline.now()) }
+  if @archive.look_for_returned() { @checkpoint(@timeline.now()) }
   @archive.release(opened, mark)
 }
 

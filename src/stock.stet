@@ -1,12 +1,16 @@
 // Engineers take incidents away and put them back while the recorder runs. This brings the catalog
-// up to date with what they've done.
+// up to date with what they've done, in one of two ways. `take_stock` compares every log and the
+// ring with the catalog, while `look_for_returned` only looks for new names.
 part of archive
 
-// What the recorder last saw in the folder of incidents.
+// What the recorder last saw of the shelf, besides the incidents that are in the catalog.
 type Stock {
-  folder: io.Stat? = none,
+  shelf_stat: io.Stat? = none,
   passed_over: Map<Moment, Occupant> = Map(),  // so that each is reported only once
 }
+
+fn Archive.note_shelf(edit self) { @stock.shelf_stat = @store.shelf.stat() }
+fn Archive.has_shelf_changed(self) -> Bool { @store.shelf.stat() != @stock.shelf_stat }
 
 // An incident that's gone mustn't count as taking space, or as having pinned the segments that a
 // new fault needs. One that has been replaced is read again.
@@ -16,7 +20,7 @@ fn Archive.take_stock(edit self) {
     @catalog.drop_segment(segment)
   }
 
-  @stock.folder = @store.shelf.stat()
+  @note_shelf()
   found = @store.shelf.survey(@store.shelf.incident_folders())
   @stock.passed_over.retain((opened, _) => found.has(opened))
 
@@ -26,7 +30,7 @@ fn Archive.take_stock(edit self) {
     if not @is_as_cataloged(opened, found.get(opened)) { homeless = @forget(position) + homeless }
   }
 
-  _ = @welcome(found)
+  _ = @admit_returned(found)
   for edit fault in homeless {
     while found.get(fault.time) == :link { fault.time -= resolution }  // It needs a free name.
     _ = @add_fault(fault)
@@ -50,18 +54,18 @@ fn Archive.forget(edit self, position: Int) -> List<Fault> {
   @unsaved.swap_remove(opened) else []
 }
 
-// Returns whether any incident has been put back. It looks only at the names that the catalog
-// lacks, and so is quick enough to come before every deletion.
-pub fn Archive.admit_returned(edit self) -> Bool {
+// Admits the incidents that have been put back, and returns whether there were any. It's quick
+// enough to come before every deletion.
+pub fn Archive.look_for_returned(edit self) -> Bool {
   claim if succeeds and not result { identical(self, Archive { ..old self, stock: @stock }) }
 
   unknown = @store.shelf.incident_folders().filter(opened => not @catalog.usage.has_log(opened))
-  not unknown.is_empty() and @welcome(@store.shelf.survey(unknown))
+  not unknown.is_empty() and @admit_returned(@store.shelf.survey(unknown))
 }
 
-// Does for the incidents that have been put back what a start does for them all.
-fn Archive.welcome(edit self, found: Map<Moment, Occupant>) -> Bool {
-  returned = @add_incidents(found)
+// Does for those of `found` that have been put back what a start does for every incident.
+fn Archive.admit_returned(edit self, found: Map<Moment, Occupant>) -> Bool {
+  returned = @read_into_catalog(found)
   if returned.is_empty() { return false }
   for opened in returned { @store.sync_returned(opened) }
   @refill_ring()
@@ -69,7 +73,7 @@ fn Archive.welcome(edit self, found: Map<Moment, Occupant>) -> Bool {
 }
 
 // Reads the incidents that the catalog lacks, and returns when each was opened.
-fn Archive.add_incidents(edit self, found: Map<Moment, Occupant>) -> List<Moment> {
+fn Archive.read_into_catalog(edit self, found: Map<Moment, Occupant>) -> List<Moment> {
   claim if succeeds and result.is_empty() { identical(@catalog, old @catalog) }
 
   var added = List<Moment>()
