@@ -45,6 +45,7 @@ pub fn Archive.make_room(edit self, clock: Timeline, size: Int, new_size: Int) -
 
   if on_disk(new_size) > limit { return false }  // Deleting everything wouldn't help.
   if wanted <= limit { return true }
+  spec lacked_at_first = disk_lacks
   if @is_count_in_doubt(size) {
     counted = @catalog.usage.bytes
     @take_stock()
@@ -52,6 +53,8 @@ pub fn Archive.make_room(edit self, clock: Timeline, size: Int, new_size: Int) -
   }
 
   loop {
+    invariant disk_lacks <= lacked_at_first
+
     is_over_max = @catalog.usage.bytes + on_disk(new_size) > @retention.max_bytes
     if not is_over_max and disk_lacks <= 0 { return true }
     if @look_for_returned() { continue }
