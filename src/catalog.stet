@@ -278,9 +278,8 @@ pub fn Catalog.victim(
 fn Catalog.least_severe_finished(self, settled: Moment) -> Int? {
   var least: Int? = none
   for position, incident in @incidents {
-    if not @is_finished(incident, settled) { continue }
     if least is some(best) and @incidents[best].rank() <= incident.rank() { continue }
-    least = position
+    if @is_finished(incident, settled) { least = position }
   }
 
   least

@@ -59,7 +59,16 @@ pub fn opened_from_name(text: Str) -> Moment? {
   (try date).at(try time_of_day) + 1ms * try digits(text, 16, 19)
 }
 
-fn digits(text: [u8], start: Int, end: Int) -> Int? { text[start..end].parse_digits(10) }
+// For so few digits, this is quicker than `parse_digits`.
+inline fn digits(text: [u8], start: Int, end: Int) -> Int? {
+  var number = 0
+  for digit in text[start..end] {
+    if not digit.is_digit() { return none }
+    number = 10 * number + (digit - '0')
+  }
+
+  number
+}
 
 expect name(Moment.from_ms(1_799_330_520_123)) == "20270107T140200.123Z"
 expect opened_from_name("20270107T140200.123Z") == Moment.from_ms(1_799_330_520_123)
