@@ -65,8 +65,8 @@ pub fn Store.remove_pins(self, opened: Moment) {
 
     folder.sync(incidents.name(opened))
   } catch e {
-    // A full disk mustn't stop a deletion. And a call is only said to be denied if a link takes the
-    // folder's place in the middle of it, so that takes a second look.
+    // A full disk mustn't stop a deletion. A call is denied if a link takes the folder's place in
+    // the middle of it, and only a second look can tell that from a lack of permission.
     if not is_taken_away(e) and e.reason is not :full and not @shelf.is_link(opened) { fail e }
   }
 }
