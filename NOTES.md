@@ -32,7 +32,7 @@ None.
 - The recorder sets its clock when it starts, and ignores later changes to the system's date. An incident says how far apart the two were at its worst fault, if by a second or more, and if that fault isn't a crash.
 - Without a reboot, a restart carries on with the last run's clock. It moves forward to the system's date only if the recorder was down for `--before` plus `--after`, and every incident's window ended at least `--before` ago.
 - After a reboot or on another machine, it starts at the system's date if that's later than every reading, fault, heartbeat and deletion in FOLDER, so a stale date can understate the gap. The end of a waiting incident's window doesn't count. Otherwise it assumes that it was down for as long as the machine has been up, or for no time if it can't tell whether there was a reboot.
-- Times never go back between runs. If the recorder is once started with a date in the future, that FOLDER's incidents are all dated from then on, and the cure is a new FOLDER.
+- Times never go back between runs, not even past a deletion. If the recorder is once started with a date in the future, that FOLDER's incidents are all dated from then on, and the cure is a new FOLDER.
 
 **Faults and crashes**
 - A FAULT line with no known severity is an `error`.
